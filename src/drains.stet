@@ -1,0 +1,47 @@
+// The dam's drains, which an engineer sets up.
+import calls { Edit }
+import unicode
+import server/backend { Staff, Tx, User }
+import ./state { Name, Note, State }
+
+pub data Details { name: Name, location: Note = "", is_retired: Bool = false }
+pub data Drain { key id: Text, details: Details }
+
+fn details_of(saved: state.Drain) -> Details {
+  Details { name: saved.name, location: saved.location, is_retired: saved.is_retired }
+}
+
+pub fn find(db: State, id: Str) -> Drain {
+  saved = db.drains.get(id) else fail calls.not_found("There's no such drain.")
+  Drain { id, details: details_of(saved) }
+}
+
+pub fn all(db: State) -> List<Drain> {
+  db.drains.all().map(row => Drain { id: row.key(), details: details_of(row.value()) })
+}
+
+export query list(_user: User, db: State) -> List<Drain> { all(db) }
+
+export mutation add(_staff: Staff, edit db: State, edit tx: Tx, details: Details) -> Text {
+  id = tx.new_id()
+  save(edit db, id, details)
+  id
+}
+
+export mutation update(_staff: Staff, edit db: State, id: Text, change: Edit<Details>) -> Details {
+  details = change.over(find(db, id).details)
+  save(edit db, id, details)
+  details
+}
+
+// People tell drains apart by name, so two names can't differ only in their case or spacing.
+fn save(edit db: State, id: Str, details: Details) {
+  Details { name, location, is_retired } = details
+  for other in all(db) {
+    if other.id != id and unicode.name_key(other.details.name) == unicode.name_key(name) {
+      fail calls.invalid("There's already a drain called {other.details.name}.", field: "name")
+    }
+  }
+
+  db.drains.put(id, state.Drain { name, location, is_retired })
+}

@@ -1,0 +1,53 @@
+import test_tabs { css }
+import server/scenarios { TestClient }
+import ./account { engineer }
+import ./main { play }
+import ./people { attendant }
+
+with scenarios
+
+// Returns the new drain's id.
+pub fn add_drain(eve: TestClient, name: Name, location: Note = "") -> Text {
+  eve.send(Server.drains.add(Details { name, location }))
+}
+
+pub fn retire(eve: TestClient, id: Str, name: Name) {
+  change = Edit.of(Details { name }, Details { name, is_retired: true })
+  _ = eve.send(Server.drains.update(id, change))
+}
+
+test "an engineer adds drains, renames one and retires it" with test_tabs {
+  play(() => {
+    tab = engineer().open_tab("/")
+    for name in ["Toe", "Gallery"] {
+      tab.type("New drain", name)
+      tab.click("Add drain")
+    }
+
+    tab.click("Edit Toe")
+    tab.type("Name", "Left toe")
+    tab.click("Retired")
+    tab.click("Save drain")
+    expect tab.texts(css(".drain-list li > div")) == ["Left toe", "Gallery"]
+    expect tab.texts(css(".drain-list .badge")) == ["Retired"]
+  })
+}
+
+test "two drains can't have the same name" with test_tabs {
+  play(() => {
+    eve = engineer()
+    _ = add_drain(eve, "Toe")
+    tab = eve.open_tab("/")
+    tab.type("New drain", " toe ")
+    tab.click("Add drain")
+    expect tab.is_visible("There's already a drain called Toe.")
+  })
+}
+
+test "an attendant can't add or change a drain" {
+  play(() => {
+    (toe, ann) = (add_drain(engineer(), "Toe"), attendant("ann"))
+    expect add_drain(ann, "Gallery") fails e and e.kind is :forbidden
+    expect retire(ann, toe, "Toe") fails e and e.kind is :forbidden
+  })
+}
