@@ -1,0 +1,108 @@
+// How a reading is compared with the same drain's earlier ones. Every verdict that the app shows,
+// and every band that it draws, comes from here.
+import ./units { Flow, Level, LitresAMinute, Metres }
+
+// With fewer peers than this, a reading has no comparison.
+pub const fewest_peers = 3
+
+pub type Reach = Metres where 0.01 <= it <= 50, "Enter a distance from 0.01 to 50 m."
+pub type Percent = Int where 0 <= it <= 100, "Enter a margin from 0 to 100%."
+
+// A level is nearby if it's within `reach`, up or down. `margin` widens each end of a band.
+pub data Tolerance { reach: Reach = 0.50, margin: Percent = 10 }
+
+// What a comparison needs to know about one reading.
+pub data Sample { taken_at: Moment, level: Level, flow: Flow, is_accepted: Bool }
+
+// The flows that count as normal, with both ends included.
+pub data Band { low: LitresAMinute, high: LitresAMinute }
+
+// These are in the order that they need attention.
+pub type Standing = above | below | no_comparison | within
+
+pub data Comparison { standing: Standing, band: Band?, peer_count: Int }
+
+// A reading's peers are the ones that it's compared with.
+pub fn Sample.is_peer_at(self, taken_at: Moment, level: Level, reach: Reach) -> Bool {
+  @is_accepted and @taken_at < taken_at and (@level - level).abs() <= reach
+}
+
+// The flows of the peers that a reading would have, if it were taken at this time and level.
+pub fn peer_flows(history: [Sample], taken_at: Moment, level: Level, reach: Reach) -> List<Flow> {
+  history.filter(other => other.is_peer_at(taken_at, level, reach)).map(peer => peer.flow)
+}
+
+// The ends are rounded inward, which leaves a flow in the band just when it's within the margin.
+pub fn band_of(flows: [Flow], margin: Percent) -> Band? {
+  if flows.size < fewest_peers { return none }
+  (lowest, highest) = (try flows.min(), try flows.max())
+  Band {
+    low: LitresAMinute.units((lowest.units * (100 - margin)).ceil_div(100)),
+    high: LitresAMinute.units(highest.units * (100 + margin) / 100),
+  }
+}
+
+pub fn standing_in(band: Band?, flow: Flow) -> Standing {
+  Band { low, high } = band else return :no_comparison
+  if flow > high { :above } else if flow < low { :below } else { :within }
+}
+
+// `history` is the drain's readings, in any order. It may include this one, and later ones.
+pub fn compare(reading: Sample, history: [Sample], tolerance: Tolerance) -> Comparison {
+  spec peers = history.filter(other => is_comparable(other, reading, tolerance.reach))
+  spec percent = reading.flow.units * 100
+
+  claim result.peer_count == peers.size
+  claim (result.standing is :no_comparison) == (peers.size < 3)
+  claim (result.band is none) == (peers.size < 3)
+  claim (result.standing is :above)
+    == (peers.size >= 3
+      and every peer in peers { percent > peer.flow.units * (100 + tolerance.margin) })
+  claim (result.standing is :below)
+    == (peers.size >= 3
+      and every peer in peers { percent < peer.flow.units * (100 - tolerance.margin) })
+
+  // The band that's shown never contradicts the standing beside it.
+  claim if result.band is some(band) {
+    (result.standing is :within) == (band.low <= reading.flow <= band.high)
+  }
+
+  // However the margin is set, a flow isn't passed as normal if it's over twice every flow that was
+  // ever accepted. And one that was normal at this level before doesn't raise an alarm.
+  claim if result.standing is :within {
+    any other in history {
+      other.is_accepted and reading.flow.units <= 2 * other.flow.units
+    }
+  }
+
+  claim if peers.any(peer => peer.flow == reading.flow) { result.standing is not (:above | :below) }
+
+  flows = peer_flows(history, reading.taken_at, reading.level, tolerance.reach)
+  band = band_of(flows, tolerance.margin)
+  Comparison { standing: standing_in(band, reading.flow), band, peer_count: flows.size }
+}
+
+// The brief's rule, written apart from the code so that one slip can't change both.
+spec fn is_comparable(other: Sample, reading: Sample, reach: Reach) -> Bool {
+  other.is_accepted
+    and other.taken_at < reading.taken_at
+    and reading.level.units - reach.units <= other.level.units <= reading.level.units + reach.units
+}
+
+// A flow that's outside its band may still look ordinary, because it was normal at another level.
+// Returns the nearest such level: a higher lake for too much flow, and a lower one for too little.
+// This only explains a standing, and never changes it.
+pub fn level_where_ordinary(reading: Sample, standing: Standing, history: [Sample]) -> Level? {
+  earlier = history.filter(other => other.is_accepted and other.taken_at < reading.taken_at)
+  is_in_range = earlier.any(other => other.flow <= reading.flow)
+    and earlier.any(other => other.flow >= reading.flow)
+  if not is_in_range { return none }
+
+  alike = earlier.filter(other => match standing {
+    :above => other.level > reading.level and other.flow >= reading.flow
+    :below => other.level < reading.level and other.flow <= reading.flow
+    :within | :no_comparison => false
+  })
+
+  alike.min_by(other => (other.level - reading.level).abs())?.level
+}

@@ -1,0 +1,72 @@
+pub fn on_day(day: Int, level: Level, flow: Flow, is_accepted: Bool = true) -> Sample {
+  Sample { taken_at: Moment.epoch() + 24h * day, level, flow, is_accepted }
+}
+
+// Three readings with the lake low, and three with it high.
+const history: List<Sample> = [
+  on_day(1, 199.50, 4.00),
+  on_day(2, 200.00, 5.00),
+  on_day(3, 200.50, 4.50),
+  on_day(4, 210.00, 12.00),
+  on_day(5, 210.20, 13.00),
+  on_day(6, 209.90, 11.00),
+]
+
+fn standing_of(reading: Sample) -> Standing { compare(reading, history, Tolerance {}).standing }
+
+test "the band runs from the lowest peer to the highest, with the margin at each end" {
+  expect compare(on_day(9, 200.00, 4.20), history, Tolerance {})
+    == Comparison { standing: :within, band: Band { low: 3.60, high: 5.50 }, peer_count: 3 }
+  expect compare(on_day(9, 200.00, 4.20), history, Tolerance { margin: 0 }).band
+    == Band { low: 4.00, high: 5.00 }
+}
+
+test "a flow on the band's edge is in it, and one just past it isn't" {
+  expect standing_of(on_day(9, 200.00, each(3.60, 5.50))) is :within
+  expect standing_of(on_day(9, 200.00, 5.51)) is :above
+  expect standing_of(on_day(9, 200.00, 3.59)) is :below
+}
+
+test "a level just out of reach leaves two peers, which is no comparison" {
+  expect compare(on_day(9, each(200.01, 199.99), 99.00), history, Tolerance {})
+    == Comparison { standing: :no_comparison, band: none, peer_count: 2 }
+}
+
+test "a reading isn't compared with itself, one from the same moment or a later one" {
+  expect standing_of(on_day(each(0, 2, 3), 200.00, 4.50)) is :no_comparison
+}
+
+test "a reading that hasn't been accepted neither counts nor widens the band" {
+  (reading, waiting) = (on_day(9, 200.00, 9.00), on_day(8, 200.00, 9.00, is_accepted: false))
+  expect compare(reading, history + [waiting], Tolerance {}).standing is :above
+  expect compare(reading, history[1..] + [waiting], Tolerance {}).standing is :no_comparison
+}
+
+test "a drain's first reading has no comparison" {
+  expect compare(on_day(1, 200.00, 4.00), [], Tolerance {}).standing is :no_comparison
+}
+
+test "any flow at all is above the band of a drain that has always been dry" {
+  dry = List.filled_by(3, day => on_day(day, 200.00, 0.00))
+  expect compare(on_day(9, 200.00, 0.00), dry, Tolerance {}).standing is :within
+  expect compare(on_day(9, 200.00, 0.01), dry, Tolerance { margin: 100 }).standing is :above
+}
+
+fn where_ordinary(reading: Sample) -> Level? {
+  level_where_ordinary(reading, standing_of(reading), history)
+}
+
+test "a flow that's ordinary for a high lake is above the band when the lake is low" {
+  expect standing_of(on_day(9, 210.00, 11.50)) is :within
+  expect standing_of(on_day(9, 200.00, 11.50)) is :above
+  expect where_ordinary(on_day(9, 200.00, 11.50)) == 210.00
+}
+
+test "a flow that's ordinary for a low lake is below the band when the lake is high" {
+  expect where_ordinary(on_day(9, 210.00, 4.60)) == 200.50
+}
+
+test "a flow doesn't look ordinary if it's in its band, or was never seen before it" {
+  expect where_ordinary(on_day(9, 200.00, each(4.50, 13.01, 1.00))) is none
+  expect where_ordinary(on_day(4, 200.00, 11.50)) is none
+}
