@@ -1,20 +1,25 @@
 // Signing in, and a user's own account. Nobody joins by themselves: people.stet invites them.
+import calls { Edit }
 import server/backend { Password, Session, User }
 import ./access
 import ./state { database, State }
 
 pub type UserName = state.UserName
 
-pub fn name_of(db: State, user_id: Str) -> Text { db.names.get(user_id) else "" }
+pub fn name_of(db: State, user_id: Str) -> UserName { db.names.get(user_id) else "Someone" }
 
-pub data Profile { name: Text, is_engineer: Bool }
+pub data Profile { name: UserName, is_engineer: Bool }
 
 export query me(user: User, db: State) -> Profile {
   Profile { name: name_of(db, user.id), is_engineer: access.is_engineer(user) }
 }
 
 // The first engineer's account comes from the server's settings, with no name of its own.
-export mutation rename(user: User, edit db: State, name: UserName) { db.names.put(user.id, name) }
+export mutation rename(user: User, edit db: State, change: Edit<UserName>) -> UserName {
+  name = change.over(name_of(db, user.id))
+  db.names.put(user.id, name)
+  name
+}
 
 export mutation sign_in(edit session: Session, email: Text, password: Password) by anyone {
   safe to repeat

@@ -1,4 +1,5 @@
 // A user's own account.
+import editing { Draft }
 import widgets/toasts
 import ../../src/account
 import ./layout { Field, Shell }
@@ -11,21 +12,29 @@ view AccountScreen() at "/account" in Shell {
   <div class="columns">
     <section>
       <h2>"Name"</h2>
-      <form
-        on.submit={
-          await Server.account.rename(form)
-          toasts.show("Your name has been changed.", kind: :success)
-        }
-      >
-        <Field label="Your name" name="name" value={@me.name} required autocomplete="name"/>
-        <footer><button>"Change name"</button></footer>
-      </form>
+      <NameForm name={@me.name}/>
     </section>
     <section>
       <h2>"Password"</h2>
       <PasswordForm/>
     </section>
   </div>
+}
+
+view NameForm(name: account.UserName) {
+  var draft = Draft.of(name)
+
+  <form
+    edits={edit @draft}
+    key={1}
+    on.submit={
+      await Server.account.rename(form)
+      toasts.show("Your name has been changed.", kind: :success)
+    }
+  >
+    <Field label="Your name" value={edit @draft} required autocomplete="name"/>
+    <footer><button>"Change name"</button></footer>
+  </form>
 }
 
 view PasswordForm() {
