@@ -1,6 +1,33 @@
 // Who may do what. Everyone who is signed in was invited, and may read all of the dam's records. An
 // export that's only for engineers takes `Staff`. Every other test of who the user is goes here.
+import calls
 import server/backend { User }
 import ./roles
+import ./state { Round, State }
 
 pub fn is_engineer(user: User) -> Bool { roles.with_rank(user.role) is :engineer }
+
+pub type RoundAction = correct | delete
+
+// Returns why `user` may not do this to the round, or none if they may. Queries ask this too, so
+// the page offers only what the server would allow.
+pub fn round_refusal(user: User, round: Round, action: RoundAction) -> Str? {
+  round_rules(action, is_author: round.author_id == user.id)
+}
+
+// The first row that matches wins.
+table round_rules(action: RoundAction, is_author: Bool) -> Str? {
+  :correct | false => "Only the person who reported a round can correct it."
+  :delete  | false => "Only the person who reported a round can delete it."
+  _        | true  => none
+}
+
+pub fn round_to_read(db: State, _user: User, id: Str) -> Round {
+  db.rounds.get(id) else fail calls.not_found("That round has been deleted.")
+}
+
+pub fn round_to_change(db: State, user: User, id: Str, action: RoundAction) -> Round {
+  round = round_to_read(db, user, id)
+  if round_refusal(user, round, action) is some(reason) { fail calls.forbidden(reason) }
+  round
+}

@@ -2,14 +2,16 @@ import server/access_test { Customer }
 import server/scenarios { anonymous }
 import server/two_worlds
 import ./account { engineer }
+import ./drains { add_drain }
 import ./main { play }
 import ./people { attendant, invited }
+import ./reporting { amend, report_on }
 
 // This finds each export by itself, and fails if a visitor or someone who has left can use one, or
 // an attendant can use one that's for engineers.
 test "each route is kept to those who may use it" with scenarios {
   set_time_limit(5m)
-  access_test.run(play, set_up_users, [
+  access_test.run(play_with_a_drain, set_up_users, [
     :shared("/_calls/reset/*"),
     :shared("/_calls/drains/list"),
   ])
@@ -30,12 +32,23 @@ test "only an engineer can tell what someone's email address is" with scenarios 
   })
 }
 
+fn play_with_a_drain(scene: fn()) {
+  play(() => {
+    _ = add_drain(engineer(), "Toe")
+    scene()
+  })
+}
+
 // This is called for each of two users, on one server. If the test can't make an export work, it
 // prints a line to add here, and a release waits for that.
 fn set_up_users(name: Str) -> Customer {
   (user, signed_out, first) = (attendant(name), attendant("old-{name}"), engineer())
   expect signed_out.post("/_calls/sign_out", "").status() == 204
   (leaver, leaver_id) = invited("left-{name}", :engineer)
+
+  // A drain has one reading for each time, so each user reports on a day of their own.
+  (toe, day) = (copy user.send(Server.drains.list())[0].id, name.size)
+  _ = amend(user, report_on(user, day, 200.00, [(toe, 4.00)]), it => it.level = 201.00)
   Customer {
     people: [user],
     staff: [copy first],

@@ -3,7 +3,10 @@
 import server/members
 import server/saved_state
 import server/store
+import ../share/terms { Weather }
+import ../share/units { Flow, Level }
 import ./roles { Role }
+import ./rules
 
 // A form shows the message that follows each `where`.
 pub type UserName = Text
@@ -17,11 +20,36 @@ pub type Note = Text where it.char_count() <= 500, "Keep this to 500 characters.
 // A retired drain is left off new rounds, and keeps its readings.
 pub data Drain { name: Name, location: Note, is_retired: Bool = false }
 
+// One person's walk past the drains. Its readings share its time and its lake level.
+pub data Round { author_id: Text, taken_at: Moment, level: Level, weather: Weather?, note: Note }
+
+pub data RoundIndexes { taken_at: store.Index<Moment> }
+
+pub RoundIndexes is store.Indexes<Text, Round> {
+  fn add_keys(edit self, _id: Text, round: Round) { @taken_at.add(round.taken_at) }
+}
+
+// Cloudy water may be carrying soil out of the dam, whatever its flow.
+pub data Measurement { flow: Flow, is_cloudy: Bool = false, note: Note = "" }
+
+pub data Reading { measurement: Measurement }
+
+// The ids of a reading's round and its drain.
+pub type ReadingKey = (Text, Text)
+
+pub data ReadingIndexes { drain: store.Index<Text> }
+
+pub ReadingIndexes is store.Indexes<ReadingKey, Reading> {
+  fn add_keys(edit self, key: ReadingKey, _reading: Reading) { @drain.add(key.1) }
+}
+
 // Everyone who is signed in may see all of these rows.
 pub type State {
   // By user id. Show these to others, and not email addresses.
   pub names: store.Table<Text, UserName> = store.Table(),
   pub drains: store.Table<Text, Drain> = store.Table(),  // by id, in the order that they were added
+  pub rounds: store.Table<Text, Round, store.InMemory, RoundIndexes> = store.Table(),  // by id
+  pub readings: store.Table<ReadingKey, Reading, store.InMemory, ReadingIndexes> = store.Table(),
 }
 
 pub State is store.Tables
@@ -46,7 +74,7 @@ pub State is saved_state.Stored {
   // saved. Each `proved require` has the prover show that no mutation can break its rule.
   fn rules(before: State, after: State, edit tx: saved_state.Tx) {
     // A new table won't compile until it's listed here.
-    State { names, drains } = after
+    State { names, drains, rounds, readings: _ } = after
     is_engineer = tx.role >= Role.engineer.rank()
 
     only_own_name = names.all_changes(before.names, (member_id, _, _) => member_id == tx.user_id)
@@ -55,5 +83,22 @@ pub State is saved_state.Stored {
     same_drains = drains.all_changes(before.drains, (_, _, _) => false)
     kept_setup = tx.keeps_rule("only an engineer sets up the dam", same_drains or is_engineer)
     proved require kept_setup
+
+    by_author = rules.are_changed_by_author(before, after, tx.user_id)
+    kept_authors = tx.keeps_rule("only its author reports, corrects or deletes a round", by_author)
+    proved require kept_authors
+
+    not_ahead = rounds.all_new_values(
+      before.rounds,
+      round => round.taken_at,
+      taken_at => taken_at <= tx.now + rules.fast_clock,
+    )
+    kept_times = tx.keeps_rule("no round is dated in the future", not_ahead)
+    proved require kept_times
+  }
+
+  // These run after every change too, and on all of the rows when a new release starts.
+  fn invariants(before: State, after: State, edit checks: saved_state.Checks) {
+    checks.guard_rule("a reading's round and drain exist", rules.have_no_orphans(before, after))
   }
 }

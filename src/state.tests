@@ -6,8 +6,17 @@ const now = Moment.epoch() + 1000h
 fn sample_state() -> State {
   var sample = State {}
   sample.drains.insert("toe", Drain { name: "Toe", location: "" })
+  sample.drains.insert("weir", Drain { name: "Weir", location: "" })
+  sample.rounds.insert("monday", round_by("ann"))
+  sample.readings.insert(("monday", "toe"), reading_of(4.00))
   sample
 }
+
+fn round_by(author_id: Str, taken_at: Moment = Moment.epoch(), level: Level = 200.00) -> Round {
+  Round { author_id, taken_at, level, weather: none, note: "" }
+}
+
+fn reading_of(flow: Flow) -> Reading { Reading { measurement: Measurement { flow } } }
 
 // Returns whether the rules let this user make this edit. Eve is an engineer, and the rest aren't.
 fn is_allowed(user_id: Str, make_edit: fn(edit State)) -> Bool {
@@ -28,4 +37,34 @@ test "only an engineer sets up the dam" {
   (id, drain) = (each("toe", "new"), Drain { name: "Gallery", location: "" })
   expect is_allowed("eve", db => db.drains.put(id, drain))
   expect not is_allowed("ann", db => db.drains.put(id, drain))
+}
+
+test "nobody reports a round in someone else's name, or takes one over" {
+  expect is_allowed("bo", db => db.rounds.put("new", round_by("bo")))
+  expect not is_allowed(each("bo", "eve"), db => db.rounds.put("new", round_by("ann")))
+  expect not is_allowed(each("ann", "bo"), db => db.rounds.put("monday", round_by("bo")))
+}
+
+test "only its author corrects or deletes a round" {
+  user = each("ann", "bo", "eve")
+  expect (user == "ann") == is_allowed(user, db => match each(1, 2, 3, 4) {
+    1 => db.rounds.put("monday", round_by("ann", level: 201.00))
+    2 => db.readings.put(("monday", "toe"), reading_of(9.00))
+    3 => db.readings.put(("monday", "weir"), reading_of(9.00))
+    else => {
+      db.readings.remove(("monday", "toe"))
+      db.rounds.remove("monday")
+    }
+  })
+}
+
+test "no round is dated in the future" {
+  expect is_allowed("ann", db => db.rounds.put("new", round_by("ann", now + 10m)))
+  expect not is_allowed("ann", db => db.rounds.put("new", round_by("ann", now + 11m)))
+}
+
+test "a reading's round and drain exist" {
+  expect not is_allowed("ann", db => db.rounds.remove("monday"))
+  expect not is_allowed("eve", db => db.drains.remove("toe"))
+  expect not is_allowed("ann", db => db.readings.put(("monday", "nowhere"), reading_of(1.00)))
 }

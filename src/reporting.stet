@@ -1,0 +1,129 @@
+// Reporting a round, and correcting or deleting one's own.
+import calls { Edit, Seen }
+import time
+import server/backend { Tx, User }
+import ../share/terms { Weather }
+import ../share/units { Flow, Level }
+import ./access
+import ./drains
+import ./rules
+import ./state { Measurement, Note, Reading, Round, State }
+
+// One drain's line on a sheet. A drain that wasn't measured has no flow.
+pub data Entry { key drain_id: Text, flow: Flow? = none, is_cloudy: Bool = false, note: Note = "" }
+
+// A round as its author fills it in.
+pub data Sheet {
+  taken_at: Moment,
+  level: Level,
+  weather: Weather? = none,
+  note: Note = "",
+  entries: List<Entry>,
+}
+
+// An earlier year than this is a slip of the finger.
+const earliest_year = 1900
+
+export query sheet(user: User, db: State, id: Text) -> Sheet {
+  sheet_of(db, id, access.round_to_change(db, user, id, :correct))
+}
+
+// Returns the new round's id.
+export mutation report(user: User, edit db: State, edit tx: Tx, filled: Sheet) -> Text {
+  id = tx.new_id()
+  check(db, id, filled, tx.now)
+  db.rounds.insert(id, round_of(filled, user.id))
+  save_entries(edit db, id, filled.entries)
+  id
+}
+
+export mutation correct(
+  user: User,
+  edit db: State,
+  edit tx: Tx,
+  id: Text,
+  change: Edit<Sheet>,
+) -> Sheet {
+  saved = access.round_to_change(db, user, id, :correct)
+  filled = change.over(sheet_of(db, id, saved))
+  check(db, id, filled, tx.now)
+  corrected = round_of(filled, saved.author_id)
+  db.rounds.put(id, corrected)
+  save_entries(edit db, id, filled.entries)
+  sheet_of(db, id, corrected)
+}
+
+export mutation delete(user: User, edit db: State, id: Text, seen: Seen<Sheet>) {
+  if not db.rounds.has(id) { return }
+  seen.check_unchanged(sheet_of(db, id, access.round_to_change(db, user, id, :delete)))
+  for key in db.readings.all().under(id).keys() { db.readings.remove(key) }
+  db.rounds.remove(id)
+}
+
+// It has a line for each drain that's in use, and for any retired one that the round measured.
+pub fn sheet_of(db: State, id: Str, round: Round) -> Sheet {
+  var entries = List<Entry>()
+  for drain in drains.all(db) {
+    if db.readings.get((id, drain.id)) is some(reading) {
+      Measurement { flow, is_cloudy, note } = reading.measurement
+      entries.push(Entry { drain_id: drain.id, flow, is_cloudy, note })
+    } else if not drain.details.is_retired {
+      entries.push(Entry { drain_id: drain.id })
+    }
+  }
+
+  Round { taken_at, level, weather, note, .. } = round
+  Sheet { taken_at, level, weather, note, entries }
+}
+
+fn round_of(filled: Sheet, author_id: Str) -> Round {
+  Sheet { taken_at, level, weather, note, .. } = filled
+  Round { author_id, taken_at, level, weather, note }
+}
+
+fn check(db: State, round_id: Str, filled: Sheet, now: Moment) {
+  if filled.taken_at > now + rules.fast_clock {
+    fail calls.invalid("That time hasn't come yet.", field: "taken_at")
+  }
+
+  if time.date(filled.taken_at).year < earliest_year {
+    fail calls.invalid("Check the year.", field: "taken_at")
+  }
+
+  if filled.entries.all(entry => entry.flow is none) {
+    fail calls.invalid("Enter the flow of at least one drain.")
+  }
+
+  var listed = Set<Text>()
+  for position, entry in filled.entries {
+    (name, field) = (drains.find(db, entry.drain_id).details.name, "entries[{position}].flow")
+    if listed.has(entry.drain_id) { fail calls.invalid("{name} is listed twice.") }
+    listed.add(entry.drain_id)
+
+    if entry.flow is none and (entry.is_cloudy or not entry.note.is_blank()) {
+      fail calls.invalid("Enter a flow for {name}, or use the round's note instead.", field: field)
+    }
+
+    if entry.flow is not none and is_reported(db, round_id, entry.drain_id, filled.taken_at) {
+      fail calls.invalid("{name} already has a reading from that time.", field: field)
+    }
+  }
+}
+
+// One measurement that was reported three times would otherwise make a band by itself.
+fn is_reported(db: State, round_id: Str, drain_id: Str, taken_at: Moment) -> Bool {
+  same_time = db.rounds.all_with_key(it => it.taken_at, taken_at).keys()
+  same_time.any(other_id => other_id != round_id and db.readings.has((other_id, drain_id)))
+}
+
+fn save_entries(edit db: State, round_id: Str, entries: [Entry]) {
+  for entry in entries {
+    Entry { drain_id, is_cloudy, note, .. } = entry
+    if entry.flow is some(flow) {
+      measurement = Measurement { flow, is_cloudy, note }
+      db.readings.put((round_id, drain_id), Reading { measurement })
+    } else {
+      db.readings.remove((round_id, drain_id))
+    }
+  }
+}
