@@ -7,3 +7,11 @@ pub table Weather | label: Str {
   heavy_rain      | "Heavy rain"
   thaw            | "Snowmelt"
 }
+
+// What an engineer makes of a reading. Only a `normal` one goes into the band. A `concern` is a
+// true reading that isn't normal, and a `faulty` one was measured or written down wrongly.
+pub table Verdict | label: Str {
+  normal          | "Accepted as normal"
+  concern         | "Not normal"
+  faulty          | "Set aside as faulty"
+}

@@ -12,14 +12,15 @@ pub type RoundAction = correct | delete
 // Returns why `user` may not do this to the round, or none if they may. Queries ask this too, so
 // the page offers only what the server would allow.
 pub fn round_refusal(user: User, round: Round, action: RoundAction) -> Str? {
-  round_rules(action, is_author: round.author_id == user.id)
+  round_rules(action, is_author: round.author_id == user.id, is_locked: round.is_locked)
 }
 
 // The first row that matches wins.
-table round_rules(action: RoundAction, is_author: Bool) -> Str? {
-  :correct | false => "Only the person who reported a round can correct it."
-  :delete  | false => "Only the person who reported a round can delete it."
-  _        | true  => none
+table round_rules(action: RoundAction, is_author: Bool, is_locked: Bool) -> Str? {
+  :correct | false | _    => "Only the person who reported a round can correct it."
+  :delete  | false | _    => "Only the person who reported a round can delete it."
+  :delete  | true  | true => "An engineer has reviewed part of this round, so it can't be deleted."
+  _        | true  | _    => none
 }
 
 pub fn round_to_read(db: State, _user: User, id: Str) -> Round {

@@ -52,7 +52,11 @@ fn set_up_users(name: Str) -> Customer {
   Customer {
     people: [user],
     staff: [copy first],
-    staff_only: ["/_calls/people/*", "/_calls/drains/* except /_calls/drains/list"],
+    staff_only: [
+      "/_calls/people/*",
+      "/_calls/reviewing/*",
+      "/_calls/drains/* except /_calls/drains/list",
+    ],
     refused: [(signed_out, "/_calls/account/me")],
     leavers: [(leaver, first.new_call(Server.people.set_disabled(leaver_id, true)))],
   }

@@ -7,7 +7,7 @@ import ../share/units { Flow, Level }
 import ./access
 import ./drains
 import ./rules
-import ./state { Measurement, Note, Reading, Round, State }
+import ./state { Measurement, Note, Reading, ReadingKey, Round, State }
 
 // One drain's line on a sheet. A drain that wasn't measured has no flow.
 pub data Entry { key drain_id: Text, flow: Flow? = none, is_cloudy: Bool = false, note: Note = "" }
@@ -47,8 +47,17 @@ export mutation correct(
   saved = access.round_to_change(db, user, id, :correct)
   filled = change.over(sheet_of(db, id, saved))
   check(db, id, filled, tx.now)
-  corrected = round_of(filled, saved.author_id)
-  db.rounds.put(id, corrected)
+  corrected = Round { ..round_of(filled, saved.author_id), is_locked: saved.is_locked }
+  if corrected != saved {
+    if saved.is_locked {
+      fail calls.forbidden(
+        "An engineer has reviewed part of this round, so only its other readings can be changed."
+      )
+    }
+
+    db.rounds.put(id, corrected)
+  }
+
   save_entries(edit db, id, filled.entries)
   sheet_of(db, id, corrected)
 }
@@ -56,7 +65,7 @@ export mutation correct(
 export mutation delete(user: User, edit db: State, id: Text, seen: Seen<Sheet>) {
   if not db.rounds.has(id) { return }
   seen.check_unchanged(sheet_of(db, id, access.round_to_change(db, user, id, :delete)))
-  for key in db.readings.all().under(id).keys() { db.readings.remove(key) }
+  for key in db.readings.all().under(id).keys() { save_reading(edit db, key, none) }
   db.rounds.remove(id)
 }
 
@@ -104,26 +113,43 @@ fn check(db: State, round_id: Str, filled: Sheet, now: Moment) {
       fail calls.invalid("Enter a flow for {name}, or use the round's note instead.", field: field)
     }
 
-    if entry.flow is not none and is_reported(db, round_id, entry.drain_id, filled.taken_at) {
+    if entry.flow is not none and is_repeat(db, (round_id, entry.drain_id), filled.taken_at) {
       fail calls.invalid("{name} already has a reading from that time.", field: field)
     }
   }
 }
 
-// One measurement that was reported three times would otherwise make a band by itself.
-fn is_reported(db: State, round_id: Str, drain_id: Str, taken_at: Moment) -> Bool {
-  same_time = db.rounds.all_with_key(it => it.taken_at, taken_at).keys()
-  same_time.any(other_id => other_id != round_id and db.readings.has((other_id, drain_id)))
+// One measurement that was reported three times would otherwise make a band by itself. A faulty
+// reading doesn't count, so that it can be reported again correctly.
+fn is_repeat(db: State, key: ReadingKey, taken_at: Moment) -> Bool {
+  (round_id, drain_id) = key
+  if db.readings.get(key)?.verdict() is not none { return false }
+  db.rounds.all_with_key(it => it.taken_at, taken_at).keys().any(other_id => {
+    other_id != round_id
+      and db.readings.get((other_id, drain_id)) is some(other)
+      and other.verdict() != :faulty
+  })
 }
 
 fn save_entries(edit db: State, round_id: Str, entries: [Entry]) {
   for entry in entries {
     Entry { drain_id, is_cloudy, note, .. } = entry
-    if entry.flow is some(flow) {
-      measurement = Measurement { flow, is_cloudy, note }
-      db.readings.put((round_id, drain_id), Reading { measurement })
-    } else {
-      db.readings.remove((round_id, drain_id))
-    }
+    measurement = entry.flow.map(flow => Measurement { flow, is_cloudy, note })
+    save_reading(edit db, (round_id, drain_id), measurement)
+  }
+}
+
+// Adds or changes a reading, or removes it if there's no measurement.
+fn save_reading(edit db: State, key: ReadingKey, measurement: Measurement?) {
+  saved = db.readings.get(key)
+  if saved?.measurement == measurement { return }
+  if saved?.verdict() is not none {
+    name = drains.find(db, key.1).details.name
+    fail calls.forbidden("An engineer has reviewed the reading for {name}, so it can't be changed.")
+  }
+
+  match measurement {
+    some(measured) => db.readings.put(key, Reading { measurement: measured })
+    none => db.readings.remove(key)
   }
 }

@@ -1,14 +1,16 @@
 // The longer tests that `State.rules` and `State.invariants` make. Each compares the State before a
 // change with the State after it. In their closures, a row is none if it didn't or doesn't exist.
-import ./state { State }
+import ./state { Reading, Review, Round, State }
 
 // How far ahead of the server's clock a phone's may be.
 pub const fast_clock = 10m
 
 pub fn are_changed_by_author(before: State, after: State, user_id: Str) -> Bool {
   own_rounds = after.rounds.all_changes(before.rounds, (_, old_round, new_round) => {
-    (old_round is none or old_round?.author_id == user_id)
-      and (new_round is none or new_round?.author_id == user_id)
+    is_only_locked = old_round is some(round) and new_round == Round { ..round, is_locked: true }
+    is_only_locked
+      or ((old_round is none or old_round?.author_id == user_id)
+        and (new_round is none or new_round?.author_id == user_id))
   })
 
   own_readings = after.readings.all_changes(before.readings, (key, old_reading, new_reading) => {
@@ -18,6 +20,31 @@ pub fn are_changed_by_author(before: State, after: State, user_id: Str) -> Bool 
   })
 
   own_rounds and own_readings
+}
+
+pub fn reviews_of(reading: Reading?) -> List<Review> { reading?.reviews else [] }
+
+pub fn are_verdicts_on_record(before: State, after: State, user_id: Str) -> Bool {
+  after.readings.all_changes(before.readings, (_, old_reading, new_reading) => {
+    (earlier, current) = (reviews_of(old_reading), reviews_of(new_reading))
+    earlier.size <= current.size
+      and current[..earlier.size] == earlier
+      and current[earlier.size..].all(review => review.engineer_id == user_id)
+  })
+}
+
+// A reading's time and lake level are in its round, so that has to be locked along with it.
+pub fn do_reviewed_readings_stay(before: State, after: State) -> Bool {
+  same_measurements = after.readings.all_changes(before.readings, (_, old_reading, new_reading) => {
+    reviews_of(old_reading).is_empty() or new_reading?.measurement == old_reading?.measurement
+  })
+
+  rounds_get_locked = after.readings.all_changes(before.readings, (key, _, reading) => {
+    reviews_of(reading).is_empty() or after.rounds.get(key.0)?.is_locked == true
+  })
+
+  same_rounds = after.rounds.all_old_rows(before.rounds, round => not round.is_locked)
+  same_measurements and rounds_get_locked and same_rounds
 }
 
 pub fn have_no_orphans(before: State, after: State) -> Bool {

@@ -3,7 +3,7 @@
 import server/members
 import server/saved_state
 import server/store
-import ../share/terms { Weather }
+import ../share/terms { Verdict, Weather }
 import ../share/units { Flow, Level }
 import ./roles { Role }
 import ./rules
@@ -20,8 +20,16 @@ pub type Note = Text where it.char_count() <= 500, "Keep this to 500 characters.
 // A retired drain is left off new rounds, and keeps its readings.
 pub data Drain { name: Name, location: Note, is_retired: Bool = false }
 
-// One person's walk past the drains. Its readings share its time and its lake level.
-pub data Round { author_id: Text, taken_at: Moment, level: Level, weather: Weather?, note: Note }
+// One person's walk past the drains. Its readings share its time and its lake level, so it locks
+// when the first of them gets a verdict.
+pub data Round {
+  author_id: Text,
+  taken_at: Moment,
+  level: Level,
+  weather: Weather?,
+  note: Note,
+  is_locked: Bool = false,
+}
 
 pub data RoundIndexes { taken_at: store.Index<Moment> }
 
@@ -32,7 +40,13 @@ pub RoundIndexes is store.Indexes<Text, Round> {
 // Cloudy water may be carrying soil out of the dam, whatever its flow.
 pub data Measurement { flow: Flow, is_cloudy: Bool = false, note: Note = "" }
 
-pub data Reading { measurement: Measurement }
+pub data Review { verdict: Verdict, note: Note, engineer_id: Text, given_at: Moment }
+
+// The reviews are in the order that they were given.
+pub data Reading { measurement: Measurement, reviews: List<Review> = [] }
+
+// The latest verdict is the one that counts. It's none while the reading waits for an engineer.
+pub fn Reading.verdict(self) -> Verdict? { @reviews.last()?.verdict }
 
 // The ids of a reading's round and its drain.
 pub type ReadingKey = (Text, Text)
@@ -74,7 +88,7 @@ pub State is saved_state.Stored {
   // saved. Each `proved require` has the prover show that no mutation can break its rule.
   fn rules(before: State, after: State, edit tx: saved_state.Tx) {
     // A new table won't compile until it's listed here.
-    State { names, drains, rounds, readings: _ } = after
+    State { names, drains, rounds, readings } = after
     is_engineer = tx.role >= Role.engineer.rank()
 
     only_own_name = names.all_changes(before.names, (member_id, _, _) => member_id == tx.user_id)
@@ -95,6 +109,21 @@ pub State is saved_state.Stored {
     )
     kept_times = tx.keeps_rule("no round is dated in the future", not_ahead)
     proved require kept_times
+
+    same_verdicts = readings.all_changes(before.readings, (_, old_reading, new_reading) => {
+      rules.reviews_of(old_reading) == rules.reviews_of(new_reading)
+    })
+
+    kept_verdicts = tx.keeps_rule("only an engineer gives a verdict", same_verdicts or is_engineer)
+    proved require kept_verdicts
+
+    on_record = rules.are_verdicts_on_record(before, after, tx.user_id)
+    kept_record = tx.keeps_rule("a verdict is signed, and is never erased", on_record)
+    proved require kept_record
+
+    stay_locked = rules.do_reviewed_readings_stay(before, after)
+    kept_locks = tx.keeps_rule("a reading that has a verdict is never edited", stay_locked)
+    proved require kept_locks
   }
 
   // These run after every change too, and on all of the rows when a new release starts.

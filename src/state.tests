@@ -3,13 +3,24 @@
 
 const now = Moment.epoch() + 1000h
 
+// Ann has reported two rounds, and Eve has accepted the reading in Sunday's.
 fn sample_state() -> State {
   var sample = State {}
   sample.drains.insert("toe", Drain { name: "Toe", location: "" })
   sample.drains.insert("weir", Drain { name: "Weir", location: "" })
   sample.rounds.insert("monday", round_by("ann"))
   sample.readings.insert(("monday", "toe"), reading_of(4.00))
+  sample.rounds.insert("sunday", round_by("ann"))
+  sample.readings.insert(("sunday", "toe"), reading_of(5.00))
+  accept(edit sample, "sunday", "eve")
   sample
+}
+
+// Accepts a round's reading of the toe drain, with none of the mutation's checks.
+fn accept(edit db: State, round_id: Str, engineer_id: Str) {
+  review = Review { verdict: :normal, note: "", engineer_id, given_at: now }
+  _ = db.readings.update((round_id, "toe"), reading => reading.reviews.push(review))
+  _ = db.rounds.update(round_id, round => round.is_locked = true)
 }
 
 fn round_by(author_id: Str, taken_at: Moment = Moment.epoch(), level: Level = 200.00) -> Round {
@@ -67,4 +78,38 @@ test "a reading's round and drain exist" {
   expect not is_allowed("ann", db => db.rounds.remove("monday"))
   expect not is_allowed("eve", db => db.drains.remove("toe"))
   expect not is_allowed("ann", db => db.readings.put(("monday", "nowhere"), reading_of(1.00)))
+}
+
+test "only an engineer gives a verdict" {
+  expect is_allowed("eve", db => accept(edit db, each("monday", "sunday"), "eve"))
+  expect not is_allowed("ann", db => accept(edit db, "monday", each("ann", "eve")))
+}
+
+test "a verdict is signed, and is never erased" {
+  expect not is_allowed("eve", db => accept(edit db, "monday", "another engineer"))
+  expect not is_allowed("eve", db => db.readings.put(("sunday", "toe"), reading_of(5.00)))
+  expect not is_allowed("eve", db => {
+    _ = db.readings.update(("sunday", "toe"), reading => reading.reviews[0].verdict = :faulty)
+  })
+}
+
+test "a reading that has a verdict is never edited, and nor are its time and its lake level" {
+  expect not is_allowed(each("ann", "eve"), db => {
+    _ = match each(1, 2, 3, 4) {
+      1 => db.readings.update(("sunday", "toe"), reading => reading.measurement.flow = 9.00)
+      2 => db.rounds.update("sunday", round => round.level = 201.00)
+      3 => db.rounds.update("sunday", round => round.taken_at = now)
+      else => db.rounds.update("sunday", round => round.is_locked = false)
+    }
+  })
+
+  expect not is_allowed("ann", db => db.readings.remove(("sunday", "toe")))
+  expect is_allowed("ann", db => db.readings.put(("sunday", "weir"), reading_of(1.00)))
+}
+
+test "a verdict can't leave its round unlocked" {
+  expect not is_allowed("eve", db => {
+    accept(edit db, "monday", "eve")
+    db.rounds.put("monday", round_by("ann"))
+  })
 }

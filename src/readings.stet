@@ -1,0 +1,37 @@
+// A reading as the page knows it.
+import calls
+import ../share/units { Flow, Level }
+import ./state { Reading, ReadingKey, Round, State }
+
+// All that an engineer's verdict depends on. The page sends this back with the verdict, which is
+// refused if any of it has changed.
+pub data Facts {
+  round_id: Text,
+  drain_id: Text,
+  taken_at: Moment,
+  level: Level,
+  flow: Flow,
+  is_cloudy: Bool,
+  note: Text,
+  review_count: Int,
+}
+
+pub fn Facts.new(key: ReadingKey, round: Round, reading: Reading) -> Facts {
+  state.Measurement { flow, is_cloudy, note } = reading.measurement
+  Facts {
+    round_id: key.0,
+    drain_id: key.1,
+    taken_at: round.taken_at,
+    level: round.level,
+    flow,
+    is_cloudy,
+    note,
+    review_count: reading.reviews.size,
+  }
+}
+
+pub fn find(db: State, key: ReadingKey) -> (Round, Reading) {
+  (some(round), some(reading)) = (db.rounds.get(key.0), db.readings.get(key))
+    else fail calls.not_found("That reading has been deleted.")
+  (round, reading)
+}

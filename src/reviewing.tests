@@ -1,0 +1,132 @@
+import tasks
+import server/scenarios { TestClient, kill, start }
+import ../share/units { Flow }
+import ./account { engineer }
+import ./drains { add_drain }
+import ./main { play }
+import ./people { attendant, invited }
+import ./reporting { Entry, amend, february, report_on }
+
+with scenarios
+
+// Ann's round on the 3rd, with the lake at 200 m, in which the toe drain gave 4 L/min and the
+// weir 7.
+data Scene { eve: TestClient, ann: TestClient, round_id: Text, toe: Facts, weir: Facts }
+
+fn set_scene() -> Scene {
+  (eve, ann) = (engineer(), attendant("ann"))
+  (toe, weir) = (add_drain(eve, "Toe"), add_drain(eve, "Weir"))
+  round_id = report_on(ann, 3, 200.00, [(toe, 4.00), (weir, 7.00)])
+  Scene {
+    eve,
+    ann,
+    round_id,
+    toe: facts_of(round_id, toe, 4.00),
+    weir: facts_of(round_id, weir, 7.00),
+  }
+}
+
+fn facts_of(round_id: Str, drain_id: Str, flow: Flow) -> Facts {
+  Facts {
+    round_id,
+    drain_id,
+    taken_at: february(3),
+    level: 200.00,
+    flow,
+    is_cloudy: false,
+    note: "",
+    review_count: 0,
+  }
+}
+
+pub fn give(reviewer: TestClient, verdict: Verdict, seen: List<Facts>, note: Note = "") {
+  reviewer.send(Server.reviewing.decide(Seen.of(seen), verdict, note))
+}
+
+test "an attendant can't give a verdict, and nor can an engineer who has been demoted" {
+  play(() => {
+    Scene { eve, ann, toe, .. } = set_scene()
+    (bo, bo_id) = invited("bo", :engineer)
+    eve.send(Server.people.set_role(bo_id, :attendant))
+    for user in [ann, bo] {
+      for verdict in Verdict.all {
+        expect give(user, verdict, [toe]) fails e and e.kind is :forbidden
+      }
+    }
+  })
+}
+
+test "any verdict locks a reading, its time and its level, even after a restart" {
+  play(() => {
+    Scene { eve, ann, round_id, toe, .. } = set_scene()
+    give(eve, each(:normal, :concern, :faulty), [toe])
+    kill()
+    start([])
+
+    reviewed = "An engineer has reviewed the reading for Toe, so it can't be changed."
+    expect amend(ann, round_id, it => it.entries[0].flow = 5.00) fails e and e.message == reviewed
+    expect amend(ann, round_id, it => it.entries[0].flow = none) fails e and e.message == reviewed
+    expect amend(ann, round_id, it => it.entries[0].note = "Hi") fails e and e.message == reviewed
+    expect amend(ann, round_id, it => it.level = 210.00) fails e and e.kind is :forbidden
+    expect amend(ann, round_id, it => it.taken_at = february(2)) fails e and e.kind is :forbidden
+    expect ann.send(
+      Server.reporting.delete(round_id, Seen.of(amend(ann, round_id, _ => {})))
+    ) fails e and e.message.contains("so it can't be deleted")
+
+    // The round's other reading is still its author's to correct.
+    corrected = amend(ann, round_id, it => it.entries[1].flow = 7.50)
+    expect corrected.entries.map(it => it.flow) == [4.00, 7.50]
+  })
+}
+
+test "if one of several readings has changed since it was seen, none is accepted" {
+  play(() => {
+    Scene { eve, ann, round_id, toe, weir } = set_scene()
+    _ = amend(ann, round_id, it => match each(1, 2, 3) {
+      1 => it.entries[1].flow = 70.00
+      2 => it.entries[1].is_cloudy = true
+      else => it.level = 190.00
+    })
+
+    expect give(eve, :normal, [toe, weir]) fails e and e.code == "changed_elsewhere"
+    _ = amend(ann, round_id, it => it.entries[0].flow = 4.10)
+  })
+}
+
+test "a verdict is refused if the reading has gone, is listed twice, or has a newer one" {
+  play(() => {
+    Scene { eve, ann, round_id, toe, weir } = set_scene()
+    _ = amend(ann, round_id, it => it.entries[1].flow = none)
+    expect give(eve, :normal, [weir]) fails e and e.message == "That reading has been deleted."
+    expect give(eve, :normal, [toe, toe]) fails e and e.message == "A reading is listed twice."
+    give(invited("bo", :engineer).0, :concern, [toe])
+    expect give(eve, :normal, [toe]) fails e and e.code == "changed_elsewhere"
+  })
+}
+
+test "when an acceptance races a correction, exactly one of them is saved" {
+  play(() => simulate(only: [], () => {
+    Scene { eve, ann, round_id, toe, .. } = set_scene()
+    saved = ann.send(Server.reporting.sheet(round_id))
+    var changed = copy saved
+    changed.entries[0].flow = 40.00
+    statuses = tasks.map_index(2, i => match i {
+      0 => eve.post_call(Server.reviewing.decide(Seen.of([toe]), :normal, "")).status()
+      else =>
+        ann.post_call(Server.reporting.correct(round_id, calls.Edit.of(saved, changed))).status()
+    })
+
+    expect statuses.count(status => status == 200) == 1
+    expect ann.send(Server.reporting.sheet(round_id))
+      == if statuses[0] == 200 { saved } else { changed }
+  }))
+}
+
+test "a reading that's set aside as faulty can be reported again for the same time" {
+  play(() => {
+    Scene { eve, ann, round_id, toe, .. } = set_scene()
+    give(eve, :faulty, [toe])
+    _ = report_on(ann, 3, 200.00, [(toe.drain_id, 0.40)])
+    _ = amend(ann, round_id, it => it.entries[1].flow = 7.50)
+  })
+}
