@@ -16,6 +16,9 @@
 /* The frame */
 .account { display: flex; align-items: center; gap: 0.5rem; color: inherit; text-decoration: none }
 
+/* Forms */
+.field { display: grid; gap: 0.25rem; align-content: start }
+
 /* A form whose fields and button share a line, where there's room. */
 .inline-form { display: flex; flex-flow: row wrap; align-items: end; gap: 0.75rem }
 .inline-form > div { flex: 1 1 11rem }

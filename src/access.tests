@@ -13,7 +13,7 @@ test "each route is kept to those who may use it" with scenarios {
   set_time_limit(5m)
   access_test.run(play_with_a_drain, set_up_users, [
     :shared("/_calls/reset/*"),
-    :shared("/_calls/drains/list"),
+    :shared("/_calls/dam/settings"), :shared("/_calls/drains/list"),
   ])
 }
 
@@ -53,6 +53,7 @@ fn set_up_users(name: Str) -> Customer {
     people: [user],
     staff: [copy first],
     staff_only: [
+      "/_calls/dam/update",
       "/_calls/people/*",
       "/_calls/reviewing/*",
       "/_calls/drains/* except /_calls/drains/list",

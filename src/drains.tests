@@ -18,7 +18,7 @@ pub fn retire(eve: TestClient, id: Str, name: Name) {
 
 test "an engineer adds drains, renames one and retires it" with test_tabs {
   play(() => {
-    tab = engineer().open_tab("/")
+    tab = engineer().open_tab("/setup")
     for name in ["Toe", "Gallery"] {
       tab.type("New drain", name)
       tab.click("Add drain")
@@ -37,7 +37,7 @@ test "two drains can't have the same name" with test_tabs {
   play(() => {
     eve = engineer()
     _ = add_drain(eve, "Toe")
-    tab = eve.open_tab("/")
+    tab = eve.open_tab("/setup")
     tab.type("New drain", " toe ")
     tab.click("Add drain")
     expect tab.is_visible("There's already a drain called Toe.")

@@ -3,6 +3,7 @@
 import server/members
 import server/saved_state
 import server/store
+import ../share/comparing { Tolerance }
 import ../share/terms { Verdict, Weather }
 import ../share/units { Flow, Level }
 import ./roles { Role }
@@ -59,6 +60,9 @@ pub ReadingIndexes is store.Indexes<ReadingKey, Reading> {
 
 // Everyone who is signed in may see all of these rows.
 pub type State {
+  pub dam_name: Name = "Our dam",
+  pub tolerance: Tolerance = Tolerance {},
+
   // By user id. Show these to others, and not email addresses.
   pub names: store.Table<Text, UserName> = store.Table(),
   pub drains: store.Table<Text, Drain> = store.Table(),  // by id, in the order that they were added
@@ -88,14 +92,16 @@ pub State is saved_state.Stored {
   // saved. Each `proved require` has the prover show that no mutation can break its rule.
   fn rules(before: State, after: State, edit tx: saved_state.Tx) {
     // A new table won't compile until it's listed here.
-    State { names, drains, rounds, readings } = after
+    State { dam_name, tolerance, names, drains, rounds, readings } = after
     is_engineer = tx.role >= Role.engineer.rank()
 
     only_own_name = names.all_changes(before.names, (member_id, _, _) => member_id == tx.user_id)
     tx.guard_rule("only an engineer can set someone else's name", only_own_name or is_engineer)
 
-    same_drains = drains.all_changes(before.drains, (_, _, _) => false)
-    kept_setup = tx.keeps_rule("only an engineer sets up the dam", same_drains or is_engineer)
+    same_setup = dam_name == before.dam_name
+      and tolerance == before.tolerance
+      and drains.all_changes(before.drains, (_, _, _) => false)
+    kept_setup = tx.keeps_rule("only an engineer sets up the dam", same_setup or is_engineer)
     proved require kept_setup
 
     by_author = rules.are_changed_by_author(before, after, tx.user_id)

@@ -48,6 +48,8 @@ test "only an engineer sets up the dam" {
   (id, drain) = (each("toe", "new"), Drain { name: "Gallery", location: "" })
   expect is_allowed("eve", db => db.drains.put(id, drain))
   expect not is_allowed("ann", db => db.drains.put(id, drain))
+  expect not is_allowed("ann", db => db.tolerance.margin = 100)
+  expect not is_allowed("ann", db => db.dam_name = "Ann's dam")
 }
 
 test "nobody reports a round in someone else's name, or takes one over" {

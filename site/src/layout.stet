@@ -36,7 +36,9 @@ pub view Shell(children: view()) in Layout {
       <a class="brand" href="/"><Icon name={icons.dam}/>"Seepage"</a>
       <nav>
         if @me.is_engineer {
-          <a href="/" aria-current={current("")}><Icon name={icons.settings_2}/>"Setup"</a>
+          <a href="/setup" aria-current={current("setup")}>
+            <Icon name={icons.settings_2}/>"Setup"
+          </a>
           <a href="/people" aria-current={current("people")}><Icon name={icons.users}/>"People"</a>
         }
       </nav>
@@ -60,4 +62,9 @@ fn current(section: Str) -> Literal? {
 
 // An input and its label. If what's typed is refused, Stet puts the reason after the label, inside
 // the div.
-pub view Field(label: Str, ...input) {<div><label>{label} <input .../></label></div>}
+pub view Field(label: Str, hint: Str = "", ...input) {
+  <div class="field">
+    <label>{label} <input .../></label>
+    if not hint.is_empty() { <small class="muted">{hint}</small> }
+  </div>
+}

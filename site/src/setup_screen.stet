@@ -1,79 +1,61 @@
 // Where an engineer sets up the dam.
 import editing { Draft }
-import icons { Icon }
-import widgets/dialog
-import ../../src/drains { Details, Drain }
+import widgets/toasts
+import ../../src/account
+import ../../src/dam { Settings }
+import ../../src/drains
+import ./drain_setup { DrainSetup }
 import ./layout { Field, Shell }
 
-view SetupScreen() at "/" in Shell {
+view SetupScreen() at "/setup" in Shell {
+  live me = await Server.account.me()
+  live settings = await Server.dam.settings()
   live all_drains = await Server.drains.list()
 
   <title>"Setup"</title>
   <h1>"Setup"</h1>
-  <section>
-    <h2>"Drains"</h2>
-    if @all_drains.is_empty() {
-      <p class="empty">"Add each drain, in the order that attendants walk past them."</p>
-    }
-    <ul class="list drain-list">
-      for drain in @all_drains { <DrainRow drain={drain}/> }
-    </ul>
-    <NewDrainForm/>
-  </section>
+  if @me.is_engineer {
+    <div class="columns">
+      <section class="wide">
+        <h2>"Drains"</h2>
+        <DrainSetup all_drains={@all_drains}/>
+      </section>
+      <section>
+        <h2>"The dam and its bands"</h2>
+        <SettingsForm settings={@settings}/>
+      </section>
+    </div>
+  } else {
+    <p class="empty">"Only an engineer can set up the dam."</p>
+  }
 }
 
-view DrainRow(drain: Drain) {
-  live details = drain.details
-  var is_editing = false
+view SettingsForm(settings: Settings) {
+  var draft = Draft.of(settings)
 
-  <li>
-    <div>{@details.name} <small>{@details.location}</small></div>
-    if @details.is_retired { <span class="badge">"Retired"</span> }
-    <button class="ghost small" aria-label="Edit {@details.name}" on.click={@is_editing = true}>
-      "Edit"
-    </button>
-    if @is_editing {
-      <DrainEditor drain={drain} on.close={@is_editing = false}/>
-    }
-  </li>
-}
-
-view NewDrainForm() {
   <form
-    class="inline-form"
+    edits={edit @draft}
     key={1}
     on.submit={
-      _ = await Server.drains.add(form)
-      form.reset()
+      await Server.dam.update(form)
+      toasts.show("Saved. Every reading is now compared in this way.", kind: :success)
     }
   >
-    <Field label="New drain" name="name" required autocomplete="off"/>
-    <Field label="Where it is" name="location" autocomplete="off"/>
-    <button><Icon name={icons.plus}/>"Add drain"</button>
+    <Field label="Dam's name" value={edit @draft.name} required/>
+    <Field
+      label="Nearby means within (m)"
+      hint="A reading is compared with earlier accepted ones whose lake level was this close, up or down."
+      inputmode="decimal"
+      value={edit @draft.reach}
+      required
+    />
+    <Field
+      label="Margin (%)"
+      hint="A band runs from the lowest of their flows to the highest, with this much more at each end."
+      inputmode="numeric"
+      value={edit @draft.margin}
+      required
+    />
+    <footer><button class="primary">"Save settings"</button></footer>
   </form>
-}
-
-view DrainEditor(drain: Drain, on.close) {
-  var draft = Draft.of(drain.details)
-
-  <dialog.Dialog aria-label="Edit this drain" on.close={on.close()}>
-    <form
-      edits={edit @draft}
-      key={drain.id}
-      on.submit={
-        await Server.drains.update(drain.id, form)
-        on.close()
-      }
-    >
-      <h2>"Edit this drain"</h2>
-      <Field label="Name" value={edit @draft.name} required/>
-      <Field label="Location" value={edit @draft.location}/>
-      <label><input type="checkbox" checked={edit @draft.is_retired}/> "Retired"</label>
-      <small class="muted">"A retired drain is left off new rounds. Its readings are kept."</small>
-      <footer>
-        <button type="button" on.click={on.close()}>"Cancel"</button>
-        <button class="primary">"Save drain"</button>
-      </footer>
-    </form>
-  </dialog.Dialog>
 }
