@@ -20,6 +20,8 @@ pub data Band { low: LitresAMinute, high: LitresAMinute }
 // These are in the order that they need attention.
 pub type Standing = above | below | no_comparison | within
 
+pub fn Standing.is_outside(self) -> Bool { self is :above | :below }
+
 pub data Comparison { standing: Standing, band: Band?, peer_count: Int }
 
 // A reading's peers are the ones that it's compared with.
@@ -93,15 +95,16 @@ spec fn is_comparable(other: Sample, reading: Sample, reach: Reach) -> Bool {
 // Returns the nearest such level: a higher lake for too much flow, and a lower one for too little.
 // This only explains a standing, and never changes it.
 pub fn level_where_ordinary(reading: Sample, standing: Standing, history: [Sample]) -> Level? {
+  if not standing.is_outside() { return none }
   earlier = history.filter(other => other.is_accepted and other.taken_at < reading.taken_at)
   is_in_range = earlier.any(other => other.flow <= reading.flow)
     and earlier.any(other => other.flow >= reading.flow)
   if not is_in_range { return none }
 
-  alike = earlier.filter(other => match standing {
-    :above => other.level > reading.level and other.flow >= reading.flow
-    :below => other.level < reading.level and other.flow <= reading.flow
-    :within | :no_comparison => false
+  alike = earlier.filter(other => if standing is :above {
+    other.level > reading.level and other.flow >= reading.flow
+  } else {
+    other.level < reading.level and other.flow <= reading.flow
   })
 
   alike.min_by(other => (other.level - reading.level).abs())?.level

@@ -22,3 +22,11 @@
 /* A form whose fields and button share a line, where there's room. */
 .inline-form { display: flex; flex-flow: row wrap; align-items: end; gap: 0.75rem }
 .inline-form > div { flex: 1 1 11rem }
+
+/* Each standing has one color, in badges and on plots alike. */
+.above { --tone: var(--destructive); --tone-soft: var(--destructive-soft) }
+.below { --tone: var(--warning); --tone-soft: var(--warning-soft) }
+.within { --tone: var(--success); --tone-soft: var(--success-soft) }
+.no_comparison { --tone: var(--muted-foreground); --tone-soft: var(--secondary) }
+.badge.standing { color: var(--tone); background: var(--tone-soft) }
+.flags { display: inline-flex; flex-wrap: wrap; gap: 0.25rem }

@@ -4,6 +4,8 @@ import calls { CallError }
 import site
 import ./layout { Plain }
 import ./account_screen
+import ./round_screen
+import ./rounds_screen
 import ./setup_screen
 import ./overview_screen
 import ./people_screen

@@ -35,6 +35,10 @@ pub view Shell(children: view()) in Layout {
     <header>
       <a class="brand" href="/"><Icon name={icons.dam}/>"Seepage"</a>
       <nav>
+        <a href="/" aria-current={current("")}><Icon name={icons.chart_scatter}/>"Drains"</a>
+        <a href="/rounds" aria-current={current("rounds")}>
+          <Icon name={icons.footprints}/>"Rounds"
+        </a>
         if @me.is_engineer {
           <a href="/setup" aria-current={current("setup")}>
             <Icon name={icons.settings_2}/>"Setup"

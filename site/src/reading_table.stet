@@ -1,0 +1,46 @@
+// The columns and cells that every table of readings shares.
+import locale
+import extra/data_table
+import extra/data_table { Column, FilterOption }
+import ../../share/comparing { Standing }
+import ../../src/history { Assessed }
+import ./wording { Flags, VerdictStatus, band_ends, figure, standing_label }
+
+pub const drain_column = data_table.column("drain_name", "Drain", filter: true)
+
+pub const when_columns: List<Column> = [
+  data_table.column("facts.taken_at", "Taken"),
+  data_table.column("author", "By", cell_class: "wide-only"),
+  data_table.column("facts.level", "Lake (m)"),
+]
+
+pub const comparison_columns: List<Column> = [
+  data_table.column("facts.flow", "Flow (L/min)"),
+  data_table.column("band", "Band", numeric: true, has_data: false),
+  data_table.column(
+    "comparison.standing",
+    "Standing",
+    options: Standing.all.map(it => FilterOption { value: it.name, label: standing_label(it) }),
+  ),
+]
+
+pub const verdict_column = data_table.column("verdict", "Verdict")
+pub const note_column = data_table.column("facts.note", "Note", sortable: false, cell_class: "wrap")
+
+pub fn reading_id(reading: Assessed) -> Text { "{reading.facts.round_id}/{reading.facts.drain_id}" }
+
+pub view ReadingCell(reading: Assessed, field: Str) {
+  facts = reading.facts
+
+  match field {
+    "drain_name" => "{reading.drain_name}"
+    "facts.taken_at" => "{locale.date_time(facts.taken_at)}"
+    "author" => "{reading.author}"
+    "facts.level" => "{locale.number(facts.level, decimals: 2)}"
+    "facts.flow" => "{figure(facts.flow)}"
+    "band" => "{band_ends(reading.comparison.band)}"
+    "comparison.standing" => <Flags reading={reading}/>
+    "verdict" => <VerdictStatus verdict={reading.verdict}/>
+    else => "{facts.note}"
+  }
+}

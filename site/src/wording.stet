@@ -1,0 +1,63 @@
+// How measurements and their standings are shown, on every screen.
+import icons { Icon }
+import locale
+import ../../share/comparing { Band, Standing }
+import ../../share/terms { Verdict }
+import ../../share/units { LitresAMinute, Metres }
+import ../../src/history { Assessed }
+
+pub fn metres(value: Metres) -> Text { "{locale.number(value, decimals: 2)} m" }
+
+// A flow with no unit, for where a heading gives that.
+pub fn figure(flow: LitresAMinute) -> Text { locale.number(flow, decimals: 2) }
+
+pub fn litres(flow: LitresAMinute) -> Text { "{figure(flow)} L/min" }
+
+pub fn band_ends(band: Band?) -> Text {
+  Band { low, high } = band else return "None"
+  "{figure(low)} to {figure(high)}"
+}
+
+pub table standing_label(standing: Standing) -> Str {
+  :above         => "Above its band"
+  :below         => "Below its band"
+  :no_comparison => "No comparison"
+  :within        => "In its band"
+}
+
+pub fn verdict_label(verdict: Verdict?) -> Str { verdict?.label else "Waiting for review" }
+
+// Each standing has a shape as well as a color.
+pub view StandingIcon(standing: Standing) {
+  match standing {
+    :above => <Icon name={icons.arrow_up}/>
+    :below => <Icon name={icons.arrow_down}/>
+    :no_comparison => <Icon name={icons.circle_dashed}/>
+    :within => <Icon name={icons.check}/>
+  }
+}
+
+pub view StandingBadge(standing: Standing) {
+  <span class="badge standing {standing.name}">
+    <StandingIcon standing={standing}/>
+    {standing_label(standing)}
+  </span>
+}
+
+pub view CloudyBadge() {
+  <span class="badge warning"><Icon name={icons.droplet}/>"Cloudy"</span>
+}
+
+pub view VerdictStatus(verdict: Verdict?) {
+  <span class="status" class.success={verdict == :normal} class.danger={verdict == :concern}>
+    {verdict_label(verdict)}
+  </span>
+}
+
+// A reading's standing, and whether its water was cloudy.
+pub view Flags(reading: Assessed) {
+  <span class="flags">
+    <StandingBadge standing={reading.comparison.standing}/>
+    if reading.facts.is_cloudy { <CloudyBadge/> }
+  </span>
+}
