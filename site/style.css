@@ -18,6 +18,7 @@
 
 /* Forms */
 .field { display: grid; gap: 0.25rem; align-content: start }
+.sheet-form { max-width: 52rem }
 
 /* A form whose fields and button share a line, where there's room. */
 .inline-form { display: flex; flex-flow: row wrap; align-items: end; gap: 0.75rem }

@@ -13,7 +13,8 @@ test "each route is kept to those who may use it" with scenarios {
   set_time_limit(5m)
   access_test.run(play_with_a_drain, set_up_users, [
     :shared("/_calls/reset/*"),
-    :shared("/_calls/rounds/*"), :shared("/_calls/dam/settings"), :shared("/_calls/drains/list"),
+    :shared("/_calls/rounds/*"), :shared("/_calls/guidance/*"), :shared("/_calls/dam/settings"),
+    :shared("/_calls/drains/list"),
   ])
 }
 

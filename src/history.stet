@@ -2,7 +2,7 @@
 // since a verdict on an earlier reading can change it.
 import fields
 import ../share/comparing
-import ../share/comparing { Comparison, Sample, Tolerance }
+import ../share/comparing { Band, Comparison, Sample, Tolerance }
 import ../share/terms { Verdict }
 import ../share/units { Level }
 import ./account
@@ -49,7 +49,7 @@ pub fn of_each_drain(db: State) -> Map<Text, History> {
 
 // `key` has to be one of this history's keys.
 pub fn History.assess(self, db: State, key: ReadingKey) -> Assessed {
-  (round, reading) = (round_of(db, key), db.readings.get(key) else panic("a history's keys exist"))
+  (round, reading) = (round_of(db, key), reading_at(db, key))
   sample = sample_of(round, reading)
   comparison = comparing.compare(sample, @accepted, @tolerance)
   Assessed {
@@ -60,6 +60,27 @@ pub fn History.assess(self, db: State, key: ReadingKey) -> Assessed {
     comparison,
     ordinary_at: comparing.level_where_ordinary(sample, comparison.standing, @accepted),
   }
+}
+
+// The band that a reading would have, if it were taken at this time and level.
+pub fn History.band_at(self, taken_at: Moment, level: Level) -> Band? {
+  flows = comparing.peer_flows(@accepted, taken_at, level, @tolerance.reach)
+  comparing.band_of(flows, @tolerance.margin)
+}
+
+// If the newest reading that has been judged normal or not normal is the latter, returns the
+// engineer's note on it, which may be empty.
+pub fn History.concern(self, db: State) -> Text? {
+  for key in reverse @keys {
+    review = reading_at(db, key).reviews.last() else continue
+    match review.verdict {
+      :concern => return review.note
+      :normal => return none
+      :faulty => continue
+    }
+  }
+
+  none
 }
 
 fn sample_of(round: Round, reading: Reading) -> Sample {
@@ -75,4 +96,8 @@ fn sample_of(round: Round, reading: Reading) -> Sample {
 
 fn round_of(db: State, key: ReadingKey) -> Round {
   db.rounds.get(key.0) else panic("a reading's round exists")
+}
+
+fn reading_at(db: State, key: ReadingKey) -> Reading {
+  db.readings.get(key) else panic("a history is used with the State that it was made from")
 }

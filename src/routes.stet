@@ -5,6 +5,7 @@ import ./account
 import ./account_mail
 import ./dam
 import ./drains
+import ./guidance
 import ./people
 import ./reset
 import ./reporting
@@ -24,6 +25,7 @@ pub fn add(edit router: backend.Router) {
   account.add_routes(edit router)
   dam.add_routes(edit router)
   drains.add_routes(edit router)
+  guidance.add_routes(edit router)
   people.add_routes(edit router)
   reporting.add_routes(edit router)
   reset.add_routes(edit router)

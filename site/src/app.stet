@@ -9,6 +9,7 @@ import ./rounds_screen
 import ./setup_screen
 import ./overview_screen
 import ./people_screen
+import ./report_screens
 import ./reset_screens
 import ./sign_in { SignInForm }
 

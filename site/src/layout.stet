@@ -36,6 +36,9 @@ pub view Shell(children: view()) in Layout {
       <a class="brand" href="/"><Icon name={icons.dam}/>"Seepage"</a>
       <nav>
         <a href="/" aria-current={current("")}><Icon name={icons.chart_scatter}/>"Drains"</a>
+        <a href="/report" aria-current={current("report")}>
+          <Icon name={icons.clipboard_pen}/>"Report"
+        </a>
         <a href="/rounds" aria-current={current("rounds")}>
           <Icon name={icons.footprints}/>"Rounds"
         </a>

@@ -27,6 +27,9 @@ view RoundScreen(id: Text) at "/rounds/{id}" in Shell {
       <p>"Reported by {@round.author}"</p>
     </hgroup>
     if @round.may_delete { <DeleteButton round={@round}/> }
+    if @round.may_correct {
+      <a class="button" href="/rounds/{id}/correct"><Icon name={icons.pencil}/>"Correct"</a>
+    }
   </header>
   <dl class="stats">
     <div><dt>"Lake level"</dt><dd>{metres(@sheet.level)}</dd></div>

@@ -1,0 +1,123 @@
+// The form for a round, as an attendant uses it.
+import test_tabs { BrowserTab, css }
+import server/scenarios { wait }
+import ./main { play }
+import ./people { attendant }
+import ./sample_dam { sample_dam, table_rows }
+
+with scenarios, test_tabs
+
+fn feedback(tab: BrowserTab) -> List<Text> { tab.texts(css(".stop-standing .badge")) }
+
+test "an attendant reports a round, and sees it with what they wrote" {
+  play(() => {
+    tab = sample_dam().ann.open_tab("/")
+    tab.click("Report")
+    tab.type("Lake level (m)", "200.2")
+    tab.type("Weather", "Heavy rain")
+    tab.type("Flow of Weir", "1.5")
+    tab.click("Weir is cloudy")
+    tab.type("Note on Weir", "Fine silt")
+    tab.type("Anything else that you saw", "Wet patch by the steps")
+    tab.click("Report round")
+    expect tab.is_visible("Round of Mar 1, 2027, 9:00 AM")
+    expect tab.texts(css(".stats dd")) == ["200.20 m", "Heavy rain", "1"]
+    expect tab.is_visible("Wet patch by the steps")
+    expect table_rows(tab)
+      == ["Weir | 1.50 | 1.80 to 3.30 | Below its band Cloudy | Waiting for review | Fine silt"]
+  })
+}
+
+test "each flow is compared as it's typed, and again if the level or the time changes" {
+  play(() => {
+    tab = sample_dam().ann.open_tab("/report")
+    tab.type("Lake level (m)", "200.1")
+    expect feedback(tab).is_empty()
+    for drain in ["Toe", "Weir", "Pipe"] { tab.type("Flow of {drain}", "3") }
+    expect feedback(tab) == ["Below its band", "In its band", "No comparison"]
+    expect tab.has_text(css("form"), "Normal here is 3.60 to 5.50. Measure it again")
+    expect tab.is_visible("The last round had 200.10 m.")
+
+    tab.type("Time", "2027-02-02T12:00")
+    expect feedback(tab) == ["No comparison", "No comparison", "No comparison"]
+    tab.type("Lake level (m)", "20.01")
+    expect tab.is_visible("That's 180.09 m lower than on the last round. Is it right?")
+  })
+}
+
+test "a mistake is explained, and what was typed stays, even through a reload" {
+  play(() => {
+    tab = sample_dam().ann.open_tab("/report")
+    tab.type("Lake level (m)", "200.1")
+    tab.type("Flow of Toe", "-3")
+    tab.click("Report round")
+    expect tab.is_visible("Enter a flow from 0 to 100,000 L/min.")
+    tab.type("Flow of Toe", "3")
+    tab.type("Time", "2027-03-02T09:00")
+    tab.click("Report round")
+    expect tab.is_visible("That time hasn't come yet.")
+    wait(5m)
+    tab.reload()
+    tab.click("Continue here")
+    expect tab.value("Flow of Toe") == "3" and tab.value("Lake level (m)") == "200.1"
+  })
+}
+
+test "a round is reported once, whatever the network does" {
+  play(() => {
+    tab = sample_dam().ann.open_tab("/report")
+    tab.type("Lake level (m)", "200.1")
+    tab.type("Flow of Toe", "4")
+    tab.set_network(each(:lost_request(1), :lost_reply(1), :repeat(5s)))
+    tab.click("Report round")
+    wait(45s)
+    expect tab.is_visible("Reported by ann")
+    tab.visit("/rounds")
+    expect table_rows(tab).size == 6
+  })
+}
+
+test "an engineer's concern is shown at the drain, until a later reading is accepted" {
+  play(() => {
+    dam = sample_dam()
+    dam.judge(dam.rounds[3], dam.toe, :concern, "Look for silt")
+    tab = dam.ann.open_tab("/report")
+    expect tab.texts(css(".stop-advice")) == ["From the engineer: Look for silt"]
+    dam.judge(dam.latest, dam.toe, :faulty)
+    tab.reload()
+    expect tab.count(css(".stop-advice")) == 1
+    dam.judge(dam.latest, dam.toe, :normal)
+    tab.reload()
+    expect tab.count(css(".stop-advice")) == 0
+  })
+}
+
+test "a verdict that comes during a correction locks its reading, and the rest is still saved" {
+  play(() => {
+    dam = sample_dam()
+    tab = dam.ann.open_tab("/rounds/{dam.latest}")
+    tab.click("Correct")
+    tab.type("Lake level (m)", "199")
+    tab.type("Flow of Toe", "4.4")
+    tab.type("Flow of Weir", "2.6")
+    dam.judge(dam.latest, dam.toe, :normal)
+    wait(15s)
+    expect tab.is_disabled("Flow of Toe") and tab.is_disabled("Lake level (m)")
+    tab.click("Save corrections")
+    expect tab.texts(css(".stats dd"))[0] == "200.10 m"
+    expect table_rows(tab)[..2] == [
+      "Toe | 11.00 | 3.60 to 5.50 | Above its band | Accepted as normal | ",
+      "Weir | 2.60 | 1.80 to 3.30 | In its band | Waiting for review | ",
+    ]
+  })
+}
+
+test "someone else isn't offered a correction, and is refused at its address" {
+  play(() => {
+    dam = sample_dam()
+    tab = attendant("bo").open_tab("/rounds/{dam.latest}")
+    expect not tab.is_visible("Correct")
+    tab.visit("/rounds/{dam.latest}/correct")
+    expect tab.is_visible("Only the person who reported a round can correct it.")
+  })
+}
