@@ -1,4 +1,5 @@
 @import "stet/look";
+@import "./plots.css";
 
 /* The build works out the page's colors from this one, which is the blue of deep water. */
 @palette { color: #14668f; gray: cool }
@@ -31,3 +32,13 @@
 .no_comparison { --tone: var(--muted-foreground); --tone-soft: var(--secondary) }
 .badge.standing { color: var(--tone); background: var(--tone-soft) }
 .flags { display: inline-flex; flex-wrap: wrap; gap: 0.25rem }
+.remark { padding: 0.5rem 0.75rem; border-inline-start: 3px solid var(--tone); background: var(--tone-soft); font-size: 0.875rem }
+.flow-figure { color: var(--muted-foreground) }
+.flow-figure strong { font-size: 1.75rem; font-weight: 600; line-height: 1.1; color: var(--foreground) }
+
+/* A drain's plot, with the chosen reading beside it. */
+.drain-layout { display: grid; grid-template-columns: minmax(0, 1fr) 24rem; gap: 2rem; align-items: start }
+.reading > header { flex-wrap: nowrap; gap: 0 }
+.reading > header > div { flex: 1 }
+.peers { max-height: 12rem; overflow: auto; font-size: 0.875rem; font-variant-numeric: tabular-nums }
+@media (width < 60rem) { .drain-layout { grid-template-columns: minmax(0, 1fr) } }

@@ -4,6 +4,7 @@ import server/http
 import ./account
 import ./account_mail
 import ./dam
+import ./drain_record
 import ./drains
 import ./guidance
 import ./people
@@ -24,6 +25,7 @@ pub fn config() -> http.Config {
 pub fn add(edit router: backend.Router) {
   account.add_routes(edit router)
   dam.add_routes(edit router)
+  drain_record.add_routes(edit router)
   drains.add_routes(edit router)
   guidance.add_routes(edit router)
   people.add_routes(edit router)

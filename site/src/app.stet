@@ -7,6 +7,7 @@ import ./account_screen
 import ./round_screen
 import ./rounds_screen
 import ./setup_screen
+import ./drain_screen
 import ./overview_screen
 import ./people_screen
 import ./report_screens

@@ -1,6 +1,7 @@
 // The scales of a plot. A place on one is a percentage, so a plot fits any box without measuring
 // it.
 import ../../share/outline { Step }
+import ../../share/units { LitresAMinute }
 
 pub data Tick { percent: F64, label: Text }
 
@@ -14,6 +15,9 @@ pub fn covering(low: Int, high: Int) -> Axis {
   start = low.floor_div(gap) * gap
   Axis { low: start, high: max(high.ceil_div(gap) * gap, start + gap), gap }
 }
+
+// Flows are drawn from zero, so that a small change doesn't look like a large one.
+pub fn from_zero(flows: [LitresAMinute]) -> Axis { covering(0, flows.max()?.units else 0) }
 
 // 1, 2 or 5 times a power of ten, so that there are at most eight ticks.
 fn tick_gap(span: Int) -> Int {

@@ -4,6 +4,7 @@ import icons { Icon }
 import router
 import widgets/dialog
 import widgets/toasts
+import widgets/tooltips
 import ../../src/account
 import ./sign_in { SignInAgain }
 
@@ -35,7 +36,9 @@ pub view Shell(children: view()) in Layout {
     <header>
       <a class="brand" href="/"><Icon name={icons.dam}/>"Seepage"</a>
       <nav>
-        <a href="/" aria-current={current("")}><Icon name={icons.chart_scatter}/>"Drains"</a>
+        <a href="/" aria-current={current("") else current("drains")}>
+          <Icon name={icons.chart_scatter}/>"Drains"
+        </a>
         <a href="/report" aria-current={current("report")}>
           <Icon name={icons.clipboard_pen}/>"Report"
         </a>
@@ -61,6 +64,7 @@ pub view Shell(children: view()) in Layout {
   </div>
   <dialog.ConfirmDialog/>
   <toasts.ToastList/>
+  <tooltips.Tooltips delay={100ms}/>
 }
 
 fn current(section: Str) -> Literal? {

@@ -29,7 +29,18 @@ pub const note_column = data_table.column("facts.note", "Note", sortable: false,
 
 pub fn reading_id(reading: Assessed) -> Text { "{reading.facts.round_id}/{reading.facts.drain_id}" }
 
-pub view ReadingCell(reading: Assessed, field: Str) {
+// The cell under `link_field` makes its row a link to the reading.
+pub view ReadingCell(reading: Assessed, field: Str, link_field: Str = "drain_name") {
+  if field == link_field {
+    <a class="row-link" href="/drains/{reading.facts.drain_id}?round={reading.facts.round_id}">
+      <Value reading={reading} field={field}/>
+    </a>
+  } else {
+    <Value reading={reading} field={field}/>
+  }
+}
+
+view Value(reading: Assessed, field: Str) {
   facts = reading.facts
 
   match field {

@@ -27,6 +27,17 @@ pub table standing_label(standing: Standing) -> Str {
 
 pub fn verdict_label(verdict: Verdict?) -> Str { verdict?.label else "Waiting for review" }
 
+// For a flow that's outside its band, but would be normal at another lake level.
+pub fn ordinary_remark(reading: Assessed) -> Text? {
+  level = try reading.ordinary_at
+  lake = "It took a lake {metres((level - reading.facts.level).abs())}"
+  if level > reading.facts.level {
+    "This flow looks ordinary, but the lake is low. {lake} higher, at {metres(level)}, to give this much."
+  } else {
+    "This flow looks ordinary, but the lake is high. {lake} lower, at {metres(level)}, to give this little."
+  }
+}
+
 // Each standing has a shape as well as a color.
 pub view StandingIcon(standing: Standing) {
   match standing {

@@ -1,0 +1,67 @@
+// One drain: its plots, its readings, and the one of them that's chosen.
+import extra/data_table
+import ../../share/comparing { Tolerance }
+import ../../src/drain_record
+import ../../src/history { Assessed }
+import ./layout { Shell }
+import ./level_plot { LevelPlot }
+import ./reading_panel { ReadingPanel }
+import ./reading_table { ReadingCell, comparison_columns, reading_id, verdict_column, when_columns }
+
+const columns = when_columns + comparison_columns + [verdict_column]
+
+// `round` is the id of the chosen reading's round. With none, the latest reading is chosen.
+view DrainScreen(id: Text, edit round: Text = "") at "/drains/{id}" in Shell {
+  live record = await Server.drain_record.one(id)
+  live details = @record.drain.details
+  live tolerance = Tolerance { reach: @record.reach, margin: @record.margin }
+  live table =
+    data_table.table(@record.readings, reading_id, columns, default_sort: "-facts.taken_at")
+
+  <title>{@details.name}</title>
+  <header>
+    <hgroup>
+      <h1>{@details.name}</h1>
+      if not @details.location.is_blank() { <p>{@details.location}</p> }
+    </hgroup>
+    if @details.is_retired { <span class="badge">"Retired"</span> }
+  </header>
+  if choose(@record.readings, @round) is some(chosen) {
+    <div class="drain-layout">
+      <div class="stack">
+        <LevelPlot
+          readings={@record.readings}
+          chosen={chosen}
+          tolerance={@tolerance}
+          on.choose={@round = value}
+        />
+      </div>
+      <ReadingPanel
+        key={@round}
+        reading={chosen}
+        readings={@record.readings}
+        tolerance={@tolerance}
+        on.choose={@round = value}
+      />
+    </div>
+  } else if not @round.is_empty() {
+    <p class="alert">"That reading has been deleted."</p>
+  }
+  <section>
+    <h2>"Readings"</h2>
+    <data_table.Table table={@table} label="Readings" empty="Nobody has measured this drain yet.">
+      view cell(reading, field) {
+        <ReadingCell reading={reading} field={field} link_field="facts.taken_at"/>
+      }
+    </data_table.Table>
+    <data_table.Footer table={@table}/>
+  </section>
+}
+
+fn choose(readings: [Assessed], round_id: Str) -> Assessed? {
+  if not round_id.is_empty() {
+    return readings.first_where(it => it.facts.round_id == round_id)
+  }
+
+  readings.last_where(it => it.verdict != :faulty) else readings.last()
+}

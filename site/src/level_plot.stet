@@ -1,0 +1,110 @@
+// A drain's flow against the lake level, with the band as it stood for one chosen reading.
+import locale
+import ../../share/comparing { Sample, Tolerance }
+import ../../share/outline
+import ../../src/history { Assessed }
+import ./axis
+import ./axis { Axis }
+import ./plot_parts { Frame, Marker, Shape }
+import ./wording { litres, metres }
+
+pub fn sample_of(reading: Assessed) -> Sample {
+  facts = reading.facts
+  is_accepted = reading.verdict == :normal
+  Sample { taken_at: facts.taken_at, level: facts.level, flow: facts.flow, is_accepted }
+}
+
+// A faulty reading may be far out, and would squash the rest into a corner.
+pub fn plotted(readings: [Assessed], chosen: Assessed) -> List<Assessed> {
+  readings.filter(it => it.verdict != :faulty or it.facts.round_id == chosen.facts.round_id)
+}
+
+// `on.choose` gets the id of a reading's round.
+pub view LevelPlot(readings: [Assessed], chosen: Assessed, tolerance: Tolerance, on.choose: Text) {
+  live shown = plotted(readings, chosen)
+  live steps = outline.steps(readings.map(sample_of), chosen.facts.taken_at, tolerance)
+  live levels = level_axis(@shown, tolerance)
+  live flows = axis.from_zero(@shown.map(it => it.facts.flow) + @steps.map(it => it.band.high))
+
+  <Frame
+    label="Flow against lake level"
+    class="level-plot"
+    across={@levels.ticks()}
+    across_title="Lake level (m)"
+    up={@flows.ticks()}
+    up_title="Flow (L/min)"
+  >
+    <NearbyLevels chosen={chosen} tolerance={tolerance} levels={@levels}/>
+    <Shape class="band" corners={axis.band_path(@steps, @levels, @flows)}/>
+    for reading in @shown key reading.facts.round_id {
+      facts = reading.facts
+      <circle
+        class="dot {dot_kind(reading)}"
+        class.peer={sample_of(reading)
+          .is_peer_at(chosen.facts.taken_at, chosen.facts.level, tolerance.reach)}
+        class.later={facts.taken_at > chosen.facts.taken_at}
+        cx="{@levels.across(facts.level.units)}%"
+        cy="{@flows.down(facts.flow.units)}%"
+        r="4"
+        data-tip={describe(reading)}
+        on.click={on.choose(facts.round_id)}
+      />
+    }
+    <Chosen reading={chosen} levels={@levels} flows={@flows}/>
+  </Frame>
+  <Legend/>
+}
+
+fn level_axis(readings: [Assessed], tolerance: Tolerance) -> Axis {
+  (levels, reach) = (readings.map(it => it.facts.level.units), tolerance.reach.units)
+  axis.covering((levels.min() else 0) - reach, (levels.max() else 0) + reach)
+}
+
+pub fn dot_kind(reading: Assessed) -> Literal {
+  match reading.verdict {
+    some(:normal) => "accepted"
+    some(:concern) => "concern"
+    some(:faulty) | none => "waiting"
+  }
+}
+
+pub fn describe(reading: Assessed) -> Text {
+  facts = reading.facts
+  "{locale.moment_date(facts.taken_at)}: {litres(facts.flow)} at {metres(facts.level)}"
+}
+
+view NearbyLevels(chosen: Assessed, tolerance: Tolerance, levels: Axis) {
+  left = levels.across((chosen.facts.level - tolerance.reach).units)
+  right = levels.across((chosen.facts.level + tolerance.reach).units)
+
+  <rect class="nearby" x="{left}%" y="0" width="{right - left}%" height="100%"/>
+}
+
+// If its flow would be ordinary at another level, a dashed line leads there.
+view Chosen(reading: Assessed, levels: Axis, flows: Axis) {
+  (x, y) = (levels.across(reading.facts.level.units), flows.down(reading.facts.flow.units))
+
+  if reading.ordinary_at is some(level) {
+    other_x = levels.across(level.units)
+    <line
+      class="ordinary {reading.comparison.standing.name}"
+      x1="{x}%"
+      x2="{other_x}%"
+      y1="{y}%"
+      y2="{y}%"
+    />
+  }
+  <Marker x={x} y={y} standing={reading.comparison.standing}/>
+}
+
+view Legend() {
+  <ul class="legend">
+    <li><span class="swatch band"></span>"Band"</li>
+    <li><span class="swatch nearby"></span>"Nearby levels"</li>
+    <li><span class="swatch dot accepted peer"></span>"Compared with"</li>
+    <li><span class="swatch dot accepted"></span>"Accepted"</li>
+    <li><span class="swatch dot concern"></span>"Not normal"</li>
+    <li><span class="swatch dot waiting"></span>"Waiting"</li>
+    <li><span class="swatch dot accepted later"></span>"Taken later"</li>
+  </ul>
+}

@@ -1,0 +1,104 @@
+import test_tabs { BrowserTab, css }
+import server/scenarios
+import ./account { engineer }
+import ./drains { add_drain }
+import ./main { play }
+import ./reporting { report_on }
+import ./sample_dam { sample_dam, table_rows }
+
+with scenarios, test_tabs
+
+// Where a circle is, as percentages from the left and from the top.
+pub fn place_of(tab: BrowserTab, selector: Str) -> Text {
+  places = ["cx", "cy"].map(name => {
+    text = tab.attribute(css(selector), name) else panic("a circle has a center")
+    (text.replace("%", "").to_float() else panic("it's a percentage")).to_fixed(1)
+  })
+
+  places.join(", ")
+}
+
+fn explanation(tab: BrowserTab) -> Text { tab.texts(css(".explanation")).join("") }
+
+test "the plot has each reading and the band where they belong" {
+  play(() => {
+    dam = sample_dam()
+    tab = dam.ann.open_tab("/drains/{dam.toe}")
+    expect tab.texts(css(".level-plot .tick.up")) == ["0", "2", "4", "6", "8", "10", "12"]
+    expect tab.texts(css(".level-plot .tick.across"))
+      == ["198", "200", "202", "204", "206", "208", "210", "212"]
+
+    // The band is 3.60 to 5.50 L/min, from 199.90 m up to 200.30 m.
+    expect tab.attribute(css("path.band"), "d")
+      == "M13.57,54.17 16.50,54.17 16.50,70.00 13.57,70.00Z"
+    expect place_of(tab, ".level-plot .marker.above .core") == "15.0, 8.3"
+    expect place_of(tab, ".level-plot .dot.waiting") == "15.0, 8.3"
+    expect place_of(tab, ".level-plot .dot.accepted:not(.peer)") == "85.7, 0.0"
+    expect tab.count(css(".level-plot .dot.peer")) == 3
+  })
+}
+
+test "a flow that only looks ordinary is explained, with the readings that it's compared with" {
+  play(() => {
+    dam = sample_dam()
+    tab = dam.ann.open_tab("/drains/{dam.toe}")
+    expect tab.is_visible("11.00 L/min, with the lake at 200.10 m")
+    expect explanation(tab)
+      == "That's 5.50 L/min above the band of 3.60 to 5.50, which comes from 3 earlier accepted readings with the lake between 199.60 m and 200.60 m."
+    expect tab.texts(css(".remark")) == [
+      "This flow looks ordinary, but the lake is low. It took a lake 9.90 m higher, at 210.00 m, to give this much.",
+    ]
+    tab.click("Earlier accepted readings at nearby levels")
+    expect tab.texts(css(".peers li")) == [
+      "Feb 3, 2027: 4.50 L/min at 200.40 m",
+      "Feb 2, 2027: 5.00 L/min at 200.00 m",
+      "Feb 1, 2027: 4.00 L/min at 199.80 m",
+    ]
+  })
+}
+
+test "an earlier reading is shown with the band as it stood then" {
+  play(() => {
+    dam = sample_dam()
+    tab = dam.ann.open_tab("/drains/{dam.toe}")
+    expect tab.is_disabled("Later reading")
+    tab.click("Earlier reading")
+    expect tab.address() == "/drains/{dam.toe}?round={dam.rounds[3]}"
+    tab.click("Feb 3, 2027, 8:00 AM")
+    expect explanation(tab)
+      == "It has 1 earlier accepted reading with the lake between 199.90 m and 200.90 m, and a comparison takes 3."
+    expect tab.attribute(css("path.band"), "d") == ""
+    expect tab.count(css(".level-plot .dot.later")) == 2
+  })
+}
+
+test "a faulty reading is in the table, but not on the plot, and isn't taken for the latest" {
+  play(() => {
+    dam = sample_dam()
+    dam.judge(report_on(dam.ann, 11, 20.01, [(dam.weir, 250.00)]), dam.weir, :faulty)
+    _ = report_on(dam.ann, 5, 200.00, [(dam.weir, 1.00)])
+    tab = dam.ann.open_tab("/drains/{dam.weir}")
+    expect tab.count(css(".level-plot .dot")) == 6
+    expect explanation(tab).starts_with("That's within the band of 1.80 to 3.30")
+    expect table_rows(tab)[..3] == [
+      "Feb 11, 2027, 8:00 AM | ann | 20.01 | 250.00 | None | No comparison | Set aside as faulty",
+      "Feb 10, 2027, 8:00 AM | ann | 200.10 | 2.50 | 1.80 to 3.30 | In its band | Waiting for review",
+      "Feb 5, 2027, 8:00 AM | ann | 200.00 | 1.00 | 1.80 to 3.30 | Below its band | Waiting for review",
+    ]
+    tab.click("Feb 5, 2027, 8:00 AM")
+    expect explanation(tab).starts_with("That's 0.80 L/min below the band")
+  })
+}
+
+test "a drain that has no readings, a reading that has gone and a wrong address are all explained" {
+  play(() => {
+    eve = engineer()
+    toe = add_drain(eve, "Toe")
+    tab = eve.open_tab("/drains/{toe}")
+    expect tab.is_visible("Nobody has measured this drain yet.")
+    tab.visit("/drains/{toe}?round=gone")
+    expect tab.is_visible("That reading has been deleted.")
+    tab.visit("/drains/nowhere")
+    expect tab.is_visible("There's no such drain.")
+  })
+}
