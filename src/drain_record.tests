@@ -25,15 +25,14 @@ test "the plot has each reading and the band where they belong" {
     dam = sample_dam()
     tab = dam.ann.open_tab("/drains/{dam.toe}")
     expect tab.texts(css(".level-plot .tick.up")) == ["0", "2", "4", "6", "8", "10", "12"]
-    expect tab.texts(css(".level-plot .tick.across"))
-      == ["198", "200", "202", "204", "206", "208", "210", "212"]
+    expect tab.texts(css(".level-plot .tick.across")) == ["200", "202", "204", "206", "208", "210"]
 
+    // The levels run from 199.30 m to 210.50 m.
     // The band is 3.60 to 5.50 L/min, from 199.90 m up to 200.30 m.
-    expect tab.attribute(css("path.band"), "d")
-      == "M13.57,54.17 16.50,54.17 16.50,70.00 13.57,70.00Z"
-    expect place_of(tab, ".level-plot .marker.above .core") == "15.0, 8.3"
-    expect place_of(tab, ".level-plot .dot.waiting") == "15.0, 8.3"
-    expect place_of(tab, ".level-plot .dot.accepted:not(.peer)") == "85.7, 0.0"
+    expect tab.attribute(css("path.band"), "d") == "M5.36,54.17 9.02,54.17 9.02,70.00 5.36,70.00Z"
+    expect place_of(tab, ".level-plot .marker.above .core") == "7.1, 8.3"
+    expect place_of(tab, ".level-plot .dot.waiting") == "7.1, 8.3"
+    expect place_of(tab, ".level-plot .dot.accepted:not(.peer)") == "95.5, 0.0"
     expect tab.count(css(".level-plot .dot.peer")) == 3
   })
 }
@@ -46,7 +45,7 @@ test "a flow that only looks ordinary is explained, with the readings that it's 
     expect explanation(tab)
       == "That's 5.50 L/min above the band of 3.60 to 5.50, which comes from 3 earlier accepted readings with the lake between 199.60 m and 200.60 m."
     expect tab.texts(css(".remark")) == [
-      "This flow looks ordinary, but the lake is low. It took a lake 9.90 m higher, at 210.00 m, to give this much.",
+      "This flow only looks ordinary. Flows like it have been normal with the lake 9.90 m higher, at 210.00 m.",
     ]
     tab.click("Earlier accepted readings at nearby levels")
     expect tab.texts(css(".peers li")) == [

@@ -9,22 +9,25 @@ pub data Tick { percent: F64, label: Text }
 // tick to the next.
 pub data Axis { low: Int, high: Int, gap: Int = 1 } where low < high and gap > 0
 
-// The smallest axis that covers both values, and starts and ends at a tick.
+// An axis that just covers both values.
 pub fn covering(low: Int, high: Int) -> Axis {
-  gap = tick_gap(high - low)
-  start = low.floor_div(gap) * gap
-  Axis { low: start, high: max(high.ceil_div(gap) * gap, start + gap), gap }
+  Axis { low, high: max(high, low + 1), gap: tick_gap(high - low) }
 }
 
-// Flows are drawn from zero, so that a small change doesn't look like a large one.
-pub fn from_zero(flows: [LitresAMinute]) -> Axis { covering(0, flows.max()?.units else 0) }
+// Flows are drawn from zero, so that a small change doesn't look like a large one. The axis ends at
+// a tick.
+pub fn from_zero(flows: [LitresAMinute]) -> Axis {
+  highest = max(flows.max()?.units else 0, 1)
+  gap = tick_gap(highest)
+  Axis { low: 0, high: highest.ceil_div(gap) * gap, gap }
+}
 
-// 1, 2 or 5 times a power of ten, so that there are at most eight ticks.
+// 1, 2 or 5 times a power of ten, so that there are at most nine ticks.
 fn tick_gap(span: Int) -> Int {
   var power = 1
   loop {
     for gap in [power, 2 * power, 5 * power] {
-      if gap * 6 >= span { return gap }
+      if gap * 8 >= span { return gap }
     }
 
     power *= 10

@@ -1,18 +1,16 @@
 import ../../share/comparing { Band }
 
-fn labels(low: Int, high: Int) -> List<Text> {
-  covering(low, high).ticks().map(it => copy it.label)
-}
+fn labels(axis: Axis) -> List<Text> { axis.ticks().map(it => copy it.label) }
 
-expect labels(0, 1320) == ["0", "5", "10", "15"]
-expect labels(19_930, 20_090) == ["199.0", "199.5", "200.0", "200.5", "201.0"]
-expect labels(-3, 2) == ["-0.03", "-0.02", "-0.01", "0.00", "0.01", "0.02"]
-expect labels(0, 0) == ["0.00", "0.01"]
+expect labels(from_zero([4.00, 17.20])) == ["0", "5", "10", "15", "20"]
+expect labels(from_zero([0.00])) == ["0.00", "0.01"]
+expect labels(covering(19_930, 20_110)) == ["199.5", "200.0", "200.5", "201.0"]
+expect labels(covering(-3, 2)) == ["-0.03", "-0.02", "-0.01", "0.00", "0.01", "0.02"]
 
 test "an axis has room for its values, and a few ticks" (low: i32, span: u16) {
   axis = covering(low, Int(low) + span)
   expect axis.across(low) >= 0.0 and axis.across(Int(low) + span) <= 100.0
-  expect 2 <= axis.ticks().size <= 8
+  expect 2 <= axis.ticks().size <= 9
 }
 
 test "a gap in the band is left empty" {

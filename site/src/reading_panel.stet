@@ -18,7 +18,7 @@ pub view ReadingPanel(
   live peers =
     readings.filter(it => sample_of(it).is_peer_at(@facts.taken_at, @facts.level, tolerance.reach))
 
-  <article class="card stack reading" aria-label="The chosen reading">
+  <aside class="card stack reading" aria-label="The chosen reading">
     <header class="row">
       <div>
         <h2>{locale.date_time(@facts.taken_at)}</h2>
@@ -57,7 +57,7 @@ pub view ReadingPanel(
         </ul>
       </details>
     }
-  </article>
+  </aside>
 }
 
 view StepButton(to: Assessed?, on.choose: Text, children: view(), ...button) {

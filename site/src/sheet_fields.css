@@ -13,7 +13,7 @@
 .stop-name { display: grid; min-width: 0; overflow-wrap: anywhere }
 .stop-flow input { min-width: 0; text-align: end; font-variant-numeric: tabular-nums }
 .stop-note input { width: 100% }
-.stop-cloudy { min-height: 2.25rem; align-items: center }
+.stop-cloudy { margin-block-start: 0.375rem }
 .stop-advice, .stop-standing { grid-column: 1 / -1; font-size: 0.875rem }
 .stop-advice, .stop-standing:not(:empty) { margin-block-start: 0.5rem }
 .stop-advice { display: flex; gap: 0.5rem; align-items: center; color: var(--primary-text) }

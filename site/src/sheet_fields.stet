@@ -86,7 +86,7 @@ view EntryFields(edit entry: Draft<Entry>, stop: Stop, expected: DrainBand?, is_
           value={edit @entry.flow}
           disabled={is_locked}
         />
-        "L/min"
+        <span>"L/min"</span>
       </span>
     </div>
     <label class="stop-cloudy">

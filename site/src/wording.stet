@@ -30,12 +30,9 @@ pub fn verdict_label(verdict: Verdict?) -> Str { verdict?.label else "Waiting fo
 // For a flow that's outside its band, but would be normal at another lake level.
 pub fn ordinary_remark(reading: Assessed) -> Text? {
   level = try reading.ordinary_at
-  lake = "It took a lake {metres((level - reading.facts.level).abs())}"
-  if level > reading.facts.level {
-    "This flow looks ordinary, but the lake is low. {lake} higher, at {metres(level)}, to give this much."
-  } else {
-    "This flow looks ordinary, but the lake is high. {lake} lower, at {metres(level)}, to give this little."
-  }
+  change = level - reading.facts.level
+  lake = "{metres(change.abs())} {if change > 0 { "higher" } else { "lower" }}"
+  "This flow only looks ordinary. Flows like it have been normal with the lake {lake}, at {metres(level)}."
 }
 
 // Each standing has a shape as well as a color.
