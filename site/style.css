@@ -42,4 +42,9 @@ blockquote { margin: 0; padding: 0.25rem 0.75rem; border-inline-start: 3px solid
 .reading > header { flex-wrap: nowrap; gap: 0 }
 .reading > header > div { flex: 1 }
 .peers { max-height: 12rem; overflow: auto; font-size: 0.875rem; font-variant-numeric: tabular-nums }
+.verdicts { display: grid; gap: 0.5rem; padding: 0; list-style: none }
+.verdicts li { display: grid; justify-items: start; margin: 0; overflow-wrap: anywhere }
+.verdicts .replaced .status { text-decoration: line-through }
+.verdict-form { gap: 0.5rem }
+.verdict-form textarea { min-height: 3.5rem }
 @media (width < 60rem) { .drain-layout { grid-template-columns: minmax(0, 1fr) } }

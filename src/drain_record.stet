@@ -1,6 +1,8 @@
-// One drain's readings in full.
+// One drain's readings in full, and the verdicts on each.
 import server/backend { User }
 import ../share/comparing { Percent, Reach }
+import ../share/terms { Verdict }
+import ./account
 import ./drains
 import ./history
 import ./history { Assessed }
@@ -13,4 +15,17 @@ export query one(_user: User, db: State, id: Text) -> Record {
   (drain, past) = (drains.find(db, id), history.of(db, id))
   readings = past.keys.map(key => past.assess(db, key))
   Record { drain, readings, reach: db.tolerance.reach, margin: db.tolerance.margin }
+}
+
+pub data Review { verdict: Verdict, note: Text, engineer: Text, given_at: Moment }
+
+// The newest comes first.
+export query reviews(_user: User, db: State, round_id: Text, drain_id: Text) -> List<Review> {
+  reading = db.readings.get((round_id, drain_id)) else return []
+  reading.reviews.reversed().map(review => Review {
+    verdict: review.verdict,
+    note: review.note,
+    engineer: account.name_of(db, review.engineer_id),
+    given_at: review.given_at,
+  })
 }

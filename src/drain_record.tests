@@ -1,9 +1,9 @@
 import test_tabs { BrowserTab, css }
-import server/scenarios
+import server/scenarios { wait }
 import ./account { engineer }
 import ./drains { add_drain }
 import ./main { play }
-import ./reporting { report_on }
+import ./reporting { amend, report_on }
 import ./sample_dam { sample_dam, table_rows }
 
 with scenarios, test_tabs
@@ -99,5 +99,58 @@ test "a drain that has no readings, a reading that has gone and a wrong address 
     expect tab.is_visible("That reading has been deleted.")
     tab.visit("/drains/nowhere")
     expect tab.is_visible("There's no such drain.")
+  })
+}
+
+test "an engineer gives a verdict and then another, and everyone sees both" {
+  play(() => {
+    dam = sample_dam()
+    office = dam.eve.open_tab("/drains/{dam.weir}", browser: "office")
+    phone = dam.ann.open_tab("/drains/{dam.weir}")
+    expect phone.texts(css(".verdicts li")) == ["Waiting for review"]
+    expect phone.count(css(".verdict-form")) == 0
+    office.click("Accept as normal")
+    office.type("Your note", "It rained all week")
+    office.click("Not normal")
+    expect office.value("Your note") == ""
+    wait(15s)
+    expect phone.texts(css(".verdicts li")) == [
+      "Not normal Engineer, Mar 1, 2027, 9:00 AM It rained all week",
+      "Accepted as normal Engineer, Mar 1, 2027, 9:00 AM",
+    ]
+  })
+}
+
+fn verdict(tab: BrowserTab) -> Text { copy tab.texts(css(".verdicts .status"))[0] }
+
+test "an engineer is asked before accepting a reading that's outside its band" {
+  play(() => {
+    dam = sample_dam()
+    tab = dam.eve.open_tab("/drains/{dam.toe}")
+    tab.click("Accept as normal")
+    tab.click("Cancel")
+    expect verdict(tab) == "Waiting for review"
+    tab.click("Accept as normal")
+    tab.click("Accept anyway")
+    expect verdict(tab) == "Accepted as normal"
+  })
+}
+
+test "Accept is stopped once if the reading was corrected or replaced while it was on the screen" {
+  play(() => {
+    dam = sample_dam()
+    tab = dam.eve.open_tab("/drains/{dam.weir}")
+    if each(true, false) {
+      _ = amend(dam.ann, dam.latest, it => it.entries[1].flow = 3.25)
+    } else {
+      _ = report_on(dam.ann, 11, 200.10, [(dam.weir, 3.25)])
+    }
+
+    wait(15s)
+    expect tab.is_visible("3.25 L/min, with the lake at 200.10 m")
+    tab.click("Accept as normal")
+    expect tab.has_text(css("body"), "has changed since") and verdict(tab) == "Waiting for review"
+    tab.click("Accept as normal")
+    expect verdict(tab) == "Accepted as normal"
   })
 }

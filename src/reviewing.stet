@@ -4,7 +4,9 @@ import server/backend { Staff, Tx }
 import ../share/terms { Verdict }
 import ./readings
 import ./readings { Facts }
-import ./state { Note, Review, State }
+import ./state { Review, State }
+
+pub type Note = state.Note
 
 // Gives every one of the readings this verdict, or none of them if any has changed since it was
 // seen.

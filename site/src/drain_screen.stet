@@ -1,6 +1,7 @@
 // One drain: its plots, its readings, and the one of them that's chosen.
 import extra/data_table
 import ../../share/comparing { Tolerance }
+import ../../src/account
 import ../../src/drain_record
 import ../../src/history { Assessed }
 import ./layout { Shell }
@@ -12,6 +13,7 @@ const columns = when_columns + comparison_columns + [verdict_column]
 
 // `round` is the id of the chosen reading's round. With none, the latest reading is chosen.
 view DrainScreen(id: Text, edit round: Text = "") at "/drains/{id}" in Shell {
+  live me = await Server.account.me()
   live record = await Server.drain_record.one(id)
   live details = @record.drain.details
   live tolerance = Tolerance { reach: @record.reach, margin: @record.margin }
@@ -39,6 +41,7 @@ view DrainScreen(id: Text, edit round: Text = "") at "/drains/{id}" in Shell {
       <ReadingPanel
         key={@round}
         reading={chosen}
+        may_decide={@me.is_engineer}
         readings={@record.readings}
         tolerance={@tolerance}
         on.choose={@round = value}

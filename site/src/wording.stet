@@ -27,6 +27,10 @@ pub table standing_label(standing: Standing) -> Str {
 
 pub fn verdict_label(verdict: Verdict?) -> Str { verdict?.label else "Waiting for review" }
 
+pub fn is_worrying(reading: Assessed) -> Bool {
+  reading.comparison.standing.is_outside() or reading.facts.is_cloudy
+}
+
 // For a flow that's outside its band, but would be normal at another lake level.
 pub fn ordinary_remark(reading: Assessed) -> Text? {
   level = try reading.ordinary_at

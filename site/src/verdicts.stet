@@ -1,0 +1,70 @@
+// The verdicts that a reading has had, and an engineer's form for giving another.
+import calls
+import locale
+import widgets/dialog
+import ../../share/terms { Verdict }
+import ../../src/drain_record
+import ../../src/history { Assessed }
+import ../../src/reviewing { Note }
+import ./wording { VerdictStatus, is_worrying }
+
+pub view VerdictRecord(reading: Assessed) {
+  live reviews = Server.drain_record.reviews(reading.facts.round_id, reading.facts.drain_id)
+
+  <ul class="verdicts" aria-label="Verdicts">
+    if reading.verdict is none { <li><VerdictStatus verdict={none}/></li> }
+    for i, review in (@reviews else []) key i {
+      <li class.replaced={i > 0}>
+        <VerdictStatus verdict={review.verdict}/>
+        <small class="muted">"{review.engineer}, {locale.date_time(review.given_at)}"</small>
+        if not review.note.is_blank() { <p>{review.note}</p> }
+      </li>
+    }
+  </ul>
+}
+
+pub view VerdictForm(reading: Assessed) {
+  live decision = calls.deciding_on(List.filled(1, reading.facts))
+
+  fn give(verdict: Verdict, note: Note) -> Bool {
+    if verdict is :normal and not await confirm_acceptance([reading]) { return false }
+    await Server.reviewing.decide(@decision.seen, verdict, note)
+    true
+  }
+
+  <form class="verdict-form" key={1} on.submit={if await give(form) { form.reset() }}>
+    <textarea
+      name="note"
+      aria-label="Your note"
+      placeholder="Your note, if any"
+      rows="2"
+    ></textarea>
+    <div class="row">
+      if reading.verdict != :normal {
+        <button name="verdict" value="normal" class.primary={not is_worrying(reading)}>
+          "Accept as normal"
+        </button>
+      }
+      <button name="verdict" value="concern">"Not normal"</button>
+      <button name="verdict" value="faulty" class="ghost">"Faulty"</button>
+    </div>
+    <small class="muted">
+      "Any verdict locks the reading. Attendants see a note that goes with “Not normal” on their next round."
+    </small>
+  </form>
+}
+
+// Accepting a worrying reading would hide the next one like it, so the engineer is asked first.
+pub fn confirm_acceptance(readings: [Assessed]) -> Bool {
+  count = readings.count(is_worrying)
+  if count == 0 { return true }
+  await dialog.confirm(
+    "Accept {readings.size.with_noun("reading", "readings")} as normal?",
+    detail: if readings.size == 1 {
+      "It's outside its band, or its water was cloudy. Later flows like it may then count as normal."
+    } else {
+      "Outside their band or cloudy: {count}. Later flows like those may then count as normal."
+    },
+    accept: "Accept anyway",
+  )
+}
