@@ -1,4 +1,5 @@
 @import "stet/look";
+@import "./overview.css";
 @import "./plots.css";
 
 /* The build works out the page's colors from this one, which is the blue of deep water. */

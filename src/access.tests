@@ -14,7 +14,8 @@ test "each route is kept to those who may use it" with scenarios {
   access_test.run(play_with_a_drain, set_up_users, [
     :shared("/_calls/reset/*"),
     :shared("/_calls/rounds/*"), :shared("/_calls/guidance/*"), :shared("/_calls/dam/settings"),
-    :shared("/_calls/drain_record/*"), :shared("/_calls/drains/list"),
+    :shared("/_calls/drain_record/*"), :shared("/_calls/overview/*"),
+    :shared("/_calls/drains/list"),
   ])
 }
 

@@ -62,6 +62,11 @@ pub fn History.assess(self, db: State, key: ReadingKey) -> Assessed {
   }
 }
 
+// The newest reading that hasn't been set aside as faulty.
+pub fn History.latest(self, db: State) -> Assessed? {
+  @assess(db, try @keys.last_where(key => reading_at(db, key).verdict() != :faulty))
+}
+
 // The band that a reading would have, if it were taken at this time and level.
 pub fn History.band_at(self, taken_at: Moment, level: Level) -> Band? {
   flows = comparing.peer_flows(@accepted, taken_at, level, @tolerance.reach)

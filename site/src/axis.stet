@@ -1,7 +1,7 @@
 // The scales of a plot. A place on one is a percentage, so a plot fits any box without measuring
 // it.
 import ../../share/outline { Step }
-import ../../share/units { LitresAMinute }
+import ../../share/units { LitresAMinute, Metres }
 
 pub data Tick { percent: F64, label: Text }
 
@@ -12,6 +12,11 @@ pub data Axis { low: Int, high: Int, gap: Int = 1 } where low < high and gap > 0
 // An axis that just covers both values.
 pub fn covering(low: Int, high: Int) -> Axis {
   Axis { low, high: max(high, low + 1), gap: tick_gap(high - low) }
+}
+
+// For lake levels, with some room at each end.
+pub fn around(levels: [Metres], room: Metres) -> Axis {
+  covering(((levels.min() else 0) - room).units, ((levels.max() else 0) + room).units)
 }
 
 // Flows are drawn from zero, so that a small change doesn't look like a large one. The axis ends at

@@ -23,7 +23,7 @@ pub fn plotted(readings: [Assessed], chosen: Assessed) -> List<Assessed> {
 pub view LevelPlot(readings: [Assessed], chosen: Assessed, tolerance: Tolerance, on.choose: Text) {
   live shown = plotted(readings, chosen)
   live steps = outline.steps(readings.map(sample_of), chosen.facts.taken_at, tolerance)
-  live levels = level_axis(@shown, tolerance)
+  live levels = axis.around(@shown.map(it => it.facts.level), tolerance.reach)
   live flows = axis.from_zero(@shown.map(it => it.facts.flow) + @steps.map(it => it.band.high))
 
   <Frame
@@ -55,11 +55,6 @@ pub view LevelPlot(readings: [Assessed], chosen: Assessed, tolerance: Tolerance,
   <Legend/>
 }
 
-fn level_axis(readings: [Assessed], tolerance: Tolerance) -> Axis {
-  (levels, reach) = (readings.map(it => it.facts.level.units), tolerance.reach.units)
-  axis.covering((levels.min() else 0) - reach, (levels.max() else 0) + reach)
-}
-
 pub fn dot_kind(reading: Assessed) -> Literal {
   match reading.verdict {
     some(:normal) => "accepted"
@@ -81,7 +76,7 @@ view NearbyLevels(chosen: Assessed, tolerance: Tolerance, levels: Axis) {
 }
 
 // If its flow would be ordinary at another level, a dashed line leads there.
-view Chosen(reading: Assessed, levels: Axis, flows: Axis) {
+pub view Chosen(reading: Assessed, levels: Axis, flows: Axis) {
   (x, y) = (levels.across(reading.facts.level.units), flows.down(reading.facts.flow.units))
 
   if reading.ordinary_at is some(level) {

@@ -1,0 +1,17 @@
+/* The first screen. */
+.tally .counted dd { color: var(--tone) }
+.tally > :not(.counted) dd { color: var(--muted-foreground) }
+.welcome { max-width: 36rem }
+
+.drain-cards { display: grid; grid-template-columns: repeat(auto-fill, minmax(min(19rem, 100%), 1fr)); gap: 1rem; padding: 0; list-style: none }
+.drain-card { position: relative; display: flex; flex-direction: column; gap: 0.625rem; margin: 0; overflow-wrap: anywhere }
+.drain-card.outside { border-color: var(--tone); box-shadow: inset 0 3px var(--tone) }
+.drain-card:hover { background: var(--muted) }
+.drain-card h2 a { color: inherit; text-decoration: none }
+.drain-card h2 a::after { content: ""; position: absolute; inset: 0 } /* The whole card is the link. */
+.drain-card p { margin: 0 }
+.drain-card footer { display: flex; justify-content: space-between; margin-block-start: auto; font-size: 0.8125rem }
+.concern-note { font-size: 0.875rem }
+
+.thumbnail { width: 100%; height: 7rem; margin-block: 0.5rem; overflow: visible; border-block-end: 1px solid var(--border); border-left: 1px solid var(--border) }
+.speck { fill: var(--chart-1); opacity: 0.6 }

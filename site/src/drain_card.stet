@@ -1,0 +1,73 @@
+// One drain on the overview.
+import widgets/relative_time { RelativeTime }
+import ../../share/comparing
+import ../../src/history { Assessed }
+import ../../src/overview { Card }
+import ./axis
+import ./level_plot { Chosen }
+import ./plot_parts { Shape }
+import ./wording { Flags, VerdictStatus, band_ends, figure, metres, ordinary_remark }
+
+pub view DrainCard(card: Card) {
+  standing = card.latest?.comparison.standing else :no_comparison
+
+  <li class="card drain-card {standing.name}" class.outside={standing.is_outside()}>
+    <h2><a href="/drains/{card.drain.id}">{card.drain.details.name}</a></h2>
+    if card.latest is some(latest) {
+      <Flags reading={latest}/>
+      <div>
+        <p class="flow-figure">
+          <strong>{figure(latest.facts.flow)}</strong>
+          " L/min at {metres(latest.facts.level)}"
+        </p>
+        <p class="muted basis">{basis(latest)}</p>
+      </div>
+      <Thumbnail card={card} latest={latest}/>
+      if ordinary_remark(latest) is some(remark) { <p class="remark">{remark}</p> }
+      if card.concern is some(note) {
+        <p class="concern-note">
+          <strong>"The engineer is watching this drain."</strong> " {note}"
+        </p>
+      }
+      <footer>
+        <VerdictStatus verdict={latest.verdict}/>
+        <RelativeTime class="muted" at={latest.facts.taken_at} is_past={true}/>
+      </footer>
+    } else {
+      <p class="muted">"No readings yet."</p>
+    }
+  </li>
+}
+
+fn basis(reading: Assessed) -> Text {
+  comparison = reading.comparison
+  if comparison.band is not none {
+    return "Normal at this level is {band_ends(comparison.band)}."
+  }
+
+  "It has {comparison.peer_count} of the {comparing.fewest_peers} accepted readings needed near this level."
+}
+
+// The drain's plot in small, with no scales.
+view Thumbnail(card: Card, latest: Assessed) {
+  live heights = card.steps.flat_map(it => [it.from, it.until])
+    + card.recent.map(it => it.level)
+    + [latest.facts.level, latest.ordinary_at else latest.facts.level]
+  live levels = axis.around(@heights, 0.50)
+  live flows = axis.from_zero(
+    card.steps.map(it => it.band.high) + card.recent.map(it => it.flow) + [latest.facts.flow]
+  )
+
+  <svg class="thumbnail" role="img" aria-label="Flow against lake level">
+    <Shape class="band" corners={axis.band_path(card.steps, @levels, @flows)}/>
+    for i, sample in card.recent key i {
+      <circle
+        class="speck"
+        cx="{@levels.across(sample.level.units)}%"
+        cy="{@flows.down(sample.flow.units)}%"
+        r="1.75"
+      />
+    }
+    <Chosen reading={latest} levels={@levels} flows={@flows}/>
+  </svg>
+}
