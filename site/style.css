@@ -16,6 +16,9 @@
 .sign-in-again::backdrop { background: var(--background) }
 
 /* The frame */
+nav a { position: relative }
+nav .count { padding-inline: 0.4em; border-radius: 1em; background: var(--primary); color: var(--primary-foreground); font-size: 0.75rem; font-weight: 600; line-height: 1.5 }
+@media (width < 40rem) { nav .count { position: absolute; inset: 0.125rem auto auto 58% } }
 .account { display: flex; align-items: center; gap: 0.5rem; color: inherit; text-decoration: none }
 
 /* Forms */

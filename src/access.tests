@@ -15,7 +15,7 @@ test "each route is kept to those who may use it" with scenarios {
     :shared("/_calls/reset/*"),
     :shared("/_calls/rounds/*"), :shared("/_calls/guidance/*"), :shared("/_calls/dam/settings"),
     :shared("/_calls/drain_record/*"), :shared("/_calls/overview/*"),
-    :shared("/_calls/drains/list"),
+    :shared("/_calls/review_queue/count"), :shared("/_calls/drains/list"),
   ])
 }
 
@@ -57,6 +57,7 @@ fn set_up_users(name: Str) -> Customer {
     staff_only: [
       "/_calls/dam/update",
       "/_calls/people/*",
+      "/_calls/review_queue/get",
       "/_calls/reviewing/*",
       "/_calls/drains/* except /_calls/drains/list",
     ],

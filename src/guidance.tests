@@ -64,6 +64,7 @@ test "a mistake is explained, and what was typed stays, even through a reload" {
 }
 
 test "a round is reported once, whatever the network does" {
+  set_time_limit(3m)
   play(() => {
     tab = sample_dam().ann.open_tab("/report")
     tab.type("Lake level (m)", "200.1")

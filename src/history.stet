@@ -42,9 +42,15 @@ pub fn of(db: State, drain_id: Str) -> History {
   History { keys: dated.sorted().map(it => copy it.1), accepted, tolerance: db.tolerance }
 }
 
-// Every drain's history, by its id.
-pub fn of_each_drain(db: State) -> Map<Text, History> {
-  Map.of(db.drains.all().keys(), id => (copy id, of(db, id)))
+// Every drain's history, for comparing readings of several.
+pub type Histories { by_drain: Map<Text, History> }
+
+pub fn of_each_drain(db: State) -> Histories {
+  Histories { by_drain: Map.of(db.drains.all().keys(), id => (copy id, of(db, id))) }
+}
+
+pub fn Histories.assess(self, db: State, key: ReadingKey) -> Assessed {
+  (@by_drain.get(key.1) else panic("a reading's drain exists")).assess(db, key)
 }
 
 // `key` has to be one of this history's keys.
@@ -99,7 +105,7 @@ fn sample_of(round: Round, reading: Reading) -> Sample {
   }
 }
 
-fn round_of(db: State, key: ReadingKey) -> Round {
+pub fn round_of(db: State, key: ReadingKey) -> Round {
   db.rounds.get(key.0) else panic("a reading's round exists")
 }
 

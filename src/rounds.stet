@@ -7,7 +7,7 @@ import ../share/units { Level }
 import ./access
 import ./account
 import ./history
-import ./history { Assessed, History }
+import ./history { Assessed, Histories }
 import ./reporting
 import ./reporting { Sheet }
 import ./state { State }
@@ -56,7 +56,7 @@ export query one(user: User, db: State, id: Text) -> Round {
   }
 }
 
-fn summary_of(db: State, id: Str, histories: Map<Text, History>) -> Summary {
+fn summary_of(db: State, id: Str, histories: Histories) -> Summary {
   round = db.rounds.get(id) else panic("it has just been listed")
   readings = readings_in(db, id, histories)
   Summary {
@@ -73,8 +73,6 @@ fn summary_of(db: State, id: Str, histories: Map<Text, History>) -> Summary {
   }
 }
 
-fn readings_in(db: State, id: Str, histories: Map<Text, History>) -> List<Assessed> {
-  db.readings.all().under(id).keys().map(key => {
-    (histories.get(key.1) else panic("a reading's drain exists")).assess(db, key)
-  })
+fn readings_in(db: State, id: Str, histories: Histories) -> List<Assessed> {
+  db.readings.all().under(id).keys().map(key => histories.assess(db, key))
 }

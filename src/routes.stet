@@ -11,6 +11,7 @@ import ./overview
 import ./people
 import ./reset
 import ./reporting
+import ./review_queue
 import ./reviewing
 import ./rounds
 import ./state { database }
@@ -33,6 +34,7 @@ pub fn add(edit router: backend.Router) {
   people.add_routes(edit router)
   reporting.add_routes(edit router)
   reset.add_routes(edit router)
+  review_queue.add_routes(edit router)
   reviewing.add_routes(edit router)
   rounds.add_routes(edit router)
   backend.add_sign_out(edit router, database)

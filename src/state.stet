@@ -52,10 +52,13 @@ pub fn Reading.verdict(self) -> Verdict? { @reviews.last()?.verdict }
 // The ids of a reading's round and its drain.
 pub type ReadingKey = (Text, Text)
 
-pub data ReadingIndexes { drain: store.Index<Text> }
+pub data ReadingIndexes { drain: store.Index<Text>, review_count: store.Index<Int> }
 
 pub ReadingIndexes is store.Indexes<ReadingKey, Reading> {
-  fn add_keys(edit self, key: ReadingKey, _reading: Reading) { @drain.add(key.1) }
+  fn add_keys(edit self, key: ReadingKey, reading: Reading) {
+    @drain.add(key.1)
+    @review_count.add(reading.reviews.size)
+  }
 }
 
 // Everyone who is signed in may see all of these rows.

@@ -4,6 +4,7 @@ import calls { CallError }
 import site
 import ./layout { Plain }
 import ./account_screen
+import ./review_screen
 import ./round_screen
 import ./rounds_screen
 import ./setup_screen

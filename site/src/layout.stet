@@ -6,6 +6,7 @@ import widgets/dialog
 import widgets/toasts
 import widgets/tooltips
 import ../../src/account
+import ../../src/review_queue
 import ./sign_in { SignInAgain }
 
 // Goes around every screen.
@@ -28,6 +29,7 @@ pub view Plain(children: view()) in Layout {
 // Goes around the screens that need an account.
 pub view Shell(children: view()) in Layout {
   live me = await Server.account.me()
+  live waiting_count = await Server.review_queue.count()
 
   // Shows what other people report and decide meanwhile.
   task live { await Server.follow_changes() }
@@ -46,6 +48,11 @@ pub view Shell(children: view()) in Layout {
           <Icon name={icons.footprints}/>"Rounds"
         </a>
         if @me.is_engineer {
+          <a href="/review" aria-current={current("review")}>
+            <Icon name={icons.list_checks}/>
+            "Review"
+            if @waiting_count > 0 { <span class="count">{@waiting_count.with_commas()}</span> }
+          </a>
           <a href="/setup" aria-current={current("setup")}>
             <Icon name={icons.settings_2}/>"Setup"
           </a>

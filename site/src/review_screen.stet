@@ -1,0 +1,87 @@
+// The readings that are waiting for an engineer, who can accept many of them at once.
+import calls
+import calls { Seen }
+import icons { Icon }
+import extra/data_table
+import widgets/toasts
+import ../../src/history { Assessed }
+import ../../src/readings { Facts }
+import ../../src/review_queue
+import ../../src/reviewing
+import ./layout { Shell }
+import ./reading_table {
+  ReadingCell, comparison_columns, drain_column, note_column, reading_id, when_columns,
+}
+import ./verdicts { confirm_acceptance }
+
+const columns = [drain_column] + when_columns + comparison_columns + [note_column]
+
+view ReviewScreen() at "/review" in Shell {
+  live queue = await Server.review_queue.get()
+  live table = data_table.table(
+    @queue.readings,
+    reading_id,
+    columns,
+    default_sort: "comparison.standing",
+    is_paged: false,
+    selectable: true,
+  )
+
+  // A selection holds its readings as they were when they were ticked, so it's dropped even if it's
+  // refused because one has changed.
+  fn accept_selected() {
+    selected = @table.rows_when_selected()
+    if not await confirm_acceptance(selected) { return }
+    await accept(Seen.of(selected.map(it => copy it.facts))) catch refusal {
+      if refusal.kind is not (:unreachable | :uncertain) { @table.clear_selection() }
+      fail refusal
+    }
+
+    @table.clear_selection()
+  }
+
+  <title>"Review"</title>
+  <header>
+    <hgroup>
+      <h1>"Review"</h1>
+      <p>"Only the readings that you accept go into a band. Open one to see it on its plot."</p>
+    </hgroup>
+    <AcceptRoutine readings={@queue.readings}/>
+  </header>
+  if @queue.total > @queue.readings.size {
+    <p class="alert">
+      "These are the oldest {@queue.readings.size.with_commas()} of the {@queue.total.with_commas()} that are waiting."
+    </p>
+  }
+  if @queue.total == 0 {
+    <p class="empty">"Nothing is waiting for review."</p>
+  } else {
+    <data_table.DataTable table={@table} label="Readings that are waiting" style.max-height="70vh">
+      view cell(reading, field) { <ReadingCell reading={reading} field={field}/> }
+      view buttons() {
+        <button disabled={@table.selected.is_empty()} on.click={await accept_selected()}>
+          "Accept selected"
+        </button>
+      }
+    </data_table.DataTable>
+  }
+}
+
+// One press accepts the readings that are in their band and ran clear.
+view AcceptRoutine(readings: [Assessed]) {
+  live routine = readings.filter(it => it.comparison.standing is :within and not it.facts.is_cloudy)
+  live decision = calls.deciding_on(@routine.map(it => copy it.facts))
+
+  if not @routine.is_empty() {
+    <button class="primary" on.click={await accept(@decision.seen)}>
+      <Icon name={icons.check_check}/>
+      "Accept {@routine.size.with_commas()} in band and clear"
+    </button>
+  }
+}
+
+fn accept(seen: Seen<List<Facts>>) {
+  await Server.reviewing.decide(seen, :normal, "")
+  count = seen.value.size.with_noun("reading", "readings")
+  toasts.show("You've accepted {count} as normal.", kind: :success)
+}

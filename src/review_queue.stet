@@ -1,0 +1,23 @@
+// The readings that are waiting for an engineer's verdict.
+import server/backend { Staff, User }
+import ./history
+import ./history { Assessed }
+import ./state { State }
+
+// After a long logbook is copied in, `readings` may be only some of the `total`.
+pub data Queue { readings: List<Assessed>, total: Int }
+
+const most_at_once = 1_000
+
+export query count(_user: User, db: State) -> Int { db.readings.count_by(it => it.review_count, 0) }
+
+export query get(_staff: Staff, db: State) -> Queue { oldest(db, most_at_once) }
+
+// The oldest come first, since the verdicts on them decide how the later ones compare.
+fn oldest(db: State, limit: Size) -> Queue {
+  waiting = db.readings.all_with_key(it => it.review_count, 0).keys()
+  by_time = waiting.map(key => (history.round_of(db, key).taken_at, copy key)).sorted()
+  histories = history.of_each_drain(db)
+  readings = by_time[..min(limit, waiting.size)].map(((_, key)) => histories.assess(db, key))
+  Queue { readings, total: waiting.size }
+}

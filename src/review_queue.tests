@@ -1,0 +1,100 @@
+// The screen of readings that are waiting, as an engineer uses it.
+import test_tabs { BrowserTab, css }
+import server/scenarios { wait }
+import ./main { play }
+import ./reporting { amend, february, report_on }
+import ./sample_dam { sample_dam, table_rows }
+
+with scenarios, test_tabs
+
+fn waiting_drains(tab: BrowserTab) -> List<Text> { tab.texts(css("tbody .row-link")) }
+
+fn tick(tab: BrowserTab, drain: Str) { tab.click(test_tabs.in_row(drain, css("input"))) }
+
+test "the readings that are waiting are counted, and listed with the worst first" {
+  play(() => {
+    dam = sample_dam()
+    tab = dam.eve.open_tab("/review")
+    expect tab.texts(css("nav .count")) == ["3"]
+    expect table_rows(tab) == [
+      " | Toe | Feb 10, 2027, 8:00 AM | ann | 200.10 | 11.00 | 3.60 to 5.50 | Above its band | ",
+      " | Pipe | Feb 10, 2027, 8:00 AM | ann | 200.10 | 0.80 | None | No comparison | ",
+      " | Weir | Feb 10, 2027, 8:00 AM | ann | 200.10 | 2.50 | 1.80 to 3.30 | In its band | ",
+    ]
+    tab.click("Pipe")
+    expect tab.address() == "/drains/{dam.pipe}?round={dam.latest}"
+  })
+}
+
+test "one press accepts what's in its band, but not what's cloudy or has no comparison" {
+  play(() => {
+    dam = sample_dam()
+    cloudy = report_on(dam.ann, 11, 200.00, [(dam.toe, 4.00), (dam.weir, 2.00)])
+    _ = amend(dam.ann, cloudy, it => it.entries[1].is_cloudy = true)
+    tab = dam.eve.open_tab("/review")
+    tab.click("Accept 2 in band and clear")
+    expect tab.is_visible("You've accepted 2 readings as normal.")
+    expect waiting_drains(tab) == ["Toe", "Pipe", "Weir"] and tab.is_visible("Cloudy")
+    expect tab.texts(css("nav .count")) == ["3"]
+  })
+}
+
+test "an engineer accepts the readings that they tick, and is asked if one is outside its band" {
+  play(() => {
+    tab = sample_dam().eve.open_tab("/review")
+    expect tab.is_disabled("Accept selected")
+    tick(tab, "Pipe")
+    tab.click("Accept selected")
+    expect waiting_drains(tab) == ["Toe", "Weir"]
+    tick(tab, "Toe")
+    tick(tab, "Weir")
+    tab.click("Accept selected")
+    expect tab.has_text(css("dialog"), "Outside their band or cloudy: 1.")
+    tab.click("Accept anyway")
+    expect tab.is_visible("Nothing is waiting for review.") and tab.count(css("nav .count")) == 0
+  })
+}
+
+test "a reading that's corrected after it was ticked isn't accepted until it's ticked again" {
+  play(() => {
+    dam = sample_dam()
+    tab = dam.eve.open_tab("/review")
+    tick(tab, "Pipe")
+    _ = amend(dam.ann, dam.latest, it => it.entries[2].flow = 80.00)
+    wait(15s)
+    tab.click("Accept selected")
+    expect tab.has_text(css("body"), "changed since") and waiting_drains(tab).size == 3
+    tick(tab, "Pipe")
+    tab.click("Accept selected")
+    expect waiting_drains(tab) == ["Toe", "Weir"]
+  })
+}
+
+test "an attendant isn't offered the screen, and is refused at its address" {
+  play(() => {
+    tab = sample_dam().ann.open_tab("/")
+    expect tab.texts(css("nav a")) == ["Drains", "Report", "Rounds"]
+    tab.visit("/review")
+    expect tab.texts(css("h1")) == ["You don't have permission to do that."]
+  })
+}
+
+test "a queue that's too long has the oldest readings, and counts the rest" {
+  var db = State {}
+  db.drains.insert("toe", state.Drain { name: "Toe", location: "" })
+  for (id, day) in [("a", 9), ("b", 2), ("c", 5)] {
+    round = state.Round {
+      author_id: "ann",
+      taken_at: february(day),
+      level: 200,
+      weather: none,
+      note: "",
+    }
+
+    db.rounds.insert(id, round)
+    db.readings.insert((id, "toe"), state.Reading { measurement: state.Measurement { flow: 1 } })
+  }
+
+  queue = oldest(db, 2)
+  expect queue.total == 3 and queue.readings.map(it => copy it.facts.round_id) == ["b", "c"]
+}
