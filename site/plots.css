@@ -15,11 +15,18 @@
 .dot.peer { --fill: var(--foreground) }
 .dot.concern { --fill: var(--destructive); --edge: var(--background) }
 .dot.waiting { --fill: var(--background); --edge: var(--foreground) }
+.dot.by-standing { --fill: var(--tone); --edge: transparent }
+.dot.by-standing.within { --fill: var(--chart-1) }
+.dot.by-standing.no_comparison { --fill: var(--background); --edge: var(--tone) }
 .later { opacity: 0.3 }
 
 svg :is(.band, .nearby, .dot) { fill: var(--fill); stroke: var(--edge); vector-effect: non-scaling-stroke }
 svg .dot { cursor: pointer }
 svg .dot:hover { stroke: var(--foreground); stroke-width: 3 }
+.band-bars { stroke: var(--chart-1); stroke-width: 5; stroke-linecap: round; opacity: 0.25; vector-effect: non-scaling-stroke }
+.water { fill: var(--chart-1); opacity: 0.3 }
+.flow-plot { --plot-height: 12rem }
+.lake-plot { --plot-height: 8rem }
 .marker, .ordinary { pointer-events: none }
 .marker .halo { fill: var(--tone); opacity: 0.2 }
 .marker .core { fill: var(--tone); stroke: var(--background); stroke-width: 2 }

@@ -154,3 +154,24 @@ test "Accept is stopped once if the reading was corrected or replaced while it w
     expect verdict(tab) == "Accepted as normal"
   })
 }
+
+test "the plots over time have each flow, its own band and the lake" {
+  play(() => {
+    dam = sample_dam()
+    tab = dam.ann.open_tab("/drains/{dam.toe}")
+
+    // They cover eleven days, from the 31st of January to the 11th.
+    expect tab.texts(css(".flow-plot .tick.across")) == ["Feb 1", "Feb 4", "Feb 7", "Feb 10"]
+    expect place_of(tab, ".flow-plot .dot.above") == "90.9, 8.3"
+    expect tab.count(css(".flow-plot .dot.no_comparison")) == 4
+    expect tab.attribute(css(".band-bars"), "d") == "M90.91,70.00 90.91,54.17"
+    expect place_of(tab, ".lake-plot .core") == "90.9, 92.9"
+    expect tab.attribute(css(".water"), "d")
+      == "M9.09,95.54 18.18,93.75 27.27,90.18 36.36,4.46 90.91,92.86 90.91,100.00 9.09,100.00Z"
+
+    _ = report_on(dam.ann, -600, 200.00, [(dam.toe, 4.00)])
+    tab.reload()
+    expect tab.texts(css(".flow-plot .tick.across"))
+      == ["Jul 2025", "Jan 2026", "Jul 2026", "Jan 2027"]
+  })
+}

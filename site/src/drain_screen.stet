@@ -8,6 +8,7 @@ import ./layout { Shell }
 import ./level_plot { LevelPlot }
 import ./reading_panel { ReadingPanel }
 import ./reading_table { ReadingCell, comparison_columns, reading_id, verdict_column, when_columns }
+import ./time_plots { TimePlots }
 
 const columns = when_columns + comparison_columns + [verdict_column]
 
@@ -47,6 +48,10 @@ view DrainScreen(id: Text, edit round: Text = "") at "/drains/{id}" in Shell {
         on.choose={@round = value}
       />
     </div>
+    <section>
+      <h2>"Over time"</h2>
+      <TimePlots readings={@record.readings} chosen={chosen} on.choose={@round = value}/>
+    </section>
   } else if not @round.is_empty() {
     <p class="alert">"That reading has been deleted."</p>
   }

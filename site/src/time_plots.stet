@@ -1,0 +1,75 @@
+// A drain's flow and the lake's level, one above the other, on the same run of dates.
+import ../../src/history { Assessed }
+import ./axis
+import ./axis { Axis }
+import ./date_axis
+import ./level_plot { describe, plotted }
+import ./plot_parts { Frame, Marker, Shape }
+
+// `on.choose` gets the id of a reading's round.
+pub view TimePlots(readings: [Assessed], chosen: Assessed, on.choose: Text) {
+  live shown = plotted(readings, chosen)
+  live times = date_axis.around(@shown.map(it => it.facts.taken_at))
+  live dates = date_axis.ticks(@times)
+  live flows =
+    axis.from_zero(@shown.flat_map(it => [it.facts.flow, it.comparison.band?.high else 0]))
+  live levels = axis.around(@shown.map(it => it.facts.level), 0.50)
+  live chosen_x = @times.across(chosen.facts.taken_at.ms())
+
+  <Frame
+    label="Flow over time"
+    class="flow-plot"
+    across={@dates}
+    up={@flows.ticks()}
+    up_title="Flow (L/min), with each reading's band"
+  >
+    <Shape class="band-bars" corners={band_bars(@shown, @times, @flows)}/>
+    for reading in @shown key reading.facts.round_id {
+      <circle
+        class="dot by-standing {reading.comparison.standing.name}"
+        cx="{@times.across(reading.facts.taken_at.ms())}%"
+        cy="{@flows.down(reading.facts.flow.units)}%"
+        r="3"
+        data-tip={describe(reading)}
+        on.click={on.choose(reading.facts.round_id)}
+      />
+    }
+    <Marker
+      x={@chosen_x}
+      y={@flows.down(chosen.facts.flow.units)}
+      standing={chosen.comparison.standing}
+    />
+  </Frame>
+  <Frame
+    label="Lake level over time"
+    class="lake-plot"
+    across={@dates}
+    up={@levels.ticks()}
+    up_title="Lake level (m)"
+  >
+    <Shape class="water" corners={water(@shown, @times, @levels)}/>
+    <Marker
+      x={@chosen_x}
+      y={@levels.down(chosen.facts.level.units)}
+      standing={chosen.comparison.standing}
+    />
+  </Frame>
+}
+
+fn band_bars(readings: [Assessed], times: Axis, flows: Axis) -> Text {
+  readings
+    .filter_map(reading => {
+      (band, x) = (try reading.comparison.band, times.across(reading.facts.taken_at.ms()))
+      "M{axis.point(x, flows.down(band.low.units))} {axis.point(x, flows.down(band.high.units))}"
+    })
+    .join("")
+}
+
+// The lake's surface, filled down to the foot of the plot.
+fn water(readings: [Assessed], times: Axis, levels: Axis) -> Text {
+  surface =
+    readings.map(it => (times.across(it.facts.taken_at.ms()), levels.down(it.facts.level.units)))
+  (some(first), some(last)) = (surface.first(), surface.last()) else return ""
+  corners = surface + [(last.0, 100.0), (first.0, 100.0)]
+  "M{corners.map(((x, y)) => axis.point(x, y)).join(" ")}Z"
+}
