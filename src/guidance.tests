@@ -45,6 +45,26 @@ test "each flow is compared as it's typed, and again if the level or the time ch
   })
 }
 
+test "a flow is worked out from a bucket, whose size is kept for the next drain" {
+  play(() => {
+    tab = sample_dam().ann.open_tab("/report")
+    tab.type("Lake level (m)", "200.1")
+    tab.click("Time a bucket at Toe")
+    tab.type("Litres collected", "5")
+    tab.type("Seconds taken", "0")
+    expect tab.is_disabled("Enter both numbers")
+    tab.type("Seconds taken", "45")
+    tab.click("Use 6.67 L/min")
+    tab.click("Time a bucket at Weir")
+    tab.type("Seconds taken", "120")
+    tab.press_in("Seconds taken", "enter")
+    expect tab.address() == "/report" and feedback(tab) == ["Above its band", "In its band"]
+    tab.click("Report round")
+    expect table_rows(tab).map(row => row.cut_text(" to ").0)
+      == ["Toe | 6.67 | 3.60", "Weir | 2.50 | 1.80"]
+  })
+}
+
 test "a mistake is explained, and what was typed stays, even through a reload" {
   play(() => {
     tab = sample_dam().ann.open_tab("/report")

@@ -3,8 +3,8 @@
 
 .stop {
   display: grid;
-  grid-template-columns: 1fr 11rem auto 14rem;
-  column-gap: 1rem;
+  grid-template-columns: 1fr 10rem 2rem auto 14rem;
+  column-gap: 0.75rem;
   align-items: start;
   padding-block: 0.75rem;
   border-block-end: 1px solid var(--border);
@@ -19,7 +19,7 @@
 .stop-advice { display: flex; gap: 0.5rem; align-items: center; color: var(--primary-text) }
 
 @media (width < 48rem) {
-  .stop { grid-template-columns: 1fr auto }
+  .stop { grid-template-columns: 1fr auto auto }
   .stop-name { grid-column: 1 / -1; margin-block-end: 0.5rem }
   .stop-note { grid-column: 1 / -1; margin-block-start: 0.5rem }
 }

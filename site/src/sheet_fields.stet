@@ -7,6 +7,7 @@ import ../../share/terms { Weather }
 import ../../share/units { Flow, Level, Metres }
 import ../../src/guidance { DrainBand, Route, Stop }
 import ../../src/reporting { Entry, Sheet }
+import ./bucket { BucketButton }
 import ./layout { Field }
 import ./wording { StandingBadge, band_ends, metres }
 
@@ -88,6 +89,11 @@ view EntryFields(edit entry: Draft<Entry>, stop: Stop, expected: DrainBand?, is_
         />
         <span>"L/min"</span>
       </span>
+    </div>
+    <div>
+      if not is_locked {
+        <BucketButton drain_name={@name} on.flow={@entry.flow.set(value)}/>
+      }
     </div>
     <label class="stop-cloudy">
       <input
