@@ -19,7 +19,8 @@ pub fn plotted(readings: [Assessed], chosen: Assessed) -> List<Assessed> {
   readings.filter(it => it.verdict != :faulty or it.facts.round_id == chosen.facts.round_id)
 }
 
-// `on.choose` gets the id of a reading's round.
+// `on.choose` gets the id of a reading's round. Clicking a dot is only a shortcut, since the table
+// and the panel's buttons choose a reading by keyboard.
 pub view LevelPlot(readings: [Assessed], chosen: Assessed, tolerance: Tolerance, on.choose: Text) {
   live shown = plotted(readings, chosen)
   live steps = outline.steps(readings.map(sample_of), chosen.facts.taken_at, tolerance)
@@ -46,6 +47,7 @@ pub view LevelPlot(readings: [Assessed], chosen: Assessed, tolerance: Tolerance,
         cx="{@levels.across(facts.level.units)}%"
         cy="{@flows.down(facts.flow.units)}%"
         r="4"
+        role="presentation"
         data-tip={describe(reading)}
         on.click={on.choose(facts.round_id)}
       />

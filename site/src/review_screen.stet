@@ -32,6 +32,8 @@ view ReviewScreen() at "/review" in Shell {
   fn accept_selected() {
     selected = @table.rows_when_selected()
     if not await confirm_acceptance(selected) { return }
+
+    // allow(unchecked-edit): a refresh doesn't change what the selection holds.
     await accept(Seen.of(selected.map(it => copy it.facts))) catch refusal {
       if refusal.kind is not (:unreachable | :uncertain) { @table.clear_selection() }
       fail refusal

@@ -30,6 +30,7 @@ pub view TimePlots(readings: [Assessed], chosen: Assessed, on.choose: Text) {
         cx="{@times.across(reading.facts.taken_at.ms())}%"
         cy="{@flows.down(reading.facts.flow.units)}%"
         r="3"
+        role="presentation"
         data-tip={describe(reading)}
         on.click={on.choose(reading.facts.round_id)}
       />
