@@ -1,17 +1,19 @@
 import server/access_test { Customer }
 import server/scenarios { anonymous }
 import server/two_worlds
+import ../share/units { Flow }
 import ./account { engineer }
 import ./drains { add_drain }
+import ./logbook
 import ./main { play }
 import ./people { attendant, invited }
-import ./reporting { amend, report_on }
+import ./reporting { amend, report_on, sheet_for }
 
 // This finds each export by itself, and fails if a visitor or someone who has left can use one, or
 // an attendant can use one that's for engineers.
 test "each route is kept to those who may use it" with scenarios {
   set_time_limit(5m)
-  access_test.run(play_with_a_drain, set_up_users, [
+  access_test.run(play_with_drains, set_up_users, [
     :shared("/_calls/reset/*"),
     :shared("/_calls/rounds/*"), :shared("/_calls/guidance/*"), :shared("/_calls/dam/settings"),
     :shared("/_calls/drain_record/*"), :shared("/_calls/overview/*"),
@@ -34,9 +36,9 @@ test "only an engineer can tell what someone's email address is" with scenarios 
   })
 }
 
-fn play_with_a_drain(scene: fn()) {
+fn play_with_drains(scene: fn()) {
   play(() => {
-    _ = add_drain(engineer(), "Toe")
+    for name in ["Toe", "Weir"] { _ = add_drain(engineer(), name) }
     scene()
   })
 }
@@ -48,14 +50,19 @@ fn set_up_users(name: Str) -> Customer {
   expect signed_out.post("/_calls/sign_out", "").status() == 204
   (leaver, leaver_id) = invited("left-{name}", :engineer)
 
-  // A drain has one reading for each time, so each user reports on a day of their own.
-  (toe, day) = (copy user.send(Server.drains.list())[0].id, name.size)
-  _ = amend(user, report_on(user, day, 200.00, [(toe, 4.00)]), it => it.level = 201.00)
+  // A drain has one reading for each time, so each user reports on days of their own.
+  day = name.size
+  flows: List<(Text, Flow)> = user.send(Server.drains.list()).map(it => (copy it.id, 4.00))
+  _ = amend(user, report_on(user, day, 200.00, flows), it => it.level = 201.00)
+  rows =
+    [10, 20].map(later => logbook.Row { number: 2, sheet: sheet_for(day + later, 200.00, flows) })
+  first.send(Server.logbook.copy_in(rows))
   Customer {
     people: [user],
     staff: [copy first],
     staff_only: [
       "/_calls/dam/update",
+      "/_calls/logbook/*",
       "/_calls/people/*",
       "/_calls/review_queue/get",
       "/_calls/reviewing/*",

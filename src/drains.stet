@@ -2,7 +2,9 @@
 import calls { Edit }
 import unicode
 import server/backend { Staff, Tx, User }
-import ./state { Name, Note, State }
+import ./state { Note, State }
+
+pub type Name = state.Name
 
 pub data Details { name: Name, location: Note = "", is_retired: Bool = false }
 pub data Drain { key id: Text, details: Details }

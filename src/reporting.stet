@@ -28,11 +28,15 @@ export query sheet(user: User, db: State, id: Text) -> Sheet {
   sheet_of(db, id, access.round_to_change(db, user, id, :correct))
 }
 
-// Returns the new round's id.
-export mutation report(user: User, edit db: State, edit tx: Tx, filled: Sheet) -> Text {
+export mutation report(edit db: State, edit tx: Tx, filled: Sheet) -> Text {
+  add_round(edit db, edit tx, filled)
+}
+
+// Saves a round in the caller's name, and returns its id.
+pub fn add_round(edit db: State, edit tx: Tx, filled: Sheet) -> Text {
   id = tx.new_id()
   check(db, id, filled, tx.now)
-  db.rounds.insert(id, round_of(filled, user.id))
+  db.rounds.insert(id, round_of(filled, tx.user_id))
   save_entries(edit db, id, filled.entries)
   id
 }

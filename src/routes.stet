@@ -7,6 +7,7 @@ import ./dam
 import ./drain_record
 import ./drains
 import ./guidance
+import ./logbook
 import ./overview
 import ./people
 import ./reset
@@ -30,6 +31,7 @@ pub fn add(edit router: backend.Router) {
   drain_record.add_routes(edit router)
   drains.add_routes(edit router)
   guidance.add_routes(edit router)
+  logbook.add_routes(edit router)
   overview.add_routes(edit router)
   people.add_routes(edit router)
   reporting.add_routes(edit router)

@@ -62,7 +62,9 @@ view Welcome(is_engineer: Bool) {
     <div class="card stack welcome">
       <h2>"Three steps to your first comparison"</h2>
       <ol>
-        <li><a href="/setup">"Add the dam's drains"</a> "."</li>
+        <li>
+          <a href="/setup">"Add the dam's drains"</a> ", and copy in its old logbook if it has one."
+        </li>
         <li><a href="/people">"Invite the attendants"</a> ", who report flows on their rounds."</li>
         <li>"Accept the readings that are normal. Three at nearby lake levels make a band."</li>
       </ol>

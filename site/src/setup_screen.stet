@@ -6,6 +6,7 @@ import ../../src/dam { Settings }
 import ../../src/drains
 import ./drain_setup { DrainSetup }
 import ./layout { Field, Shell }
+import ./logbook_import { LogbookImport }
 
 view SetupScreen() at "/setup" in Shell {
   live me = await Server.account.me()
@@ -25,6 +26,10 @@ view SetupScreen() at "/setup" in Shell {
         <SettingsForm settings={@settings}/>
       </section>
     </div>
+    <section>
+      <h2>"Copy in an old logbook"</h2>
+      <LogbookImport all_drains={@all_drains}/>
+    </section>
   } else {
     <p class="empty">"Only an engineer can set up the dam."</p>
   }

@@ -1,0 +1,43 @@
+// What's read from the first two drains' columns, or else why it can't be.
+fn outcome(text: Str) -> Text {
+  rows = split(text).read([0, 1]) catch problem { return problem.reason }
+  rows
+    .map(row => {
+      flows = row.flows.map(flow => flow?.text() else "-").join(" ")
+      "{row.number}: {row.day} {row.time} {row.level} {flows}"
+    })
+    .join("; ")
+}
+
+const headings = "Date,Level,Toe,Weir,Remarks\n"
+
+test "a row has a date, perhaps a time, a level and whichever flows were measured" {
+  expect split("\u{feff}{headings}").drain_names == ["Toe", "Weir", "Remarks"]
+  expect outcome("{headings}2026-03-09,200.5,4,,windy\r\n,,,,\n 2026-03-10 08:30 ,201, 0 ,2.25")
+    == "2: 2026-03-09 00:00:00 200.50 4.00 -; 4: 2026-03-10 08:30:00 201.00 0.00 2.25"
+  expect outcome("{headings}2026-03-09,200.5,4") == "2: 2026-03-09 00:00:00 200.50 4.00 -"
+}
+
+test "a file with semicolons has decimal commas" {
+  expect outcome("Date;Level;Toe;Weir\n2026-03-09;200,5;4,25;1")
+    == "2: 2026-03-09 00:00:00 200.50 4.25 1.00"
+}
+
+test "a cell that can't be read is named, and never guessed at" {
+  expect outcome("{headings}03/04/2026,200,4,")
+    .starts_with("Row 2 has “03/04/2026” where it needs a date")
+  expect outcome("{headings}2026-03-09,{each("", "high", "9001")},4,")
+    .contains("needs a lake level")
+  expect outcome("{headings}2026-03-09,200,4,{each("dry", "-1", "1.234", "\"1,250\"")}")
+    .contains("needs a flow for Weir")
+  expect outcome("{headings}2026-03-09,200,5,4,2,windy")
+    == "Row 2 has more cells than there are headings."
+}
+
+test "a file that has no headings or is too long is refused" {
+  expect outcome(each("", "hello", "2026-03-09,200,4,5"))
+    .starts_with("The first row needs headings")
+  expect outcome(headings + "2026-03-09,200,4,5\n".repeat(2_501)).starts_with("That's over 5,000")
+}
+
+test "no text makes the reader panic" (text: Text) { _ = outcome(each(text, "{headings}{text}")) }
