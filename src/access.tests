@@ -17,7 +17,7 @@ test "each route is kept to those who may use it" with scenarios {
     :shared("/_calls/reset/*"),
     :shared("/_calls/rounds/*"), :shared("/_calls/guidance/*"), :shared("/_calls/dam/settings"),
     :shared("/_calls/drain_record/*"), :shared("/_calls/overview/*"),
-    :shared("/_calls/review_queue/count"), :shared("/_calls/drains/list"),
+    :shared("/_calls/review_queue/count"), :shared("/readings.csv"), :shared("/_calls/drains/list"),
   ])
 }
 
@@ -54,8 +54,11 @@ fn set_up_users(name: Str) -> Customer {
   day = name.size
   flows: List<(Text, Flow)> = user.send(Server.drains.list()).map(it => (copy it.id, 4.00))
   _ = amend(user, report_on(user, day, 200.00, flows), it => it.level = 201.00)
-  rows =
-    [10, 20].map(later => logbook.Row { number: 2, sheet: sheet_for(day + later, 200.00, flows) })
+  rows = [10, 20].map(later => {
+    sheet = reporting.Sheet { ..sheet_for(day + later, 200.00, flows), weather: :dry, note: "Calm" }
+    logbook.Row { number: 2, sheet }
+  })
+
   first.send(Server.logbook.copy_in(rows))
   Customer {
     people: [user],

@@ -15,6 +15,7 @@ import ./reporting
 import ./review_queue
 import ./reviewing
 import ./rounds
+import ./spreadsheet
 import ./state { database }
 
 // To keep one user from filling the server, add `calls_per_tenant` (`stet doc OVERLOAD`).
@@ -39,6 +40,7 @@ pub fn add(edit router: backend.Router) {
   review_queue.add_routes(edit router)
   reviewing.add_routes(edit router)
   rounds.add_routes(edit router)
+  spreadsheet.add_route(edit router)
   backend.add_sign_out(edit router, database)
   router.background(() => account_mail.send_links(database))
 }

@@ -1,4 +1,5 @@
 // Every round that has been reported.
+import icons { Icon }
 import locale
 import extra/data_table
 import extra/data_table { Query }
@@ -30,7 +31,12 @@ view RoundsScreen(edit page: Int = 1, edit page_size: Int = 25) at "/rounds" in 
   )
 
   <title>"Rounds"</title>
-  <h1>"Rounds"</h1>
+  <header>
+    <h1>"Rounds"</h1>
+    <a class="button" href="/readings.csv" download="">
+      <Icon name={icons.download}/>"Download every reading"
+    </a>
+  </header>
   <data_table.Table table={@table} label="Rounds" empty="Nobody has reported a round yet.">
     view cell(round, field) { <RoundCell round={round} field={field}/> }
   </data_table.Table>
