@@ -1,4 +1,5 @@
 /* The first screen. */
+.tally { margin-block-end: 1.5rem }
 .tally .counted dd { color: var(--tone) }
 .tally > :not(.counted) dd { color: var(--muted-foreground) }
 .welcome { max-width: 36rem }
@@ -9,9 +10,9 @@
 .drain-card:hover { background: var(--muted) }
 .drain-card h2 a { color: inherit; text-decoration: none }
 .drain-card h2 a::after { content: ""; position: absolute; inset: 0 } /* The whole card is the link. */
-.drain-card p { margin: 0 }
+.drain-card :is(h2, p) { margin: 0 }
 .drain-card footer { display: flex; justify-content: space-between; margin-block-start: auto; font-size: 0.8125rem }
 .concern-note { font-size: 0.875rem }
 
-.thumbnail { width: 100%; height: 7rem; margin-block: 0.5rem; overflow: visible; border-block-end: 1px solid var(--border); border-left: 1px solid var(--border) }
+.thumbnail { width: 100%; flex: 1 0 7rem; min-height: 0; margin-block: 0.5rem; overflow: visible; border-block-end: 1px solid var(--border); border-left: 1px solid var(--border) }
 .speck { fill: var(--chart-1); opacity: 0.6 }

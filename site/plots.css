@@ -1,5 +1,5 @@
 /* The plots, whose markup is in src/plot_parts.stet. */
-.plot { display: grid; gap: 0.75rem; margin: 0; --plot-height: 24rem }
+.plot { display: grid; gap: 0.75rem; margin: 0; --plot-height: 29rem }
 .plot > svg { width: calc(100% - 3.75rem); height: var(--plot-height); margin: 0 1rem 1rem 2.75rem; overflow: visible; direction: ltr }
 .axis-title { font-size: 0.8125rem; color: var(--muted-foreground) }
 .axis-title.under { text-align: center }
@@ -26,13 +26,13 @@ svg .dot:hover { stroke: var(--foreground); stroke-width: 3 }
 .band-bars { stroke: var(--chart-1); stroke-width: 5; stroke-linecap: round; opacity: 0.25; vector-effect: non-scaling-stroke }
 .water { fill: var(--chart-1); opacity: 0.3 }
 .flow-plot { --plot-height: 12rem }
-.lake-plot { --plot-height: 8rem }
+.lake-plot { --plot-height: 9rem; margin-block-start: 1rem }
 .marker, .ordinary { pointer-events: none }
 .marker .halo { fill: var(--tone); opacity: 0.2 }
 .marker .core { fill: var(--tone); stroke: var(--background); stroke-width: 2 }
 .ordinary { stroke: var(--tone); stroke-width: 1.5; stroke-dasharray: 5 4 }
 
-.legend { display: flex; flex-wrap: wrap; gap: 0.25rem 1rem; padding: 0; list-style: none; font-size: 0.8125rem; color: var(--muted-foreground) }
+.legend { margin-block-start: 0.75rem; display: flex; flex-wrap: wrap; gap: 0.25rem 1rem; padding: 0; list-style: none; font-size: 0.8125rem; color: var(--muted-foreground) }
 .legend li { display: flex; align-items: center; gap: 0.375rem; margin: 0 }
 .swatch { width: 1rem; height: 0.75rem; background: var(--fill); border: 1px solid var(--edge) }
 .swatch.dot { width: 0.625rem; height: 0.625rem; border-radius: 50% }

@@ -20,6 +20,9 @@ nav a { position: relative }
 nav .count { padding-inline: 0.4em; border-radius: 1em; background: var(--primary); color: var(--primary-foreground); font-size: 0.75rem; font-weight: 600; line-height: 1.5 }
 @media (width < 40rem) { nav .count { position: absolute; inset: 0.125rem auto auto 58% } }
 .account { display: flex; align-items: center; gap: 0.5rem; color: inherit; text-decoration: none }
+.account-name { max-width: 12rem; overflow: hidden; text-overflow: ellipsis }
+@media (width < 68rem) { .account-name { display: none } }
+@media (40rem < width < 56rem) { .shell > header nav svg { display: none } }
 
 /* Forms */
 .field { display: grid; gap: 0.25rem; align-content: start }
@@ -28,6 +31,8 @@ nav .count { padding-inline: 0.4em; border-radius: 1em; background: var(--primar
 /* A form whose fields and button share a line, where there's room. */
 .inline-form { display: flex; flex-flow: row wrap; align-items: end; gap: 0.75rem }
 .inline-form > div { flex: 1 1 11rem }
+.inline-form > button { align-self: end }
+.logbook > * { max-width: 44rem }
 
 /* Each standing has one color, in badges and on plots alike. */
 .above { --tone: var(--destructive); --tone-soft: var(--destructive-soft) }
@@ -37,12 +42,14 @@ nav .count { padding-inline: 0.4em; border-radius: 1em; background: var(--primar
 .badge.standing { color: var(--tone); background: var(--tone-soft) }
 .flags { display: inline-flex; flex-wrap: wrap; gap: 0.25rem }
 .remark { padding: 0.5rem 0.75rem; border-inline-start: 3px solid var(--tone); background: var(--tone-soft); font-size: 0.875rem }
-blockquote { margin: 0; padding: 0.25rem 0.75rem; border-inline-start: 3px solid var(--border); color: inherit; white-space: pre-wrap; overflow-wrap: anywhere }
+blockquote { margin-inline: 0; padding: 0.25rem 0.75rem; border-inline-start: 3px solid var(--border); color: inherit; white-space: pre-wrap; overflow-wrap: anywhere }
 .flow-figure { color: var(--muted-foreground) }
 .flow-figure strong { font-size: 1.75rem; font-weight: 600; line-height: 1.1; color: var(--foreground) }
 
 /* A drain's plot, with the chosen reading beside it. */
 .drain-layout { display: grid; grid-template-columns: minmax(0, 1fr) 24rem; gap: 2rem; align-items: start }
+.reading { --gap: 0.75rem }
+.reading blockquote { margin: 0 }
 .reading > header { flex-wrap: nowrap; gap: 0 }
 .reading > header > div { flex: 1 }
 .peers { max-height: 12rem; overflow: auto; font-size: 0.875rem; font-variant-numeric: tabular-nums }

@@ -40,7 +40,9 @@ test "the plot has each reading and the band where they belong" {
 test "a flow that only looks ordinary is explained, with the readings that it's compared with" {
   play(() => {
     dam = sample_dam()
+    _ = amend(dam.ann, dam.latest, it => it.weather = :thaw)
     tab = dam.ann.open_tab("/drains/{dam.toe}")
+    expect tab.has_text(css(".weather"), "Snowmelt")
     expect tab.is_visible("11.00 L/min, with the lake at 200.10 m")
     expect explanation(tab)
       == "That's 5.50 L/min above the band of 3.60 to 5.50, which comes from 3 earlier accepted readings with the lake between 199.60 m and 200.60 m."

@@ -12,7 +12,7 @@ with scenarios
 
 fn choose_file(tab: BrowserTab, text: Str) {
   tab.add_file("logbook.csv", "text/csv", text)
-  tab.type("Logbook file", "logbook.csv")
+  tab.drop_files(css(".drop-zone"), ["logbook.csv"])
 }
 
 test "an engineer copies in a logbook, in their own time zone, and its readings wait for review"

@@ -26,16 +26,18 @@ test "the readings that are waiting are counted, and listed with the worst first
   })
 }
 
-test "one press accepts what's in its band, but not what's cloudy or has no comparison" {
+test "one press accepts what's in its band, but not what's cloudy, noted or uncompared" {
   play(() => {
     dam = sample_dam()
     cloudy = report_on(dam.ann, 11, 200.00, [(dam.toe, 4.00), (dam.weir, 2.00)])
     _ = amend(dam.ann, cloudy, it => it.entries[1].is_cloudy = true)
+    noted = report_on(dam.ann, 12, 200.00, [(dam.toe, 4.00)])
+    _ = amend(dam.ann, noted, it => it.entries[0].note = "Wet patch")
     tab = dam.eve.open_tab("/review")
-    tab.click("Accept 2 in band and clear")
+    tab.click("Accept 2 routine readings")
     expect tab.is_visible("You've accepted 2 readings as normal.")
-    expect waiting_drains(tab) == ["Toe", "Pipe", "Weir"] and tab.is_visible("Cloudy")
-    expect tab.texts(css("nav .count")) == ["3"]
+    expect waiting_drains(tab) == ["Toe", "Pipe", "Weir", "Toe"] and tab.is_visible("Cloudy")
+    expect tab.texts(css("nav .count")) == ["4"]
   })
 }
 

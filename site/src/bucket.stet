@@ -40,6 +40,7 @@ pub view BucketButton(drain_name: Str, on.flow: Flow) {
         }
       }
     >
+      <strong>{drain_name}</strong>
       <label>"Litres collected" <input inputmode="decimal" value={edit @bucket_size}/></label>
       <label>"Seconds taken" <input inputmode="decimal" value={edit @seconds}/></label>
       <button type="button" class="primary" disabled={@flow is none} on.click={use_flow()}>

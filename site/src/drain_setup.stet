@@ -61,8 +61,12 @@ view DrainEditor(drain: Drain, on.close) {
       <h2>"Edit this drain"</h2>
       <Field label="Name" value={edit @draft.name} required/>
       <Field label="Location" value={edit @draft.location}/>
-      <label><input type="checkbox" checked={edit @draft.is_retired}/> "Retired"</label>
-      <small class="muted">"A retired drain is left off new rounds. Its readings are kept."</small>
+      <div class="field">
+        <label><input type="checkbox" checked={edit @draft.is_retired}/> "Retired"</label>
+        <small class="muted">
+          "A retired drain is left off new rounds. Its readings are kept."
+        </small>
+      </div>
       <footer>
         <button type="button" on.click={on.close()}>"Cancel"</button>
         <button class="primary">"Save drain"</button>

@@ -2,6 +2,7 @@
 import locale
 import router
 import unicode
+import uploads
 import widgets/toasts
 import ../../src/drains { Details, Drain }
 import ../../src/logbook
@@ -14,16 +15,12 @@ const largest_file = 2_000_000
 pub view LogbookImport(all_drains: [Drain]) {
   var cells: Cells? = none
   var problem = ""
-  var files_read = 0
 
   action open(file: File) {
     restart if running
 
     (@cells, @problem) = (none, "")
     text = if Files.size(file) <= largest_file { await Files.read_text(file) } else { none }
-
-    // A new key replaces the field, so that a mended file can be chosen again.
-    @files_read += 1
     if text is some(contents) {
       @cells = logbook_file.split(contents) catch refusal {
         @problem = refusal.reason
@@ -40,15 +37,16 @@ pub view LogbookImport(all_drains: [Drain]) {
   <pre>
     "Date,Lake level,Left toe,Gallery\n2026-03-09,204.31,15.20,4.75\n2026-03-16 08:30,204.62,15.85,"
   </pre>
-  <label>
-    "Logbook file"
-    <input
-      type="file"
+  <uploads.DropZone class="empty" on.files={if value.first() is some(file) { open(file) }}>
+    <p>"Drop the file here, or"</p>
+    <uploads.FileButton
       accept=".csv,text/csv"
-      key={@files_read}
-      on.change={for file in event.files { open(file) }}
-    />
-  </label>
+      multiple={false}
+      on.files={for file in value { open(file) }}
+    >
+      "Choose a file"
+    </uploads.FileButton>
+  </uploads.DropZone>
   if not @problem.is_empty() { <p class="alert danger" role="alert">{@problem}</p> }
   if @cells is some(chosen) { <Preview cells={chosen} all_drains={all_drains}/> }
 }

@@ -41,13 +41,15 @@ view InviteForm() {
   >
     <Field label="Their name" name="name" required autocomplete="off"/>
     <Field label="Their email" name="email" type="email" required autocomplete="off"/>
-    <label>
-      "Their role"
-      <select name="role">
-        for role in Role.all key role { <option value={role}>{title_of(role)}</option> }
-      </select>
-    </label>
-    <small class="muted">"An engineer can demote or disable any other, including you."</small>
+    <div class="field">
+      <label>
+        "Their role"
+        <select name="role">
+          for role in Role.all key role { <option value={role}>{title_of(role)}</option> }
+        </select>
+      </label>
+      <small class="muted">"An engineer can demote or disable any other, including you."</small>
+    </div>
     <button class="primary">"Invite"</button>
   </form>
 }

@@ -25,6 +25,9 @@ pub view ReadingPanel(
       <div>
         <h2>{locale.date_time(@facts.taken_at)}</h2>
         <a href="/rounds/{@facts.round_id}">"{reading.author}'s round"</a>
+        if reading.weather is some(weather) {
+          <span class="muted weather">" · {weather.label}"</span>
+        }
       </div>
       <StepButton
         aria-label="Earlier reading"

@@ -6,21 +6,22 @@ import ../../share/comparing { Standing }
 import ../../src/history { Assessed }
 import ./wording { Flags, VerdictStatus, band_ends, figure, standing_label }
 
-pub const drain_column = data_table.column("drain_name", "Drain", filter: true)
+pub const drain_column = data_table.column("drain_name", "Drain", filter: true, width: 160)
 
 pub const when_columns: List<Column> = [
-  data_table.column("facts.taken_at", "Taken"),
-  data_table.column("author", "By", cell_class: "wide-only"),
-  data_table.column("facts.level", "Lake (m)"),
+  data_table.column("facts.taken_at", "Taken", width: 172),
+  data_table.column("author", "By", width: 112, cell_class: "wide-only"),
+  data_table.column("facts.level", "Lake (m)", width: 104),
 ]
 
 pub const comparison_columns: List<Column> = [
-  data_table.column("facts.flow", "Flow (L/min)"),
-  data_table.column("band", "Band", numeric: true, has_data: false),
+  data_table.column("facts.flow", "Flow (L/min)", width: 128),
+  data_table.column("band", "Band", width: 130, numeric: true, has_data: false),
   data_table.column(
     "comparison.standing",
     "Standing",
     options: Standing.all.map(it => FilterOption { value: it.name, label: standing_label(it) }),
+    width: 190,
   ),
 ]
 

@@ -46,7 +46,9 @@ view ReviewScreen() at "/review" in Shell {
   <header>
     <hgroup>
       <h1>"Review"</h1>
-      <p>"Only the readings that you accept go into a band. Open one to see it on its plot."</p>
+      <p>
+        "Only the readings that you accept go into a band. A routine one is in its band, ran clear and has no note. Open any to see it on its plot."
+      </p>
     </hgroup>
     <AcceptRoutine readings={@queue.readings}/>
   </header>
@@ -69,15 +71,20 @@ view ReviewScreen() at "/review" in Shell {
   }
 }
 
-// One press accepts the readings that are in their band and ran clear.
+fn is_routine(reading: Assessed) -> Bool {
+  reading.comparison.standing is :within
+    and not reading.facts.is_cloudy
+    and reading.facts.note.is_blank()
+}
+
 view AcceptRoutine(readings: [Assessed]) {
-  live routine = readings.filter(it => it.comparison.standing is :within and not it.facts.is_cloudy)
+  live routine = readings.filter(is_routine)
   live decision = calls.deciding_on(@routine.map(it => copy it.facts))
 
   if not @routine.is_empty() {
     <button class="primary" on.click={await accept(@decision.seen)}>
       <Icon name={icons.check_check}/>
-      "Accept {@routine.size.with_commas()} in band and clear"
+      "Accept {@routine.size.with_noun("routine reading", "routine readings")}"
     </button>
   }
 }

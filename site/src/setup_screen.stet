@@ -26,7 +26,7 @@ view SetupScreen() at "/setup" in Shell {
         <SettingsForm settings={@settings}/>
       </section>
     </div>
-    <section>
+    <section class="logbook">
       <h2>"Copy in an old logbook"</h2>
       <LogbookImport all_drains={@all_drains}/>
     </section>

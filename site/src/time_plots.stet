@@ -1,10 +1,12 @@
 // A drain's flow and the lake's level, one above the other, on the same run of dates.
+import ../../share/comparing { Standing }
 import ../../src/history { Assessed }
 import ./axis
 import ./axis { Axis }
 import ./date_axis
 import ./level_plot { describe, plotted }
 import ./plot_parts { Frame, Marker, Shape }
+import ./wording { standing_label }
 
 // `on.choose` gets the id of a reading's round.
 pub view TimePlots(readings: [Assessed], chosen: Assessed, on.choose: Text) {
@@ -41,6 +43,13 @@ pub view TimePlots(readings: [Assessed], chosen: Assessed, on.choose: Text) {
       standing={chosen.comparison.standing}
     />
   </Frame>
+  <ul class="legend">
+    for standing in Standing.all {
+      <li>
+        <span class="swatch dot by-standing {standing.name}"></span>{standing_label(standing)}
+      </li>
+    }
+  </ul>
   <Frame
     label="Lake level over time"
     class="lake-plot"
