@@ -1,0 +1,118 @@
+#!/usr/bin/env python3
+"""Starts the built server with no data, fills it with ten years of daily rounds at ten drains, and
+checks its answers against a plain calculation. The logbooks and the verdicts are the largest that
+the page sends."""
+import csv
+import datetime
+import http.cookiejar
+import io
+import json
+import math
+import os
+import subprocess
+import time
+import urllib.request
+import uuid
+
+URL = os.environ["URL"]
+DRAINS, DAYS, MOST_READINGS = 10, 3650, 5000
+DAYS_IN_A_LOGBOOK = MOST_READINGS // DRAINS
+START = datetime.datetime(2010, 1, 1, 8)
+client = urllib.request.build_opener(urllib.request.HTTPCookieProcessor(http.cookiejar.CookieJar()))
+
+
+def call(export, **arguments):
+    headers = {"Content-Type": "application/json", "Idempotency-Key": str(uuid.uuid4()), "Origin": URL}
+    request = urllib.request.Request(f"{URL}/_calls/{export}", json.dumps(arguments).encode(), headers)
+    return json.loads(client.open(request).read() or "null")
+
+
+def timed(name, work):
+    start = time.monotonic()
+    result = work()
+    print(f"{name}: {time.monotonic() - start:.2f} s")
+    return result
+
+
+# Levels are in centimetres, and flows in hundredths of a litre a minute.
+def level_on(day):
+    return 20600 + round(500 * math.sin(day / 58) + 80 * math.sin(day / 9))
+
+
+def flow_on(day):
+    usual = (level_on(day) - 19600) * (95 + day * 7 % 11) // 50
+    return usual * {0: 2, 1: 0}.get(day % 97, 1)
+
+
+def standing_on(day):
+    peers = [flow_on(it) for it in range(day) if it % 97 > 1 and abs(level_on(it) - level_on(day)) <= 50]
+    if len(peers) < 3:
+        return "no comparison"
+    if flow_on(day) * 100 > max(peers) * 110:
+        return "above"
+    return "below" if flow_on(day) * 100 < min(peers) * 90 else "within"
+
+
+def row_for(day, drains):
+    sheet = {
+        "taken_at": f"{(START + datetime.timedelta(days=day)).isoformat()}Z",
+        "level": level_on(day) / 100,
+        "note": "Copied from a logbook.",
+        "entries": [{"drain_id": id, "flow": flow_on(day) / 100, "is_cloudy": False, "note": ""} for id in drains],
+    }
+    return {"number": day + 2, "sheet": sheet}
+
+
+def is_normal(facts):
+    return (datetime.datetime.fromisoformat(facts["taken_at"][:19]) - START).days % 97 > 1
+
+
+def fill():
+    drains = [call("drains/add", details={"name": f"Drain {i}"}) for i in range(DRAINS)]
+    for first in range(0, DAYS, DAYS_IN_A_LOGBOOK):
+        days = range(first, min(first + DAYS_IN_A_LOGBOOK, DAYS))
+        call("logbook/copy_in", rows=[row_for(day, drains) for day in days])
+    while waiting := [reading["facts"] for reading in call("review_queue/get")["readings"]]:
+        call("reviewing/decide", seen=[it for it in waiting if is_normal(it)], verdict="normal")
+        call("reviewing/decide", seen=[it for it in waiting if not is_normal(it)], verdict="concern")
+    return drains
+
+
+def check(drains):
+    assert len(timed("overview", lambda: call("overview/get"))["cards"]) == DRAINS
+    assert timed("rounds", lambda: call("rounds/list", query={}))["total"] == DAYS
+    assert len(timed("one drain", lambda: call("drain_record/one", id=drains[0]))["readings"]) == DAYS
+    text = timed("download", lambda: client.open(f"{URL}/readings.csv").read().decode("utf-8-sig"))
+    rows = list(csv.DictReader(io.StringIO(text)))
+    assert len(rows) == DRAINS * DAYS
+    for day in [*range(0, DAYS, 97), *range(1, DAYS, 97), *range(2, DAYS, 31)]:
+        assert rows[day]["Standing"] == standing_on(day), (day, rows[day])
+
+
+# A logbook of one drain has the most rows for its readings, so it's the largest request.
+def copy_in_longest_logbook():
+    drain = call("drains/add", details={"name": "Well"})
+    call("logbook/copy_in", rows=[row_for(day, [drain]) for day in range(MOST_READINGS)])
+    assert call("review_queue/count") == MOST_READINGS
+
+
+def wait_for_server():
+    for _ in range(300):
+        try:
+            return client.open(f"{URL}/healthz")
+        except OSError:
+            time.sleep(0.1)
+    raise SystemExit("The server didn't start.")
+
+
+account = {"email": "engineer@example.com", "password": "a-long-password"}
+settings = {**os.environ, "ADMIN_EMAIL": account["email"], "ADMIN_PASSWORD": account["password"]}
+server = subprocess.Popen([os.environ["PROGRAM"]], env=settings, stderr=subprocess.DEVNULL)
+try:
+    wait_for_server()
+    call("account/sign_in", **account)
+    check(timed("filling", fill))
+    timed("longest logbook", copy_in_longest_logbook)
+finally:
+    server.terminate()
+    server.wait()
