@@ -65,6 +65,16 @@ test "a flow is worked out from a bucket, whose size is kept for the next drain"
   })
 }
 
+test "the time is when they began to fill in the form, and not when they opened it" {
+  play(() => {
+    tab = sample_dam().ann.open_tab("/report")
+    wait(630s)
+    tab.type("Lake level (m)", "200.1")
+    wait(5m)
+    expect tab.value("Time") == "2027-03-01T09:10"
+  })
+}
+
 test "a mistake is explained, and what was typed stays, even through a reload" {
   play(() => {
     tab = sample_dam().ann.open_tab("/report")

@@ -25,12 +25,20 @@ view ReportScreen() at "/report" in Shell {
 }
 
 view ReportForm(route: Route) {
-  var opened_at = this_minute()
+  var suggested_time = this_minute()
   var draft = Draft<Sheet>.blank().preset((edit new) => {
-    new.taken_at.set(@opened_at)
+    new.taken_at.set(@suggested_time)
     in_use = route.stops.filter(stop => not stop.drain.details.is_retired)
     new.entries.set(in_use.map(stop => Entry { drain_id: stop.drain.id }))
   })
+
+  // The screen may be left open for days, so the time keeps up until they start to fill it in.
+  task follow_clock {
+    loop {
+      await sleep(1m)
+      @suggested_time = this_minute()
+    }
+  }
 
   <form
     class="sheet-form"
