@@ -65,6 +65,7 @@ test "an earlier reading is shown with the band as it stood then" {
     expect tab.is_disabled("Later reading")
     tab.click("Earlier reading")
     expect tab.address() == "/drains/{dam.toe}?round={dam.rounds[3]}"
+    expect tab.is_focused("Earlier reading")
     tab.click("Feb 3, 2027, 8:00 AM")
     expect explanation(tab)
       == "It has 1 earlier accepted reading with the lake between 199.90 m and 200.90 m, and a comparison takes 3."

@@ -34,7 +34,7 @@ pub view DrainCard(card: Card) {
         <RelativeTime class="muted" at={latest.facts.taken_at} is_past={true}/>
       </footer>
     } else {
-      <p class="muted">"No readings yet."</p>
+      <p class="muted">"There's no reading to show yet."</p>
     }
   </li>
 }

@@ -9,6 +9,7 @@ import ./level_plot { LevelPlot }
 import ./reading_panel { ReadingPanel }
 import ./reading_table { ReadingCell, comparison_columns, reading_id, verdict_column, when_columns }
 import ./time_plots { TimePlots }
+import ./verdicts { VerdictForm }
 
 const columns = when_columns + comparison_columns + [verdict_column]
 
@@ -40,13 +41,15 @@ view DrainScreen(id: Text, edit round: Text = "") at "/drains/{id}" in Shell {
         />
       </div>
       <ReadingPanel
-        key={@round}
         reading={chosen}
-        may_decide={@me.is_engineer}
         readings={@record.readings}
         tolerance={@tolerance}
         on.choose={@round = value}
-      />
+      >
+        // The form starts over only when they choose another reading. If a newer one takes the
+        // latest's place, that counts as a change, and stops their next verdict.
+        if @me.is_engineer { <VerdictForm key={@round} reading={chosen}/> }
+      </ReadingPanel>
     </div>
     <section>
       <h2>"Over time"</h2>

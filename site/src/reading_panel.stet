@@ -4,7 +4,7 @@ import locale
 import ../../share/comparing { Tolerance, fewest_peers }
 import ../../src/history { Assessed }
 import ./level_plot { describe, sample_of }
-import ./verdicts { VerdictForm, VerdictRecord }
+import ./verdicts { VerdictRecord }
 import ./wording { Flags, band_ends, figure, litres, metres, ordinary_remark }
 
 // `readings` is all of the drain's, oldest first. `on.choose` gets the id of another's round.
@@ -12,7 +12,7 @@ pub view ReadingPanel(
   reading: Assessed,
   readings: [Assessed],
   tolerance: Tolerance,
-  may_decide: Bool,
+  children: view(),
   on.choose: Text,
 ) {
   live facts = reading.facts
@@ -63,7 +63,7 @@ pub view ReadingPanel(
       </details>
     }
     <VerdictRecord reading={reading}/>
-    if may_decide { <VerdictForm reading={reading}/> }
+    children()
   </aside>
 }
 
