@@ -6,6 +6,7 @@ import ./drains { add_drain }
 import ./main { play }
 import ./people { attendant, invited }
 import ./reporting { Entry, amend, february, report_on }
+import ./sample_dam { facts_in }
 
 with scenarios
 
@@ -128,5 +129,18 @@ test "a reading that's set aside as faulty can be reported again for the same ti
     give(eve, :faulty, [toe])
     _ = report_on(ann, 3, 200.00, [(toe.drain_id, 0.40)])
     _ = amend(ann, round_id, it => it.entries[1].flow = 7.50)
+  })
+}
+
+test "a verdict on several readings is saved once and whole, even if the server crashes" {
+  set_time_limit(3m)
+  play(() => {
+    Scene { eve, ann, round_id, toe, weir } = set_scene()
+    same_call = eve.with_header("idempotency-key", "first-verdict")
+    _ = simulate(
+      () => same_call.post_call(Server.reviewing.decide(Seen.of([toe, weir]), :normal, ""))
+    )
+    give(same_call, :normal, [toe, weir])
+    expect facts_in(ann, round_id).map(it => it.review_count) == [1, 1]
   })
 }
