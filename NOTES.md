@@ -7,6 +7,8 @@ The brief leaves these open. Each line says what the app does today.
 - **How wide is the band?** It runs from the lowest to the highest of the flows that a reading is compared with, plus a margin of 10% at each end, since three readings alone would raise many false alarms. An engineer can change the margin, down to 0. A flow on the band's edge is in it.
 - **Does "earlier" mean taken earlier, or accepted earlier?** Taken earlier. So accepting last month's reading today can change how last week's compares.
 - **Can an acceptance be taken back?** An engineer can give a new verdict, which takes the reading out of the band. The reading stays locked, and the old verdict stays on record.
+- **Should slow drift be caught?** Each accepted reading near a band's edge widens the band a little, and old readings never expire. So a drain that creeps up by less than the margin, and is accepted each time, stays in its band. It shows only on the plots.
+- **Which units?** Metres and litres a minute, each to two decimals. One server is for one dam.
 - **Is there one engineer?** There may be several, and one may accept a reading that they took themselves.
 
 ## Rules that must always hold
@@ -26,3 +28,17 @@ The brief leaves these open. Each line says what the app does today.
 **Comparing**
 - A reading is compared only with earlier accepted readings of the same drain, at nearby lake levels.
 - With fewer than three of those, it's marked as having no comparison. It's never shown as being in its band.
+
+## Other rules that a user would notice
+- A round's readings share its time and its lake level. When one of them gets a verdict, those lock, along with the round's weather and note. Its other readings can still be corrected.
+- A drain can't be reported twice for the same time, unless the first reading was set aside as faulty.
+- A drain with no flow entered wasn't measured, and a dry drain is 0. A drain can't be marked cloudy or given a note without a flow. A round needs at least one flow, and a year from 1900 on.
+- The form shows a drain's band only once a flow outside it has been typed. It queries a lake level that's 3 m or more from the last round's, but doesn't refuse it.
+- The overview goes by each drain's latest reading that isn't faulty. Drains above their band come first, then those below, then those that are cloudy or being watched.
+- A drain is being watched from a verdict of "not normal" until that reading or a later one is accepted. Meanwhile, the engineer's note is shown on the overview and on the form for a round.
+- A flow "only looks ordinary" if it's outside its band but within the range of the drain's earlier accepted flows, and as much was accepted with a higher lake, or as little with a lower one.
+- A drain's plot has the band as it stood for the chosen reading. A faulty reading is left off the plots unless it's the chosen one.
+- A change to what's nearby or to the margin applies to past readings too.
+- An engineer is asked before accepting a reading that's outside its band or cloudy. Review lists the oldest 1,000 readings that are waiting.
+- A drain is retired, and never deleted. No two drains have the same name.
+- A logbook has up to 5,000 readings, and is copied in whole or not at all. Its rounds are in the engineer's name, and wait for review. Its dates are year first and in the engineer's time zone, and one with no time means midnight.
