@@ -35,3 +35,7 @@ pub fn steps(history: [Sample], taken_at: Moment, tolerance: Tolerance) -> List<
 
   found
 }
+
+pub fn band_at(outline: [Step], level: Metres) -> Band? {
+  outline.first_where(step => step.from <= level < step.until)?.band
+}

@@ -30,8 +30,7 @@ test "at every level, the band that's drawn is the one that a reading is compare
   outline = steps(history, on_day(day, 0, 0).taken_at, tolerance)
   for centimetres in -15..=30 {
     reading = on_day(day, Metres.units(centimetres), 0)
-    covering = outline.filter(step => step.from <= reading.level < step.until)
-    expect covering.size <= 1
-    expect covering.first()?.band == comparing.compare(reading, history, tolerance).band
+    expect outline.count(step => step.from <= reading.level < step.until) <= 1
+    expect band_at(outline, reading.level) == comparing.compare(reading, history, tolerance).band
   }
 }

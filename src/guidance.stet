@@ -1,30 +1,31 @@
-// What the form for a round tells someone as they fill it in.
+// What the form for a round tells someone as they fill it in. It all comes with the screen, since
+// there may be no signal inside the dam.
 import server/backend { User }
-import ../share/comparing { Band }
+import ../share/outline
+import ../share/outline { Step }
 import ../share/units { Level }
 import ./drains
+import ./drains { Drain }
 import ./history
 import ./state { State }
 
-// A drain, and what an engineer wrote about it if their last word was that it isn't normal.
-pub data Stop { drain: drains.Drain, concern: Text? }
+// `steps` is the drain's band for any reading that's taken after `last_accepted_at`. `concern` is
+// an engineer's note, if their last word was "not normal".
+pub data Stop { drain: Drain, steps: List<Step>, last_accepted_at: Moment?, concern: Text? }
 
 pub data Route { stops: List<Stop>, last_level: Level? }
 
-pub data DrainBand { drain_id: Text, band: Band? }
-
 export query route(_user: User, db: State) -> Route {
   Route {
-    stops: drains.all(db)
-      .map(drain => Stop { drain, concern: history.of(db, drain.id).concern(db) }),
+    stops: drains.all(db).map(drain => stop_at(db, drain)),
     last_level: db.rounds.all_by(it => it.taken_at).reversed().limit(1).values().first()?.level,
   }
 }
 
-// The band that each drain's reading would have, at this time and lake level.
-export query bands(_user: User, db: State, taken_at: Moment?, level: Level?) -> List<DrainBand> {
-  (some(time), some(height)) = (taken_at, level) else return []
-  db.drains.all()
-    .keys()
-    .map(id => DrainBand { drain_id: id, band: history.of(db, id).band_at(time, height) })
+fn stop_at(db: State, drain: Drain) -> Stop {
+  past = history.of(db, drain.id)
+  last_accepted_at = past.accepted.map(it => it.taken_at).max()
+  steps =
+    last_accepted_at.map(last => outline.steps(past.accepted, last + 1ms, db.tolerance)) else []
+  Stop { drain, steps, last_accepted_at, concern: past.concern(db) }
 }

@@ -38,9 +38,11 @@ test "each flow is compared as it's typed, and again if the level or the time ch
     expect tab.has_text(css("form"), "Normal here is 3.60 to 5.50. Measure it again")
     expect tab.is_visible("The last round had 200.10 m.")
 
-    tab.type("Time", "2027-02-02T12:00")
-    expect feedback(tab) == ["No comparison", "No comparison", "No comparison"]
+    tab.type("Time", "2027-02-04T08:00")
+    expect feedback(tab).is_empty()
+    tab.type("Time", "2027-02-04T08:01")
     tab.type("Lake level (m)", "20.01")
+    expect feedback(tab) == ["No comparison", "No comparison", "No comparison"]
     expect tab.is_visible("That's 180.09 m lower than on the last round. Is it right?")
   })
 }
@@ -105,6 +107,24 @@ test "a round is reported once, whatever the network does" {
     expect tab.is_visible("Reported by ann")
     tab.visit("/rounds")
     expect table_rows(tab).size == 6
+  })
+}
+
+test "a round is filled in and compared with no signal, and is sent once that's back" {
+  play(() => {
+    tab = sample_dam().ann.open_tab("/report")
+    tab.set_network(:offline)
+    tab.type("Lake level (m)", "200.1")
+    wait(2m)
+    tab.type("Flow of Toe", "4")
+    expect feedback(tab) == ["In its band"]
+    tab.click("Report round")
+    wait(1m)
+    expect tab.has_text(css("body"), "can't be reached") and tab.value("Flow of Toe") == "4"
+    tab.set_network(:ok)
+    wait(1m)
+    tab.click("Report round")
+    expect table_rows(tab) == ["Toe | 4.00 | 3.60 to 5.50 | In its band | Waiting for review | "]
   })
 }
 

@@ -2,7 +2,7 @@
 // since a verdict on an earlier reading can change it.
 import fields
 import ../share/comparing
-import ../share/comparing { Band, Comparison, Sample, Tolerance }
+import ../share/comparing { Comparison, Sample, Tolerance }
 import ../share/terms { Verdict, Weather }
 import ../share/units { Level }
 import ./account
@@ -73,12 +73,6 @@ pub fn History.assess(self, db: State, key: ReadingKey) -> Assessed {
 // The newest reading that hasn't been set aside as faulty.
 pub fn History.latest(self, db: State) -> Assessed? {
   @assess(db, try @keys.last_where(key => reading_at(db, key).verdict() != :faulty))
-}
-
-// The band that a reading would have, if it were taken at this time and level.
-pub fn History.band_at(self, taken_at: Moment, level: Level) -> Band? {
-  flows = comparing.peer_flows(@accepted, taken_at, level, @tolerance.reach)
-  comparing.band_of(flows, @tolerance.margin)
 }
 
 // If the newest reading that has been judged normal or not normal is the latter, returns the

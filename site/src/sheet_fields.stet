@@ -3,9 +3,10 @@ import editing { Draft }
 import icons { Icon }
 import ../../share/comparing
 import ../../share/comparing { Band }
+import ../../share/outline
 import ../../share/terms { Weather }
 import ../../share/units { Flow, Level, Metres }
-import ../../src/guidance { DrainBand, Route, Stop }
+import ../../src/guidance { Route, Stop }
 import ../../src/reporting { Entry, Sheet }
 import ./bucket { BucketButton }
 import ./layout { Field }
@@ -16,7 +17,6 @@ const surprising_change: Metres = 3
 
 // `reviewed` has the ids of the drains whose readings have a verdict.
 pub view SheetFields(edit sheet: Draft<Sheet>, route: Route, reviewed: List<Text> = []) {
-  live bands = Server.guidance.bands(@sheet.taken_at.value(), @sheet.level.value())
   live is_locked = not reviewed.is_empty()
 
   <div class="conditions">
@@ -51,7 +51,7 @@ pub view SheetFields(edit sheet: Draft<Sheet>, route: Route, reviewed: List<Text
       <EntryFields
         entry={edit @sheet.entries[i]}
         stop={stop}
-        expected={(@bands else []).first_where(it => it.drain_id == id)}
+        level={level_to_compare_at(@sheet, stop)}
         is_locked={reviewed.has(id)}
       />
     }
@@ -62,6 +62,13 @@ pub view SheetFields(edit sheet: Draft<Sheet>, route: Route, reviewed: List<Text
   </label>
 }
 
+// It's none for a round that's dated back before an accepted reading, which `stop.steps` includes.
+fn level_to_compare_at(sheet: Draft<Sheet>, stop: Stop) -> Level? {
+  taken_at = try sheet.taken_at.value()
+  if stop.last_accepted_at is some(last) and taken_at <= last { return none }
+  sheet.level.value()
+}
+
 fn level_hint(typed: Level?, last_level: Level?) -> Text {
   last = last_level else return ""
   change = (typed else last) - last
@@ -70,7 +77,7 @@ fn level_hint(typed: Level?, last_level: Level?) -> Text {
   "That's {metres(change.abs())} {direction} than on the last round. Is it right?"
 }
 
-view EntryFields(edit entry: Draft<Entry>, stop: Stop, expected: DrainBand?, is_locked: Bool) {
+view EntryFields(edit entry: Draft<Entry>, stop: Stop, level: Level?, is_locked: Bool) {
   live name = stop.drain.details.name
 
   <div class="stop" role="group" aria-label={@name}>
@@ -119,8 +126,8 @@ view EntryFields(edit entry: Draft<Entry>, stop: Stop, expected: DrainBand?, is_
 
     // The band stays hidden until there's a flow, so that it can't sway the measurement.
     <p class="stop-standing" role="status">
-      if @entry.flow.value() is some(flow) and expected is some(known) {
-        <Feedback flow={flow} band={known.band}/>
+      if @entry.flow.value() is some(flow) and level is some(height) {
+        <Feedback flow={flow} band={outline.band_at(stop.steps, height)}/>
       }
     </p>
   </div>
