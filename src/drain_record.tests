@@ -1,6 +1,7 @@
 import test_tabs { BrowserTab, css }
 import server/scenarios { wait }
 import ./account { engineer }
+import ./dam { set_tolerance }
 import ./drains { add_drain }
 import ./main { play }
 import ./reporting { amend, report_on }
@@ -55,6 +56,33 @@ test "a flow that only looks ordinary is explained, with the readings that it's 
       "Feb 2, 2027: 5.00 L/min at 200.00 m",
       "Feb 1, 2027: 4.00 L/min at 199.80 m",
     ]
+  })
+}
+
+test "the plot follows the dam's settings, and leaves a reading that isn't normal out of the band" {
+  play(() => {
+    dam = sample_dam()
+    set_tolerance(dam.eve, 10.00, 0)
+    dam.judge(dam.rounds[0], dam.toe, :concern)
+    tab = dam.ann.open_tab("/drains/{dam.toe}")
+
+    // The levels run from 189.80 m to 220 m. The band is 4.50 to 12 L/min, from 200 m to 210 m.
+    expect tab.attribute(css("path.band"), "d") == "M33.77,0.00 66.92,0.00 66.92,62.50 33.77,62.50Z"
+    expect tab.count(css(".level-plot .dot.peer")) == 3
+    expect place_of(tab, ".level-plot .dot.concern") == "33.1, 66.7"
+  })
+}
+
+test "too little flow for a high lake is explained by a lower one" {
+  play(() => {
+    dam = sample_dam()
+    for day in [5, 6] {
+      dam.judge(report_on(dam.ann, day, 210, [(dam.toe, 12)]), dam.toe, :normal)
+    }
+
+    _ = report_on(dam.ann, 11, 210.00, [(dam.toe, 4.60)])
+    tab = dam.ann.open_tab("/drains/{dam.toe}")
+    expect tab.has_text(css(".remark"), "with the lake 9.60 m lower, at 200.40 m.")
   })
 }
 
@@ -126,10 +154,11 @@ test "an engineer gives a verdict and then another, and everyone sees both" {
 
 fn verdict(tab: BrowserTab) -> Text { copy tab.texts(css(".verdicts .status"))[0] }
 
-test "an engineer is asked before accepting a reading that's outside its band" {
+test "an engineer is asked before accepting a reading that's outside its band or cloudy" {
   play(() => {
     dam = sample_dam()
-    tab = dam.eve.open_tab("/drains/{dam.toe}")
+    _ = amend(dam.ann, dam.latest, it => it.entries[1].is_cloudy = true)
+    tab = dam.eve.open_tab("/drains/{if each(true, false) { dam.toe } else { dam.weir }}")
     tab.click("Accept as normal")
     tab.click("Cancel")
     expect verdict(tab) == "Waiting for review"

@@ -47,6 +47,17 @@ test "each flow is compared as it's typed, and again if the level or the time ch
   })
 }
 
+test "the newest accepted reading is part of the band that a typed flow is compared with" {
+  play(() => {
+    dam = sample_dam()
+    dam.judge(dam.latest, dam.toe, :normal)
+    tab = dam.ann.open_tab("/report")
+    tab.type("Lake level (m)", "200.1")
+    tab.type("Flow of Toe", "13")
+    expect tab.has_text(css("form"), "Normal here is 3.60 to 12.10.")
+  })
+}
+
 test "a flow is worked out from a bucket, whose size is kept for the next drain" {
   play(() => {
     tab = sample_dam().ann.open_tab("/report")

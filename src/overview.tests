@@ -40,6 +40,16 @@ test "each drain is shown by its latest reading, with the one that's above its b
   })
 }
 
+test "a reading that has been accepted isn't drawn inside a band that it widened itself" {
+  play(() => {
+    dam = sample_dam()
+    dam.judge(dam.latest, dam.toe, :normal)
+    tab = dam.eve.open_tab("/")
+    expect tab.attribute(css(".drain-card.above .band"), "d")
+      == "M5.36,54.17 9.02,54.17 9.02,70.00 5.36,70.00Z"
+  })
+}
+
 test "an open overview follows a new round, and goes back if that's set aside as faulty" {
   play(() => {
     dam = sample_dam()
