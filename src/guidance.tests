@@ -159,6 +159,7 @@ test "a verdict that comes during a correction locks its reading, and the rest i
     dam = sample_dam()
     tab = dam.ann.open_tab("/rounds/{dam.latest}")
     tab.click("Correct")
+    expect not tab.has_text(css("form"), "The last round had")
     tab.type("Lake level (m)", "199")
     tab.type("Flow of Toe", "4.4")
     tab.type("Flow of Weir", "2.6")

@@ -53,7 +53,7 @@ view ReportForm(route: Route) {
   >
     // A round can take hours, and a phone may close the page meanwhile.
     <drafts.Autosave name="round"/>
-    <SheetFields sheet={edit @draft} route={route}/>
+    <SheetFields sheet={edit @draft} stops={route.stops} last_level={route.last_level}/>
     <footer><button class="primary">"Report round"</button></footer>
   </form>
 }
@@ -103,7 +103,7 @@ view CorrectScreen(id: Text) at "/rounds/{id}/correct" in Shell {
         "An engineer has reviewed part of this round. Those readings are locked, along with the round's time, lake level, weather and note."
       </p>
     }
-    <SheetFields sheet={edit @draft} route={@route} reviewed={@reviewed}/>
+    <SheetFields sheet={edit @draft} stops={@route.stops} reviewed={@reviewed}/>
     <footer>
       <button type="button" on.click={router.push("/rounds/{id}")}>"Cancel"</button>
       <button class="primary">"Save corrections"</button>

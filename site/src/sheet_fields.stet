@@ -6,7 +6,7 @@ import ../../share/comparing { Band }
 import ../../share/outline
 import ../../share/terms { Weather }
 import ../../share/units { Flow, Level, Metres }
-import ../../src/guidance { Route, Stop }
+import ../../src/guidance { Stop }
 import ../../src/reporting { Entry, Sheet }
 import ./bucket { BucketButton }
 import ./layout { Field }
@@ -16,13 +16,18 @@ import ./wording { StandingBadge, band_ends, metres }
 const surprising_change: Metres = 3
 
 // `reviewed` has the ids of the drains whose readings have a verdict.
-pub view SheetFields(edit sheet: Draft<Sheet>, route: Route, reviewed: List<Text> = []) {
+pub view SheetFields(
+  edit sheet: Draft<Sheet>,
+  stops: [Stop],
+  last_level: Level? = none,
+  reviewed: List<Text> = [],
+) {
   live is_locked = not reviewed.is_empty()
 
   <div class="conditions">
     <Field
       label="Lake level (m)"
-      hint={level_hint(@sheet.level.value(), route.last_level)}
+      hint={level_hint(@sheet.level.value(), last_level)}
       inputmode="decimal"
       autocomplete="off"
       value={edit @sheet.level}
@@ -47,7 +52,7 @@ pub view SheetFields(edit sheet: Draft<Sheet>, route: Route, reviewed: List<Text
   <div class="stops">
     for i, entry in @sheet.entries {
       id = entry.drain_id.text()
-      stop = route.stops.first_where(it => it.drain.id == id) else continue
+      stop = stops.first_where(it => it.drain.id == id) else continue
       <EntryFields
         entry={edit @sheet.entries[i]}
         stop={stop}
