@@ -6,7 +6,6 @@ import ../share/terms { Weather }
 import ../share/units { Flow, Level }
 import ./access
 import ./drains
-import ./rules
 import ./state { Measurement, Note, Reading, ReadingKey, Round, State }
 
 // One drain's line on a sheet. A drain that wasn't measured has no flow.
@@ -20,6 +19,9 @@ pub data Sheet {
   note: Note = "",
   entries: List<Entry>,
 }
+
+// How far ahead of the server's clock a phone's may be.
+const fast_clock = 10m
 
 // An earlier year than this is a slip of the finger.
 const earliest_year = 1900
@@ -95,7 +97,7 @@ fn round_of(filled: Sheet, author_id: Str) -> Round {
 }
 
 fn check(db: State, round_id: Str, filled: Sheet, now: Moment) {
-  if filled.taken_at > now + rules.fast_clock {
+  if filled.taken_at > now + fast_clock {
     fail calls.invalid("That time hasn't come yet.", field: "taken_at")
   }
 

@@ -2,9 +2,6 @@
 // change with the State after it. In their closures, a row is none if it didn't or doesn't exist.
 import ./state { Reading, Review, Round, State }
 
-// How far ahead of the server's clock a phone's may be.
-pub const fast_clock = 10m
-
 pub fn are_changed_by_author(before: State, after: State, user_id: Str) -> Bool {
   own_rounds = after.rounds.all_changes(before.rounds, (_, old_round, new_round) => {
     is_only_locked = old_round is some(round) and new_round == Round { ..round, is_locked: true }

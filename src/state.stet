@@ -111,10 +111,11 @@ pub State is saved_state.Stored {
     kept_authors = tx.keeps_rule("only its author reports, corrects or deletes a round", by_author)
     proved require kept_authors
 
+    // A phone's clock may be a little fast.
     not_ahead = rounds.all_new_values(
       before.rounds,
       round => round.taken_at,
-      taken_at => taken_at <= tx.now + rules.fast_clock,
+      taken_at => taken_at <= tx.now + 10m,
     )
     kept_times = tx.keeps_rule("no round is dated in the future", not_ahead)
     proved require kept_times
