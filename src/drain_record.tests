@@ -187,6 +187,27 @@ test "Accept is stopped once if the reading was corrected or replaced while it w
   })
 }
 
+test "Accept is stopped once if the round's weather or note changed, and both are shown" {
+  play(() => {
+    dam = sample_dam()
+    tab = dam.eve.open_tab("/drains/{dam.weir}")
+    is_weather = each(true, false)
+    _ = amend(dam.ann, dam.latest, it => {
+      if is_weather { it.weather = :heavy_rain } else { it.note = "The spillway was running" }
+    })
+
+    wait(15s)
+    expect tab.has_text(
+      css(".reading"),
+      if is_weather { "Heavy rain" } else { "On the round: The spillway was running" },
+    )
+    tab.click("Accept as normal")
+    expect tab.has_text(css("body"), "has changed since") and verdict(tab) == "Waiting for review"
+    tab.click("Accept as normal")
+    expect verdict(tab) == "Accepted as normal"
+  })
+}
+
 test "the plots over time have each flow, its own band and the lake" {
   play(() => {
     dam = sample_dam()

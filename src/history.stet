@@ -3,7 +3,7 @@
 import fields
 import ../share/comparing
 import ../share/comparing { Comparison, Sample, Tolerance }
-import ../share/terms { Verdict, Weather }
+import ../share/terms { Verdict }
 import ../share/units { Level }
 import ./account
 import ./readings { Facts }
@@ -15,7 +15,6 @@ pub data Assessed {
   facts: Facts,
   drain_name: Text,
   author: Text,
-  weather: Weather?,
   verdict: Verdict?,
   comparison: Comparison,
   ordinary_at: Level?,
@@ -63,7 +62,6 @@ pub fn History.assess(self, db: State, key: ReadingKey) -> Assessed {
     facts: Facts(key, round, reading),
     drain_name: db.drains.get(key.1)?.name else panic("a reading's drain exists"),
     author: account.name_of(db, round.author_id),
-    weather: round.weather,
     verdict: reading.verdict(),
     comparison,
     ordinary_at: comparing.level_where_ordinary(sample, comparison.standing, @accepted),

@@ -1,15 +1,18 @@
 // A reading as the page knows it.
 import calls
+import ../share/terms { Weather }
 import ../share/units { Flow, Level }
 import ./state { Reading, ReadingKey, Round, State }
 
-// All that an engineer's verdict depends on. The page sends this back with the verdict, which is
-// refused if any of it has changed.
+// All that an engineer's verdict depends on, or locks. The page sends this back with the verdict,
+// which is refused if any of it has changed.
 pub data Facts {
   round_id: Text,
   drain_id: Text,
   taken_at: Moment,
   level: Level,
+  weather: Weather?,
+  round_note: Text,
   flow: Flow,
   is_cloudy: Bool,
   note: Text,
@@ -23,6 +26,8 @@ pub fn Facts.new(key: ReadingKey, round: Round, reading: Reading) -> Facts {
     drain_id: key.1,
     taken_at: round.taken_at,
     level: round.level,
+    weather: round.weather,
+    round_note: round.note,
     flow,
     is_cloudy,
     note,

@@ -18,6 +18,10 @@ export mutation decide(
   verdict: Verdict,
   note: Note = "",
 ) {
+  claim if succeeds {
+    every facts in seen.value { is_as_seen(old db, facts) }
+  }
+
   keys = seen.value.map(facts => (copy facts.round_id, copy facts.drain_id))
   if Set.of(keys).size != keys.size { fail calls.invalid("A reading is listed twice.") }
   seen.check_unchanged(keys.map(key => {
@@ -33,4 +37,22 @@ export mutation decide(
       db.rounds.put(key.0, state.Round { ..round, is_locked: true })
     }
   }
+}
+
+// Whether these facts are all that a verdict would lock, apart from who reported the round. It
+// builds the whole rows, and not a Facts, so that a field which is left out of Facts is noticed.
+spec fn is_as_seen(db: State, facts: Facts) -> Bool {
+  db.rounds.row(facts.round_id) is some(round)
+    and db.readings.row((facts.round_id, facts.drain_id)) is some(reading)
+    and round == state.Round {
+      author_id: round.author_id,
+      taken_at: facts.taken_at,
+      level: facts.level,
+      weather: facts.weather,
+      note: facts.round_note,
+      is_locked: round.is_locked,
+    }
+    and reading.measurement
+      == state.Measurement { flow: facts.flow, is_cloudy: facts.is_cloudy, note: facts.note }
+    and reading.reviews.size == facts.review_count
 }

@@ -33,6 +33,8 @@ fn facts_of(round_id: Str, drain_id: Str, flow: Flow) -> Facts {
     drain_id,
     taken_at: february(3),
     level: 200.00,
+    weather: none,
+    round_note: "",
     flow,
     is_cloudy: false,
     note: "",
@@ -83,9 +85,13 @@ test "any verdict locks a reading, its time and its level, even after a restart"
 test "if one of several readings has changed since it was seen, none is accepted" {
   play(() => {
     Scene { eve, ann, round_id, toe, weir } = set_scene()
-    _ = amend(ann, round_id, it => match each(1, 2, 3) {
+    _ = amend(ann, round_id, it => match each(1..=7) {
       1 => it.entries[1].flow = 70.00
       2 => it.entries[1].is_cloudy = true
+      3 => it.entries[1].note = "Wet patch"
+      4 => it.taken_at = february(2)
+      5 => it.weather = :heavy_rain
+      6 => it.note = "The spillway was running"
       else => it.level = 190.00
     })
 

@@ -25,6 +25,9 @@ pub fn config() -> http.Config {
   }
 }
 
+// A verdict sends back up to 1,000 readings, each with its own note and its round's.
+const verdict_limits = http.Options { max_body: 8_000_000 }
+
 // A file's add_routes serves its queries and mutations.
 pub fn add(edit router: backend.Router) {
   account.add_routes(edit router)
@@ -38,7 +41,7 @@ pub fn add(edit router: backend.Router) {
   reporting.add_routes(edit router)
   reset.add_routes(edit router)
   review_queue.add_routes(edit router)
-  reviewing.add_routes(edit router)
+  router.with(verdict_limits, group => reviewing.add_routes(edit group))
   rounds.add_routes(edit router)
   spreadsheet.add_route(edit router)
   backend.add_sign_out(edit router, database)

@@ -15,7 +15,7 @@ import urllib.request
 import uuid
 
 URL = os.environ["URL"]
-DRAINS, DAYS, MOST_READINGS = 10, 3650, 5000
+DRAINS, DAYS, MOST_READINGS, MOST_IN_REVIEW = 10, 3650, 5000, 1000
 DAYS_IN_A_LOGBOOK = MOST_READINGS // DRAINS
 START = datetime.datetime(2010, 1, 1, 8)
 client = urllib.request.build_opener(urllib.request.HTTPCookieProcessor(http.cookiejar.CookieJar()))
@@ -96,6 +96,19 @@ def copy_in_longest_logbook():
     assert call("review_queue/count") == MOST_READINGS
 
 
+# A verdict sends back each reading's note and its round's, and JSON spells this character in six bytes.
+def accept_longest_notes():
+    drain, note = call("drains/add", details={"name": "Adit"}), "\x01" * 500
+    for day in range(-MOST_IN_REVIEW, 0):
+        sheet = {**row_for(day, [drain])["sheet"], "note": note}
+        sheet["entries"][0]["note"] = note
+        call("reporting/report", filled=sheet)
+    waiting = [reading["facts"] for reading in call("review_queue/get")["readings"]]
+    assert len(waiting) == MOST_IN_REVIEW and all(it["note"] == it["round_note"] == note for it in waiting)
+    call("reviewing/decide", seen=waiting, verdict="normal")
+    assert call("review_queue/count") == 0
+
+
 def wait_for_server():
     for _ in range(300):
         try:
@@ -112,6 +125,7 @@ try:
     wait_for_server()
     call("account/sign_in", **account)
     check(timed("filling", fill))
+    timed("longest notes", accept_longest_notes)
     timed("longest logbook", copy_in_longest_logbook)
 finally:
     server.terminate()

@@ -25,7 +25,7 @@ pub view ReadingPanel(
       <div>
         <h2>{locale.date_time(@facts.taken_at)}</h2>
         <a href="/rounds/{@facts.round_id}">"{reading.author}'s round"</a>
-        if reading.weather is some(weather) {
+        if @facts.weather is some(weather) {
           <span class="muted weather">" · {weather.label}"</span>
         }
       </div>
@@ -54,6 +54,9 @@ pub view ReadingPanel(
       <p class="remark {reading.comparison.standing.name}">{remark}</p>
     }
     if not @facts.note.is_blank() { <blockquote>{@facts.note}</blockquote> }
+    if not @facts.round_note.is_blank() {
+      <blockquote><span class="muted">"On the round: "</span>{@facts.round_note}</blockquote>
+    }
     if not @peers.is_empty() {
       <details>
         <summary>"Earlier accepted readings at nearby levels"</summary>
