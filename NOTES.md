@@ -23,6 +23,7 @@ The brief leaves these open. Each line says what the app does today.
 - Once a reading has been accepted, nobody can edit or delete it, not even its author. That covers its time and its lake level. Any other verdict locks it too, so that a worrying reading can't be made to go away.
 - A verdict carries the name of the engineer who gave it, and is never erased.
 - Nobody gives a verdict on a reading that has changed since they saw it. That covers all that the verdict locks, including its round's weather and note, which are shown beside it.
+- A drain has one reading for each time, apart from those that are set aside as faulty, so that one measurement can't make a band by itself.
 - No round is dated in the future, give or take ten minutes for a fast clock.
 
 **Comparing**
@@ -31,7 +32,7 @@ The brief leaves these open. Each line says what the app does today.
 
 ## Other rules that a user would notice
 - A round's readings share its time and its lake level. When one of them gets a verdict, those lock, along with the round's weather and note. Its other readings can still be corrected.
-- A drain can't be reported twice for the same time, unless the first reading was set aside as faulty.
+- A faulty reading can be reported again for the same time. It can then be accepted, or marked as not normal, only once the one that replaced it is set aside.
 - A drain with no flow entered wasn't measured, and a dry drain is 0. A drain can't be marked cloudy or given a note without a flow. A round needs at least one flow, and a year from 1900 on.
 - The form shows a drain's band only once a flow outside it has been typed. A round that's dated back before a drain's newest accepted reading is compared only once it's reported. The form questions a lake level that's 3 m or more from the last round's, but doesn't refuse it.
 - The overview goes by each drain's latest reading that isn't faulty. Drains above their band come first, then those below, then those that are cloudy or being watched.

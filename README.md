@@ -20,6 +20,7 @@ To try it with made-up readings, choose docs/example-logbook.csv under Setup, ad
 - Only an engineer gives a verdict. It carries their name, and is never changed or erased.
 - Once a reading has a verdict, nobody can edit or delete it, or change its time or its lake level.
 - Only its author reports, corrects or deletes a round, and no round is dated over ten minutes ahead.
+- No report, correction or verdict gives a drain a second reading for the same time, unless one of the two is faulty.
 - Only an engineer changes the drains, or how readings are compared.
 
 It also proves the comparison itself (`compare` in share/comparing.stet). Of the readings that it's given, it uses just the earlier accepted ones at nearby levels, and gives no comparison just when there are fewer than three. Otherwise a flow is above or below its band just when it's beyond all of theirs by more than the margin. A reading counts as accepted just when its latest verdict says so.

@@ -3,6 +3,7 @@
 import calls
 import server/backend { Staff, Tx }
 import ../share/logbook_limits { most_readings }
+import ./repeats
 import ./reporting
 import ./reporting { Sheet }
 import ./state { State }
@@ -17,6 +18,8 @@ export mutation copy_in(_staff: Staff, edit db: State, edit tx: Tx, rows: List<R
   }
 
   for row in rows {
+    invariant repeats.are_none_added(old db, db)
+
     _ = reporting.add_round(edit db, edit tx, row.sheet) catch refusal {
       fail calls.invalid("Row {row.number}: {refusal.message} Nothing was copied in.")
     }

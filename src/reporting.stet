@@ -6,6 +6,7 @@ import ../share/terms { Weather }
 import ../share/units { Flow, Level }
 import ./access
 import ./drains
+import ./repeats
 import ./state { Measurement, Note, Reading, ReadingKey, Round, State }
 
 // One drain's line on a sheet. A drain that wasn't measured has no flow.
@@ -36,8 +37,11 @@ export mutation report(edit db: State, edit tx: Tx, filled: Sheet) -> Text {
 
 // Saves a round in the caller's name, and returns its id.
 pub fn add_round(edit db: State, edit tx: Tx, filled: Sheet) -> Text {
+  claim if succeeds { repeats.are_none_added(old db, db) }
+
   id = tx.new_id()
-  check(db, id, filled, tx.now)
+  check(db, filled, tx.now)
+  check_repeats(db, id, filled)
   db.rounds.insert(id, round_of(filled, tx.user_id))
   save_entries(edit db, id, filled.entries)
   id
@@ -52,7 +56,8 @@ export mutation correct(
 ) -> Sheet {
   saved = access.round_to_change(db, user, id, :correct)
   filled = change.over(sheet_of(db, id, saved))
-  check(db, id, filled, tx.now)
+  check(db, filled, tx.now)
+  check_repeats(db, id, filled)
   corrected = Round { ..round_of(filled, saved.author_id), is_locked: saved.is_locked }
   if corrected != saved {
     if saved.is_locked {
@@ -71,7 +76,12 @@ export mutation correct(
 export mutation delete(user: User, edit db: State, id: Text, seen: Seen<Sheet>) {
   if not db.rounds.has(id) { return }
   seen.check_unchanged(sheet_of(db, id, access.round_to_change(db, user, id, :delete)))
-  for key in db.readings.all().under(id).keys() { save_reading(edit db, key, none) }
+  for key in db.readings.all().under(id).keys() {
+    invariant repeats.are_none_added(old db, db)
+
+    save_reading(edit db, key, none)
+  }
+
   db.rounds.remove(id)
 }
 
@@ -96,7 +106,7 @@ fn round_of(filled: Sheet, author_id: Str) -> Round {
   Round { author_id, taken_at, level, weather, note }
 }
 
-fn check(db: State, round_id: Str, filled: Sheet, now: Moment) {
+fn check(db: State, filled: Sheet, now: Moment) {
   if filled.taken_at > now + fast_clock {
     fail calls.invalid("That time hasn't come yet.", field: "taken_at")
   }
@@ -118,31 +128,85 @@ fn check(db: State, round_id: Str, filled: Sheet, now: Moment) {
     if entry.flow is none and (entry.is_cloudy or not entry.note.is_blank()) {
       fail calls.invalid("Enter a flow for {name}, or use the round's note instead.", field: field)
     }
-
-    if entry.flow is not none and is_repeat(db, (round_id, entry.drain_id), filled.taken_at) {
-      fail calls.invalid("{name} already has a reading from that time.", field: field)
-    }
   }
 }
 
-// One measurement that was reported three times would otherwise make a band by itself. A faulty
-// reading doesn't count, so that it can be reported again correctly.
-fn is_repeat(db: State, key: ReadingKey, taken_at: Moment) -> Bool {
-  (round_id, drain_id) = key
-  if db.readings.get(key)?.verdict() is not none { return false }
-  db.rounds.all_with_key(it => it.taken_at, taken_at).keys().any(other_id => {
-    other_id != round_id
-      and db.readings.get((other_id, drain_id)) is some(other)
-      and other.verdict() != :faulty
-  })
+// Whether the round has this reading once the sheet is saved. One that has no line is kept.
+spec fn is_left(db: State, key: ReadingKey, entries: [Entry]) -> Bool {
+  (any entry in entries { entry.drain_id == key.1 and entry.flow is not none })
+    or (db.readings.row(key) is not none and every entry in entries { entry.drain_id != key.1 })
+}
+
+fn check_repeats(db: State, round_id: Str, filled: Sheet) {
+  claim if succeeds {
+    every key: ReadingKey {
+      if key.0 == round_id and is_left(db, key, filled.entries) {
+        may_stand(db, key, filled.taken_at)
+      }
+    }
+  }
+
+  for position, entry in filled.entries {
+    invariant every done in filled.entries[..position] {
+      done.flow is none or may_stand(db, (round_id, done.drain_id), filled.taken_at)
+    }
+
+    if entry.flow is none { continue }
+    check_repeat(db, (round_id, entry.drain_id), filled.taken_at, "entries[{position}].flow")
+  }
+
+  unlisted = db.readings.all()
+    .under(round_id)
+    .keys()
+    .filter(key => filled.entries.all(entry => entry.drain_id != key.1))
+  for position, key in unlisted {
+    invariant every done in unlisted[..position] { may_stand(db, done, filled.taken_at) }
+
+    check_repeat(db, key, filled.taken_at, "taken_at")
+  }
+}
+
+// A reading that stays where it is may be faulty, and have been reported again since.
+spec fn may_stand(db: State, key: ReadingKey, taken_at: Moment) -> Bool {
+  opaque
+
+  (db.readings.row(key) is not none and db.rounds.row(key.0)?.taken_at == taken_at)
+    or not repeats.has_rival(db, key, taken_at)
+}
+
+fn check_repeat(db: State, key: ReadingKey, taken_at: Moment, field: Str) {
+  claim if succeeds { may_stand(db, key, taken_at) }
+
+  stays = db.readings.has(key) and db.rounds.get(key.0)?.taken_at == taken_at
+  if not stays and repeats.is_time_taken(db, key, taken_at) {
+    name = drains.find(db, key.1).details.name
+    fail calls.invalid("{name} already has a reading from that time.", field: field)
+  }
 }
 
 fn save_entries(edit db: State, round_id: Str, entries: [Entry]) {
-  for entry in entries {
+  claim if succeeds { has_saved(old db, db, round_id, entries) }
+
+  for done, entry in entries {
+    invariant has_saved(old db, db, round_id, entries[..done])
+
     Entry { drain_id, is_cloudy, note, .. } = entry
     measurement = entry.flow.map(flow => Measurement { flow, is_cloudy, note })
     save_reading(edit db, (round_id, drain_id), measurement)
   }
+}
+
+// Only this round's readings have changed, and none of those that have a verdict.
+spec fn has_saved(before: State, after: State, round_id: Str, entries: [Entry]) -> Bool {
+  identical(after.rounds, before.rounds)
+    and every key: ReadingKey {
+      if key.0 != round_id or before.readings.row(key)?.verdict() is not none {
+        identical(after.readings.row(key), before.readings.row(key))
+      }
+    }
+    and every key: ReadingKey {
+      if key.0 == round_id and after.readings.row(key) is not none { is_left(before, key, entries) }
+    }
 }
 
 // Adds or changes a reading, or removes it if there's no measurement.

@@ -102,6 +102,26 @@ test "a sheet that makes no sense is refused, with the reason" {
   })
 }
 
+test "a correction can't move a reading to a time that's taken, even if it leaves out that line" {
+  play(() => {
+    (eve, ann) = (engineer(), attendant("ann"))
+    (toe, weir) = (add_drain(eve, "Toe"), add_drain(eve, "Weir"))
+    _ = report_on(ann, 1, 200.00, [(toe, 4.00)])
+    id = report_on(ann, 2, 200.00, [(toe, 4.00), (weir, 2.00)])
+    expect amend(ann, id, it => {
+      it.taken_at = february(1)
+      if each(false, true) { it.entries.remove(0) }
+    }) fails e and e.message == "Toe already has a reading from that time."
+
+    moved = amend(ann, id, it => {
+      it.taken_at = february(1)
+      it.entries[0].flow = none
+    })
+
+    expect moved.taken_at == february(1) and moved.entries.map(it => it.flow) == [none, 2.00]
+  })
+}
+
 test "of three people who report one drain for the same time at once, only one succeeds" {
   play(() => simulate(only: [], () => {
     eve = engineer()

@@ -2,8 +2,10 @@
 import calls { Seen }
 import server/backend { Staff, Tx }
 import ../share/terms { Verdict }
+import ./drains
 import ./readings
 import ./readings { Facts }
+import ./repeats
 import ./state { Review, State }
 
 pub type Note = state.Note
@@ -30,7 +32,16 @@ export mutation decide(
   }))
 
   for key in keys {
+    invariant repeats.are_none_added(old db, db)
+
     (round, reading) = readings.find(db, key)
+    if verdict is not :faulty and repeats.is_time_taken(db, key, round.taken_at) {
+      name = drains.find(db, key.1).details.name
+      fail calls.invalid(
+        "{name} has another reading from that time. Set that one aside as faulty first."
+      )
+    }
+
     review = Review { verdict, note, engineer_id: tx.user_id, given_at: tx.now }
     db.readings.put(key, state.Reading { ..reading, reviews: reading.reviews + [review] })
     if not round.is_locked {

@@ -1,12 +1,15 @@
 import tasks
 import server/scenarios { TestClient, kill, start }
+import ../share/comparing { Comparison }
 import ../share/units { Flow }
 import ./account { engineer }
 import ./drains { add_drain }
 import ./main { play }
 import ./people { attendant, invited }
-import ./reporting { Entry, amend, february, report_on }
+import ./reporting { Entry, amend, february, report_on, sheet_for }
 import ./sample_dam { facts_in }
+import ./rounds
+import ./drain_record
 
 with scenarios
 
@@ -135,6 +138,59 @@ test "a reading that's set aside as faulty can be reported again for the same ti
     give(eve, :faulty, [toe])
     _ = report_on(ann, 3, 200.00, [(toe.drain_id, 0.40)])
     _ = amend(ann, round_id, it => it.entries[1].flow = 7.50)
+  })
+}
+
+const repeated = "Toe has another reading from that time. Set that one aside as faulty first."
+
+test "a measurement that's set aside and reported again can't make a band by itself" {
+  play(() => {
+    Scene { eve, ann, round_id, toe, .. } = set_scene()
+    give(eve, :faulty, [toe])
+    var copies = facts_in(eve, round_id)[..1].map(it => copy it)
+    for _ in 0..2 {
+      again = report_on(ann, 3, 200.00, [(toe.drain_id, 4.00)])
+      give(eve, :faulty, facts_in(eve, again))
+      copies.append(facts_in(eve, again))
+    }
+
+    verdict = each(Verdict.normal, :concern)
+    expect give(eve, verdict, copies) fails e and e.message == repeated
+    give(eve, :normal, [copies[0]])
+    expect give(eve, verdict, [copies[1]]) fails e and e.message == repeated
+
+    next_day = report_on(ann, 4, 200.00, [(toe.drain_id, 4.00)])
+    expect eve.send(Server.rounds.one(next_day)).readings[0].comparison
+      == Comparison { standing: :no_comparison, band: none, peer_count: 1 }
+  })
+}
+
+test "a faulty reading can be accepted after all, once the one that replaced it is set aside" {
+  play(() => {
+    Scene { eve, ann, round_id, toe, .. } = set_scene()
+    give(eve, :faulty, [toe])
+    first = copy facts_in(eve, round_id)[0]
+    second = facts_in(eve, report_on(ann, 3, 200.00, [(toe.drain_id, 0.40)]))
+    expect give(eve, :normal, [first]) fails e and e.message == repeated
+    give(eve, :faulty, second)
+    give(eve, :normal, [first])
+  })
+}
+
+test "when accepting a faulty reading races its replacement, exactly one of them is saved" {
+  play(() => {
+    Scene { eve, ann, round_id, toe, .. } = set_scene()
+    give(eve, :faulty, [toe])
+    seen = Seen.of(List.filled(1, facts_in(eve, round_id)[0]))
+    again = sheet_for(3, 200.00, [(toe.drain_id, 4.00)])
+    statuses = simulate(only: [], () => tasks.map_index(2, i => match i {
+      0 => eve.post_call(Server.reviewing.decide(seen, :normal, "")).status()
+      else => ann.post_call(Server.reporting.report(again)).status()
+    }))
+
+    expect statuses.count(status => status == 200) == 1
+    readings = ann.send(Server.drain_record.one(toe.drain_id)).readings
+    expect readings.count(it => it.verdict != :faulty) == 1
   })
 }
 

@@ -1,6 +1,7 @@
 // The longer tests that `State.rules` and `State.invariants` make. Each compares the State before a
 // change with the State after it. In their closures, a row is none if it didn't or doesn't exist.
-import ./state { Reading, Review, Round, State }
+import ./repeats
+import ./state { Reading, ReadingKey, Review, Round, State }
 
 pub fn are_changed_by_author(before: State, after: State, user_id: Str) -> Bool {
   own_rounds = after.rounds.all_changes(before.rounds, (_, old_round, new_round) => {
@@ -42,6 +43,32 @@ pub fn do_reviewed_readings_stay(before: State, after: State) -> Bool {
 
   same_rounds = after.rounds.all_old_rows(before.rounds, round => not round.is_locked)
   same_measurements and rounds_get_locked and same_rounds
+}
+
+// A reading comes to stand at a time by being reported, by a new verdict, or by its round's moving.
+pub fn add_no_repeats(before: State, after: State) -> Bool {
+  claim if repeats.are_none_added(before, after) { result }
+
+  after.readings.all_changes(before.readings, (key, _, _) => not is_new_repeat(before, after, key))
+    and after.rounds.all_changes(before.rounds, (id, _, _) => not has_new_repeat(before, after, id))
+}
+
+fn has_new_repeat(before: State, after: State, round_id: Str) -> Bool {
+  claim result == any drain_id: Text { repeats.is_added(before, after, (round_id, drain_id)) }
+
+  after.readings.all().under(round_id).keys().any(key => is_new_repeat(before, after, key))
+}
+
+fn is_new_repeat(before: State, after: State, key: ReadingKey) -> Bool {
+  claim result == repeats.is_added(before, after, key)
+
+  taken_at = standing_time(after, key) else return false
+  standing_time(before, key) != taken_at and repeats.is_time_taken(after, key, taken_at)
+}
+
+fn standing_time(db: State, key: ReadingKey) -> Moment? {
+  if (try db.readings.get(key)).verdict() == :faulty { return none }
+  db.rounds.get(key.0)?.taken_at
 }
 
 pub fn have_no_orphans(before: State, after: State) -> Bool {

@@ -134,6 +134,10 @@ pub State is saved_state.Stored {
     stay_locked = rules.do_reviewed_readings_stay(before, after)
     kept_locks = tx.keeps_rule("a reading that has a verdict is never edited", stay_locked)
     proved require kept_locks
+
+    no_repeats = rules.add_no_repeats(before, after)
+    kept_single = tx.keeps_rule("a drain has one reading for each time", no_repeats)
+    proved require kept_single
   }
 
   // These run after every change too, and on all of the rows when a new release starts.

@@ -2,6 +2,7 @@
 // would notice if a rule were weakened or removed.
 
 const now = Moment.epoch() + 1000h
+const sunday = Moment.epoch() - 24h
 
 // Ann has reported two rounds, and Eve has accepted the reading in Sunday's.
 fn sample_state() -> State {
@@ -10,15 +11,19 @@ fn sample_state() -> State {
   sample.drains.insert("weir", Drain { name: "Weir", location: "" })
   sample.rounds.insert("monday", round_by("ann"))
   sample.readings.insert(("monday", "toe"), reading_of(4.00))
-  sample.rounds.insert("sunday", round_by("ann"))
+  sample.rounds.insert("sunday", round_by("ann", sunday))
   sample.readings.insert(("sunday", "toe"), reading_of(5.00))
   accept(edit sample, "sunday", "eve")
   sample
 }
 
-// Accepts a round's reading of the toe drain, with none of the mutation's checks.
 fn accept(edit db: State, round_id: Str, engineer_id: Str) {
-  review = Review { verdict: :normal, note: "", engineer_id, given_at: now }
+  judge(edit db, round_id, engineer_id, :normal)
+}
+
+// Gives a verdict on a round's reading of the toe drain, with none of the mutation's checks.
+fn judge(edit db: State, round_id: Str, engineer_id: Str, verdict: Verdict) {
+  review = Review { verdict, note: "", engineer_id, given_at: now }
   _ = db.readings.update((round_id, "toe"), reading => reading.reviews.push(review))
   _ = db.rounds.update(round_id, round => round.is_locked = true)
 }
@@ -30,9 +35,8 @@ fn round_by(author_id: Str, taken_at: Moment = Moment.epoch(), level: Level = 20
 fn reading_of(flow: Flow) -> Reading { Reading { measurement: Measurement { flow } } }
 
 // Returns whether the rules let this user make this edit. Eve is an engineer, and the rest aren't.
-fn is_allowed(user_id: Str, make_edit: fn(edit State)) -> Bool {
+fn is_allowed(user_id: Str, make_edit: fn(edit State), before: State = sample_state()) -> Bool {
   role = if user_id == "eve" { Role.engineer } else { Role.attendant }
-  before = sample_state()
   var after = copy before, tx = saved_state.fake_tx(user_id, now, role.rank())
   make_edit(edit after)
   saved_state.run_rules(before, after, edit tx)
@@ -114,4 +118,38 @@ test "a verdict can't leave its round unlocked" {
     accept(edit db, "monday", "eve")
     db.rounds.put("monday", round_by("ann"))
   })
+}
+
+test "a drain has one reading for each time, apart from those that are faulty" {
+  expect not is_allowed("ann", db => db.rounds.put("monday", round_by("ann", sunday)))
+  expect not is_allowed("bo", db => report_for_sunday(edit db, "bo", "toe"))
+  expect is_allowed("bo", db => report_for_sunday(edit db, "bo", "weir"))
+  expect is_allowed("eve", db => {
+    judge(edit db, "sunday", "eve", :faulty)
+    report_for_sunday(edit db, "eve", "toe")
+  })
+}
+
+test "a faulty reading can't come back beside the one that replaced it" {
+  var replaced = sample_state()
+  judge(edit replaced, "sunday", "eve", :faulty)
+  report_for_sunday(edit replaced, "bo", "toe")
+  verdict = each(Verdict.normal, :concern, :faulty)
+  expect is_allowed("eve", db => judge(edit db, "sunday", "eve", verdict), before: replaced)
+    == (verdict is :faulty)
+}
+
+test "a repeat that an earlier release saved can be set aside" {
+  var repeated = sample_state()
+  report_for_sunday(edit repeated, "bo", "toe")
+  expect is_allowed(
+    "eve",
+    db => judge(edit db, each("sunday", "new"), "eve", :faulty),
+    before: repeated,
+  )
+}
+
+fn report_for_sunday(edit db: State, author_id: Str, drain_id: Str) {
+  db.rounds.put("new", round_by(author_id, sunday))
+  db.readings.put(("new", drain_id), reading_of(5.00))
 }
