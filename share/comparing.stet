@@ -69,6 +69,18 @@ pub fn compare(reading: Sample, history: [Sample], tolerance: Tolerance) -> Comp
     (result.standing is :within) == (band.low <= reading.flow <= band.high)
   }
 
+  // And it would give any other flow at this level its right standing too.
+  claim if result.band is some(band) {
+    every flow: Flow {
+      (flow <= band.high) == (any peer in peers {
+        flow.units * 100 <= peer.flow.units * (100 + tolerance.margin)
+      })
+        and (flow >= band.low) == (any peer in peers {
+          flow.units * 100 >= peer.flow.units * (100 - tolerance.margin)
+        })
+    }
+  }
+
   // However the margin is set, a flow isn't passed as normal if it's over twice every flow that was
   // ever accepted. And one that was normal at this level before doesn't raise an alarm.
   claim if result.standing is :within {
@@ -95,6 +107,22 @@ spec fn is_comparable(other: Sample, reading: Sample, reach: Reach) -> Bool {
 // Returns the nearest such level: a higher lake for too much flow, and a lower one for too little.
 // This only explains a standing, and never changes it.
 pub fn level_where_ordinary(reading: Sample, standing: Standing, history: [Sample]) -> Level? {
+  spec known = history.filter(other => other.is_accepted and other.taken_at < reading.taken_at)
+
+  claim (result is not none)
+    == ((any other in known { other.flow <= reading.flow })
+      and (any other in known { other.flow >= reading.flow })
+      and (any other in known { explains(other, reading, standing) }))
+
+  claim if result is some(level) {
+    (any other in known { other.level == level and explains(other, reading, standing) })
+      and every other in known {
+        if explains(other, reading, standing) {
+          distance(level, reading.level) <= distance(other.level, reading.level)
+        }
+      }
+  }
+
   if not standing.is_outside() { return none }
   earlier = history.filter(other => other.is_accepted and other.taken_at < reading.taken_at)
   is_in_range = earlier.any(other => other.flow <= reading.flow)
@@ -108,4 +136,26 @@ pub fn level_where_ordinary(reading: Sample, standing: Standing, history: [Sampl
   })
 
   alike.min_by(other => (other.level - reading.level).abs())?.level
+}
+
+// Whether `other` had as much flow with a higher lake, or as little with a lower one.
+spec fn explains(other: Sample, reading: Sample, standing: Standing) -> Bool {
+  match standing {
+    :above => other.flow >= reading.flow and other.level > reading.level
+    :below => other.flow <= reading.flow and other.level < reading.level
+    :within | :no_comparison => false
+  }
+}
+
+spec fn distance(a: Level, b: Level) -> Int { max(a.units - b.units, b.units - a.units) }
+
+// The remark never contradicts the band by saying that the flow was normal at a nearby level. And a
+// flow that's over every accepted one, or under every one, is never said to look ordinary.
+pub proof fn remark_never_misleads(reading: Sample, history: [Sample], tolerance: Tolerance) {
+  claim if compare(reading, history, tolerance) returns comparison
+      and level_where_ordinary(reading, comparison.standing, history) returns some(level) {
+    distance(level, reading.level) > tolerance.reach.units
+      and (any other in history { other.is_accepted and other.flow >= reading.flow })
+      and (any other in history { other.is_accepted and other.flow <= reading.flow })
+  }
 }
