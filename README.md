@@ -25,11 +25,13 @@ To try it with made-up readings, choose docs/example-logbook.csv under Setup, ad
 
 It also proves the comparison itself (`compare` in share/comparing.stet). Of the readings that it's given, it uses just the earlier accepted ones at nearby levels, and gives no comparison just when there are fewer than three. Otherwise a flow is above or below its band just when it's beyond all of theirs by more than the margin. A reading counts as accepted just when its latest verdict says so.
 
+It's given all of that drain's accepted readings and no other drain's, and the dam's own tolerance (`Assessed.is_right` in src/history.stet).
+
 A flow is said to only look ordinary just when NOTES.md says so. The level that's named is the nearest that explains it, and is never a nearby one.
 
 A verdict is proved to go through only if all that it locks is as the engineer's page sent it back.
 
-The rest is only tested. That includes finding a drain's readings to give to the comparison, who may see what, that people can do what they're allowed to, the feedback on a round's form, logbooks, the download, and everything that the page shows or draws.
+The rest is only tested. That includes who may see what, that people can do what they're allowed to, the feedback on a round's form, logbooks, the download, and everything that the page shows or draws.
 
     stet test              # the rules, and scenes in which several people use the page at once
     stet test --scripts    # also runs ten years of readings through the built server, which needs Python 3

@@ -2,6 +2,8 @@
 // and every band that it draws, comes from here.
 import ./units { Flow, Level, LitresAMinute, Metres }
 
+part proofs/comparing
+
 // With fewer peers than this, a reading has no comparison.
 pub const fewest_peers = 3
 
@@ -52,33 +54,12 @@ pub fn standing_in(band: Band?, flow: Flow) -> Standing {
 // `history` is the drain's readings, in any order. It may include this one, and later ones.
 pub fn compare(reading: Sample, history: [Sample], tolerance: Tolerance) -> Comparison {
   spec peers = history.filter(other => is_comparable(other, reading, tolerance.reach))
-  spec percent = reading.flow.units * 100
 
-  claim result.peer_count == peers.size
-  claim (result.standing is :no_comparison) == (peers.size < 3)
-  claim (result.band is none) == (peers.size < 3)
-  claim (result.standing is :above)
-    == (peers.size >= 3
-      and every peer in peers { percent > peer.flow.units * (100 + tolerance.margin) })
-  claim (result.standing is :below)
-    == (peers.size >= 3
-      and every peer in peers { percent < peer.flow.units * (100 - tolerance.margin) })
+  claim result.follows_from(reading.flow, peers, tolerance.margin)
 
   // The band that's shown never contradicts the standing beside it.
   claim if result.band is some(band) {
     (result.standing is :within) == (band.low <= reading.flow <= band.high)
-  }
-
-  // And it would give any other flow at this level its right standing too.
-  claim if result.band is some(band) {
-    every flow: Flow {
-      (flow <= band.high) == (any peer in peers {
-        flow.units * 100 <= peer.flow.units * (100 + tolerance.margin)
-      })
-        and (flow >= band.low) == (any peer in peers {
-          flow.units * 100 >= peer.flow.units * (100 - tolerance.margin)
-        })
-    }
   }
 
   // However the margin is set, a flow isn't passed as normal if it's over twice every flow that was
@@ -97,31 +78,40 @@ pub fn compare(reading: Sample, history: [Sample], tolerance: Tolerance) -> Comp
 }
 
 // The brief's rule, written apart from the code so that one slip can't change both.
-spec fn is_comparable(other: Sample, reading: Sample, reach: Reach) -> Bool {
+pub spec fn is_comparable(other: Sample, reading: Sample, reach: Reach) -> Bool {
   other.is_accepted
     and other.taken_at < reading.taken_at
     and reading.level.units - reach.units <= other.level.units <= reading.level.units + reach.units
+}
+
+// The rest of that rule: what a flow's peers make of it.
+pub spec fn Comparison.follows_from(self, flow: Flow, peers: [Sample], margin: Percent) -> Bool {
+  @peer_count == peers.size
+    and (@standing is :no_comparison) == (peers.size < 3)
+    and (@band is none) == (peers.size < 3)
+    and (@standing is :above) == (peers.size >= 3 and is_over_all(flow, peers, margin))
+    and (@standing is :below) == (peers.size >= 3 and is_under_all(flow, peers, margin))
+    and if @band is some(band) {
+      every other: Flow {
+        (other > band.high) == is_over_all(other, peers, margin)
+          and (other < band.low) == is_under_all(other, peers, margin)
+      }
+    }
+}
+
+spec fn is_over_all(flow: Flow, peers: [Sample], margin: Percent) -> Bool {
+  every peer in peers { flow.units * 100 > peer.flow.units * (100 + margin) }
+}
+
+spec fn is_under_all(flow: Flow, peers: [Sample], margin: Percent) -> Bool {
+  every peer in peers { flow.units * 100 < peer.flow.units * (100 - margin) }
 }
 
 // A flow that's outside its band may still look ordinary, because it was normal at another level.
 // Returns the nearest such level: a higher lake for too much flow, and a lower one for too little.
 // This only explains a standing, and never changes it.
 pub fn level_where_ordinary(reading: Sample, standing: Standing, history: [Sample]) -> Level? {
-  spec known = history.filter(other => other.is_accepted and other.taken_at < reading.taken_at)
-
-  claim (result is not none)
-    == ((any other in known { other.flow <= reading.flow })
-      and (any other in known { other.flow >= reading.flow })
-      and (any other in known { explains(other, reading, standing) }))
-
-  claim if result is some(level) {
-    (any other in known { other.level == level and explains(other, reading, standing) })
-      and every other in known {
-        if explains(other, reading, standing) {
-          distance(level, reading.level) <= distance(other.level, reading.level)
-        }
-      }
-  }
+  claim is_where_ordinary(result, reading, standing, history)
 
   if not standing.is_outside() { return none }
   earlier = history.filter(other => other.is_accepted and other.taken_at < reading.taken_at)
@@ -136,6 +126,28 @@ pub fn level_where_ordinary(reading: Sample, standing: Standing, history: [Sampl
   })
 
   alike.min_by(other => (other.level - reading.level).abs())?.level
+}
+
+// The rule for that remark, as NOTES.md has it.
+pub spec fn is_where_ordinary(
+  found: Level?,
+  reading: Sample,
+  standing: Standing,
+  history: [Sample],
+) -> Bool {
+  known = history.filter(other => other.is_accepted and other.taken_at < reading.taken_at)
+  looks_ordinary = (any other in known { other.flow <= reading.flow })
+    and (any other in known { other.flow >= reading.flow })
+    and (any other in known { explains(other, reading, standing) })
+
+  level = found else return not looks_ordinary
+  looks_ordinary
+    and (any other in known { other.level == level and explains(other, reading, standing) })
+    and every other in known {
+      if explains(other, reading, standing) {
+        distance(level, reading.level) <= distance(other.level, reading.level)
+      }
+    }
 }
 
 // Whether `other` had as much flow with a higher lake, or as little with a lower one.

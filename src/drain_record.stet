@@ -13,7 +13,7 @@ pub data Record { drain: drains.Drain, readings: List<Assessed>, reach: Reach, m
 
 export query one(_user: User, db: State, id: Text) -> Record {
   (drain, past) = (drains.find(db, id), history.of(db, id))
-  readings = past.keys.map(key => past.assess(db, key))
+  readings = past.keys.map(key => past.assess(key))
   Record { drain, readings, reach: db.tolerance.reach, margin: db.tolerance.margin }
 }
 

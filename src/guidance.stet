@@ -27,5 +27,5 @@ fn stop_at(db: State, drain: Drain) -> Stop {
   last_accepted_at = past.accepted.map(it => it.taken_at).max()
   steps =
     last_accepted_at.map(last => outline.steps(past.accepted, last + 1ms, db.tolerance)) else []
-  Stop { drain, steps, last_accepted_at, concern: past.concern(db) }
+  Stop { drain, steps, last_accepted_at, concern: past.concern() }
 }

@@ -2,12 +2,14 @@
 // since a verdict on an earlier reading can change it.
 import fields
 import ../share/comparing
-import ../share/comparing { Comparison, Sample, Tolerance }
+import ../share/comparing { Comparison, Sample }
 import ../share/terms { Verdict }
 import ../share/units { Level }
 import ./account
 import ./readings { Facts }
 import ./state { Reading, ReadingKey, Round, State }
+
+part proofs/history
 
 // A reading, with what the engineer and the comparison make of it. If its flow is outside its band
 // but was normal at another lake level, `ordinary_at` is that level.
@@ -22,62 +24,117 @@ pub data Assessed {
 
 pub Assessed is fields.Fields
 
-// One drain's readings. Only this module can make one, so every comparison is with the right
-// drain's readings, under the dam's own tolerance.
-pub type History {
-  pub readonly keys: List<ReadingKey>,  // oldest first
-  pub readonly accepted: List<Sample>,
-  tolerance: Tolerance,
+// Whether this is the stored reading, and has been compared by the brief's rule with all of its own
+// drain's readings and no others, under the dam's own tolerance.
+pub spec fn Assessed.is_right(self, db: State, key: ReadingKey) -> Bool {
+  (reading, history) = (sample_at(db, key), samples_of(db, key.1))
+  peers = history.filter(other => comparing.is_comparable(other, reading, db.tolerance.reach))
+  (@facts.round_id, @facts.drain_id) == key
+    and (@facts.taken_at, @facts.level, @facts.flow)
+      == (reading.taken_at, reading.level, reading.flow)
+    and @comparison.follows_from(reading.flow, peers, db.tolerance.margin)
+    and comparing.is_where_ordinary(@ordinary_at, reading, @comparison.standing, history)
 }
 
-pub fn of(db: State, drain_id: Str) -> History {
-  var dated = List<(Moment, ReadingKey)>(), accepted = List<Sample>()
-  for row in db.readings.all_with_key(it => it.drain, drain_id) {
-    (key, reading) = (row.key(), row.value())
-    sample = sample_of(round_of(db, key), reading)
-    dated.push((sample.taken_at, key))
-    if sample.is_accepted { accepted.push(sample) }
-  }
+// This goes through the whole table, and not through its index.
+pub spec fn keys_of(db: State, drain_id: Str) -> List<ReadingKey> {
+  db.readings.entries().map(row => row.0).filter(key => key.1 == drain_id)
+}
 
-  History { keys: dated.sorted().map(it => copy it.1), accepted, tolerance: db.tolerance }
+spec fn samples_of(db: State, drain_id: Str) -> List<Sample> {
+  keys_of(db, drain_id).map(key => sample_at(db, key))
+}
+
+spec fn sample_at(db: State, key: ReadingKey) -> Sample {
+  (some(round), some(reading)) = (db.rounds.row(key.0), db.readings.row(key))
+    else return Sample { taken_at: Moment.epoch(), level: 0, flow: 0, is_accepted: false }
+  Sample {
+    taken_at: round.taken_at,
+    level: round.level,
+    flow: reading.measurement.flow,
+    is_accepted: reading.reviews.last() is some(review) and review.verdict is :normal,
+  }
+}
+
+// One drain's readings. It borrows the State that it was made from, so it can't be out of date.
+pub type History {
+  pub readonly db: read State,
+  pub readonly drain_id: Text,
+  pub readonly keys: List<ReadingKey>,  // oldest first
+  pub readonly accepted: List<Sample>,
+}
+  claim is_permutation(@keys, keys_of(@db, @drain_id))
+  claim is_permutation(@accepted, samples_of(@db, @drain_id).filter(it => it.is_accepted))
+
+pub fn of(db: State, drain_id: Str) -> History {
+  claim identical(result.db, db) and result.drain_id == drain_id
+
+  keys = db.readings.all_with_key(it => it.drain, drain_id).keys()
+  proof lists_the_drain(db, drain_id, keys)
+  samples = keys.map(key => (sample_of(round_of(db, key), reading_at(db, key)), copy key))
+  by_time = samples.sorted_by(it => it.0.taken_at)
+  prove samples.map(it => it.1) == keys
+  proof permutation_map(by_time, samples, it => it.1)
+  proof permutation_transitive(by_time.map(it => it.1), keys, keys_of(db, drain_id))
+  prove samples.map(it => it.0) == keys.map(key => sample_at(db, key))
+  proof permutation_map(keys, keys_of(db, drain_id), key => sample_at(db, key))
+  proof permutation_filter(samples.map(it => it.0), samples_of(db, drain_id), it => it.is_accepted)
+  History {
+    db,
+    drain_id,
+    keys: by_time.map(it => copy it.1),
+    accepted: samples.map(it => it.0).filter(it => it.is_accepted),
+  }
 }
 
 // Every drain's history, for comparing readings of several.
-pub type Histories { by_drain: Map<Text, History> }
+pub type Histories { pub readonly db: read State, by_drain: Map<Text, History> }
+  claim every id, past in @by_drain { past.drain_id == id and identical(past.db, @db) }
 
 pub fn of_each_drain(db: State) -> Histories {
-  Histories { by_drain: Map.of(db.drains.all().keys(), id => (copy id, of(db, id))) }
+  claim identical(result.db, db)
+
+  Histories { db, by_drain: Map.of(db.drains.all().keys(), id => (copy id, of(db, id))) }
 }
 
-pub fn Histories.assess(self, db: State, key: ReadingKey) -> Assessed {
-  (@by_drain.get(key.1) else panic("a reading's drain exists")).assess(db, key)
+pub fn Histories.assess(self, key: ReadingKey) -> Assessed {
+  claim result.is_right(@db, key)
+
+  (@by_drain.get(key.1) else panic("a reading's drain exists")).assess(key)
 }
 
-// `key` has to be one of this history's keys.
-pub fn History.assess(self, db: State, key: ReadingKey) -> Assessed {
-  (round, reading) = (round_of(db, key), reading_at(db, key))
+pub fn History.assess(self, key: ReadingKey) -> Assessed {
+  proved require key.1 == @drain_id
+  claim result.is_right(@db, key)
+
+  (round, reading) = (round_of(@db, key), reading_at(@db, key))
   sample = sample_of(round, reading)
-  comparison = comparing.compare(sample, @accepted, @tolerance)
+  comparison = comparing.compare(sample, @accepted, @db.tolerance)
+  ordinary_at = comparing.level_where_ordinary(sample, comparison.standing, @accepted)
+  prove sample == sample_at(@db, key)
+  spec history = samples_of(@db, @drain_id)
+  proof comparing.same_comparison(@accepted, history, sample, @db.tolerance, comparison)
+  proof comparing.same_remark(@accepted, history, sample, comparison.standing, ordinary_at)
   Assessed {
     facts: Facts(key, round, reading),
-    drain_name: db.drains.get(key.1)?.name else panic("a reading's drain exists"),
-    author: account.name_of(db, round.author_id),
+    drain_name: @db.drains.get(key.1)?.name else panic("a reading's drain exists"),
+    author: account.name_of(@db, round.author_id),
     verdict: reading.verdict(),
     comparison,
-    ordinary_at: comparing.level_where_ordinary(sample, comparison.standing, @accepted),
+    ordinary_at,
   }
 }
 
 // The newest reading that hasn't been set aside as faulty.
-pub fn History.latest(self, db: State) -> Assessed? {
-  @assess(db, try @keys.last_where(key => reading_at(db, key).verdict() != :faulty))
+pub fn History.latest(self) -> Assessed? {
+  @assess(try @keys.last_where(key => reading_at(@db, key).verdict() != :faulty))
 }
 
 // If the newest reading that has been judged normal or not normal is the latter, returns the
 // engineer's note on it, which may be empty.
-pub fn History.concern(self, db: State) -> Text? {
+pub fn History.concern(self) -> Text? {
   for key in reverse @keys {
-    review = reading_at(db, key).reviews.last() else continue
+    review = reading_at(@db, key).reviews.last() else continue
     match review.verdict {
       :concern => return review.note
       :normal => return none
@@ -104,5 +161,5 @@ pub fn round_of(db: State, key: ReadingKey) -> Round {
 }
 
 fn reading_at(db: State, key: ReadingKey) -> Reading {
-  db.readings.get(key) else panic("a history is used with the State that it was made from")
+  db.readings.get(key) else panic("a history lists readings that exist")
 }

@@ -36,11 +36,11 @@ export query get(_user: User, db: State) -> Overview {
 
 fn card_for(db: State, drain: Drain) -> Card {
   past = history.of(db, drain.id)
-  latest = past.latest(db)
+  latest = past.latest()
   steps = latest.map(it => outline.steps(past.accepted, it.facts.taken_at, db.tolerance)) else []
   by_time = past.accepted.sorted_by(it => it.taken_at)
   recent = by_time[max(by_time.size - recent_count, 0)..]
-  Card { drain, latest, steps, recent, concern: past.concern(db) }
+  Card { drain, latest, steps, recent, concern: past.concern() }
 }
 
 // Lower is more urgent.

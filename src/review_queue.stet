@@ -18,6 +18,6 @@ fn oldest(db: State, limit: Size) -> Queue {
   waiting = db.readings.all_with_key(it => it.review_count, 0).keys()
   by_time = waiting.map(key => (history.round_of(db, key).taken_at, copy key)).sorted()
   histories = history.of_each_drain(db)
-  readings = by_time[..min(limit, waiting.size)].map(((_, key)) => histories.assess(db, key))
+  readings = by_time[..min(limit, waiting.size)].map(((_, key)) => histories.assess(key))
   Queue { readings, total: waiting.size }
 }

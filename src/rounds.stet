@@ -74,5 +74,5 @@ fn summary_of(db: State, id: Str, histories: Histories) -> Summary {
 }
 
 fn readings_in(db: State, id: Str, histories: Histories) -> List<Assessed> {
-  db.readings.all().under(id).keys().map(key => histories.assess(db, key))
+  db.readings.all().under(id).keys().map(key => histories.assess(key))
 }

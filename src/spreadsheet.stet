@@ -24,7 +24,7 @@ fn sheet_of(db: State) -> csv.Writer {
   sheet.write_row(headings)
   for drain_id in db.drains.all().keys() {
     past = history.of(db, drain_id)
-    for key in past.keys { sheet.write_row(cells_of(past.assess(db, key))) }
+    for key in past.keys { sheet.write_row(cells_of(past.assess(key))) }
   }
 
   sheet

@@ -1,0 +1,77 @@
+part of comparing
+
+// Leaving out the readings that aren't accepted, and reordering the rest, changes no comparison.
+pub proof fn same_comparison(
+  accepted: [Sample],
+  history: [Sample],
+  reading: Sample,
+  tolerance: Tolerance,
+  comparison: Comparison,
+) {
+  require is_permutation(accepted, history.filter(it => it.is_accepted))
+
+  spec some_peers = accepted.filter(other => is_comparable(other, reading, tolerance.reach))
+  spec peers = history.filter(other => is_comparable(other, reading, tolerance.reach))
+
+  require comparison.follows_from(reading.flow, some_peers, tolerance.margin)
+
+  claim comparison.follows_from(reading.flow, peers, tolerance.margin)
+
+  permutation_filter(
+    accepted,
+    history.filter(it => it.is_accepted),
+    other => is_comparable(other, reading, tolerance.reach),
+  )
+  filter_twice(
+    history,
+    it => it.is_accepted,
+    other => is_comparable(other, reading, tolerance.reach),
+  )
+  prove is_permutation(some_peers, peers)
+  prove some_peers.size == peers.size
+  prove every flow: Flow {
+    is_over_all(flow, some_peers, tolerance.margin) == is_over_all(flow, peers, tolerance.margin)
+  }
+
+  prove every flow: Flow {
+    is_under_all(flow, some_peers, tolerance.margin) == is_under_all(flow, peers, tolerance.margin)
+  }
+}
+
+// Nor does it change the level where a flow was ordinary.
+pub proof fn same_remark(
+  accepted: [Sample],
+  history: [Sample],
+  reading: Sample,
+  standing: Standing,
+  found: Level?,
+) {
+  require is_permutation(accepted, history.filter(it => it.is_accepted))
+  require is_where_ordinary(found, reading, standing, accepted)
+  claim is_where_ordinary(found, reading, standing, history)
+
+  spec some_known =
+    accepted.filter(other => other.is_accepted and other.taken_at < reading.taken_at)
+  spec known = history.filter(other => other.is_accepted and other.taken_at < reading.taken_at)
+  permutation_filter(
+    accepted,
+    history.filter(it => it.is_accepted),
+    other => other.is_accepted and other.taken_at < reading.taken_at,
+  )
+  filter_twice(
+    history,
+    it => it.is_accepted,
+    other => other.is_accepted and other.taken_at < reading.taken_at,
+  )
+  permutation_has_same_items(some_known, known)
+}
+
+proof fn filter_twice(history: [Sample], wide: fn(Sample) -> Bool, narrow: fn(Sample) -> Bool) {
+  require every it in history {
+    if narrow(it) { wide(it) }
+  }
+
+  claim history.filter(wide).filter(narrow) == history.filter(narrow)
+
+  if history.size > 0 { filter_twice(history[..history.size - 1], wide, narrow) }
+}
