@@ -12,6 +12,12 @@ import ./state { State }
 pub data Record { drain: drains.Drain, readings: List<Assessed>, reach: Reach, margin: Percent }
 
 export query one(_user: User, db: State, id: Text) -> Record {
+  claim if succeeds {
+    is_permutation(result.readings.map(it => it.key()), history.keys_of(db, id))
+      and (every reading in result.readings { reading.is_right(db) })
+      and (result.reach, result.margin) == (db.tolerance.reach, db.tolerance.margin)
+  }
+
   (drain, past) = (drains.find(db, id), history.of(db, id))
   readings = past.keys.map(key => past.assess(key))
   Record { drain, readings, reach: db.tolerance.reach, margin: db.tolerance.margin }

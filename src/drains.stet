@@ -19,7 +19,12 @@ pub fn find(db: State, id: Str) -> Drain {
 }
 
 pub fn all(db: State) -> List<Drain> {
-  db.drains.all().map(row => Drain { id: row.key(), details: details_of(row.value()) })
+  claim result.size == db.drains.entries().size
+  claim every i, (id, saved) in db.drains.entries() {
+    result[i].id == id and result[i].details.is_retired == saved.is_retired
+  }
+
+  db.drains.all().to_list().map(((id, saved)) => Drain { id, details: details_of(saved) })
 }
 
 export query list(_user: User, db: State) -> List<Drain> { all(db) }

@@ -26,15 +26,17 @@ pub Assessed is fields.Fields
 
 // Whether this is the stored reading, and has been compared by the brief's rule with all of its own
 // drain's readings and no others, under the dam's own tolerance.
-pub spec fn Assessed.is_right(self, db: State, key: ReadingKey) -> Bool {
+pub spec fn Assessed.is_right(self, db: State) -> Bool {
+  key = @key()
   (reading, history) = (sample_at(db, key), samples_of(db, key.1))
   peers = history.filter(other => comparing.is_comparable(other, reading, db.tolerance.reach))
-  (@facts.round_id, @facts.drain_id) == key
-    and (@facts.taken_at, @facts.level, @facts.flow)
-      == (reading.taken_at, reading.level, reading.flow)
+  (@facts.taken_at, @facts.level, @facts.flow) == (reading.taken_at, reading.level, reading.flow)
+    and @verdict == db.readings.row(key)?.verdict()
     and @comparison.follows_from(reading.flow, peers, db.tolerance.margin)
     and comparing.is_where_ordinary(@ordinary_at, reading, @comparison.standing, history)
 }
+
+pub spec fn Assessed.key(self) -> ReadingKey { (@facts.round_id, @facts.drain_id) }
 
 // This goes through the whole table, and not through its index.
 pub spec fn keys_of(db: State, drain_id: Str) -> List<ReadingKey> {
@@ -64,6 +66,11 @@ pub type History {
   pub readonly accepted: List<Sample>,
 }
   claim is_permutation(@keys, keys_of(@db, @drain_id))
+  claim every i in 0..@keys.size {
+    every j in 0..i {
+      sample_at(@db, @keys[j]).taken_at <= sample_at(@db, @keys[i]).taken_at
+    }
+  }
   claim is_permutation(@accepted, samples_of(@db, @drain_id).filter(it => it.is_accepted))
 
 pub fn of(db: State, drain_id: Str) -> History {
@@ -98,14 +105,14 @@ pub fn of_each_drain(db: State) -> Histories {
 }
 
 pub fn Histories.assess(self, key: ReadingKey) -> Assessed {
-  claim result.is_right(@db, key)
+  claim result.key() == key and result.is_right(@db)
 
   (@by_drain.get(key.1) else panic("a reading's drain exists")).assess(key)
 }
 
 pub fn History.assess(self, key: ReadingKey) -> Assessed {
   proved require key.1 == @drain_id
-  claim result.is_right(@db, key)
+  claim result.key() == key and result.is_right(@db)
 
   (round, reading) = (round_of(@db, key), reading_at(@db, key))
   sample = sample_of(round, reading)
@@ -127,8 +134,22 @@ pub fn History.assess(self, key: ReadingKey) -> Assessed {
 
 // The newest reading that hasn't been set aside as faulty.
 pub fn History.latest(self) -> Assessed? {
+  claim is_latest(result, @db, @drain_id)
+
   @assess(try @keys.last_where(key => reading_at(@db, key).verdict() != :faulty))
 }
+
+pub spec fn is_latest(found: Assessed?, db: State, drain_id: Str) -> Bool {
+  reading = found else return every key in keys_of(db, drain_id) { is_faulty(db, key) }
+  keys_of(db, drain_id).has(reading.key())
+    and not is_faulty(db, reading.key())
+    and reading.is_right(db)
+    and every key in keys_of(db, drain_id) {
+      is_faulty(db, key) or sample_at(db, key).taken_at <= reading.facts.taken_at
+    }
+}
+
+spec fn is_faulty(db: State, key: ReadingKey) -> Bool { db.readings.row(key)?.verdict() == :faulty }
 
 // If the newest reading that has been judged normal or not normal is the latter, returns the
 // engineer's note on it, which may be empty.

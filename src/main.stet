@@ -11,9 +11,15 @@ import server/config
 import server/earlier_pages
 import server/http
 import server/saved_state
+import ../share/comparing
+import ./history
 import ./people
 import ./routes
 import ./state { database }
+
+// Only `assess` is proved to give these the right readings, so no route may go around it.
+claim never uses comparing.compare except [history.History.assess]
+claim never uses comparing.level_where_ordinary except [history.History.assess]
 
 fn main() {
   system.private_file_modes()  // so that this machine's other users can't read what it saves

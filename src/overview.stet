@@ -25,8 +25,29 @@ pub data Overview { dam_name: Text, cards: List<Card>, retired: List<Drain> }
 const recent_count = 40
 
 export query get(_user: User, db: State) -> Overview {
+  claim if succeeds {
+    every card in result.cards { history.is_latest(card.latest, db, card.drain.id) }
+  }
+
+  // No drain that's in use is left off, and those outside their band come before all the rest.
+  claim if succeeds {
+    every (id, drain) in db.drains.entries() {
+      drain.is_retired or any card in result.cards { card.drain.id == id }
+    }
+  }
+
+  claim if succeeds {
+    every i in 1..result.cards.size {
+      if is_outside(result.cards[i]) { is_outside(result.cards[i - 1]) }
+    }
+  }
+
   every_drain = drains.all(db)
   cards = every_drain.filter(it => not it.details.is_retired).map(drain => card_for(db, drain))
+  prove every drain in every_drain {
+    drain.details.is_retired or any card in cards { card.drain.id == drain.id }
+  }
+
   Overview {
     dam_name: db.dam_name,
     cards: cards.sorted_by(urgency),
@@ -35,6 +56,8 @@ export query get(_user: User, db: State) -> Overview {
 }
 
 fn card_for(db: State, drain: Drain) -> Card {
+  claim result.drain == drain and history.is_latest(result.latest, db, drain.id)
+
   past = history.of(db, drain.id)
   latest = past.latest()
   steps = latest.map(it => outline.steps(past.accepted, it.facts.taken_at, db.tolerance)) else []
@@ -45,6 +68,8 @@ fn card_for(db: State, drain: Drain) -> Card {
 
 // Lower is more urgent.
 fn urgency(card: Card) -> Int {
+  claim (result <= 1) == is_outside(card)
+
   latest = card.latest else return 5
   match latest.comparison.standing {
     :above => 0
@@ -54,3 +79,5 @@ fn urgency(card: Card) -> Int {
     :within => 4
   }
 }
+
+spec fn is_outside(card: Card) -> Bool { card.latest?.comparison.standing is some(:above | :below) }

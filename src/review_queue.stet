@@ -15,8 +15,16 @@ export query get(_staff: Staff, db: State) -> Queue { oldest(db, most_at_once) }
 
 // The oldest come first, since the verdicts on them decide how the later ones compare.
 fn oldest(db: State, limit: Size) -> Queue {
+  claim if succeeds {
+    every reading in result.readings { reading.verdict is none and reading.is_right(db) }
+  }
+
   waiting = db.readings.all_with_key(it => it.review_count, 0).keys()
-  by_time = waiting.map(key => (history.round_of(db, key).taken_at, copy key)).sorted()
+  prove every key in waiting { db.readings.row(key)?.verdict() is none }
+  dated = waiting.map(key => (history.round_of(db, key).taken_at, copy key))
+  prove every (_, key) in dated { db.readings.row(key)?.verdict() is none }
+  by_time = dated.sorted()
+  prove every (_, key) in by_time { db.readings.row(key)?.verdict() is none }
   histories = history.of_each_drain(db)
   readings = by_time[..min(limit, waiting.size)].map(((_, key)) => histories.assess(key))
   Queue { readings, total: waiting.size }

@@ -44,6 +44,10 @@ export query list(_user: User, db: State, query: Query) -> ServerPage<Summary> {
 }
 
 export query one(user: User, db: State, id: Text) -> Round {
+  claim if succeeds {
+    every reading in result.readings { reading.facts.round_id == id and reading.is_right(db) }
+  }
+
   round = access.round_to_read(db, user, id)
   Round {
     id,

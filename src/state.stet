@@ -47,7 +47,16 @@ pub data Review { verdict: Verdict, note: Note, engineer_id: Text, given_at: Mom
 pub data Reading { measurement: Measurement, reviews: List<Review> = [] }
 
 // The latest verdict is the one that counts. It's none while the reading waits for an engineer.
-pub fn Reading.verdict(self) -> Verdict? { @reviews.last()?.verdict }
+pub fn Reading.verdict(self) -> Verdict? {
+  // The claims and the code both call this, so only this claim would notice a mistake in it.
+  claim if @reviews.is_empty() {
+    result is none
+  } else {
+    result == @reviews[@reviews.size - 1].verdict
+  }
+
+  @reviews.last()?.verdict
+}
 
 // The ids of a reading's round and its drain.
 pub type ReadingKey = (Text, Text)
