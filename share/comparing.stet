@@ -47,6 +47,13 @@ pub fn band_of(flows: [Flow], margin: Percent) -> Band? {
 }
 
 pub fn standing_in(band: Band?, flow: Flow) -> Standing {
+  // A round's form calls this by itself, with a band from outline.stet.
+  claim (result is :no_comparison) == (band is none)
+  claim if band is some(ends) {
+    (result is :above) == (flow > ends.high)
+      and (result is :within) == (ends.low <= flow <= ends.high)
+  }
+
   Band { low, high } = band else return :no_comparison
   if flow > high { :above } else if flow < low { :below } else { :within }
 }
@@ -88,15 +95,18 @@ pub spec fn is_comparable(other: Sample, reading: Sample, reach: Reach) -> Bool 
 pub spec fn Comparison.follows_from(self, flow: Flow, peers: [Sample], margin: Percent) -> Bool {
   @peer_count == peers.size
     and (@standing is :no_comparison) == (peers.size < 3)
-    and (@band is none) == (peers.size < 3)
     and (@standing is :above) == (peers.size >= 3 and is_over_all(flow, peers, margin))
     and (@standing is :below) == (peers.size >= 3 and is_under_all(flow, peers, margin))
-    and if @band is some(band) {
-      every other: Flow {
-        (other > band.high) == is_over_all(other, peers, margin)
-          and (other < band.low) == is_under_all(other, peers, margin)
-      }
-    }
+    and is_band_of(@band, peers, margin)
+}
+
+// There's a band just when there are three peers, and it has just the flows that are near theirs.
+pub spec fn is_band_of(found: Band?, peers: [Sample], margin: Percent) -> Bool {
+  band = found else return peers.size < 3
+  peers.size >= 3 and every flow: Flow {
+    (flow > band.high) == is_over_all(flow, peers, margin)
+      and (flow < band.low) == is_under_all(flow, peers, margin)
+  }
 }
 
 spec fn is_over_all(flow: Flow, peers: [Sample], margin: Percent) -> Bool {

@@ -1,8 +1,10 @@
 // A drain's band across every lake level, for drawing. It's a staircase and not a fitted curve, so
 // a reading is drawn inside the band just when comparing.stet says that it's in it.
 import ./comparing
-import ./comparing { Band, Sample, Tolerance }
-import ./units { Metres }
+import ./comparing { Band, Percent, Reach, Sample, Tolerance }
+import ./units { Flow, Level, Metres }
+
+part proofs/outline
 
 // The band is the same at every level from `from` up to, but not including, `until`.
 pub data Step { from: Metres, until: Metres, band: Band }
@@ -12,30 +14,124 @@ const finest_level: Metres = 0.01
 // The band for a reading that's taken at `taken_at`, from the lowest level to the highest. There's
 // no step where a reading would have no comparison.
 pub fn steps(history: [Sample], taken_at: Moment, tolerance: Tolerance) -> List<Step> {
-  reach = tolerance.reach
+  claim is_outline_of(result, history, taken_at, tolerance)
+
   earlier =
     history.filter(it => it.is_accepted and it.taken_at < taken_at).sorted_by(it => it.level)
-  flows = earlier.map(it => it.flow)
+  found = steps_along(earlier, tolerance)
+  proof same_outline(found, earlier, history, taken_at, tolerance)
+  found
+}
 
-  // The band can only change where a reading comes into reach, or goes out of it.
-  edges = earlier.flat_map(it => [it.level - reach, it.level + reach + finest_level]).sorted()
+// At every level, the steps have just the band that the brief's rule gives a reading there.
+pub spec fn is_outline_of(
+  outline: [Step],
+  history: [Sample],
+  taken_at: Moment,
+  tolerance: Tolerance,
+) -> Bool {
+  every level: Level {
+    has_band_of(
+      outline,
+      level,
+      peers_at(history, taken_at, level, tolerance.reach),
+      tolerance.margin,
+    )
+  }
+}
+
+spec fn peers_at(history: [Sample], taken_at: Moment, level: Level, reach: Reach) -> List<Sample> {
+  reading = Sample { taken_at, level, flow: 0, is_accepted: false }
+  history.filter(other => comparing.is_comparable(other, reading, reach))
+}
+
+spec fn has_band_of(outline: [Step], level: Level, peers: [Sample], margin: Percent) -> Bool {
+  (peers.size < 3 or any step in outline { step.from <= level < step.until })
+    and every step in outline {
+      if step.from <= level < step.until { comparing.is_band_of(step.band, peers, margin) }
+    }
+}
+
+// `earlier` is the readings that a band may come from, with the lowest lake first.
+fn steps_along(earlier: [Sample], tolerance: Tolerance) -> List<Step> {
+  proved require is_by_level(earlier)
+  claim every level: Level {
+    has_band_of(result, level, near(earlier, level, tolerance.reach), tolerance.margin)
+  }
+
+  flows = earlier.map(it => it.flow)
+  edges = edges_of(earlier, tolerance.reach)
   var found = List<Step>()
   for i in 1..edges.size {
+    invariant every step in found { step.from < step.until <= edges[i - 1] }
+    invariant every level: Level {
+      if edges.size > 0 and level < edges[i - 1] {
+        has_band_of(found, level, near(earlier, level, tolerance.reach), tolerance.margin)
+      }
+    }
+
     (from, until) = (edges[i - 1], edges[i])
     if from == until { continue }
-    first = earlier.partition_point(it => it.level < from - reach)
-    end = earlier.partition_point(it => it.level <= from + reach)
-    band = comparing.band_of(flows[first..end], tolerance.margin) else continue
-    if found.last() is some(last) and last.until == from and last.band == band {
-      found[found.size - 1].until = until
-    } else {
-      found.push(Step { from, until, band })
-    }
+    proof same_between_edges(earlier, tolerance.reach, edges, i)
+    band = band_near(earlier, flows, from, tolerance) else continue
+    add_step(edit found, Step { from, until, band })
   }
 
   found
 }
 
+// The band can only change where a reading comes into reach, or goes out of it.
+fn edges_of(earlier: [Sample], reach: Reach) -> List<Metres> {
+  claim are_edges_of(result, earlier, reach)
+
+  earlier.flat_map(it => [it.level - reach, it.level + reach + finest_level]).sorted()
+}
+
+fn band_near(earlier: [Sample], flows: [Flow], level: Metres, tolerance: Tolerance) -> Band? {
+  proved require is_by_level(earlier) and flows == earlier.map(it => it.flow)
+  claim comparing.is_band_of(result, near(earlier, level, tolerance.reach), tolerance.margin)
+
+  (lowest, highest) = (level - tolerance.reach, level + tolerance.reach)
+  first = earlier.partition_point(it => it.level < lowest)
+  end = earlier.partition_point(it => it.level <= highest)
+  prove every i, it in earlier { (i < first) == (it.level < lowest) }
+  prove if end < earlier.size { earlier[end].level > highest }
+  prove every i, it in earlier { (i < end) == (it.level <= highest) }
+  prove first <= end
+  proof near_is_slice(earlier, level, tolerance.reach, first, end)
+  prove flows[first..end] == near(earlier, level, tolerance.reach).map(it => it.flow)
+  comparing.band_of(flows[first..end], tolerance.margin)
+}
+
+fn add_step(edit found: List<Step>, step: Step) {
+  proved require step.from < step.until
+    and every other in found { other.from < other.until <= step.from }
+  claim every other in found { other.from < other.until <= step.until }
+  claim every level: Level {
+    every band: Band {
+      has_band_at(found, level, band)
+        == (has_band_at(old found, level, band)
+          or (step.from <= level < step.until and band == step.band))
+    }
+  }
+
+  if found.last() is some(last) and last.until == step.from and last.band == step.band {
+    found[found.size - 1].until = step.until
+  } else {
+    found.push(step)
+  }
+}
+
 pub fn band_at(outline: [Step], level: Metres) -> Band? {
+  claim if result is some(band) {
+    has_band_at(outline, level, band)
+  } else {
+    every step in outline { not (step.from <= level < step.until) }
+  }
+
   outline.first_where(step => step.from <= level < step.until)?.band
+}
+
+spec fn has_band_at(outline: [Step], level: Metres, band: Band) -> Bool {
+  any step in outline { step.from <= level < step.until and step.band == band }
 }

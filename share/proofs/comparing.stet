@@ -66,7 +66,7 @@ pub proof fn same_remark(
   permutation_has_same_items(some_known, known)
 }
 
-proof fn filter_twice(history: [Sample], wide: fn(Sample) -> Bool, narrow: fn(Sample) -> Bool) {
+pub proof fn filter_twice(history: [Sample], wide: fn(Sample) -> Bool, narrow: fn(Sample) -> Bool) {
   require every it in history {
     if narrow(it) { wide(it) }
   }
@@ -74,4 +74,20 @@ proof fn filter_twice(history: [Sample], wide: fn(Sample) -> Bool, narrow: fn(Sa
   claim history.filter(wide).filter(narrow) == history.filter(narrow)
 
   if history.size > 0 { filter_twice(history[..history.size - 1], wide, narrow) }
+}
+
+pub proof fn same_band(peers: [Sample], reordered: [Sample], margin: Percent) {
+  require is_permutation(peers, reordered)
+  claim peers.size == reordered.size
+  claim every band: Band {
+    is_band_of(band, peers, margin) == is_band_of(band, reordered, margin)
+  }
+
+  prove every flow: Flow {
+    is_over_all(flow, peers, margin) == is_over_all(flow, reordered, margin)
+  }
+
+  prove every flow: Flow {
+    is_under_all(flow, peers, margin) == is_under_all(flow, reordered, margin)
+  }
 }

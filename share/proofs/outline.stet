@@ -1,0 +1,119 @@
+part of outline
+
+spec fn is_by_level(samples: [Sample]) -> Bool {
+  every j in 0..samples.size {
+    every i in 0..j { samples[i].level <= samples[j].level }
+  }
+}
+
+spec fn is_near(sample: Sample, level: Metres, reach: Reach) -> Bool {
+  level.units - reach.units <= sample.level.units <= level.units + reach.units
+}
+
+spec fn near(samples: [Sample], level: Metres, reach: Reach) -> List<Sample> {
+  samples.filter(it => is_near(it, level, reach))
+}
+
+spec fn are_edges_of(edges: [Metres], samples: [Sample], reach: Reach) -> Bool {
+  (every j in 0..edges.size {
+    every i in 0..j { edges[i] <= edges[j] }
+  })
+    and every it in samples {
+      (any edge in edges { edge.units == it.level.units - reach.units })
+        and any edge in edges { edge.units == it.level.units + reach.units + 1 }
+    }
+}
+
+proof fn near_is_slice(samples: [Sample], level: Metres, reach: Reach, first: Int, end: Int) {
+  require 0 <= first <= end <= samples.size
+  require every i, it in samples { is_near(it, level, reach) == (first <= i < end) }
+  claim near(samples, level, reach) == samples[first..end]
+
+  filter_none(samples[..first], it => is_near(it, level, reach))
+  filter_all(samples[first..end], it => is_near(it, level, reach))
+  filter_none(samples[end..], it => is_near(it, level, reach))
+  filter_join(samples[..first], samples[first..end], it => is_near(it, level, reach))
+  filter_join(
+    samples[..first] + samples[first..end],
+    samples[end..],
+    it => is_near(it, level, reach),
+  )
+  prove samples[..first] + samples[first..end] + samples[end..] == samples
+}
+
+proof fn same_between_edges(samples: [Sample], reach: Reach, edges: [Metres], i: Int) {
+  require are_edges_of(edges, samples, reach) and 1 <= i < edges.size
+  claim every level: Level {
+    if edges[i - 1] <= level < edges[i] {
+      identical(near(samples, level, reach), near(samples, edges[i - 1], reach))
+    }
+  }
+
+  prove every edge in edges { edge <= edges[i - 1] or edge >= edges[i] }
+  prove every level: Level {
+    if edges[i - 1] <= level < edges[i] {
+      identical(near(samples, level, reach), near(samples, edges[i - 1], reach))
+    }
+  } by {
+    filter_same(samples, it => is_near(it, level, reach), it => is_near(it, edges[i - 1], reach))
+  }
+}
+
+proof fn same_outline(
+  outline: [Step],
+  earlier: [Sample],
+  history: [Sample],
+  taken_at: Moment,
+  tolerance: Tolerance,
+) {
+  require is_permutation(earlier, history.filter(it => it.is_accepted and it.taken_at < taken_at))
+  require every level: Level {
+    has_band_of(outline, level, near(earlier, level, tolerance.reach), tolerance.margin)
+  }
+
+  claim is_outline_of(outline, history, taken_at, tolerance)
+
+  prove every level: Level {
+    has_band_of(
+      outline,
+      level,
+      peers_at(history, taken_at, level, tolerance.reach),
+      tolerance.margin,
+    )
+  } by {
+    same_peers(earlier, history, taken_at, level, tolerance.reach)
+    comparing.same_band(
+      near(earlier, level, tolerance.reach),
+      peers_at(history, taken_at, level, tolerance.reach),
+      tolerance.margin,
+    )
+  }
+}
+
+proof fn same_peers(
+  earlier: [Sample],
+  history: [Sample],
+  taken_at: Moment,
+  level: Level,
+  reach: Reach,
+) {
+  require is_permutation(earlier, history.filter(it => it.is_accepted and it.taken_at < taken_at))
+  claim is_permutation(near(earlier, level, reach), peers_at(history, taken_at, level, reach))
+
+  spec reading = Sample { taken_at, level, flow: 0, is_accepted: false }
+  permutation_filter(
+    earlier,
+    history.filter(it => it.is_accepted and it.taken_at < taken_at),
+    other => comparing.is_comparable(other, reading, reach),
+  )
+  comparing.filter_twice(
+    history,
+    it => it.is_accepted and it.taken_at < taken_at,
+    other => comparing.is_comparable(other, reading, reach),
+  )
+  filter_same(
+    earlier,
+    it => is_near(it, level, reach),
+    other => comparing.is_comparable(other, reading, reach),
+  )
+}
