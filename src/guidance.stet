@@ -1,7 +1,6 @@
 // What the form for a round tells someone as they fill it in. It all comes with the screen, since
 // there may be no signal inside the dam.
 import server/backend { User }
-import ../share/outline
 import ../share/outline { Step }
 import ../share/units { Level }
 import ./drains
@@ -16,6 +15,16 @@ pub data Stop { drain: Drain, steps: List<Step>, last_accepted_at: Moment?, conc
 pub data Route { stops: List<Stop>, last_level: Level? }
 
 export query route(_user: User, db: State) -> Route {
+  claim if succeeds {
+    every stop in result.stops {
+      every taken_at: Moment {
+        if history.is_after(taken_at, stop.last_accepted_at) {
+          history.outlines_drain(stop.steps, db, stop.drain.id, taken_at)
+        }
+      }
+    }
+  }
+
   Route {
     stops: drains.all(db).map(drain => stop_at(db, drain)),
     last_level: db.rounds.all_by(it => it.taken_at).reversed().limit(1).values().first()?.level,
@@ -24,8 +33,6 @@ export query route(_user: User, db: State) -> Route {
 
 fn stop_at(db: State, drain: Drain) -> Stop {
   past = history.of(db, drain.id)
-  last_accepted_at = past.accepted.map(it => it.taken_at).max()
-  steps =
-    last_accepted_at.map(last => outline.steps(past.accepted, last + 1ms, db.tolerance)) else []
+  (steps, last_accepted_at) = past.next_steps()
   Stop { drain, steps, last_accepted_at, concern: past.concern() }
 }

@@ -3,6 +3,8 @@
 import fields
 import ../share/comparing
 import ../share/comparing { Comparison, Sample }
+import ../share/outline
+import ../share/outline { Step }
 import ../share/terms { Verdict }
 import ../share/units { Level }
 import ./account
@@ -130,6 +132,55 @@ pub fn History.assess(self, key: ReadingKey) -> Assessed {
     comparison,
     ordinary_at,
   }
+}
+
+// The band at every level, for a reading that's taken at this time.
+pub fn History.steps(self, taken_at: Moment) -> List<Step> {
+  claim outlines_drain(result, @db, @drain_id, taken_at)
+
+  steps = outline.steps(@accepted, taken_at, @db.tolerance)
+  proof outline.also_outlines(
+    steps,
+    @accepted,
+    taken_at,
+    samples_of(@db, @drain_id),
+    taken_at,
+    @db.tolerance,
+  )
+  steps
+}
+
+// The band for any reading that's taken after the newest accepted one, and that one's time.
+pub fn History.next_steps(self) -> (List<Step>, Moment?) {
+  claim every taken_at: Moment {
+    if is_after(taken_at, result.1) { outlines_drain(result.0, @db, @drain_id, taken_at) }
+  }
+
+  last = @accepted.map(it => it.taken_at).max()
+  made_for = (last else Moment.epoch()) + 1ms
+  steps = outline.steps(@accepted, made_for, @db.tolerance)
+  prove every taken_at: Moment {
+    if is_after(taken_at, last) { outlines_drain(steps, @db, @drain_id, taken_at) }
+  } by {
+    outline.also_outlines(
+      steps,
+      @accepted,
+      made_for,
+      samples_of(@db, @drain_id),
+      taken_at,
+      @db.tolerance,
+    )
+  }
+
+  (steps, last)
+}
+
+pub spec fn is_after(taken_at: Moment, last: Moment?) -> Bool {
+  if last is some(moment) { taken_at > moment }
+}
+
+pub spec fn outlines_drain(steps: [Step], db: State, drain_id: Str, taken_at: Moment) -> Bool {
+  outline.is_outline_of(steps, samples_of(db, drain_id), taken_at, db.tolerance)
 }
 
 // The newest reading that hasn't been set aside as faulty.

@@ -12,14 +12,16 @@ import server/earlier_pages
 import server/http
 import server/saved_state
 import ../share/comparing
+import ../share/outline
 import ./history
 import ./people
 import ./routes
 import ./state { database }
 
-// Only `assess` is proved to give these the right readings, so no route may go around it.
+// Only a History is proved to give these the right readings, so no route may go around it.
 claim never uses comparing.compare except [history.History.assess]
 claim never uses comparing.level_where_ordinary except [history.History.assess]
+claim never uses outline.steps except [history.History.steps, history.History.next_steps]
 
 fn main() {
   system.private_file_modes()  // so that this machine's other users can't read what it saves

@@ -1,7 +1,6 @@
 // How each drain stands now, by its latest reading.
 import server/backend { User }
 import ../share/comparing { Sample }
-import ../share/outline
 import ../share/outline { Step }
 import ./drains
 import ./drains { Drain }
@@ -57,10 +56,13 @@ export query get(_user: User, db: State) -> Overview {
 
 fn card_for(db: State, drain: Drain) -> Card {
   claim result.drain == drain and history.is_latest(result.latest, db, drain.id)
+  claim if result.latest is some(latest) {
+    history.outlines_drain(result.steps, db, drain.id, latest.facts.taken_at)
+  }
 
   past = history.of(db, drain.id)
   latest = past.latest()
-  steps = latest.map(it => outline.steps(past.accepted, it.facts.taken_at, db.tolerance)) else []
+  steps = latest.map(it => past.steps(it.facts.taken_at)) else []
   by_time = past.accepted.sorted_by(it => it.taken_at)
   recent = by_time[max(by_time.size - recent_count, 0)..]
   Card { drain, latest, steps, recent, concern: past.concern() }

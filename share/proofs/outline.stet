@@ -117,3 +117,56 @@ proof fn same_peers(
     other => comparing.is_comparable(other, reading, reach),
   )
 }
+
+// An outline of the accepted readings is one of the whole history. It's also right for any other
+// time that has the same ones before it.
+pub proof fn also_outlines(
+  outline: [Step],
+  accepted: [Sample],
+  made_for: Moment,
+  history: [Sample],
+  taken_at: Moment,
+  tolerance: Tolerance,
+) {
+  require is_outline_of(outline, accepted, made_for, tolerance)
+  require is_permutation(accepted, history.filter(it => it.is_accepted))
+  require every it in accepted { (it.taken_at < made_for) == (it.taken_at < taken_at) }
+  claim is_outline_of(outline, history, taken_at, tolerance)
+
+  prove every level: Level {
+    has_band_of(
+      outline,
+      level,
+      peers_at(history, taken_at, level, tolerance.reach),
+      tolerance.margin,
+    )
+  } by {
+    spec reading = Sample { taken_at, level, flow: 0, is_accepted: false }
+    spec some_peers = peers_at(accepted, made_for, level, tolerance.reach)
+    filter_same(
+      accepted,
+      other => comparing.is_comparable(
+        other,
+        Sample { ..reading, taken_at: made_for },
+        tolerance.reach,
+      ),
+      other => comparing.is_comparable(other, reading, tolerance.reach),
+    )
+    permutation_filter(
+      accepted,
+      history.filter(it => it.is_accepted),
+      other => comparing.is_comparable(other, reading, tolerance.reach),
+    )
+    comparing.filter_twice(
+      history,
+      it => it.is_accepted,
+      other => comparing.is_comparable(other, reading, tolerance.reach),
+    )
+    comparing.same_band(
+      some_peers,
+      peers_at(history, taken_at, level, tolerance.reach),
+      tolerance.margin,
+    )
+    prove has_band_of(outline, level, some_peers, tolerance.margin)
+  }
+}
