@@ -6,6 +6,7 @@ import ../share/logbook_limits { most_readings }
 import ./repeats
 import ./reporting
 import ./reporting { Sheet }
+import ./rules
 import ./state { State }
 
 pub data Row { number: Int, sheet: Sheet }
@@ -18,7 +19,7 @@ export mutation copy_in(_staff: Staff, edit db: State, edit tx: Tx, rows: List<R
   }
 
   for row in rows {
-    invariant repeats.are_none_added(old db, db)
+    invariant repeats.are_none_added(old db, db) and rules.add_no_orphans(old db, db)
 
     _ = reporting.add_round(edit db, edit tx, row.sheet) catch refusal {
       fail calls.invalid("Row {row.number}: {refusal.message} Nothing was copied in.")

@@ -7,6 +7,7 @@ import ../share/units { Flow, Level }
 import ./access
 import ./drains
 import ./repeats
+import ./rules
 import ./state { Measurement, Note, Reading, ReadingKey, Round, State }
 
 // One drain's line on a sheet. A drain that wasn't measured has no flow.
@@ -37,7 +38,9 @@ export mutation report(edit db: State, edit tx: Tx, filled: Sheet) -> Text {
 
 // Saves a round in the caller's name, and returns its id.
 pub fn add_round(edit db: State, edit tx: Tx, filled: Sheet) -> Text {
-  claim if succeeds { repeats.are_none_added(old db, db) }
+  claim if succeeds {
+    repeats.are_none_added(old db, db) and rules.add_no_orphans(old db, db)
+  }
 
   id = tx.new_id()
   check(db, filled, tx.now)
@@ -76,12 +79,19 @@ export mutation correct(
 export mutation delete(user: User, edit db: State, id: Text, seen: Seen<Sheet>) {
   if not db.rounds.has(id) { return }
   seen.check_unchanged(sheet_of(db, id, access.round_to_change(db, user, id, :delete)))
-  for key in db.readings.all().under(id).keys() {
+  keys = db.readings.all().under(id).keys()
+  for done, key in keys {
     invariant repeats.are_none_added(old db, db)
+    invariant every gone in keys[..done] { db.readings.row(gone) is none }
+    invariant every other: ReadingKey {
+      (old db).readings.row(other) is not none or db.readings.row(other) is none
+    }
 
     save_reading(edit db, key, none)
   }
 
+  prove every other: ReadingKey { other.0 != id or db.readings.row(other) is none }
+  prove db.readings.count_under(id) == 0
   db.rounds.remove(id)
 }
 
@@ -107,6 +117,10 @@ fn round_of(filled: Sheet, author_id: Str) -> Round {
 }
 
 fn check(db: State, filled: Sheet, now: Moment) {
+  claim if succeeds {
+    every entry in filled.entries { db.drains.row(entry.drain_id) is not none }
+  }
+
   if filled.taken_at > now + fast_clock {
     fail calls.invalid("That time hasn't come yet.", field: "taken_at")
   }

@@ -6,6 +6,7 @@ import ./drains
 import ./readings
 import ./readings { Facts }
 import ./repeats
+import ./rules
 import ./state { Review, State }
 
 pub type Note = state.Note
@@ -32,7 +33,7 @@ export mutation decide(
   }))
 
   for key in keys {
-    invariant repeats.are_none_added(old db, db)
+    invariant repeats.are_none_added(old db, db) and rules.add_no_orphans(old db, db)
 
     (round, reading) = readings.find(db, key)
     if verdict is not :faulty and repeats.is_time_taken(db, key, round.taken_at) {

@@ -22,12 +22,14 @@ pub fn are_changed_by_author(before: State, after: State, user_id: Str) -> Bool 
 
 pub fn reviews_of(reading: Reading?) -> List<Review> { reading?.reviews else [] }
 
-pub fn are_verdicts_on_record(before: State, after: State, user_id: Str) -> Bool {
+pub fn are_verdicts_on_record(before: State, after: State, user_id: Str, now: Moment) -> Bool {
   after.readings.all_changes(before.readings, (_, old_reading, new_reading) => {
     (earlier, current) = (reviews_of(old_reading), reviews_of(new_reading))
     earlier.size <= current.size
       and current[..earlier.size] == earlier
-      and current[earlier.size..].all(review => review.engineer_id == user_id)
+      and current[earlier.size..].all(
+        review => review.engineer_id == user_id and review.given_at == now
+      )
   })
 }
 
@@ -71,10 +73,11 @@ fn standing_time(db: State, key: ReadingKey) -> Moment? {
   db.rounds.get(key.0)?.taken_at
 }
 
+// A reading that was already there can only lose its round or its drain by that one's removal.
 pub fn have_no_orphans(before: State, after: State) -> Bool {
   State { drains, rounds, readings, .. } = after
-  readings.all_changes(before.readings, (key, _, reading) => {
-    reading is none or (rounds.has(key.0) and drains.has(key.1))
+  readings.all_changes(before.readings, (key, old_reading, _) => {
+    old_reading is not none or (rounds.has(key.0) and drains.has(key.1))
   })
     and rounds.all_changes(before.rounds, (id, _, _) => {
       rounds.has(id) or readings.count_under(id) == 0
@@ -82,4 +85,17 @@ pub fn have_no_orphans(before: State, after: State) -> Bool {
     and drains.all_changes(before.drains, (id, _, _) => {
       drains.has(id) or readings.count_by(it => it.drain, id) == 0
     })
+}
+
+// What a loop that removes no round and no drain has to keep true, for that rule to be proved.
+pub spec fn add_no_orphans(before: State, after: State) -> Bool {
+  identical(after.drains, before.drains)
+    and (every id: Text {
+      before.rounds.row(id) is none or after.rounds.row(id) is not none
+    })
+    and every key: ReadingKey {
+      if before.readings.row(key) is none and after.readings.row(key) is not none {
+        after.rounds.row(key.0) is not none and after.drains.row(key.1) is not none
+      }
+    }
 }

@@ -108,13 +108,19 @@ pub State is saved_state.Stored {
     is_engineer = tx.role >= Role.engineer.rank()
 
     only_own_name = names.all_changes(before.names, (member_id, _, _) => member_id == tx.user_id)
-    tx.guard_rule("only an engineer can set someone else's name", only_own_name or is_engineer)
+    kept_names =
+      tx.keeps_rule("only an engineer can set someone else's name", only_own_name or is_engineer)
+    proved require kept_names
 
     same_setup = dam_name == before.dam_name
       and tolerance == before.tolerance
       and drains.all_changes(before.drains, (_, _, _) => false)
     kept_setup = tx.keeps_rule("only an engineer sets up the dam", same_setup or is_engineer)
     proved require kept_setup
+
+    drains_stay = drains.all_changes(before.drains, (_, _, drain) => drain is not none)
+    kept_drains = tx.keeps_rule("a drain is never deleted", drains_stay)
+    proved require kept_drains
 
     by_author = rules.are_changed_by_author(before, after, tx.user_id)
     kept_authors = tx.keeps_rule("only its author reports, corrects or deletes a round", by_author)
@@ -136,8 +142,12 @@ pub State is saved_state.Stored {
     kept_verdicts = tx.keeps_rule("only an engineer gives a verdict", same_verdicts or is_engineer)
     proved require kept_verdicts
 
-    on_record = rules.are_verdicts_on_record(before, after, tx.user_id)
-    kept_record = tx.keeps_rule("a verdict is signed, and is never erased", on_record)
+    none_locked = rounds.all_new_values(before.rounds, round => round.is_locked, it => not it)
+    kept_unlocked = tx.keeps_rule("only an engineer locks a round", none_locked or is_engineer)
+    proved require kept_unlocked
+
+    on_record = rules.are_verdicts_on_record(before, after, tx.user_id, tx.now)
+    kept_record = tx.keeps_rule("a verdict is signed and dated, and is never erased", on_record)
     proved require kept_record
 
     stay_locked = rules.do_reviewed_readings_stay(before, after)
@@ -151,6 +161,8 @@ pub State is saved_state.Stored {
 
   // These run after every change too, and on all of the rows when a new release starts.
   fn invariants(before: State, after: State, edit checks: saved_state.Checks) {
-    checks.guard_rule("a reading's round and drain exist", rules.have_no_orphans(before, after))
+    no_orphans = rules.have_no_orphans(before, after)
+    kept_references = checks.keeps_rule("a reading's round and drain exist", no_orphans)
+    proved require kept_references
   }
 }

@@ -56,6 +56,10 @@ test "only an engineer sets up the dam" {
   expect not is_allowed("ann", db => db.dam_name = "Ann's dam")
 }
 
+test "a drain is never deleted, even if it has no readings" {
+  expect not is_allowed("eve", db => db.drains.remove("weir"))
+}
+
 test "nobody reports a round in someone else's name, or takes one over" {
   expect is_allowed("bo", db => db.rounds.put("new", round_by("bo")))
   expect not is_allowed(each("bo", "eve"), db => db.rounds.put("new", round_by("ann")))
@@ -91,7 +95,18 @@ test "only an engineer gives a verdict" {
   expect not is_allowed("ann", db => accept(edit db, "monday", each("ann", "eve")))
 }
 
-test "a verdict is signed, and is never erased" {
+test "an attendant can't lock a round, which would stop its author from correcting it" {
+  expect not is_allowed(each("ann", "bo"), db => {
+    _ = db.rounds.update("monday", round => round.is_locked = true)
+  })
+}
+
+test "a verdict is signed and dated, and is never erased" {
+  expect not is_allowed("eve", db => {
+    accept(edit db, "monday", "eve")
+    _ = db.readings.update(("monday", "toe"), reading => reading.reviews[0].given_at = sunday)
+  })
+
   expect not is_allowed("eve", db => accept(edit db, "monday", "another engineer"))
   expect not is_allowed("eve", db => db.readings.put(("sunday", "toe"), reading_of(5.00)))
   expect not is_allowed("eve", db => {
