@@ -38,6 +38,7 @@ export mutation report(edit db: State, edit tx: Tx, filled: Sheet) -> Text {
 
 // Saves a round in the caller's name, and returns its id.
 pub fn add_round(edit db: State, edit tx: Tx, filled: Sheet) -> Text {
+  claim if succeeds { is_saved(db, result, filled) }
   claim if succeeds {
     repeats.are_none_added(old db, db) and rules.add_no_orphans(old db, db)
   }
@@ -57,6 +58,10 @@ export mutation correct(
   id: Text,
   change: Edit<Sheet>,
 ) -> Sheet {
+  claim if succeeds {
+    any Edit<Sheet>.over(_, _, _) returned typed { is_saved(db, id, typed) }
+  }
+
   saved = access.round_to_change(db, user, id, :correct)
   filled = change.over(sheet_of(db, id, saved))
   check(db, filled, tx.now)
@@ -77,6 +82,8 @@ export mutation correct(
 }
 
 export mutation delete(user: User, edit db: State, id: Text, seen: Seen<Sheet>) {
+  claim if succeeds { db.rounds.row(id) is none }
+
   if not db.rounds.has(id) { return }
   seen.check_unchanged(sheet_of(db, id, access.round_to_change(db, user, id, :delete)))
   keys = db.readings.all().under(id).keys()
@@ -93,6 +100,19 @@ export mutation delete(user: User, edit db: State, id: Text, seen: Seen<Sheet>) 
   prove every other: ReadingKey { other.0 != id or db.readings.row(other) is none }
   prove db.readings.count_under(id) == 0
   db.rounds.remove(id)
+}
+
+// Whether the tables have what was filled in.
+spec fn is_saved(db: State, id: Str, filled: Sheet) -> Bool {
+  db.rounds.row(id) is some(round)
+    and (round.taken_at, round.level, round.weather, round.note)
+      == (filled.taken_at, filled.level, filled.weather, filled.note)
+    and every entry in filled.entries { is_entry_saved(db, id, entry) }
+}
+
+spec fn is_entry_saved(db: State, round_id: Str, entry: Entry) -> Bool {
+  saved = db.readings.row((round_id, entry.drain_id))?.measurement else return entry.flow is none
+  entry.flow == saved.flow and entry.is_cloudy == saved.is_cloudy and entry.note == saved.note
 }
 
 // It has a line for each drain that's in use, and for any retired one that the round measured.
@@ -117,6 +137,7 @@ fn round_of(filled: Sheet, author_id: Str) -> Round {
 }
 
 fn check(db: State, filled: Sheet, now: Moment) {
+  claim if succeeds { filled.entries.all_distinct(entry => entry.drain_id) }
   claim if succeeds {
     every entry in filled.entries { db.drains.row(entry.drain_id) is not none }
   }
@@ -135,6 +156,9 @@ fn check(db: State, filled: Sheet, now: Moment) {
 
   var listed = Set<Text>()
   for position, entry in filled.entries {
+    invariant filled.entries[..position].all_distinct(done => done.drain_id)
+    invariant every done in filled.entries[..position] { listed.has(done.drain_id) }
+
     (name, field) = (drains.find(db, entry.drain_id).details.name, "entries[{position}].flow")
     if listed.has(entry.drain_id) { fail calls.invalid("{name} is listed twice.") }
     listed.add(entry.drain_id)
@@ -199,10 +223,16 @@ fn check_repeat(db: State, key: ReadingKey, taken_at: Moment, field: Str) {
 }
 
 fn save_entries(edit db: State, round_id: Str, entries: [Entry]) {
-  claim if succeeds { has_saved(old db, db, round_id, entries) }
+  proved require entries.all_distinct(entry => entry.drain_id)
+  claim if succeeds {
+    every entry in entries { is_entry_saved(db, round_id, entry) }
+  }
+
+  claim if succeeds { keeps_the_rest(old db, db, round_id, entries) }
 
   for done, entry in entries {
-    invariant has_saved(old db, db, round_id, entries[..done])
+    invariant every saved in entries[..done] { is_entry_saved(db, round_id, saved) }
+    invariant keeps_the_rest(old db, db, round_id, entries[..done])
 
     Entry { drain_id, is_cloudy, note, .. } = entry
     measurement = entry.flow.map(flow => Measurement { flow, is_cloudy, note })
@@ -211,7 +241,7 @@ fn save_entries(edit db: State, round_id: Str, entries: [Entry]) {
 }
 
 // Only this round's readings have changed, and none of those that have a verdict.
-spec fn has_saved(before: State, after: State, round_id: Str, entries: [Entry]) -> Bool {
+spec fn keeps_the_rest(before: State, after: State, round_id: Str, entries: [Entry]) -> Bool {
   identical(after.rounds, before.rounds)
     and every key: ReadingKey {
       if key.0 != round_id or before.readings.row(key)?.verdict() is not none {

@@ -7,7 +7,7 @@ import ./readings
 import ./readings { Facts }
 import ./repeats
 import ./rules
-import ./state { Review, State }
+import ./state { ReadingKey, Review, State }
 
 pub type Note = state.Note
 
@@ -25,6 +25,10 @@ export mutation decide(
     every facts in seen.value { is_as_seen(old db, facts) }
   }
 
+  claim if succeeds {
+    has_judged(old db, db, seen.value.map(facts => (facts.round_id, facts.drain_id)), verdict)
+  }
+
   keys = seen.value.map(facts => (copy facts.round_id, copy facts.drain_id))
   if Set.of(keys).size != keys.size { fail calls.invalid("A reading is listed twice.") }
   seen.check_unchanged(keys.map(key => {
@@ -32,7 +36,8 @@ export mutation decide(
     Facts(key, round, reading)
   }))
 
-  for key in keys {
+  for done, key in keys {
+    invariant has_judged(old db, db, keys[..done], verdict)
     invariant repeats.are_none_added(old db, db) and rules.add_no_orphans(old db, db)
 
     (round, reading) = readings.find(db, key)
@@ -67,4 +72,15 @@ spec fn is_as_seen(db: State, facts: Facts) -> Bool {
     and reading.measurement
       == state.Measurement { flow: facts.flow, is_cloudy: facts.is_cloudy, note: facts.note }
     and reading.reviews.size == facts.review_count
+}
+
+// These readings now have this verdict, and no other has changed.
+spec fn has_judged(before: State, after: State, keys: [ReadingKey], verdict: Verdict) -> Bool {
+  every key: ReadingKey {
+    if keys.has(key) {
+      after.readings.row(key)?.verdict() == verdict
+    } else {
+      after.readings.row(key) == before.readings.row(key)
+    }
+  }
 }
