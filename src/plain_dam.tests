@@ -1,0 +1,290 @@
+// Runs generated steps on the real server and on a plain list, and compares them after each. The
+// proofs would let a server refuse everything, so this also checks that it refuses nothing more
+// than NOTES.md says. The list is written from those notes, and uses none of the server's code.
+import calls { Edit, Seen }
+import server/scenarios { TestClient, kill, start }
+import ../share/comparing { Standing }
+import ../share/terms { Verdict }
+import ../share/units { Flow, Level, LitresAMinute, Metres }
+import ./account { engineer }
+import ./dam { set_tolerance }
+import ./drain_record
+import ./drains { add_drain }
+import ./main { play }
+import ./overview
+import ./people { attendant }
+import ./reporting { Entry, Sheet, february }
+import ./review_queue
+import ./reviewing { give }
+import ./sample_dam { facts_in }
+
+// There are few of each, so that steps often collide. Eve is the engineer.
+type Person = eve | ann | bo
+type Day = Int where 3 <= it <= 5
+
+// This counts back from the one reported last, and wraps.
+type RoundNumber = Int where 0 <= it <= 5
+
+table Place | position: Int {
+  toe       | 0
+  weir      | 1
+}
+
+table Lake          | centimetres: Int {
+  low               | 20_000
+  just_in_reach     | 20_050
+  just_out_of_reach | 20_051
+}
+
+table Trickle | hundredths: Int {
+  dry         | 0
+  usual       | 400
+  edge        | 440
+  over        | 441
+  heavy       | 900
+}
+
+// A correction keeps the reading of a drain that's left out.
+type Line = measured(Trickle) | blank | left_out
+data Filled { day: Day, lake: Lake, toe: Line, weir: Line }
+
+type Step =
+  | report(Person, Filled)
+  | correct(Person, RoundNumber, Filled)
+  | amend_line(RoundNumber, Place, Line)
+  | move_round(RoundNumber, Day, Place)
+  | delete(Person, RoundNumber)
+  | judge(RoundNumber, Place, Verdict)
+  | widen(Bool)
+  | restart
+
+type Steps = List<Step> where it.size <= 20
+
+data PlainReading { place: Place, flow: Int, verdict: Verdict? = none }
+data PlainRound { id: Text, author: Person, day: Int, lake: Lake, readings: List<PlainReading> }
+data PlainDam { rounds: List<PlainRound> = [], reach: Int = 50, margin: Int = 10 }
+
+fn PlainRound.at(self, place: Place) -> PlainReading? {
+  @readings.first_where(it => it.place == place)
+}
+
+fn PlainRound.is_locked(self) -> Bool { @readings.any(it => it.verdict is not none) }
+
+fn PlainRound.with_line(self, place: Place, line: Line) -> PlainRound {
+  others = @readings.filter(it => it.place != place)
+  match line {
+    :measured(trickle) if @at(place)?.flow != trickle.hundredths => PlainRound {
+      ..self,
+      readings: others + [PlainReading { place, flow: trickle.hundredths }],
+    }
+    :blank => PlainRound { ..self, readings: others }
+    else => copy self
+  }
+}
+
+fn PlainDam.position(self, number: RoundNumber) -> Int { @rounds.size - 1 - number % @rounds.size }
+
+// Whether no drain would have two readings that count for one day, with this round added or
+// changed.
+fn PlainDam.has_room_for(self, round: PlainRound) -> Bool {
+  round.readings.all(
+    mine => mine.verdict == :faulty or @rounds.all(other => {
+      other.id == round.id
+        or other.day != round.day
+        or not (other.at(mine.place) is some(theirs) and theirs.verdict != :faulty)
+    })
+  )
+}
+
+fn PlainDam.peers(self, round: PlainRound, place: Place) -> List<Int> {
+  @rounds
+    .filter(
+      it => it.day < round.day and (it.lake.centimetres - round.lake.centimetres).abs() <= @reach
+    )
+    .filter_map(it => it.at(place))
+    .filter(it => it.verdict == :normal)
+    .map(it => it.flow)
+}
+
+fn PlainDam.standing(self, peers: [Int], flow: Int) -> Standing {
+  if peers.size < 3 { return :no_comparison }
+  if peers.all(peer => flow * 100 > peer * (100 + @margin)) { return :above }
+  if peers.all(peer => flow * 100 < peer * (100 - @margin)) { :below } else { :within }
+}
+
+// The server, and the plain list that it should agree with.
+data Trial { people: List<TestClient>, drain_ids: List<Text>, plain: PlainDam = PlainDam {} }
+
+fn is_accepted(request: fn() fails calls.CallError) -> Bool {
+  request() catch refusal {
+    expect refusal.kind is :invalid | :forbidden
+    return false
+  }
+
+  true
+}
+
+fn Trial.sheet(self, day: Int, lake: Lake, lines: [Line]) -> Sheet {
+  entries = Place.all.filter_map(place => {
+    drain_id = @drain_ids[place.position]
+    match lines[place.position] {
+      :measured(trickle) => some(Entry { drain_id, flow: LitresAMinute.units(trickle.hundredths) })
+      :blank => some(Entry { drain_id })
+      :left_out => none
+    }
+  })
+
+  Sheet { taken_at: february(day), level: Metres.units(lake.centimetres), entries }
+}
+
+fn Trial.report(edit self, author: Person, day: Int, lake: Lake, lines: [Line]) {
+  var round = PlainRound { id: "", author, day, lake, readings: [] }
+    .with_line(:toe, lines[0])
+    .with_line(:weir, lines[1])
+  is_allowed = not round.readings.is_empty() and @plain.has_room_for(round)
+  sheet = @sheet(day, lake, lines)
+  expect is_allowed == is_accepted(() => {
+    round.id = @people[Int(author)].send(Server.reporting.report(sheet))
+  })
+
+  if is_allowed { @plain.rounds.push(round) }
+}
+
+fn Trial.saved_sheet(self, round: PlainRound) -> Sheet {
+  @people[Int(round.author)].send(Server.reporting.sheet(round.id))
+}
+
+fn Trial.correct(edit self, person: Person, at: Int, day: Int, lake: Lake, lines: [Line]) {
+  saved = copy @plain.rounds[at]
+  round = PlainRound { ..saved, day, lake }.with_line(:toe, lines[0]).with_line(:weir, lines[1])
+  is_allowed = person == saved.author
+    and lines.any(line => line is :measured(_))
+    and (not saved.is_locked() or (day, lake) == (saved.day, saved.lake))
+    and saved.readings.all(it => it.verdict is none or round.at(it.place) == it)
+    and @plain.has_room_for(round)
+  change = Edit.of(@saved_sheet(saved), @sheet(day, lake, lines))
+  expect is_allowed == is_accepted(() => {
+    _ = @people[Int(person)].send(Server.reporting.correct(saved.id, change))
+  })
+
+  if is_allowed { @plain.rounds[at] = round }
+}
+
+fn Trial.delete(edit self, person: Person, at: Int) {
+  round = copy @plain.rounds[at]
+  is_allowed = person == round.author and not round.is_locked()
+  seen = Seen.of(@saved_sheet(round))
+  expect is_allowed
+    == is_accepted(() => @people[Int(person)].send(Server.reporting.delete(round.id, seen)))
+  if is_allowed { @plain.rounds.remove(at) }
+}
+
+fn Trial.judge(edit self, at: Int, place: Place, verdict: Verdict) {
+  var round = copy @plain.rounds[at]
+  position = round.readings.find_where(it => it.place == place) else return
+  round.readings[position].verdict = verdict
+  is_allowed = @plain.has_room_for(round)
+  seen = facts_in(@people[0], round.id).filter(it => it.drain_id == @drain_ids[place.position])
+  expect is_allowed == is_accepted(() => give(@people[0], verdict, seen))
+  if is_allowed { @plain.rounds[at] = round }
+}
+
+fn only_line(place: Place, line: Line) -> List<Line> {
+  Place.all.map(it => if it == place { line } else { :left_out })
+}
+
+fn Trial.take_step(edit self, step: Step) {
+  match step {
+    :report(person, it) => @report(person, it.day, it.lake, [it.toe, it.weir])
+    :correct(person, number, it) =>
+      @correct(person, @plain.position(number), it.day, it.lake, [it.toe, it.weir])
+    :amend_line(number, place, line) => {
+      at = @plain.position(number)
+      PlainRound { author, day, lake, .. } = copy @plain.rounds[at]
+      @correct(author, at, day, lake, only_line(place, line))
+    }
+    :move_round(number, day, listed) => {
+      at = @plain.position(number)
+      PlainRound { author, lake, .. } = copy @plain.rounds[at]
+      @correct(author, at, day, lake, only_line(listed, :measured(:usual)))
+    }
+    :delete(person, number) => @delete(person, @plain.position(number))
+    :judge(number, place, verdict) => @judge(@plain.position(number), place, verdict)
+    :widen(is_wide) => {
+      (reach, margin) = if is_wide { (51, 11) } else { (50, 10) }
+      set_tolerance(@people[0], Metres.units(reach), margin)
+      (@plain.reach, @plain.margin) = (reach, margin)
+    }
+    :restart => {
+      kill()
+      start([])
+    }
+  }
+}
+
+fn Trial.expect_agreement(self) {
+  bo = @people[2]
+  cards = bo.send(Server.overview.get()).cards
+  for place in Place.all {
+    drain_id = @drain_ids[place.position]
+    expected = @plain.rounds.sorted_by(it => it.day).filter_map(round => {
+      reading = try round.at(place)
+      peers = @plain.peers(round, place)
+      (
+        copy round.id,
+        reading.flow,
+        reading.verdict,
+        peers.size,
+        @plain.standing(peers, reading.flow),
+      )
+    })
+
+    sent = bo.send(Server.drain_record.one(drain_id)).readings.map(it => {
+      (
+        copy it.facts.round_id,
+        it.facts.flow.units,
+        it.verdict,
+        it.comparison.peer_count,
+        it.comparison.standing,
+      )
+    })
+
+    expect sent == expected
+    card = cards.first_where(it => it.drain.id == drain_id) else panic("each drain has a card")
+    expect card.latest?.facts.round_id == expected.last_where(it => it.2 != :faulty)?.0
+    last_word = expected.last_where(it => it.2 is some(:normal | :concern))?.2
+    expect (card.concern is not none) == (last_word == :concern)
+  }
+
+  waiting = @plain.rounds.sum(round => round.readings.count(it => it.verdict is none))
+  expect bo.send(Server.review_queue.count()) == waiting
+  expect @people[0].send(Server.review_queue.get()).readings.size == waiting
+}
+
+test "the server accepts, refuses and compares as a plain list does" (steps: Steps) with scenarios {
+  set_time_limit(5m)
+  play(() => {
+    people: List<TestClient> = [engineer(), attendant("ann"), attendant("bo")]
+    drain_ids: List<Text> = [add_drain(people[0], "Toe"), add_drain(people[0], "Weir")]
+    var trial = Trial { people, drain_ids }
+
+    // The toe drain starts with a band and the weir one reading short.
+    for day in 0..3 {
+      trial.report(:ann, day, :low, [:measured(:usual), :measured(:heavy)])
+      trial.judge(day, :toe, :normal)
+      if day > 0 { trial.judge(day, :weir, :normal) }
+    }
+
+    // Then a faulty reading has been reported again, and another day's round is waiting.
+    trial.report(:ann, 3, :low, [:measured(:heavy), :measured(:usual)])
+    trial.judge(3, :toe, :faulty)
+    trial.report(:bo, 3, :low, [:measured(:edge), :blank])
+    trial.report(:bo, 4, :low, [:measured(:over), :blank])
+    expect trial.plain.rounds.size == 6
+
+    for step in steps {
+      trial.take_step(step)
+      trial.expect_agreement()
+    }
+  })
+}
