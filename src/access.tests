@@ -1,13 +1,16 @@
 import server/access_test { Customer }
-import server/scenarios { anonymous }
+import server/scenarios { Reply, TestClient, anonymous, checkpoint }
 import server/two_worlds
 import ../share/units { Flow }
-import ./account { engineer }
+import ./account { engineer, mailed_code, signed_in }
 import ./drains { add_drain }
 import ./logbook
 import ./main { play }
 import ./people { attendant, invited }
 import ./reporting { amend, report_on, sheet_for }
+import ./reviewing { give }
+import ./sample_dam { facts_in }
+import ./reset
 
 // This finds each export by itself, and fails if a visitor or someone who has left can use one, or
 // an attendant can use one that's for engineers.
@@ -34,6 +37,38 @@ test "only an engineer can tell what someone's email address is" with scenarios 
       () => admin.post_call(Server.people.invite("Ann", "amy@example.com", :attendant)),
     )
   })
+}
+
+// Signing in is left out of the calls that are made up afterward, since those would use Ann's own
+// password. A wrong one is tried in the scene.
+test "a round and a verdict don't give away the email address of whoever gave them" with scenarios {
+  set_time_limit(5m)
+  two_worlds.run(
+    play,
+    worlds => {
+      (admin, (bo, _)) = (engineer(), invited("bo"))
+      toe = add_drain(admin, "Toe")
+      _ = worlds.secretly_either(
+        owner: admin,
+        outsiders: [bo, anonymous()],
+        () => join_and_work(admin, "ann", toe),
+        () => join_and_work(admin, "amy", toe),
+      )
+
+      _ = bo.post_call(Server.account.sign_in("ann@example.com", "a-wrong-guess"))
+    },
+    except: ["POST /_calls/account/sign_in"],
+  )
+}
+
+// Ann joins as an engineer with this mailbox, reports a round and gives it a verdict.
+fn join_and_work(admin: TestClient, mailbox: Str, drain_id: Str) -> Reply {
+  since = checkpoint()
+  invitation = admin.post_call(Server.people.invite("Ann", "{mailbox}@example.com", :engineer))
+  anonymous().send(Server.reset.set_password(mailed_code(mailbox, since), "a-password"))
+  ann = signed_in(mailbox)
+  give(ann, :concern, facts_in(ann, report_on(ann, 1, 200.00, [(drain_id, 4.00)])), "Rising")
+  invitation
 }
 
 fn play_with_drains(scene: fn()) {
