@@ -94,10 +94,6 @@ fn band_near(earlier: [Sample], flows: [Flow], level: Metres, tolerance: Toleran
   (lowest, highest) = (level - tolerance.reach, level + tolerance.reach)
   first = earlier.partition_point(it => it.level < lowest)
   end = earlier.partition_point(it => it.level <= highest)
-  prove every i, it in earlier { (i < first) == (it.level < lowest) }
-  prove if end < earlier.size { earlier[end].level > highest }
-  prove every i, it in earlier { (i < end) == (it.level <= highest) }
-  prove first <= end
   proof near_is_slice(earlier, level, tolerance.reach, first, end)
   prove flows[first..end] == near(earlier, level, tolerance.reach).map(it => it.flow)
   comparing.band_of(flows[first..end], tolerance.margin)

@@ -49,6 +49,7 @@ spec fn samples_of(db: State, drain_id: Str) -> List<Sample> {
   keys_of(db, drain_id).map(key => sample_at(db, key))
 }
 
+// A reading whose round is missing can't be saved, and would count as not accepted.
 spec fn sample_at(db: State, key: ReadingKey) -> Sample {
   (some(round), some(reading)) = (db.rounds.row(key.0), db.readings.row(key))
     else return Sample { taken_at: Moment.epoch(), level: 0, flow: 0, is_accepted: false }

@@ -10,6 +10,7 @@ pub spec fn stands_at(db: State, key: ReadingKey, taken_at: Moment) -> Bool {
     and not (reading.reviews.last() is some(review) and review.verdict is :faulty)
 }
 
+// Whether another round has a reading of the same drain that stands at this time.
 pub spec fn has_rival(db: State, key: ReadingKey, taken_at: Moment) -> Bool {
   any other_id: Text {
     other_id != key.0 and stands_at(db, (other_id, key.1), taken_at)
@@ -28,7 +29,6 @@ pub spec fn are_none_added(before: State, after: State) -> Bool {
   every key: ReadingKey { not is_added(before, after, key) }
 }
 
-// Whether another round has a reading of the same drain that stands at this time.
 pub fn is_time_taken(db: State, key: ReadingKey, taken_at: Moment) -> Bool {
   claim result == has_rival(db, key, taken_at)
 

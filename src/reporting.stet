@@ -175,6 +175,7 @@ spec fn is_left(db: State, key: ReadingKey, entries: [Entry]) -> Bool {
     or (db.readings.row(key) is not none and every entry in entries { entry.drain_id != key.1 })
 }
 
+// No reading that the sheet leaves in the round may repeat another round's.
 fn check_repeats(db: State, round_id: Str, filled: Sheet) {
   claim if succeeds {
     every key: ReadingKey {
@@ -193,6 +194,7 @@ fn check_repeats(db: State, round_id: Str, filled: Sheet) {
     check_repeat(db, (round_id, entry.drain_id), filled.taken_at, "entries[{position}].flow")
   }
 
+  // A reading that has no line is kept, so it moves to the round's new time too.
   unlisted = db.readings.all()
     .under(round_id)
     .keys()

@@ -24,7 +24,6 @@ fn oldest(db: State, limit: Size) -> Queue {
   dated = waiting.map(key => (history.round_of(db, key).taken_at, copy key))
   prove every (_, key) in dated { db.readings.row(key)?.verdict() is none }
   by_time = dated.sorted()
-  prove every (_, key) in by_time { db.readings.row(key)?.verdict() is none }
   histories = history.of_each_drain(db)
   readings = by_time[..min(limit, waiting.size)].map(((_, key)) => histories.assess(key))
   Queue { readings, total: waiting.size }

@@ -36,8 +36,7 @@ export mutation decide(
     Facts(key, round, reading)
   }))
 
-  for done, key in keys {
-    invariant has_judged(old db, db, keys[..done], verdict)
+  for key in keys {
     invariant repeats.are_none_added(old db, db) and rules.add_no_orphans(old db, db)
 
     (round, reading) = readings.find(db, key)

@@ -1,3 +1,4 @@
+// Lemmas which show that a comparison depends only on which readings have been accepted.
 part of comparing
 
 // Leaving out the readings that aren't accepted, and reordering the rest, changes no comparison.
@@ -53,20 +54,10 @@ pub proof fn same_remark(
   spec some_known =
     accepted.filter(other => other.is_accepted and other.taken_at < reading.taken_at)
   spec known = history.filter(other => other.is_accepted and other.taken_at < reading.taken_at)
-  permutation_filter(
-    accepted,
-    history.filter(it => it.is_accepted),
-    other => other.is_accepted and other.taken_at < reading.taken_at,
-  )
-  filter_twice(
-    history,
-    it => it.is_accepted,
-    other => other.is_accepted and other.taken_at < reading.taken_at,
-  )
   permutation_has_same_items(some_known, known)
 }
 
-pub proof fn filter_twice(history: [Sample], wide: fn(Sample) -> Bool, narrow: fn(Sample) -> Bool) {
+proof fn filter_twice(history: [Sample], wide: fn(Sample) -> Bool, narrow: fn(Sample) -> Bool) {
   require every it in history {
     if narrow(it) { wide(it) }
   }
@@ -76,18 +67,11 @@ pub proof fn filter_twice(history: [Sample], wide: fn(Sample) -> Bool, narrow: f
   if history.size > 0 { filter_twice(history[..history.size - 1], wide, narrow) }
 }
 
+// The order of its peers doesn't change a band.
 pub proof fn same_band(peers: [Sample], reordered: [Sample], margin: Percent) {
   require is_permutation(peers, reordered)
   claim peers.size == reordered.size
   claim every band: Band {
     is_band_of(band, peers, margin) == is_band_of(band, reordered, margin)
-  }
-
-  prove every flow: Flow {
-    is_over_all(flow, peers, margin) == is_over_all(flow, reordered, margin)
-  }
-
-  prove every flow: Flow {
-    is_under_all(flow, peers, margin) == is_under_all(flow, reordered, margin)
   }
 }

@@ -1,3 +1,5 @@
+// Why the steps are right: no reading comes into reach or goes out of it between two edges, and
+// those in reach of a level are a slice of the sorted readings.
 part of outline
 
 spec fn is_by_level(samples: [Sample]) -> Bool {
@@ -31,14 +33,6 @@ proof fn near_is_slice(samples: [Sample], level: Metres, reach: Reach, first: In
 
   filter_none(samples[..first], it => is_near(it, level, reach))
   filter_all(samples[first..end], it => is_near(it, level, reach))
-  filter_none(samples[end..], it => is_near(it, level, reach))
-  filter_join(samples[..first], samples[first..end], it => is_near(it, level, reach))
-  filter_join(
-    samples[..first] + samples[first..end],
-    samples[end..],
-    it => is_near(it, level, reach),
-  )
-  prove samples[..first] + samples[first..end] + samples[end..] == samples
 }
 
 proof fn same_between_edges(samples: [Sample], reach: Reach, edges: [Metres], i: Int) {
@@ -49,7 +43,6 @@ proof fn same_between_edges(samples: [Sample], reach: Reach, edges: [Metres], i:
     }
   }
 
-  prove every edge in edges { edge <= edges[i - 1] or edge >= edges[i] }
   prove every level: Level {
     if edges[i - 1] <= level < edges[i] {
       identical(near(samples, level, reach), near(samples, edges[i - 1], reach))
@@ -81,41 +74,12 @@ proof fn same_outline(
       tolerance.margin,
     )
   } by {
-    same_peers(earlier, history, taken_at, level, tolerance.reach)
     comparing.same_band(
       near(earlier, level, tolerance.reach),
       peers_at(history, taken_at, level, tolerance.reach),
       tolerance.margin,
     )
   }
-}
-
-proof fn same_peers(
-  earlier: [Sample],
-  history: [Sample],
-  taken_at: Moment,
-  level: Level,
-  reach: Reach,
-) {
-  require is_permutation(earlier, history.filter(it => it.is_accepted and it.taken_at < taken_at))
-  claim is_permutation(near(earlier, level, reach), peers_at(history, taken_at, level, reach))
-
-  spec reading = Sample { taken_at, level, flow: 0, is_accepted: false }
-  permutation_filter(
-    earlier,
-    history.filter(it => it.is_accepted and it.taken_at < taken_at),
-    other => comparing.is_comparable(other, reading, reach),
-  )
-  comparing.filter_twice(
-    history,
-    it => it.is_accepted and it.taken_at < taken_at,
-    other => comparing.is_comparable(other, reading, reach),
-  )
-  filter_same(
-    earlier,
-    it => is_near(it, level, reach),
-    other => comparing.is_comparable(other, reading, reach),
-  )
 }
 
 // An outline of the accepted readings is one of the whole history. It's also right for any other
@@ -152,21 +116,10 @@ pub proof fn also_outlines(
       ),
       other => comparing.is_comparable(other, reading, tolerance.reach),
     )
-    permutation_filter(
-      accepted,
-      history.filter(it => it.is_accepted),
-      other => comparing.is_comparable(other, reading, tolerance.reach),
-    )
-    comparing.filter_twice(
-      history,
-      it => it.is_accepted,
-      other => comparing.is_comparable(other, reading, tolerance.reach),
-    )
     comparing.same_band(
       some_peers,
       peers_at(history, taken_at, level, tolerance.reach),
       tolerance.margin,
     )
-    prove has_band_of(outline, level, some_peers, tolerance.margin)
   }
 }
