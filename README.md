@@ -16,22 +16,33 @@ Open http://127.0.0.1:8081 and sign in with those, as the first engineer. Invita
 To try it with made-up readings, choose docs/example-logbook.csv under Setup, add its columns as drains, copy it in, and accept everything under Review. Then report 16 L/min at the left toe drain, with the lake at 201 m.
 
 ## What's proved, and what's tested
-`stet prove` shows that no mutation can break these, and they're also checked at every save (`State.rules` in src/state.stet):
-- Only an engineer gives a verdict. It carries their name, and is never changed or erased.
-- Once a reading has a verdict, nobody can edit or delete it, or change its time or its lake level.
+**Proved of every mutation,** and also checked at every save (`State.rules` and `State.invariants` in src/state.stet):
+- Only an engineer gives a verdict. It carries their name and its time, and is never changed or erased.
+- Once a reading has a verdict, nobody can edit or delete it, or change its round's time, lake level, weather or note. Only an engineer can lock a round.
 - Only its author reports, corrects or deletes a round, and no round is dated over ten minutes ahead.
-- No report, correction or verdict gives a drain a second reading for the same time, unless one of the two is faulty.
-- Only an engineer changes the drains, or how readings are compared.
+- Nothing gives a drain a second reading for the same time, unless one of the two is faulty.
+- Only an engineer changes the drains, how readings are compared, or someone else's name.
+- A drain is never deleted, and a reading's round and drain always exist.
 
-It also proves the comparison itself (`compare` in share/comparing.stet). Of the readings that it's given, it uses just the earlier accepted ones at nearby levels, and gives no comparison just when there are fewer than three. Otherwise a flow is above or below its band just when it's beyond all of theirs by more than the margin. A reading counts as accepted just when its latest verdict says so.
+**Proved of what's saved** (src/reporting.stet and src/reviewing.stet):
+- A report or a correction that goes through has saved what was filled in.
+- A verdict goes through only if all that it locks is as the engineer's page says that they saw it. It's then given to just the readings that were listed.
 
-It's given all of that drain's accepted readings and no other drain's, and the dam's own tolerance (`Assessed.is_right` in src/history.stet).
+**Proved of what the server sends** for the overview, a drain, a round and the review queue (`Assessed.is_right` in src/history.stet, and the rule in share/comparing.stet):
+- A reading is compared with all of its own drain's earlier accepted readings at nearby levels, and no others, under the dam's own settings. A reading is accepted just when its latest verdict says so.
+- It has no comparison just when there are fewer than three of those. Otherwise it's above or below its band just when it's beyond all of their flows by more than the margin, and the band's ends say the same.
+- A flow is said to only look ordinary just when NOTES.md says so. The level that's named is the nearest that explains it, and is never a nearby one.
+- The overview has every drain that's in use, by its newest reading that isn't faulty, and those outside their band come first. A drain's page gets each of its readings once.
+- At every level, the band on the overview's plots is the one that the rule gives (share/outline.stet). So is the band that's sent with the form for a round, if the round is taken after the drain's newest accepted reading.
 
-A flow is said to only look ordinary just when NOTES.md says so. The level that's named is the nearest that explains it, and is never a nearby one.
+**Where the proofs stop.** They take Stet's word for its store, and for who is signed in. They're about calls that finish, and don't say that a valid request is accepted. The rules are about changes, so two readings for one time that an earlier release saved both count until an engineer sets one aside.
 
-A verdict is proved to go through only if all that it locks is as the engineer's page sent it back.
-
-The rest is only tested. That includes who may see what, that people can do what they're allowed to, the feedback on a round's form, logbooks, the download, and everything that the page shows or draws.
+**Only tested:**
+- That just the right reports, corrections, deletions and verdicts are refused. src/plain_dam.tests compares the server with a plain list, on generated steps.
+- Who may see what, that email addresses are hidden, invitations, and who may change an account.
+- That a round and the queue list all that they should, the counts, which drains are being watched, and that drains' names differ.
+- Reading a logbook, and writing the download.
+- Everything that the page does with what it's sent. That includes what it shows and draws, the feedback on a round's form, and which facts it sends back with a verdict.
 
     stet test              # the rules, and scenes in which several people use the page at once
     stet test --scripts    # also runs ten years of readings through the built server, which needs Python 3
@@ -39,7 +50,7 @@ The rest is only tested. That includes who may see what, that people can do what
     stet accept            # records the stored types, after they change
 
 ## Finding your way
-- share/ has the comparison and the band's outline, which the server and the page both use.
+- share/ has the comparison and the band's outline, which the server and the page both use. Lemmas are in share/proofs/ and src/proofs/.
 - src/ is the server. Start at state.stet for the data and its rules, and access.stet for who may do what. No table is private, since all who are invited share the same records.
 - site/ is the page, which starts in site/src/app.stet. It uses Stet's look, data table, dialogs, menus, toasts, tooltips and file drop zone. Stet has no charts, so the plots are SVG of our own. They don't use extra/zoomable, which would enlarge the labels and the dots as it does a picture. Drains and people are short lists with nothing to sort, so they aren't data tables.
 

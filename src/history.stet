@@ -153,6 +153,10 @@ pub fn History.steps(self, taken_at: Moment) -> List<Step> {
 
 // The band for any reading that's taken after the newest accepted one, and that one's time.
 pub fn History.next_steps(self) -> (List<Step>, Moment?) {
+  claim if result.1 is some(moment) {
+    any sample in @accepted { sample.taken_at == moment }
+  }
+
   claim every taken_at: Moment {
     if is_after(taken_at, result.1) { outlines_drain(result.0, @db, @drain_id, taken_at) }
   }

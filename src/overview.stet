@@ -28,6 +28,14 @@ export query get(_user: User, db: State) -> Overview {
     every card in result.cards { history.is_latest(card.latest, db, card.drain.id) }
   }
 
+  claim if succeeds {
+    every card in result.cards {
+      if card.latest is some(latest) {
+        history.outlines_drain(card.steps, db, card.drain.id, latest.facts.taken_at)
+      }
+    }
+  }
+
   // No drain that's in use is left off, and those outside their band come before all the rest.
   claim if succeeds {
     every (id, drain) in db.drains.entries() {
@@ -56,9 +64,6 @@ export query get(_user: User, db: State) -> Overview {
 
 fn card_for(db: State, drain: Drain) -> Card {
   claim result.drain == drain and history.is_latest(result.latest, db, drain.id)
-  claim if result.latest is some(latest) {
-    history.outlines_drain(result.steps, db, drain.id, latest.facts.taken_at)
-  }
 
   past = history.of(db, drain.id)
   latest = past.latest()
