@@ -3,7 +3,8 @@ import test_tabs { BrowserTab, css }
 import server/scenarios { wait }
 import ./main { play }
 import ./reporting { amend, february, report_on }
-import ./sample_dam { sample_dam, table_rows }
+import ./rounds
+import ./sample_dam { SampleDam, sample_dam, table_rows }
 
 with scenarios, test_tabs
 
@@ -70,6 +71,34 @@ test "a reading that's corrected after it was ticked isn't accepted until it's t
     tab.click("Accept selected")
     expect waiting_drains(tab) == ["Toe", "Weir"]
   })
+}
+
+test "a reading that has left its band isn't accepted on the strength of how it stood before" {
+  play(() => {
+    dam = sample_dam()
+    tab = dam.eve.open_tab("/review")
+    if each(true, false) {
+      tick(tab, "Weir")
+      narrow_weirs_band(dam)
+      wait(15s)
+      tab.click("Accept selected")
+    } else {
+      tab.set_network(:late_request(20s))
+      tab.click("Accept 1 routine reading")
+      narrow_weirs_band(dam)
+      wait(1m)
+    }
+
+    weir = copy dam.ann.send(Server.rounds.one(dam.latest)).readings[1]
+    expect weir.comparison.standing is :above and weir.verdict is none
+    expect tab.has_text(css("body"), "changed since")
+  })
+}
+
+// Its flow of 3.00 is replaced by one of 2.00, which leaves the latest reading above the band.
+fn narrow_weirs_band(dam: SampleDam) {
+  dam.judge(report_on(dam.ann, 5, 200.00, [(dam.weir, 2.00)]), dam.weir, :normal)
+  dam.judge(dam.rounds[2], dam.weir, :faulty)
 }
 
 test "an attendant isn't offered the screen, and is refused at its address" {
