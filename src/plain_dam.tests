@@ -13,6 +13,7 @@ import ./drains { add_drain }
 import ./main { play }
 import ./overview
 import ./people { attendant }
+import ./readings { Facts }
 import ./reporting { Entry, Sheet, february }
 import ./review_queue
 import ./reviewing { give }
@@ -55,12 +56,14 @@ type Step =
   | move_round(RoundNumber, Day, Place)
   | delete(Person, RoundNumber)
   | judge(RoundNumber, Place, Verdict)
+  | look
+  | judge_from_memory(RoundNumber, Verdict)
   | widen(Bool)
   | restart
 
 type Steps = List<Step> where it.size <= 20
 
-data PlainReading { place: Place, flow: Int, verdict: Verdict? = none }
+data PlainReading { place: Place, flow: Int, verdict: Verdict? = none, verdict_count: Int = 0 }
 data PlainRound { id: Text, author: Person, day: Int, lake: Lake, readings: List<PlainReading> }
 data PlainDam { rounds: List<PlainRound> = [], reach: Int = 50, margin: Int = 10 }
 
@@ -112,8 +115,26 @@ fn PlainDam.standing(self, peers: [Int], flow: Int) -> Standing {
   if peers.all(peer => flow * 100 < peer * (100 - @margin)) { :below } else { :within }
 }
 
+// All that an engineer is shown of a reading.
+data Sight { day: Int, lake: Lake, reading: PlainReading, standing: Standing }
+
+fn PlainDam.sight(self, round_id: Str, place: Place) -> Sight? {
+  round = try @rounds.first_where(it => it.id == round_id)
+  reading = try round.at(place)
+  standing = @standing(@peers(round, place), reading.flow)
+  Sight { day: round.day, lake: round.lake, reading, standing }
+}
+
+// A reading as Eve last saw it, and what her page would send with a verdict.
+data Memory { sight: Sight, facts: Facts }
+
 // The server, and the plain list that it should agree with.
-data Trial { people: List<TestClient>, drain_ids: List<Text>, plain: PlainDam = PlainDam {} }
+data Trial {
+  people: List<TestClient>,
+  drain_ids: List<Text>,
+  plain: PlainDam = PlainDam {},
+  memories: List<Memory> = [],
+}
 
 fn is_accepted(request: fn() fails calls.CallError) -> Bool {
   request() catch refusal {
@@ -180,13 +201,40 @@ fn Trial.delete(edit self, person: Person, at: Int) {
 }
 
 fn Trial.judge(edit self, at: Int, place: Place, verdict: Verdict) {
+  seen = facts_in(@people[0], @plain.rounds[at].id)
+    .filter(it => it.drain_id == @drain_ids[place.position])
+  @judge_as_seen(at, place, verdict, seen)
+}
+
+fn Trial.judge_as_seen(edit self, at: Int, place: Place, verdict: Verdict, seen: List<Facts>) {
   var round = copy @plain.rounds[at]
   position = round.readings.find_where(it => it.place == place) else return
   round.readings[position].verdict = verdict
+  round.readings[position].verdict_count += 1
   is_allowed = @plain.has_room_for(round)
-  seen = facts_in(@people[0], round.id).filter(it => it.drain_id == @drain_ids[place.position])
   expect is_allowed == is_accepted(() => give(@people[0], verdict, seen))
   if is_allowed { @plain.rounds[at] = round }
+}
+
+fn Trial.look(edit self) {
+  @memories = @plain.rounds.flat_map(round => facts_in(@people[0], round.id)).map(facts => {
+    place = if facts.drain_id == @drain_ids[0] { Place.toe } else { :weir }
+    Memory { sight: @plain.sight(facts.round_id, place) else panic("it was sent"), facts }
+  })
+}
+
+// Whatever has happened since Eve looked, her verdict stands just if she'd be shown the same now.
+fn Trial.judge_from_memory(edit self, number: RoundNumber, verdict: Verdict) {
+  Memory { sight, facts } = copy @memories[@memories.size - 1 - number]
+  match @plain.sight(facts.round_id, sight.reading.place) {
+    none => expect give(@people[0], verdict, [facts]) fails e and e.kind is :not_found
+    some(current) if current != sight =>
+      expect give(@people[0], verdict, [facts]) fails e and e.code == "changed_elsewhere"
+    some(_) => {
+      at = @plain.rounds.find_where(it => it.id == facts.round_id) else panic("it's in sight")
+      @judge_as_seen(at, sight.reading.place, verdict, [facts])
+    }
+  }
 }
 
 fn only_line(place: Place, line: Line) -> List<Line> {
@@ -210,6 +258,8 @@ fn Trial.take_step(edit self, step: Step) {
     }
     :delete(person, number) => @delete(person, @plain.position(number))
     :judge(number, place, verdict) => @judge(@plain.position(number), place, verdict)
+    :look => @look()
+    :judge_from_memory(number, verdict) => @judge_from_memory(number, verdict)
     :widen(is_wide) => {
       (reach, margin) = if is_wide { (51, 11) } else { (50, 10) }
       set_tolerance(@people[0], Metres.units(reach), margin)
@@ -281,6 +331,7 @@ test "the server accepts, refuses and compares as a plain list does" (steps: Ste
     trial.report(:bo, 3, :low, [:measured(:edge), :blank])
     trial.report(:bo, 4, :low, [:measured(:over), :blank])
     expect trial.plain.rounds.size == 6
+    trial.look()
 
     for step in steps {
       trial.take_step(step)
