@@ -23,7 +23,7 @@ The brief leaves these open. Each line says what the app does today.
 **Readings**
 - Once a reading has been accepted, nobody can edit or delete it, not even its author. That covers its time and its lake level. Any other verdict locks it too, so that a worrying reading can't be made to go away.
 - A verdict carries its time and the name of the engineer who gave it, and is never erased.
-- Nobody gives a verdict on a reading that has changed since they saw it. That covers all that the verdict locks, including its round's weather and note, which the drain's page shows beside it.
+- Nobody gives a verdict on a reading that has changed since they saw it. That covers all that the verdict locks, including its round's weather and note, which the drain's page shows beside it. It also covers its standing, which another verdict or a new setting can change.
 - A drain has one reading for each time, apart from those that are set aside as faulty, so that one measurement can't make a band by itself.
 - No round is dated in the future, give or take ten minutes for a fast clock.
 

@@ -26,7 +26,7 @@ To try it with made-up readings, choose docs/example-logbook.csv under Setup, ad
 
 **Proved of what's saved** (src/reporting.stet and src/reviewing.stet):
 - A report or a correction that goes through has saved what was filled in.
-- A verdict goes through only if all that it locks is as the engineer's page says that they saw it. It's then given to just the readings that were listed.
+- A verdict goes through only if all that it locks, and each reading's standing, is as the engineer's page says that they saw it. It's then given to just the readings that were listed.
 
 **Proved of what the server sends** for the overview, a drain, a round and the review queue (`Assessed.is_right` in src/history.stet, and the rule in share/comparing.stet):
 - A reading is compared with all of its own drain's earlier accepted readings at nearby levels, and no others, under the dam's own settings. A reading is accepted just when its latest verdict says so.

@@ -94,10 +94,14 @@ pub spec fn is_comparable(other: Sample, reading: Sample, reach: Reach) -> Bool 
 // The rest of that rule: what a flow's peers make of it.
 pub spec fn Comparison.follows_from(self, flow: Flow, peers: [Sample], margin: Percent) -> Bool {
   @peer_count == peers.size
-    and (@standing is :no_comparison) == (peers.size < 3)
-    and (@standing is :above) == (peers.size >= 3 and is_over_all(flow, peers, margin))
-    and (@standing is :below) == (peers.size >= 3 and is_under_all(flow, peers, margin))
+    and @standing.follows_from(flow, peers, margin)
     and is_band_of(@band, peers, margin)
+}
+
+pub spec fn Standing.follows_from(self, flow: Flow, peers: [Sample], margin: Percent) -> Bool {
+  (self is :no_comparison) == (peers.size < 3)
+    and (self is :above) == (peers.size >= 3 and is_over_all(flow, peers, margin))
+    and (self is :below) == (peers.size >= 3 and is_under_all(flow, peers, margin))
 }
 
 // There's a band just when there are three peers, and it has just the flows that are near theirs.

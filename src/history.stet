@@ -31,11 +31,36 @@ pub Assessed is fields.Fields
 pub spec fn Assessed.is_right(self, db: State) -> Bool {
   key = @key()
   (reading, history) = (sample_at(db, key), samples_of(db, key.1))
-  peers = history.filter(other => comparing.is_comparable(other, reading, db.tolerance.reach))
-  (@facts.taken_at, @facts.level, @facts.flow) == (reading.taken_at, reading.level, reading.flow)
+  are_current(@facts, db)
     and @verdict == db.readings.row(key)?.verdict()
-    and @comparison.follows_from(reading.flow, peers, db.tolerance.margin)
+    and @comparison.follows_from(reading.flow, peers_of(db, key), db.tolerance.margin)
     and comparing.is_where_ordinary(@ordinary_at, reading, @comparison.standing, history)
+}
+
+// Whether these facts are all that a verdict would lock, apart from who reported the round, and
+// the reading still stands as they say. It builds the whole rows, and not a Facts, so that a field
+// which is left out of Facts is noticed.
+pub spec fn are_current(facts: Facts, db: State) -> Bool {
+  key = (facts.round_id, facts.drain_id)
+  db.rounds.row(key.0) is some(round)
+    and db.readings.row(key) is some(reading)
+    and round == Round {
+      author_id: round.author_id,
+      taken_at: facts.taken_at,
+      level: facts.level,
+      weather: facts.weather,
+      note: facts.round_note,
+      is_locked: round.is_locked,
+    }
+    and reading.measurement
+      == state.Measurement { flow: facts.flow, is_cloudy: facts.is_cloudy, note: facts.note }
+    and reading.reviews.size == facts.review_count
+    and facts.standing.follows_from(facts.flow, peers_of(db, key), db.tolerance.margin)
+}
+
+spec fn peers_of(db: State, key: ReadingKey) -> List<Sample> {
+  reading = sample_at(db, key)
+  samples_of(db, key.1).filter(other => comparing.is_comparable(other, reading, db.tolerance.reach))
 }
 
 pub spec fn Assessed.key(self) -> ReadingKey { (@facts.round_id, @facts.drain_id) }
@@ -97,20 +122,22 @@ pub fn of(db: State, drain_id: Str) -> History {
   }
 }
 
-// Every drain's history, for comparing readings of several.
+// Several drains' histories.
 pub type Histories { pub readonly db: read State, by_drain: Map<Text, History> }
   claim every id, past in @by_drain { past.drain_id == id and identical(past.db, @db) }
 
-pub fn of_each_drain(db: State) -> Histories {
+pub fn of_each_drain(db: State) -> Histories { of_drains(db, db.drains.all().keys()) }
+
+pub fn of_drains(db: State, drain_ids: [Text]) -> Histories {
   claim identical(result.db, db)
 
-  Histories { db, by_drain: Map.of(db.drains.all().keys(), id => (copy id, of(db, id))) }
+  Histories { db, by_drain: Map.of(drain_ids, id => (copy id, of(db, id))) }
 }
 
 pub fn Histories.assess(self, key: ReadingKey) -> Assessed {
   claim result.key() == key and result.is_right(@db)
 
-  (@by_drain.get(key.1) else panic("a reading's drain exists")).assess(key)
+  (@by_drain.get(key.1) else panic("its drain is one of these")).assess(key)
 }
 
 pub fn History.assess(self, key: ReadingKey) -> Assessed {
@@ -126,7 +153,7 @@ pub fn History.assess(self, key: ReadingKey) -> Assessed {
   proof comparing.same_comparison(@accepted, history, sample, @db.tolerance, comparison)
   proof comparing.same_remark(@accepted, history, sample, comparison.standing, ordinary_at)
   Assessed {
-    facts: Facts(key, round, reading),
+    facts: Facts(key, round, reading, comparison.standing),
     drain_name: @db.drains.get(key.1)?.name else panic("a reading's drain exists"),
     author: account.name_of(@db, round.author_id),
     verdict: reading.verdict(),

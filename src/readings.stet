@@ -1,8 +1,9 @@
 // A reading as the page knows it.
 import calls
+import ../share/comparing { Standing }
 import ../share/terms { Weather }
 import ../share/units { Flow, Level }
-import ./state { Reading, ReadingKey, Round, State }
+import ./state { Note, Reading, ReadingKey, Round, State }
 
 // All that an engineer's verdict depends on, or locks. The page sends this back with the verdict,
 // which is refused if any of it has changed.
@@ -12,14 +13,15 @@ pub data Facts {
   taken_at: Moment,
   level: Level,
   weather: Weather?,
-  round_note: Text,
+  round_note: Note,
   flow: Flow,
   is_cloudy: Bool,
-  note: Text,
+  note: Note,
   review_count: Int,
+  standing: Standing,
 }
 
-pub fn Facts.new(key: ReadingKey, round: Round, reading: Reading) -> Facts {
+pub fn Facts.new(key: ReadingKey, round: Round, reading: Reading, standing: Standing) -> Facts {
   state.Measurement { flow, is_cloudy, note } = reading.measurement
   Facts {
     round_id: key.0,
@@ -32,6 +34,7 @@ pub fn Facts.new(key: ReadingKey, round: Round, reading: Reading) -> Facts {
     is_cloudy,
     note,
     review_count: reading.reviews.size,
+    standing,
   }
 }
 

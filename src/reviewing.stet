@@ -3,6 +3,7 @@ import calls { Seen }
 import server/backend { Staff, Tx }
 import ../share/terms { Verdict }
 import ./drains
+import ./history
 import ./readings
 import ./readings { Facts }
 import ./repeats
@@ -22,7 +23,7 @@ export mutation decide(
   note: Note = "",
 ) {
   claim if succeeds {
-    every facts in seen.value { is_as_seen(old db, facts) }
+    every facts in seen.value { history.are_current(facts, old db) }
   }
 
   claim if succeeds {
@@ -31,10 +32,7 @@ export mutation decide(
 
   keys = seen.value.map(facts => (copy facts.round_id, copy facts.drain_id))
   if Set.of(keys).size != keys.size { fail calls.invalid("A reading is listed twice.") }
-  seen.check_unchanged(keys.map(key => {
-    (round, reading) = readings.find(db, key)
-    Facts(key, round, reading)
-  }))
+  seen.check_unchanged(current_facts(db, keys))
 
   for key in keys {
     invariant repeats.are_none_added(old db, db) and rules.add_no_orphans(old db, db)
@@ -55,22 +53,14 @@ export mutation decide(
   }
 }
 
-// Whether these facts are all that a verdict would lock, apart from who reported the round. It
-// builds the whole rows, and not a Facts, so that a field which is left out of Facts is noticed.
-spec fn is_as_seen(db: State, facts: Facts) -> Bool {
-  db.rounds.row(facts.round_id) is some(round)
-    and db.readings.row((facts.round_id, facts.drain_id)) is some(reading)
-    and round == state.Round {
-      author_id: round.author_id,
-      taken_at: facts.taken_at,
-      level: facts.level,
-      weather: facts.weather,
-      note: facts.round_note,
-      is_locked: round.is_locked,
-    }
-    and reading.measurement
-      == state.Measurement { flow: facts.flow, is_cloudy: facts.is_cloudy, note: facts.note }
-    and reading.reviews.size == facts.review_count
+fn current_facts(db: State, keys: [ReadingKey]) -> List<Facts> {
+  claim if succeeds {
+    every facts in result { history.are_current(facts, db) }
+  }
+
+  for key in keys { _ = readings.find(db, key) }
+  histories = history.of_drains(db, Set.of(keys.map(key => copy key.1)).into_list())
+  keys.map(key => histories.assess(key).facts)
 }
 
 // These readings now have this verdict, and no other has changed.

@@ -42,6 +42,7 @@ fn facts_of(round_id: Str, drain_id: Str, flow: Flow) -> Facts {
     is_cloudy: false,
     note: "",
     review_count: 0,
+    standing: :no_comparison,
   }
 }
 

@@ -78,5 +78,9 @@ fn summary_of(db: State, id: Str, histories: Histories) -> Summary {
 }
 
 fn readings_in(db: State, id: Str, histories: Histories) -> List<Assessed> {
+  claim every reading in result {
+    reading.facts.round_id == id and reading.is_right(histories.db)
+  }
+
   db.readings.all().under(id).keys().map(key => histories.assess(key))
 }

@@ -72,9 +72,10 @@ def fill():
     for first in range(0, DAYS, DAYS_IN_A_LOGBOOK):
         days = range(first, min(first + DAYS_IN_A_LOGBOOK, DAYS))
         call("logbook/copy_in", rows=[row_for(day, drains) for day in days])
+    # Accepting comes second, since it changes how the rest stand.
     while waiting := [reading["facts"] for reading in call("review_queue/get")["readings"]]:
-        call("reviewing/decide", seen=[it for it in waiting if is_normal(it)], verdict="normal")
         call("reviewing/decide", seen=[it for it in waiting if not is_normal(it)], verdict="concern")
+        call("reviewing/decide", seen=[it for it in waiting if is_normal(it)], verdict="normal")
     return drains
 
 
