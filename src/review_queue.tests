@@ -42,6 +42,21 @@ test "one press accepts what's in its band, but not what's cloudy, noted or unco
   })
 }
 
+test "a note on the round is shown, and keeps its readings from being accepted as routine" {
+  play(() => {
+    dam = sample_dam()
+    _ = amend(dam.ann, dam.latest, it => {
+      it.weather = :heavy_rain
+      it.note = "The gauge is stuck"
+    })
+
+    tab = dam.eve.open_tab("/review")
+    expect table_rows(tab)
+      .all(row => row.ends_with("On the round: Heavy rain · The gauge is stuck"))
+    expect not tab.is_visible("Accept 1 routine reading")
+  })
+}
+
 test "an engineer accepts the readings that they tick, and is asked if one is outside its band" {
   play(() => {
     tab = sample_dam().eve.open_tab("/review")
