@@ -2,7 +2,7 @@
 import test_tabs { BrowserTab, css }
 import server/scenarios { wait }
 import ./main { play }
-import ./reporting { amend, february, report_on }
+import ./reporting { Entry, Sheet, amend, february, report_on }
 import ./rounds
 import ./sample_dam { SampleDam, sample_dam, table_rows }
 
@@ -54,6 +54,42 @@ test "a note on the round is shown, and keeps its readings from being accepted a
     expect table_rows(tab)
       .all(row => row.ends_with("On the round: Heavy rain · The gauge is stuck"))
     expect not tab.is_visible("Accept 1 routine reading")
+  })
+}
+
+// These are all of the parts of a sheet, so a new one won't compile until it's tried here.
+fn changed_sheets(sheet: Sheet) -> List<Sheet> {
+  Sheet { taken_at, level, weather, note, entries } = sheet
+  Entry { drain_id, flow, is_cloudy, note: drain_note } = entries[1]
+  expect weather is none and not is_cloudy
+  changed_entries = [
+    Entry { drain_id, flow: flow.map(_ => 2.60) },
+    Entry { drain_id, flow, is_cloudy: true },
+    Entry { drain_id, flow, note: "{drain_note}Wet patch" },
+  ]
+
+  changed_entries.map(entry => Sheet { ..sheet, entries: [entry] }) + [
+    Sheet { ..sheet, taken_at: taken_at + 1m },
+    Sheet { ..sheet, level: if level == 200.10 { 200.11 } else { 200.10 } },
+    Sheet { ..sheet, weather: :thaw },
+    Sheet { ..sheet, note: "{note}Wet patch" },
+  ]
+}
+
+test "each screen that can give a verdict shows all that an attendant reported" {
+  play(() => {
+    dam = sample_dam()
+    (address, part) = each(("/review", "tbody"), ("/drains/{dam.weir}", ".reading"))
+    tab = dam.eve.open_tab(address)
+    (first, shown) = (dam.ann.send(Server.reporting.sheet(dam.latest)), tab.texts(css(part)))
+    for changed in changed_sheets(first) {
+      _ = amend(dam.ann, dam.latest, it => it = changed)
+      wait(15s)
+      expect tab.texts(css(part)) != shown
+      _ = amend(dam.ann, dam.latest, it => it = first)
+      wait(15s)
+      expect tab.texts(css(part)) == shown
+    }
   })
 }
 
