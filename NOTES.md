@@ -23,7 +23,7 @@ The brief leaves these open. Each line says what the app does today.
 **Readings**
 - Once a reading has been accepted, nobody can edit or delete it, not even its author. That covers its time and its lake level. Any other verdict locks it too, so that a worrying reading can't be made to go away.
 - A verdict carries its time and the name of the engineer who gave it, and is never erased.
-- Nobody gives a verdict on a reading that has changed since they saw it. That covers all that the verdict locks, including its round's weather and note, which the drain's page shows beside it. It also covers its standing, which another verdict or a new setting can change.
+- Nobody gives a verdict on a reading that has changed since they saw it. That covers all that the verdict locks, including its round's weather and note, which Review and the drain's page both show beside it. It also covers its standing, which another verdict or a new setting can change.
 - A drain has one reading for each time, apart from those that are set aside as faulty, so that one measurement can't make a band by itself.
 - No round is dated in the future, give or take ten minutes for a fast clock.
 
@@ -41,6 +41,7 @@ The brief leaves these open. Each line says what the app does today.
 - A flow "only looks ordinary" if it's outside its band but within the range of the drain's earlier accepted flows, and as much was accepted with a higher lake, or as little with a lower one.
 - A drain's plot has the band as it stood for the chosen reading. A faulty reading is left off the plots unless it's the chosen one.
 - A change to what's nearby or to the margin applies to past readings too.
+- A routine reading, which one press accepts, is in its band, ran clear and has no note on it or on its round. The note that a logbook's rounds get doesn't count, and nor does the weather.
 - An engineer is asked before accepting a reading that's outside its band or cloudy. Review lists the oldest 1,000 readings that are waiting.
 - A drain is retired, and never deleted. No two drains have the same name.
 - A logbook has up to 5,000 readings, and is copied in whole or not at all. Its rounds are in the engineer's name, and wait for review. Its dates are year first and in the engineer's time zone, and one with no time means midnight.

@@ -46,6 +46,16 @@ test "an engineer copies in a logbook, in their own time zone, and its readings 
   })
 }
 
+test "the note that a logbook's rounds get doesn't stop their readings being routine"
+    with test_tabs {
+  play(() => {
+    tab = sample_dam().eve.open_tab("/setup")
+    choose_file(tab, "Date,Level,Toe\n2027-02-11,200,4")
+    tab.click("Copy them in")
+    expect tab.is_visible("Accept 2 routine readings")
+  })
+}
+
 test "a row that's wrong is named, and nothing is copied in" with test_tabs {
   play(() => {
     eve = sample_dam().eve

@@ -9,6 +9,7 @@ import ../../src/logbook
 import ../../src/reporting { Entry, Sheet }
 import ./logbook_file
 import ./logbook_file { Cells }
+import ./wording { logbook_note }
 
 const largest_file = 2_000_000
 
@@ -134,7 +135,7 @@ fn read(cells: Cells, drain_ids: [Text?]) -> Outcome {
     taken_at = locale.moment_at(row.day, row.time)
       else return :unreadable("Row {row.number} has a time that didn't happen in your time zone.")
 
-    var sheet = Sheet { taken_at, level: row.level, note: "Copied from a logbook.", entries: [] }
+    var sheet = Sheet { taken_at, level: row.level, note: logbook_note, entries: [] }
     for i, flow in row.flows {
       if flow is not none { sheet.entries.push(Entry { drain_id: ids[i], flow }) }
     }

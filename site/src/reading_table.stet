@@ -6,11 +6,11 @@ import ../../share/comparing { Standing }
 import ../../src/history { Assessed }
 import ./wording { Flags, VerdictStatus, band_ends, figure, standing_label }
 
-pub const drain_column = data_table.column("drain_name", "Drain", filter: true, width: 160)
+pub const drain_column = data_table.column("drain_name", "Drain", filter: true, width: 132)
 
 pub const when_columns: List<Column> = [
   data_table.column("facts.taken_at", "Taken", width: 172),
-  data_table.column("author", "By", width: 112, cell_class: "wide-only"),
+  data_table.column("author", "By", width: 96, cell_class: "wide-only"),
   data_table.column("facts.level", "Lake (m)", width: 104),
 ]
 
@@ -21,7 +21,7 @@ pub const comparison_columns: List<Column> = [
     "comparison.standing",
     "Standing",
     options: Standing.all.map(it => FilterOption { value: it.name, label: standing_label(it) }),
-    width: 190,
+    width: 174,
   ),
 ]
 

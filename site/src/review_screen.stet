@@ -13,6 +13,7 @@ import ./reading_table {
   ReadingCell, comparison_columns, drain_column, note_column, reading_id, when_columns,
 }
 import ./verdicts { confirm_acceptance }
+import ./wording { logbook_note }
 
 const columns = [drain_column] + when_columns + comparison_columns + [note_column]
 
@@ -47,7 +48,7 @@ view ReviewScreen() at "/review" in Shell {
     <hgroup>
       <h1>"Review"</h1>
       <p>
-        "Only the readings that you accept go into a band. A routine one is in its band, ran clear and has no note. Open any to see it on its plot."
+        "Only the readings that you accept go into a band. A routine one is in its band, ran clear and has no note on it or on its round. Open any to see it on its plot."
       </p>
     </hgroup>
     <AcceptRoutine readings={@queue.readings}/>
@@ -61,7 +62,10 @@ view ReviewScreen() at "/review" in Shell {
     <p class="empty">"Nothing is waiting for review."</p>
   } else {
     <data_table.DataTable table={@table} label="Readings that are waiting" style.max-height="70vh">
-      view cell(reading, field) { <ReadingCell reading={reading} field={field}/> }
+      view cell(reading, field) {
+        <ReadingCell reading={reading} field={field}/>
+        if field == "facts.note" { <RoundRemarks facts={reading.facts}/> }
+      }
       view buttons() {
         <button disabled={@table.selected.is_empty()} on.click={await accept_selected()}>
           "Accept selected"
@@ -75,6 +79,21 @@ fn is_routine(reading: Assessed) -> Bool {
   reading.comparison.standing is :within
     and not reading.facts.is_cloudy
     and reading.facts.note.is_blank()
+    and written_on_round(reading.facts).is_blank()
+}
+
+fn written_on_round(facts: Facts) -> Text {
+  if facts.round_note == logbook_note { "" } else { facts.round_note }
+}
+
+// A verdict locks these too, and they may cast doubt on every reading in the round.
+view RoundRemarks(facts: Facts) {
+  remarks =
+    [Text(facts.weather?.label else ""), written_on_round(facts)].filter(it => not it.is_blank())
+
+  if not remarks.is_empty() {
+    <div><span class="muted">"On the round: "</span>{remarks.join(" · ")}</div>
+  }
 }
 
 view AcceptRoutine(readings: [Assessed]) {
