@@ -3,6 +3,7 @@ import test_tabs { BrowserTab, css }
 import server/scenarios { wait }
 import ./main { play }
 import ./people { attendant }
+import ./reporting { report_on }
 import ./sample_dam { sample_dam, table_rows }
 
 with scenarios, test_tabs
@@ -151,6 +152,26 @@ test "an engineer's concern is shown at the drain, until a later reading is acce
     dam.judge(dam.latest, dam.toe, :normal)
     tab.reload()
     expect tab.count(css(".stop-advice")) == 0
+  })
+}
+
+test "a concern is shown even if a later reading had already been accepted" {
+  play(() => {
+    dam = sample_dam()
+    dam.judge(report_on(dam.ann, 11, 200.00, [(dam.toe, 4.00)]), dam.toe, :normal)
+    dam.judge(dam.latest, dam.toe, :concern, "Look for silt")
+    tab = dam.ann.open_tab("/report")
+    expect tab.texts(css(".stop-advice")) == ["From the engineer: Look for silt"]
+  })
+}
+
+test "a second concern with no note doesn't hide the first one's" {
+  play(() => {
+    dam = sample_dam()
+    dam.judge(dam.latest, dam.toe, :concern, "Look for silt")
+    dam.judge(report_on(dam.ann, 11, 200.00, [(dam.toe, 11.00)]), dam.toe, :concern)
+    tab = dam.ann.open_tab("/report")
+    expect tab.texts(css(".stop-advice")) == ["From the engineer: Look for silt"]
   })
 }
 
