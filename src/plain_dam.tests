@@ -56,6 +56,7 @@ type Step =
   | move_round(RoundNumber, Day, Place)
   | delete(Person, RoundNumber)
   | judge(RoundNumber, Place, Verdict)
+  | warn(RoundNumber, Place)
   | look
   | judge_from_memory(RoundNumber, Verdict)
   | widen(Bool)
@@ -65,7 +66,15 @@ type Steps = List<Step> where it.size <= 20
 
 data PlainReading { place: Place, flow: Int, verdict: Verdict? = none, verdict_count: Int = 0 }
 data PlainRound { id: Text, author: Person, day: Int, lake: Lake, readings: List<PlainReading> }
-data PlainDam { rounds: List<PlainRound> = [], reach: Int = 50, margin: Int = 10 }
+data PlainVerdict { round_id: Text, day: Int, place: Place, verdict: Verdict, note: Text }
+
+// `verdicts` has each reading's latest, in the order that they were given.
+data PlainDam {
+  rounds: List<PlainRound> = [],
+  verdicts: List<PlainVerdict> = [],
+  reach: Int = 50,
+  margin: Int = 10,
+}
 
 fn PlainRound.at(self, place: Place) -> PlainReading? {
   @readings.first_where(it => it.place == place)
@@ -113,6 +122,18 @@ fn PlainDam.standing(self, peers: [Int], flow: Int) -> Standing {
   if peers.size < 3 { return :no_comparison }
   if peers.all(peer => flow * 100 > peer * (100 + @margin)) { return :above }
   if peers.all(peer => flow * 100 < peer * (100 - @margin)) { :below } else { :within }
+}
+
+// Plays the verdicts in order. It's none if the drain isn't being watched.
+fn PlainDam.advice(self, place: Place) -> Text? {
+  var watched = List<PlainVerdict>()
+  for given in @verdicts.filter(it => it.place == place) {
+    if given.verdict is :concern { watched.push(given) }
+    if given.verdict is :normal { watched.retain(it => it.day >= given.day) }
+  }
+
+  if watched.is_empty() { return none }
+  watched.last_where(it => not it.note.is_empty())?.note else ""
 }
 
 // All that an engineer is shown of a reading.
@@ -200,20 +221,30 @@ fn Trial.delete(edit self, person: Person, at: Int) {
   if is_allowed { @plain.rounds.remove(at) }
 }
 
-fn Trial.judge(edit self, at: Int, place: Place, verdict: Verdict) {
+fn Trial.judge(edit self, at: Int, place: Place, verdict: Verdict, note: Str = "") {
   seen = facts_in(@people[0], @plain.rounds[at].id)
     .filter(it => it.drain_id == @drain_ids[place.position])
-  @judge_as_seen(at, place, verdict, seen)
+  @judge_as_seen(at, place, verdict, seen, note)
 }
 
-fn Trial.judge_as_seen(edit self, at: Int, place: Place, verdict: Verdict, seen: List<Facts>) {
+fn Trial.judge_as_seen(
+  edit self,
+  at: Int,
+  place: Place,
+  verdict: Verdict,
+  seen: List<Facts>,
+  note: Str,
+) {
   var round = copy @plain.rounds[at]
   position = round.readings.find_where(it => it.place == place) else return
   round.readings[position].verdict = verdict
   round.readings[position].verdict_count += 1
   is_allowed = @plain.has_room_for(round)
-  expect is_allowed == is_accepted(() => give(@people[0], verdict, seen))
-  if is_allowed { @plain.rounds[at] = round }
+  expect is_allowed == is_accepted(() => give(@people[0], verdict, seen, note))
+  if not is_allowed { return }
+  @plain.verdicts.retain(it => (it.round_id, it.place) != (round.id, place))
+  @plain.verdicts.push(PlainVerdict { round_id: round.id, day: round.day, place, verdict, note })
+  @plain.rounds[at] = round
 }
 
 fn Trial.look(edit self) {
@@ -232,7 +263,7 @@ fn Trial.judge_from_memory(edit self, number: RoundNumber, verdict: Verdict) {
       expect give(@people[0], verdict, [facts]) fails e and e.code == "changed_elsewhere"
     some(_) => {
       at = @plain.rounds.find_where(it => it.id == facts.round_id) else panic("it's in sight")
-      @judge_as_seen(at, sight.reading.place, verdict, [facts])
+      @judge_as_seen(at, sight.reading.place, verdict, [facts], "")
     }
   }
 }
@@ -258,6 +289,7 @@ fn Trial.take_step(edit self, step: Step) {
     }
     :delete(person, number) => @delete(person, @plain.position(number))
     :judge(number, place, verdict) => @judge(@plain.position(number), place, verdict)
+    :warn(number, place) => @judge(@plain.position(number), place, :concern, "Note {number}")
     :look => @look()
     :judge_from_memory(number, verdict) => @judge_from_memory(number, verdict)
     :widen(is_wide) => {
@@ -302,8 +334,7 @@ fn Trial.expect_agreement(self) {
     expect sent == expected
     card = cards.first_where(it => it.drain.id == drain_id) else panic("each drain has a card")
     expect card.latest?.facts.round_id == expected.last_where(it => it.2 != :faulty)?.0
-    last_word = expected.last_where(it => it.2 is some(:normal | :concern))?.2
-    expect (card.concern is not none) == (last_word == :concern)
+    expect card.concern == @plain.advice(place)
   }
 
   waiting = @plain.rounds.sum(round => round.readings.count(it => it.verdict is none))
