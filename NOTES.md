@@ -37,7 +37,7 @@ The brief leaves these open. Each line says what the app does today.
 - A drain with no flow entered wasn't measured, and a dry drain is 0. A drain can't be marked cloudy or given a note without a flow. A round needs at least one flow, and a year from 1900 on.
 - The form shows a drain's band only once a flow outside it has been typed. A round that's dated back before a drain's newest accepted reading is compared only once it's reported. The form questions a lake level that's 3 m or more from the last round's, but doesn't refuse it.
 - The overview goes by each drain's latest reading that isn't faulty. Drains above their band come first, then those below, then those that are cloudy or being watched.
-- A drain is being watched from a verdict of "not normal" until that reading gets another verdict, or a later one is accepted. Meanwhile, the engineer's note is shown on the overview and on the form for a round.
+- A drain is being watched from a verdict of "not normal" until that reading gets another verdict, or an engineer goes on to accept a later one. One that they had already accepted doesn't end it. Meanwhile, the newest note from such a verdict is shown on the overview and on the form for a round.
 - A flow "only looks ordinary" if it's outside its band but within the range of the drain's earlier accepted flows, and as much was accepted with a higher lake, or as little with a lower one.
 - A drain's plot has the band as it stood for the chosen reading. A faulty reading is left off the plots unless it's the chosen one.
 - A change to what's nearby or to the margin applies to past readings too.

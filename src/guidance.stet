@@ -9,7 +9,7 @@ import ./history
 import ./state { State }
 
 // `steps` is the drain's band for any reading that's taken after `last_accepted_at`. `concern` is
-// an engineer's note, if their last word was "not normal".
+// an engineer's note, if they're watching the drain.
 pub data Stop { drain: Drain, steps: List<Step>, last_accepted_at: Moment?, concern: Text? }
 
 pub data Route { stops: List<Stop>, last_level: Level? }

@@ -9,7 +9,7 @@ import ../share/terms { Verdict }
 import ../share/units { Level }
 import ./account
 import ./readings { Facts }
-import ./state { Reading, ReadingKey, Round, State }
+import ./state { Reading, ReadingKey, Review, Round, State }
 
 part proofs/history
 
@@ -234,19 +234,23 @@ pub spec fn is_latest(found: Assessed?, db: State, drain_id: Str) -> Bool {
 
 spec fn is_faulty(db: State, key: ReadingKey) -> Bool { db.readings.row(key)?.verdict() == :faulty }
 
-// If the newest reading that has been judged normal or not normal is the latter, returns the
-// engineer's note on it, which may be empty.
+// A verdict of "not normal" has the drain watched until an engineer goes on to accept a later
+// reading. Returns the newest note among such verdicts, or "" if they have none.
 pub fn History.concern(self) -> Text? {
+  var concerns = List<Review>()
+  var last_acceptance = Moment.epoch()  // of any later reading
   for key in reverse @keys {
     review = reading_at(@db, key).reviews.last() else continue
+    if review.given_at < last_acceptance { continue }
     match review.verdict {
-      :concern => return review.note
-      :normal => return none
+      :concern => concerns.push(review)
+      :normal => last_acceptance = review.given_at
       :faulty => continue
     }
   }
 
-  none
+  if concerns.is_empty() { return none }
+  concerns.filter(it => not it.note.is_blank()).max_by(it => it.given_at)?.note else ""
 }
 
 fn sample_of(round: Round, reading: Reading) -> Sample {

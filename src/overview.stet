@@ -9,7 +9,7 @@ import ./history { Assessed }
 import ./state { State }
 
 // `steps` is the band that the latest reading is compared with, and `recent` has the last few
-// accepted readings. `concern` is an engineer's note, if their last word was "not normal".
+// accepted readings. `concern` is an engineer's note, if they're watching the drain.
 pub data Card {
   drain: Drain,
   latest: Assessed?,
