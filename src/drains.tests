@@ -44,6 +44,15 @@ test "two drains can't have the same name" with test_tabs {
   })
 }
 
+test "two drains can't have names that look the same on the screen" {
+  play(() => {
+    eve = engineer()
+    _ = add_drain(eve, "Left toe")
+    expect add_drain(eve, each("Left  toe", "Left\u{a0}toe", "Left toe\u{200b}")) fails e
+      and e.message == "There's already a drain called Left toe."
+  })
+}
+
 test "an attendant can't add or change a drain" {
   play(() => {
     (toe, ann) = (add_drain(engineer(), "Toe"), attendant("ann"))
