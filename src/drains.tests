@@ -53,6 +53,33 @@ test "two drains can't have names that look the same on the screen" {
   })
 }
 
+table Gap     | text: Str {
+  nothing     | ""
+  space       | " "
+  tab         | "\t"
+  new_line    | "\n"
+  hard_space  | "\u{a0}"
+  wide_space  | "\u{3000}"
+  zero_width  | "\u{200b}"
+  soft_hyphen | "\u{ad}"
+}
+
+type Gaps = List<Gap> where it.size <= 4
+
+fn spell(gaps: Gaps) -> Text { gaps.map(it => Text(it.text)).join("") }
+
+test "a name is taken just if it reads the same" (start: Gaps, middle: Gaps, end: Gaps) {
+  var db = State {}
+  save(edit db, "first", Details { name: "Toe 1" })
+  (word, number) = (each("Toe", "TOE", "Ｔoe", "Tow"), each("1", "2"))
+  name = "{spell(start)}{word} {spell(middle)}{number}{spell(end)}"
+  if word != "Tow" and number == "1" {
+    expect save(edit db, "second", Details { name }) fails _
+  } else {
+    save(edit db, "second", Details { name })
+  }
+}
+
 test "an attendant can't add or change a drain" {
   play(() => {
     (toe, ann) = (add_drain(engineer(), "Toe"), attendant("ann"))
