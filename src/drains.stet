@@ -1,7 +1,7 @@
 // The dam's drains, which an engineer sets up.
 import calls { Edit }
-import unicode
 import server/backend { Staff, Tx, User }
+import ../share/naming
 import ./state { Note, State }
 
 pub type Name = state.Name
@@ -41,11 +41,12 @@ export mutation update(_staff: Staff, edit db: State, id: Text, change: Edit<Det
   details
 }
 
-// People tell drains apart by name, so two names can't differ only in their case or spacing.
+// A drain may keep its name, even if an earlier release let another have one like it.
 fn save(edit db: State, id: Str, details: Details) {
   Details { name, location, is_retired } = details
+  is_new_name = db.drains.get(id)?.name != name
   for other in all(db) {
-    if other.id != id and unicode.name_key(other.details.name) == unicode.name_key(name) {
+    if is_new_name and other.id != id and naming.key_of(other.details.name) == naming.key_of(name) {
       fail calls.invalid("There's already a drain called {other.details.name}.", field: "name")
     }
   }

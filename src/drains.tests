@@ -80,6 +80,13 @@ test "a name is taken just if it reads the same" (start: Gaps, middle: Gaps, end
   }
 }
 
+test "a drain that an earlier release saved with another's name can still be retired" {
+  var db = State {}
+  db.drains.put("first", state.Drain { name: "Left toe", location: "" })
+  db.drains.put("second", state.Drain { name: "Left  toe", location: "" })
+  save(edit db, "second", Details { name: "Left  toe", is_retired: true })
+}
+
 test "an attendant can't add or change a drain" {
   play(() => {
     (toe, ann) = (add_drain(engineer(), "Toe"), attendant("ann"))

@@ -26,7 +26,7 @@ test "an engineer copies in a logbook, in their own time zone, and its readings 
     sign_in_by_form(tab, "admin", "a-password")
     choose_file(
       tab,
-      "Date,Level,Rain,Weir,toe\n2026-03-09,200.5,12,,4\n2026-07-10 08:30,201,0,2.25,5\n",
+      "Date,Level,Rain,Weir,toe\u{200b}\n2026-03-09,200.5,12,,4\n2026-07-10 08:30,201,0,2.25,5\n",
     )
     expect tab.has_text(
       css(".summary"),

@@ -1,9 +1,9 @@
 // Choosing a logbook's file, seeing what's in it, and copying that in.
 import locale
 import router
-import unicode
 import uploads
 import widgets/toasts
+import ../../share/naming
 import ../../src/drains { Details, Drain }
 import ../../src/logbook
 import ../../src/reporting { Entry, Sheet }
@@ -118,7 +118,7 @@ view CopyButton(rows: [logbook.Row]) {
 }
 
 fn id_of(name: Str, all_drains: [Drain]) -> Text? {
-  all_drains.first_where(it => unicode.name_key(it.details.name) == unicode.name_key(name))?.id
+  all_drains.first_where(it => naming.key_of(it.details.name) == naming.key_of(name))?.id
 }
 
 type Outcome = rows(List<logbook.Row>) | unreadable(Text)
