@@ -50,6 +50,19 @@ test "someone changes the name that others see" with scenarios, test_tabs {
   })
 }
 
+test "nobody takes a name that someone else has, by renaming or by invitation" with scenarios {
+  play(() => {
+    (_, bo) = (attendant("ann"), attendant("bo"))
+    name = each("ann", "Ann ", "Engineer")
+    expect bo.send(Server.account.rename(Edit.of("bo", name))) fails e and e.kind is :invalid
+    expect engineer().send(Server.people.invite(name, "cy@example.com", :attendant)) fails e
+      and e.kind is :invalid
+    expect engineer().send(Server.people.list()).map(it => copy it.name)
+      == ["Engineer", "ann", "bo"]
+    expect bo.send(Server.account.rename(Edit.of("bo", "Bo"))) == "Bo"
+  })
+}
+
 test "nobody joins without an invitation" with scenarios {
   play(() => {
     joining = `{"name":"Mal","email":"mal@example.com","password":"a-password"}`
