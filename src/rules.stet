@@ -1,5 +1,6 @@
 // The longer tests that `State.rules` and `State.invariants` make. Each compares the State before a
 // change with the State after it. In their closures, a row is none if it didn't or doesn't exist.
+import ../share/naming
 import ./repeats
 import ./state { Reading, ReadingKey, Review, Round, State }
 
@@ -18,6 +19,26 @@ pub fn are_changed_by_author(before: State, after: State, user_id: Str) -> Bool 
   })
 
   own_rounds and own_readings
+}
+
+// A round and a verdict show who gave them only by name.
+pub fn add_no_namesakes(before: State, after: State) -> Bool {
+  after.names.all_changes(before.names, (user_id, old_name, new_name) => {
+    name = new_name else return true
+    old_name == name or not is_name_taken(after, user_id, name)
+  })
+}
+
+pub fn is_name_taken(db: State, user_id: Str, name: Str) -> Bool {
+  claim result == any other_id: Text {
+    other_id != user_id
+      and db.names.row(other_id) is some(theirs)
+      and naming.key_of(theirs) == naming.key_of(name)
+  }
+
+  db.names.all().to_list().any(((other_id, theirs)) => {
+    other_id != user_id and naming.key_of(theirs) == naming.key_of(name)
+  })
 }
 
 pub fn reviews_of(reading: Reading?) -> List<Review> { reading?.reviews else [] }

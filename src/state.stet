@@ -112,6 +112,10 @@ pub State is saved_state.Stored {
       tx.keeps_rule("only an engineer can set someone else's name", only_own_name or is_engineer)
     proved require kept_names
 
+    no_namesakes = rules.add_no_namesakes(before, after)
+    kept_distinct = tx.keeps_rule("nobody takes a name that someone else has", no_namesakes)
+    proved require kept_distinct
+
     same_setup = dam_name == before.dam_name
       and tolerance == before.tolerance
       and drains.all_changes(before.drains, (_, _, _) => false)

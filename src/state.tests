@@ -48,6 +48,13 @@ test "only an engineer can set someone else's name" {
   expect not is_allowed("bo", db => db.names.put("ann", "Ann"))
 }
 
+test "nobody takes a name that someone else has, but one that's shared already can be given up" {
+  var named = sample_state()
+  for user_id in ["ann", "cy"] { named.names.put(user_id, "Ann") }
+  expect not is_allowed(each("bo", "eve"), db => db.names.put("bo", " ann"), before: named)
+  expect is_allowed("cy", db => db.names.put("cy", "Ann C"), before: named)
+}
+
 test "only an engineer sets up the dam" {
   (id, drain) = (each("toe", "new"), Drain { name: "Gallery", location: "" })
   expect is_allowed("eve", db => db.drains.put(id, drain))
