@@ -17,6 +17,7 @@ The brief leaves these open. Each line says what the app does today.
 - A visitor sees nothing. Nobody joins without an engineer's invitation.
 - Everyone who is signed in sees every drain, round, reading and verdict. Only engineers see email addresses.
 - Attendants and engineers report rounds. Nobody reports one in someone else's name, and only its author corrects or deletes it.
+- Nobody takes a name that someone else has, even someone who has left, since a round shows its author only by name.
 - Only an engineer accepts a reading as normal, or gives any other verdict.
 - Only an engineer changes the drains, the comparison's settings or people's accounts.
 

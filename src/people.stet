@@ -11,6 +11,7 @@ import ./account { UserName }
 import ./account_mail
 import ./roles
 import ./roles { Role }
+import ./rules
 import ./state { database, State }
 
 // If the role went to whoever joined first, a stranger could take over a new server. If no engineer
@@ -21,8 +22,21 @@ pub fn add_first_engineer() {
     "ADMIN_PASSWORD",
     database,
     Role.engineer.rank(),
-    (draft, first) => { draft.state.names.insert(first.id, "Engineer") },
+    (draft, first) => {
+      draft.state.names.insert(first.id, stand_in_name(draft.state, first.id))
+    },
   )
+}
+
+// An engineer who comes from the settings has this name until they choose their own.
+fn stand_in_name(db: State, user_id: Str) -> UserName {
+  var name: UserName = "Engineer", number = 1
+  while rules.is_name_taken(db, user_id, name) {
+    number += 1
+    name = "Engineer {number}"
+  }
+
+  name
 }
 
 pub data Person {
@@ -61,7 +75,7 @@ Invitation is backend.Change {
   fn save(self, staff: Staff, edit db: State, edit tx: Tx) {
     member = password_reset.invite(edit tx, @email, members.as_staff(staff), database)
     members.set_role(edit tx, member.id, @role.rank(), members.as_staff(staff), database)
-    db.names.put(member.id, @name)
+    account.save_name(edit db, member.id, @name)
   }
 }
 

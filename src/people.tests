@@ -60,3 +60,12 @@ test "an engineer can disable another, even the first, but not themselves" with 
     expect ann.send(Server.people.set_disabled(ann_id, true)) fails e and e.kind is :forbidden
   })
 }
+
+test "an engineer who is added from the settings gets a name that nobody has" {
+  var db = State {}
+  for (user_id, expected) in [("a", "Engineer"), ("b", "Engineer 2"), ("c", "Engineer 3")] {
+    name = stand_in_name(db, user_id)
+    expect name == expected
+    db.names.put(user_id, name)
+  }
+}

@@ -36,8 +36,10 @@ pub fn is_name_taken(db: State, user_id: Str, name: Str) -> Bool {
       and naming.key_of(theirs) == naming.key_of(name)
   }
 
-  db.names.all().to_list().any(((other_id, theirs)) => {
-    other_id != user_id and naming.key_of(theirs) == naming.key_of(name)
+  db.names.all().keys().any(other_id => {
+    other_id != user_id
+      and db.names.get(other_id) is some(theirs)
+      and naming.key_of(theirs) == naming.key_of(name)
   })
 }
 
