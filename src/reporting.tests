@@ -122,6 +122,17 @@ test "a correction can't move a reading to a time that's taken, even if it leave
   })
 }
 
+test "a reading that's only seconds after another is a repeat, since no screen shows seconds" {
+  play(() => {
+    (eve, ann) = (engineer(), attendant("ann"))
+    first = sheet_for(1, 200, [(add_drain(eve, "Toe"), 4)])
+    expect refusal_of(ann, first) == "accepted"
+    expect refusal_of(ann, Sheet { ..first, taken_at: february(1) + each(1ms, 59s) })
+      == "Toe already has a reading from that time."
+    expect refusal_of(ann, Sheet { ..first, taken_at: february(1) + 1m }) == "accepted"
+  })
+}
+
 test "of three people who report one drain for the same time at once, only one succeeds" {
   play(() => simulate(only: [], () => {
     eve = engineer()
