@@ -152,6 +152,16 @@ test "a drain has one reading for each time, apart from those that are faulty" {
   })
 }
 
+// Times are shown to the minute. Sunday's is before 1970, where a division rounds the other way.
+test "two readings are repeats just if their times read the same" (first: i16, second: i16) {
+  (standing, added) = (sunday + 10ms * Int(first), sunday + 10ms * Int(second))
+  var before = sample_state()
+  _ = before.rounds.update("sunday", round => round.taken_at = standing)
+  is_same = "{standing}".first_bytes(16) == "{added}".first_bytes(16)
+  expect is_same
+    != is_allowed("ann", db => db.rounds.put("monday", round_by("ann", added)), before: before)
+}
+
 test "a faulty reading can't come back beside the one that replaced it" {
   var replaced = sample_state()
   judge(edit replaced, "sunday", "eve", :faulty)
