@@ -8,7 +8,7 @@ The brief leaves these open. Each line says what the app does today.
 - **Does "earlier" mean taken earlier, or accepted earlier?** Taken earlier. So accepting last month's reading today can change how last week's compares.
 - **Can an acceptance be taken back?** An engineer can give a new verdict, which takes the reading out of the band. The reading stays locked, and the old verdict stays on record.
 - **Should slow drift be caught?** Each accepted reading near a band's edge widens the band a little, and old readings never expire. So a drain that creeps up by less than the margin, and is accepted each time, stays in its band. It shows only on the plots.
-- **How far apart must two readings be to count separately?** Any difference in time will do. So three readings that are a minute apart make a band, if an engineer accepts them all.
+- **How far apart must two readings be to count separately?** They have to be in different minutes, which is as finely as times are shown. So three readings that are a minute apart make a band, if an engineer accepts them all.
 - **Which units?** Metres and litres a minute, each to two decimals. One server is for one dam.
 - **Is there one engineer?** There may be several, and one may accept a reading that they took themselves.
 
@@ -25,7 +25,7 @@ The brief leaves these open. Each line says what the app does today.
 - Once a reading has been accepted, nobody can edit or delete it, not even its author. That covers its time and its lake level. Any other verdict locks it too, so that a worrying reading can't be made to go away.
 - A verdict carries its time and the name of the engineer who gave it, and is never erased.
 - Nobody gives a verdict on a reading that has changed since they saw it. That covers all that the verdict locks, including its round's weather and note, which Review and the drain's page both show beside it. It also covers its standing, which another verdict or a new setting can change.
-- A drain has one reading for each time, apart from those that are set aside as faulty, so that one measurement can't make a band by itself.
+- A drain has one reading for each minute, apart from those that are set aside as faulty, so that one measurement can't make a band by itself.
 - No round is dated in the future, give or take ten minutes for a fast clock.
 
 **Comparing**

@@ -20,7 +20,7 @@ To try it with made-up readings, choose docs/example-logbook.csv under Setup, ad
 - Only an engineer gives a verdict. It carries their name and its time, and is never changed or erased.
 - Once a reading has a verdict, nobody can edit or delete it, or change its round's time, lake level, weather or note. Only an engineer can lock a round.
 - Only its author reports, corrects or deletes a round, and no round is dated over ten minutes ahead.
-- Nothing gives a drain a second reading for the same time, unless one of the two is faulty.
+- Nothing gives a drain a second reading in the same minute, unless one of the two is faulty.
 - Only an engineer changes the drains, how readings are compared, or someone else's name. Nobody is given a name that someone else has.
 - A drain is never deleted, and a reading's round and drain always exist.
 

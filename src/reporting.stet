@@ -8,7 +8,7 @@ import ./access
 import ./drains
 import ./repeats
 import ./rules
-import ./state { Measurement, Note, Reading, ReadingKey, Round, State }
+import ./state { Measurement, Note, Reading, ReadingKey, Round, State, minute_of }
 
 // One drain's line on a sheet. A drain that wasn't measured has no flow.
 pub data Entry { key drain_id: Text, flow: Flow? = none, is_cloudy: Bool = false, note: Note = "" }
@@ -210,15 +210,20 @@ fn check_repeats(db: State, round_id: Str, filled: Sheet) {
 spec fn may_stand(db: State, key: ReadingKey, taken_at: Moment) -> Bool {
   opaque
 
-  (db.readings.row(key) is not none and db.rounds.row(key.0)?.taken_at == taken_at)
-    or not repeats.has_rival(db, key, taken_at)
+  (db.readings.row(key) is not none
+      and db.rounds.row(key.0) is some(round)
+      and minute_of(round.taken_at) == minute_of(taken_at))
+    or not repeats.has_rival(db, key, minute_of(taken_at))
 }
 
 fn check_repeat(db: State, key: ReadingKey, taken_at: Moment, field: Str) {
   claim if succeeds { may_stand(db, key, taken_at) }
 
-  stays = db.readings.has(key) and db.rounds.get(key.0)?.taken_at == taken_at
-  if not stays and repeats.is_time_taken(db, key, taken_at) {
+  minute = minute_of(taken_at)
+  stays = db.readings.has(key)
+    and db.rounds.get(key.0) is some(round)
+    and minute_of(round.taken_at) == minute
+  if not stays and repeats.is_time_taken(db, key, minute) {
     name = drains.find(db, key.1).details.name
     fail calls.invalid("{name} already has a reading from that time.", field: field)
   }

@@ -8,7 +8,7 @@ import ./readings
 import ./readings { Facts }
 import ./repeats
 import ./rules
-import ./state { ReadingKey, Review, State }
+import ./state { ReadingKey, Review, State, minute_of }
 
 pub type Note = state.Note
 
@@ -38,7 +38,7 @@ export mutation decide(
     invariant repeats.are_none_added(old db, db) and rules.add_no_orphans(old db, db)
 
     (round, reading) = readings.find(db, key)
-    if verdict is not :faulty and repeats.is_time_taken(db, key, round.taken_at) {
+    if verdict is not :faulty and repeats.is_time_taken(db, key, minute_of(round.taken_at)) {
       name = drains.find(db, key.1).details.name
       fail calls.invalid(
         "{name} has another reading from that time. Set that one aside as faulty first."

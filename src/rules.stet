@@ -2,7 +2,7 @@
 // change with the State after it. In their closures, a row is none if it didn't or doesn't exist.
 import ../share/naming
 import ./repeats
-import ./state { Reading, ReadingKey, Review, Round, State }
+import ./state { Minute, Reading, ReadingKey, Review, Round, State, minute_of }
 
 pub fn are_changed_by_author(before: State, after: State, user_id: Str) -> Bool {
   own_rounds = after.rounds.all_changes(before.rounds, (_, old_round, new_round) => {
@@ -87,13 +87,13 @@ fn has_new_repeat(before: State, after: State, round_id: Str) -> Bool {
 fn is_new_repeat(before: State, after: State, key: ReadingKey) -> Bool {
   claim result == repeats.is_added(before, after, key)
 
-  taken_at = standing_time(after, key) else return false
-  standing_time(before, key) != taken_at and repeats.is_time_taken(after, key, taken_at)
+  minute = standing_time(after, key) else return false
+  standing_time(before, key) != minute and repeats.is_time_taken(after, key, minute)
 }
 
-fn standing_time(db: State, key: ReadingKey) -> Moment? {
+fn standing_time(db: State, key: ReadingKey) -> Minute? {
   if (try db.readings.get(key)).verdict() == :faulty { return none }
-  db.rounds.get(key.0)?.taken_at
+  minute_of(try db.rounds.get(key.0)?.taken_at)
 }
 
 // A reading that was already there can only lose its round or its drain by that one's removal.

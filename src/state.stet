@@ -32,10 +32,22 @@ pub data Round {
   is_locked: Bool = false,
 }
 
-pub data RoundIndexes { taken_at: store.Index<Moment> }
+// Times are shown to the minute, so two that are in the same minute count as the same time.
+pub type Minute = distinct Int
+
+pub fn minute_of(moment: Moment) -> Minute {
+  claim 0 <= moment.ms() - Int(result) * 60_000 < 60_000
+
+  Minute(moment.ms().floor_div(60_000))
+}
+
+pub data RoundIndexes { taken_at: store.Index<Moment>, minute: store.Index<Int> }
 
 pub RoundIndexes is store.Indexes<Text, Round> {
-  fn add_keys(edit self, _id: Text, round: Round) { @taken_at.add(round.taken_at) }
+  fn add_keys(edit self, _id: Text, round: Round) {
+    @taken_at.add(round.taken_at)
+    @minute.add(Int(minute_of(round.taken_at)))
+  }
 }
 
 // Cloudy water may be carrying soil out of the dam, whatever its flow.
