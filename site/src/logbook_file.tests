@@ -23,6 +23,13 @@ test "a file with semicolons has decimal commas" {
     == "2: 2026-03-09 00:00:00 200.50 4.25 1.00"
 }
 
+test "in a file with semicolons, a point that may mark the thousands is refused" {
+  start = "Date;Level;Toe;Weir\n2026-03-09"
+  expect outcome("{start};1.200;4;1").starts_with("Row 2 has “1.200” where it needs a lake level")
+  expect outcome("{start};200;1.250;1").starts_with("Row 2 has “1.250” where it needs a flow")
+  expect outcome("{start};200.5;1.25;1") == "2: 2026-03-09 00:00:00 200.50 1.25 1.00"
+}
+
 test "a cell that can't be read is named, and never guessed at" {
   expect outcome("{headings}03/04/2026,200,4,")
     .starts_with("Row 2 has “03/04/2026” where it needs a date")
