@@ -30,6 +30,27 @@ test "in a file with semicolons, a point that may mark the thousands is refused"
   expect outcome("{start};200.5;1.25;1") == "2: 2026-03-09 00:00:00 200.50 1.25 1.00"
 }
 
+// As a spreadsheet would write it, with only the decimals that it needs.
+fn written(flow: Flow, decimal_mark: Str, thousands_mark: Str) -> Text {
+  whole = (flow.units / 100).with_commas().replace(",", thousands_mark)
+  if flow.units % 100 == 0 {
+    whole
+  } else {
+    "{whole}{decimal_mark}{(flow.units % 100).zero_pad(2)}"
+  }
+}
+
+test "however a flow is written, it's read as itself or refused" (any_flow: Flow) {
+  flow = each(any_flow, LitresAMinute.units(any_flow.units / 1_000 * 1_000))
+  (separator, decimal_mark, grouping) =
+    each((",", ".", ","), (";", ",", "."), (";", ",", " "), (";", ".", "'"))
+  (plain, grouped) = (written(flow, decimal_mark, ""), written(flow, decimal_mark, grouping))
+  cell = each(copy plain, grouped)
+  found = outcome("Date|Level|Toe|Weir\n2026-03-09|200|\"{cell}\"|".replace("|", separator))
+  expect found == "2: 2026-03-09 00:00:00 200.00 {flow} -"
+    or (cell != plain and found.contains("needs a flow for Toe"))
+}
+
 test "a cell that can't be read is named, and never guessed at" {
   expect outcome("{headings}03/04/2026,200,4,")
     .starts_with("Row 2 has “03/04/2026” where it needs a date")
