@@ -70,11 +70,13 @@ pub fn Cells.read(self, wanted: [Int]) -> List<Row> {
 
 pub fn reading_count(rows: [Row]) -> Int { rows.sum(row => row.flows.count(it => it is not none)) }
 
-fn Cells.level_in(self, cell: Str) -> Level? { Level.of(try Metres.read(@number_text(cell))) }
+fn Cells.level_in(self, cell: Str) -> Level? { Level.of(try Metres.read(try @number_text(cell))) }
 
 fn Cells.flow_in(self, cell: Str, row_number: Int, column: Int) -> Flow? {
   if cell.is_blank() { return none }
-  if LitresAMinute.read(@number_text(cell)) is some(number) and Flow.of(number) is some(flow) {
+  if @number_text(cell) is some(text)
+      and LitresAMinute.read(text) is some(number)
+      and Flow.of(number) is some(flow) {
     return flow
   }
 
@@ -85,8 +87,11 @@ fn Cells.flow_in(self, cell: Str, row_number: Int, column: Int) -> Flow? {
   )
 }
 
-fn Cells.number_text(self, cell: Str) -> Text {
-  if @has_decimal_commas { cell.trim().replace(",", ".") } else { cell.trim() }
+// Where a comma is the decimal mark, a point may mark the thousands, so 1.250 could be either.
+fn Cells.number_text(self, cell: Str) -> Text? {
+  number = cell.trim()
+  if not @has_decimal_commas { return number }
+  if number.cut('.').1?.size == 3 { none } else { number.replace(",", ".") }
 }
 
 // Only the year-first form is read, since 03/04/2026 could be either of two days.
