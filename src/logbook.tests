@@ -77,6 +77,28 @@ test "a row that's wrong is named, and nothing is copied in" with test_tabs {
   })
 }
 
+test "a drain's flows aren't taken for the lake level, and the column that is gets named"
+    with test_tabs {
+  play(() => {
+    tab = sample_dam().eve.open_tab("/setup")
+    choose_file(
+      tab,
+      each("Date,Toe,Weir\n2026-03-09,4,2", "Date,Toe,Level,Weir\n2026-03-09,4,200,2"),
+    )
+    expect tab.has_text(
+      css(".preview"),
+      "The second column needs the lake level, but Toe is a drain.",
+    )
+    expect not tab.is_visible("Copy them in")
+
+    choose_file(tab, "Date,Rain,Level,Toe\n2026-03-09,12,200,4\n2026-03-10,0,201,4")
+    expect tab.has_text(
+      css(".preview"),
+      "The lake level comes from “Rain”, and runs from 0.00 m to 12.00 m.",
+    )
+  })
+}
+
 test "only an engineer copies in a logbook, and only one of a size that the page would send" {
   play(() => {
     eve = engineer()
