@@ -12,6 +12,7 @@ pub type Unreadable { pub readonly reason: Text }
 
 // The cells of a file, before they're read as dates and numbers.
 pub type Cells {
+  pub readonly level_heading: Text,
   pub readonly drain_names: List<Text>,
   rows: List<List<Text>>,
   has_decimal_commas: Bool,
@@ -32,6 +33,7 @@ pub fn split(text: Str) -> Cells {
   }
 
   Cells {
+    level_heading: headings[1].trim(),
     drain_names: headings[2..].map(it => Text(it.trim())),
     rows: rows[1..],
     has_decimal_commas,

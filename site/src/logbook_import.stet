@@ -9,7 +9,7 @@ import ../../src/logbook
 import ../../src/reporting { Entry, Sheet }
 import ./logbook_file
 import ./logbook_file { Cells }
-import ./wording { logbook_note }
+import ./wording { logbook_note, metres }
 
 const largest_file = 2_000_000
 
@@ -54,7 +54,11 @@ pub view LogbookImport(all_drains: [Drain]) {
 
 view Preview(cells: Cells, all_drains: [Drain]) {
   live drain_ids = cells.drain_names.map(name => id_of(name, all_drains))
-  live outcome = read(cells, @drain_ids)
+  live outcome = if id_of(cells.level_heading, all_drains) is none {
+    read(cells, @drain_ids)
+  } else {
+    :unreadable("The second column needs the lake level, but {cells.level_heading} is a drain.")
+  }
 
   <div class="card stack preview">
     <ul class="list">
@@ -67,6 +71,7 @@ view Preview(cells: Cells, all_drains: [Drain]) {
       :rows(rows) => if rows.is_empty() {
         <p>"There are no readings for any of the dam's drains."</p>
       } else {
+        <LevelRange heading={cells.level_heading} rows={rows}/>
         <CopyButton rows={rows}/>
       }
     }
@@ -92,6 +97,15 @@ view ColumnRow(name: Text, is_drain: Bool) {
       </button>
     }
   </li>
+}
+
+// The second column is the lake level whatever its heading, so a wrong one has to show here.
+view LevelRange(heading: Str, rows: [logbook.Row]) {
+  live levels = rows.map(row => row.sheet.level)
+
+  if (@levels.min(), @levels.max()) is (some(lowest), some(highest)) {
+    <p>"The lake level comes from “{heading}”, and runs from {metres(lowest)} to {metres(highest)}."</p>
+  }
 }
 
 view CopyButton(rows: [logbook.Row]) {
