@@ -154,6 +154,18 @@ test "an engineer gives a verdict and then another, and everyone sees both" {
 
 fn verdict(tab: BrowserTab) -> Text { copy tab.texts(css(".verdicts .status"))[0] }
 
+test "the reading that's set aside stays on the screen, so a second press can't hit another" {
+  play(() => {
+    dam = sample_dam()
+    tab = dam.eve.open_tab("/drains/{dam.weir}")
+    tab.click("Faulty")
+    wait(1s)
+    tab.click("Faulty")
+    expect table_rows(tab).count(row => row.ends_with("Set aside as faulty")) == 1
+    expect tab.is_visible("2.50 L/min, with the lake at 200.10 m")
+  })
+}
+
 test "an engineer is asked before accepting a reading that's outside its band or cloudy" {
   play(() => {
     dam = sample_dam()
