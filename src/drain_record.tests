@@ -166,6 +166,21 @@ test "the reading that's set aside stays on the screen, so a second press can't 
   })
 }
 
+test "after any verdict, the screen shows it beside the reading that got it" {
+  play(() => {
+    dam = sample_dam()
+    tab = dam.eve.open_tab("/drains/{dam.weir}{each("", "?round={dam.latest}")}")
+    (button, expected) = each(
+      ("Accept as normal", "Accepted as normal"),
+      ("Not normal", "Not normal"),
+      ("Faulty", "Set aside as faulty"),
+    )
+
+    tab.click(button)
+    expect tab.is_visible("2.50 L/min, with the lake at 200.10 m") and verdict(tab) == expected
+  })
+}
+
 test "an engineer is asked before accepting a reading that's outside its band or cloudy" {
   play(() => {
     dam = sample_dam()
