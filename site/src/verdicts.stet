@@ -23,12 +23,15 @@ pub view VerdictRecord(reading: Assessed) {
   </ul>
 }
 
-pub view VerdictForm(reading: Assessed) {
+// `on.set_aside` gets the id of the reading's round, once it has been set aside as faulty.
+pub view VerdictForm(reading: Assessed, on.set_aside: Text) {
   live decision = calls.deciding_on(List.filled(1, reading.facts))
 
   fn give(verdict: Verdict, note: Note) -> Bool {
     if verdict is :normal and not await confirm_acceptance([reading]) { return false }
+    round_id = copy reading.facts.round_id
     await Server.reviewing.decide(@decision.seen, verdict, note)
+    if verdict is :faulty { await on.set_aside(round_id) }
     true
   }
 
