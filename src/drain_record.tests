@@ -181,6 +181,35 @@ test "after any verdict, the screen shows it beside the reading that got it" {
   })
 }
 
+test "an engineer's note waits for them while they look elsewhere, and goes once it's saved" {
+  play(() => {
+    dam = sample_dam()
+    tab = dam.eve.open_tab("/drains/{dam.toe}")
+    tab.type("Your note", "Look for silt")
+    match each(1, 2, 3) {
+      1 => {
+        tab.click("Earlier reading")
+        expect tab.value("Your note") == ""
+        tab.click("Later reading")
+      }
+      2 => {
+        tab.click("ann's round")
+        tab.click("Toe")
+      }
+      else => tab.reload()
+    }
+
+    expect tab.value("Your note") == "Look for silt"
+    (button, label) = each(("Not normal", "Not normal"), ("Faulty", "Set aside as faulty"))
+    tab.click(button)
+    expect tab.texts(css(".verdicts li"))
+      == ["{label} Engineer, Mar 1, 2027, 9:00 AM Look for silt"]
+    expect tab.value("Your note") == ""
+    tab.reload()
+    expect tab.value("Your note") == "" and not tab.has_text(css("form"), "Look for silt")
+  })
+}
+
 test "an engineer is asked before accepting a reading that's outside its band or cloudy" {
   play(() => {
     dam = sample_dam()
