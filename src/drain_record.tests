@@ -204,9 +204,22 @@ test "an engineer's note waits for them while they look elsewhere, and goes once
     tab.click(button)
     expect tab.texts(css(".verdicts li"))
       == ["{label} Engineer, Mar 1, 2027, 9:00 AM Look for silt"]
-    expect tab.value("Your note") == ""
+    expect tab.value("Your note") == "" and not tab.has_text(css("body"), "been saved")
     tab.reload()
     expect tab.value("Your note") == "" and not tab.has_text(css("form"), "Look for silt")
+  })
+}
+
+test "a note stays with its own reading when a newer one takes that one's place" {
+  play(() => {
+    dam = sample_dam()
+    tab = dam.eve.open_tab("/drains/{dam.toe}")
+    tab.type("Your note", "Look for silt")
+    _ = report_on(dam.ann, 11, 200.00, [(dam.toe, 4.00)])
+    wait(15s)
+    expect tab.value("Your note") == ""
+    tab.click("Earlier reading")
+    expect tab.value("Your note") == "Look for silt"
   })
 }
 

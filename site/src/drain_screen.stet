@@ -49,7 +49,9 @@ view DrainScreen(id: Text, edit round: Text = "") at "/drains/{id}" in Shell {
         // The form starts over only when they choose another reading. If a newer one takes the
         // latest's place, that counts as a change, and stops their next verdict. One that they
         // set aside stays chosen, or else the one before would take its place under their buttons.
-        if @me.is_engineer { <VerdictForm key={@round} reading={chosen} on.set_aside={@round = value}/> }
+        if @me.is_engineer {
+          <VerdictForm key={@round} reading={chosen} on.set_aside={@round = value}/>
+        }
       </ReadingPanel>
     </div>
     <section>

@@ -104,7 +104,9 @@ view LevelRange(heading: Str, rows: [logbook.Row]) {
   live levels = rows.map(row => row.sheet.level)
 
   if (@levels.min(), @levels.max()) is (some(lowest), some(highest)) {
-    <p>"The lake level comes from “{heading}”, and runs from {metres(lowest)} to {metres(highest)}."</p>
+    <p>
+      "The lake level comes from “{heading}”, and runs from {metres(lowest)} to {metres(highest)}."
+    </p>
   }
 }
 

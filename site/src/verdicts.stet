@@ -1,5 +1,7 @@
 // The verdicts that a reading has had, and an engineer's form for giving another.
 import calls
+import drafts
+import editing { Draft }
 import locale
 import widgets/dialog
 import ../../share/terms { Verdict }
@@ -26,6 +28,7 @@ pub view VerdictRecord(reading: Assessed) {
 // `on.set_aside` gets the id of the reading's round, once it has been set aside as faulty.
 pub view VerdictForm(reading: Assessed, on.set_aside: Text) {
   live decision = calls.deciding_on(List.filled(1, reading.facts))
+  var draft = Draft<Note>.blank()
 
   fn give(verdict: Verdict, note: Note) -> Bool {
     if verdict is :normal and not await confirm_acceptance([reading]) { return false }
@@ -35,9 +38,15 @@ pub view VerdictForm(reading: Assessed, on.set_aside: Text) {
     true
   }
 
-  <form class="verdict-form" key={1} on.submit={if await give(form) { form.reset() }}>
+  <form
+    class="verdict-form"
+    edits={edit @draft}
+    key={1}
+    on.submit={if await give(form) { form.reset() }}
+  >
+    <drafts.Autosave name="verdict {reading.facts.round_id}"/>
     <textarea
-      name="note"
+      value={edit @draft}
       aria-label="Your note"
       placeholder="Your note, if any"
       rows="2"
