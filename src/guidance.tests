@@ -48,6 +48,18 @@ test "each flow is compared as it's typed, and again if the level or the time ch
   })
 }
 
+test "a lake level that was set aside as faulty isn't the one that the next is checked against" {
+  play(() => {
+    dam = sample_dam()
+    slip = report_on(dam.ann, 11, 20.01, [(dam.toe, 4.00), (dam.weir, 2.00)])
+    dam.judge(slip, dam.toe, :faulty)
+    expect dam.ann.send(Server.guidance.route()).last_level == 20.01
+    dam.judge(slip, dam.weir, :faulty)
+    tab = dam.ann.open_tab("/report")
+    expect tab.is_visible("The last round had 200.10 m.")
+  })
+}
+
 test "the newest accepted reading is part of the band that a typed flow is compared with" {
   play(() => {
     dam = sample_dam()
