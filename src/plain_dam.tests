@@ -10,6 +10,7 @@ import ./account { engineer }
 import ./dam { set_tolerance }
 import ./drain_record
 import ./drains { add_drain }
+import ./guidance
 import ./main { play }
 import ./overview
 import ./people { attendant }
@@ -336,6 +337,11 @@ fn Trial.expect_agreement(self) {
     expect card.latest?.facts.round_id == expected.last_where(it => it.2 != :faulty)?.0
     expect card.concern == @plain.advice(place)
   }
+
+  // Of two rounds from the same day, the one that was reported second counts as the later.
+  trusted = @plain.rounds.filter(round => round.readings.any(it => it.verdict != :faulty))
+  expect bo.send(Server.guidance.route()).last_level?.units
+    == trusted.sorted_by(it => it.day).last()?.lake.centimetres
 
   waiting = @plain.rounds.sum(round => round.readings.count(it => it.verdict is none))
   expect bo.send(Server.review_queue.count()) == waiting
