@@ -36,7 +36,7 @@ The brief leaves these open. Each line says what the app does today.
 - A round's readings share its time and its lake level. When one of them gets a verdict, those lock, along with the round's weather and note. Its other readings can still be corrected.
 - A faulty reading can be reported again for the same time. It can then be accepted, or marked as not normal, only once the one that replaced it is set aside.
 - A drain with no flow entered wasn't measured, and a dry drain is 0. A drain can't be marked cloudy or given a note without a flow. A round needs at least one flow, and a year from 1900 on.
-- The form shows a drain's band only once a flow outside it has been typed. A round that's dated back before a drain's newest accepted reading is compared only once it's reported. The form questions a lake level that's 3 m or more from the last round's, but doesn't refuse it.
+- The form shows a drain's band only once a flow outside it has been typed. A round that's dated back before a drain's newest accepted reading is compared only once it's reported. The form questions a lake level that's 3 m or more from the last round's, but doesn't refuse it. A round whose readings are all faulty doesn't count for that.
 - The overview goes by each drain's latest reading that isn't faulty. Drains above their band come first, then those below, then those that are cloudy or being watched.
 - A drain is being watched from a verdict of "not normal" until that reading gets another verdict, or an engineer goes on to accept a later one. One that they had already accepted doesn't end it. Meanwhile, the newest note from such a verdict is shown on the overview and on the form for a round.
 - A flow "only looks ordinary" if it's outside its band but within the range of the drain's earlier accepted flows, and as much was accepted with a higher lake, or as little with a lower one.

@@ -25,10 +25,17 @@ export query route(_user: User, db: State) -> Route {
     }
   }
 
-  Route {
-    stops: drains.all(db).map(drain => stop_at(db, drain)),
-    last_level: db.rounds.all_by(it => it.taken_at).reversed().limit(1).values().first()?.level,
+  Route { stops: drains.all(db).map(drain => stop_at(db, drain)), last_level: last_level(db) }
+}
+
+// If all of a round's readings are faulty, its lake level may be why.
+fn last_level(db: State) -> Level? {
+  for round in db.rounds.all_by(it => it.taken_at).reversed() {
+    readings = db.readings.all().under(round.key()).values()
+    if readings.any(it => it.verdict() != :faulty) { return round.value().level }
   }
+
+  none
 }
 
 fn stop_at(db: State, drain: Drain) -> Stop {
