@@ -21,6 +21,13 @@ import ./state { database }
 // Only a History is proved to give these the right readings, so no route may go around it.
 claim never uses comparing.compare except [history.History.assess]
 claim never uses comparing.level_where_ordinary except [history.History.assess]
+
+claim never uses comparing.band_of except [
+  history.History.assess,
+  history.History.steps,
+  history.History.next_steps,
+]
+
 claim never uses outline.steps except [history.History.steps, history.History.next_steps]
 
 fn main() {

@@ -33,12 +33,19 @@ export query sheet(user: User, db: State, id: Text) -> Sheet {
 }
 
 export mutation report(edit db: State, edit tx: Tx, filled: Sheet) -> Text {
+  claim if succeeds {
+    is_saved(db, result, filled) and keeps_other_rounds(old db, db, result)
+  }
+
   add_round(edit db, edit tx, filled)
 }
 
 // Saves a round in the caller's name, and returns its id.
 pub fn add_round(edit db: State, edit tx: Tx, filled: Sheet) -> Text {
-  claim if succeeds { is_saved(db, result, filled) }
+  claim if succeeds {
+    is_saved(db, result, filled) and keeps_other_rounds(old db, db, result)
+  }
+
   claim if succeeds {
     repeats.are_none_added(old db, db) and rules.add_no_orphans(old db, db)
   }
@@ -62,6 +69,8 @@ export mutation correct(
     any Edit<Sheet>.over(_, _, _) returned typed { is_saved(db, id, typed) }
   }
 
+  claim if succeeds { keeps_other_rounds(old db, db, id) }
+
   saved = access.round_to_change(db, user, id, :correct)
   filled = change.over(sheet_of(db, id, saved))
   check(db, filled, tx.now)
@@ -82,13 +91,15 @@ export mutation correct(
 }
 
 export mutation delete(user: User, edit db: State, id: Text, seen: Seen<Sheet>) {
-  claim if succeeds { db.rounds.row(id) is none }
+  claim if succeeds {
+    db.rounds.row(id) is none and keeps_other_rounds(old db, db, id)
+  }
 
   if not db.rounds.has(id) { return }
   seen.check_unchanged(sheet_of(db, id, access.round_to_change(db, user, id, :delete)))
   keys = db.readings.all().under(id).keys()
   for done, key in keys {
-    invariant repeats.are_none_added(old db, db)
+    invariant repeats.are_none_added(old db, db) and keeps_other_rounds(old db, db, id)
     invariant every gone in keys[..done] { db.readings.row(gone) is none }
     invariant every other: ReadingKey {
       (old db).readings.row(other) is not none or db.readings.row(other) is none
@@ -108,6 +119,16 @@ spec fn is_saved(db: State, id: Str, filled: Sheet) -> Bool {
     and (round.taken_at, round.level, round.weather, round.note)
       == (filled.taken_at, filled.level, filled.weather, filled.note)
     and every entry in filled.entries { is_entry_saved(db, id, entry) }
+}
+
+// `State.rules` would let someone's change to one round lose another of their own.
+spec fn keeps_other_rounds(before: State, after: State, id: Str) -> Bool {
+  (every other: Text {
+    other == id or identical(after.rounds.row(other), before.rounds.row(other))
+  })
+    and every key: ReadingKey {
+      key.0 == id or identical(after.readings.row(key), before.readings.row(key))
+    }
 }
 
 spec fn is_entry_saved(db: State, round_id: Str, entry: Entry) -> Bool {

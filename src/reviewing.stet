@@ -27,7 +27,7 @@ export mutation decide(
   }
 
   claim if succeeds {
-    has_judged(old db, db, seen.value.map(facts => (facts.round_id, facts.drain_id)), verdict)
+    has_judged(old db, db, seen.value.map(facts => (facts.round_id, facts.drain_id)), verdict, note)
   }
 
   keys = seen.value.map(facts => (copy facts.round_id, copy facts.drain_id))
@@ -63,11 +63,22 @@ fn current_facts(db: State, keys: [ReadingKey]) -> List<Facts> {
   keys.map(key => histories.assess(key).facts)
 }
 
-// These readings now have this verdict, and no other has changed.
-spec fn has_judged(before: State, after: State, keys: [ReadingKey], verdict: Verdict) -> Bool {
+// These readings now have this verdict and this note, and no measurement or other reading has
+// changed.
+spec fn has_judged(
+  before: State,
+  after: State,
+  keys: [ReadingKey],
+  verdict: Verdict,
+  note: Str,
+) -> Bool {
   every key: ReadingKey {
     if keys.has(key) {
-      after.readings.row(key)?.verdict() == verdict
+      after.readings.row(key) is some(reading)
+        and reading.measurement == before.readings.row(key)?.measurement
+        and reading.reviews.last() is some(review)
+        and review.verdict == verdict
+        and review.note == note
     } else {
       after.readings.row(key) == before.readings.row(key)
     }
