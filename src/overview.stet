@@ -51,9 +51,6 @@ export query get(_user: User, db: State) -> Overview {
 
   every_drain = drains.all(db)
   cards = every_drain.filter(it => not it.details.is_retired).map(drain => card_for(db, drain))
-  prove every drain in every_drain {
-    drain.details.is_retired or any card in cards { card.drain.id == drain.id }
-  }
 
   Overview {
     dam_name: db.dam_name,

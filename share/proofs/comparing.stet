@@ -50,11 +50,6 @@ pub proof fn same_remark(
   require is_permutation(accepted, history.filter(it => it.is_accepted))
   require is_where_ordinary(found, reading, standing, accepted)
   claim is_where_ordinary(found, reading, standing, history)
-
-  spec some_known =
-    accepted.filter(other => other.is_accepted and other.taken_at < reading.taken_at)
-  spec known = history.filter(other => other.is_accepted and other.taken_at < reading.taken_at)
-  permutation_has_same_items(some_known, known)
 }
 
 proof fn filter_twice(history: [Sample], wide: fn(Sample) -> Bool, narrow: fn(Sample) -> Bool) {

@@ -42,14 +42,6 @@ proof fn same_between_edges(samples: [Sample], reach: Reach, edges: [Metres], i:
       identical(near(samples, level, reach), near(samples, edges[i - 1], reach))
     }
   }
-
-  prove every level: Level {
-    if edges[i - 1] <= level < edges[i] {
-      identical(near(samples, level, reach), near(samples, edges[i - 1], reach))
-    }
-  } by {
-    filter_same(samples, it => is_near(it, level, reach), it => is_near(it, edges[i - 1], reach))
-  }
 }
 
 proof fn same_outline(
@@ -105,17 +97,7 @@ pub proof fn also_outlines(
       tolerance.margin,
     )
   } by {
-    spec reading = Sample { taken_at, level, flow: 0, is_accepted: false }
     spec some_peers = peers_at(accepted, made_for, level, tolerance.reach)
-    filter_same(
-      accepted,
-      other => comparing.is_comparable(
-        other,
-        Sample { ..reading, taken_at: made_for },
-        tolerance.reach,
-      ),
-      other => comparing.is_comparable(other, reading, tolerance.reach),
-    )
     comparing.same_band(
       some_peers,
       peers_at(history, taken_at, level, tolerance.reach),
