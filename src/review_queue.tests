@@ -109,6 +109,22 @@ test "an engineer accepts the readings that they tick, and is asked if one is ou
   })
 }
 
+test "an engineer is asked about a reading that's outside the band which the rest of a batch make" {
+  play(() => {
+    dam = sample_dam()
+    dam.judge(dam.latest, dam.toe, :faulty)
+    for day in 11..14 { _ = report_on(dam.ann, day, 220.00, [(dam.toe, 4.00)]) }
+    _ = report_on(dam.ann, 14, 220.00, [(dam.toe, 40.00)])
+    tab = dam.eve.open_tab("/review")
+    tab.click("Select all rows shown")
+    tab.click("Accept selected")
+    expect dam.eve.send(Server.review_queue.count()) == 6
+    expect tab.has_text(css("dialog"), "Toe, Feb 14, 2027: 40.00 L/min at 220.00 m")
+    tab.click("Accept anyway")
+    expect tab.is_visible("Nothing is waiting for review.")
+  })
+}
+
 test "a reading that's corrected after it was ticked isn't accepted until it's ticked again" {
   play(() => {
     dam = sample_dam()
