@@ -1,6 +1,8 @@
 // The screen of readings that are waiting, as an engineer uses it.
 import test_tabs { BrowserTab, css }
 import server/scenarios { wait }
+import ../share/units { Level }
+import ./drain_record
 import ./main { play }
 import ./reporting { Entry, Sheet, amend, february, report_on }
 import ./rounds
@@ -122,6 +124,38 @@ test "an engineer is asked about a reading that's outside the band which the res
     expect tab.has_text(css("dialog"), "Toe, Feb 14, 2027: 40.00 L/min at 220.00 m")
     tab.click("Accept anyway")
     expect tab.is_visible("Nothing is waiting for review.")
+  })
+}
+
+data Pick { is_high_lake: Bool, is_heavy: Bool, is_left_waiting: Bool }
+type Picks = List<Pick> where it.size <= 6
+
+// The pipe has one accepted reading already, of 1.00 with the lake at 210 m.
+test "an engineer is asked just if something that they accept ends up outside its band" (
+  picks: Picks,
+) {
+  set_time_limit(3m)
+  play(() => {
+    dam = sample_dam()
+    all_picks =
+      [Pick { is_high_lake: true, is_heavy: false, is_left_waiting: false }].repeat(2) + picks
+    for i, pick in all_picks {
+      level: Level = if pick.is_high_lake { 210.00 } else { 205.00 }
+      _ = report_on(dam.ann, 11 + i, level, [(dam.pipe, if pick.is_heavy { 9.00 } else { 1.00 })])
+    }
+
+    tab = dam.eve.open_tab("/review")
+    for i, pick in all_picks {
+      if not pick.is_left_waiting { tick(tab, "Feb {11 + i}, 2027, 8:00 AM") }
+    }
+
+    tab.click("Accept selected")
+    was_asked = tab.is_visible("Accept anyway")
+    if was_asked { tab.click("Accept anyway") }
+    accepted =
+      dam.ann.send(Server.drain_record.one(dam.pipe)).readings.filter(it => it.verdict == :normal)
+    expect accepted.size == 1 + all_picks.count(it => not it.is_left_waiting)
+    expect was_asked == accepted.any(it => it.comparison.standing.is_outside())
   })
 }
 
