@@ -43,6 +43,6 @@ The brief leaves these open. Each line says what the app does today.
 - A drain's plot has the band as it stood for the chosen reading. A faulty reading is left off the plots unless it's the chosen one.
 - A change to what's nearby or to the margin applies to past readings too.
 - A routine reading, which one press accepts, is in its band, ran clear and has no note on it or on its round. The note that a logbook's rounds get doesn't count, and nor does the weather.
-- An engineer is asked before accepting a reading that's outside its band or cloudy. Review lists the oldest 1,000 readings that are waiting.
+- An engineer is asked before accepting a reading that's outside its band or cloudy, or one that would be outside the band that the rest of a batch make. Review lists the oldest 1,000 readings that are waiting.
 - A drain is retired, and never deleted. No two drains have the same name, whatever its case, its spacing or any characters that can't be seen. A logbook's headings are matched in the same way.
 - A logbook has up to 5,000 readings, and is copied in whole or not at all. Its rounds are in the engineer's name, and wait for review. Its dates are year first and in the engineer's time zone, and one with no time means midnight. Its second column is the lake level, and it's refused if that has a drain's name. A number with a mark for the thousands is refused.

@@ -8,6 +8,8 @@ import ../../share/terms { Verdict }
 import ../../src/drain_record
 import ../../src/history { Assessed }
 import ../../src/reviewing { Note }
+import ./batch
+import ./level_plot { describe }
 import ./wording { VerdictStatus, is_worrying }
 
 pub view VerdictRecord(reading: Assessed) {
@@ -69,14 +71,26 @@ pub view VerdictForm(reading: Assessed, on.set_aside: Text) {
 // Accepting a worrying reading would hide the next one like it, so the engineer is asked first.
 pub fn confirm_acceptance(readings: [Assessed]) -> Bool {
   count = readings.count(is_worrying)
-  if count == 0 { return true }
+  outliers = await batch.hidden_outliers(readings)
+  if count == 0 and outliers.is_empty() { return true }
   await dialog.confirm(
     "Accept {readings.size.with_noun("reading", "readings")} as normal?",
     detail: if readings.size == 1 {
       "It's outside its band, or its water was cloudy. Later flows like it may then count as normal."
     } else {
-      "Outside their band or cloudy: {count}. Later flows like those may then count as normal."
+      flagged = if count == 0 { "" } else { "Outside their band or cloudy: {count}. " }
+      "{flagged}{list_outliers(outliers)}Later flows like those may then count as normal."
     },
     accept: "Accept anyway",
   )
+}
+
+const most_named = 5
+
+// The table doesn't mark these, so they're named.
+fn list_outliers(outliers: [Assessed]) -> Text {
+  if outliers.is_empty() { return "" }
+  named = outliers[..min(outliers.size, most_named)].map(it => "{it.drain_name}, {describe(it)}")
+  rest = if outliers.size > most_named { "; and {outliers.size - most_named} more" } else { "" }
+  "Outside the band that the others would make: {named.join("; ")}{rest}. "
 }
