@@ -6,7 +6,8 @@ import ../../share/comparing { Standing }
 import ../../src/history { Assessed }
 import ./wording { Flags, VerdictStatus, band_ends, figure, standing_label }
 
-pub const drain_column = data_table.column("drain_name", "Drain", filter: true, width: 132)
+pub const drain_column =
+  data_table.column("drain_name", "Drain", filter: true, width: 132, cell_class: "wrap")
 
 pub const when_columns: List<Column> = [
   data_table.column("facts.taken_at", "Taken", width: 172),
@@ -21,7 +22,7 @@ pub const comparison_columns: List<Column> = [
     "comparison.standing",
     "Standing",
     options: Standing.all.map(it => FilterOption { value: it.name, label: standing_label(it) }),
-    width: 174,
+    width: 182,
   ),
 ]
 
