@@ -1,4 +1,5 @@
 // Scenes get their users from `signed_in`, and from people.tests.
+import tasks
 import test_tabs { BrowserTab, open_tab }
 import server/scenarios { Checkpoint, TestClient, anonymous, as_user, becomes_true, last_as_reply }
 import ./main { play }
@@ -60,6 +61,18 @@ test "nobody takes a name that someone else has, by renaming or by invitation" w
     expect engineer().send(Server.people.list()).map(it => copy it.name)
       == ["Engineer", "ann", "bo"]
     expect bo.send(Server.account.rename(Edit.of("bo", "Bo"))) == "Bo"
+  })
+}
+
+test "of two people who take the same name at once, only one gets it" with scenarios {
+  play(() => {
+    names = ["ann", "bo"]
+    people = names.map(name => attendant(name))
+    statuses = simulate(only: [], () => tasks.map_index(2, i => {
+      people[i].post_call(Server.account.rename(Edit.of(names[i], "Sam"))).status()
+    }))
+
+    expect statuses.sorted() == [200, 400]
   })
 }
 
