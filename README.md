@@ -13,11 +13,11 @@ NOTES.md has the rules, and the choices that were made where the brief is silent
 
 Open http://127.0.0.1:8081 and sign in with those, as the first engineer. Invitations are printed in the terminal. This and the tests need Node 22.15 or later.
 
-To try it with made-up readings, choose docs/example-logbook.csv under Setup, add its columns as drains, copy it in, and accept everything under Review. Then report 16 L/min at the left toe drain, with the lake at 201 m.
+To try it with made-up readings, choose docs/example-logbook.csv under Setup, add its columns as drains, copy it in, and accept everything under Review, which will question one reading. Then report 16 L/min at the left toe drain, with the lake at 201 m.
 
 ## What's proved, and what's tested
 **Proved of every mutation,** and also checked at every save (`State.rules` and `State.invariants` in src/state.stet):
-- Only an engineer gives a verdict. It carries their name and its time, and is never changed or erased.
+- Only an engineer gives a verdict. It records their account and its time, and is never changed or erased.
 - Once a reading has a verdict, nobody can edit or delete it, or change its round's time, lake level, weather or note. Only an engineer can lock a round.
 - Only its author reports, corrects or deletes a round, and no round is dated over ten minutes ahead.
 - Nothing gives a drain a second reading in the same minute, unless one of the two is faulty.
@@ -25,24 +25,26 @@ To try it with made-up readings, choose docs/example-logbook.csv under Setup, ad
 - A drain is never deleted, and a reading's round and drain always exist.
 
 **Proved of what's saved** (src/reporting.stet and src/reviewing.stet):
-- A report or a correction that goes through has saved what was filled in.
-- A verdict goes through only if all that it locks, and each reading's standing, is as the engineer's page says that they saw it. It's then given to just the readings that were listed.
+- A report or a correction that goes through has saved what was filled in. Neither changes any other round, and nor does a deletion.
+- A verdict goes through only if all that it locks, and each reading's standing, is as the engineer's page says that they saw it. It's then given, with its note, to just the readings that were listed, and changes no measurement.
 
 **Proved of what the server sends** for the overview, a drain, a round and the review queue (`Assessed.is_right` in src/history.stet, and the rule in share/comparing.stet):
+- Each reading has the time, level, weather, flow, cloudiness and notes that are saved.
 - A reading is compared with all of its own drain's earlier accepted readings at nearby levels, and no others, under the dam's own settings. A reading is accepted just when its latest verdict says so.
 - It has no comparison just when there are fewer than three of those. Otherwise it's above or below its band just when it's beyond all of their flows by more than the margin, and the band's ends say the same.
 - A flow is said to only look ordinary just when NOTES.md says so. The level that's named is the nearest that explains it, and is never a nearby one.
-- The overview has every drain that's in use, by its newest reading that isn't faulty, and those outside their band come first. A drain's page gets each of its readings once.
+- The overview has every drain that's in use, by its newest reading that isn't faulty, and those outside their band come first. A drain's page gets each of its readings once. The queue has every reading that's waiting, or else the oldest 1,000.
 - At every level, the band on the overview's plots is the one that the rule gives (share/outline.stet). So is the band that's sent with the form for a round, if the round is taken after the drain's newest accepted reading.
 
-**Where the proofs stop.** They take Stet's word for its store, and for who is signed in. They're about calls that finish, and don't say that a valid request is accepted. The rules are about changes, so two readings for one time that an earlier release saved both count until an engineer sets one aside.
+**Where the proofs stop.** They take Stet's word for its store, and for who is signed in. They're about calls that finish, and don't say that a valid request is accepted. The rules are about changes, so two readings for one minute that an earlier release saved both count until an engineer sets one aside, and two people who already share a name keep it.
 
 **Only tested:**
 - That just the right reports, corrections, deletions and verdicts are refused. src/plain_dam.tests compares the server with a plain list, on generated steps.
 - Who may see what, that email addresses are hidden, invitations, and who may change an account.
-- That a round and the queue list all that they should, the counts, which drains are being watched, and that drains' names differ.
-- Reading a logbook, and writing the download.
-- Everything that the page does with what it's sent. That includes what it shows and draws, the feedback on a round's form, and which facts it sends back with a verdict.
+- That a round lists all that it should, the counts, which drains are being watched, and the last lake level.
+- Which spellings count as the same name, and that drains' names differ.
+- Reading a logbook, that all of its rows are saved, and writing the download.
+- Everything that the page does with what it's sent. That includes what it shows and draws, the feedback on a round's form, which readings are routine, when an engineer is asked before accepting, and which facts it sends back with a verdict.
 
     stet test              # the rules, and scenes in which several people use the page at once
     stet test --scripts    # also runs ten years of readings through the built server, which needs Python 3
@@ -50,7 +52,7 @@ To try it with made-up readings, choose docs/example-logbook.csv under Setup, ad
     stet accept            # records the stored types, after they change
 
 ## Finding your way
-- share/ has the comparison and the band's outline, which the server and the page both use. Lemmas are in share/proofs/ and src/proofs/.
+- share/ has the comparison, the band's outline and how names are compared, which the server and the page both use. Lemmas are in share/proofs/ and src/proofs/.
 - src/ is the server. Start at state.stet for the data and its rules, and access.stet for who may do what. No table is private, since all who are invited share the same records.
 - site/ is the page, which starts in site/src/app.stet. It uses Stet's look, data table, dialogs, menus, toasts, tooltips and file drop zone. Stet has no charts, so the plots are SVG of our own. They don't use extra/zoomable, which would enlarge the labels and the dots as it does a picture. Drains and people are short lists with nothing to sort, so they aren't data tables.
 
