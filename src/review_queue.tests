@@ -1,7 +1,7 @@
 // The screen of readings that are waiting, as an engineer uses it.
 import test_tabs { BrowserTab, css }
 import server/scenarios { wait }
-import ../share/units { Level }
+import ../share/units { Flow, Level }
 import ./drain_record
 import ./main { play }
 import ./reporting { Entry, Sheet, amend, february, report_on }
@@ -124,6 +124,22 @@ test "an engineer is asked about a reading that's outside the band which the res
     expect tab.has_text(css("dialog"), "Toe, Feb 14, 2027: 40.00 L/min at 220.00 m")
     tab.click("Accept anyway")
     expect tab.is_visible("Nothing is waiting for review.")
+  })
+}
+
+test "the question names the reading that's furthest out first, and counts those past five" {
+  play(() => {
+    dam = sample_dam()
+    flows: List<Flow> = [1.00, 1.00, 1.20, 1.40, 1.60, 1.80, 2.00, 20.00]
+    for i, flow in flows { _ = report_on(dam.ann, 11 + i, 210.00, [(dam.pipe, flow)]) }
+    tab = dam.eve.open_tab("/review")
+    tab.click("Select all rows shown")
+    tab.click("Accept selected")
+    expect tab.has_text(
+      css("dialog"),
+      "cloudy: 1. Outside the band that the others would make: Pipe, Feb 18, 2027: 20.00 L/min",
+    )
+    expect tab.has_text(css("dialog"), "; and 1 more.")
   })
 }
 

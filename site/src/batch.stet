@@ -1,13 +1,14 @@
 // Readings that are accepted together can make a band that one of them is outside, though none had
 // a comparison before. A new logbook's do.
 import ../../share/comparing
-import ../../share/comparing { Sample, Tolerance }
+import ../../share/comparing { Band, Sample, Tolerance }
 import ../../src/drain_record
 import ../../src/history { Assessed }
 import ./level_plot { sample_of }
 
-// Returns those that have no comparison now, and would be outside their band if all were accepted.
-// Accepting only widens a band that's there already, so no other reading can end up outside one.
+// Returns those that have no comparison now, and would be outside their band if all were accepted,
+// with the furthest out first. Accepting only widens a band that's there already, so no other
+// reading can end up outside one.
 pub fn hidden_outliers(batch: [Assessed]) -> List<Assessed> {
   uncompared = batch.filter(it => it.comparison.standing is :no_comparison)
   var found = List<Assessed>()
@@ -23,11 +24,18 @@ pub fn hidden_outliers(batch: [Assessed]) -> List<Assessed> {
       is_accepted: it.verdict == :normal or round_ids.has(it.facts.round_id),
     })
 
-    found.append(uncompared.filter(it => {
-      it.facts.drain_id == drain_id
-        and comparing.compare(sample_of(it), afterward, tolerance).standing.is_outside()
-    }))
+    for reading in uncompared.filter(it => it.facts.drain_id == drain_id) {
+      comparison = comparing.compare(sample_of(reading), afterward, tolerance)
+      if comparison.standing.is_outside() { found.push(Assessed { ..reading, comparison }) }
+    }
   }
 
-  found
+  found.sorted_by(it => -percent_outside(it))
+}
+
+// As a share of the band's top, so that large and small drains can be ranked together.
+fn percent_outside(reading: Assessed) -> Int {
+  Band { low, high } = reading.comparison.band else panic("it's outside a band")
+  flow = reading.facts.flow
+  max(flow - high, low - flow).units * 100 / max(high.units, 1)
 }

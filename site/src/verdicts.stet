@@ -87,7 +87,7 @@ pub fn confirm_acceptance(readings: [Assessed]) -> Bool {
 
 const most_named = 5
 
-// The table doesn't mark these, so they're named.
+// The table doesn't mark these, so the worst are named.
 fn list_outliers(outliers: [Assessed]) -> Text {
   if outliers.is_empty() { return "" }
   named = outliers[..min(outliers.size, most_named)].map(it => "{it.drain_name}, {describe(it)}")
