@@ -1,5 +1,5 @@
 // Scenes in which a reading is in its band only because of one other.
-import test_tabs { BrowserTab }
+import test_tabs { BrowserTab, css }
 import server/scenarios { TestClient }
 import ../share/units { Flow, Level }
 import ./account { engineer }
@@ -49,5 +49,78 @@ test "a flow that has tripled isn't routine because of one slip, and accepting i
     expect toe.waiting_count() == 1
     tab.click("Accept anyway")
     expect toe.waiting_count() == 0
+  })
+}
+
+// Written from NOTES.md, with none of the app's code. The flows are in hundredths.
+fn is_beyond(flow: Int, others: [Int]) -> Bool {
+  others.all(other => flow * 100 > other * 110) or others.all(other => flow * 100 < other * 90)
+}
+
+// Whether it's outside its band, or would be beyond the rest with any one of its peers left out.
+fn is_doubtful(flow: Int, peers: [Int]) -> Bool {
+  peers.size >= 3
+    and List.filled_by(peers.size, i => i).any(i => is_beyond(flow, peers[..i] + peers[i + 1..]))
+}
+
+table Trickle | flow: Flow {
+  usual       | 4.00
+  edge        | 4.40
+  over        | 4.41
+  slight      | 0.40
+  heavy       | 40.00
+}
+
+type Fate = accepted_already | in_the_batch | left_waiting
+data Day { trickle: Trickle, fate: Fate }
+type Days = List<Day> where 2 <= it.size <= 5
+
+// The batch is ticked, or else it's whatever Review offers as routine.
+test "an engineer is asked just if a reading isn't held in its band by two, now or afterward" (
+  first_fate: Fate,
+  drawn: Days,
+  is_ticked: Bool,
+) {
+  set_time_limit(5m)
+  play(() => {
+    days = List.filled(2, Day { trickle: :usual, fate: first_fate }) + drawn
+    var toe = toe_with([])
+    for day in days {
+      flow = day.trickle.flow
+      if day.fate is :accepted_already { toe.add_accepted(flow) } else { toe.add(flow) }
+    }
+
+    (positions, flows) = (List.filled_by(days.size, i => i), days.map(it => it.trickle.flow.units))
+    before = positions.filter(i => days[i].fate is :accepted_already)
+    batch = positions.filter(i => if is_ticked {
+      days[i].fate is :in_the_batch
+    } else {
+      peers = before.filter(j => j < i).map(j => flows[j])
+      not before.has(i) and peers.size >= 3 and not is_doubtful(flows[i], peers)
+    })
+
+    tab = toe.eve.open_tab("/review")
+    if batch.is_empty() {
+      expect is_ticked or tab.count(css("header button.primary")) == 0
+      return
+    }
+
+    if is_ticked {
+      for i in batch {
+        tab.click(test_tabs.in_row("Feb {i + 1}, 2027, 8:00 AM", css("input")))
+      }
+
+      tab.click("Accept selected")
+    } else {
+      tab.click("Accept {batch.size.with_noun("routine reading", "routine readings")}")
+    }
+
+    should_ask = [before, before + batch].any(accepted => {
+      batch.any(i => is_doubtful(flows[i], accepted.filter(j => j < i).map(j => flows[j])))
+    })
+
+    expect tab.is_visible("Accept anyway") == should_ask
+    expect toe.waiting_count()
+      == days.size - before.size - (if should_ask { 0 } else { batch.size })
   })
 }
