@@ -114,11 +114,107 @@ pub spec fn is_band_of(found: Band?, peers: [Sample], margin: Percent) -> Bool {
 }
 
 spec fn is_over_all(flow: Flow, peers: [Sample], margin: Percent) -> Bool {
-  every peer in peers { flow.units * 100 > peer.flow.units * (100 + margin) }
+  every peer in peers { is_over(flow, peer, margin) }
 }
 
 spec fn is_under_all(flow: Flow, peers: [Sample], margin: Percent) -> Bool {
-  every peer in peers { flow.units * 100 < peer.flow.units * (100 - margin) }
+  every peer in peers { is_under(flow, peer, margin) }
+}
+
+pub spec fn is_over(flow: Flow, peer: Sample, margin: Percent) -> Bool {
+  flow.units * 100 > peer.flow.units * (100 + margin)
+}
+
+pub spec fn is_under(flow: Flow, peer: Sample, margin: Percent) -> Bool {
+  flow.units * 100 < peer.flow.units * (100 - margin)
+}
+
+// A reading that's in its band hangs on a peer if that's the only one that keeps it there. Returns
+// that peer's position in `history`. This only marks a standing, and never changes it.
+pub fn sole_support(
+  reading: Sample,
+  standing: Standing,
+  history: [Sample],
+  tolerance: Tolerance,
+) -> Int? {
+  spec peers = history.filter(other => is_comparable(other, reading, tolerance.reach))
+
+  claim if standing.follows_from(reading.flow, peers, tolerance.margin) {
+    every position: Int {
+      (result == position)
+        == (standing is :within and is_beyond_without(position, reading, history, tolerance))
+    }
+  }
+
+  if standing is not :within { return none }
+  Tolerance { reach, margin } = tolerance
+  highest = only_position(history, other => {
+    other.is_peer_at(reading.taken_at, reading.level, reach)
+      and reading.flow.units * 100 <= other.flow.units * (100 + margin)
+  })
+
+  if highest is not none { return highest }
+  only_position(history, other => {
+    other.is_peer_at(reading.taken_at, reading.level, reach)
+      and reading.flow.units * 100 >= other.flow.units * (100 - margin)
+  })
+}
+
+// This stops at a second match, which for most readings comes early in a long history.
+fn only_position(history: [Sample], matches: fn(Sample) -> Bool) -> Int? {
+  first = try history.find_where(matches)
+  if history[first + 1..].any(matches) { none } else { first }
+}
+
+// The rule for that mark: this is one of the reading's peers, and the reading's flow is beyond the
+// margin of all the rest.
+pub spec fn is_beyond_without(
+  left_out: Int,
+  reading: Sample,
+  history: [Sample],
+  tolerance: Tolerance,
+) -> Bool {
+  Tolerance { reach, margin } = tolerance
+  is_over_rest = every i, other in history {
+    if i != left_out and is_comparable(other, reading, reach) {
+      is_over(reading.flow, other, margin)
+    }
+  }
+
+  is_under_rest = every i, other in history {
+    if i != left_out and is_comparable(other, reading, reach) {
+      is_under(reading.flow, other, margin)
+    }
+  }
+
+  history.get(left_out) is some(peer)
+    and is_comparable(peer, reading, reach)
+    and (is_over_rest or is_under_rest)
+}
+
+// Accepting other readings never marks one that's in its band and isn't marked. That's why routine
+// readings can be accepted together with no question.
+pub proof fn stays_unmarked(
+  reading: Sample,
+  before: [Sample],
+  after: [Sample],
+  tolerance: Tolerance,
+) {
+  require after.size == before.size
+  require every i, other in before {
+    if other.is_accepted { after[i] == other }
+  }
+
+  require every position: Int { not is_beyond_without(position, reading, before, tolerance) }
+  require any other in before { is_comparable(other, reading, tolerance.reach) }
+
+  claim every position: Int { not is_beyond_without(position, reading, after, tolerance) }
+
+  peer = before.find_where(other => is_comparable(other, reading, tolerance.reach)) else return
+  prove every position: Int { not is_beyond_without(position, reading, after, tolerance) } by {
+    prove not is_beyond_without(position, reading, before, tolerance)
+    prove not is_beyond_without(peer, reading, before, tolerance)
+  }
 }
 
 // A flow that's outside its band may still look ordinary, because it was normal at another level.

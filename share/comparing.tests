@@ -70,3 +70,43 @@ test "a flow doesn't look ordinary if it's in its band, or was never seen before
   expect where_ordinary(on_day(9, 200.00, each(4.50, 13.01, 1.00))) is none
   expect where_ordinary(on_day(4, 200.00, 11.50)) is none
 }
+
+// The flows are accepted a day apart with the lake at 200 m, and the reading comes after them.
+fn flow_hung_on(flow: Flow, accepted: [Flow], margin: Percent = 10) -> Flow? {
+  past = List.filled_by(accepted.size, day => on_day(day, 200.00, accepted[day]))
+  (reading, tolerance) = (on_day(99, 200.00, flow), Tolerance { margin })
+  standing = compare(reading, past, tolerance).standing
+  past[try sole_support(reading, standing, past, tolerance)].flow
+}
+
+test "a flow hangs on the highest or the lowest peer once it's past the margin of the rest" {
+  expect flow_hung_on(each(4.41, 40.00, 44.00), [4.00, 40.00, 4.00]) == 40.00
+  expect flow_hung_on(each(3.59, 0.36), [4.00, 0.40, 4.00]) == 0.40
+  expect flow_hung_on(each(3.60, 4.40), [4.00, 0.40, 40.00]) is none
+  expect flow_hung_on(4.41, [4.00, 40.00, 4.00], margin: 20) is none
+}
+
+test "a flow hangs on nothing if two peers share the end, or if it isn't in a band" {
+  expect flow_hung_on(12.50, [4.00, 12.00, 12.00]) is none
+  expect flow_hung_on(0.40, [0.40, 0.40, 4.00]) is none
+  expect flow_hung_on(each(44.01, 3.59), [4.00, 40.00, 4.00]) is none
+  expect flow_hung_on(12.00, [4.00, 40.00]) is none
+}
+
+test "a dry drain hangs on its one dry reading, unless the margin is 100%" {
+  expect flow_hung_on(0.00, [4.00, 0.00, 4.00]) == 0.00
+  expect flow_hung_on(0.00, [4.00, 0.00, 4.00], margin: 100) is none
+  expect flow_hung_on(0.01, [0.00, 0.00, 0.01], margin: 100) == 0.01
+}
+
+test "a reading that isn't a peer doesn't share the load" {
+  reading = on_day(9, 200.00, 5.40)
+  other = each(
+    on_day(8, 200.51, 5.40),
+    on_day(8, 200.00, 5.40, is_accepted: false),
+    on_day(9, 200.00, 5.40),
+    on_day(10, 200.00, 5.40),
+  )
+
+  expect sole_support(reading, :within, [other] + history, Tolerance {}) == 2
+}
