@@ -1,12 +1,16 @@
 // Scenes in which a reading is in its band only because of one other.
 import test_tabs { BrowserTab, css }
 import server/scenarios { TestClient }
+import ../share/comparing { Band }
 import ../share/units { Flow, Level }
 import ./account { engineer }
+import ./dam { set_tolerance }
+import ./drain_record
 import ./drains { add_drain }
+import ./history { Assessed }
 import ./main { play }
 import ./people { attendant }
-import ./reporting { report_on }
+import ./reporting { february, report_on }
 import ./review_queue
 import ./reviewing { give }
 import ./sample_dam { facts_in }
@@ -35,6 +39,20 @@ fn Toe.add_accepted(edit self, flow: Flow, level: Level = 200.00) {
 
 fn Toe.waiting_count(self) -> Int { @eve.send(Server.review_queue.count()) }
 
+// For each reading that's waiting, the day and the flow of the one that it hangs on.
+fn Toe.supports(self) -> List<Text> {
+  @eve.send(Server.review_queue.get()).readings.map(reading => {
+    support = reading.hangs_on else return "none"
+    day = (@rounds.find(support.round_id) else panic("it's one of the drain's")) + 1
+    expect support.taken_at == february(day)
+    "day {day}: {support.flow}"
+  })
+}
+
+fn Toe.latest(self) -> Assessed {
+  @eve.send(Server.drain_record.one(@id)).readings.last() else panic("it has been read")
+}
+
 fn accept_all(tab: BrowserTab) {
   tab.click("Select all rows shown")
   tab.click("Accept selected")
@@ -49,6 +67,45 @@ test "a flow that has tripled isn't routine because of one slip, and accepting i
     expect toe.waiting_count() == 1
     tab.click("Accept anyway")
     expect toe.waiting_count() == 0
+  })
+}
+
+test "a flow hangs on the highest reading from just past the rest's margin, as that's set now" {
+  play(() => {
+    toe = toe_with([4.00, 40.00, 4.00], waiting: [4.40, 4.41, 44.00, 44.01])
+    expect toe.supports() == ["none", "day 2: 40.00", "day 2: 40.00", "none"]
+    expect toe.latest().comparison.standing is :above
+    set_tolerance(toe.eve, 0.50, 20)
+    expect toe.supports() == ["none", "none", "day 2: 40.00", "day 2: 40.00"]
+  })
+}
+
+test "a flow hangs on the lowest reading in the same way" {
+  play(() => {
+    toe = toe_with([4.00, 0.40, 4.00], waiting: [3.60, 3.59])
+    expect toe.latest().comparison.band == Band { low: 0.36, high: 4.40 }
+    expect toe.supports() == ["none", "day 2: 0.40"]
+  })
+}
+
+test "a reading keeps its mark whatever its own verdict" {
+  play(() => {
+    toe = toe_with([4.00, 40.00, 4.00], waiting: [12.00])
+    give(toe.eve, each(:normal, :concern, :faulty), [toe.latest().facts])
+    expect toe.latest().hangs_on?.flow == 40.00
+  })
+}
+
+test "any verdict is refused if the mark has come or gone, though the standing is the same" {
+  play(() => {
+    toe = toe_with([4.00, 40.00, 4.00], waiting: [4.41])
+    (margin_seen, margin_now) = each((10, 20), (20, 10))
+    set_tolerance(toe.eve, 0.50, margin_seen)
+    seen = copy toe.latest().facts
+    set_tolerance(toe.eve, 0.50, margin_now)
+    expect toe.latest().facts.standing == seen.standing
+    expect give(toe.eve, each(:normal, :concern, :faulty), [seen]) fails e
+      and e.code == "changed_elsewhere"
   })
 }
 

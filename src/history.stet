@@ -1,12 +1,12 @@
 // A drain's readings, and how each compares. A comparison is worked out whenever it's asked for,
 // since a verdict on an earlier reading can change it.
 import fields
-import ../share/comparing
+import ../share/comparing { Standing }
 import ../share/comparing { Comparison, Sample }
 import ../share/outline
 import ../share/outline { Step }
 import ../share/terms { Verdict }
-import ../share/units { Level }
+import ../share/units { Flow, Level }
 import ./account
 import ./readings { Facts }
 import ./state { Reading, ReadingKey, Review, Round, State }
@@ -22,7 +22,11 @@ pub data Assessed {
   verdict: Verdict?,
   comparison: Comparison,
   ordinary_at: Level?,
+  hangs_on: Support?,
 }
+
+// The one reading that keeps another, of the same drain, in its band.
+pub data Support { round_id: Text, taken_at: Moment, flow: Flow }
 
 pub Assessed is fields.Fields
 
@@ -35,11 +39,49 @@ pub spec fn Assessed.is_right(self, db: State) -> Bool {
     and @verdict == db.readings.row(key)?.verdict()
     and @comparison.follows_from(reading.flow, peers_of(db, key), db.tolerance.margin)
     and comparing.is_where_ordinary(@ordinary_at, reading, @comparison.standing, history)
+    and @facts.is_hanging == (@hangs_on is not none)
+    and is_support_of(@hangs_on, db, key, @comparison.standing)
+}
+
+// It's the reading that this one hangs on, or none if there isn't one.
+spec fn is_support_of(found: Support?, db: State, key: ReadingKey, standing: Standing) -> Bool {
+  Support { round_id, taken_at, flow } = found else return not hangs_on_any(db, key, standing)
+  other = (round_id, key.1)
+  keys_of(db, key.1).has(other)
+    and does_hang_on(db, key, standing, other)
+    and (taken_at, flow) == (sample_at(db, other).taken_at, sample_at(db, other).flow)
+}
+
+spec fn hangs_on_any(db: State, key: ReadingKey, standing: Standing) -> Bool {
+  any other in keys_of(db, key.1) { does_hang_on(db, key, standing, other) }
+}
+
+// It's in its band, but would be beyond the margin of all its other peers if this one were left
+// out.
+spec fn does_hang_on(db: State, key: ReadingKey, standing: Standing, left_out: ReadingKey) -> Bool {
+  (flow, margin) = (sample_at(db, key).flow, db.tolerance.margin)
+  is_over_rest = every other in keys_of(db, key.1) {
+    if other != left_out and is_peer(db, other, key) {
+      comparing.is_over(flow, sample_at(db, other), margin)
+    }
+  }
+
+  is_under_rest = every other in keys_of(db, key.1) {
+    if other != left_out and is_peer(db, other, key) {
+      comparing.is_under(flow, sample_at(db, other), margin)
+    }
+  }
+
+  standing is :within and is_peer(db, left_out, key) and (is_over_rest or is_under_rest)
+}
+
+spec fn is_peer(db: State, other: ReadingKey, key: ReadingKey) -> Bool {
+  comparing.is_comparable(sample_at(db, other), sample_at(db, key), db.tolerance.reach)
 }
 
 // Whether these facts are all that a verdict would lock, apart from who reported the round, and
-// the reading still stands as they say. It builds the whole rows, and not a Facts, so that a field
-// which is left out of Facts is noticed.
+// the reading still stands, and is marked, as they say. It builds the whole rows, and not a Facts,
+// so that a field which is left out of Facts is noticed.
 pub spec fn are_current(facts: Facts, db: State) -> Bool {
   key = (facts.round_id, facts.drain_id)
   db.rounds.row(key.0) is some(round)
@@ -56,6 +98,7 @@ pub spec fn are_current(facts: Facts, db: State) -> Bool {
       == state.Measurement { flow: facts.flow, is_cloudy: facts.is_cloudy, note: facts.note }
     and reading.reviews.size == facts.review_count
     and facts.standing.follows_from(facts.flow, peers_of(db, key), db.tolerance.margin)
+    and facts.is_hanging == hangs_on_any(db, key, facts.standing)
 }
 
 spec fn peers_of(db: State, key: ReadingKey) -> List<Sample> {
@@ -91,6 +134,7 @@ pub type History {
   pub readonly db: read State,
   pub readonly drain_id: Text,
   pub readonly keys: List<ReadingKey>,  // oldest first
+  samples: List<Sample>,                // one for each key
   pub readonly accepted: List<Sample>,
 }
   claim is_permutation(@keys, keys_of(@db, @drain_id))
@@ -99,6 +143,7 @@ pub type History {
       sample_at(@db, @keys[j]).taken_at <= sample_at(@db, @keys[i]).taken_at
     }
   }
+  claim @samples == @keys.map(key => sample_at(@db, key))
   claim is_permutation(@accepted, samples_of(@db, @drain_id).filter(it => it.is_accepted))
 
 pub fn of(db: State, drain_id: Str) -> History {
@@ -118,6 +163,7 @@ pub fn of(db: State, drain_id: Str) -> History {
     db,
     drain_id,
     keys: by_time.map(it => copy it.1),
+    samples: by_time.map(it => it.0),
     accepted: samples.map(it => it.0).filter(it => it.is_accepted),
   }
 }
@@ -148,18 +194,26 @@ pub fn History.assess(self, key: ReadingKey) -> Assessed {
   sample = sample_of(round, reading)
   comparison = comparing.compare(sample, @accepted, @db.tolerance)
   ordinary_at = comparing.level_where_ordinary(sample, comparison.standing, @accepted)
+  hangs_on = @support(sample, comparison.standing)
   prove sample == sample_at(@db, key)
   spec history = samples_of(@db, @drain_id)
   proof comparing.same_comparison(@accepted, history, sample, @db.tolerance, comparison)
   proof comparing.same_remark(@accepted, history, sample, comparison.standing, ordinary_at)
   Assessed {
-    facts: Facts(key, round, reading, comparison.standing),
+    facts: Facts(key, round, reading, comparison.standing, hangs_on is not none),
     drain_name: @db.drains.get(key.1)?.name else panic("a reading's drain exists"),
     author: account.name_of(@db, round.author_id),
     verdict: reading.verdict(),
     comparison,
     ordinary_at,
+    hangs_on,
   }
+}
+
+fn History.support(self, sample: Sample, standing: Standing) -> Support? {
+  position = try comparing.sole_support(sample, standing, @samples, @db.tolerance)
+  Sample { taken_at, flow, .. } = @samples[position]
+  Support { round_id: @keys[position].0, taken_at, flow }
 }
 
 // The band at every level, for a reading that's taken at this time.

@@ -125,6 +125,17 @@ fn PlainDam.standing(self, peers: [Int], flow: Int) -> Standing {
   if peers.all(peer => flow * 100 < peer * (100 - @margin)) { :below } else { :within }
 }
 
+// The flow of the peer whose loss would leave this one beyond the margin of the rest.
+fn PlainDam.hangs_on(self, peers: [Int], flow: Int) -> Int? {
+  if @standing(peers, flow) is not :within { return none }
+  sorted = peers.sorted()
+  if sorted[..sorted.size - 1].all(peer => flow * 100 > peer * (100 + @margin)) {
+    return sorted.last()
+  }
+
+  if sorted[1..].all(peer => flow * 100 < peer * (100 - @margin)) { sorted.first() } else { none }
+}
+
 // Plays the verdicts in order. It's none if the drain isn't being watched.
 fn PlainDam.advice(self, place: Place) -> Text? {
   var watched = List<PlainVerdict>()
@@ -138,13 +149,15 @@ fn PlainDam.advice(self, place: Place) -> Text? {
 }
 
 // All that an engineer is shown of a reading.
-data Sight { day: Int, lake: Lake, reading: PlainReading, standing: Standing }
+data Sight { day: Int, lake: Lake, reading: PlainReading, standing: Standing, is_marked: Bool }
 
 fn PlainDam.sight(self, round_id: Str, place: Place) -> Sight? {
   round = try @rounds.first_where(it => it.id == round_id)
   reading = try round.at(place)
-  standing = @standing(@peers(round, place), reading.flow)
-  Sight { day: round.day, lake: round.lake, reading, standing }
+  peers = @peers(round, place)
+  standing = @standing(peers, reading.flow)
+  is_marked = @hangs_on(peers, reading.flow) is not none
+  Sight { day: round.day, lake: round.lake, reading, standing, is_marked }
 }
 
 // A reading as Eve last saw it, and what her page would send with a verdict.
@@ -319,6 +332,7 @@ fn Trial.expect_agreement(self) {
         reading.verdict,
         peers.size,
         @plain.standing(peers, reading.flow),
+        @plain.hangs_on(peers, reading.flow),
       )
     })
 
@@ -329,6 +343,7 @@ fn Trial.expect_agreement(self) {
         it.verdict,
         it.comparison.peer_count,
         it.comparison.standing,
+        it.hangs_on?.flow.units,
       )
     })
 

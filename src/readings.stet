@@ -19,9 +19,10 @@ pub data Facts {
   note: Note,
   review_count: Int,
   standing: Standing,
+  is_hanging: Bool,  // whether it's in its band only because of one other reading
 }
 
-pub fn Facts.new(key: ReadingKey, round: Round, reading: Reading, standing: Standing) -> Facts {
+pub fn Facts.new(key: ReadingKey, round: Round, reading: Reading, standing: Standing, is_hanging: Bool) -> Facts {
   state.Measurement { flow, is_cloudy, note } = reading.measurement
   Facts {
     round_id: key.0,
@@ -35,6 +36,7 @@ pub fn Facts.new(key: ReadingKey, round: Round, reading: Reading, standing: Stan
     note,
     review_count: reading.reviews.size,
     standing,
+    is_hanging,
   }
 }
 
