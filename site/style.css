@@ -56,6 +56,7 @@ blockquote { margin-inline: 0; padding: 0.25rem 0.75rem; border-inline-start: 3p
 .verdicts { display: grid; gap: 0.5rem; padding: 0; list-style: none }
 .verdicts li { display: grid; justify-items: start; margin: 0; overflow-wrap: anywhere }
 .verdicts .replaced .status { text-decoration: line-through }
+dialog p { white-space: pre-line } /* The question about a batch gives some readings a line each. */
 .verdict-form { gap: 0.5rem }
 .verdict-form textarea { min-height: 3.5rem }
 @media (width < 60rem) { .drain-layout { grid-template-columns: minmax(0, 1fr) } }

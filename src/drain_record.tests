@@ -242,13 +242,13 @@ test "Accept is stopped once if the reading was corrected or replaced while it w
     dam = sample_dam()
     tab = dam.eve.open_tab("/drains/{dam.weir}")
     if each(true, false) {
-      _ = amend(dam.ann, dam.latest, it => it.entries[1].flow = 3.25)
+      _ = amend(dam.ann, dam.latest, it => it.entries[1].flow = 2.60)
     } else {
-      _ = report_on(dam.ann, 11, 200.10, [(dam.weir, 3.25)])
+      _ = report_on(dam.ann, 11, 200.10, [(dam.weir, 2.60)])
     }
 
     wait(15s)
-    expect tab.is_visible("3.25 L/min, with the lake at 200.10 m")
+    expect tab.is_visible("2.60 L/min, with the lake at 200.10 m")
     tab.click("Accept as normal")
     expect tab.has_text(css("body"), "has changed since") and verdict(tab) == "Waiting for review"
     tab.click("Accept as normal")

@@ -1,6 +1,6 @@
 // Scenes in which a reading is in its band only because of one other.
 import test_tabs { BrowserTab, css }
-import server/scenarios { TestClient }
+import server/scenarios { TestClient, wait }
 import ../share/comparing { Band }
 import ../share/units { Flow, Level }
 import ./account { engineer }
@@ -8,9 +8,10 @@ import ./dam { set_tolerance }
 import ./drain_record
 import ./drains { add_drain }
 import ./history { Assessed }
+import ./logbook { choose_file }
 import ./main { play }
-import ./people { attendant }
-import ./reporting { february, report_on }
+import ./people { attendant, invited }
+import ./reporting { amend, february, report_on }
 import ./review_queue
 import ./reviewing { give }
 import ./sample_dam { facts_in }
@@ -53,6 +54,8 @@ fn Toe.latest(self) -> Assessed {
   @eve.send(Server.drain_record.one(@id)).readings.last() else panic("it has been read")
 }
 
+fn question(tab: BrowserTab) -> Text { tab.texts(css("dialog p")).join(" ") }
+
 fn accept_all(tab: BrowserTab) {
   tab.click("Select all rows shown")
   tab.click("Accept selected")
@@ -65,6 +68,7 @@ test "a flow that has tripled isn't routine because of one slip, and accepting i
     expect not tab.is_visible("Accept 1 routine reading")
     accept_all(tab)
     expect toe.waiting_count() == 1
+    expect question(tab).starts_with("It hangs on one reading, of 40.00 L/min on Feb 2, 2027.")
     tab.click("Accept anyway")
     expect toe.waiting_count() == 0
   })
@@ -75,6 +79,8 @@ test "a flow hangs on the highest reading from just past the rest's margin, as t
     toe = toe_with([4.00, 40.00, 4.00], waiting: [4.40, 4.41, 44.00, 44.01])
     expect toe.supports() == ["none", "day 2: 40.00", "day 2: 40.00", "none"]
     expect toe.latest().comparison.standing is :above
+    tab = toe.eve.open_tab("/review")
+    expect tab.is_visible("Accept 1 routine reading")
     set_tolerance(toe.eve, 0.50, 20)
     expect toe.supports() == ["none", "none", "day 2: 40.00", "day 2: 40.00"]
   })
@@ -106,6 +112,125 @@ test "any verdict is refused if the mark has come or gone, though the standing i
     expect toe.latest().facts.standing == seen.standing
     expect give(toe.eve, each(:normal, :concern, :faulty), [seen]) fails e
       and e.code == "changed_elsewhere"
+  })
+}
+
+test "a flow that rises 9% a round is routine once, and then hangs on the one before" {
+  play(() => {
+    var toe = toe_with([5.00, 5.00, 5.00], waiting: [5.45])
+    tab = toe.eve.open_tab("/review")
+    tab.click("Accept 1 routine reading")
+    toe.add(5.94)
+    wait(15s)
+    expect toe.latest().comparison.band == Band { low: 4.50, high: 5.99 }
+    expect toe.supports() == ["day 4: 5.45"]
+    expect tab.is_visible("5.94") and not tab.is_visible("Accept 1 routine reading")
+  })
+}
+
+test "only an earlier reading at a nearby level takes the mark away" {
+  play(() => {
+    var toe = toe_with([4.00, 40.00, 4.00])
+    toe.add_accepted(12.00, level: 200.51)
+    toe.add(12.00)
+    toe.add(12.00)
+    tab = toe.eve.open_tab("/drains/{toe.id}")
+    tab.click("Accept as normal")
+    tab.click("Cancel")
+    expect toe.waiting_count() == 2
+    tab.click("Accept as normal")
+    tab.click("Accept anyway")
+    toe.add(12.00)
+    expect toe.supports() == ["day 2: 40.00", "none"]
+  })
+}
+
+test "a reading that another engineer's verdict has marked isn't accepted as it was seen" {
+  play(() => {
+    toe = toe_with([4.00, 4.00, 12.00, 12.00], waiting: [12.50])
+    bo = invited("bo", :engineer).0
+    (address, button) = each(
+      ("/review", "Accept selected"),
+      ("/review", "Accept 1 routine reading"),
+      ("/drains/{toe.id}", "Accept as normal"),
+    )
+
+    tab = toe.eve.open_tab(address)
+    if button == "Accept selected" {
+      expect tab.is_visible("Accept 1 routine reading")
+      tab.click("Select all rows shown")
+      give(bo, :faulty, facts_in(bo, toe.rounds[2]))
+      wait(15s)
+      tab.click(button)
+    } else {
+      tab.set_network(:late_request(20s))
+      tab.click(button)
+      give(bo, :faulty, facts_in(bo, toe.rounds[2]))
+      wait(1m)
+    }
+
+    expect tab.has_text(css("body"), "changed since")
+    expect toe.latest().comparison.band == Band { low: 3.60, high: 13.20 }
+    expect toe.supports() == ["day 4: 12.00"]
+  })
+}
+
+test "a question about cloudy water doesn't answer for a mark that comes while it's open" {
+  play(() => {
+    toe = toe_with([4.00, 4.00, 12.00, 12.00], waiting: [12.50])
+    _ = amend(toe.ann, toe.rounds[4], it => it.entries[0].is_cloudy = true)
+    tab = toe.eve.open_tab("/drains/{toe.id}")
+    tab.click("Accept as normal")
+    give(toe.eve, :faulty, facts_in(toe.eve, toe.rounds[2]))
+    wait(15s)
+    tab.click("Accept anyway")
+    expect toe.waiting_count() == 1
+    tab.click("Accept as normal")
+    expect question(tab).starts_with(
+      "It hangs on one reading, of 12.00 L/min on Feb 4, 2027. Its water was cloudy too."
+    )
+  })
+}
+
+test "the question about a logbook names a reading that would hang on another, and that other" {
+  play(() => {
+    toe = toe_with([])
+    tab = toe.eve.open_tab("/setup")
+    rows = List.filled_by(5, i => "2027-02-0{i + 1},200,{[4, 40, 4, 4, 12][i]}")
+    choose_file(tab, "Date,Level,Toe\n{rows.join("\n")}")
+    tab.click("Copy them in")
+    accept_all(tab)
+    expect question(tab)
+      == "Toe, Feb 5, 2027: 12.00 L/min at 200.00 m, would hang on 40.00 L/min on Feb 2, 2027. Later flows like those may then count as normal."
+    tab.click("Cancel")
+    expect toe.waiting_count() == 5
+  })
+}
+
+test "every reading that would hang on another is named, after those that would be outside" {
+  play(() => {
+    creeping: List<Flow> = [5.00, 5.00, 5.00, 5.45, 5.94, 6.47, 7.05, 7.68, 8.37, 9.12]
+    tab = toe_with([], waiting: creeping + [20.00]).eve.open_tab("/review")
+    accept_all(tab)
+    expect question(tab).starts_with(
+      "Outside the band that the others would make: Toe, Feb 11, 2027: 20.00 L/min at 200.00 m. Toe, Feb 5, 2027: 5.94 L/min at 200.00 m, would hang on 5.45 L/min on Feb 4, 2027."
+    )
+    expect question(tab).split_text("would hang on").list().size == 7
+  })
+}
+
+test "a batch's question covers a reading that's marked now, and one that's outside its band now" {
+  play(() => {
+    tab = toe_with([4.00, 40.00, 4.00], waiting: [12.00, 13.00, 50.00, 51.00]).eve
+      .open_tab("/review")
+    accept_all(tab)
+    expect question(tab)
+      == [
+        "Outside their band or cloudy: 2. Hanging on one reading now: 2.",
+        "Toe, Feb 4, 2027: 12.00 L/min at 200.00 m, would hang on 40.00 L/min on Feb 2, 2027.",
+        "Toe, Feb 7, 2027: 51.00 L/min at 200.00 m, would hang on 50.00 L/min on Feb 6, 2027.",
+        "Later flows like those may then count as normal.",
+      ].join(" ")
   })
 }
 

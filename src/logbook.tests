@@ -10,7 +10,7 @@ import ./review_queue
 
 with scenarios
 
-fn choose_file(tab: BrowserTab, text: Str) {
+pub fn choose_file(tab: BrowserTab, text: Str) {
   tab.add_file("logbook.csv", "text/csv", text)
   tab.drop_files(css(".drop-zone"), ["logbook.csv"])
 }
@@ -50,7 +50,7 @@ test "the note that a logbook's rounds get doesn't stop their readings being rou
     with test_tabs {
   play(() => {
     tab = sample_dam().eve.open_tab("/setup")
-    choose_file(tab, "Date,Level,Toe\n2027-02-11,200,4")
+    choose_file(tab, "Date,Level,Toe\n2027-02-11,200,4.5")
     tab.click("Copy them in")
     expect tab.is_visible("Accept 2 routine readings")
   })

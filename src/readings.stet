@@ -22,7 +22,13 @@ pub data Facts {
   is_hanging: Bool,  // whether it's in its band only because of one other reading
 }
 
-pub fn Facts.new(key: ReadingKey, round: Round, reading: Reading, standing: Standing, is_hanging: Bool) -> Facts {
+pub fn Facts.new(
+  key: ReadingKey,
+  round: Round,
+  reading: Reading,
+  standing: Standing,
+  is_hanging: Bool,
+) -> Facts {
   state.Measurement { flow, is_cloudy, note } = reading.measurement
   Facts {
     round_id: key.0,

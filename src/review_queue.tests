@@ -32,9 +32,9 @@ test "the readings that are waiting are counted, and listed with the worst first
 test "one press accepts what's in its band, but not what's cloudy, noted or uncompared" {
   play(() => {
     dam = sample_dam()
-    cloudy = report_on(dam.ann, 11, 200.00, [(dam.toe, 4.00), (dam.weir, 2.00)])
+    cloudy = report_on(dam.ann, 11, 200.00, [(dam.toe, 4.50), (dam.weir, 2.50)])
     _ = amend(dam.ann, cloudy, it => it.entries[1].is_cloudy = true)
-    noted = report_on(dam.ann, 12, 200.00, [(dam.toe, 4.00)])
+    noted = report_on(dam.ann, 12, 200.00, [(dam.toe, 4.50)])
     _ = amend(dam.ann, noted, it => it.entries[0].note = "Wet patch")
     tab = dam.eve.open_tab("/review")
     tab.click("Accept 2 routine readings")
@@ -147,7 +147,7 @@ data Pick { is_high_lake: Bool, is_heavy: Bool, is_left_waiting: Bool }
 type Picks = List<Pick> where it.size <= 6
 
 // The pipe has one accepted reading already, of 1.00 with the lake at 210 m.
-test "an engineer is asked just if something that they accept ends up outside its band" (
+test "an engineer is asked just if something that they accept ends up outside its band or marked" (
   picks: Picks,
 ) {
   set_time_limit(3m)
@@ -171,7 +171,8 @@ test "an engineer is asked just if something that they accept ends up outside it
     accepted =
       dam.ann.send(Server.drain_record.one(dam.pipe)).readings.filter(it => it.verdict == :normal)
     expect accepted.size == 1 + all_picks.count(it => not it.is_left_waiting)
-    expect was_asked == accepted.any(it => it.comparison.standing.is_outside())
+    expect was_asked
+      == accepted.any(it => it.comparison.standing.is_outside() or it.facts.is_hanging)
   })
 }
 
@@ -212,10 +213,12 @@ test "a reading that has left its band isn't accepted on the strength of how it 
   })
 }
 
-// Its flow of 3.00 is replaced by one of 2.00, which leaves the latest reading above the band.
+// Its two highest flows are replaced by 2.00, which leaves the latest reading above the band.
 fn narrow_weirs_band(dam: SampleDam) {
-  dam.judge(report_on(dam.ann, 5, 200.00, [(dam.weir, 2.00)]), dam.weir, :normal)
-  dam.judge(dam.rounds[2], dam.weir, :faulty)
+  for i in [1, 2] {
+    dam.judge(report_on(dam.ann, 5 + i, 200.00, [(dam.weir, 2.00)]), dam.weir, :normal)
+    dam.judge(dam.rounds[i], dam.weir, :faulty)
+  }
 }
 
 test "an attendant isn't offered the screen, and is refused at its address" {

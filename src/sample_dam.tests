@@ -2,13 +2,13 @@
 //
 //   February   Lake     Toe     Weir   Pipe
 //   1          199.80    4.00    2.00          accepted
-//   2          200.00    5.00    2.00          accepted
+//   2          200.00    5.00    2.40          accepted
 //   3          200.40    4.50    3.00          accepted
 //   4          210.00   12.00    6.00   1.00   accepted
 //   10         200.10   11.00    2.50   0.80   waiting
 //
 // So on the 10th the toe drain is above its band of 3.60 to 5.50, though 11 is ordinary for a high
-// lake. The weir is in its band of 1.80 to 3.30, and the pipe has no comparison.
+// lake. The weir is in its band of 1.80 to 3.30 and isn't marked, and the pipe has no comparison.
 import test_tabs { BrowserTab, css }
 import server/scenarios { TestClient }
 import ../share/terms { Verdict }
@@ -36,7 +36,7 @@ pub fn sample_dam() -> SampleDam {
   (toe, weir, pipe) = (add_drain(eve, "Toe"), add_drain(eve, "Weir"), add_drain(eve, "Pipe"))
   ids: List<Text> = [
     report_on(ann, 1, 199.80, [(toe, 4.00), (weir, 2.00)]),
-    report_on(ann, 2, 200.00, [(toe, 5.00), (weir, 2.00)]),
+    report_on(ann, 2, 200.00, [(toe, 5.00), (weir, 2.40)]),
     report_on(ann, 3, 200.40, [(toe, 4.50), (weir, 3.00)]),
     report_on(ann, 4, 210.00, [(toe, 12.00), (weir, 6.00), (pipe, 1.00)]),
   ]

@@ -1,21 +1,24 @@
-// Readings that are accepted together can make a band that one of them is outside, though none had
-// a comparison before. A new logbook's do.
+// Readings that are accepted together are compared with each other afterward. So one that had no
+// comparison can end up outside a band, or hanging on one reading. A new logbook's do.
 import ../../share/comparing
 import ../../share/comparing { Band, Sample, Tolerance }
 import ../../src/drain_record
-import ../../src/history { Assessed }
+import ../../src/history { Assessed, Support }
 import ./level_plot { sample_of }
 
-// Returns those that have no comparison now, and would be outside their band if all were accepted,
-// with the furthest out first. Accepting only widens a band that's there already, so no other
-// reading can end up outside one.
-pub fn hidden_outliers(batch: [Assessed]) -> List<Assessed> {
-  uncompared = batch.filter(it => it.comparison.standing is :no_comparison)
+// Returns the batch's readings with the `comparison` and `hangs_on` that they'd have if all were
+// accepted. It leaves out those that are in their band and aren't marked, since they stay so.
+pub fn as_if_accepted(batch: [Assessed]) -> List<Assessed> {
+  unsettled = batch.filter(it => it.comparison.standing is not :within or it.facts.is_hanging)
   var found = List<Assessed>()
-  for drain_id in Set.of(uncompared.map(it => copy it.facts.drain_id)) {
+  for drain_id in Set.of(unsettled.map(it => copy it.facts.drain_id)) {
+    readings = unsettled.filter(it => it.facts.drain_id == drain_id)
     round_ids =
       Set.of(batch.filter(it => it.facts.drain_id == drain_id).map(it => copy it.facts.round_id))
-    if round_ids.size == 1 { continue }
+    if round_ids.size == 1 {
+      found.extend(readings)
+      continue
+    }
 
     record = await Server.drain_record.one(drain_id)
     tolerance = Tolerance { reach: record.reach, margin: record.margin }
@@ -24,13 +27,28 @@ pub fn hidden_outliers(batch: [Assessed]) -> List<Assessed> {
       is_accepted: it.verdict == :normal or round_ids.has(it.facts.round_id),
     })
 
-    for reading in uncompared.filter(it => it.facts.drain_id == drain_id) {
-      comparison = comparing.compare(sample_of(reading), afterward, tolerance)
-      if comparison.standing.is_outside() { found.push(Assessed { ..reading, comparison }) }
+    for reading in readings {
+      sample = sample_of(reading)
+      comparison = comparing.compare(sample, afterward, tolerance)
+      hangs_on = comparing.sole_support(sample, comparison.standing, afterward, tolerance)
+        .map(position => {
+          other = record.readings[position].facts
+          Support { round_id: other.round_id, taken_at: other.taken_at, flow: other.flow }
+        })
+
+      found.push(Assessed { ..reading, comparison, hangs_on })
     }
   }
 
-  found.sorted_by(it => -percent_outside(it))
+  found
+}
+
+// Of those, the ones that have no comparison now and would be outside their band, with the furthest
+// out first. Accepting only widens a band that's there already, so no other can end up outside one.
+pub fn hidden_outliers(afterward: [Assessed]) -> List<Assessed> {
+  afterward
+    .filter(it => it.facts.standing is :no_comparison and it.comparison.standing.is_outside())
+    .sorted_by(it => -percent_outside(it))
 }
 
 // As a share of the band's top, so that large and small drains can be ranked together.

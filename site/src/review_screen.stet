@@ -48,7 +48,7 @@ view ReviewScreen() at "/review" in Shell {
     <hgroup>
       <h1>"Review"</h1>
       <p>
-        "Only the readings that you accept go into a band. A routine one is in its band, ran clear and has no note on it or on its round. Open any to see it on its plot."
+        "Only the readings that you accept go into a band. A routine one is in its band, doesn't hang on one reading, ran clear and has no note on it or on its round. Open any to see it on its plot."
       </p>
     </hgroup>
     <AcceptRoutine readings={@queue.readings}/>
@@ -77,6 +77,7 @@ view ReviewScreen() at "/review" in Shell {
 
 fn is_routine(reading: Assessed) -> Bool {
   reading.comparison.standing is :within
+    and not reading.facts.is_hanging
     and not reading.facts.is_cloudy
     and reading.facts.note.is_blank()
     and written_on_round(reading.facts).is_blank()

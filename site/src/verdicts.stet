@@ -10,7 +10,7 @@ import ../../src/history { Assessed }
 import ../../src/reviewing { Note }
 import ./batch
 import ./level_plot { describe }
-import ./wording { VerdictStatus, is_worrying }
+import ./wording { VerdictStatus, describe_support, is_outside_or_cloudy, is_worrying }
 
 pub view VerdictRecord(reading: Assessed) {
   live reviews = Server.drain_record.reviews(reading.facts.round_id, reading.facts.drain_id)
@@ -70,19 +70,38 @@ pub view VerdictForm(reading: Assessed, on.set_aside: Text) {
 
 // Accepting a worrying reading would hide the next one like it, so the engineer is asked first.
 pub fn confirm_acceptance(readings: [Assessed]) -> Bool {
-  count = readings.count(is_worrying)
-  outliers = await batch.hidden_outliers(readings)
-  if count == 0 and outliers.is_empty() { return true }
+  afterward = await batch.as_if_accepted(readings)
+  warnings = [
+    count_worries(readings),
+    list_outliers(batch.hidden_outliers(afterward)),
+    list_hanging(afterward),
+  ].join("")
+  if warnings.is_empty() { return true }
   await dialog.confirm(
     "Accept {readings.size.with_noun("reading", "readings")} as normal?",
-    detail: if readings.size == 1 {
-      "It's outside its band, or its water was cloudy. Later flows like it may then count as normal."
+    detail: if readings is [only] {
+      "{worry_about(only)} Later flows like it may then count as normal."
     } else {
-      flagged = if count == 0 { "" } else { "Outside their band or cloudy: {count}. " }
-      "{flagged}{list_outliers(outliers)}Later flows like those may then count as normal."
+      "{warnings}Later flows like those may then count as normal."
     },
     accept: "Accept anyway",
   )
+}
+
+fn worry_about(reading: Assessed) -> Text {
+  support = reading.hangs_on else return "It's outside its band, or its water was cloudy."
+  cloudy = if reading.facts.is_cloudy { " Its water was cloudy too." } else { "" }
+  "It hangs on one reading, of {describe_support(support)}.{cloudy}"
+}
+
+// The table marks these.
+fn count_worries(readings: [Assessed]) -> Text {
+  (flagged, hanging) =
+    (readings.count(is_outside_or_cloudy), readings.count(it => it.facts.is_hanging))
+  var text = ""
+  if flagged > 0 { text.add("Outside their band or cloudy: {flagged}. ") }
+  if hanging > 0 { text.add("Hanging on one reading now: {hanging}. ") }
+  text
 }
 
 const most_named = 5
@@ -93,4 +112,13 @@ fn list_outliers(outliers: [Assessed]) -> Text {
   named = outliers[..min(outliers.size, most_named)].map(it => "{it.drain_name}, {describe(it)}")
   rest = if outliers.size > most_named { "; and {outliers.size - most_named} more" } else { "" }
   "Outside the band that the others would make: {named.join("; ")}{rest}. "
+}
+
+// Each gets a line of its own.
+fn list_hanging(afterward: [Assessed]) -> Text {
+  lines = afterward.sorted_by(it => (it.drain_name[..], it.facts.taken_at)).filter_map(it => {
+    "{it.drain_name}, {describe(it)}, would hang on {describe_support(try it.hangs_on)}.\n"
+  })
+
+  if lines.is_empty() { "" } else { "\n{lines.join("")}" }
 }

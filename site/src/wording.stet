@@ -4,7 +4,7 @@ import locale
 import ../../share/comparing { Band, Standing }
 import ../../share/terms { Verdict }
 import ../../share/units { LitresAMinute, Metres }
-import ../../src/history { Assessed }
+import ../../src/history { Assessed, Support }
 
 // The note on each round that comes from a logbook.
 pub const logbook_note = "Copied from a logbook."
@@ -31,7 +31,15 @@ pub table standing_label(standing: Standing) -> Str {
 pub fn verdict_label(verdict: Verdict?) -> Str { verdict?.label else "Waiting for review" }
 
 pub fn is_worrying(reading: Assessed) -> Bool {
+  is_outside_or_cloudy(reading) or reading.facts.is_hanging
+}
+
+pub fn is_outside_or_cloudy(reading: Assessed) -> Bool {
   reading.comparison.standing.is_outside() or reading.facts.is_cloudy
+}
+
+pub fn describe_support(support: Support) -> Text {
+  "{litres(support.flow)} on {locale.moment_date(support.taken_at)}"
 }
 
 // For a flow that's outside its band, but would be normal at another lake level.
