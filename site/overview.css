@@ -10,6 +10,7 @@
 .drain-card:hover { background: var(--muted) }
 .drain-card h2 a { color: inherit; text-decoration: none }
 .drain-card h2 a::after { content: ""; position: absolute; inset: 0 } /* The whole card is the link. */
+.drain-card .support a { position: relative } /* This one lies over it. */
 .drain-card :is(h2, p) { margin: 0 }
 .drain-card footer { display: flex; justify-content: space-between; margin-block-start: auto; font-size: 0.8125rem }
 .concern-note { font-size: 0.875rem }

@@ -18,9 +18,10 @@
 .dot.by-standing { --fill: var(--tone); --edge: transparent }
 .dot.by-standing.within { --fill: var(--chart-1) }
 .dot.by-standing.no_comparison { --fill: var(--background); --edge: var(--tone) }
+.ring { --fill: none; --edge: var(--warning) }
 .later { opacity: 0.3 }
 
-svg :is(.band, .nearby, .dot) { fill: var(--fill); stroke: var(--edge); vector-effect: non-scaling-stroke }
+svg :is(.band, .nearby, .dot, .ring) { fill: var(--fill); stroke: var(--edge); vector-effect: non-scaling-stroke }
 svg .dot { cursor: pointer }
 svg .dot:hover { stroke: var(--foreground); stroke-width: 3 }
 .band-bars { stroke: var(--chart-1); stroke-width: 5; stroke-linecap: round; opacity: 0.25; vector-effect: non-scaling-stroke }
@@ -30,11 +31,13 @@ svg .dot:hover { stroke: var(--foreground); stroke-width: 3 }
 .marker, .ordinary { pointer-events: none }
 .marker .halo { fill: var(--tone); opacity: 0.2 }
 .marker .core { fill: var(--tone); stroke: var(--background); stroke-width: 2 }
+.marker.hanging .halo { stroke: var(--warning); opacity: 1; fill-opacity: 0.2 }
 .ordinary { stroke: var(--tone); stroke-width: 1.5; stroke-dasharray: 5 4 }
 
 .legend { margin-block-start: 0.75rem; display: flex; flex-wrap: wrap; gap: 0.25rem 1rem; padding: 0; list-style: none; font-size: 0.8125rem; color: var(--muted-foreground) }
 .legend li { display: flex; align-items: center; gap: 0.375rem; margin: 0 }
 .swatch { width: 1rem; height: 0.75rem; background: var(--fill); border: 1px solid var(--edge) }
+.swatch.ring { width: 0.75rem; border-radius: 50% }
 .swatch.dot { width: 0.625rem; height: 0.625rem; border-radius: 50% }
 
 @media (width < 48rem) { .level-plot { --plot-height: 16rem } }

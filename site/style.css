@@ -42,6 +42,7 @@ nav .count { padding-inline: 0.4em; border-radius: 1em; background: var(--primar
 .badge.standing { color: var(--tone); background: var(--tone-soft) }
 .flags { display: inline-flex; flex-wrap: wrap; gap: 0.25rem }
 .remark { padding: 0.5rem 0.75rem; border-inline-start: 3px solid var(--tone); background: var(--tone-soft); font-size: 0.875rem }
+.remark.support { --tone: var(--warning); --tone-soft: var(--warning-soft) }
 blockquote { margin-inline: 0; padding: 0.25rem 0.75rem; border-inline-start: 3px solid var(--border); color: inherit; white-space: pre-wrap; overflow-wrap: anywhere }
 .flow-figure { color: var(--muted-foreground) }
 .flow-figure strong { font-size: 1.75rem; font-weight: 600; line-height: 1.1; color: var(--foreground) }
@@ -56,7 +57,7 @@ blockquote { margin-inline: 0; padding: 0.25rem 0.75rem; border-inline-start: 3p
 .verdicts { display: grid; gap: 0.5rem; padding: 0; list-style: none }
 .verdicts li { display: grid; justify-items: start; margin: 0; overflow-wrap: anywhere }
 .verdicts .replaced .status { text-decoration: line-through }
-dialog p { white-space: pre-line } /* The question about a batch gives some readings a line each. */
+dialog p { white-space: pre-line } /* The question about a batch gives some readings a paragraph each. */
 .verdict-form { gap: 0.5rem }
 .verdict-form textarea { min-height: 3.5rem }
 @media (width < 60rem) { .drain-layout { grid-template-columns: minmax(0, 1fr) } }

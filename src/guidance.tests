@@ -148,7 +148,8 @@ test "a round is filled in and compared with no signal, and is sent once that's 
     tab.set_network(:ok)
     wait(1m)
     tab.click("Report round")
-    expect table_rows(tab) == ["Toe | 4.00 | 3.60 to 5.50 | In its band | Waiting for review | "]
+    expect table_rows(tab)
+      == ["Toe | 4.00 | 3.60 to 5.50 | In its band Hangs on one reading | Waiting for review | "]
   })
 }
 

@@ -5,7 +5,7 @@ import ../share/comparing { Band }
 import ../share/units { Flow, Level }
 import ./account { engineer }
 import ./dam { set_tolerance }
-import ./drain_record
+import ./drain_record { place_of }
 import ./drains { add_drain }
 import ./history { Assessed }
 import ./logbook { choose_file }
@@ -14,7 +14,7 @@ import ./people { attendant, invited }
 import ./reporting { amend, february, report_on }
 import ./review_queue
 import ./reviewing { give }
-import ./sample_dam { facts_in }
+import ./sample_dam { facts_in, table_rows }
 
 with scenarios, test_tabs
 
@@ -231,6 +231,51 @@ test "a batch's question covers a reading that's marked now, and one that's outs
         "Toe, Feb 7, 2027: 51.00 L/min at 200.00 m, would hang on 50.00 L/min on Feb 6, 2027.",
         "Later flows like those may then count as normal.",
       ].join(" ")
+  })
+}
+
+test "a marked drain comes forward, and its card leads to the reading that it hangs on" {
+  play(() => {
+    toe = toe_with([4.00, 40.00, 4.00, 4.00], waiting: [12.00])
+    _ = report_on(toe.ann, 9, 200.00, [(add_drain(toe.eve, "Pipe"), 1.00)])
+    tab = toe.eve.open_tab("/")
+    expect tab.texts(css(".drain-card .badge"))
+      == ["In its band", "Hangs on one reading", "No comparison"]
+    expect tab.is_visible("Normal at this level is 3.60 to 44.00.")
+    expect tab.texts(css(".tally dd")) == ["0 drains", "0 drains", "1 drain", "1 drain"]
+    if each(true, false) { tab.click("Toe") }
+    expect tab.texts(css(".remark"))
+      == ["It's in its band only because of 40.00 L/min on Feb 2, 2027."]
+
+    tab.click("40.00 L/min on Feb 2, 2027")
+    expect tab.is_visible("40.00 L/min, with the lake at 200.00 m")
+    tab.click("Faulty")
+    tab.click("Drains")
+    expect tab.texts(css(".drain-card .badge")) == ["Above its band", "No comparison"]
+    expect tab.is_visible("Normal at this level is 3.60 to 4.40.")
+    expect tab.count(css(".support")) == 0
+  })
+}
+
+test "the mark is beside the standing in each table, in the panel and on the plots" {
+  play(() => {
+    toe = toe_with([4.00, 40.00, 4.00, 4.00], waiting: [12.00])
+    tab = toe.eve.open_tab("/")
+    for address in ["/review", "/rounds/{toe.rounds[4]}", "/drains/{toe.id}"] {
+      tab.visit(address)
+      marked = table_rows(tab).filter(row => row.contains("Hangs on one reading"))
+      expect marked.size == 1
+      expect marked[0].contains("12.00 | 3.60 to 44.00 | In its band Hangs on one reading |")
+    }
+
+    expect tab.texts(css(".reading .badge")) == ["In its band", "Hangs on one reading"]
+    expect tab.count(css(".marker.hanging")) == 3
+    expect place_of(tab, ".flow-plot .ring") == place_of(tab, ".flow-plot .core")
+    expect tab.attribute(css(".flow-plot .ring + .dot"), "data-tip")
+      == "Feb 5, 2027: 12.00 L/min at 200.00 m · Hangs on one reading"
+    tab.click("Earlier reading")
+    expect tab.texts(css(".reading .badge")) == ["In its band"]
+    expect tab.count(css(".marker.hanging")) == 0
   })
 }
 

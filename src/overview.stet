@@ -49,6 +49,13 @@ export query get(_user: User, db: State) -> Overview {
     }
   }
 
+  // Those that are marked, cloudy or being watched come next.
+  claim if succeeds {
+    every i in 1..result.cards.size {
+      if needs_a_look(result.cards[i]) { needs_a_look(result.cards[i - 1]) }
+    }
+  }
+
   every_drain = drains.all(db)
   cards = every_drain.filter(it => not it.details.is_retired).map(drain => card_for(db, drain))
 
@@ -73,15 +80,21 @@ fn card_for(db: State, drain: Drain) -> Card {
 // Lower is more urgent.
 fn urgency(card: Card) -> Int {
   claim (result <= 1) == is_outside(card)
+  claim (result <= 2) == needs_a_look(card)
 
   latest = card.latest else return 5
   match latest.comparison.standing {
     :above => 0
     :below => 1
-    _ if latest.facts.is_cloudy or card.concern is not none => 2
+    _ if latest.facts.is_hanging or latest.facts.is_cloudy or card.concern is not none => 2
     :no_comparison => 3
     :within => 4
   }
 }
 
 spec fn is_outside(card: Card) -> Bool { card.latest?.comparison.standing is some(:above | :below) }
+
+spec fn needs_a_look(card: Card) -> Bool {
+  latest = card.latest else return false
+  is_outside(card) or latest.facts.is_hanging or latest.facts.is_cloudy or card.concern is not none
+}

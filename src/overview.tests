@@ -54,7 +54,7 @@ test "an open overview follows a new round, and goes back if that's set aside as
   play(() => {
     dam = sample_dam()
     tab = dam.eve.open_tab("/")
-    newer = report_on(dam.ann, 12, 200.00, [(dam.toe, 4.00), (dam.weir, 0.50)])
+    newer = report_on(dam.ann, 12, 200.00, [(dam.toe, 4.50), (dam.weir, 0.50)])
     wait(15s)
     expect drain_names(tab) == ["Weir", "Pipe", "Toe"]
     expect tab.texts(css(".tally dd")) == ["0 drains", "1 drain", "1 drain", "1 drain"]

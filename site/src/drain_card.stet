@@ -6,7 +6,7 @@ import ../../src/overview { Card }
 import ./axis
 import ./level_plot { Chosen }
 import ./plot_parts { Shape }
-import ./wording { Flags, VerdictStatus, band_ends, figure, metres, ordinary_remark }
+import ./wording { Flags, SupportRemark, VerdictStatus, band_ends, figure, metres, ordinary_remark }
 
 pub view DrainCard(card: Card) {
   standing = card.latest?.comparison.standing else :no_comparison
@@ -24,6 +24,7 @@ pub view DrainCard(card: Card) {
       </div>
       <Thumbnail card={card} latest={latest}/>
       if ordinary_remark(latest) is some(remark) { <p class="remark">{remark}</p> }
+      <SupportRemark reading={latest}/>
       if card.concern is some(note) {
         <p class="concern-note">
           <strong>"The engineer is watching this drain."</strong> " {note}"

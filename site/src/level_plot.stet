@@ -91,7 +91,7 @@ pub view Chosen(reading: Assessed, levels: Axis, flows: Axis) {
       y2="{y}%"
     />
   }
-  <Marker x={x} y={y} standing={reading.comparison.standing}/>
+  <Marker x={x} y={y} reading={reading}/>
 }
 
 view Legend() {

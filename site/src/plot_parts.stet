@@ -1,6 +1,6 @@
 // What the plots are built from. Every place is a percentage of the plot's box, so the text and the
 // dots keep their size on any screen. Their styles are in plots.css.
-import ../../share/comparing { Standing }
+import ../../src/history { Assessed }
 import ./axis { Tick }
 
 pub view Frame(
@@ -38,8 +38,8 @@ pub view Shape(corners: Str, ...path) {
 }
 
 // The reading that a plot is about.
-pub view Marker(x: F64, y: F64, standing: Standing) {
-  <g class="marker {standing.name}">
+pub view Marker(x: F64, y: F64, reading: Assessed) {
+  <g class="marker {reading.comparison.standing.name}" class.hanging={reading.facts.is_hanging}>
     <circle class="halo" cx="{x}%" cy="{y}%" r="12"/>
     <circle class="core" cx="{x}%" cy="{y}%" r="6"/>
   </g>

@@ -5,7 +5,7 @@ import ../../share/comparing { Tolerance, fewest_peers }
 import ../../src/history { Assessed }
 import ./level_plot { describe, sample_of }
 import ./verdicts { VerdictRecord }
-import ./wording { Flags, band_ends, figure, litres, metres, ordinary_remark }
+import ./wording { Flags, SupportRemark, band_ends, figure, litres, metres, ordinary_remark }
 
 // `readings` is all of the drain's, oldest first. `on.choose` gets the id of another's round.
 pub view ReadingPanel(
@@ -50,6 +50,7 @@ pub view ReadingPanel(
     </p>
     <Flags reading={reading}/>
     <p class="explanation">{explanation(reading, tolerance)}</p>
+    <SupportRemark reading={reading}/>
     if ordinary_remark(reading) is some(remark) {
       <p class="remark {reading.comparison.standing.name}">{remark}</p>
     }

@@ -22,7 +22,7 @@ pub const comparison_columns: List<Column> = [
     "comparison.standing",
     "Standing",
     options: Standing.all.map(it => FilterOption { value: it.name, label: standing_label(it) }),
-    width: 182,
+    width: 210,
   ),
 ]
 

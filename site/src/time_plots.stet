@@ -6,7 +6,7 @@ import ./axis { Axis }
 import ./date_axis
 import ./level_plot { describe, plotted }
 import ./plot_parts { Frame, Marker, Shape }
-import ./wording { standing_label }
+import ./wording { hanging_label, standing_label }
 
 // `on.choose` gets the id of a reading's round.
 pub view TimePlots(readings: [Assessed], chosen: Assessed, on.choose: Text) {
@@ -27,21 +27,19 @@ pub view TimePlots(readings: [Assessed], chosen: Assessed, on.choose: Text) {
   >
     <Shape class="band-bars" corners={band_bars(@shown, @times, @flows)}/>
     for reading in @shown key reading.facts.round_id {
+      (x, y) = (@times.across(reading.facts.taken_at.ms()), @flows.down(reading.facts.flow.units))
+      if reading.facts.is_hanging { <circle class="ring" cx="{x}%" cy="{y}%" r="6"/> }
       <circle
         class="dot by-standing {reading.comparison.standing.name}"
-        cx="{@times.across(reading.facts.taken_at.ms())}%"
-        cy="{@flows.down(reading.facts.flow.units)}%"
+        cx="{x}%"
+        cy="{y}%"
         r="3"
         role="presentation"
-        data-tip={describe(reading)}
+        data-tip={tip(reading)}
         on.click={on.choose(reading.facts.round_id)}
       />
     }
-    <Marker
-      x={@chosen_x}
-      y={@flows.down(chosen.facts.flow.units)}
-      standing={chosen.comparison.standing}
-    />
+    <Marker x={@chosen_x} y={@flows.down(chosen.facts.flow.units)} reading={chosen}/>
   </Frame>
   <ul class="legend">
     for standing in Standing.all {
@@ -49,6 +47,7 @@ pub view TimePlots(readings: [Assessed], chosen: Assessed, on.choose: Text) {
         <span class="swatch dot by-standing {standing.name}"></span>{standing_label(standing)}
       </li>
     }
+    <li><span class="swatch ring"></span>{hanging_label}</li>
   </ul>
   <Frame
     label="Lake level over time"
@@ -58,12 +57,12 @@ pub view TimePlots(readings: [Assessed], chosen: Assessed, on.choose: Text) {
     up_title="Lake level (m)"
   >
     <Shape class="water" corners={water(@shown, @times, @levels)}/>
-    <Marker
-      x={@chosen_x}
-      y={@levels.down(chosen.facts.level.units)}
-      standing={chosen.comparison.standing}
-    />
+    <Marker x={@chosen_x} y={@levels.down(chosen.facts.level.units)} reading={chosen}/>
   </Frame>
+}
+
+fn tip(reading: Assessed) -> Text {
+  if reading.facts.is_hanging { "{describe(reading)} · {hanging_label}" } else { describe(reading) }
 }
 
 fn band_bars(readings: [Assessed], times: Axis, flows: Axis) -> Text {

@@ -82,7 +82,7 @@ pub fn confirm_acceptance(readings: [Assessed]) -> Bool {
     detail: if readings is [only] {
       "{worry_about(only)} Later flows like it may then count as normal."
     } else {
-      "{warnings}Later flows like those may then count as normal."
+      "{warnings.trim_start()}Later flows like those may then count as normal."
     },
     accept: "Accept anyway",
   )
@@ -114,11 +114,11 @@ fn list_outliers(outliers: [Assessed]) -> Text {
   "Outside the band that the others would make: {named.join("; ")}{rest}. "
 }
 
-// Each gets a line of its own.
+// Each gets a paragraph of its own.
 fn list_hanging(afterward: [Assessed]) -> Text {
   lines = afterward.sorted_by(it => (it.drain_name[..], it.facts.taken_at)).filter_map(it => {
-    "{it.drain_name}, {describe(it)}, would hang on {describe_support(try it.hangs_on)}.\n"
+    "{it.drain_name}, {describe(it)}, would hang on {describe_support(try it.hangs_on)}.\n\n"
   })
 
-  if lines.is_empty() { "" } else { "\n{lines.join("")}" }
+  if lines.is_empty() { "" } else { "\n\n{lines.join("")}" }
 }

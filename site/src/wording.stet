@@ -28,6 +28,8 @@ pub table standing_label(standing: Standing) -> Str {
   :within        => "In its band"
 }
 
+pub const hanging_label = "Hangs on one reading"
+
 pub fn verdict_label(verdict: Verdict?) -> Str { verdict?.label else "Waiting for review" }
 
 pub fn is_worrying(reading: Assessed) -> Bool {
@@ -77,10 +79,26 @@ pub view VerdictStatus(verdict: Verdict?) {
   </span>
 }
 
-// A reading's standing, and whether its water was cloudy.
+// A reading's standing, whether that hangs on one other, and whether its water was cloudy.
 pub view Flags(reading: Assessed) {
   <span class="flags">
     <StandingBadge standing={reading.comparison.standing}/>
+    if reading.facts.is_hanging {
+      <span class="badge warning">{hanging_label}</span>
+    }
     if reading.facts.is_cloudy { <CloudyBadge/> }
   </span>
+}
+
+// Leads to the reading that this one hangs on, where an engineer can set it aside.
+pub view SupportRemark(reading: Assessed) {
+  if reading.hangs_on is some(support) {
+    <p class="remark support">
+      "It's in its band only because of "
+      <a href="/drains/{reading.facts.drain_id}?round={support.round_id}">
+        {describe_support(support)}
+      </a>
+      "."
+    </p>
+  }
 }
