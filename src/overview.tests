@@ -5,7 +5,7 @@ import ./drain_record { place_of }
 import ./drains { add_drain, retire }
 import ./main { play }
 import ./people { attendant }
-import ./reporting { amend, report_on }
+import ./reporting { Sheet, amend, report_on, sheet_for }
 import ./sample_dam { sample_dam }
 
 with scenarios, test_tabs
@@ -37,6 +37,17 @@ test "each drain is shown by its latest reading, with the one that's above its b
     expect tab.attribute(css(".drain-card.above .band"), "d")
       == "M5.36,54.17 9.02,54.17 9.02,70.00 5.36,70.00Z"
     expect tab.attribute(css(".ordinary"), "x2")?.starts_with("95.5") == true
+  })
+}
+
+test "the line about the lake reads the same, however long ago it was read" {
+  play(() => {
+    dam = sample_dam()
+    sheet = sheet_for(29, 201.00, [(dam.toe, 4.00)])
+    _ = dam.ann.send(Server.reporting.report(Sheet { ..sheet, taken_at: sheet.taken_at + 1h }))
+    wait(each(0s, 5m, 48h))
+    expect dam.eve.open_tab("/").texts(css(".lake"))
+      == ["The lake stood at 201.00 m when ann read it on Mar 1, 2027, 9:00 AM."]
   })
 }
 
