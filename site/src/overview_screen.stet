@@ -1,6 +1,6 @@
 // The first screen, which shows how every drain stands at its latest reading.
 import icons { Icon }
-import widgets/relative_time { RelativeTime }
+import locale
 import ../../share/comparing { Standing }
 import ../../src/account
 import ../../src/history { Assessed }
@@ -20,9 +20,7 @@ view OverviewScreen() at "/" in Shell {
       <h1>{@dam.dam_name}</h1>
       if @latest.max_by(it => it.facts.taken_at) is some(newest) {
         <p class="lake">
-          "The lake stood at {metres(newest.facts.level)} when {newest.author} read it, "
-          <RelativeTime at={newest.facts.taken_at} is_past={true}/>
-          "."
+          "The lake stood at {metres(newest.facts.level)} when {newest.author} read it on {locale.date_time(newest.facts.taken_at)}."
         </p>
       }
     </hgroup>
