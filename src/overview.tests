@@ -32,7 +32,11 @@ test "each drain is shown by its latest reading, with the one that's above its b
     expect tab.texts(css(".tally dd")) == ["1 drain", "0 drains", "1 drain", "1 drain"]
     expect tab.count(css(".remark")) == 1 and tab.has_text(css(".remark"), "only looks ordinary")
 
-    // The small plot runs from 199.30 m to 210.50 m, and from 0 to 12 L/min.
+    expect tab.texts(css(".small-plot .axis-title")) == [
+      "Flow 0.00 to 12.00 L/min", "Lake level 199.30 m to 210.50 m",
+      "Flow 0.00 to 1.00 L/min", "Lake level 199.60 m to 210.50 m",
+      "Flow 0.00 to 6.00 L/min", "Lake level 199.30 m to 210.50 m",
+    ]
     expect place_of(tab, ".drain-card.above .core") == "7.1, 8.3"
     expect tab.attribute(css(".drain-card.above .band"), "d")
       == "M5.36,54.17 9.02,54.17 9.02,70.00 5.36,70.00Z"

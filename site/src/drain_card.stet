@@ -1,12 +1,13 @@
 // One drain on the overview.
 import widgets/relative_time { RelativeTime }
 import ../../share/comparing
+import ../../share/units { LitresAMinute, Metres }
 import ../../src/history { Assessed }
 import ../../src/overview { Card }
 import ./axis
 import ./level_plot { Chosen }
 import ./plot_parts { Shape }
-import ./wording { Flags, SupportRemark, VerdictStatus, band_ends, figure, metres, ordinary_remark }
+import ./wording { Flags, SupportRemark, VerdictStatus, band_ends, figure, litres, metres, ordinary_remark }
 
 pub view DrainCard(card: Card) {
   standing = card.latest?.comparison.standing else :no_comparison
@@ -49,7 +50,7 @@ fn basis(reading: Assessed) -> Text {
   "It has {comparison.peer_count} of the {comparing.fewest_peers} accepted readings needed near this level."
 }
 
-// The drain's plot in small, with no scales.
+// The drain's plot in small, with the range of each axis in place of its scale.
 view Thumbnail(card: Card, latest: Assessed) {
   live heights = card.steps.flat_map(it => [it.from, it.until])
     + card.recent.map(it => it.level)
@@ -59,16 +60,20 @@ view Thumbnail(card: Card, latest: Assessed) {
     card.steps.map(it => it.band.high) + card.recent.map(it => it.flow) + [latest.facts.flow]
   )
 
-  <svg class="thumbnail" role="img" aria-label="Flow against lake level">
-    <Shape class="band" corners={axis.band_path(card.steps, @levels, @flows)}/>
-    for i, sample in card.recent key i {
-      <circle
-        class="speck"
-        cx="{@levels.across(sample.level.units)}%"
-        cy="{@flows.down(sample.flow.units)}%"
-        r="1.75"
-      />
-    }
-    <Chosen reading={latest} levels={@levels} flows={@flows}/>
-  </svg>
+  <figure class="small-plot">
+    <span class="axis-title">"Flow {figure(LitresAMinute.units(@flows.low))} to {litres(LitresAMinute.units(@flows.high))}"</span>
+    <svg class="thumbnail" role="img" aria-label="Flow against lake level">
+      <Shape class="band" corners={axis.band_path(card.steps, @levels, @flows)}/>
+      for i, sample in card.recent key i {
+        <circle
+          class="speck"
+          cx="{@levels.across(sample.level.units)}%"
+          cy="{@flows.down(sample.flow.units)}%"
+          r="1.75"
+        />
+      }
+      <Chosen reading={latest} levels={@levels} flows={@flows}/>
+    </svg>
+    <span class="axis-title under">"Lake level {metres(Metres.units(@levels.low))} to {metres(Metres.units(@levels.high))}"</span>
+  </figure>
 }
