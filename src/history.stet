@@ -194,11 +194,11 @@ pub fn History.assess(self, key: ReadingKey) -> Assessed {
   sample = sample_of(round, reading)
   comparison = comparing.compare(sample, @accepted, @db.tolerance)
   ordinary_at = comparing.level_where_ordinary(sample, comparison.standing, @accepted)
-  hangs_on = @support(sample, comparison.standing)
   prove sample == sample_at(@db, key)
   spec history = samples_of(@db, @drain_id)
   proof comparing.same_comparison(@accepted, history, sample, @db.tolerance, comparison)
   proof comparing.same_remark(@accepted, history, sample, comparison.standing, ordinary_at)
+  hangs_on = @support(key, sample, comparison.standing)
   Assessed {
     facts: Facts(key, round, reading, comparison.standing, hangs_on is not none),
     drain_name: @db.drains.get(key.1)?.name else panic("a reading's drain exists"),
@@ -210,7 +210,13 @@ pub fn History.assess(self, key: ReadingKey) -> Assessed {
   }
 }
 
-fn History.support(self, sample: Sample, standing: Standing) -> Support? {
+fn History.support(self, key: ReadingKey, sample: Sample, standing: Standing) -> Support? {
+  proved require key.1 == @drain_id and sample == sample_at(@db, key)
+  proved require standing.follows_from(sample.flow, peers_of(@db, key), @db.tolerance.margin)
+  claim is_support_of(result, @db, key, standing)
+
+  proof same_standing(@db, key, @keys, standing)
+  proof same_rule(@db, key, @keys)
   position = try comparing.sole_support(sample, standing, @samples, @db.tolerance)
   Sample { taken_at, flow, .. } = @samples[position]
   Support { round_id: @keys[position].0, taken_at, flow }

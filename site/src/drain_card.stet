@@ -7,7 +7,9 @@ import ../../src/overview { Card }
 import ./axis
 import ./level_plot { Chosen }
 import ./plot_parts { Shape }
-import ./wording { Flags, SupportRemark, VerdictStatus, band_ends, figure, litres, metres, ordinary_remark }
+import ./wording {
+  Flags, SupportRemark, VerdictStatus, band_ends, figure, litres, metres, ordinary_remark,
+}
 
 pub view DrainCard(card: Card) {
   standing = card.latest?.comparison.standing else :no_comparison
@@ -61,7 +63,9 @@ view Thumbnail(card: Card, latest: Assessed) {
   )
 
   <figure class="small-plot">
-    <span class="axis-title">"Flow {figure(LitresAMinute.units(@flows.low))} to {litres(LitresAMinute.units(@flows.high))}"</span>
+    <span class="axis-title">
+      "Flow {figure(LitresAMinute.units(@flows.low))} to {litres(LitresAMinute.units(@flows.high))}"
+    </span>
     <svg class="thumbnail" role="img" aria-label="Flow against lake level">
       <Shape class="band" corners={axis.band_path(card.steps, @levels, @flows)}/>
       for i, sample in card.recent key i {
@@ -74,6 +78,8 @@ view Thumbnail(card: Card, latest: Assessed) {
       }
       <Chosen reading={latest} levels={@levels} flows={@flows}/>
     </svg>
-    <span class="axis-title under">"Lake level {metres(Metres.units(@levels.low))} to {metres(Metres.units(@levels.high))}"</span>
+    <span class="axis-title under">
+      "Lake level {metres(Metres.units(@levels.low))} to {metres(Metres.units(@levels.high))}"
+    </span>
   </figure>
 }
