@@ -247,7 +247,10 @@ test "a marked drain comes forward, and its card leads to the reading that it ha
     expect tab.texts(css(".remark"))
       == ["It's in its band only because of 40.00 L/min on Feb 2, 2027."]
 
-    tab.click("40.00 L/min on Feb 2, 2027")
+    // The card's own link covers it, so this uses a real pointer.
+    tab.point_at("40.00 L/min on Feb 2, 2027", 10.0, 10.0)
+    tab.pointer_down()
+    tab.pointer_up()
     expect tab.is_visible("40.00 L/min, with the lake at 200.00 m")
     tab.click("Faulty")
     tab.click("Drains")
@@ -264,7 +267,7 @@ test "the mark is beside the standing in each table, in the panel and on the plo
     for address in ["/review", "/rounds/{toe.rounds[4]}", "/drains/{toe.id}"] {
       tab.visit(address)
       marked = table_rows(tab).filter(row => row.contains("Hangs on one reading"))
-      expect marked.size == 1
+      expect marked.size == 1 and not tab.overflows_horizontally(css("td:has(.badge.warning)"))
       expect marked[0].contains("12.00 | 3.60 to 44.00 | In its band Hangs on one reading |")
     }
 

@@ -44,13 +44,26 @@ def flow_on(day):
     return usual * {0: 2, 1: 0}.get(day % 97, 1)
 
 
+def peers_on(day):
+    return [flow_on(it) for it in range(day) if it % 97 > 1 and abs(level_on(it) - level_on(day)) <= 50]
+
+
 def standing_on(day):
-    peers = [flow_on(it) for it in range(day) if it % 97 > 1 and abs(level_on(it) - level_on(day)) <= 50]
+    peers = peers_on(day)
     if len(peers) < 3:
         return "no comparison"
     if flow_on(day) * 100 > max(peers) * 110:
         return "above"
     return "below" if flow_on(day) * 100 < min(peers) * 90 else "within"
+
+
+def flow_hung_on(day):
+    if standing_on(day) != "within":
+        return None
+    peers = sorted(peers_on(day))
+    if flow_on(day) * 100 > peers[-2] * 110:
+        return peers[-1] / 100
+    return peers[0] / 100 if flow_on(day) * 100 < peers[1] * 90 else None
 
 
 def row_for(day, drains):
@@ -82,7 +95,10 @@ def fill():
 def check(drains):
     assert len(timed("overview", lambda: call("overview/get"))["cards"]) == DRAINS
     assert timed("rounds", lambda: call("rounds/list", query={}))["total"] == DAYS
-    assert len(timed("one drain", lambda: call("drain_record/one", id=drains[0]))["readings"]) == DAYS
+    readings = timed("one drain", lambda: call("drain_record/one", id=drains[0]))["readings"]
+    assert len(readings) == DAYS
+    hung_on = [(it.get("hangs_on") or {}).get("flow") for it in readings]
+    assert any(hung_on) and hung_on == [flow_hung_on(day) for day in range(DAYS)]
     text = timed("download", lambda: client.open(f"{URL}/readings.csv").read().decode("utf-8-sig"))
     rows = list(csv.DictReader(io.StringIO(text)))
     assert len(rows) == DRAINS * DAYS
