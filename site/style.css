@@ -48,6 +48,9 @@ blockquote { margin-inline: 0; padding: 0.25rem 0.75rem; border-inline-start: 3p
 .flow-figure { color: var(--muted-foreground) }
 .flow-figure strong { font-size: 1.75rem; font-weight: 600; line-height: 1.1; color: var(--foreground) }
 
+/* The question about a batch can name many readings. Its text scrolls, so that it opens at the worst. */
+dialog p { max-height: 60vh; overflow-y: auto; white-space: pre-line }
+
 /* A drain's plot, with the chosen reading beside it. */
 .drain-layout { display: grid; grid-template-columns: minmax(0, 1fr) 24rem; gap: 2rem; align-items: start }
 .reading { --gap: 0.75rem }
@@ -58,7 +61,6 @@ blockquote { margin-inline: 0; padding: 0.25rem 0.75rem; border-inline-start: 3p
 .verdicts { display: grid; gap: 0.5rem; padding: 0; list-style: none }
 .verdicts li { display: grid; justify-items: start; margin: 0; overflow-wrap: anywhere }
 .verdicts .replaced .status { text-decoration: line-through }
-dialog p { white-space: pre-line } /* The question about a batch gives some readings a paragraph each. */
 .verdict-form { gap: 0.5rem }
 .verdict-form textarea { min-height: 3.5rem }
 @media (width < 60rem) { .drain-layout { grid-template-columns: minmax(0, 1fr) } }
