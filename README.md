@@ -1,10 +1,12 @@
 # Seepage at This Lake Level
 
-A web app for the people who look after one dam. Attendants report each drain's flow and the lake level on their rounds. The app compares each reading with earlier ones that an engineer accepted as normal when the lake stood at the same height. So it shows which drains are above or below their band, including one whose flow looks ordinary until the low lake is taken into account.
+A web app for the people who look after one dam. Attendants report each drain's flow and the lake level on their rounds. The app compares each reading with earlier ones that an engineer accepted as normal when the lake stood at the same height. So it shows which drains are above or below their band, including one whose flow looks ordinary until the low lake is taken into account. A flow that's in its band only because of one earlier reading is marked "Hangs on one reading", and the engineer is asked before accepting it.
 
 - **Attendants** fill in a round on a phone, and see how each flow compares as they type it. They can correct a reading until it's reviewed.
 - **Engineers** see each drain's flow plotted against the lake level and over time, with its band. They accept readings, mark them as not normal or set them aside as faulty. They also set up the drains, invite people and copy in old logbooks.
 - Everyone who is signed in sees all of the dam's readings, and can download them. Visitors see nothing.
+
+**What still gets through.** Two slips alike at one lake level hold each other up, so a later flow like them isn't marked. Nor is a slow creep, in which each flow is within the margin of two earlier ones. With the usual 10%, a rise of 9% a round is marked, but one of 4% shows only on the plots.
 
 NOTES.md has the rules, and the choices that were made where the brief is silent.
 
@@ -13,7 +15,7 @@ NOTES.md has the rules, and the choices that were made where the brief is silent
 
 Open http://127.0.0.1:8081 and sign in with those, as the first engineer. Invitations are printed in the terminal. This and the tests need Node 22.15 or later.
 
-To try it with made-up readings, choose docs/example-logbook.csv under Setup, add its columns as drains, copy it in, and accept everything under Review, which will question one reading. Then report 16 L/min at the left toe drain, with the lake at 201 m.
+To try it with made-up readings, choose docs/example-logbook.csv under Setup, add its columns as drains, copy it in, and accept everything under Review, which will question one reading that would be outside its band and six that would hang on another. Then report 16 L/min at the left toe drain, with the lake at 201 m.
 
 ## What's proved, and what's tested
 **Proved of every mutation,** and also checked at every save (`State.rules` and `State.invariants` in src/state.stet):
@@ -26,17 +28,18 @@ To try it with made-up readings, choose docs/example-logbook.csv under Setup, ad
 
 **Proved of what's saved** (src/reporting.stet and src/reviewing.stet):
 - A report or a correction that goes through has saved what was filled in. Neither changes any other round, and nor does a deletion.
-- A verdict goes through only if all that it locks, and each reading's standing, is as the engineer's page says that they saw it. It's then given, with its note, to just the readings that were listed, and changes no measurement.
+- A verdict goes through only if all that it locks, and each reading's standing and whether it's marked, is as the engineer's page says that they saw it. It's then given, with its note, to just the readings that were listed, and changes no measurement.
 
 **Proved of what the server sends** for the overview, a drain, a round and the review queue (`Assessed.is_right` in src/history.stet, and the rule in share/comparing.stet):
 - Each reading has the time, level, weather, flow, cloudiness and notes that are saved.
 - A reading is compared with all of its own drain's earlier accepted readings at nearby levels, and no others, under the dam's own settings. A reading is accepted just when its latest verdict says so.
 - It has no comparison just when there are fewer than three of those. Otherwise it's above or below its band just when it's beyond all of their flows by more than the margin, and the band's ends say the same.
+- It's marked just when it's in its band, and leaving out one of those readings would put it beyond the margin of all the rest. That's the one named, with its saved flow and time.
 - A flow is said to only look ordinary just when NOTES.md says so. The level that's named is the nearest that explains it, and is never a nearby one.
-- The overview has every drain that's in use, by its newest reading that isn't faulty, and those outside their band come first. A drain's page gets each of its readings once. The queue has every reading that's waiting, or else the oldest 1,000.
+- The overview has every drain that's in use, by its newest reading that isn't faulty, and those outside their band come first, followed by those that are marked, cloudy or being watched. A drain's page gets each of its readings once. The queue has every reading that's waiting, or else the oldest 1,000.
 - At every level, the band on the overview's plots is the one that the rule gives (share/outline.stet). So is the band that's sent with the form for a round, if the round is taken after the drain's newest accepted reading.
 
-**Where the proofs stop.** They take Stet's word for its store, and for who is signed in. They're about calls that finish, and don't say that a valid request is accepted. The rules are about changes, so two readings for one minute that an earlier release saved both count until an engineer sets one aside, and two people who already share a name keep it.
+**Where the proofs stop.** They take Stet's word for its store, and for who is signed in. They're about calls that finish, and don't say that a valid request is accepted. The rules are about changes, so two readings for one minute that an earlier release saved both count until an engineer sets one aside, and two people who already share a name keep it. The question before accepting is the page's, so the server doesn't know that it was asked.
 
 **Only tested:**
 - That just the right reports, corrections, deletions and verdicts are refused. src/plain_dam.tests compares the server with a plain list, on generated steps.
@@ -44,7 +47,7 @@ To try it with made-up readings, choose docs/example-logbook.csv under Setup, ad
 - That a round lists all that it should, the counts, which drains are being watched, and the last lake level.
 - Which spellings count as the same name, and that drains' names differ.
 - Reading a logbook, that all of its rows are saved, and writing the download.
-- Everything that the page does with what it's sent. That includes what it shows and draws, the feedback on a round's form, which readings are routine, when an engineer is asked before accepting, and which facts it sends back with a verdict.
+- Everything that the page does with what it's sent. That includes what it shows and draws, the feedback on a round's form, which readings are routine, when an engineer is asked before accepting, including about a marked reading, how a batch would stand afterward, and which facts it sends back with a verdict.
 
     stet test              # the rules, and scenes in which several people use the page at once
     stet test --scripts    # also runs ten years of readings through the built server, which needs Python 3
