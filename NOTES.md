@@ -1,19 +1,7 @@
 # Notes
 
 ## Open questions for the owner
-The brief leaves these open. Each line says what the app does today.
-
-- **How near is a "nearby" lake level?** Within 0.50 m either way, ends included. An engineer can change that.
-- **How wide is the band?** It runs from the lowest to the highest of the flows that a reading is compared with, plus a margin of 10% at each end, since three readings alone would raise many false alarms. An engineer can change the margin, down to 0. A flow on the band's edge is in it.
-- **Does "earlier" mean taken earlier, or accepted earlier?** Taken earlier. So accepting last month's reading today can change how last week's compares.
-- **Can an acceptance be taken back?** An engineer can give a new verdict, which takes the reading out of the band. The reading stays locked, and the old verdict stays on record.
-- **Should slow drift be caught?** Each accepted reading near a band's edge widens the band a little, and old readings never expire. So a drain that creeps up by less than the margin, and is accepted each time, stays in its band. It shows only on the plots. A rise of 9% a round doubles a flow in nine rounds, and each of those counts as routine. The alternative is to leave a flow that's only within the margin out of the routine ones.
-- **Should the first readings at a level be checked?** They have no comparison, so a mistyped 40 among 4s is accepted with no question, and widens the band until it's set aside. The alternative is to check them against later readings too.
-- **How far apart must two readings be to count separately?** They have to be in different minutes, which is as finely as times are shown. So three readings that are a minute apart make a band, if an engineer accepts them all. The alternative is to count one for each day.
-- **Should repeats that an earlier release accepted still count?** They do, so one measurement that was accepted three times in the same minute still makes a band. They show as rows with the same time on the drain's page, and an engineer can set the extra ones aside. The alternative is for the comparison to count only one, and someone would have to say which.
-- **Should a record keep the name that its author had then?** A round or a verdict shows their name as it is now. Names that only look alike, as with a Cyrillic A for a Latin one, count as different.
-- **Which units?** Metres and litres a minute, each to two decimals. One server is for one dam.
-- **Is there one engineer?** There may be several, and one may accept a reading that they took themselves.
+There are none.
 
 ## Rules that must always hold
 **Who may do what**
@@ -38,9 +26,22 @@ The brief leaves these open. Each line says what the app does today.
 - A marked reading is never accepted without the engineer being asked.
 
 ## Other rules that a user would notice
+**Decided by the owner, where the brief is silent**
+- A lake level is nearby if it's within 0.50 m either way, ends included. An engineer can change that.
+- A band runs from the lowest to the highest of the flows that a reading is compared with, plus a margin of 10% at each end. An engineer can change the margin, down to 0. A flow on the band's edge is in it.
+- "Earlier" means taken earlier. So accepting last month's reading today can change how last week's compares.
+- A reading is never checked against later ones, and old readings never expire. Slow drift, and a slip among the first readings at a level, are left to the mark.
+- An engineer can take an acceptance back with a new verdict, which takes the reading out of the band. The reading stays locked, and the old verdict stays on record.
+- Readings in different minutes count separately, so three that are a minute apart make a band if they're all accepted.
+- Repeats in one minute that an earlier release accepted still count, until an engineer sets the extra ones aside.
+- A round or a verdict shows its author's name as it is now. Names that only look alike, as with a Cyrillic A for a Latin one, count as different.
+- The units are metres and litres a minute, each to two decimals. One server is for one dam.
+- There may be several engineers, and one may accept a reading that they took themselves.
+- A drain that's added after someone has begun a round isn't on their form. They can add its reading by correcting the round.
+
+**The rest**
 - A round's readings share its time and its lake level. When one of them gets a verdict, those lock, along with the round's weather and note. Its other readings can still be corrected.
 - A faulty reading can be reported again for the same time. It can then be accepted, or marked as not normal, only once the one that replaced it is set aside.
-- A drain that's added after someone has begun a round isn't on their form. They can add its reading by correcting the round.
 - A drain with no flow entered wasn't measured, and a dry drain is 0. A drain can't be marked cloudy or given a note without a flow. A round needs at least one flow, and a year from 1900 on.
 - The form shows a drain's band only once a flow outside it has been typed. A round that's dated back before a drain's newest accepted reading is compared only once it's reported. The form questions a lake level that's 3 m or more from the last round's, but doesn't refuse it. A round whose readings are all faulty doesn't count for that.
 - The overview goes by each drain's latest reading that isn't faulty. Drains above their band come first, then those below, then those that are marked, cloudy or being watched. A marked one still counts as in its band.
