@@ -201,7 +201,7 @@ test "the question about a logbook names a reading that would hang on another, a
     tab.click("Copy them in")
     accept_all(tab)
     expect question(tab)
-      == "Toe, Feb 5, 2027: 12.00 L/min at 200.00 m, would hang on 40.00 L/min on Feb 2, 2027. Later flows like those may then count as normal."
+      == "Hanging on one reading afterward: 1. Toe, Feb 5, 2027: 12.00 L/min at 200.00 m, would hang on 40.00 L/min on Feb 2, 2027. Later flows like those may then count as normal."
     tab.click("Cancel")
     expect toe.waiting_count() == 5
   })
@@ -213,7 +213,7 @@ test "every reading that would hang on another is named, after those that would 
     tab = toe_with([], waiting: creeping + [20.00]).eve.open_tab("/review")
     accept_all(tab)
     expect question(tab).starts_with(
-      "Outside the band that the others would make: Toe, Feb 11, 2027: 20.00 L/min at 200.00 m. Toe, Feb 5, 2027: 5.94 L/min at 200.00 m, would hang on 5.45 L/min on Feb 4, 2027."
+      "Outside the band that the others would make: Toe, Feb 11, 2027: 20.00 L/min at 200.00 m. Hanging on one reading afterward: 6. Toe, Feb 5, 2027: 5.94 L/min at 200.00 m, would hang on 5.45 L/min on Feb 4, 2027."
     )
     expect question(tab).split_text("would hang on").list().size == 7
   })
@@ -227,6 +227,7 @@ test "a batch's question covers a reading that's marked now, and one that's outs
     expect question(tab)
       == [
         "Outside their band or cloudy: 2. Hanging on one reading now: 2.",
+        "Hanging on one reading afterward: 2.",
         "Toe, Feb 4, 2027: 12.00 L/min at 200.00 m, would hang on 40.00 L/min on Feb 2, 2027.",
         "Toe, Feb 7, 2027: 51.00 L/min at 200.00 m, would hang on 50.00 L/min on Feb 6, 2027.",
         "Later flows like those may then count as normal.",

@@ -114,11 +114,12 @@ fn list_outliers(outliers: [Assessed]) -> Text {
   "Outside the band that the others would make: {named.join("; ")}{rest}. "
 }
 
-// Each gets a paragraph of its own.
+// Each gets a paragraph of its own. They're counted too, since a long list has to be scrolled.
 fn list_hanging(afterward: [Assessed]) -> Text {
   lines = afterward.sorted_by(it => (it.drain_name[..], it.facts.taken_at)).filter_map(it => {
     "{it.drain_name}, {describe(it)}, would hang on {describe_support(try it.hangs_on)}.\n\n"
   })
 
-  if lines.is_empty() { "" } else { "\n\n{lines.join("")}" }
+  if lines.is_empty() { return "" }
+  "\n\nHanging on one reading afterward: {lines.size}.\n\n{lines.join("")}"
 }
