@@ -50,7 +50,7 @@ There are none.
 - A flow "only looks ordinary" if it's outside its band but within the range of the drain's earlier accepted flows, and as much was accepted with a higher lake, or as little with a lower one.
 - A drain's plot has the band as it stood for the chosen reading. A faulty reading is left off the plots unless it's the chosen one.
 - A change to what's nearby or to the margin applies to past readings too.
-- The mark follows the verdicts and settings as they are now, whatever the reading's own verdict. So a reading can become marked after it's accepted. A flow that's exactly on the margin of the rest isn't marked, and nor is one that two equal flows hold in its band.
+- The mark follows the verdicts and settings as they are now, whatever the reading's own verdict. So a reading can become marked after it's accepted. A flow that's exactly on the margin of the rest isn't marked. If two share the highest flow, or the lowest, only one of them is left out.
 - "Hangs on one reading" is beside a saved reading's standing on every screen, and is a ring on the plots. The overview's card and the drain's page give the other reading's flow and date, as a link to it. The form for a round and the download don't have the mark.
 - A routine reading, which one press accepts, is in its band, isn't marked, ran clear and has no note on it or on its round. The note that a logbook's rounds get doesn't count, and nor does the weather.
 - An engineer is asked before accepting a reading that's outside its band, marked or cloudy, or one that the rest of a batch would put outside its band or make marked. The question names the worst five that would be outside, and then every one that would be marked, with the reading that it would hang on.

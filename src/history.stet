@@ -1,8 +1,8 @@
 // A drain's readings, and how each compares. A comparison is worked out whenever it's asked for,
 // since a verdict on an earlier reading can change it.
 import fields
-import ../share/comparing { Standing }
-import ../share/comparing { Comparison, Sample }
+import ../share/comparing
+import ../share/comparing { Comparison, Sample, Standing }
 import ../share/outline
 import ../share/outline { Step }
 import ../share/terms { Verdict }
@@ -25,10 +25,10 @@ pub data Assessed {
   hangs_on: Support?,
 }
 
+pub Assessed is fields.Fields
+
 // The one reading that keeps another, of the same drain, in its band.
 pub data Support { round_id: Text, taken_at: Moment, flow: Flow }
-
-pub Assessed is fields.Fields
 
 // Whether this is the stored reading, and has been compared by the brief's rule with all of its own
 // drain's readings and no others, under the dam's own tolerance.
