@@ -17,6 +17,7 @@ import uuid
 URL = os.environ["URL"]
 DRAINS, DAYS, MOST_READINGS, MOST_IN_REVIEW = 10, 3650, 5000, 1000
 DAYS_IN_A_LOGBOOK = MOST_READINGS // DRAINS
+SLIPS = (500, 2000)  # These days' flows are mistyped and accepted, so some later ones hang on them.
 START = datetime.datetime(2010, 1, 1, 8)
 client = urllib.request.build_opener(urllib.request.HTTPCookieProcessor(http.cookiejar.CookieJar()))
 
@@ -41,6 +42,8 @@ def level_on(day):
 
 def flow_on(day):
     usual = (level_on(day) - 19600) * (95 + day * 7 % 11) // 50
+    if day in SLIPS:
+        return usual * 10
     return usual * {0: 2, 1: 0}.get(day % 97, 1)
 
 
