@@ -1,7 +1,8 @@
 # Notes
 
 ## Open questions for the owner
-There are none.
+- **Should a baseline's first day move when an engineer in another time zone gives it a last day?** Days are in the engineer's own zone, but a last day must never clear an alarm, and starting some hours earlier or later could. So for now it keeps the moment that it began, and only its last day is in the second engineer's zone. Any other replacement is wholly in their zone.
+- **Should a verdict be refused when only the baseline's cover has changed?** For now it is, even if the standing and the mark are the same, since the question before accepting depends on it. The engineer just presses again.
 
 ## Rules that must always hold
 **Who may do what**
@@ -11,11 +12,12 @@ There are none.
 - Nobody takes a name that someone else has, even someone who has left, since a round shows its author only by name.
 - Only an engineer accepts a reading as normal, or gives any other verdict.
 - Only an engineer changes the drains, the comparison's settings or people's accounts.
+- Only an engineer changes a drain's baselines. Their record says who did what and when, and is never erased. Everyone who is signed in sees it.
 
 **Readings**
 - Once a reading has been accepted, nobody can edit or delete it, not even its author. That covers its time and its lake level. Any other verdict locks it too, so that a worrying reading can't be made to go away.
 - A verdict carries its time and the name of the engineer who gave it, and is never erased.
-- Nobody gives a verdict on a reading that has changed since they saw it. That covers all that the verdict locks, including its round's weather and note, which Review and the drain's page both show beside it. It also covers its standing and whether it's marked, which another verdict or a new setting can change.
+- Nobody gives a verdict on a reading that has changed since they saw it. That covers all that the verdict locks, including its round's weather and note, which Review and the drain's page both show beside it. It also covers its standing, whether it's marked and whether a baseline covers it, which another verdict, a new setting or a baseline can change.
 - A drain has one reading for each minute, apart from those that are set aside as faulty, so that one measurement can't make a band by itself.
 - No round is dated in the future, give or take ten minutes for a fast clock.
 
@@ -25,12 +27,20 @@ There are none.
 - A reading that's in its band is marked just when leaving out one of the readings that it's compared with would put its flow beyond the margin of all the rest, even if only two are left. It "hangs on" that one, which is the one named. The mark changes no band or standing.
 - A marked reading is never accepted without the engineer being asked.
 
+**Baselines**
+- Of the baselines in force that had begun when a reading was taken, it comes under the one with the latest first day. It's never compared with a reading from before that day.
+- If it was taken after the last day, and three or more of the readings that it could be compared with are from the baseline's days, the baseline "covers" it. With fewer, it's compared with all of those since the first day.
+- No reading from outside a baseline's days has any part in the band of a reading that it covers.
+- A reading that's outside its band under a baseline with no last day is still outside once that has a last day.
+- A baseline never clears an alarm unnoticed. If setting, replacing or withdrawing one would leave readings that are outside their band no longer outside, the engineer is asked first, and told how many. Faulty readings don't count.
+- A change is refused if the drain's baselines have changed since the engineer saw them, or if that number has.
+
 ## Other rules that a user would notice
 **Decided by the owner, where the brief is silent**
 - A lake level is nearby if it's within 0.50 m either way, ends included. An engineer can change that.
 - A band runs from the lowest to the highest of the flows that a reading is compared with, plus a margin of 10% at each end. An engineer can change the margin, down to 0. A flow on the band's edge is in it.
 - "Earlier" means taken earlier. So accepting last month's reading today can change how last week's compares.
-- A reading is never checked against later ones, and old readings never expire. Slow drift, and a slip among the first readings at a level, are left to the mark.
+- A reading is never checked against later ones, and old readings never expire unless a baseline leaves them out. A slip among the first readings at a level is left to the mark.
 - An engineer can take an acceptance back with a new verdict, which takes the reading out of the band. The reading stays locked, and the old verdict stays on record.
 - Readings in different minutes count separately, so three that are a minute apart make a band if they're all accepted.
 - Repeats in one minute that an earlier release accepted still count, until an engineer sets the extra ones aside.
@@ -39,21 +49,28 @@ There are none.
 - There may be several engineers, and one may accept a reading that they took themselves.
 - A drain that's added after someone has begun a round isn't on their form. They can add its reading by correcting the round.
 
+**Setting and showing baselines**
+- A baseline has a first day, an optional last day and a reason that isn't blank. Days are whole, in the time zone of the engineer who sets it, with both ends included. They're shown to everyone as that engineer gave them. The first can't be in the future, and the last can't be before the first.
+- A drain may have several. One with the same first day as another replaces it, and an engineer can withdraw one. Withdrawing it doesn't bring back one that it replaced.
+- Baselines apply to past readings too, on every screen and in the download.
+- The card and the drain's page give the days of the reading's baseline, and say "The baseline doesn't cover this lake level" if it's past the last day and isn't covered. A card says "Band still learning" if its reading has no baseline, or isn't past the last day of the one that it comes under.
+- The plot of flow over time shades the days of each baseline that's in force. The plots against lake level set apart the accepted readings from before the chosen reading's baseline, and those from after it unless it fails to cover that reading.
+
 **The rest**
 - A round's readings share its time and its lake level. When one of them gets a verdict, those lock, along with the round's weather and note. Its other readings can still be corrected.
 - A faulty reading can be reported again for the same time. It can then be accepted, or marked as not normal, only once the one that replaced it is set aside.
 - A drain with no flow entered wasn't measured, and a dry drain is 0. A drain can't be marked cloudy or given a note without a flow. A round needs at least one flow, and a year from 1900 on.
-- The form shows a drain's band only once a flow outside it has been typed. A round that's dated back before a drain's newest accepted reading is compared only once it's reported. The form questions a lake level that's 3 m or more from the last round's, but doesn't refuse it. A round whose readings are all faulty doesn't count for that.
+- The form shows a drain's band only once a flow outside it has been typed. A round that's dated back before a drain's newest accepted reading, or before one of its baselines began, is compared only once it's reported. The form questions a lake level that's 3 m or more from the last round's, but doesn't refuse it. A round whose readings are all faulty doesn't count for that.
 - The overview goes by each drain's latest reading that isn't faulty. Drains above their band come first, then those below, then those that are marked, cloudy or being watched. A marked one still counts as in its band.
 - The numbers on an overview's small plot are the ends of its axes, which leave some room around the readings.
 - A drain is being watched from a verdict of "not normal" until that reading gets another verdict, or an engineer goes on to accept a later one. One that they had already accepted doesn't end it. Meanwhile, the newest note from such a verdict is shown on the overview and on the form for a round.
-- A flow "only looks ordinary" if it's outside its band but within the range of the drain's earlier accepted flows, and as much was accepted with a higher lake, or as little with a lower one.
+- A flow "only looks ordinary" if it's outside its band but within the range of the drain's earlier accepted flows, and as much was accepted with a higher lake, or as little with a lower one. That draws on the same days as its band does.
 - A drain's plot has the band as it stood for the chosen reading. A faulty reading is left off the plots unless it's the chosen one.
 - A change to what's nearby or to the margin applies to past readings too.
-- The mark follows the verdicts and settings as they are now, whatever the reading's own verdict. So a reading can become marked after it's accepted. A flow that's exactly on the margin of the rest isn't marked. If two share the highest flow, or the lowest, only one of them is left out.
+- The mark follows the verdicts, settings and baselines as they are now, whatever the reading's own verdict. So a reading can become marked after it's accepted. A flow that's exactly on the margin of the rest isn't marked. If two share the highest flow, or the lowest, only one of them is left out.
 - "Hangs on one reading" is beside a saved reading's standing on every screen, and is a ring on the plots. The overview's card and the drain's page give the other reading's flow and date, as a link to it. The form for a round and the download don't have the mark.
 - A routine reading, which one press accepts, is in its band, isn't marked, ran clear and has no note on it or on its round. The note that a logbook's rounds get doesn't count, and nor does the weather.
-- An engineer is asked before accepting a reading that's outside its band, marked or cloudy, or one that the rest of a batch would put outside its band or make marked. The question names the worst five that would be outside, and then every one that would be marked, with the reading that it would hang on.
+- An engineer is asked before accepting a reading that's outside its band, marked or cloudy, or one that the rest of a batch would put outside its band or make marked. That holds even if all are routine, since a batch can bring a reading under its baseline's cover and so narrow its band. The question names the worst five that would be outside, and then every one that would be marked, with the reading that it would hang on. The question about a single covered reading says that accepting it won't widen the band at its level.
 - Review lists the oldest 1,000 readings that are waiting.
 - A drain is retired, and never deleted. No two drains have the same name, whatever its case, its spacing or any characters that can't be seen. A logbook's headings are matched in the same way.
 - A logbook has up to 5,000 readings, and is copied in whole or not at all. Its rounds are in the engineer's name, and wait for review. Its dates are year first and in the engineer's time zone, and one with no time means midnight. Its second column is the lake level, and it's refused if that has a drain's name. A number with a mark for the thousands is refused.
