@@ -1,5 +1,6 @@
 // How a reading is compared with the same drain's earlier ones. Every verdict that the app shows,
 // and every band that it draws, comes from here.
+import ./baseline { Baseline, Coverage, Stretch, days_for }
 import ./units { Flow, Level, LitresAMinute, Metres }
 
 part proofs/comparing
@@ -26,14 +27,47 @@ pub fn Standing.is_outside(self) -> Bool { self is :above | :below }
 
 pub data Comparison { standing: Standing, band: Band?, peer_count: Int }
 
-// A reading's peers are the ones that it's compared with.
-pub fn Sample.is_peer_at(self, taken_at: Moment, level: Level, reach: Reach) -> Bool {
-  @is_accepted and @taken_at < taken_at and (@level - level).abs() <= reach
+// A reading's peers are the ones that it's compared with. `days` is from `baseline.days_for`.
+pub fn Sample.is_peer_of(self, reading: Sample, days: Stretch, reach: Reach) -> Bool {
+  @is_accepted
+    and @taken_at < reading.taken_at
+    and (@level - reading.level).abs() <= reach
+    and days.has(@taken_at)
 }
 
-// The flows of the peers that a reading would have, if it were taken at this time and level.
-pub fn peer_flows(history: [Sample], taken_at: Moment, level: Level, reach: Reach) -> List<Flow> {
-  history.filter(other => other.is_peer_at(taken_at, level, reach)).map(peer => peer.flow)
+// `under` is the baseline that the reading comes under.
+pub fn coverage_of(reading: Sample, under: Baseline?, history: [Sample], reach: Reach) -> Coverage {
+  claim result == right_coverage(reading, under, history, reach)
+  claim days_for(under, result) == right_days(reading, under, history, reach)
+
+  ends_at = under?.ends_at else return :learning
+  if reading.taken_at < ends_at { return :learning }
+  days = days_for(under, :covered)
+  count = history.count(other => other.is_peer_of(reading, days, reach))
+  if count >= fewest_peers { :covered } else { :uncovered }
+}
+
+// The rule for baselines, as NOTES.md has it.
+pub spec fn right_coverage(
+  reading: Sample,
+  under: Baseline?,
+  history: [Sample],
+  reach: Reach,
+) -> Coverage {
+  own_days = Stretch { from: under?.starts_at, until: under?.ends_at }
+  own_peers = history.filter(other => is_comparable(other, reading, own_days, reach))
+  is_past = under?.ends_at is some(end) and reading.taken_at >= end
+  if not is_past { :learning } else if own_peers.size >= 3 { :covered } else { :uncovered }
+}
+
+pub spec fn right_days(
+  reading: Sample,
+  under: Baseline?,
+  history: [Sample],
+  reach: Reach,
+) -> Stretch {
+  is_uncovered = right_coverage(reading, under, history, reach) is :uncovered
+  Stretch { from: under?.starts_at, until: if is_uncovered { none } else { under?.ends_at } }
 }
 
 // The ends are rounded inward, which leaves a flow in the band just when it's within the margin.
@@ -59,8 +93,13 @@ pub fn standing_in(band: Band?, flow: Flow) -> Standing {
 }
 
 // `history` is the drain's readings, in any order. It may include this one, and later ones.
-pub fn compare(reading: Sample, history: [Sample], tolerance: Tolerance) -> Comparison {
-  spec peers = history.filter(other => is_comparable(other, reading, tolerance.reach))
+pub fn compare(
+  reading: Sample,
+  days: Stretch,
+  history: [Sample],
+  tolerance: Tolerance,
+) -> Comparison {
+  spec peers = history.filter(other => is_comparable(other, reading, days, tolerance.reach))
 
   claim result.follows_from(reading.flow, peers, tolerance.margin)
 
@@ -79,15 +118,17 @@ pub fn compare(reading: Sample, history: [Sample], tolerance: Tolerance) -> Comp
 
   claim if peers.any(peer => peer.flow == reading.flow) { result.standing is not (:above | :below) }
 
-  flows = peer_flows(history, reading.taken_at, reading.level, tolerance.reach)
+  flows =
+    history.filter(other => other.is_peer_of(reading, days, tolerance.reach)).map(peer => peer.flow)
   band = band_of(flows, tolerance.margin)
   Comparison { standing: standing_in(band, reading.flow), band, peer_count: flows.size }
 }
 
 // The brief's rule, written apart from the code so that one slip can't change both.
-pub spec fn is_comparable(other: Sample, reading: Sample, reach: Reach) -> Bool {
+pub spec fn is_comparable(other: Sample, reading: Sample, days: Stretch, reach: Reach) -> Bool {
   other.is_accepted
     and other.taken_at < reading.taken_at
+    and days.includes(other.taken_at)
     and reading.level.units - reach.units <= other.level.units <= reading.level.units + reach.units
 }
 
@@ -134,28 +175,29 @@ pub spec fn is_under(flow: Flow, peer: Sample, margin: Percent) -> Bool {
 pub fn sole_support(
   reading: Sample,
   standing: Standing,
+  days: Stretch,
   history: [Sample],
   tolerance: Tolerance,
 ) -> Int? {
-  spec peers = history.filter(other => is_comparable(other, reading, tolerance.reach))
+  spec peers = history.filter(other => is_comparable(other, reading, days, tolerance.reach))
 
   claim if standing.follows_from(reading.flow, peers, tolerance.margin) {
     every position: Int {
       (result == position)
-        == (standing is :within and is_beyond_without(position, reading, history, tolerance))
+        == (standing is :within and is_beyond_without(position, reading, days, history, tolerance))
     }
   }
 
   if standing is not :within { return none }
   Tolerance { reach, margin } = tolerance
   highest = only_position(history, other => {
-    other.is_peer_at(reading.taken_at, reading.level, reach)
+    other.is_peer_of(reading, days, reach)
       and reading.flow.units * 100 <= other.flow.units * (100 + margin)
   })
 
   if highest is not none { return highest }
   only_position(history, other => {
-    other.is_peer_at(reading.taken_at, reading.level, reach)
+    other.is_peer_of(reading, days, reach)
       and reading.flow.units * 100 >= other.flow.units * (100 - margin)
   })
 }
@@ -171,24 +213,25 @@ fn only_position(history: [Sample], matches: fn(Sample) -> Bool) -> Int? {
 pub spec fn is_beyond_without(
   left_out: Int,
   reading: Sample,
+  days: Stretch,
   history: [Sample],
   tolerance: Tolerance,
 ) -> Bool {
   Tolerance { reach, margin } = tolerance
   is_over_rest = every i, other in history {
-    if i != left_out and is_comparable(other, reading, reach) {
+    if i != left_out and is_comparable(other, reading, days, reach) {
       is_over(reading.flow, other, margin)
     }
   }
 
   is_under_rest = every i, other in history {
-    if i != left_out and is_comparable(other, reading, reach) {
+    if i != left_out and is_comparable(other, reading, days, reach) {
       is_under(reading.flow, other, margin)
     }
   }
 
   history.get(left_out) is some(peer)
-    and is_comparable(peer, reading, reach)
+    and is_comparable(peer, reading, days, reach)
     and (is_over_rest or is_under_rest)
 }
 
@@ -196,6 +239,7 @@ pub spec fn is_beyond_without(
 // readings can be accepted together with no question.
 pub proof fn stays_unmarked(
   reading: Sample,
+  days: Stretch,
   before: [Sample],
   after: [Sample],
   tolerance: Tolerance,
@@ -205,26 +249,41 @@ pub proof fn stays_unmarked(
     if other.is_accepted { after[i] == other }
   }
 
-  require every position: Int { not is_beyond_without(position, reading, before, tolerance) }
-  require any other in before { is_comparable(other, reading, tolerance.reach) }
+  require every position: Int {
+    not is_beyond_without(position, reading, days, before, tolerance)
+  }
 
-  claim every position: Int { not is_beyond_without(position, reading, after, tolerance) }
+  require any other in before { is_comparable(other, reading, days, tolerance.reach) }
 
-  peer = before.find_where(other => is_comparable(other, reading, tolerance.reach)) else return
-  prove every position: Int { not is_beyond_without(position, reading, after, tolerance) } by {
-    prove not is_beyond_without(position, reading, before, tolerance)
-    prove not is_beyond_without(peer, reading, before, tolerance)
+  claim every position: Int {
+    not is_beyond_without(position, reading, days, after, tolerance)
+  }
+
+  peer =
+    before.find_where(other => is_comparable(other, reading, days, tolerance.reach)) else return
+  prove every position: Int {
+    not is_beyond_without(position, reading, days, after, tolerance)
+  } by {
+    prove not is_beyond_without(position, reading, days, before, tolerance)
+    prove not is_beyond_without(peer, reading, days, before, tolerance)
   }
 }
 
 // A flow that's outside its band may still look ordinary, because it was normal at another level.
 // Returns the nearest such level: a higher lake for too much flow, and a lower one for too little.
 // This only explains a standing, and never changes it.
-pub fn level_where_ordinary(reading: Sample, standing: Standing, history: [Sample]) -> Level? {
-  claim is_where_ordinary(result, reading, standing, history)
+pub fn level_where_ordinary(
+  reading: Sample,
+  standing: Standing,
+  days: Stretch,
+  history: [Sample],
+) -> Level? {
+  claim is_where_ordinary(result, reading, standing, days, history)
 
   if not standing.is_outside() { return none }
-  earlier = history.filter(other => other.is_accepted and other.taken_at < reading.taken_at)
+  earlier = history.filter(
+    other => other.is_accepted and other.taken_at < reading.taken_at and days.has(other.taken_at)
+  )
   is_in_range = earlier.any(other => other.flow <= reading.flow)
     and earlier.any(other => other.flow >= reading.flow)
   if not is_in_range { return none }
@@ -243,9 +302,14 @@ pub spec fn is_where_ordinary(
   found: Level?,
   reading: Sample,
   standing: Standing,
+  days: Stretch,
   history: [Sample],
 ) -> Bool {
-  known = history.filter(other => other.is_accepted and other.taken_at < reading.taken_at)
+  known = history.filter(
+    other => other.is_accepted
+      and other.taken_at < reading.taken_at
+      and days.includes(other.taken_at)
+  )
   looks_ordinary = (any other in known { other.flow <= reading.flow })
     and (any other in known { other.flow >= reading.flow })
     and (any other in known { explains(other, reading, standing) })
@@ -273,9 +337,14 @@ spec fn distance(a: Level, b: Level) -> Int { max(a.units - b.units, b.units - a
 
 // The remark never contradicts the band by saying that the flow was normal at a nearby level. And a
 // flow that's over every accepted one, or under every one, is never said to look ordinary.
-pub proof fn remark_never_misleads(reading: Sample, history: [Sample], tolerance: Tolerance) {
-  claim if compare(reading, history, tolerance) returns comparison
-      and level_where_ordinary(reading, comparison.standing, history) returns some(level) {
+pub proof fn remark_never_misleads(
+  reading: Sample,
+  days: Stretch,
+  history: [Sample],
+  tolerance: Tolerance,
+) {
+  claim if compare(reading, days, history, tolerance) returns comparison
+      and level_where_ordinary(reading, comparison.standing, days, history) returns some(level) {
     distance(level, reading.level) > tolerance.reach.units
       and (any other in history { other.is_accepted and other.flow >= reading.flow })
       and (any other in history { other.is_accepted and other.flow <= reading.flow })

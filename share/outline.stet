@@ -1,5 +1,6 @@
 // A drain's band across every lake level, for drawing. It's a staircase and not a fitted curve, so
 // a reading is drawn inside the band just when comparing.stet says that it's in it.
+import ./baseline { Stretch }
 import ./comparing
 import ./comparing { Band, Percent, Reach, Sample, Tolerance }
 import ./units { Flow, Level, Metres }
@@ -42,7 +43,7 @@ pub spec fn is_outline_of(
 
 spec fn peers_at(history: [Sample], taken_at: Moment, level: Level, reach: Reach) -> List<Sample> {
   reading = Sample { taken_at, level, flow: 0, is_accepted: false }
-  history.filter(other => comparing.is_comparable(other, reading, reach))
+  history.filter(other => comparing.is_comparable(other, reading, Stretch {}, reach))
 }
 
 spec fn has_band_of(outline: [Step], level: Level, peers: [Sample], margin: Percent) -> Bool {

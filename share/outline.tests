@@ -31,6 +31,7 @@ test "at every level, the band that's drawn is the one that a reading is compare
   for centimetres in -15..=30 {
     reading = on_day(day, Metres.units(centimetres), 0)
     expect outline.count(step => step.from <= reading.level < step.until) <= 1
-    expect band_at(outline, reading.level) == comparing.compare(reading, history, tolerance).band
+    expect band_at(outline, reading.level)
+      == comparing.compare(reading, Stretch {}, history, tolerance).band
   }
 }

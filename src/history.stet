@@ -1,6 +1,7 @@
 // A drain's readings, and how each compares. A comparison is worked out whenever it's asked for,
 // since a verdict on an earlier reading can change it.
 import fields
+import ../share/baseline { Stretch }
 import ../share/comparing
 import ../share/comparing { Comparison, Sample, Standing }
 import ../share/outline
@@ -38,7 +39,13 @@ pub spec fn Assessed.is_right(self, db: State) -> Bool {
   are_current(@facts, db)
     and @verdict == db.readings.row(key)?.verdict()
     and @comparison.follows_from(reading.flow, peers_of(db, key), db.tolerance.margin)
-    and comparing.is_where_ordinary(@ordinary_at, reading, @comparison.standing, history)
+    and comparing.is_where_ordinary(
+      @ordinary_at,
+      reading,
+      @comparison.standing,
+      days_at(db, key),
+      history,
+    )
     and @facts.is_hanging == (@hangs_on is not none)
     and is_support_of(@hangs_on, db, key, @comparison.standing)
 }
@@ -76,7 +83,12 @@ spec fn does_hang_on(db: State, key: ReadingKey, standing: Standing, left_out: R
 }
 
 spec fn is_peer(db: State, other: ReadingKey, key: ReadingKey) -> Bool {
-  comparing.is_comparable(sample_at(db, other), sample_at(db, key), db.tolerance.reach)
+  comparing.is_comparable(
+    sample_at(db, other),
+    sample_at(db, key),
+    days_at(db, key),
+    db.tolerance.reach,
+  )
 }
 
 // Whether these facts are all that a verdict would lock, apart from who reported the round, and
@@ -103,8 +115,12 @@ pub spec fn are_current(facts: Facts, db: State) -> Bool {
 
 spec fn peers_of(db: State, key: ReadingKey) -> List<Sample> {
   reading = sample_at(db, key)
-  samples_of(db, key.1).filter(other => comparing.is_comparable(other, reading, db.tolerance.reach))
+  samples_of(db, key.1)
+    .filter(other => comparing.is_comparable(other, reading, days_at(db, key), db.tolerance.reach))
 }
+
+// The days that a reading's band draws on.
+spec fn days_at(_db: State, _key: ReadingKey) -> Stretch { Stretch {} }
 
 pub spec fn Assessed.key(self) -> ReadingKey { (@facts.round_id, @facts.drain_id) }
 
@@ -192,13 +208,14 @@ pub fn History.assess(self, key: ReadingKey) -> Assessed {
 
   (round, reading) = (round_of(@db, key), reading_at(@db, key))
   sample = sample_of(round, reading)
-  comparison = comparing.compare(sample, @accepted, @db.tolerance)
-  ordinary_at = comparing.level_where_ordinary(sample, comparison.standing, @accepted)
+  days = Stretch {}
+  comparison = comparing.compare(sample, days, @accepted, @db.tolerance)
+  ordinary_at = comparing.level_where_ordinary(sample, comparison.standing, days, @accepted)
   prove sample == sample_at(@db, key)
   spec history = samples_of(@db, @drain_id)
-  proof comparing.same_comparison(@accepted, history, sample, @db.tolerance, comparison)
-  proof comparing.same_remark(@accepted, history, sample, comparison.standing, ordinary_at)
-  hangs_on = @support(key, sample, comparison.standing)
+  proof comparing.same_comparison(@accepted, history, sample, days, @db.tolerance, comparison)
+  proof comparing.same_remark(@accepted, history, sample, days, comparison.standing, ordinary_at)
+  hangs_on = @support(key, sample, comparison.standing, days)
   Assessed {
     facts: Facts(key, round, reading, comparison.standing, hangs_on is not none),
     drain_name: @db.drains.get(key.1)?.name else panic("a reading's drain exists"),
@@ -210,14 +227,20 @@ pub fn History.assess(self, key: ReadingKey) -> Assessed {
   }
 }
 
-fn History.support(self, key: ReadingKey, sample: Sample, standing: Standing) -> Support? {
-  proved require key.1 == @drain_id and sample == sample_at(@db, key)
+fn History.support(
+  self,
+  key: ReadingKey,
+  sample: Sample,
+  standing: Standing,
+  days: Stretch,
+) -> Support? {
+  proved require key.1 == @drain_id and sample == sample_at(@db, key) and days == days_at(@db, key)
   proved require standing.follows_from(sample.flow, peers_of(@db, key), @db.tolerance.margin)
   claim is_support_of(result, @db, key, standing)
 
   proof same_standing(@db, key, @keys, standing)
   proof same_rule(@db, key, @keys)
-  position = try comparing.sole_support(sample, standing, @samples, @db.tolerance)
+  position = try comparing.sole_support(sample, standing, days, @samples, @db.tolerance)
   Sample { taken_at, flow, .. } = @samples[position]
   Support { round_id: @keys[position].0, taken_at, flow }
 }

@@ -6,13 +6,14 @@ pub proof fn same_comparison(
   accepted: [Sample],
   history: [Sample],
   reading: Sample,
+  days: Stretch,
   tolerance: Tolerance,
   comparison: Comparison,
 ) {
   require is_permutation(accepted, history.filter(it => it.is_accepted))
 
-  spec some_peers = accepted.filter(other => is_comparable(other, reading, tolerance.reach))
-  spec peers = history.filter(other => is_comparable(other, reading, tolerance.reach))
+  spec some_peers = accepted.filter(other => is_comparable(other, reading, days, tolerance.reach))
+  spec peers = history.filter(other => is_comparable(other, reading, days, tolerance.reach))
 
   require comparison.follows_from(reading.flow, some_peers, tolerance.margin)
 
@@ -21,12 +22,12 @@ pub proof fn same_comparison(
   permutation_filter(
     accepted,
     history.filter(it => it.is_accepted),
-    other => is_comparable(other, reading, tolerance.reach),
+    other => is_comparable(other, reading, days, tolerance.reach),
   )
   filter_twice(
     history,
     it => it.is_accepted,
-    other => is_comparable(other, reading, tolerance.reach),
+    other => is_comparable(other, reading, days, tolerance.reach),
   )
   prove is_permutation(some_peers, peers)
   prove some_peers.size == peers.size
@@ -44,12 +45,13 @@ pub proof fn same_remark(
   accepted: [Sample],
   history: [Sample],
   reading: Sample,
+  days: Stretch,
   standing: Standing,
   found: Level?,
 ) {
   require is_permutation(accepted, history.filter(it => it.is_accepted))
-  require is_where_ordinary(found, reading, standing, accepted)
-  claim is_where_ordinary(found, reading, standing, history)
+  require is_where_ordinary(found, reading, standing, days, accepted)
+  claim is_where_ordinary(found, reading, standing, days, history)
 }
 
 proof fn filter_twice(history: [Sample], wide: fn(Sample) -> Bool, narrow: fn(Sample) -> Bool) {

@@ -1,5 +1,6 @@
 // Readings that are accepted together are compared with each other afterward. So one that had no
 // comparison can end up outside a band, or hanging on one reading. A new logbook's do.
+import ../../share/baseline { Stretch }
 import ../../share/comparing
 import ../../share/comparing { Band, Sample, Tolerance }
 import ../../src/drain_record
@@ -29,8 +30,14 @@ pub fn as_if_accepted(batch: [Assessed]) -> List<Assessed> {
 
     for reading in readings {
       sample = sample_of(reading)
-      comparison = comparing.compare(sample, afterward, tolerance)
-      hangs_on = comparing.sole_support(sample, comparison.standing, afterward, tolerance)
+      comparison = comparing.compare(sample, Stretch {}, afterward, tolerance)
+      hangs_on = comparing.sole_support(
+        sample,
+        comparison.standing,
+        Stretch {},
+        afterward,
+        tolerance,
+      )
         .map(position => {
           other = record.readings[position].facts
           Support { round_id: other.round_id, taken_at: other.taken_at, flow: other.flow }

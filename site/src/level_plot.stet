@@ -1,5 +1,6 @@
 // A drain's flow against the lake level, with the band as it stood for one chosen reading.
 import locale
+import ../../share/baseline { Stretch }
 import ../../share/comparing { Sample, Tolerance }
 import ../../share/outline
 import ../../src/history { Assessed }
@@ -41,8 +42,7 @@ pub view LevelPlot(readings: [Assessed], chosen: Assessed, tolerance: Tolerance,
       facts = reading.facts
       <circle
         class="dot {dot_kind(reading)}"
-        class.peer={sample_of(reading)
-          .is_peer_at(chosen.facts.taken_at, chosen.facts.level, tolerance.reach)}
+        class.peer={sample_of(reading).is_peer_of(sample_of(chosen), Stretch {}, tolerance.reach)}
         class.later={facts.taken_at > chosen.facts.taken_at}
         cx="{@levels.across(facts.level.units)}%"
         cy="{@flows.down(facts.flow.units)}%"

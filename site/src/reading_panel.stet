@@ -1,6 +1,7 @@
 // One reading, and why it stands as it does.
 import icons { Icon }
 import locale
+import ../../share/baseline { Stretch }
 import ../../share/comparing { Tolerance, fewest_peers }
 import ../../src/history { Assessed }
 import ./level_plot { describe, sample_of }
@@ -18,7 +19,7 @@ pub view ReadingPanel(
   live facts = reading.facts
   live position = readings.find_where(it => it.facts.round_id == @facts.round_id) else 0
   live peers =
-    readings.filter(it => sample_of(it).is_peer_at(@facts.taken_at, @facts.level, tolerance.reach))
+    readings.filter(it => sample_of(it).is_peer_of(sample_of(reading), Stretch {}, tolerance.reach))
 
   <aside class="card stack reading" aria-label="The chosen reading">
     <header class="row">

@@ -26,7 +26,8 @@ proof fn lists_the_drain(db: State, drain_id: Str, keys: [ReadingKey]) {
 proof fn same_standing(db: State, key: ReadingKey, keys: [ReadingKey], standing: Standing) {
   spec reading = sample_at(db, key)
   spec samples = keys.map(it => sample_at(db, it))
-  spec peers = samples.filter(it => comparing.is_comparable(it, reading, db.tolerance.reach))
+  spec peers =
+    samples.filter(it => comparing.is_comparable(it, reading, days_at(db, key), db.tolerance.reach))
 
   require is_permutation(keys, keys_of(db, key.1))
   require standing.follows_from(reading.flow, peers_of(db, key), db.tolerance.margin)
@@ -37,7 +38,7 @@ proof fn same_standing(db: State, key: ReadingKey, keys: [ReadingKey], standing:
   permutation_filter(
     samples,
     samples_of(db, key.1),
-    it => comparing.is_comparable(it, reading, db.tolerance.reach),
+    it => comparing.is_comparable(it, reading, days_at(db, key), db.tolerance.reach),
   )
   prove is_permutation(peers, peers_of(db, key))
 }
@@ -49,7 +50,7 @@ proof fn same_rule(db: State, key: ReadingKey, keys: [ReadingKey]) {
   require is_permutation(keys, keys_of(db, key.1))
 
   claim every i, other in keys {
-    comparing.is_beyond_without(i, sample_at(db, key), samples, db.tolerance)
+    comparing.is_beyond_without(i, sample_at(db, key), days_at(db, key), samples, db.tolerance)
       == does_hang_on(db, key, :within, other)
   }
 
