@@ -41,3 +41,11 @@ pub fn days_for(baseline: Baseline?, coverage: Coverage) -> Stretch {
   Baseline { starts_at, ends_at, .. } = baseline else return Stretch {}
   Stretch { from: starts_at, until: if coverage is :uncovered { none } else { ends_at } }
 }
+
+// A baseline that's given a last day still starts when it did, even if this engineer's clock is in
+// another zone. Otherwise a reading could join it or leave it, which might clear an alarm.
+pub fn replacing(in_force: [Baseline], chosen: Baseline) -> Baseline {
+  replaced = in_force.first_where(it => it.first_day == chosen.first_day) else return chosen
+  is_given_last_day = replaced.last_day is none and chosen.last_day is not none
+  if is_given_last_day { Baseline { ..chosen, starts_at: replaced.starts_at } } else { chosen }
+}

@@ -17,7 +17,7 @@ import ./reset
 test "each route is kept to those who may use it" with scenarios {
   set_time_limit(5m)
   access_test.run(play_with_drains, set_up_users, [
-    :shared("/_calls/reset/*"),
+    :shared("/_calls/reset/*"), :shared("/_calls/baselines/record"),
     :shared("/_calls/rounds/*"), :shared("/_calls/guidance/*"), :shared("/_calls/dam/settings"),
     :shared("/_calls/drain_record/*"), :shared("/_calls/overview/*"),
     :shared("/_calls/review_queue/count"), :shared("/readings.csv"), :shared("/_calls/drains/list"),
@@ -99,6 +99,7 @@ fn set_up_users(name: Str) -> Customer {
     people: [user],
     staff: [copy first],
     staff_only: [
+      "/_calls/baselines/* except /_calls/baselines/record",
       "/_calls/dam/update",
       "/_calls/logbook/*",
       "/_calls/people/*",

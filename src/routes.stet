@@ -3,6 +3,7 @@ import server/backend
 import server/http
 import ./account
 import ./account_mail
+import ./baselines
 import ./dam
 import ./drain_record
 import ./drains
@@ -31,6 +32,7 @@ const verdict_limits = http.Options { max_body: 8_000_000 }
 // A file's add_routes serves its queries and mutations.
 pub fn add(edit router: backend.Router) {
   account.add_routes(edit router)
+  baselines.add_routes(edit router)
   dam.add_routes(edit router)
   drain_record.add_routes(edit router)
   drains.add_routes(edit router)

@@ -56,6 +56,15 @@ pub fn are_verdicts_on_record(before: State, after: State, user_id: Str, now: Mo
   })
 }
 
+pub fn are_baselines_on_record(before: State, after: State, user_id: Str, now: Moment) -> Bool {
+  after.baselines.all_changes(before.baselines, (_, old_changes, new_changes) => {
+    (earlier, current) = (old_changes else [], new_changes else [])
+    earlier.size <= current.size
+      and current[..earlier.size] == earlier
+      and current[earlier.size..].all(it => it.engineer_id == user_id and it.made_at == now)
+  })
+}
+
 // A reading's time and lake level are in its round, so that has to be locked along with it.
 pub fn do_reviewed_readings_stay(before: State, after: State) -> Bool {
   same_measurements = after.readings.all_changes(before.readings, (_, old_reading, new_reading) => {

@@ -1,8 +1,10 @@
 // What the server saves, and the rules that it follows. Rows are held in memory, and each change is
 // synced to a log on disk before the reply is sent.
+import time { Date }
 import server/members
 import server/saved_state
 import server/store
+import ../share/baseline { Baseline }
 import ../share/comparing { Tolerance }
 import ../share/terms { Verdict, Weather }
 import ../share/units { Flow, Level }
@@ -82,6 +84,38 @@ pub ReadingIndexes is store.Indexes<ReadingKey, Reading> {
   }
 }
 
+// A drain's baselines are told apart by their first days.
+pub type BaselineAction = set(baseline: Baseline, reason: Text) | withdraw(first_day: Date)
+
+pub data BaselineChange { action: BaselineAction, engineer_id: Text, made_at: Moment }
+
+pub fn BaselineChange.first_day(self) -> Date {
+  match @action {
+    :set(baseline, _) => baseline.first_day
+    :withdraw(first_day) => first_day
+  }
+}
+
+// The baselines that these changes leave in force.
+pub fn in_force_after(changes: [BaselineChange]) -> List<Baseline> {
+  // The claims and the code both call this, so only this claim would notice a mistake in it.
+  claim every baseline: Baseline {
+    result.has(baseline) == any i, change in changes {
+      change.action is :set(chosen, _)
+        and chosen == baseline
+        and every j in i + 1..changes.size { changes[j].first_day() != baseline.first_day }
+    }
+  }
+
+  var in_force = List<Baseline>()
+  for change in changes {
+    in_force.retain(it => it.first_day != change.first_day())
+    if change.action is :set(baseline, _) { in_force.push(baseline) }
+  }
+
+  in_force
+}
+
 // Everyone who is signed in may see all of these rows.
 pub type State {
   pub dam_name: Name = "Our dam",
@@ -92,9 +126,20 @@ pub type State {
   pub drains: store.Table<Text, Drain> = store.Table(),  // by id, in the order that they were added
   pub rounds: store.Table<Text, Round, store.InMemory, RoundIndexes> = store.Table(),  // by id
   pub readings: store.Table<ReadingKey, Reading, store.InMemory, ReadingIndexes> = store.Table(),
+
+  // By drain id, in the order that the changes were made.
+  pub baselines: store.Table<Text, List<BaselineChange>> = store.Table(),
 }
 
 pub State is store.Tables
+
+pub fn State.baseline_changes(self, drain_id: Str) -> List<BaselineChange> {
+  @baselines.get(drain_id) else []
+}
+
+pub fn State.baselines_in_force(self, drain_id: Str) -> List<Baseline> {
+  in_force_after(@baseline_changes(drain_id))
+}
 
 pub const database = saved_state.Database<State>.new()
 
@@ -116,7 +161,7 @@ pub State is saved_state.Stored {
   // saved. Each `proved require` has the prover show that no mutation can break its rule.
   fn rules(before: State, after: State, edit tx: saved_state.Tx) {
     // A new table won't compile until it's listed here.
-    State { dam_name, tolerance, names, drains, rounds, readings } = after
+    State { dam_name, tolerance, names, drains, rounds, readings, baselines } = after
     is_engineer = tx.role >= Role.engineer.rank()
 
     only_own_name = names.all_changes(before.names, (member_id, _, _) => member_id == tx.user_id)
@@ -173,6 +218,16 @@ pub State is saved_state.Stored {
     no_repeats = rules.add_no_repeats(before, after)
     kept_single = tx.keeps_rule("a drain has one reading for each time", no_repeats)
     proved require kept_single
+
+    same_baselines = baselines.all_changes(before.baselines, (_, _, _) => false)
+    kept_baselines =
+      tx.keeps_rule("only an engineer changes baselines", same_baselines or is_engineer)
+    proved require kept_baselines
+
+    all_recorded = rules.are_baselines_on_record(before, after, tx.user_id, tx.now)
+    kept_changes =
+      tx.keeps_rule("a change of baselines is signed and dated, and is never erased", all_recorded)
+    proved require kept_changes
   }
 
   // These run after every change too, and on all of the rows when a new release starts.

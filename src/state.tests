@@ -1,6 +1,8 @@
 // These tests break each rule in `State.rules` on purpose. The mutations never do, so nothing else
 // would notice if a rule were weakened or removed.
 
+import ../share/baseline
+
 const now = Moment.epoch() + 1000h
 const sunday = Moment.epoch() - 24h
 
@@ -184,4 +186,34 @@ test "a repeat that an earlier release saved can be set aside" {
 fn report_for_sunday(edit db: State, author_id: Str, drain_id: Str) {
   db.rounds.put("new", round_by(author_id, sunday))
   db.readings.put(("new", drain_id), reading_of(5.00))
+}
+
+// Adds to the record of the toe drain's baselines, with none of the mutation's checks.
+fn set_baseline(edit db: State, engineer_id: Str, made_at: Moment = now) {
+  change = BaselineChange { action: :set(baseline.for_days(1), "Sound"), engineer_id, made_at }
+  db.baselines.put("toe", db.baseline_changes("toe") + [change])
+}
+
+test "only an engineer changes baselines" {
+  expect is_allowed("eve", db => set_baseline(edit db, "eve"))
+  expect not is_allowed("ann", db => set_baseline(edit db, each("ann", "eve")))
+}
+
+test "a change of baselines is signed and dated, and is never erased" {
+  var held = sample_state()
+  set_baseline(edit held, "eve")
+  expect is_allowed("eve", db => set_baseline(edit db, "eve"), before: held)
+  expect not is_allowed(
+    "eve",
+    db => match each(1, 2, 3, 4, 5) {
+      1 => set_baseline(edit db, "another engineer")
+      2 => set_baseline(edit db, "eve", made_at: sunday)
+      3 => db.baselines.remove("toe")
+      4 => db.baselines.put("toe", [])
+      else => {
+        _ = db.baselines.update("toe", it => it[0].action = :set(baseline.for_days(2), "Sound"))
+      }
+    },
+    before: held,
+  )
 }

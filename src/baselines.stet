@@ -1,0 +1,113 @@
+// Setting and withdrawing a drain's baselines, and the record of that.
+import calls { Seen }
+import time { Date }
+import tzdata
+import server/backend { Staff, Tx, User }
+import ../share/baseline { Baseline }
+import ../share/naming
+import ./account
+import ./drains
+import ./state { BaselineChange, State }
+
+pub data Signature { engineer: Text, at: Moment }
+pub type Fate = in_force | replaced(Signature) | withdrawn(Signature)
+pub data Entry { baseline: Baseline, reason: Text, set_by: Signature, fate: Fate }
+
+// The record only grows, so its length tells whether anything has changed.
+pub data Revision { drain_id: Text, change_count: Int }
+
+// There's an entry for every baseline that was ever set, and the newest comes first.
+pub data Record { revision: Revision, entries: List<Entry> }
+
+export query record(_user: User, db: State, drain_id: Text) -> Record {
+  revision = revision_of(db, drain_id)
+  changes = db.baseline_changes(drain_id)
+  var entries = List<Entry>()
+  for i, change in reverse changes {
+    :set(baseline, reason) = change.action else continue
+    fate = match changes[i + 1..].first_where(it => it.first_day() == baseline.first_day) {
+      none => Fate.in_force
+      some(next) if next.action is :set(_, _) => :replaced(signature_on(db, next))
+      some(next) => :withdrawn(signature_on(db, next))
+    }
+
+    entries.push(Entry { baseline, reason, set_by: signature_on(db, change), fate })
+  }
+
+  Record { revision, entries }
+}
+
+fn signature_on(db: State, change: BaselineChange) -> Signature {
+  Signature { engineer: account.name_of(db, change.engineer_id), at: change.made_at }
+}
+
+fn revision_of(db: State, drain_id: Str) -> Revision {
+  Revision {
+    drain_id: drains.find(db, drain_id).id,
+    change_count: db.baseline_changes(drain_id).size,
+  }
+}
+
+pub data Choice { first_day: Date, last_day: Date?, reason: Text }
+
+// A zone is the engineer's, as in "Europe/Oslo". A baseline is withdrawn by its first day.
+pub type Request = set(choice: Choice, zone: Text) | withdraw(Date)
+
+export mutation change(
+  _staff: Staff,
+  edit db: State,
+  edit tx: Tx,
+  seen: Seen<Revision>,
+  request: Request,
+) {
+  drain_id = copy seen.value.drain_id
+  seen.check_unchanged(revision_of(db, drain_id))
+  if request is :withdraw(day)
+      and not db.baselines_in_force(drain_id).any(it => it.first_day == day) {
+    fail calls.not_found("No baseline that's in force has that first day.")
+  }
+
+  db.baselines.put(drain_id, changes_after(db, drain_id, request, tx.user_id, tx.now))
+}
+
+// The drain's record as this request would leave it.
+fn changes_after(
+  db: State,
+  drain_id: Str,
+  request: Request,
+  engineer_id: Str,
+  now: Moment,
+) -> List<BaselineChange> {
+  action = match request {
+    :set(choice, zone) => {
+      chosen = baseline_for(choice, zone, now)
+      state.BaselineAction.set(
+        baseline.replacing(db.baselines_in_force(drain_id), chosen),
+        choice.reason,
+      )
+    }
+    :withdraw(first_day) => :withdraw(first_day)
+  }
+
+  db.baseline_changes(drain_id) + [BaselineChange { action, engineer_id, made_at: now }]
+}
+
+fn baseline_for(choice: Choice, zone_name: Str, now: Moment) -> Baseline {
+  Choice { first_day, last_day, reason } = choice
+  clock = tzdata.load(zone_name)
+    else fail calls.invalid("Your device's time zone isn't one that this server knows.")
+  starts_at = clock.start_of_day(first_day)
+  if starts_at > now {
+    fail calls.invalid("The first day can't be in the future.", field: "first_day")
+  }
+
+  if last_day is some(last) and last < first_day {
+    fail calls.invalid("The last day can't be before the first.", field: "last_day")
+  }
+
+  if naming.key_of(reason).is_empty() { fail calls.invalid("Give a reason.", field: "reason") }
+
+  // The calendar's very last day has no next one, and no reading is ever past it.
+  ends_at = last_day?.plus_days(1).map(next => clock.start_of_day(next))
+  Baseline { first_day, last_day, starts_at, ends_at }
+}
