@@ -1,6 +1,6 @@
 // A drain's band across every lake level, for drawing. It's a staircase and not a fitted curve, so
 // a reading is drawn inside the band just when comparing.stet says that it's in it.
-import ./baseline { Stretch }
+import ./baseline { Baseline, days_for }
 import ./comparing
 import ./comparing { Band, Percent, Reach, Sample, Tolerance }
 import ./units { Flow, Level, Metres }
@@ -13,14 +13,22 @@ pub data Step { from: Metres, until: Metres, band: Band }
 const finest_level: Metres = 0.01
 
 // The band for a reading that's taken at `taken_at`, from the lowest level to the highest. There's
-// no step where a reading would have no comparison.
-pub fn steps(history: [Sample], taken_at: Moment, tolerance: Tolerance) -> List<Step> {
-  claim is_outline_of(result, history, taken_at, tolerance)
+// no step where a reading would have no comparison. `under` is the baseline that it comes under.
+pub fn steps(
+  history: [Sample],
+  taken_at: Moment,
+  under: Baseline?,
+  tolerance: Tolerance,
+) -> List<Step> {
+  claim is_outline_of(result, history, taken_at, under, tolerance)
 
-  earlier =
-    history.filter(it => it.is_accepted and it.taken_at < taken_at).sorted_by(it => it.level)
-  found = steps_along(earlier, tolerance)
-  proof same_outline(found, earlier, history, taken_at, tolerance)
+  (since_first, own_days) = (days_for(under, :uncovered), days_for(under, :covered))
+  earlier = history
+    .filter(it => it.is_accepted and it.taken_at < taken_at and since_first.has(it.taken_at))
+    .sorted_by(it => it.level)
+  own = earlier.filter(it => own_days.has(it.taken_at))
+  found = steps_along(own, earlier, tolerance)
+  proof same_outline(found, own, earlier, history, taken_at, under, tolerance)
   found
 }
 
@@ -29,21 +37,29 @@ pub spec fn is_outline_of(
   outline: [Step],
   history: [Sample],
   taken_at: Moment,
+  under: Baseline?,
   tolerance: Tolerance,
 ) -> Bool {
   every level: Level {
     has_band_of(
       outline,
       level,
-      peers_at(history, taken_at, level, tolerance.reach),
+      peers_at(history, taken_at, under, level, tolerance.reach),
       tolerance.margin,
     )
   }
 }
 
-spec fn peers_at(history: [Sample], taken_at: Moment, level: Level, reach: Reach) -> List<Sample> {
+spec fn peers_at(
+  history: [Sample],
+  taken_at: Moment,
+  under: Baseline?,
+  level: Level,
+  reach: Reach,
+) -> List<Sample> {
   reading = Sample { taken_at, level, flow: 0, is_accepted: false }
-  history.filter(other => comparing.is_comparable(other, reading, Stretch {}, reach))
+  days = comparing.right_days(reading, under, history, reach)
+  history.filter(other => comparing.is_comparable(other, reading, days, reach))
 }
 
 spec fn has_band_of(outline: [Step], level: Level, peers: [Sample], margin: Percent) -> Bool {
@@ -53,28 +69,36 @@ spec fn has_band_of(outline: [Step], level: Level, peers: [Sample], margin: Perc
     }
 }
 
-// `earlier` is the readings that a band may come from, with the lowest lake first.
-fn steps_along(earlier: [Sample], tolerance: Tolerance) -> List<Step> {
-  proved require is_by_level(earlier)
+// `earlier` is the readings that a band may come from, with the lowest lake first. `own` is those
+// of them from the baseline's days, which make the band wherever there are enough.
+fn steps_along(own: [Sample], earlier: [Sample], tolerance: Tolerance) -> List<Step> {
+  proved require is_by_level(own) and is_by_level(earlier) and every it in own { earlier.has(it) }
   claim every level: Level {
-    has_band_of(result, level, near(earlier, level, tolerance.reach), tolerance.margin)
+    has_band_of(result, level, preferring(own, earlier, level, tolerance.reach), tolerance.margin)
   }
 
-  flows = earlier.map(it => it.flow)
+  (own_flows, flows) = (own.map(it => it.flow), earlier.map(it => it.flow))
   edges = edges_of(earlier, tolerance.reach)
   var found = List<Step>()
   for i in 1..edges.size {
     invariant every step in found { step.from < step.until <= edges[i - 1] }
     invariant every level: Level {
       if edges.size > 0 and level < edges[i - 1] {
-        has_band_of(found, level, near(earlier, level, tolerance.reach), tolerance.margin)
+        has_band_of(
+          found,
+          level,
+          preferring(own, earlier, level, tolerance.reach),
+          tolerance.margin,
+        )
       }
     }
 
     (from, until) = (edges[i - 1], edges[i])
     if from == until { continue }
     proof same_between_edges(earlier, tolerance.reach, edges, i)
-    band = band_near(earlier, flows, from, tolerance) else continue
+    proof same_between_edges(own, tolerance.reach, edges, i)
+    own_band = band_near(own, own_flows, from, tolerance)
+    band = (own_band else band_near(earlier, flows, from, tolerance)) else continue
     add_step(edit found, Step { from, until, band })
   }
 

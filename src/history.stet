@@ -249,13 +249,14 @@ fn History.support(
 pub fn History.steps(self, taken_at: Moment) -> List<Step> {
   claim outlines_drain(result, @db, @drain_id, taken_at)
 
-  steps = outline.steps(@accepted, taken_at, @db.tolerance)
+  steps = outline.steps(@accepted, taken_at, none, @db.tolerance)
   proof outline.also_outlines(
     steps,
     @accepted,
     taken_at,
     samples_of(@db, @drain_id),
     taken_at,
+    none,
     @db.tolerance,
   )
   steps
@@ -273,7 +274,7 @@ pub fn History.next_steps(self) -> (List<Step>, Moment?) {
 
   last = @accepted.map(it => it.taken_at).max()
   made_for = (last else Moment.epoch()) + 1ms
-  steps = outline.steps(@accepted, made_for, @db.tolerance)
+  steps = outline.steps(@accepted, made_for, none, @db.tolerance)
   prove every taken_at: Moment {
     if is_after(taken_at, last) { outlines_drain(steps, @db, @drain_id, taken_at) }
   } by {
@@ -283,6 +284,7 @@ pub fn History.next_steps(self) -> (List<Step>, Moment?) {
       made_for,
       samples_of(@db, @drain_id),
       taken_at,
+      none,
       @db.tolerance,
     )
   }
@@ -295,7 +297,7 @@ pub spec fn is_after(taken_at: Moment, last: Moment?) -> Bool {
 }
 
 pub spec fn outlines_drain(steps: [Step], db: State, drain_id: Str, taken_at: Moment) -> Bool {
-  outline.is_outline_of(steps, samples_of(db, drain_id), taken_at, db.tolerance)
+  outline.is_outline_of(steps, samples_of(db, drain_id), taken_at, none, db.tolerance)
 }
 
 // The newest reading that hasn't been set aside as faulty.

@@ -16,6 +16,14 @@ spec fn near(samples: [Sample], level: Metres, reach: Reach) -> List<Sample> {
   samples.filter(it => is_near(it, level, reach))
 }
 
+spec fn preferring(own: [Sample], earlier: [Sample], level: Metres, reach: Reach) -> List<Sample> {
+  if near(own, level, reach).size >= 3 {
+    near(own, level, reach)
+  } else {
+    near(earlier, level, reach)
+  }
+}
+
 spec fn are_edges_of(edges: [Metres], samples: [Sample], reach: Reach) -> Bool {
   (every j in 0..edges.size {
     every i in 0..j { edges[i] <= edges[j] }
@@ -46,29 +54,40 @@ proof fn same_between_edges(samples: [Sample], reach: Reach, edges: [Metres], i:
 
 proof fn same_outline(
   outline: [Step],
+  own: [Sample],
   earlier: [Sample],
   history: [Sample],
   taken_at: Moment,
+  under: Baseline?,
   tolerance: Tolerance,
 ) {
-  require is_permutation(earlier, history.filter(it => it.is_accepted and it.taken_at < taken_at))
+  spec since_first = days_for(under, :uncovered)
+  spec own_days = days_for(under, :covered)
+
+  require is_permutation(
+    earlier,
+    history.filter(
+      it => it.is_accepted and it.taken_at < taken_at and since_first.has(it.taken_at)
+    ),
+  )
+  require own == earlier.filter(it => own_days.has(it.taken_at))
   require every level: Level {
-    has_band_of(outline, level, near(earlier, level, tolerance.reach), tolerance.margin)
+    has_band_of(outline, level, preferring(own, earlier, level, tolerance.reach), tolerance.margin)
   }
 
-  claim is_outline_of(outline, history, taken_at, tolerance)
+  claim is_outline_of(outline, history, taken_at, under, tolerance)
 
   prove every level: Level {
     has_band_of(
       outline,
       level,
-      peers_at(history, taken_at, level, tolerance.reach),
+      peers_at(history, taken_at, under, level, tolerance.reach),
       tolerance.margin,
     )
   } by {
     comparing.same_band(
-      near(earlier, level, tolerance.reach),
-      peers_at(history, taken_at, level, tolerance.reach),
+      preferring(own, earlier, level, tolerance.reach),
+      peers_at(history, taken_at, under, level, tolerance.reach),
       tolerance.margin,
     )
   }
@@ -82,25 +101,26 @@ pub proof fn also_outlines(
   made_for: Moment,
   history: [Sample],
   taken_at: Moment,
+  under: Baseline?,
   tolerance: Tolerance,
 ) {
-  require is_outline_of(outline, accepted, made_for, tolerance)
+  require is_outline_of(outline, accepted, made_for, under, tolerance)
   require is_permutation(accepted, history.filter(it => it.is_accepted))
   require every it in accepted { (it.taken_at < made_for) == (it.taken_at < taken_at) }
-  claim is_outline_of(outline, history, taken_at, tolerance)
+  claim is_outline_of(outline, history, taken_at, under, tolerance)
 
   prove every level: Level {
     has_band_of(
       outline,
       level,
-      peers_at(history, taken_at, level, tolerance.reach),
+      peers_at(history, taken_at, under, level, tolerance.reach),
       tolerance.margin,
     )
   } by {
-    spec some_peers = peers_at(accepted, made_for, level, tolerance.reach)
+    spec some_peers = peers_at(accepted, made_for, under, level, tolerance.reach)
     comparing.same_band(
       some_peers,
-      peers_at(history, taken_at, level, tolerance.reach),
+      peers_at(history, taken_at, under, level, tolerance.reach),
       tolerance.margin,
     )
   }

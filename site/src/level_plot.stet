@@ -24,7 +24,7 @@ pub fn plotted(readings: [Assessed], chosen: Assessed) -> List<Assessed> {
 // and the panel's buttons choose a reading by keyboard.
 pub view LevelPlot(readings: [Assessed], chosen: Assessed, tolerance: Tolerance, on.choose: Text) {
   live shown = plotted(readings, chosen)
-  live steps = outline.steps(readings.map(sample_of), chosen.facts.taken_at, tolerance)
+  live steps = outline.steps(readings.map(sample_of), chosen.facts.taken_at, none, tolerance)
   live levels = axis.around(@shown.map(it => it.facts.level), tolerance.reach)
   live flows = axis.from_zero(@shown.map(it => it.facts.flow) + @steps.map(it => it.band.high))
 
