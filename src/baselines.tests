@@ -1,47 +1,17 @@
 import tasks
 import server/scenarios { TestClient, kill, start, wait }
-import ./account { engineer }
 import ./drains { add_drain }
 import ./main { play }
-import ./people { attendant, invited }
+import ./people { invited }
+import ./sample_drain { Toe, january, new_toe, request_as, setting }
 
 with scenarios
 
-pub fn january(day: Int) -> Date { Date.of(2026, 1, day) else panic("that's a day") }
-
-pub fn day(text: Str) -> Date { Date.parse(text) else panic("that's a day") }
+fn day(text: Str) -> Date { Date.parse(text) else panic("that's a day") }
 
 fn moment(text: Str) -> Moment { time.parse(text) else panic("that's a time") }
 
-pub fn setting(
-  first_day: Date,
-  last_day: Date? = none,
-  reason: Str = "Sound",
-  zone: Str = "UTC",
-) -> Request {
-  :set(Choice { first_day, last_day, reason }, zone)
-}
-
-// A new drain. Eve is an engineer, and Ann an attendant.
-pub data Toe { eve: TestClient, ann: TestClient, id: Text }
-
-pub fn new_toe() -> Toe {
-  eve = engineer()
-  id = add_drain(eve, "Toe")
-  Toe { eve, ann: attendant("ann"), id }
-}
-
 fn Toe.record(self) -> Record { @ann.send(Server.baselines.record(@id)) }
-
-// Changes a drain's baselines, as they are now.
-pub fn request_as(user: TestClient, drain_id: Str, request: Request) {
-  seen = Seen.of(user.send(Server.baselines.record(drain_id)).revision)
-  user.send(Server.baselines.change(seen, request))
-}
-
-pub fn Toe.set(self, first: Int, last: Int? = none) {
-  request_as(@eve, @id, setting(january(first), last_day: last.map(january)))
-}
 
 fn Toe.newest(self) -> Baseline { @record().entries[0].baseline }
 

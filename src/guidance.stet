@@ -8,9 +8,15 @@ import ./drains { Drain }
 import ./history
 import ./state { State }
 
-// `steps` is the drain's band for any reading that's taken after `last_accepted_at`. `concern` is
-// an engineer's note, if they're watching the drain.
-pub data Stop { drain: Drain, steps: List<Step>, last_accepted_at: Moment?, concern: Text? }
+// `steps` is the drain's band for any reading that's taken after `last_accepted_at`, and not before
+// `last_baseline_at`. `concern` is an engineer's note, if they're watching the drain.
+pub data Stop {
+  drain: Drain,
+  steps: List<Step>,
+  last_accepted_at: Moment?,
+  last_baseline_at: Moment?,
+  concern: Text?,
+}
 
 pub data Route { stops: List<Stop>, last_level: Level? }
 
@@ -18,7 +24,7 @@ export query route(_user: User, db: State) -> Route {
   claim if succeeds {
     every stop in result.stops {
       every taken_at: Moment {
-        if history.is_after(taken_at, stop.last_accepted_at) {
+        if history.is_next(taken_at, stop.last_accepted_at, stop.last_baseline_at) {
           history.outlines_drain(stop.steps, db, stop.drain.id, taken_at)
         }
       }
@@ -40,6 +46,6 @@ fn last_level(db: State) -> Level? {
 
 fn stop_at(db: State, drain: Drain) -> Stop {
   past = history.of(db, drain.id)
-  (steps, last_accepted_at) = past.next_steps()
-  Stop { drain, steps, last_accepted_at, concern: past.concern() }
+  (steps, last_accepted_at, last_baseline_at) = past.next_steps()
+  Stop { drain, steps, last_accepted_at, last_baseline_at, concern: past.concern() }
 }

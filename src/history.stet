@@ -1,7 +1,8 @@
 // A drain's readings, and how each compares. A comparison is worked out whenever it's asked for,
 // since a verdict on an earlier reading can change it.
 import fields
-import ../share/baseline { Stretch }
+import ../share/baseline
+import ../share/baseline { Baseline, Stretch }
 import ../share/comparing
 import ../share/comparing { Comparison, Sample, Standing }
 import ../share/outline
@@ -15,7 +16,7 @@ import ./state { Reading, ReadingKey, Review, Round, State }
 part proofs/history
 
 // A reading, with what the engineer and the comparison make of it. If its flow is outside its band
-// but was normal at another lake level, `ordinary_at` is that level.
+// but was normal at another lake level, `ordinary_at` is that level. `under` is its baseline.
 pub data Assessed {
   facts: Facts,
   drain_name: Text,
@@ -24,6 +25,7 @@ pub data Assessed {
   comparison: Comparison,
   ordinary_at: Level?,
   hangs_on: Support?,
+  under: Baseline?,
 }
 
 pub Assessed is fields.Fields
@@ -32,7 +34,7 @@ pub Assessed is fields.Fields
 pub data Support { round_id: Text, taken_at: Moment, flow: Flow }
 
 // Whether this is the stored reading, and has been compared by the brief's rule with all of its own
-// drain's readings and no others, under the dam's own tolerance.
+// drain's readings and no others, under the dam's own tolerance and the drain's own baselines.
 pub spec fn Assessed.is_right(self, db: State) -> Bool {
   key = @key()
   (reading, history) = (sample_at(db, key), samples_of(db, key.1))
@@ -48,6 +50,7 @@ pub spec fn Assessed.is_right(self, db: State) -> Bool {
     )
     and @facts.is_hanging == (@hangs_on is not none)
     and is_support_of(@hangs_on, db, key, @comparison.standing)
+    and @under == baseline_at(db, key.1, reading.taken_at)
 }
 
 // It's the reading that this one hangs on, or none if there isn't one.
@@ -92,8 +95,8 @@ spec fn is_peer(db: State, other: ReadingKey, key: ReadingKey) -> Bool {
 }
 
 // Whether these facts are all that a verdict would lock, apart from who reported the round, and
-// the reading still stands, and is marked, as they say. It builds the whole rows, and not a Facts,
-// so that a field which is left out of Facts is noticed.
+// the reading still stands, and is marked and covered, as they say. It builds the whole rows, and
+// not a Facts, so that a field which is left out of Facts is noticed.
 pub spec fn are_current(facts: Facts, db: State) -> Bool {
   key = (facts.round_id, facts.drain_id)
   db.rounds.row(key.0) is some(round)
@@ -111,6 +114,12 @@ pub spec fn are_current(facts: Facts, db: State) -> Bool {
     and reading.reviews.size == facts.review_count
     and facts.standing.follows_from(facts.flow, peers_of(db, key), db.tolerance.margin)
     and facts.is_hanging == hangs_on_any(db, key, facts.standing)
+    and facts.coverage == comparing.right_coverage(
+      sample_at(db, key),
+      baseline_at(db, key.1, facts.taken_at),
+      samples_of(db, key.1),
+      db.tolerance.reach,
+    )
 }
 
 spec fn peers_of(db: State, key: ReadingKey) -> List<Sample> {
@@ -120,7 +129,15 @@ spec fn peers_of(db: State, key: ReadingKey) -> List<Sample> {
 }
 
 // The days that a reading's band draws on.
-spec fn days_at(_db: State, _key: ReadingKey) -> Stretch { Stretch {} }
+spec fn days_at(db: State, key: ReadingKey) -> Stretch {
+  reading = sample_at(db, key)
+  under = baseline_at(db, key.1, reading.taken_at)
+  comparing.right_days(reading, under, samples_of(db, key.1), db.tolerance.reach)
+}
+
+spec fn baseline_at(db: State, drain_id: Str, taken_at: Moment) -> Baseline? {
+  baseline.governing(db.baselines_in_force(drain_id), taken_at)
+}
 
 pub spec fn Assessed.key(self) -> ReadingKey { (@facts.round_id, @facts.drain_id) }
 
@@ -152,6 +169,7 @@ pub type History {
   pub readonly keys: List<ReadingKey>,  // oldest first
   samples: List<Sample>,                // one for each key
   pub readonly accepted: List<Sample>,
+  pub readonly baselines: List<Baseline>,  // those in force
 }
   claim is_permutation(@keys, keys_of(@db, @drain_id))
   claim every i in 0..@keys.size {
@@ -161,6 +179,7 @@ pub type History {
   }
   claim @samples == @keys.map(key => sample_at(@db, key))
   claim is_permutation(@accepted, samples_of(@db, @drain_id).filter(it => it.is_accepted))
+  claim @baselines == @db.baselines_in_force(@drain_id)
 
 pub fn of(db: State, drain_id: Str) -> History {
   claim identical(result.db, db) and result.drain_id == drain_id
@@ -181,6 +200,7 @@ pub fn of(db: State, drain_id: Str) -> History {
     keys: by_time.map(it => copy it.1),
     samples: by_time.map(it => it.0),
     accepted: samples.map(it => it.0).filter(it => it.is_accepted),
+    baselines: db.baselines_in_force(drain_id),
   }
 }
 
@@ -208,7 +228,9 @@ pub fn History.assess(self, key: ReadingKey) -> Assessed {
 
   (round, reading) = (round_of(@db, key), reading_at(@db, key))
   sample = sample_of(round, reading)
-  days = Stretch {}
+  under = baseline.governing(@baselines, sample.taken_at)
+  coverage = comparing.coverage_of(sample, under, @accepted, @db.tolerance.reach)
+  days = baseline.days_for(under, coverage)
   comparison = comparing.compare(sample, days, @accepted, @db.tolerance)
   ordinary_at = comparing.level_where_ordinary(sample, comparison.standing, days, @accepted)
   prove sample == sample_at(@db, key)
@@ -217,13 +239,14 @@ pub fn History.assess(self, key: ReadingKey) -> Assessed {
   proof comparing.same_remark(@accepted, history, sample, days, comparison.standing, ordinary_at)
   hangs_on = @support(key, sample, comparison.standing, days)
   Assessed {
-    facts: Facts(key, round, reading, comparison.standing, hangs_on is not none),
+    facts: Facts(key, round, reading, comparison.standing, hangs_on is not none, coverage),
     drain_name: @db.drains.get(key.1)?.name else panic("a reading's drain exists"),
     author: account.name_of(@db, round.author_id),
     verdict: reading.verdict(),
     comparison,
     ordinary_at,
     hangs_on,
+    under,
   }
 }
 
@@ -249,34 +272,42 @@ fn History.support(
 pub fn History.steps(self, taken_at: Moment) -> List<Step> {
   claim outlines_drain(result, @db, @drain_id, taken_at)
 
-  steps = outline.steps(@accepted, taken_at, none, @db.tolerance)
+  under = baseline.governing(@baselines, taken_at)
+  steps = outline.steps(@accepted, taken_at, under, @db.tolerance)
   proof outline.also_outlines(
     steps,
     @accepted,
     taken_at,
     samples_of(@db, @drain_id),
     taken_at,
-    none,
+    under,
     @db.tolerance,
   )
   steps
 }
 
-// The band for any reading that's taken after the newest accepted one, and that one's time.
-pub fn History.next_steps(self) -> (List<Step>, Moment?) {
+// The band for any reading that's taken after the newest accepted one, once all of the baselines
+// have begun. Also returns that reading's time, and when the last of them began.
+pub fn History.next_steps(self) -> (List<Step>, Moment?, Moment?) {
   claim if result.1 is some(moment) {
     any sample in @accepted { sample.taken_at == moment }
   }
 
+  claim if result.2 is some(moment) {
+    any it in @baselines { it.starts_at == moment }
+  }
+
   claim every taken_at: Moment {
-    if is_after(taken_at, result.1) { outlines_drain(result.0, @db, @drain_id, taken_at) }
+    if is_next(taken_at, result.1, result.2) { outlines_drain(result.0, @db, @drain_id, taken_at) }
   }
 
   last = @accepted.map(it => it.taken_at).max()
+  last_start = @baselines.map(it => it.starts_at).max()
   made_for = (last else Moment.epoch()) + 1ms
-  steps = outline.steps(@accepted, made_for, none, @db.tolerance)
+  under = if last_start is some(start) { baseline.governing(@baselines, start) } else { none }
+  steps = outline.steps(@accepted, made_for, under, @db.tolerance)
   prove every taken_at: Moment {
-    if is_after(taken_at, last) { outlines_drain(steps, @db, @drain_id, taken_at) }
+    if is_next(taken_at, last, last_start) { outlines_drain(steps, @db, @drain_id, taken_at) }
   } by {
     outline.also_outlines(
       steps,
@@ -284,20 +315,27 @@ pub fn History.next_steps(self) -> (List<Step>, Moment?) {
       made_for,
       samples_of(@db, @drain_id),
       taken_at,
-      none,
+      under,
       @db.tolerance,
     )
   }
 
-  (steps, last)
+  (steps, last, last_start)
 }
 
-pub spec fn is_after(taken_at: Moment, last: Moment?) -> Bool {
-  if last is some(moment) { taken_at > moment }
+pub spec fn is_next(taken_at: Moment, last_accepted: Moment?, last_start: Moment?) -> Bool {
+  (if last_accepted is some(moment) { taken_at > moment })
+    and (if last_start is some(moment) { taken_at >= moment })
 }
 
 pub spec fn outlines_drain(steps: [Step], db: State, drain_id: Str, taken_at: Moment) -> Bool {
-  outline.is_outline_of(steps, samples_of(db, drain_id), taken_at, none, db.tolerance)
+  outline.is_outline_of(
+    steps,
+    samples_of(db, drain_id),
+    taken_at,
+    baseline_at(db, drain_id, taken_at),
+    db.tolerance,
+  )
 }
 
 // The newest reading that hasn't been set aside as faulty.

@@ -20,6 +20,7 @@ import ./state { database }
 
 // Only a History is proved to give these the right readings, so no route may go around it.
 claim never uses comparing.compare except [history.History.assess]
+claim never uses comparing.coverage_of except [history.History.assess]
 claim never uses comparing.sole_support except [history.History.assess]
 claim never uses comparing.level_where_ordinary except [history.History.assess]
 

@@ -1,5 +1,6 @@
 // A reading as the page knows it.
 import calls
+import ../share/baseline { Coverage }
 import ../share/comparing { Standing }
 import ../share/terms { Weather }
 import ../share/units { Flow, Level }
@@ -19,7 +20,8 @@ pub data Facts {
   note: Note,
   review_count: Int,
   standing: Standing,
-  is_hanging: Bool,  // whether it's in its band only because of one other reading
+  is_hanging: Bool,    // whether it's in its band only because of one other reading
+  coverage: Coverage,  // This decides what accepting it would do to a band.
 }
 
 pub fn Facts.new(
@@ -28,6 +30,7 @@ pub fn Facts.new(
   reading: Reading,
   standing: Standing,
   is_hanging: Bool,
+  coverage: Coverage,
 ) -> Facts {
   state.Measurement { flow, is_cloudy, note } = reading.measurement
   Facts {
@@ -43,6 +46,7 @@ pub fn Facts.new(
     review_count: reading.reviews.size,
     standing,
     is_hanging,
+    coverage,
   }
 }
 

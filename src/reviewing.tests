@@ -44,6 +44,7 @@ fn facts_of(round_id: Str, drain_id: Str, flow: Flow) -> Facts {
     review_count: 0,
     standing: :no_comparison,
     is_hanging: false,
+    coverage: :learning,
   }
 }
 

@@ -67,10 +67,12 @@ pub view SheetFields(
   </label>
 }
 
-// It's none for a round that's dated back before an accepted reading, which `stop.steps` includes.
+// It's none for a round that's dated back before an accepted reading, which `stop.steps` includes,
+// or before a baseline began, which that follows.
 fn level_to_compare_at(sheet: Draft<Sheet>, stop: Stop) -> Level? {
   taken_at = try sheet.taken_at.value()
   if stop.last_accepted_at is some(last) and taken_at <= last { return none }
+  if stop.last_baseline_at is some(start) and taken_at < start { return none }
   sheet.level.value()
 }
 
