@@ -154,6 +154,18 @@ pub spec fn is_band_of(found: Band?, peers: [Sample], margin: Percent) -> Bool {
   }
 }
 
+pub spec fn is_outside_under(
+  reading: Sample,
+  under: Baseline?,
+  history: [Sample],
+  tolerance: Tolerance,
+) -> Bool {
+  (flow, Tolerance { reach, margin }) = (reading.flow, tolerance)
+  days = right_days(reading, under, history, reach)
+  peers = history.filter(other => is_comparable(other, reading, days, reach))
+  peers.size >= 3 and (is_over_all(flow, peers, margin) or is_under_all(flow, peers, margin))
+}
+
 spec fn is_over_all(flow: Flow, peers: [Sample], margin: Percent) -> Bool {
   every peer in peers { is_over(flow, peer, margin) }
 }

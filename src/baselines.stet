@@ -2,11 +2,12 @@
 import calls { Seen }
 import time { Date }
 import tzdata
-import server/backend { Staff, Tx, User }
+import server/backend { Now, Staff, Tx, User }
 import ../share/baseline { Baseline }
 import ../share/naming
 import ./account
 import ./drains
+import ./history
 import ./state { BaselineChange, State }
 
 pub data Signature { engineer: Text, at: Moment }
@@ -53,13 +54,37 @@ pub data Choice { first_day: Date, last_day: Date?, reason: Text }
 // A zone is the engineer's, as in "Europe/Oslo". A baseline is withdrawn by its first day.
 pub type Request = set(choice: Choice, zone: Text) | withdraw(Date)
 
+// How many readings this would leave no longer outside their band. The page asks if there are any.
+export query alarms_cleared(
+  staff: Staff,
+  db: State,
+  now: Now,
+  drain_id: Text,
+  request: Request,
+) -> Int {
+  changes = changes_after(db, drain_id, request, staff.id, now)
+  history.of(db, drain_id).alarms_cleared_by(state.in_force_after(changes))
+}
+
+// `told` is how many alarms the engineer was told that this would clear.
 export mutation change(
   _staff: Staff,
   edit db: State,
   edit tx: Tx,
   seen: Seen<Revision>,
   request: Request,
+  told: Int,
 ) {
+  spec id = seen.value.drain_id
+
+  claim if succeeds {
+    seen.value.change_count == (old db).baseline_changes(id).size
+  }
+
+  claim if succeeds {
+    told == history.cleared_count(old db, id, db.baselines_in_force(id))
+  }
+
   drain_id = copy seen.value.drain_id
   seen.check_unchanged(revision_of(db, drain_id))
   if request is :withdraw(day)
@@ -67,7 +92,13 @@ export mutation change(
     fail calls.not_found("No baseline that's in force has that first day.")
   }
 
-  db.baselines.put(drain_id, changes_after(db, drain_id, request, tx.user_id, tx.now))
+  changes = changes_after(db, drain_id, request, tx.user_id, tx.now)
+  cleared = history.of(db, drain_id).alarms_cleared_by(state.in_force_after(changes))
+  Seen.of(told).check_unchanged(
+    cleared,
+    message: "This drain's readings have changed since that was checked. Try again.",
+  )
+  db.baselines.put(drain_id, changes)
 }
 
 // The drain's record as this request would leave it.

@@ -3,7 +3,8 @@ import server/scenarios { TestClient, kill, start, wait }
 import ./drains { add_drain }
 import ./main { play }
 import ./people { invited }
-import ./sample_drain { Toe, january, new_toe, request_as, setting }
+import ./sample_drain { Toe, creeping_toe, january, new_toe, request_as, setting }
+import ../share/terms
 
 with scenarios
 
@@ -64,7 +65,8 @@ test "an attendant can't set a baseline or withdraw one" {
     toe = new_toe()
     toe.set(1)
     before = toe.record()
-    expect request_as(toe.ann, toe.id, each(setting(january(2)), :withdraw(january(1)))) fails e
+    request = each(setting(january(2)), :withdraw(january(1)))
+    expect toe.ann.send(Server.baselines.change(Seen.of(before.revision), request, 0)) fails e
       and e.kind is :forbidden
     expect toe.record() == before
   })
@@ -88,7 +90,9 @@ test "a blank reason, a first day of tomorrow and a last day before the first ar
         "Your device's time zone isn't one that this server knows.",
       ),
     ] {
-      expect request_as(toe.eve, toe.id, request) fails e and e.message == message
+      expect toe.eve.send(
+        Server.baselines.change(Seen.of(toe.record().revision), request, 0)
+      ) fails e and e.message == message
     }
 
     expect toe.record().entries.is_empty()
@@ -145,7 +149,7 @@ test "a change is refused if the baselines have changed since, even if they've c
     if each(true, false) { request_as(toe.eve, toe.id, :withdraw(january(5))) }
     before = toe.record()
     expect toe.eve.send(
-      Server.baselines.change(seen, each(setting(january(2)), :withdraw(january(1))))
+      Server.baselines.change(seen, each(setting(january(2)), :withdraw(january(1))), 0)
     ) fails e and e.code == "changed_elsewhere"
     expect toe.record() == before
   })
@@ -157,11 +161,45 @@ test "of two engineers who change the baselines at the same time, one is refused
     engineers: List<TestClient> = [copy toe.eve, invited("bo", :engineer).0]
     seen = Seen.of(toe.record().revision)
     statuses = simulate(only: [], () => tasks.map_index(2, i => {
-      engineers[i].post_call(Server.baselines.change(seen, setting(january(i + 1)))).status()
+      engineers[i].post_call(Server.baselines.change(seen, setting(january(i + 1)), 0)).status()
     }))
 
     expect statuses.count(status => status == 200) == 1
     expect toe.record().entries.map(it => it.baseline.first_day)
       == [january(if statuses[0] == 200 { 1 } else { 2 })]
+  })
+}
+
+fn Toe.cleared_by(self, request: Request) -> Int {
+  @eve.send(Server.baselines.alarms_cleared(@id, request))
+}
+
+test "alarms that a change would clear are counted whatever their verdict, unless it's faulty" {
+  play(() => {
+    toe = creeping_toe()
+    for (day, verdict) in [(7, terms.Verdict.concern), (8, :faulty), (9, :normal)] {
+      toe.add(day, 5.60)
+      toe.judge(day, verdict)
+    }
+
+    toe.add(10, 9.00)
+    expect toe.cleared_by(
+      each(:withdraw(january(1)), setting(january(1)), setting(january(1), last_day: january(4)))
+    ) == 3
+    expect toe.cleared_by(setting(january(10))) == 1
+    expect toe.cleared_by(setting(january(11))) == 0
+  })
+}
+
+test "a change is refused unless the engineer was told of just the alarms that it clears" {
+  play(() => {
+    toe = creeping_toe()
+    (before, request) = (toe.record(), Request.withdraw(january(1)))
+    expect toe.eve.send(
+      Server.baselines.change(Seen.of(before.revision), request, each(0, 2))
+    ) fails e and e.code == "changed_elsewhere"
+    expect toe.record() == before
+    toe.eve.send(Server.baselines.change(Seen.of(before.revision), request, 1))
+    expect toe.standing(6) == "within 4.50 to 5.94"
   })
 }

@@ -338,6 +338,44 @@ pub spec fn outlines_drain(steps: [Step], db: State, drain_id: Str, taken_at: Mo
   )
 }
 
+// How many readings are outside their band, but wouldn't be if these were the baselines in force.
+pub fn History.alarms_cleared_by(self, in_force: [Baseline]) -> Int {
+  claim result == cleared_count(@db, @drain_id, in_force)
+
+  @keys.count(key => {
+    reading_at(@db, key).verdict() != :faulty
+      and @is_outside(key, @baselines)
+      and not @is_outside(key, in_force)
+  })
+}
+
+fn History.is_outside(self, key: ReadingKey, in_force: [Baseline]) -> Bool {
+  sample = sample_of(round_of(@db, key), reading_at(@db, key))
+  under = baseline.governing(in_force, sample.taken_at)
+  coverage = comparing.coverage_of(sample, under, @accepted, @db.tolerance.reach)
+  comparison =
+    comparing.compare(sample, baseline.days_for(under, coverage), @accepted, @db.tolerance)
+  comparison.standing.is_outside()
+}
+
+pub spec fn cleared_count(db: State, drain_id: Str, in_force: [Baseline]) -> Int {
+  keys_of(db, drain_id).count(key => {
+    not is_faulty(db, key)
+      and is_outside_under(db, key, db.baselines_in_force(drain_id))
+      and not is_outside_under(db, key, in_force)
+  })
+}
+
+spec fn is_outside_under(db: State, key: ReadingKey, in_force: [Baseline]) -> Bool {
+  (reading, history) = (sample_at(db, key), samples_of(db, key.1))
+  comparing.is_outside_under(
+    reading,
+    baseline.governing(in_force, reading.taken_at),
+    history,
+    db.tolerance,
+  )
+}
+
 // The newest reading that hasn't been set aside as faulty.
 pub fn History.latest(self) -> Assessed? {
   claim is_latest(result, @db, @drain_id)

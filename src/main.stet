@@ -19,13 +19,22 @@ import ./routes
 import ./state { database }
 
 // Only a History is proved to give these the right readings, so no route may go around it.
-claim never uses comparing.compare except [history.History.assess]
-claim never uses comparing.coverage_of except [history.History.assess]
+claim never uses comparing.compare except [
+  history.History.assess,
+  history.History.alarms_cleared_by,
+]
+
+claim never uses comparing.coverage_of except [
+  history.History.assess,
+  history.History.alarms_cleared_by,
+]
+
 claim never uses comparing.sole_support except [history.History.assess]
 claim never uses comparing.level_where_ordinary except [history.History.assess]
 
 claim never uses comparing.band_of except [
   history.History.assess,
+  history.History.alarms_cleared_by,
   history.History.steps,
   history.History.next_steps,
 ]

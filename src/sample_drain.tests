@@ -33,10 +33,11 @@ pub fn new_toe() -> Toe {
   Toe { eve, ann: attendant("ann"), id }
 }
 
-// Changes a drain's baselines, as they are now.
+// Changes a drain's baselines, as they are now, and agrees to clear any alarms.
 pub fn request_as(user: TestClient, drain_id: Str, request: Request) {
   seen = Seen.of(user.send(Server.baselines.record(drain_id)).revision)
-  user.send(Server.baselines.change(seen, request))
+  told = user.send(Server.baselines.alarms_cleared(drain_id, request))
+  user.send(Server.baselines.change(seen, request, told))
 }
 
 pub fn Toe.set(self, first: Int, last: Int? = none) {
