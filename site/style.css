@@ -64,3 +64,6 @@ dialog p { max-height: 60vh; overflow-y: auto; white-space: pre-line }
 .verdict-form { gap: 0.5rem }
 .verdict-form textarea { min-height: 3.5rem }
 @media (width < 60rem) { .drain-layout { grid-template-columns: minmax(0, 1fr) } }
+
+/* The record of a drain's baselines. */
+.baselines li p { margin: 0; overflow-wrap: anywhere }

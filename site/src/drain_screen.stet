@@ -2,8 +2,10 @@
 import extra/data_table
 import ../../share/comparing { Tolerance }
 import ../../src/account
+import ../../src/baselines
 import ../../src/drain_record
 import ../../src/history { Assessed }
+import ./baseline_section { BaselineSection }
 import ./layout { Shell }
 import ./level_plot { LevelPlot }
 import ./reading_panel { ReadingPanel }
@@ -17,6 +19,7 @@ const columns = when_columns + comparison_columns + [verdict_column]
 view DrainScreen(id: Text, edit round: Text = "") at "/drains/{id}" in Shell {
   live me = await Server.account.me()
   live record = await Server.drain_record.one(id)
+  live baseline_record = await Server.baselines.record(id)
   live details = @record.drain.details
   live tolerance = Tolerance { reach: @record.reach, margin: @record.margin }
   live table =
@@ -61,6 +64,7 @@ view DrainScreen(id: Text, edit round: Text = "") at "/drains/{id}" in Shell {
   } else if not @round.is_empty() {
     <p class="alert">"That reading has been deleted."</p>
   }
+  <BaselineSection record={@baseline_record} is_engineer={@me.is_engineer}/>
   <section>
     <h2>"Readings"</h2>
     <data_table.Table table={@table} label="Readings" empty="Nobody has measured this drain yet.">

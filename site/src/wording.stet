@@ -1,6 +1,7 @@
 // How measurements and their standings are shown, on every screen.
 import icons { Icon }
 import locale
+import ../../share/baseline { Baseline }
 import ../../share/comparing { Band, Standing }
 import ../../share/terms { Verdict }
 import ../../share/units { LitresAMinute, Metres }
@@ -19,6 +20,13 @@ pub fn litres(flow: LitresAMinute) -> Text { "{figure(flow)} L/min" }
 pub fn band_ends(band: Band?) -> Text {
   Band { low, high } = band else return "None"
   "{figure(low)} to {figure(high)}"
+}
+
+// These are the days that its engineer gave, whatever the reader's time zone.
+pub fn baseline_days(baseline: Baseline) -> Text {
+  first = locale.date(baseline.first_day)
+  last_day = baseline.last_day else return "from {first}, with no last day"
+  "from {first} to {locale.date(last_day)}"
 }
 
 pub table standing_label(standing: Standing) -> Str {
