@@ -247,8 +247,8 @@ pub spec fn is_beyond_without(
     and (is_over_rest or is_under_rest)
 }
 
-// Accepting other readings never marks one that's in its band and isn't marked. That's why routine
-// readings can be accepted together with no question.
+// Accepting other readings never marks one that's in its band and isn't marked, so long as it draws
+// on the same days. That's why the page needn't check a routine reading unless it's uncovered.
 pub proof fn stays_unmarked(
   reading: Sample,
   days: Stretch,

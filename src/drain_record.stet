@@ -1,5 +1,6 @@
 // One drain's readings in full, and the verdicts on each.
 import server/backend { User }
+import ../share/baseline { Baseline }
 import ../share/comparing { Percent, Reach }
 import ../share/terms { Verdict }
 import ./account
@@ -9,18 +10,32 @@ import ./history { Assessed }
 import ./state { State }
 
 // The readings are oldest first. The page draws the band from them, with the same reach and margin.
-pub data Record { drain: drains.Drain, readings: List<Assessed>, reach: Reach, margin: Percent }
+// `baselines` is those in force.
+pub data Record {
+  drain: drains.Drain,
+  readings: List<Assessed>,
+  reach: Reach,
+  margin: Percent,
+  baselines: List<Baseline>,
+}
 
 export query one(_user: User, db: State, id: Text) -> Record {
   claim if succeeds {
     is_permutation(result.readings.map(it => it.key()), history.keys_of(db, id))
       and (every reading in result.readings { reading.is_right(db) })
       and (result.reach, result.margin) == (db.tolerance.reach, db.tolerance.margin)
+      and result.baselines == db.baselines_in_force(id)
   }
 
   (drain, past) = (drains.find(db, id), history.of(db, id))
   readings = past.keys.map(key => past.assess(key))
-  Record { drain, readings, reach: db.tolerance.reach, margin: db.tolerance.margin }
+  Record {
+    drain,
+    readings,
+    reach: db.tolerance.reach,
+    margin: db.tolerance.margin,
+    baselines: past.baselines,
+  }
 }
 
 pub data Review { verdict: Verdict, note: Text, engineer: Text, given_at: Moment }

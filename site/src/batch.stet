@@ -1,6 +1,7 @@
 // Readings that are accepted together are compared with each other afterward. So one that had no
-// comparison can end up outside a band, or hanging on one reading. A new logbook's do.
-import ../../share/baseline { Stretch }
+// comparison can end up outside a band, or hanging on one reading. A new logbook's do. So can
+// one that the batch brings under its baseline's cover, since that narrows its band.
+import ../../share/baseline
 import ../../share/comparing
 import ../../share/comparing { Band, Sample, Tolerance }
 import ../../src/drain_record
@@ -8,9 +9,14 @@ import ../../src/history { Assessed, Support }
 import ./level_plot { sample_of }
 
 // Returns the batch's readings with the `comparison` and `hangs_on` that they'd have if all were
-// accepted. It leaves out those that are in their band and aren't marked, since they stay so.
+// accepted. It leaves out those whose band can only widen, if they're in it and aren't marked,
+// since they stay so.
 pub fn as_if_accepted(batch: [Assessed]) -> List<Assessed> {
-  unsettled = batch.filter(it => it.comparison.standing is not :within or it.facts.is_hanging)
+  unsettled = batch.filter(
+    it => it.comparison.standing is not :within
+      or it.facts.is_hanging
+      or it.facts.coverage is :uncovered
+  )
   var found = List<Assessed>()
   for drain_id in Set.of(unsettled.map(it => copy it.facts.drain_id)) {
     readings = unsettled.filter(it => it.facts.drain_id == drain_id)
@@ -30,14 +36,11 @@ pub fn as_if_accepted(batch: [Assessed]) -> List<Assessed> {
 
     for reading in readings {
       sample = sample_of(reading)
-      comparison = comparing.compare(sample, Stretch {}, afterward, tolerance)
-      hangs_on = comparing.sole_support(
-        sample,
-        comparison.standing,
-        Stretch {},
-        afterward,
-        tolerance,
-      )
+      under = baseline.governing(record.baselines, sample.taken_at)
+      days =
+        baseline.days_for(under, comparing.coverage_of(sample, under, afterward, tolerance.reach))
+      comparison = comparing.compare(sample, days, afterward, tolerance)
+      hangs_on = comparing.sole_support(sample, comparison.standing, days, afterward, tolerance)
         .map(position => {
           other = record.readings[position].facts
           Support { round_id: other.round_id, taken_at: other.taken_at, flow: other.flow }
@@ -50,11 +53,10 @@ pub fn as_if_accepted(batch: [Assessed]) -> List<Assessed> {
   found
 }
 
-// Of those, the ones that have no comparison now and would be outside their band, with the furthest
-// out first. Accepting only widens a band that's there already, so no other can end up outside one.
+// Of those, the ones that aren't outside their band now but would be, with the furthest out first.
 pub fn hidden_outliers(afterward: [Assessed]) -> List<Assessed> {
   afterward
-    .filter(it => it.facts.standing is :no_comparison and it.comparison.standing.is_outside())
+    .filter(it => not it.facts.standing.is_outside() and it.comparison.standing.is_outside())
     .sorted_by(it => -percent_outside(it))
 }
 

@@ -101,8 +101,14 @@ view AcceptRoutine(readings: [Assessed]) {
   live routine = readings.filter(is_routine)
   live decision = calls.deciding_on(@routine.map(it => copy it.facts))
 
+  // More may become routine during the wait, and those wouldn't have been checked.
+  fn accept_routine() {
+    (checked, seen) = (copy @routine, copy @decision.seen)
+    if await confirm_acceptance(checked) { await accept(seen) }
+  }
+
   if not @routine.is_empty() {
-    <button class="primary" on.click={await accept(@decision.seen)}>
+    <button class="primary" on.click={await accept_routine()}>
       <Icon name={icons.check_check}/>
       "Accept {@routine.size.with_noun("routine reading", "routine readings")}"
     </button>

@@ -80,7 +80,7 @@ pub fn confirm_acceptance(readings: [Assessed]) -> Bool {
   await dialog.confirm(
     "Accept {readings.size.with_noun("reading", "readings")} as normal?",
     detail: if readings is [only] {
-      "{worry_about(only)} Later flows like it may then count as normal."
+      "{worry_about(only)} {effect_of_accepting(only)}"
     } else {
       "{warnings.trim_start()}Later flows like those may then count as normal."
     },
@@ -92,6 +92,14 @@ fn worry_about(reading: Assessed) -> Text {
   support = reading.hangs_on else return "It's outside its band, or its water was cloudy."
   cloudy = if reading.facts.is_cloudy { " Its water was cloudy too." } else { "" }
   "It hangs on one reading, of {describe_support(support)}.{cloudy}"
+}
+
+fn effect_of_accepting(reading: Assessed) -> Str {
+  if reading.facts.coverage is :covered {
+    "Its baseline covers it, so accepting it won't widen the band at its level."
+  } else {
+    "Later flows like it may then count as normal."
+  }
 }
 
 // The table marks these.
