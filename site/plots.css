@@ -11,7 +11,9 @@
 /* Each mark sets --fill and --edge, which its swatch in the legend shares. */
 .band { --fill: color-mix(in oklab, var(--chart-1) 22%, transparent); --edge: color-mix(in oklab, var(--chart-1) 45%, transparent) }
 .nearby { --fill: color-mix(in oklab, var(--foreground) 7%, transparent); --edge: transparent }
+.baseline-days { --fill: color-mix(in oklab, var(--success) 12%, transparent); --edge: color-mix(in oklab, var(--success) 45%, transparent) }
 .dot.accepted { --fill: color-mix(in oklab, var(--chart-1) 70%, var(--background)); --edge: var(--background) }
+.dot.left-out { --fill: color-mix(in oklab, var(--muted-foreground) 15%, var(--background)); --edge: color-mix(in oklab, var(--muted-foreground) 55%, var(--background)) }
 .dot.peer { --fill: var(--foreground) }
 .dot.concern { --fill: var(--destructive); --edge: var(--background) }
 .dot.waiting { --fill: var(--background); --edge: var(--foreground) }
@@ -21,7 +23,7 @@
 .ring { --fill: none; --edge: var(--warning) }
 .later { opacity: 0.3 }
 
-svg :is(.band, .nearby, .dot, .ring) { fill: var(--fill); stroke: var(--edge); vector-effect: non-scaling-stroke }
+svg :is(.band, .nearby, .baseline-days, .dot, .ring) { fill: var(--fill); stroke: var(--edge); vector-effect: non-scaling-stroke }
 svg .dot { cursor: pointer }
 svg .dot:hover { stroke: var(--foreground); stroke-width: 3 }
 .band-bars { stroke: var(--chart-1); stroke-width: 5; stroke-linecap: round; opacity: 0.25; vector-effect: non-scaling-stroke }

@@ -43,6 +43,7 @@ nav .count { padding-inline: 0.4em; border-radius: 1em; background: var(--primar
 .flags { display: inline-flex; flex-wrap: wrap; gap: 0.25rem }
 .remark { padding: 0.5rem 0.75rem; border-inline-start: 3px solid var(--tone); background: var(--tone-soft); font-size: 0.875rem }
 .remark.support { --tone: var(--warning); --tone-soft: var(--warning-soft) }
+.baseline-note { font-size: 0.875rem }
 .support a { display: inline-block }
 blockquote { margin-inline: 0; padding: 0.25rem 0.75rem; border-inline-start: 3px solid var(--border); color: inherit; white-space: pre-wrap; overflow-wrap: anywhere }
 .flow-figure { color: var(--muted-foreground) }

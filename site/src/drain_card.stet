@@ -5,10 +5,11 @@ import ../../share/units { LitresAMinute, Metres }
 import ../../src/history { Assessed }
 import ../../src/overview { Card }
 import ./axis
-import ./level_plot { Chosen }
+import ./level_plot { Chosen, is_left_out }
 import ./plot_parts { Shape }
 import ./wording {
-  Flags, SupportRemark, VerdictStatus, band_ends, figure, litres, metres, ordinary_remark,
+  BaselineRemark, Flags, SupportRemark, VerdictStatus, band_ends, figure, litres, metres,
+  ordinary_remark,
 }
 
 pub view DrainCard(card: Card) {
@@ -24,6 +25,10 @@ pub view DrainCard(card: Card) {
           " L/min at {metres(latest.facts.level)}"
         </p>
         <p class="muted basis">{basis(latest)}</p>
+        <BaselineRemark reading={latest}/>
+        if latest.facts.coverage is :learning {
+          <p class="muted baseline-note">"Band still learning"</p>
+        }
       </div>
       <Thumbnail card={card} latest={latest}/>
       if ordinary_remark(latest) is some(remark) { <p class="remark">{remark}</p> }
@@ -71,6 +76,7 @@ view Thumbnail(card: Card, latest: Assessed) {
       for i, sample in card.recent key i {
         <circle
           class="speck"
+          class.left-out={is_left_out(sample, latest)}
           cx="{@levels.across(sample.level.units)}%"
           cy="{@flows.down(sample.flow.units)}%"
           r="1.75"

@@ -59,7 +59,12 @@ view DrainScreen(id: Text, edit round: Text = "") at "/drains/{id}" in Shell {
     </div>
     <section>
       <h2>"Over time"</h2>
-      <TimePlots readings={@record.readings} chosen={chosen} on.choose={@round = value}/>
+      <TimePlots
+        readings={@record.readings}
+        chosen={chosen}
+        baselines={@record.baselines}
+        on.choose={@round = value}
+      />
     </section>
   } else if not @round.is_empty() {
     <p class="alert">"That reading has been deleted."</p>

@@ -1,6 +1,6 @@
 // A drain's flow against the lake level, with the band as it stood for one chosen reading.
 import locale
-import ../../share/baseline { Stretch }
+import ../../share/baseline { Stretch, days_for }
 import ../../share/comparing { Sample, Tolerance }
 import ../../share/outline
 import ../../src/history { Assessed }
@@ -15,6 +15,17 @@ pub fn sample_of(reading: Assessed) -> Sample {
   Sample { taken_at: facts.taken_at, level: facts.level, flow: facts.flow, is_accepted }
 }
 
+fn days_of(reading: Assessed) -> Stretch { days_for(reading.under, reading.facts.coverage) }
+
+pub fn is_peer(other: Assessed, chosen: Assessed, tolerance: Tolerance) -> Bool {
+  sample_of(other).is_peer_of(sample_of(chosen), days_of(chosen), tolerance.reach)
+}
+
+// Whether it's an accepted reading that the chosen one's baseline keeps out of its band.
+pub fn is_left_out(other: Sample, chosen: Assessed) -> Bool {
+  other.is_accepted and not days_of(chosen).has(other.taken_at)
+}
+
 // A faulty reading may be far out, and would squash the rest into a corner.
 pub fn plotted(readings: [Assessed], chosen: Assessed) -> List<Assessed> {
   readings.filter(it => it.verdict != :faulty or it.facts.round_id == chosen.facts.round_id)
@@ -24,7 +35,8 @@ pub fn plotted(readings: [Assessed], chosen: Assessed) -> List<Assessed> {
 // and the panel's buttons choose a reading by keyboard.
 pub view LevelPlot(readings: [Assessed], chosen: Assessed, tolerance: Tolerance, on.choose: Text) {
   live shown = plotted(readings, chosen)
-  live steps = outline.steps(readings.map(sample_of), chosen.facts.taken_at, none, tolerance)
+  live steps =
+    outline.steps(readings.map(sample_of), chosen.facts.taken_at, chosen.under, tolerance)
   live levels = axis.around(@shown.map(it => it.facts.level), tolerance.reach)
   live flows = axis.from_zero(@shown.map(it => it.facts.flow) + @steps.map(it => it.band.high))
 
@@ -42,7 +54,8 @@ pub view LevelPlot(readings: [Assessed], chosen: Assessed, tolerance: Tolerance,
       facts = reading.facts
       <circle
         class="dot {dot_kind(reading)}"
-        class.peer={sample_of(reading).is_peer_of(sample_of(chosen), Stretch {}, tolerance.reach)}
+        class.peer={is_peer(reading, chosen, tolerance)}
+        class.left-out={is_left_out(sample_of(reading), chosen)}
         class.later={facts.taken_at > chosen.facts.taken_at}
         cx="{@levels.across(facts.level.units)}%"
         cy="{@flows.down(facts.flow.units)}%"
@@ -54,7 +67,7 @@ pub view LevelPlot(readings: [Assessed], chosen: Assessed, tolerance: Tolerance,
     }
     <Chosen reading={chosen} levels={@levels} flows={@flows}/>
   </Frame>
-  <Legend/>
+  <Legend has_baseline={chosen.under is not none}/>
 }
 
 pub fn dot_kind(reading: Assessed) -> Literal {
@@ -94,12 +107,15 @@ pub view Chosen(reading: Assessed, levels: Axis, flows: Axis) {
   <Marker x={x} y={y} reading={reading}/>
 }
 
-view Legend() {
+view Legend(has_baseline: Bool) {
   <ul class="legend">
     <li><span class="swatch band"></span>"Band"</li>
     <li><span class="swatch nearby"></span>"Nearby levels"</li>
     <li><span class="swatch dot accepted peer"></span>"Compared with"</li>
     <li><span class="swatch dot accepted"></span>"Accepted"</li>
+    if has_baseline {
+      <li><span class="swatch dot accepted left-out"></span>"Left out by the baseline"</li>
+    }
     <li><span class="swatch dot concern"></span>"Not normal"</li>
     <li><span class="swatch dot waiting"></span>"Waiting"</li>
     <li><span class="swatch dot accepted later"></span>"Taken later"</li>

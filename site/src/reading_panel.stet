@@ -1,12 +1,13 @@
 // One reading, and why it stands as it does.
 import icons { Icon }
 import locale
-import ../../share/baseline { Stretch }
 import ../../share/comparing { Tolerance, fewest_peers }
 import ../../src/history { Assessed }
-import ./level_plot { describe, sample_of }
+import ./level_plot { describe, is_peer }
 import ./verdicts { VerdictRecord }
-import ./wording { Flags, SupportRemark, band_ends, figure, litres, metres, ordinary_remark }
+import ./wording {
+  BaselineRemark, Flags, SupportRemark, band_ends, figure, litres, metres, ordinary_remark,
+}
 
 // `readings` is all of the drain's, oldest first. `on.choose` gets the id of another's round.
 pub view ReadingPanel(
@@ -18,8 +19,7 @@ pub view ReadingPanel(
 ) {
   live facts = reading.facts
   live position = readings.find_where(it => it.facts.round_id == @facts.round_id) else 0
-  live peers =
-    readings.filter(it => sample_of(it).is_peer_of(sample_of(reading), Stretch {}, tolerance.reach))
+  live peers = readings.filter(it => is_peer(it, reading, tolerance))
 
   <aside class="card stack reading" aria-label="The chosen reading">
     <header class="row">
@@ -51,6 +51,7 @@ pub view ReadingPanel(
     </p>
     <Flags reading={reading}/>
     <p class="explanation">{explanation(reading, tolerance)}</p>
+    <BaselineRemark reading={reading}/>
     <SupportRemark reading={reading}/>
     if ordinary_remark(reading) is some(remark) {
       <p class="remark {reading.comparison.standing.name}">{remark}</p>

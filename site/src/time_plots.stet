@@ -1,4 +1,5 @@
 // A drain's flow and the lake's level, one above the other, on the same run of dates.
+import ../../share/baseline { Baseline }
 import ../../share/comparing { Standing }
 import ../../src/history { Assessed }
 import ./axis
@@ -6,12 +7,12 @@ import ./axis { Axis }
 import ./date_axis
 import ./level_plot { describe, plotted }
 import ./plot_parts { Frame, Marker, Shape }
-import ./wording { hanging_label, standing_label }
+import ./wording { baseline_days, hanging_label, standing_label }
 
-// `on.choose` gets the id of a reading's round.
-pub view TimePlots(readings: [Assessed], chosen: Assessed, on.choose: Text) {
+// `baselines` is those in force. `on.choose` gets the id of a reading's round.
+pub view TimePlots(readings: [Assessed], chosen: Assessed, baselines: [Baseline], on.choose: Text) {
   live shown = plotted(readings, chosen)
-  live times = date_axis.around(@shown.map(it => it.facts.taken_at))
+  live times = time_axis(@shown, baselines)
   live dates = date_axis.ticks(@times)
   live flows =
     axis.from_zero(@shown.flat_map(it => [it.facts.flow, it.comparison.band?.high else 0]))
@@ -25,6 +26,9 @@ pub view TimePlots(readings: [Assessed], chosen: Assessed, on.choose: Text) {
     up={@flows.ticks()}
     up_title="Flow (L/min), with each reading's band"
   >
+    for baseline in baselines key baseline.first_day {
+      <BaselineDays baseline={baseline} times={@times}/>
+    }
     <Shape class="band-bars" corners={band_bars(@shown, @times, @flows)}/>
     for reading in @shown key reading.facts.round_id {
       (x, y) = (@times.across(reading.facts.taken_at.ms()), @flows.down(reading.facts.flow.units))
@@ -48,6 +52,9 @@ pub view TimePlots(readings: [Assessed], chosen: Assessed, on.choose: Text) {
       </li>
     }
     <li><span class="swatch ring"></span>{hanging_label}</li>
+    if not baselines.is_empty() {
+      <li><span class="swatch baseline-days"></span>"A baseline's days"</li>
+    }
   </ul>
   <Frame
     label="Lake level over time"
@@ -59,6 +66,31 @@ pub view TimePlots(readings: [Assessed], chosen: Assessed, on.choose: Text) {
     <Shape class="water" corners={water(@shown, @times, @levels)}/>
     <Marker x={@chosen_x} y={@levels.down(chosen.facts.level.units)} reading={chosen}/>
   </Frame>
+}
+
+// It covers the readings, and reaches the near end of a baseline that's wholly before or after
+// them.
+fn time_axis(readings: [Assessed], baselines: [Baseline]) -> Axis {
+  taken = readings.map(it => it.facts.taken_at)
+  starts = baselines.map(it => it.starts_at).filter(start => taken.all(it => it < start))
+  ends = baselines.filter_map(it => it.ends_at).filter(end => taken.all(it => end <= it))
+  date_axis.around(taken + starts + ends)
+}
+
+// The days are cut off at the plot's edges.
+view BaselineDays(baseline: Baseline, times: Axis) {
+  left = times.across(max(baseline.starts_at.ms(), times.low))
+  right = times.across(min(baseline.ends_at?.ms() else times.high, times.high))
+
+  <rect
+    class="baseline-days"
+    x="{left}%"
+    y="0"
+    width="{max(right - left, 0.0)}%"
+    height="100%"
+    role="presentation"
+    data-tip="Baseline {baseline_days(baseline)}"
+  />
 }
 
 fn tip(reading: Assessed) -> Text {

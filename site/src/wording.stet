@@ -98,6 +98,16 @@ pub view Flags(reading: Assessed) {
   </span>
 }
 
+// The days of a reading's baseline, if it has one, and whether they fall short at its level.
+pub view BaselineRemark(reading: Assessed) {
+  if reading.under is some(baseline) {
+    <p class="muted baseline-note">"Baseline {baseline_days(baseline)}"</p>
+  }
+  if reading.facts.coverage is :uncovered {
+    <p class="warning baseline-note">"The baseline doesn't cover this lake level"</p>
+  }
+}
+
 // Leads to the reading that this one hangs on, where an engineer can set it aside.
 pub view SupportRemark(reading: Assessed) {
   if reading.hangs_on is some(support) {
