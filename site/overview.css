@@ -18,4 +18,4 @@
 .small-plot { display: flex; flex: 1 0 auto; flex-direction: column; margin: 0 }
 .thumbnail { width: 100%; flex: 1 0 7rem; min-height: 0; margin-block: 0.5rem; overflow: visible; border-block-end: 1px solid var(--border); border-left: 1px solid var(--border) }
 .speck { fill: var(--chart-1); opacity: 0.6 }
-.speck.left-out { fill: none; stroke: var(--muted-foreground) }
+.speck.left-out { fill: var(--chart-4) }

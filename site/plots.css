@@ -13,7 +13,7 @@
 .nearby { --fill: color-mix(in oklab, var(--foreground) 7%, transparent); --edge: transparent }
 .baseline-days { --fill: color-mix(in oklab, var(--success) 12%, transparent); --edge: color-mix(in oklab, var(--success) 45%, transparent) }
 .dot.accepted { --fill: color-mix(in oklab, var(--chart-1) 70%, var(--background)); --edge: var(--background) }
-.dot.left-out { --fill: color-mix(in oklab, var(--muted-foreground) 15%, var(--background)); --edge: color-mix(in oklab, var(--muted-foreground) 55%, var(--background)) }
+.dot.left-out { --fill: var(--chart-4); --edge: var(--background) }
 .dot.peer { --fill: var(--foreground) }
 .dot.concern { --fill: var(--destructive); --edge: var(--background) }
 .dot.waiting { --fill: var(--background); --edge: var(--foreground) }
