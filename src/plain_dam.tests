@@ -2,11 +2,14 @@
 // proofs would let a server refuse everything, so this also checks that it refuses nothing more
 // than NOTES.md says. The list is written from those notes, and uses none of the server's code.
 import calls { Edit, Seen }
+import time
 import server/scenarios { TestClient, kill, start }
+import ../share/baseline { Coverage }
 import ../share/comparing { Standing }
 import ../share/terms { Verdict }
 import ../share/units { Flow, Level, LitresAMinute, Metres }
 import ./account { engineer }
+import ./baselines { Request }
 import ./dam { set_tolerance }
 import ./drain_record
 import ./drains { add_drain }
@@ -19,10 +22,15 @@ import ./reporting { Entry, Sheet, february }
 import ./review_queue
 import ./reviewing { give }
 import ./sample_dam { facts_in }
+import ./sample_drain { setting }
 
 // There are few of each, so that steps often collide. Eve is the engineer.
 type Person = eve | ann | bo
 type Day = Int where 3 <= it <= 5
+
+// A baseline can also reach the rounds that every trial starts with.
+type FirstDay = Int where 0 <= it <= 3
+type LastDay = Int where 1 <= it <= 4
 
 // This counts back from the one reported last, and wraps.
 type RoundNumber = Int where 0 <= it <= 5
@@ -61,6 +69,8 @@ type Step =
   | look
   | judge_from_memory(RoundNumber, Verdict)
   | widen(Bool)
+  | set_baseline(Place, FirstDay, LastDay?)
+  | withdraw_baseline(Place, FirstDay)
   | restart
 
 type Steps = List<Step> where it.size <= 20
@@ -68,11 +78,14 @@ type Steps = List<Step> where it.size <= 20
 data PlainReading { place: Place, flow: Int, verdict: Verdict? = none, verdict_count: Int = 0 }
 data PlainRound { id: Text, author: Person, day: Int, lake: Lake, readings: List<PlainReading> }
 data PlainVerdict { round_id: Text, day: Int, place: Place, verdict: Verdict, note: Text }
+data PlainBaseline { place: Place, first: Int, last: Int? }
 
-// `verdicts` has each reading's latest, in the order that they were given.
+// `verdicts` has each reading's latest, in the order that they were given. `baselines` is those in
+// force.
 data PlainDam {
   rounds: List<PlainRound> = [],
   verdicts: List<PlainVerdict> = [],
+  baselines: List<PlainBaseline> = [],
   reach: Int = 50,
   margin: Int = 10,
 }
@@ -109,10 +122,27 @@ fn PlainDam.has_room_for(self, round: PlainRound) -> Bool {
   )
 }
 
-fn PlainDam.peers(self, round: PlainRound, place: Place) -> List<Int> {
+fn PlainDam.peers(self, round: PlainRound, place: Place) -> List<Int> { @basis(round, place).0 }
+
+fn PlainDam.basis(self, round: PlainRound, place: Place) -> (List<Int>, Coverage) {
+  begun = @baselines.filter(it => it.place == place and it.first <= round.day)
+  latest = begun.sorted_by(it => it.first).last()
+    else return (@nearby(round, place, 0, round.day - 1), :learning)
+  since_first = @nearby(round, place, latest.first, round.day - 1)
+  if latest.last is some(last) and round.day > last {
+    own = @nearby(round, place, latest.first, last)
+    return if own.size >= 3 { (own, :covered) } else { (since_first, :uncovered) }
+  }
+
+  (since_first, :learning)
+}
+
+// The flows that were accepted near this round's level, from the first day to the last.
+fn PlainDam.nearby(self, round: PlainRound, place: Place, first: Int, last: Int) -> List<Int> {
   @rounds
     .filter(
-      it => it.day < round.day and (it.lake.centimetres - round.lake.centimetres).abs() <= @reach
+      it => first <= it.day <= last
+        and (it.lake.centimetres - round.lake.centimetres).abs() <= @reach
     )
     .filter_map(it => it.at(place))
     .filter(it => it.verdict == :normal)
@@ -123,6 +153,17 @@ fn PlainDam.standing(self, peers: [Int], flow: Int) -> Standing {
   if peers.size < 3 { return :no_comparison }
   if peers.all(peer => flow * 100 > peer * (100 + @margin)) { return :above }
   if peers.all(peer => flow * 100 < peer * (100 - @margin)) { :below } else { :within }
+}
+
+// The rounds in which this drain's reading is outside its band, and isn't faulty.
+fn PlainDam.alarms(self, place: Place) -> List<Text> {
+  @rounds
+    .filter(
+      round => round.at(place) is some(it)
+        and it.verdict != :faulty
+        and @standing(@peers(round, place), it.flow) is :above | :below
+    )
+    .map(round => copy round.id)
 }
 
 // The flow of the peer whose loss would leave this one beyond the margin of the rest.
@@ -149,15 +190,22 @@ fn PlainDam.advice(self, place: Place) -> Text? {
 }
 
 // All that an engineer is shown of a reading.
-data Sight { day: Int, lake: Lake, reading: PlainReading, standing: Standing, is_marked: Bool }
+data Sight {
+  day: Int,
+  lake: Lake,
+  reading: PlainReading,
+  standing: Standing,
+  is_marked: Bool,
+  coverage: Coverage,
+}
 
 fn PlainDam.sight(self, round_id: Str, place: Place) -> Sight? {
   round = try @rounds.first_where(it => it.id == round_id)
   reading = try round.at(place)
-  peers = @peers(round, place)
+  (peers, coverage) = @basis(round, place)
   standing = @standing(peers, reading.flow)
   is_marked = @hangs_on(peers, reading.flow) is not none
-  Sight { day: round.day, lake: round.lake, reading, standing, is_marked }
+  Sight { day: round.day, lake: round.lake, reading, standing, is_marked, coverage }
 }
 
 // A reading as Eve last saw it, and what her page would send with a verdict.
@@ -282,6 +330,34 @@ fn Trial.judge_from_memory(edit self, number: RoundNumber, verdict: Verdict) {
   }
 }
 
+// Eve has been told of the alarms that the plain list would lose. With no `next`, she withdraws it.
+fn Trial.change_baseline(edit self, place: Place, first: Int, next: PlainBaseline?) {
+  var changed = copy @plain
+  changed.baselines.retain(it => (it.place, it.first) != (place, first))
+  var is_allowed = changed != @plain, request = Request.withdraw(time.date(february(first)))
+  if next is some(baseline) {
+    changed.baselines.push(baseline)
+    is_allowed = (baseline.last else first) >= first
+    request = setting(
+      time.date(february(first)),
+      last_day: baseline.last.map(day => time.date(february(day))),
+    )
+  }
+
+  (eve, drain_id) = (@people[0], @drain_ids[place.position])
+  cleared = @plain.alarms(place).count(id => not changed.alarms(place).has(id))
+  seen = Seen.of(eve.send(Server.baselines.record(drain_id)).revision)
+  if not is_allowed {
+    expect eve.send(Server.baselines.change(seen, request, cleared)) fails e
+      and e.kind is :invalid | :not_found
+    return
+  }
+
+  expect eve.send(Server.baselines.alarms_cleared(drain_id, request)) == cleared
+  eve.send(Server.baselines.change(seen, request, cleared))
+  @plain = changed
+}
+
 fn only_line(place: Place, line: Line) -> List<Line> {
   Place.all.map(it => if it == place { line } else { :left_out })
 }
@@ -311,6 +387,9 @@ fn Trial.take_step(edit self, step: Step) {
       set_tolerance(@people[0], Metres.units(reach), margin)
       (@plain.reach, @plain.margin) = (reach, margin)
     }
+    :set_baseline(place, first, last) =>
+      @change_baseline(place, first, PlainBaseline { place, first, last: last.map(it => Int(it)) })
+    :withdraw_baseline(place, first) => @change_baseline(place, first, none)
     :restart => {
       kill()
       start([])
@@ -325,7 +404,7 @@ fn Trial.expect_agreement(self) {
     drain_id = @drain_ids[place.position]
     expected = @plain.rounds.sorted_by(it => it.day).filter_map(round => {
       reading = try round.at(place)
-      peers = @plain.peers(round, place)
+      (peers, coverage) = @plain.basis(round, place)
       (
         copy round.id,
         reading.flow,
@@ -333,6 +412,7 @@ fn Trial.expect_agreement(self) {
         peers.size,
         @plain.standing(peers, reading.flow),
         @plain.hangs_on(peers, reading.flow),
+        coverage,
       )
     })
 
@@ -344,10 +424,17 @@ fn Trial.expect_agreement(self) {
         it.comparison.peer_count,
         it.comparison.standing,
         it.hangs_on?.flow.units,
+        it.facts.coverage,
       )
     })
 
     expect sent == expected
+    entries = bo.send(Server.baselines.record(drain_id)).entries
+    expect entries.filter(it => it.fate is :in_force).map(it => it.baseline.first_day)
+      == @plain.baselines
+        .filter(it => it.place == place)
+        .reversed()
+        .map(it => time.date(february(it.first)))
     card = cards.first_where(it => it.drain.id == drain_id) else panic("each drain has a card")
     expect card.latest?.facts.round_id == expected.last_where(it => it.2 != :faulty)?.0
     expect card.concern == @plain.advice(place)
