@@ -1,9 +1,10 @@
 #!/usr/bin/env python3
 """Starts the built server with no data, fills it with ten years of daily rounds at ten drains, and
-checks its answers against a plain calculation. The logbooks and the verdicts are the largest that
+checks its answers against a plain calculation, with and without baselines. The logbooks and the verdicts are the largest that
 the page sends."""
 import csv
 import datetime
+import functools
 import http.cookiejar
 import io
 import json
@@ -18,6 +19,7 @@ URL = os.environ["URL"]
 DRAINS, DAYS, MOST_READINGS, MOST_IN_REVIEW = 10, 3650, 5000, 1000
 DAYS_IN_A_LOGBOOK = MOST_READINGS // DRAINS
 SLIPS = (500, 2000)  # These days' flows are mistyped and accepted, so some later ones hang on them.
+BASELINES = [(400, 600), (2500, None), (3000, 3400)]  # First and last days. The first has a slip in it.
 START = datetime.datetime(2010, 1, 1, 8)
 client = urllib.request.build_opener(urllib.request.HTTPCookieProcessor(http.cookiejar.CookieJar()))
 
@@ -36,6 +38,7 @@ def timed(name, work):
 
 
 # Levels are in centimetres, and flows in hundredths of a litre a minute.
+@functools.cache
 def level_on(day):
     return 20600 + round(500 * math.sin(day / 58) + 80 * math.sin(day / 9))
 
@@ -47,12 +50,15 @@ def flow_on(day):
     return usual * {0: 2, 1: 0}.get(day % 97, 1)
 
 
-def peers_on(day):
-    return [flow_on(it) for it in range(day) if it % 97 > 1 and abs(level_on(it) - level_on(day)) <= 50]
+def peers_on(day, baselines):
+    first, last = max((it for it in baselines if it[0] <= day), default=(0, None))
+    nearby = [it for it in range(first, day) if it % 97 > 1 and abs(level_on(it) - level_on(day)) <= 50]
+    own = [it for it in nearby if last is None or it <= last]
+    return [flow_on(it) for it in (own if len(own) >= 3 else nearby)]
 
 
-def standing_on(day):
-    peers = peers_on(day)
+def standing_on(day, baselines):
+    peers = peers_on(day, baselines)
     if len(peers) < 3:
         return "no comparison"
     if flow_on(day) * 100 > max(peers) * 110:
@@ -60,10 +66,10 @@ def standing_on(day):
     return "below" if flow_on(day) * 100 < min(peers) * 90 else "within"
 
 
-def flow_hung_on(day):
-    if standing_on(day) != "within":
+def flow_hung_on(day, baselines):
+    if standing_on(day, baselines) != "within":
         return None
-    peers = sorted(peers_on(day))
+    peers = sorted(peers_on(day, baselines))
     if flow_on(day) * 100 > peers[-2] * 110:
         return peers[-1] / 100
     return peers[0] / 100 if flow_on(day) * 100 < peers[1] * 90 else None
@@ -95,18 +101,38 @@ def fill():
     return drains
 
 
-def check(drains):
+def alarms(baselines):
+    return {day for day in range(DAYS) if standing_on(day, baselines) in ("above", "below")}
+
+
+def date_of(day):
+    return None if day is None else (START + datetime.timedelta(days=day)).date().isoformat()
+
+
+def set_baselines(drains):
+    for count, (first, last) in enumerate(BASELINES):
+        choice = {"first_day": date_of(first), "last_day": date_of(last), "reason": "Sound"}
+        request = {"set": [choice, "UTC"]}
+        cleared = len(alarms(BASELINES[:count]) - alarms(BASELINES[: count + 1]))
+        asking = lambda: call("baselines/alarms_cleared", drain_id=drains[0], request=request)
+        assert timed("alarms cleared", asking) == cleared
+        for id in drains:
+            call("baselines/change", seen={"drain_id": id, "change_count": count}, request=request, told=cleared)
+
+
+def check(drains, baselines):
+    assert len(timed("round's form", lambda: call("guidance/route"))["stops"]) == DRAINS
     assert len(timed("overview", lambda: call("overview/get"))["cards"]) == DRAINS
     assert timed("rounds", lambda: call("rounds/list", query={}))["total"] == DAYS
     readings = timed("one drain", lambda: call("drain_record/one", id=drains[0]))["readings"]
     assert len(readings) == DAYS
     hung_on = [(it.get("hangs_on") or {}).get("flow") for it in readings]
-    assert any(hung_on) and hung_on == [flow_hung_on(day) for day in range(DAYS)]
+    assert any(hung_on) and hung_on == [flow_hung_on(day, baselines) for day in range(DAYS)]
     text = timed("download", lambda: client.open(f"{URL}/readings.csv").read().decode("utf-8-sig"))
     rows = list(csv.DictReader(io.StringIO(text)))
     assert len(rows) == DRAINS * DAYS
     for day in [*range(0, DAYS, 97), *range(1, DAYS, 97), *range(2, DAYS, 31)]:
-        assert rows[day]["Standing"] == standing_on(day), (day, rows[day])
+        assert rows[day]["Standing"] == standing_on(day, baselines), (day, rows[day])
 
 
 # A logbook of one drain has the most rows for its readings, so it's the largest request.
@@ -144,7 +170,10 @@ server = subprocess.Popen([os.environ["PROGRAM"]], env=settings, stderr=subproce
 try:
     wait_for_server()
     call("account/sign_in", **account)
-    check(timed("filling", fill))
+    drains = timed("filling", fill)
+    check(drains, [])
+    set_baselines(drains)
+    check(drains, BASELINES)
     timed("longest notes", accept_longest_notes)
     timed("longest logbook", copy_in_longest_logbook)
 finally:
