@@ -1,5 +1,6 @@
 // How a reading is compared with the same drain's earlier ones. Every verdict that the app shows,
 // and every band that it draws, comes from here.
+import ./baseline
 import ./baseline { Baseline, Coverage, Stretch, days_for }
 import ./units { Flow, Level, LitresAMinute, Metres }
 
@@ -132,6 +133,16 @@ pub spec fn is_comparable(other: Sample, reading: Sample, days: Stretch, reach: 
     and reading.level.units - reach.units <= other.level.units <= reading.level.units + reach.units
 }
 
+pub spec fn peers_under(
+  reading: Sample,
+  under: Baseline?,
+  history: [Sample],
+  reach: Reach,
+) -> List<Sample> {
+  days = right_days(reading, under, history, reach)
+  history.filter(other => is_comparable(other, reading, days, reach))
+}
+
 // The rest of that rule: what a flow's peers make of it.
 pub spec fn Comparison.follows_from(self, flow: Flow, peers: [Sample], margin: Percent) -> Bool {
   @peer_count == peers.size
@@ -160,9 +171,8 @@ pub spec fn is_outside_under(
   history: [Sample],
   tolerance: Tolerance,
 ) -> Bool {
-  (flow, Tolerance { reach, margin }) = (reading.flow, tolerance)
-  days = right_days(reading, under, history, reach)
-  peers = history.filter(other => is_comparable(other, reading, days, reach))
+  (flow, margin) = (reading.flow, tolerance.margin)
+  peers = peers_under(reading, under, history, tolerance.reach)
   peers.size >= 3 and (is_over_all(flow, peers, margin) or is_under_all(flow, peers, margin))
 }
 
@@ -180,6 +190,52 @@ pub spec fn is_over(flow: Flow, peer: Sample, margin: Percent) -> Bool {
 
 pub spec fn is_under(flow: Flow, peer: Sample, margin: Percent) -> Bool {
   flow.units * 100 < peer.flow.units * (100 - margin)
+}
+
+// Whatever is added to a drain's history outside a baseline's days, or taken from it, a reading
+// that the baseline covers is still covered, and compares just as it did.
+pub proof fn only_own_days_count(
+  reading: Sample,
+  under: Baseline,
+  history: [Sample],
+  other_history: [Sample],
+  tolerance: Tolerance,
+) {
+  spec own_days = Stretch { from: under.starts_at, until: under.ends_at }
+
+  require history.filter(it => own_days.includes(it.taken_at))
+    == other_history.filter(it => own_days.includes(it.taken_at))
+  require right_coverage(reading, under, history, tolerance.reach) is :covered
+
+  claim right_coverage(reading, under, other_history, tolerance.reach) is :covered
+  claim peers_under(reading, under, history, tolerance.reach)
+    == peers_under(reading, under, other_history, tolerance.reach)
+
+  filter_twice(
+    history,
+    it => own_days.includes(it.taken_at),
+    other => is_comparable(other, reading, own_days, tolerance.reach),
+  )
+  filter_twice(
+    other_history,
+    it => own_days.includes(it.taken_at),
+    other => is_comparable(other, reading, own_days, tolerance.reach),
+  )
+}
+
+// Giving a baseline a last day never clears an alarm, whichever time zone that's chosen in.
+pub proof fn last_day_keeps_alarms(
+  reading: Sample,
+  open: Baseline,
+  chosen: Baseline,
+  history: [Sample],
+  tolerance: Tolerance,
+) {
+  require open.last_day is none and open.ends_at is none
+  require chosen.first_day == open.first_day and chosen.last_day is not none
+  require is_outside_under(reading, open, history, tolerance)
+
+  claim is_outside_under(reading, baseline.replacing([open], chosen), history, tolerance)
 }
 
 // A reading that's in its band hangs on a peer if that's the only one that keeps it there. Returns

@@ -1,6 +1,6 @@
 // A drain's band across every lake level, for drawing. It's a staircase and not a fitted curve, so
 // a reading is drawn inside the band just when comparing.stet says that it's in it.
-import ./baseline { Baseline, days_for }
+import ./baseline { Baseline, Stretch, days_for }
 import ./comparing
 import ./comparing { Band, Percent, Reach, Sample, Tolerance }
 import ./units { Flow, Level, Metres }
@@ -58,8 +58,7 @@ spec fn peers_at(
   reach: Reach,
 ) -> List<Sample> {
   reading = Sample { taken_at, level, flow: 0, is_accepted: false }
-  days = comparing.right_days(reading, under, history, reach)
-  history.filter(other => comparing.is_comparable(other, reading, days, reach))
+  comparing.peers_under(reading, under, history, reach)
 }
 
 spec fn has_band_of(outline: [Step], level: Level, peers: [Sample], margin: Percent) -> Bool {

@@ -85,6 +85,14 @@ export mutation change(
     told == history.cleared_count(old db, id, db.baselines_in_force(id))
   }
 
+  claim if succeeds {
+    has_carried_out(request, (old db).baseline_changes(id), db.baseline_changes(id))
+  }
+
+  claim every other: Text {
+    other == id or db.baselines.row(other) == (old db).baselines.row(other)
+  }
+
   drain_id = copy seen.value.drain_id
   seen.check_unchanged(revision_of(db, drain_id))
   if request is :withdraw(day)
@@ -99,6 +107,20 @@ export mutation change(
     message: "This drain's readings have changed since that was checked. Try again.",
   )
   db.baselines.put(drain_id, changes)
+}
+
+// The record has one more change, which has the days and the reason that were asked for.
+spec fn has_carried_out(
+  request: Request,
+  before: [BaselineChange],
+  after: [BaselineChange],
+) -> Bool {
+  action = after.last()?.action else return false
+  after.size == before.size + 1 and match request {
+    :set(choice, _) => action is :set(saved, reason)
+      and choice == Choice { first_day: saved.first_day, last_day: saved.last_day, reason }
+    :withdraw(first_day) => action == :withdraw(first_day)
+  }
 }
 
 // The drain's record as this request would leave it.

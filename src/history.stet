@@ -235,6 +235,8 @@ pub fn History.assess(self, key: ReadingKey) -> Assessed {
   ordinary_at = comparing.level_where_ordinary(sample, comparison.standing, days, @accepted)
   prove sample == sample_at(@db, key)
   spec history = samples_of(@db, @drain_id)
+  proof comparing.same_coverage(@accepted, history, sample, under, @db.tolerance.reach)
+  prove days == days_at(@db, key)
   proof comparing.same_comparison(@accepted, history, sample, days, @db.tolerance, comparison)
   proof comparing.same_remark(@accepted, history, sample, days, comparison.standing, ordinary_at)
   hangs_on = @support(key, sample, comparison.standing, days)
@@ -342,28 +344,42 @@ pub spec fn outlines_drain(steps: [Step], db: State, drain_id: Str, taken_at: Mo
 pub fn History.alarms_cleared_by(self, in_force: [Baseline]) -> Int {
   claim result == cleared_count(@db, @drain_id, in_force)
 
-  @keys.count(key => {
+  prove every key in @keys { key.1 == @drain_id }
+  cleared = @keys.filter(key => {
     reading_at(@db, key).verdict() != :faulty
       and @is_outside(key, @baselines)
       and not @is_outside(key, in_force)
   })
+
+  prove cleared == @keys.filter(key => is_cleared(@db, key, in_force))
+  proof permutation_filter(@keys, keys_of(@db, @drain_id), key => is_cleared(@db, key, in_force))
+  cleared.size
 }
 
 fn History.is_outside(self, key: ReadingKey, in_force: [Baseline]) -> Bool {
+  proved require key.1 == @drain_id
+  claim result == is_outside_under(@db, key, in_force)
+
   sample = sample_of(round_of(@db, key), reading_at(@db, key))
   under = baseline.governing(in_force, sample.taken_at)
   coverage = comparing.coverage_of(sample, under, @accepted, @db.tolerance.reach)
-  comparison =
-    comparing.compare(sample, baseline.days_for(under, coverage), @accepted, @db.tolerance)
+  days = baseline.days_for(under, coverage)
+  comparison = comparing.compare(sample, days, @accepted, @db.tolerance)
+  prove sample == sample_at(@db, key)
+  spec history = samples_of(@db, @drain_id)
+  proof comparing.same_coverage(@accepted, history, sample, under, @db.tolerance.reach)
+  proof comparing.same_comparison(@accepted, history, sample, days, @db.tolerance, comparison)
   comparison.standing.is_outside()
 }
 
 pub spec fn cleared_count(db: State, drain_id: Str, in_force: [Baseline]) -> Int {
-  keys_of(db, drain_id).count(key => {
-    not is_faulty(db, key)
-      and is_outside_under(db, key, db.baselines_in_force(drain_id))
-      and not is_outside_under(db, key, in_force)
-  })
+  keys_of(db, drain_id).filter(key => is_cleared(db, key, in_force)).size
+}
+
+spec fn is_cleared(db: State, key: ReadingKey, in_force: [Baseline]) -> Bool {
+  not is_faulty(db, key)
+    and is_outside_under(db, key, db.baselines_in_force(key.1))
+    and not is_outside_under(db, key, in_force)
 }
 
 spec fn is_outside_under(db: State, key: ReadingKey, in_force: [Baseline]) -> Bool {

@@ -19,18 +19,7 @@ pub proof fn same_comparison(
 
   claim comparison.follows_from(reading.flow, peers, tolerance.margin)
 
-  permutation_filter(
-    accepted,
-    history.filter(it => it.is_accepted),
-    other => is_comparable(other, reading, days, tolerance.reach),
-  )
-  filter_twice(
-    history,
-    it => it.is_accepted,
-    other => is_comparable(other, reading, days, tolerance.reach),
-  )
-  prove is_permutation(some_peers, peers)
-  prove some_peers.size == peers.size
+  same_peers(accepted, history, reading, days, tolerance.reach)
   prove every flow: Flow {
     is_over_all(flow, some_peers, tolerance.margin) == is_over_all(flow, peers, tolerance.margin)
   }
@@ -71,4 +60,47 @@ pub proof fn same_band(peers: [Sample], reordered: [Sample], margin: Percent) {
   claim every band: Band {
     is_band_of(band, peers, margin) == is_band_of(band, reordered, margin)
   }
+}
+
+// Nor does either change whether a baseline covers a reading.
+pub proof fn same_coverage(
+  accepted: [Sample],
+  history: [Sample],
+  reading: Sample,
+  under: Baseline?,
+  reach: Reach,
+) {
+  require is_permutation(accepted, history.filter(it => it.is_accepted))
+  claim right_coverage(reading, under, accepted, reach)
+    == right_coverage(reading, under, history, reach)
+
+  same_peers(
+    accepted,
+    history,
+    reading,
+    Stretch { from: under?.starts_at, until: under?.ends_at },
+    reach,
+  )
+}
+
+pub proof fn same_peers(
+  accepted: [Sample],
+  history: [Sample],
+  reading: Sample,
+  days: Stretch,
+  reach: Reach,
+) {
+  spec some_peers = accepted.filter(other => is_comparable(other, reading, days, reach))
+  spec peers = history.filter(other => is_comparable(other, reading, days, reach))
+
+  require is_permutation(accepted, history.filter(it => it.is_accepted))
+
+  claim is_permutation(some_peers, peers) and some_peers.size == peers.size
+
+  permutation_filter(
+    accepted,
+    history.filter(it => it.is_accepted),
+    other => is_comparable(other, reading, days, reach),
+  )
+  filter_twice(history, it => it.is_accepted, other => is_comparable(other, reading, days, reach))
 }

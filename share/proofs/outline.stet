@@ -52,6 +52,79 @@ proof fn same_between_edges(samples: [Sample], reach: Reach, edges: [Metres], i:
   }
 }
 
+spec fn peers_from(
+  days: Stretch,
+  history: [Sample],
+  taken_at: Moment,
+  level: Level,
+  reach: Reach,
+) -> List<Sample> {
+  reading = Sample { taken_at, level, flow: 0, is_accepted: false }
+  history.filter(other => comparing.is_comparable(other, reading, days, reach))
+}
+
+// It makes no difference whether a reading is past the last day, since until then all of the
+// readings since the first day are the baseline's own.
+proof fn prefers_own(
+  history: [Sample],
+  taken_at: Moment,
+  under: Baseline?,
+  level: Level,
+  reach: Reach,
+) {
+  spec own = peers_from(days_for(under, :covered), history, taken_at, level, reach)
+  spec since_first = peers_from(days_for(under, :uncovered), history, taken_at, level, reach)
+
+  claim peers_at(history, taken_at, under, level, reach)
+    == if own.size >= 3 { own } else { since_first }
+}
+
+proof fn near_are_peers(
+  samples: [Sample],
+  days: Stretch,
+  history: [Sample],
+  taken_at: Moment,
+  level: Level,
+  reach: Reach,
+) {
+  require is_permutation(
+    samples,
+    history.filter(it => it.is_accepted and it.taken_at < taken_at and days.has(it.taken_at)),
+  )
+  claim is_permutation(
+    near(samples, level, reach),
+    peers_from(days, history, taken_at, level, reach),
+  )
+}
+
+proof fn same_peers_later(
+  accepted: [Sample],
+  made_for: Moment,
+  days: Stretch,
+  history: [Sample],
+  taken_at: Moment,
+  level: Level,
+  reach: Reach,
+) {
+  require is_permutation(accepted, history.filter(it => it.is_accepted))
+  require every it in accepted { (it.taken_at < made_for) == (it.taken_at < taken_at) }
+  claim is_permutation(
+    peers_from(days, accepted, made_for, level, reach),
+    peers_from(days, history, taken_at, level, reach),
+  )
+
+  prove peers_from(days, accepted, made_for, level, reach)
+    == peers_from(days, accepted, taken_at, level, reach)
+
+  comparing.same_peers(
+    accepted,
+    history,
+    Sample { taken_at, level, flow: 0, is_accepted: false },
+    days,
+    reach,
+  )
+}
+
 proof fn same_outline(
   outline: [Step],
   own: [Sample],
@@ -77,6 +150,10 @@ proof fn same_outline(
 
   claim is_outline_of(outline, history, taken_at, under, tolerance)
 
+  prove is_permutation(
+    own,
+    history.filter(it => it.is_accepted and it.taken_at < taken_at and own_days.has(it.taken_at)),
+  )
   prove every level: Level {
     has_band_of(
       outline,
@@ -85,6 +162,9 @@ proof fn same_outline(
       tolerance.margin,
     )
   } by {
+    prefers_own(history, taken_at, under, level, tolerance.reach)
+    near_are_peers(own, own_days, history, taken_at, level, tolerance.reach)
+    near_are_peers(earlier, since_first, history, taken_at, level, tolerance.reach)
     comparing.same_band(
       preferring(own, earlier, level, tolerance.reach),
       peers_at(history, taken_at, under, level, tolerance.reach),
@@ -117,6 +197,26 @@ pub proof fn also_outlines(
       tolerance.margin,
     )
   } by {
+    prefers_own(accepted, made_for, under, level, tolerance.reach)
+    prefers_own(history, taken_at, under, level, tolerance.reach)
+    same_peers_later(
+      accepted,
+      made_for,
+      days_for(under, :covered),
+      history,
+      taken_at,
+      level,
+      tolerance.reach,
+    )
+    same_peers_later(
+      accepted,
+      made_for,
+      days_for(under, :uncovered),
+      history,
+      taken_at,
+      level,
+      tolerance.reach,
+    )
     spec some_peers = peers_at(accepted, made_for, under, level, tolerance.reach)
     comparing.same_band(
       some_peers,
