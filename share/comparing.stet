@@ -337,6 +337,32 @@ pub proof fn stays_unmarked(
   }
 }
 
+// Accepting other readings changes the days that a band draws on only if the reading is uncovered.
+pub proof fn keeps_its_days(
+  reading: Sample,
+  under: Baseline?,
+  before: [Sample],
+  after: [Sample],
+  reach: Reach,
+) {
+  require after.size == before.size
+  require every i, other in before {
+    if other.is_accepted { after[i] == other }
+  }
+
+  require right_coverage(reading, under, before, reach) is not :uncovered
+
+  claim right_days(reading, under, after, reach) == right_days(reading, under, before, reach)
+
+  keeps_its_peers(
+    reading,
+    Stretch { from: under?.starts_at, until: under?.ends_at },
+    before,
+    after,
+    reach,
+  )
+}
+
 // A flow that's outside its band may still look ordinary, because it was normal at another level.
 // Returns the nearest such level: a higher lake for too much flow, and a lower one for too little.
 // This only explains a standing, and never changes it.

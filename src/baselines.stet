@@ -145,6 +145,29 @@ fn changes_after(
   db.baseline_changes(drain_id) + [BaselineChange { action, engineer_id, made_at: now }]
 }
 
+// The rule in `last_day_keeps_alarms` is about one baseline. This is why it holds for a drain that
+// has several: every reading stays under the one that it was under, or under its replacement.
+pub proof fn last_day_moves_no_reading(
+  before: [BaselineChange],
+  after: [BaselineChange],
+  open: Baseline,
+  chosen: Baseline,
+  taken_at: Moment,
+) {
+  spec in_force = state.in_force_after(before)
+  spec closed = baseline.replacing(in_force, chosen)
+  spec was_under = baseline.governing(in_force, taken_at)
+
+  require in_force.has(open) and open.last_day is none
+  require chosen.first_day == open.first_day and chosen.last_day is not none
+  require after.size == before.size + 1 and after[..before.size] == before
+  require after[before.size].action is :set(saved, _) and saved == closed
+
+  claim closed == baseline.replacing([open], chosen)
+  claim baseline.governing(state.in_force_after(after), taken_at)
+    == if was_under == open { some(closed) } else { was_under }
+}
+
 fn baseline_for(choice: Choice, zone_name: Str, now: Moment) -> Baseline {
   Choice { first_day, last_day, reason } = choice
   clock = tzdata.load(zone_name)

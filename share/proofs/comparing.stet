@@ -104,3 +104,23 @@ pub proof fn same_peers(
   )
   filter_twice(history, it => it.is_accepted, other => is_comparable(other, reading, days, reach))
 }
+
+proof fn keeps_its_peers(
+  reading: Sample,
+  days: Stretch,
+  before: [Sample],
+  after: [Sample],
+  reach: Reach,
+) {
+  require after.size == before.size
+  require every i, other in before {
+    if other.is_accepted { after[i] == other }
+  }
+
+  claim before.filter(other => is_comparable(other, reading, days, reach)).size
+    <= after.filter(other => is_comparable(other, reading, days, reach)).size
+
+  if before.size > 0 {
+    keeps_its_peers(reading, days, before[..before.size - 1], after[..after.size - 1], reach)
+  }
+}
