@@ -1,8 +1,9 @@
 // What the card, the panel and the plots show of a baseline.
 import test_tabs { BrowserTab, css }
+import time
 import server/scenarios { wait }
 import ./main { play }
-import ./sample_drain { creeping_toe, half_covered_toe, january, new_toe, request_as }
+import ./sample_drain { creeping_toe, half_covered_toe, january, new_toe, request_as, setting }
 
 with scenarios, test_tabs
 
@@ -116,5 +117,16 @@ test "the plot over time reaches a baseline that has no readings yet, or ended b
     toe.set(1, last: 1)
     toe.set(10)
     expect shaded(toe.ann.open_tab("/drains/{toe.id}")) == ["0 to 10", "90 to 100"]
+  })
+}
+
+test "a baseline at either end of the calendar is shown like any other" {
+  play(() => {
+    toe = creeping_toe()
+    (first, last) = each(("0000-01-01", "0000-01-01"), ("0001-01-01", "9999-12-31"))
+    days = [first, last].map(text => time.Date.parse(text) else panic("that's a day"))
+    request_as(toe.eve, toe.id, setting(days[0], last_day: days[1], zone: "Asia/Tokyo"))
+    tab = toe.ann.open_tab("/drains/{toe.id}")
+    expect tab.count(css(".baselines li")) == 2 and shaded(tab).size == 2
   })
 }
