@@ -3,10 +3,19 @@
 A web app for the people who look after one dam. Attendants report each drain's flow and the lake level on their rounds. The app compares each reading with earlier ones that an engineer accepted as normal when the lake stood at the same height. So it shows which drains are above or below their band, including one whose flow looks ordinary until the low lake is taken into account. A flow that's in its band only because of one earlier reading is marked "Hangs on one reading", and the engineer is asked before accepting it.
 
 - **Attendants** fill in a round on a phone, and see how each flow compares as they type it. They can correct a reading until it's reviewed.
-- **Engineers** see each drain's flow plotted against the lake level and over time, with its band. They accept readings, mark them as not normal or set them aside as faulty. They also set up the drains, invite people and copy in old logbooks.
+- **Engineers** see each drain's flow plotted against the lake level and over time, with its band. They accept readings, mark them as not normal or set them aside as faulty. They also set up the drains and their baselines, invite people and copy in old logbooks.
 - Everyone who is signed in sees all of the dam's readings, and can download them. Visitors see nothing.
 
-**What still gets through.** Two slips alike at one lake level hold each other up, so a later flow like them isn't marked. Nor is a slow creep, in which each flow is within the margin of two earlier ones. With the usual 10%, a rise of 9% a round is marked, but one of 4% shows only on the plots.
+## Holding a drain to a baseline
+A baseline says which stretch of a drain's life counts as normal. An engineer sets one under Baselines on the drain's page, and is asked first if it would clear any alarms.
+
+**To catch creep,** give a baseline a first and a last day. Choose a time when the drain was sound, and the lake went through its usual range, such as a whole year. Later readings are then compared only with the accepted ones from those days, so accepting them doesn't widen the band. Look over the cards for two remarks, since creep can still pass at either:
+- "Band still learning" means that the drain has no baseline, or that its latest reading isn't past the last day.
+- "The baseline doesn't cover this lake level" means that its days have fewer than three accepted readings near that level, so all of those since the first day are used. Accept any from its days that are waiting and are normal, or set it again with the same first day and a later last one.
+
+**To start afresh after a repair,** set a new baseline from the first whole day after the work, with no last day. Keep the old one, which still applies to the readings from before. The drain has no comparison at a level until you've accepted three new readings near it. Once it has been through the lake's range, set the baseline again with the same first day and a last day, so that creep is caught again.
+
+**What still gets through.** Two slips alike at one lake level hold each other up, so a later flow like them isn't marked. Unless a baseline covers it, nor is a slow creep, in which each flow is within the margin of two earlier ones. With the usual 10%, a rise of 9% a round is marked, but one of 4% shows only on the plots.
 
 NOTES.md has the rules, and the choices that were made where the brief is silent.
 
@@ -24,25 +33,33 @@ To try it with made-up readings, choose docs/example-logbook.csv under Setup, ad
 - Only its author reports, corrects or deletes a round, and no round is dated over ten minutes ahead.
 - Nothing gives a drain a second reading in the same minute, unless one of the two is faulty.
 - Only an engineer changes the drains, how readings are compared, or someone else's name. Nobody is given a name that someone else has.
+- Only an engineer changes a drain's baselines. Each change records their account and its time, and is never altered or erased.
 - A drain is never deleted, and a reading's round and drain always exist.
 
-**Proved of what's saved** (src/reporting.stet and src/reviewing.stet):
+**Proved of what's saved** (src/reporting.stet, src/reviewing.stet and src/baselines.stet):
 - A report or a correction that goes through has saved what was filled in. Neither changes any other round, and nor does a deletion.
-- A verdict goes through only if all that it locks, and each reading's standing and whether it's marked, is as the engineer's page says that they saw it. It's then given, with its note, to just the readings that were listed, and changes no measurement.
+- A verdict goes through only if all that it locks, and each reading's standing and whether it's marked or covered, is as the engineer's page says that they saw it. It's then given, with its note, to just the readings that were listed, and changes no measurement.
+- A change of baselines goes through only if the drain's record is as long as the engineer's page says that they saw it, and the page gives just the number of alarms that it clears, not counting faulty readings. It then records the days and the reason that were asked for, and changes no other drain's.
 
 **Proved of what the server sends** for the overview, a drain, a round and the review queue (`Assessed.is_right` in src/history.stet, and the rule in share/comparing.stet):
 - Each reading has the time, level, weather, flow, cloudiness and notes that are saved.
-- A reading is compared with all of its own drain's earlier accepted readings at nearby levels, and no others, under the dam's own settings. A reading is accepted just when its latest verdict says so.
+- A reading comes under the baseline with the latest first day, of its drain's that had begun and haven't been replaced or withdrawn. It's covered just when NOTES.md says so.
+- A reading is compared with all of its own drain's earlier accepted readings at nearby levels, from the days that its baseline allows, and no others, under the dam's own settings. A reading is accepted just when its latest verdict says so.
 - It has no comparison just when there are fewer than three of those. Otherwise it's above or below its band just when it's beyond all of their flows by more than the margin, and the band's ends say the same.
 - It's marked just when it's in its band, and leaving out one of those readings would put it beyond the margin of all the rest. That's the one named, with its saved flow and time.
 - A flow is said to only look ordinary just when NOTES.md says so. The level that's named is the nearest that explains it, and is never a nearby one.
 - The overview has every drain that's in use, by its newest reading that isn't faulty, and those outside their band come first, followed by those that are marked, cloudy or being watched. A drain's page gets each of its readings once. The queue has every reading that's waiting, or else the oldest 1,000.
-- At every level, the band on the overview's plots is the one that the rule gives (share/outline.stet). So is the band that's sent with the form for a round, if the round is taken after the drain's newest accepted reading.
+- At every level, the band on the overview's plots is the one that the rule gives (share/outline.stet). So is the band that's sent with the form for a round, if the round is taken after the drain's newest accepted reading, and once all of its baselines have begun.
 
-**Where the proofs stop.** They take Stet's word for its store, and for who is signed in. They're about calls that finish, and don't say that a valid request is accepted. The rules are about changes, so two readings for one minute that an earlier release saved both count until an engineer sets one aside, and two people who already share a name keep it. The question before accepting is the page's, so the server doesn't know that it was asked.
+**Proved of the rule for baselines** (share/comparing.stet and src/baselines.stet):
+- Readings from outside a baseline's days make no difference to which readings a covered one is compared with.
+- Giving a baseline a last day leaves every reading under the same baseline, and one that was outside its band is still outside.
+
+**Where the proofs stop.** They take Stet's word for its store, and for who is signed in. They're about calls that finish, and don't say that a valid request is accepted. The rules are about changes, so two readings for one minute that an earlier release saved both count until an engineer sets one aside, and two people who already share a name keep it. The questions before accepting a reading and before changing a baseline are the page's, so the server doesn't know that they were asked.
 
 **Only tested:**
-- That just the right reports, corrections, deletions and verdicts are refused. src/plain_dam.tests compares the server with a plain list, on generated steps.
+- That just the right reports, corrections, deletions, verdicts and baselines are refused. src/plain_dam.tests compares the server with a plain list, on generated steps.
+- Turning a baseline's days into midnights in the engineer's time zone, the count that's sent for the question about alarms, and the record of baselines as it's listed.
 - Who may see what, that email addresses are hidden, invitations, and who may change an account.
 - That a round lists all that it should, the counts, which drains are being watched, and the last lake level.
 - Which spellings count as the same name, and that drains' names differ.
@@ -55,12 +72,12 @@ To try it with made-up readings, choose docs/example-logbook.csv under Setup, ad
     stet accept            # records the stored types, after they change
 
 ## Finding your way
-- share/ has the comparison, the band's outline and how names are compared, which the server and the page both use. Lemmas are in share/proofs/ and src/proofs/.
+- share/ has the comparison, baselines, the band's outline and how names are compared, which the server and the page both use. Lemmas are in share/proofs/ and src/proofs/.
 - src/ is the server. Start at state.stet for the data and its rules, and access.stet for who may do what. No table is private, since all who are invited share the same records.
-- site/ is the page, which starts in site/src/app.stet. It uses Stet's look, data table, dialogs, menus, toasts, tooltips and file drop zone. Stet has no charts, so the plots are SVG of our own. They don't use extra/zoomable, which would enlarge the labels and the dots as it does a picture. Drains and people are short lists with nothing to sort, so they aren't data tables.
+- site/ is the page, which starts in site/src/app.stet. It uses Stet's look, data table, dialogs, menus, toasts, tooltips and file drop zone. Stet has no charts, so the plots are SVG of our own. They don't use extra/zoomable, which would enlarge the labels and the dots as it does a picture. Drains, people and baselines are short lists with nothing to sort, so they aren't data tables.
 
 ## Putting it online
-Stet's pages are experimental. A round can be filled in where there's no signal, but its screen has to be opened, and the round sent, where there is.
+Stet's pages are experimental. A round can be filled in where there's no signal, but its screen has to be opened, and the round sent, where there is. The server has its own copy of the world's time zones, for a baseline's days, so rebuild it with a newer Stet if your country changes its clocks.
 
 For a hosting service, run `stet release --verify --target x86_64-linux-gnu` and then `stet deploy docker`, which adds a Dockerfile and out/backup. Ship everything in out/, and give it these settings. `stet doc DEPLOY BACKUPS` has the rest.
 - HOST=0.0.0.0 serves other machines, and PORT is 8080 by default. HOSTS lists the names that people call it by, separated by commas, such as notes.example.com or a router's nas.lan or nas.fritz.box. The server refuses any other, apart from an address or a local name such as localhost.
