@@ -29,6 +29,7 @@ export query one(_user: User, db: State, id: Text) -> Record {
 
   (drain, past) = (drains.find(db, id), history.of(db, id))
   readings = past.keys.map(key => past.assess(key))
+  prove readings.map(it => it.key()) == past.keys
   Record {
     drain,
     readings,
