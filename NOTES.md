@@ -1,8 +1,7 @@
 # Notes
 
 ## Open questions for the owner
-- **Should a baseline's first day move when an engineer in another time zone gives it a last day?** Days are in the engineer's own zone, but a last day must never clear an alarm, and starting some hours earlier or later could. So for now it keeps the moment that it began, and only its last day is in the second engineer's zone. Any other replacement is wholly in their zone.
-- **Should a verdict be refused when only the baseline's cover has changed?** For now it is, even if the standing and the mark are the same, since the question before accepting depends on it. The engineer just presses again.
+- **What should "Take back" do once some of a logbook's readings have a verdict?** It's asked to delete every round, but a reading with a verdict can never be deleted. So for now a round that has one stays whole, as it does when it's deleted by itself, and the rest go. The engineer is told so beforehand. To copy in a corrected file, they then set aside as faulty the readings that stayed.
 
 ## Rules that must always hold
 **Who may do what**
@@ -11,6 +10,7 @@
 - Attendants and engineers report rounds. Nobody reports one in someone else's name, and only its author corrects or deletes it.
 - Nobody takes a name that someone else has, even someone who has left, since a round shows its author only by name.
 - Only an engineer accepts a reading as normal, or gives any other verdict.
+- Only the engineer who copied a logbook in can take it back.
 - Only an engineer changes the drains, the comparison's settings or people's accounts.
 - Only an engineer changes a drain's baselines. Their record says who did what and when, and is never erased. Everyone who is signed in sees it.
 
@@ -20,6 +20,7 @@
 - Nobody gives a verdict on a reading that has changed since they saw it. That covers all that the verdict locks, including its round's weather and note, which Review and the drain's page both show beside it. It also covers its standing, whether it's marked and whether a baseline covers it, which another verdict, a new setting or a baseline can change.
 - A drain has one reading for each minute, apart from those that are set aside as faulty, so that one measurement can't make a band by itself.
 - No round is dated in the future, give or take ten minutes for a fast clock.
+- Taking back a logbook changes no round that it didn't add.
 
 **Comparing**
 - A reading is compared only with earlier accepted readings of the same drain, at nearby lake levels.
@@ -48,6 +49,8 @@
 - The units are metres and litres a minute, each to two decimals. One server is for one dam.
 - There may be several engineers, and one may accept a reading that they took themselves.
 - A drain that's added after someone has begun a round isn't on their form. They can add its reading by correcting the round.
+- A baseline that's given a last day keeps the moment that it began, even if this engineer is in another time zone. Any other replacement is wholly in their zone.
+- A verdict is refused when only the baseline's cover has changed. The engineer just presses again.
 
 **Setting and showing baselines**
 - A baseline has a first day, an optional last day and a reason that isn't blank. Days are whole, in the time zone of the engineer who sets it, with both ends included. They're shown to everyone as that engineer gave them. The first can't be in the future, and the last can't be before the first.
@@ -55,6 +58,13 @@
 - Baselines apply to past readings too, on every screen and in the download.
 - The card and the drain's page give the days of the reading's baseline, and say "The baseline doesn't cover this lake level" if it's past the last day and isn't covered. A card says "Band still learning" if its reading has no baseline, or isn't past the last day of the one that it comes under.
 - The plot of flow over time shades the days of each baseline that's in force. The plots against lake level set apart the accepted readings from before the chosen reading's baseline, and those from after it unless it fails to cover that reading.
+- The overview says once that purple dots are left out by a baseline, and only if one of its small plots has any.
+
+**Taking back a logbook**
+- Setup lists an engineer's own logbooks, newest first, with when each was copied in, how many rounds it has left, and their first and last dates as they are now. One that has no rounds left isn't listed, and nor is one that an earlier release copied in.
+- "Take back" asks first, and says how many rounds and readings will go. It deletes the logbook's rounds with all of their readings, even if they've been corrected since, and says how many went. Drains stay.
+- A round in which any reading has a verdict stays, with all of its readings, and keeps its logbook in the list. The list and the question say how many those are. If that's all of them, the button is disabled.
+- It's refused if the logbook's counts or dates have changed since the engineer was asked.
 
 **The rest**
 - A round's readings share its time and its lake level. When one of them gets a verdict, those lock, along with the round's weather and note. Its other readings can still be corrected.
