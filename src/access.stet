@@ -3,7 +3,7 @@
 import calls
 import server/backend { User }
 import ./roles
-import ./state { Round, State }
+import ./state { Logbook, Round, State }
 
 pub fn is_engineer(user: User) -> Bool { roles.with_rank(user.role) is :engineer }
 
@@ -32,3 +32,5 @@ pub fn round_to_change(db: State, user: User, id: Str, action: RoundAction) -> R
   if round_refusal(user, round, action) is some(reason) { fail calls.forbidden(reason) }
   round
 }
+
+pub fn is_own_logbook(user: User, logbook: Logbook) -> Bool { logbook.engineer_id == user.id }

@@ -1,15 +1,25 @@
 // Copying in a dam's old logbook, so that it has bands from the start. The page reads the file,
 // since it knows which time zone the dates are in.
 import calls
-import server/backend { Staff, Tx }
+import server/backend { Staff, Tx, User }
 import ../share/logbook_limits { most_readings }
+import ./access
 import ./repeats
 import ./reporting
 import ./reporting { Sheet }
 import ./rules
-import ./state { State }
+import ./state { Logbook, State }
 
 pub data Row { number: Int, sheet: Sheet }
+
+// A logbook, by the rounds that it has left.
+pub data Summary {
+  key id: Text,
+  copied_at: Moment,
+  round_count: Int,
+  first_at: Moment,
+  last_at: Moment,
+}
 
 // Each row becomes a round in the engineer's name, which waits for review as any other does. If one
 // is refused, none is saved.
@@ -18,11 +28,39 @@ export mutation copy_in(_staff: Staff, edit db: State, edit tx: Tx, rows: List<R
     fail calls.invalid("Copy in up to {most_readings} readings at a time.")
   }
 
+  var round_ids = List<Text>()
   for row in rows {
     invariant repeats.are_none_added(old db, db) and rules.add_no_orphans(old db, db)
 
-    _ = reporting.add_round(edit db, edit tx, row.sheet) catch refusal {
+    id = reporting.add_round(edit db, edit tx, row.sheet) catch refusal {
       fail calls.invalid("Row {row.number}: {refusal.message} Nothing was copied in.")
     }
+
+    round_ids.push(id)
+  }
+
+  db.logbooks.insert(tx.new_id(), Logbook { engineer_id: tx.user_id, copied_at: tx.now, round_ids })
+}
+
+// The caller's own logbooks that have rounds left. The newest come first.
+export query list(staff: Staff, db: State) -> List<Summary> {
+  db.logbooks.all().reversed().to_list().filter_map(((id, logbook)) => {
+    if access.is_own_logbook(User.of_staff(staff), logbook) {
+      summary_of(db, id, logbook)
+    } else {
+      none
+    }
+  })
+}
+
+// It's none if the logbook has no rounds left.
+fn summary_of(db: State, id: Str, logbook: Logbook) -> Summary? {
+  times = logbook.round_ids.filter_map(round_id => db.rounds.get(round_id)?.taken_at)
+  Summary {
+    id,
+    copied_at: logbook.copied_at,
+    round_count: times.size,
+    first_at: try times.min(),
+    last_at: try times.max(),
   }
 }

@@ -65,6 +65,15 @@ pub fn are_baselines_on_record(before: State, after: State, user_id: Str, now: M
   })
 }
 
+pub fn do_logbooks_list_own_rounds(before: State, after: State, user_id: Str, now: Moment) -> Bool {
+  after.logbooks.all_changes(before.logbooks, (_, _, new_logbook) => {
+    logbook = new_logbook else return true
+    logbook.engineer_id == user_id
+      and logbook.copied_at == now
+      and logbook.round_ids.all(id => not before.rounds.has(id) and after.rounds.has(id))
+  })
+}
+
 // A reading's time and lake level are in its round, so that has to be locked along with it.
 pub fn do_reviewed_readings_stay(before: State, after: State) -> Bool {
   same_measurements = after.readings.all_changes(before.readings, (_, old_reading, new_reading) => {

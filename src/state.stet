@@ -116,6 +116,10 @@ pub fn in_force_after(changes: [BaselineChange]) -> List<Baseline> {
   in_force
 }
 
+// The rounds that one file added. It still lists those that have been deleted, since no id is used
+// twice.
+pub data Logbook { engineer_id: Text, copied_at: Moment, round_ids: List<Text> }
+
 // Everyone who is signed in may see all of these rows.
 pub type State {
   pub dam_name: Name = "Our dam",
@@ -129,6 +133,9 @@ pub type State {
 
   // By drain id, in the order that the changes were made.
   pub baselines: store.Table<Text, List<BaselineChange>> = store.Table(),
+
+  // By id, in the order that they were copied in.
+  pub logbooks: store.Table<Text, Logbook> = store.Table(),
 }
 
 pub State is store.Tables
@@ -161,7 +168,7 @@ pub State is saved_state.Stored {
   // saved. Each `proved require` has the prover show that no mutation can break its rule.
   fn rules(before: State, after: State, edit tx: saved_state.Tx) {
     // A new table won't compile until it's listed here.
-    State { dam_name, tolerance, names, drains, rounds, readings, baselines } = after
+    State { dam_name, tolerance, names, drains, rounds, readings, baselines, logbooks } = after
     is_engineer = tx.role >= Role.engineer.rank()
 
     only_own_name = names.all_changes(before.names, (member_id, _, _) => member_id == tx.user_id)
@@ -228,6 +235,17 @@ pub State is saved_state.Stored {
     kept_changes =
       tx.keeps_rule("a change of baselines is signed and dated, and is never erased", all_recorded)
     proved require kept_changes
+
+    logbooks_stay = logbooks.all_old_rows(before.logbooks, _ => false)
+    kept_logbooks = tx.keeps_rule("a logbook's record never changes", logbooks_stay)
+    proved require kept_logbooks
+
+    own_rounds = rules.do_logbooks_list_own_rounds(before, after, tx.user_id, tx.now)
+    kept_lists = tx.keeps_rule(
+      "a logbook is signed and dated, and lists only rounds that it added",
+      own_rounds,
+    )
+    proved require kept_lists
   }
 
   // These run after every change too, and on all of the rows when a new release starts.

@@ -217,3 +217,25 @@ test "a change of baselines is signed and dated, and is never erased" {
     before: held,
   )
 }
+
+// Adds a round in Eve's name and a logbook, with none of the mutation's checks.
+fn copy_in(edit db: State, listed_id: Str, engineer_id: Str = "eve", copied_at: Moment = now) {
+  db.rounds.put("new", round_by("eve"))
+  db.logbooks.put("old", Logbook { engineer_id, copied_at, round_ids: [Text(listed_id)] })
+}
+
+test "a logbook is signed and dated, and lists only rounds that it added" {
+  expect is_allowed("eve", db => copy_in(edit db, "new"))
+  expect not is_allowed("eve", db => copy_in(edit db, each("monday", "next week")))
+  expect not is_allowed("eve", db => copy_in(edit db, "new", engineer_id: "another engineer"))
+  expect not is_allowed("eve", db => copy_in(edit db, "new", copied_at: sunday))
+}
+
+test "a logbook's record never changes, though its rounds can be deleted" {
+  var copied = sample_state()
+  copy_in(edit copied, "new")
+  expect is_allowed("eve", db => db.rounds.remove("new"), before: copied)
+  expect not is_allowed("eve", db => db.logbooks.remove("old"), before: copied)
+  emptied = Logbook { engineer_id: "eve", copied_at: now, round_ids: [] }
+  expect not is_allowed("eve", db => db.logbooks.put("old", emptied), before: copied)
+}

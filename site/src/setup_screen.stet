@@ -7,6 +7,7 @@ import ../../src/drains
 import ./drain_setup { DrainSetup }
 import ./layout { Field, Shell }
 import ./logbook_import { LogbookImport }
+import ./logbook_list { LogbookList }
 
 view SetupScreen() at "/setup" in Shell {
   live me = await Server.account.me()
@@ -29,6 +30,10 @@ view SetupScreen() at "/setup" in Shell {
     <section class="logbook">
       <h2>"Copy in an old logbook"</h2>
       <LogbookImport all_drains={@all_drains}/>
+    </section>
+    <section class="logbook">
+      <h2>"Logbooks that you've copied in"</h2>
+      <LogbookList/>
     </section>
   } else {
     <p class="empty">"Only an engineer can set up the dam."</p>
