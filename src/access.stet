@@ -34,3 +34,12 @@ pub fn round_to_change(db: State, user: User, id: Str, action: RoundAction) -> R
 }
 
 pub fn is_own_logbook(user: User, logbook: Logbook) -> Bool { logbook.engineer_id == user.id }
+
+pub fn logbook_to_take_back(db: State, user: User, id: Str) -> Logbook {
+  logbook = db.logbooks.get(id) else fail calls.not_found("There's no such logbook.")
+  if not is_own_logbook(user, logbook) {
+    fail calls.forbidden("Only the engineer who copied a logbook in can take it back.")
+  }
+
+  logbook
+}

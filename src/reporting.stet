@@ -97,6 +97,11 @@ export mutation delete(user: User, edit db: State, id: Text, seen: Seen<Sheet>) 
 
   if not db.rounds.has(id) { return }
   seen.check_unchanged(sheet_of(db, id, access.round_to_change(db, user, id, :delete)))
+  remove_round(edit db, id)
+}
+
+// Deletes a round and its readings. The caller has to check that the user may.
+pub fn remove_round(edit db: State, id: Str) {
   keys = db.readings.all().under(id).keys()
   for done, key in keys {
     invariant repeats.are_none_added(old db, db) and keeps_other_rounds(old db, db, id)

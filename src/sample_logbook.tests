@@ -1,5 +1,6 @@
 // Two drains for scenes about taking back a logbook. They're read at noon on days in January 2026.
 import calls { Seen }
+import time
 import server/scenarios { TestClient }
 import ../share/units { Flow }
 import ./account { engineer }
@@ -32,6 +33,15 @@ pub fn copy_in_days(user: TestClient, days: [Int], drain_ids: [Text], flow: Flow
 }
 
 pub fn logbooks_of(user: TestClient) -> List<Summary> { user.send(Server.logbook.list()) }
+
+pub fn take_back(user: TestClient, summary: Summary) -> Int {
+  user.send(Server.logbook.take_back(Seen.of(summary)))
+}
+
+// The days on which this drain has a reading.
+pub fn TwoDrains.days_read(self, drain_id: Str) -> List<Int> {
+  @ann.send(Server.drain_record.one(drain_id)).readings.map(it => time.date(it.facts.taken_at).day)
+}
 
 // The id of the round that has this drain's reading from that day.
 pub fn TwoDrains.round_on(self, day: Int, drain_id: Str) -> Text {
