@@ -33,6 +33,7 @@ nav .count { padding-inline: 0.4em; border-radius: 1em; background: var(--primar
 .inline-form > div { flex: 1 1 11rem }
 .inline-form > button { align-self: end }
 .logbook > * { max-width: 44rem }
+.logbooks small { white-space: normal }
 
 /* Each standing has one color, in badges and on plots alike. */
 .above { --tone: var(--destructive); --tone-soft: var(--destructive-soft) }

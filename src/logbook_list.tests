@@ -1,16 +1,26 @@
-// What Setup shows of the logbooks that have been copied in.
+// What Setup shows of the logbooks that have been copied in, and what it asks before taking one
+// back.
 import test_tabs { BrowserTab, css }
-import server/scenarios { wait }
-import ./logbook { choose_file }
+import server/scenarios { becomes_true, wait }
+import ./account { engineer }
+import ./drains { add_drain }
+import ./logbook { Row, choose_file }
 import ./main { play }
 import ./people { invited }
-import ./reporting { amend }
-import ./sample_drain { noon }
-import ./sample_logbook { copy_in_days, logbooks_of, two_drains }
+import ./reporting { Sheet, amend }
+import ./review_queue
+import ./reviewing { give }
+import ./sample_dam { facts_in }
+import ./sample_drain { new_toe, noon }
+import ./sample_logbook { copy_in_days, logbooks_of, sheet_on, two_drains }
 
 with scenarios, test_tabs
 
 fn listed(tab: BrowserTab) -> List<Text> { tab.texts(css(".logbooks strong")) }
+
+fn question(tab: BrowserTab) -> Text { tab.texts(css("dialog p")).join(" ") }
+
+const example: Str = embed "../docs/example-logbook.csv"
 
 test "an engineer's own logbooks are listed, newest first, each with when it was copied in" {
   play(() => {
@@ -18,13 +28,12 @@ test "an engineer's own logbooks are listed, newest first, each with when it was
     (bo, _) = invited("bo", :engineer)
     tab = dam.eve.open_tab("/setup")
     expect listed(tab).is_empty() and tab.is_visible("You have no logbook to take back.")
-    choose_file(tab, "Date,Level,Toe\n2026-01-09,200,4\n2026-01-12,200,4\n2026-01-05,200,4")
-    tab.click("Copy them in")
+    copy_in_days(dam.eve, [9, 12, 5], [dam.toe])
     wait(5m)
     copy_in_days(dam.eve, [1], [dam.toe, dam.weir])
     copy_in_days(bo, [20, 21], [dam.weir])
 
-    tab.click("Setup")
+    tab.reload()
     expect listed(tab)
       == ["1 round, from Jan 1, 2026 to Jan 1, 2026", "3 rounds, from Jan 5, 2026 to Jan 12, 2026"]
     expect tab.texts(css(".logbooks small"))
@@ -43,9 +52,18 @@ test "a logbook is listed by the rounds that it has left, and leaves the list wi
     tab = dam.eve.open_tab("/setup")
     expect listed(tab) == ["2 rounds, from Jan 2, 2026 to Jan 20, 2026"]
 
-    for day in [2, 20] { dam.delete(dam.round_on(day, dam.toe)) }
-    wait(15s)
+    if each(false, true) {
+      tab.click("Take back")
+      expect question(tab) == "2 rounds and 4 readings will be gone for good."
+      tab.click("Take it back")
+    } else {
+      for day in [2, 20] { dam.delete(dam.round_on(day, dam.toe)) }
+      wait(15s)
+    }
+
     expect listed(tab).is_empty()
+    tab.click("Rounds")
+    expect tab.count(css("tbody a")) == 0
   })
 }
 
@@ -55,5 +73,108 @@ test "a logbook that's refused, or has no rows, isn't listed" {
     expect copy_in_days(dam.eve, [1, 2, 1], [dam.toe]) fails e and e.kind is :invalid
     copy_in_days(dam.eve, [], [dam.toe])
     expect logbooks_of(dam.eve).is_empty()
+  })
+}
+
+test "the example logbook is taken back in one go, and can then be copied in again" {
+  set_time_limit(2m)
+  play(() => {
+    eve = engineer()
+    tab = eve.open_tab("/setup")
+    names = example.lines()[0].split(',').list()[2..].map(name => Text(name))
+    choose_file(tab, example)
+    for name in names { tab.click("Add {name} as a drain") }
+    tab.click("Copy them in")
+    tab.click("Setup")
+    expect listed(tab) == ["104 rounds, from Nov 4, 2024 to Oct 26, 2026"]
+
+    download = copy eve.get("/readings.csv").body
+    tab.click("Take back")
+    expect question(tab) == "104 rounds and 520 readings will be gone for good."
+    tab.click("Cancel")
+    expect listed(tab).size == 1 and eve.get("/readings.csv").body == download
+
+    tab.click("Take back")
+    tab.click("Take it back")
+    expect tab.is_visible("Deleted 104 rounds.") and listed(tab).is_empty()
+    expect eve.send(Server.review_queue.count()) == 0 and tab.count(css("nav .count")) == 0
+    expect eve.get("/readings.csv").body.lines() == download.lines()[..1]
+    expect tab.texts(css(".drain-list li > div")) == names and names.size == 5
+
+    choose_file(tab, example)
+    tab.click("Copy them in")
+    expect eve.get("/readings.csv").body == download
+  })
+}
+
+test "a card goes back to the reading from before the logbook's" {
+  play(() => {
+    toe = new_toe()
+    toe.accept([1, 2, 3], 4.00)
+    toe.add(4, 6.00)
+    copy_in_days(toe.eve, [10], [toe.id], flow: 4.10)
+    card = css(".drain-card :is(.badge, .flow-figure, .basis)")
+    (watcher, tab) = (toe.ann.open_tab("/"), toe.eve.open_tab("/setup"))
+    band = "Normal at this level is 3.60 to 4.40."
+    expect watcher.texts(card) == ["In its band", "4.10 L/min at 200.00 m", band]
+
+    tab.click("Take back")
+    expect question(tab) == "1 round and 1 reading will be gone for good."
+    tab.click("Take it back")
+    wait(15s)
+    expect watcher.texts(card) == ["Above its band", "6.00 L/min at 200.00 m", band]
+  })
+}
+
+test "a verdict that's given during the question stops it, and the next one says what stays" {
+  play(() => {
+    dam = two_drains()
+    (bo, _) = invited("bo", :engineer)
+    copy_in_days(dam.eve, [1, 2, 3], [dam.toe, dam.weir])
+    tab = dam.eve.open_tab("/setup")
+    tab.click("Take back")
+    give(bo, :normal, [facts_in(bo, dam.round_on(2, dam.toe))[0]])
+    wait(each(0s, 15s))
+    tab.click("Take it back")
+    expect dam.days_read(dam.toe) == [1, 2, 3] and tab.has_text(css("body"), "changed")
+
+    stays = "1 round has a reviewed reading, and can't be deleted."
+    tab.click("Take back")
+    expect question(tab).starts_with("2 rounds and 4 readings will be gone for good. {stays}")
+    tab.click("Take it back")
+    expect tab.is_visible("Deleted 2 rounds.")
+    expect listed(tab) == ["1 round, from Jan 2, 2026 to Jan 2, 2026"]
+    expect tab.is_visible(stays) and tab.is_disabled("Take back")
+  })
+}
+
+test "a button takes back its own logbook, and the count is right even if the reply was lost" {
+  play(() => {
+    dam = two_drains()
+    copy_in_days(dam.eve, [1, 2, 3], [dam.toe])
+    copy_in_days(dam.eve, [1, 2], [dam.weir])
+    tab = dam.eve.open_tab("/setup")
+    tab.click(css(".logbooks li:last-child button"))
+    tab.set_network(:lost_reply(1))
+    tab.click("Take it back")
+    expect becomes_true(30s, () => tab.is_visible("Deleted 3 rounds."))
+    expect listed(tab) == ["2 rounds, from Jan 1, 2026 to Jan 2, 2026"]
+  })
+}
+
+test "5,000 readings in 1,000 rounds are taken back with one question" {
+  set_time_limit(5m)
+  play(() => {
+    eve = engineer()
+    drain_ids = List.filled_by(5, i => "Drain {i}").map(name => add_drain(eve, name))
+    sheets =
+      List.filled_by(1_000, i => Sheet { ..sheet_on(1, drain_ids), taken_at: noon(1) - 24h * i })
+    eve.send(Server.logbook.copy_in(sheets.map(sheet => Row { number: 2, sheet })))
+    tab = eve.open_tab("/setup")
+    tab.click("Take back")
+    expect question(tab) == "1,000 rounds and 5,000 readings will be gone for good."
+    tab.click("Take it back")
+    expect tab.is_visible("Deleted 1,000 rounds.") and listed(tab).is_empty()
+    expect eve.send(Server.review_queue.count()) == 0
   })
 }
