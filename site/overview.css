@@ -2,6 +2,7 @@
 .tally { margin-block-end: 1.5rem }
 .tally .counted dd { color: var(--tone) }
 .tally > :not(.counted) dd { color: var(--muted-foreground) }
+p.legend { flex-wrap: nowrap; align-items: center; gap: 0.375rem }
 .welcome { max-width: 36rem }
 
 .drain-cards { display: grid; grid-template-columns: repeat(auto-fill, minmax(min(19rem, 100%), 1fr)); gap: 1rem; padding: 0; list-style: none }

@@ -2,7 +2,10 @@
 import test_tabs { BrowserTab, css }
 import time
 import server/scenarios { wait }
+import ./drains { retire }
 import ./main { play }
+import ./reporting { february }
+import ./sample_dam { sample_dam }
 import ./sample_drain { creeping_toe, half_covered_toe, january, new_toe, request_as, setting }
 
 with scenarios, test_tabs
@@ -77,6 +80,38 @@ test "the plot against level has the baseline's band, and sets apart the reading
     expect days_of(tab, "circle.left-out") == ["Jan 1"] and days_of(tab, "circle.peer") == ["Jan 6"]
     tab.click("Jan 1, 2026, 12:00 PM")
     expect tab.count(css(".left-out")) == 0 and notes(tab).is_empty()
+  })
+}
+
+const purple = "Purple dots are readings left out by a baseline."
+
+test "the overview says what its purple dots are, only while it has some" {
+  play(() => {
+    toe = new_toe()
+    toe.accept([1, 2, 3, 4, 5], 4.00)
+    tab = toe.ann.open_tab("/")
+    expect not tab.screen().lower_ascii().contains("purple")
+    toe.set(1, last: 3)
+    wait(15s)
+    expect tab.texts(css(".legend")) == [purple] and tab.count(css(".speck.left-out")) == 2
+
+    // This baseline leaves nothing out.
+    toe.set(1, last: 5)
+    wait(15s)
+    expect tab.count(css(".legend")) == 0 and tab.count(css(".left-out")) == 0
+  })
+}
+
+test "it says so once, however many drains have them, and not for one that's retired" {
+  play(() => {
+    dam = sample_dam()
+    for id in [dam.toe, dam.weir] { request_as(dam.eve, id, setting(time.date(february(2)))) }
+    tab = dam.ann.open_tab("/")
+    expect tab.texts(css(".legend")) == [purple] and tab.count(css(".speck.left-out")) == 2
+    retire(dam.eve, dam.toe, "Toe")
+    retire(dam.eve, dam.weir, "Weir")
+    wait(15s)
+    expect tab.count(css(".legend")) == 0
   })
 }
 

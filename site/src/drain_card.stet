@@ -48,6 +48,11 @@ pub view DrainCard(card: Card) {
   </li>
 }
 
+// Whether its small plot has any purple dots.
+pub fn has_left_out(card: Card) -> Bool {
+  card.latest is some(latest) and card.recent.any(sample => is_left_out(sample, latest))
+}
+
 fn basis(reading: Assessed) -> Text {
   comparison = reading.comparison
   if comparison.band is not none {

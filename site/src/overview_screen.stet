@@ -5,7 +5,7 @@ import ../../share/comparing { Standing }
 import ../../src/account
 import ../../src/history { Assessed }
 import ../../src/overview
-import ./drain_card { DrainCard }
+import ./drain_card { DrainCard, has_left_out }
 import ./layout { Shell }
 import ./wording { metres, standing_label }
 
@@ -32,6 +32,11 @@ view OverviewScreen() at "/" in Shell {
   </header>
   if @dam.cards.is_empty() { <Welcome is_engineer={@me.is_engineer}/> }
   if not @latest.is_empty() { <Tally latest={@latest}/> }
+  if @dam.cards.any(has_left_out) {
+    <p class="legend">
+      <span class="swatch dot left-out"></span>"Purple dots are readings left out by a baseline."
+    </p>
+  }
   <ul class="drain-cards">
     for card in @dam.cards key card.drain.id { <DrainCard card={card}/> }
   </ul>
