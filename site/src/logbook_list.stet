@@ -52,6 +52,8 @@ fn take_back(take summary: Summary) {
     is_destructive: true,
   )
   if not is_sure { return }
+
+  // allow(unchecked-edit): the question was worded from this copy, which no refresh changes.
   gone = await Server.logbook.take_back(Seen.of(summary))
   toasts.show("Deleted {rounds(gone)}.", kind: :success)
 }
