@@ -14,6 +14,7 @@ import ./dam { set_tolerance }
 import ./drain_record
 import ./drains { add_drain }
 import ./guidance
+import ./logbook { Row }
 import ./main { play }
 import ./overview
 import ./people { attendant }
@@ -23,6 +24,7 @@ import ./review_queue
 import ./reviewing { give }
 import ./sample_dam { facts_in }
 import ./sample_drain { setting }
+import ./sample_logbook { logbooks_of, take_back }
 
 // There are few of each, so that steps often collide. Eve is the engineer.
 type Person = eve | ann | bo
@@ -58,6 +60,8 @@ table Trickle | hundredths: Int {
 type Line = measured(Trickle) | blank | left_out
 data Filled { day: Day, lake: Lake, toe: Line, weir: Line }
 
+type Rows = List<Filled> where it.size <= 3
+
 type Step =
   | report(Person, Filled)
   | correct(Person, RoundNumber, Filled)
@@ -71,12 +75,24 @@ type Step =
   | widen(Bool)
   | set_baseline(Place, FirstDay, LastDay?)
   | withdraw_baseline(Place, FirstDay)
+  | copy_in(Rows)
+  | take_back(Person, RoundNumber)
   | restart
 
 type Steps = List<Step> where it.size <= 20
 
 data PlainReading { place: Place, flow: Int, verdict: Verdict? = none, verdict_count: Int = 0 }
-data PlainRound { id: Text, author: Person, day: Int, lake: Lake, readings: List<PlainReading> }
+
+// Logbooks are numbered from 0, in the order that they were copied in.
+data PlainRound {
+  id: Text,
+  author: Person,
+  day: Int,
+  lake: Lake,
+  readings: List<PlainReading>,
+  logbook: Int? = none,
+}
+
 data PlainVerdict { round_id: Text, day: Int, place: Place, verdict: Verdict, note: Text }
 data PlainBaseline { place: Place, first: Int, last: Int? }
 
@@ -86,6 +102,7 @@ data PlainDam {
   rounds: List<PlainRound> = [],
   verdicts: List<PlainVerdict> = [],
   baselines: List<PlainBaseline> = [],
+  logbook_count: Int = 0,
   reach: Int = 50,
   margin: Int = 10,
 }
@@ -189,6 +206,11 @@ fn PlainDam.advice(self, place: Place) -> Text? {
   watched.last_where(it => not it.note.is_empty())?.note else ""
 }
 
+// The numbers of those that have rounds left, newest first.
+fn PlainDam.logbooks(self) -> List<Int> {
+  List.filled_by(@logbook_count, i => i).reversed().filter(i => @rounds.any(it => it.logbook == i))
+}
+
 // All that an engineer is shown of a reading.
 data Sight {
   day: Int,
@@ -252,6 +274,51 @@ fn Trial.report(edit self, author: Person, day: Int, lake: Lake, lines: [Line]) 
   })
 
   if is_allowed { @plain.rounds.push(round) }
+}
+
+fn Trial.copy_in(edit self, rows: [Filled]) {
+  var changed = copy @plain, is_allowed = true
+  for i, row in rows {
+    round = PlainRound {
+      id: "row {i}",
+      author: :eve,
+      day: row.day,
+      lake: row.lake,
+      readings: [],
+      logbook: changed.logbook_count,
+    }
+      .with_line(:toe, row.toe)
+      .with_line(:weir, row.weir)
+    if round.readings.is_empty() or not changed.has_room_for(round) { is_allowed = false }
+    changed.rounds.push(round)
+  }
+
+  sent = rows.map(it => Row { number: 2, sheet: @sheet(it.day, it.lake, [it.toe, it.weir]) })
+  expect is_allowed == is_accepted(() => @people[0].send(Server.logbook.copy_in(sent)))
+  if not is_allowed { return }
+
+  // Ids sort in the order that they were made, so the last ones are these rows'.
+  waiting = @people[0].send(Server.review_queue.get()).readings
+  ids = Set.of(waiting.map(it => copy it.facts.round_id)).into_list().sorted()
+  for i, id in ids[ids.size - rows.size..] { changed.rounds[@plain.rounds.size + i].id = id }
+  changed.logbook_count += 1
+  @plain = changed
+}
+
+fn Trial.take_back(edit self, person: Person, number: RoundNumber) {
+  listed = @plain.logbooks()
+  if listed.is_empty() { return }
+  at = number % listed.size
+  going = @plain.rounds.filter(it => it.logbook == listed[at] and not it.is_locked())
+  summary = logbooks_of(@people[0])[at]
+  expect (summary.rounds_to_go, summary.readings_to_go)
+    == (going.size, going.sum(it => it.readings.size))
+  expect (person == :eve) == is_accepted(() => {
+    gone = take_back(@people[Int(person)], summary)
+    expect gone == going.size
+  })
+
+  if person == :eve { @plain.rounds.retain(it => not going.has(it)) }
 }
 
 fn Trial.saved_sheet(self, round: PlainRound) -> Sheet {
@@ -390,6 +457,8 @@ fn Trial.take_step(edit self, step: Step) {
     :set_baseline(place, first, last) =>
       @change_baseline(place, first, PlainBaseline { place, first, last: last.map(it => Int(it)) })
     :withdraw_baseline(place, first) => @change_baseline(place, first, none)
+    :copy_in(rows) => @copy_in(rows)
+    :take_back(person, number) => @take_back(person, number)
     :restart => {
       kill()
       start([])
@@ -445,12 +514,21 @@ fn Trial.expect_agreement(self) {
   expect bo.send(Server.guidance.route()).last_level?.units
     == trusted.sorted_by(it => it.day).last()?.lake.centimetres
 
+  expect logbooks_of(@people[0]).map(it => (it.round_count, it.first_at, it.last_at))
+    == @plain.logbooks().map(number => {
+      days = @plain.rounds.filter(it => it.logbook == number).map(it => it.day).sorted()
+      (days.size, february(days[0]), february(days[days.size - 1]))
+    })
+
   waiting = @plain.rounds.sum(round => round.readings.count(it => it.verdict is none))
   expect bo.send(Server.review_queue.count()) == waiting
   expect @people[0].send(Server.review_queue.get()).readings.size == waiting
 }
 
-test "the server accepts, refuses and compares as a plain list does" (steps: Steps) with scenarios {
+test "the server accepts, refuses and compares as a plain list does" (
+  has_logbook: Bool,
+  steps: Steps,
+) with scenarios {
   set_time_limit(5m)
   play(() => {
     people: List<TestClient> = [engineer(), attendant("ann"), attendant("bo")]
@@ -471,6 +549,15 @@ test "the server accepts, refuses and compares as a plain list does" (steps: Ste
     trial.report(:bo, 4, :low, [:measured(:over), :blank])
     expect trial.plain.rounds.size == 6
     trial.look()
+
+    // Half of the trials have a logbook too, which leaves less room for other rounds.
+    if has_logbook {
+      trial.copy_in([
+        Filled { day: 4, lake: :low, toe: :blank, weir: :measured(:heavy) },
+        Filled { day: 5, lake: :low, toe: :measured(:usual), weir: :measured(:usual) },
+      ])
+      expect trial.plain.logbooks() == [0]
+    }
 
     for step in steps {
       trial.take_step(step)
