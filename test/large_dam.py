@@ -128,7 +128,7 @@ def check(drains, baselines):
     assert len(readings) == DAYS
     hung_on = [(it.get("hangs_on") or {}).get("flow") for it in readings]
     assert any(hung_on) and hung_on == [flow_hung_on(day, baselines) for day in range(DAYS)]
-    text = timed("download", lambda: client.open(f"{URL}/readings.csv").read().decode("utf-8-sig"))
+    text = timed("download", download)
     rows = list(csv.DictReader(io.StringIO(text)))
     assert len(rows) == DRAINS * DAYS
     for day in [*range(0, DAYS, 97), *range(1, DAYS, 97), *range(2, DAYS, 31)]:
@@ -140,6 +140,20 @@ def copy_in_longest_logbook():
     drain = call("drains/add", details={"name": "Well"})
     call("logbook/copy_in", rows=[row_for(day, [drain]) for day in range(MOST_READINGS)])
     assert call("review_queue/count") == MOST_READINGS
+
+
+# The ten years' logbooks have been reviewed, so only the newest has any rounds that can go.
+def take_back_every_logbook(download_before):
+    listed = timed("logbooks", lambda: call("logbook/list"))
+    assert [it["round_count"] for it in listed] == [MOST_READINGS, 150] + [DAYS_IN_A_LOGBOOK] * 7
+    gone = timed("taking back", lambda: [call("logbook/take_back", seen=it) for it in listed])
+    assert gone == [MOST_READINGS] + [0] * 8
+    assert call("logbook/list") == listed[1:]
+    assert download() == download_before
+
+
+def download():
+    return client.open(f"{URL}/readings.csv").read().decode("utf-8-sig")
 
 
 # A verdict sends back each reading's note and its round's, and JSON spells this character in six bytes.
@@ -175,7 +189,9 @@ try:
     set_baselines(drains)
     check(drains, BASELINES)
     timed("longest notes", accept_longest_notes)
+    download_before = download()
     timed("longest logbook", copy_in_longest_logbook)
+    take_back_every_logbook(download_before)
 finally:
     server.terminate()
     server.wait()
