@@ -33,13 +33,19 @@ pub fn round_to_change(db: State, user: User, id: Str, action: RoundAction) -> R
   round
 }
 
-pub fn is_own_logbook(user: User, logbook: Logbook) -> Bool { logbook.engineer_id == user.id }
+pub fn is_own_logbook(user_id: Str, logbook: Logbook) -> Bool { logbook.engineer_id == user_id }
 
-pub fn logbook_to_take_back(db: State, user: User, id: Str) -> Logbook {
+pub fn logbook_to_take_back(db: State, user_id: Str, id: Str) -> Logbook {
   logbook = db.logbooks.get(id) else fail calls.not_found("There's no such logbook.")
-  if not is_own_logbook(user, logbook) {
+  if not is_own_logbook(user_id, logbook) {
     fail calls.forbidden("Only the engineer who copied a logbook in can take it back.")
   }
 
   logbook
+}
+
+// Taking a logbook back deletes only what its engineer could delete a round at a time.
+pub fn goes_with_logbook(round: Round, logbook: Logbook) -> Bool {
+  is_author = round.author_id == logbook.engineer_id
+  round_rules(:delete, is_author: is_author, is_locked: round.is_locked) is none
 }

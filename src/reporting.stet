@@ -102,6 +102,17 @@ export mutation delete(user: User, edit db: State, id: Text, seen: Seen<Sheet>) 
 
 // Deletes a round and its readings. The caller has to check that the user may.
 pub fn remove_round(edit db: State, id: Str) {
+  claim if succeeds {
+    db.rounds.row(id) is none and keeps_other_rounds(old db, db, id)
+  }
+
+  claim if succeeds {
+    every key: ReadingKey {
+      key.0 != id
+        or (db.readings.row(key) is none and (old db).readings.row(key)?.verdict() is none)
+    }
+  }
+
   keys = db.readings.all().under(id).keys()
   for done, key in keys {
     invariant repeats.are_none_added(old db, db) and keeps_other_rounds(old db, db, id)
