@@ -63,7 +63,7 @@
 **Taking back a logbook**
 - Setup lists an engineer's own logbooks, newest first, with when each was copied in, how many rounds it has left, and their first and last dates as they are now. One that has no rounds left isn't listed, and nor is one that an earlier release copied in.
 - "Take back" asks first, and says how many rounds and readings will go. It deletes the logbook's rounds with all of their readings, even if they've been corrected since, and says how many went. Drains stay.
-- A round in which any reading has a verdict stays, with all of its readings, and keeps its logbook in the list. The list and the question say how many those are. If that's all of them, the button is disabled.
+- A round in which any reading has a verdict stays, with all of its readings, and keeps its logbook in the list. The list and the question say how many such rounds there are. If that's all of them, the button is disabled.
 - It's refused if the logbook's counts or dates have changed since the engineer was asked.
 
 **The rest**

@@ -3,8 +3,13 @@
 A web app for the people who look after one dam. Attendants report each drain's flow and the lake level on their rounds. The app compares each reading with earlier ones that an engineer accepted as normal when the lake stood at the same height. So it shows which drains are above or below their band, including one whose flow looks ordinary until the low lake is taken into account. A flow that's in its band only because of one earlier reading is marked "Hangs on one reading", and the engineer is asked before accepting it.
 
 - **Attendants** fill in a round on a phone, and see how each flow compares as they type it. They can correct a reading until it's reviewed.
-- **Engineers** see each drain's flow plotted against the lake level and over time, with its band. They accept readings, mark them as not normal or set them aside as faulty. They also set up the drains and their baselines, invite people and copy in old logbooks.
+- **Engineers** see each drain's flow plotted against the lake level and over time, with its band. They accept readings, mark them as not normal or set them aside as faulty. They also set up the drains and their baselines, invite people, and copy in old logbooks or take them back.
 - Everyone who is signed in sees all of the dam's readings, and can download them. Visitors see nothing.
+
+## Taking back a logbook
+If a logbook went in wrong, press "Take back" beside it under Setup, and then copy in the corrected file. Only the engineer who copied it in can. Its rounds go, even those that were corrected since, and its drains stay.
+
+**Look a logbook over before you review it.** A reading that has a verdict is never deleted, so its round stays, with all of its readings. Set those aside as faulty on their drains' pages, which takes them out of the bands and frees their times for the corrected file.
 
 ## Holding a drain to a baseline
 A baseline says which stretch of a drain's life counts as normal. An engineer sets one under Baselines on the drain's page, and is asked first if it would clear any alarms.
@@ -34,10 +39,12 @@ To try it with made-up readings, choose docs/example-logbook.csv under Setup, ad
 - Nothing gives a drain a second reading in the same minute, unless one of the two is faulty.
 - Only an engineer changes the drains, how readings are compared, or someone else's name. Nobody is given a name that someone else has.
 - Only an engineer changes a drain's baselines. Each change records their account and its time, and is never altered or erased.
+- A logbook's record has its engineer's account and its time, lists only rounds that were added along with it, and never changes.
 - A drain is never deleted, and a reading's round and drain always exist.
 
-**Proved of what's saved** (src/reporting.stet, src/reviewing.stet and src/baselines.stet):
+**Proved of what's saved** (src/reporting.stet, src/logbook.stet, src/reviewing.stet and src/baselines.stet):
 - A report or a correction that goes through has saved what was filled in. Neither changes any other round, and nor does a deletion.
+- Copying in a logbook records every round that it adds. Taking it back goes through only for the engineer who copied it in, and changes no other round or its readings. Each of its rounds is then gone with its readings, unless a verdict has locked it, which leaves it as it was. The number that went is the one that the server gives, and the one that the page says the engineer was told.
 - A verdict goes through only if all that it locks, and each reading's standing and whether it's marked or covered, is as the engineer's page says that they saw it. It's then given, with its note, to just the readings that were listed, and changes no measurement.
 - A change of baselines goes through only if the drain's record is as long as the engineer's page says that they saw it, and the page gives just the number of alarms that it clears, not counting faulty readings. It then records the days and the reason that were asked for, and changes no other drain's.
 
@@ -55,15 +62,16 @@ To try it with made-up readings, choose docs/example-logbook.csv under Setup, ad
 - Readings from outside a baseline's days make no difference to which readings a covered one is compared with.
 - Giving a baseline a last day leaves every reading under the same baseline, and one that was outside its band is still outside.
 
-**Where the proofs stop.** They take Stet's word for its store, and for who is signed in. They're about calls that finish, and don't say that a valid request is accepted. The rules are about changes, so two readings for one minute that an earlier release saved both count until an engineer sets one aside, and two people who already share a name keep it. The questions before accepting a reading and before changing a baseline are the page's, so the server doesn't know that they were asked.
+**Where the proofs stop.** They take Stet's word for its store, and for who is signed in. They're about calls that finish, and don't say that a valid request is accepted. The rules are about changes, so two readings for one minute that an earlier release saved both count until an engineer sets one aside, and two people who already share a name keep it. The questions before accepting a reading, changing a baseline and taking back a logbook are the page's, so the server doesn't know that they were asked.
 
 **Only tested:**
-- That just the right reports, corrections, deletions, verdicts and baselines are refused. src/plain_dam.tests compares the server with a plain list, on generated steps.
+- That just the right reports, corrections, deletions, logbooks, verdicts and baselines are refused. src/plain_dam.tests compares the server with a plain list, on generated steps.
 - Turning a baseline's days into midnights in the engineer's time zone, the count that's sent for the question about alarms, and the record of baselines as it's listed.
 - Who may see what, that email addresses are hidden, invitations, and who may change an account.
 - That a round lists all that it should, the counts, which drains are being watched, and the last lake level.
 - Which spellings count as the same name, and that drains' names differ.
 - Reading a logbook, that all of its rows are saved, and writing the download.
+- The list of logbooks, with its dates and its counts, including how many readings would go.
 - Everything that the page does with what it's sent. That includes what it shows and draws, the feedback on a round's form, which readings are routine, when an engineer is asked before accepting, including about a marked reading, how a batch would stand afterward, and which facts it sends back with a verdict.
 
     stet test              # the rules, and scenes in which several people use the page at once
@@ -74,7 +82,7 @@ To try it with made-up readings, choose docs/example-logbook.csv under Setup, ad
 ## Finding your way
 - share/ has the comparison, baselines, the band's outline and how names are compared, which the server and the page both use. Lemmas are in share/proofs/ and src/proofs/.
 - src/ is the server. Start at state.stet for the data and its rules, and access.stet for who may do what. No table is private, since all who are invited share the same records.
-- site/ is the page, which starts in site/src/app.stet. It uses Stet's look, data table, dialogs, menus, toasts, tooltips and file drop zone. Stet has no charts, so the plots are SVG of our own. They don't use extra/zoomable, which would enlarge the labels and the dots as it does a picture. Drains, people and baselines are short lists with nothing to sort, so they aren't data tables.
+- site/ is the page, which starts in site/src/app.stet. It uses Stet's look, data table, dialogs, menus, toasts, tooltips and file drop zone. Stet has no charts, so the plots are SVG of our own. They don't use extra/zoomable, which would enlarge the labels and the dots as it does a picture. Drains, people, baselines and logbooks are short lists with nothing to sort, so they aren't data tables.
 
 ## Putting it online
 Stet's pages are experimental. A round can be filled in where there's no signal, but its screen has to be opened, and the round sent, where there is. The server has its own copy of the world's time zones, for a baseline's days, so rebuild it with a newer Stet if your country changes its clocks.
