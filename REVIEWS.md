@@ -1,0 +1,59 @@
+# Reviews
+
+## 2027-01-09, of b7513b9
+
+### What was tried
+The code was read, and the built server was driven over HTTP and in Chromium, at a desk's width and a phone's. These went as they should:
+- Taking back a logbook as a visitor, an attendant and another engineer, by a double click, and four times at once. Copying one in four times at once, and killing the server afterward.
+- Two engineers demoting each other at once, inviting someone twice, and restarting with another ADMIN_EMAIL.
+- Correcting rounds whose times have seconds or fall in the hour that the clocks repeat, numbers typed in English and German, formulas in the download, an overview left open through an outage, and README.md's example.
+- Fifty years of daily readings at ten drains. A drain's page opens in 3 s, and the download takes 4 s.
+
+Some thirty odd logbook files were tried too, which found four of the bugs. No wrong band or standing was found, and no way to change what isn't one's own.
+
+### Bugs, worst first
+1. **A logbook's flow of 1,250 is saved as 1.25, with no warning.** With a drain called Toe, copy in:
+
+       Date;Lake level;Toe
+       2026-01-05;200.50;980
+       2026-01-12;200.60;1,250
+       2026-01-19;200.70;12,500
+
+   It should be refused, since NOTES.md says "A number with a mark for the thousands is refused", and this file's decimals have points. It goes in, and the download has 980.00, 1.25 and 12.50. The preview shows no flows, so nothing gives it away there. A lake level of `1,200` is likewise read as 1.20 m. A flow of `1,255` is refused, so it takes a file whose large numbers all end in 0.
+
+2. **A round can be dated the day before, after the device has slept.** Open Report, let the device sleep for a day, and begin typing within a minute of waking it. The time should be when they began, as it is if the device stays awake. The field keeps the time from before the sleep, and the round is saved with that, unquestioned: one filled in on January 9 became "Round of Jan 8, 2027, 8:29 AM". A verdict would lock that date. This was seen in Chromium with the sleep imitated, by moving the page's date on a day while its timers stood still, and not on a real phone.
+
+3. **A logbook's column that has no heading is dropped without a word.** With drains called Toe and Weir, copy in:
+
+       Date,Lake level,Toe,,Weir
+       2026-01-05,200.50,4.00,7.00,5.00
+
+   The engineer should be told that the 7.00 is left out, as they are for a heading that isn't a drain's, or a cell past the last heading. The preview lists only Toe and Weir, each as "Matches a drain", and the 7.00 isn't saved.
+
+4. **A good logbook is refused if a heading has a semicolon.** Choose:
+
+       Date,Lake level,Toe,Remarks (rain; snow)
+       2026-01-05,200.50,4.00,
+
+   It should go in without its remarks, as it does under any other heading. The page says "The first row needs headings: the date, the lake level and then each drain", which it has. With the heading `"G1; left"`, in quotes and the name of a drain, it says "That isn't a CSV file".
+
+5. **A refusal names the wrong row if the file has empty lines.** Choose:
+
+       Date,Lake level,Toe
+       2026-01-05,200.50,4
+
+       2026-01-12,200.50,4
+
+       2026-01-19,200.50,x
+
+   The x is on line 6. The page says "Row 4 has “x”", and line 4 is a good one.
+
+### For the owner to decide
+Each of these was seen, and could hurt a user. None breaks a written rule.
+- **A wrong logbook can't be taken back once it's accepted.** This is the open question in NOTES.md. Copying one in leads straight to Review and says "Now accept those that are normal". Three presses there lock all 104 rounds of the example, and its corrected file then needs 520 readings set aside, one at a time.
+- **Nobody can remove the logbook of an engineer who has left,** even if none of it is reviewed. The others can only set each reading aside.
+- **A wider margin clears alarms with no question and no record,** though a baseline has both. At 100%, a flow of 7.00 that was above 3.60 to 4.40 is in its band.
+- **An alarm can leave the overview before an engineer sees it.** Its author can delete the round, which leaves no trace. Or a newer reading takes its place: 7.00 above its band at 200 m, and then 7.00 at 205 m, leave the card at "No comparison". The first is then still in Review.
+- **Creep and paired slips pass, as README.md says.** With no baseline, 25 accepted rises of 4% took a drain from 4.00 to 10.66 with no alarm or mark. After 40, 40, 4, 4 and 4 are accepted, 12 is in its band and is routine.
+- **One stray key stops the clock on a round's form,** even if it's deleted again. The form looks untouched, and a round that was filled in 20 hours later had the old time.
+- **Review is hard to read in places.** At 390 pixels wide, a long note runs off the right edge. At 1,300, "Jan 20, 2026, 12:00 PM" loses its PM.
