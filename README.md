@@ -32,11 +32,11 @@ Open http://127.0.0.1:8081 and sign in with those, as the first engineer. Invita
 To try it with made-up readings, choose docs/example-logbook.csv under Setup, add its columns as drains, copy it in, and accept everything under Review, which will question one reading that would be outside its band and six that would hang on another. Then report 16 L/min at the left toe drain, with the lake at 201 m.
 
 ## What's proved, and what's tested
-**Proved of every mutation,** and also checked at every save (`State.rules` and `State.invariants` in src/state.stet):
+**Proved of every change that anyone can ask for,** and also checked at every save (`State.rules` and `State.invariants` in src/state.stet):
 - Only an engineer gives a verdict. It records their account and its time, and is never changed or erased.
-- Once a reading has a verdict, nobody can edit or delete it, or change its round's time, lake level, weather or note. Only an engineer can lock a round.
+- Once a reading has a verdict, nobody can edit or delete it, or change its round's time, lake level, weather or note. The round is then *locked*, and only an engineer can lock one.
 - Only its author reports, corrects or deletes a round, and no round is dated over ten minutes ahead.
-- Nothing gives a drain a second reading in the same minute, unless one of the two is faulty.
+- Nothing gives a drain a second reading in the same minute, unless one of the two is set aside as faulty.
 - Only an engineer changes the drains, how readings are compared, or someone else's name. Nobody is given a name that someone else has.
 - Only an engineer changes a drain's baselines. Each change records their account and its time, and is never altered or erased.
 - A logbook's record has its engineer's account and its time, lists only rounds that were added along with it, and never changes.
@@ -44,33 +44,37 @@ To try it with made-up readings, choose docs/example-logbook.csv under Setup, ad
 
 **Proved of what's saved** (src/reporting.stet, src/logbook.stet, src/reviewing.stet and src/baselines.stet):
 - A report or a correction that goes through has saved what was filled in. Neither changes any other round, and nor does a deletion.
-- Copying in a logbook records every round that it adds. Taking it back goes through only for the engineer who copied it in, and changes no other round or its readings. Each of its rounds is then gone with its readings, unless a verdict has locked it, which leaves it as it was. The number that went is the one that the server gives, and the one that the page says the engineer was told.
-- A verdict goes through only if all that it locks, and each reading's standing and whether it's marked or covered, is as the engineer's page says that they saw it. It's then given, with its note, to just the readings that were listed, and changes no measurement.
-- A change of baselines goes through only if the drain's record is as long as the engineer's page says that they saw it, and the page gives just the number of alarms that it clears, not counting faulty readings. It then records the days and the reason that were asked for, and changes no other drain's.
+- A logbook's record lists every round that it added. Only the engineer who copied it in can take it back, and that changes no other round or its readings.
+- Taking back a logbook deletes each of its rounds that isn't locked, with its readings, and leaves the locked ones as they were. That nothing but a verdict locks a round is only tested.
+- Taking back deletes just as many rounds as the engineer agreed to, and answers with that number.
+- A verdict is refused if anything that it locks has changed since the engineer saw it, or if the reading's standing, its mark or its baseline's cover has. One that goes through is given, with its note, to just the chosen readings, and changes no measurement.
+- A change of baselines is refused if the drain's baselines have changed since the engineer saw them, or if it would clear more or fewer alarms than they were told. An alarm is a reading that's outside its band and isn't faulty. One that goes through records the days and the reason that were asked for, and changes no other drain's baselines.
 
 **Proved of what the server sends** for the overview, a drain, a round and the review queue (`Assessed.is_right` in src/history.stet, and the rule in share/comparing.stet):
 - Each reading has the time, level, weather, flow, cloudiness and notes that are saved.
-- A reading comes under the baseline with the latest first day, of its drain's that had begun and haven't been replaced or withdrawn. It's covered just when NOTES.md says so.
+- Of its drain's baselines that had begun when it was taken, a reading comes under the one with the latest first day. Those that have been replaced or withdrawn don't count.
+- That baseline *covers* it just when the reading was taken after the last day, and the baseline's days have three or more accepted readings at nearby levels.
 - A reading is compared with all of its own drain's earlier accepted readings at nearby levels, from the days that its baseline allows, and no others, under the dam's own settings. A reading is accepted just when its latest verdict says so.
-- It has no comparison just when there are fewer than three of those. Otherwise it's above or below its band just when it's beyond all of their flows by more than the margin, and the band's ends say the same.
-- It's marked just when it's in its band, and leaving out one of those readings would put it beyond the margin of all the rest. That's the one named, with its saved flow and time.
-- A flow is said to only look ordinary just when NOTES.md says so. The level that's named is the nearest that explains it, and is never a nearby one.
-- The overview has every drain that's in use, by its newest reading that isn't faulty, and those outside their band come first, followed by those that are marked, cloudy or being watched. A drain's page gets each of its readings once. The queue has every reading that's waiting, or else the oldest 1,000.
-- At every level, the band on the overview's plots is the one that the rule gives (share/outline.stet). So is the band that's sent with the form for a round, if the round is taken after the drain's newest accepted reading, and once all of its baselines have begun.
+- It has no comparison just when there are fewer than three of those. Otherwise it's above or below its band just when it's beyond all of their flows by more than the margin, and the band that's sent with it agrees.
+- It's marked "Hangs on one reading" just when it's in its band, and leaving out one of those readings would put it beyond the margin of all the rest. That's the one named, with its saved flow and time.
+- A flow "only looks ordinary" just when it's outside its band but within the range of the earlier accepted flows, and as much was accepted with a higher lake, or as little with a lower one. Only the days that its baseline allows count. The level that's named is the nearest such one, and is never a nearby one.
+- The overview has every drain that's in use, by its newest reading that isn't faulty. Those outside their band come first, followed by those that are marked, cloudy or being watched.
+- A drain's page gets each of its readings once. Review gets every reading that's waiting, or else the oldest 1,000.
+- At every level, the band that's sent for the overview's plots follows these rules (share/outline.stet). So does the band that's sent with the form for a round, unless the round is dated back to the drain's newest accepted reading or earlier, or to before one of its baselines began.
 
 **Proved of the rule for baselines** (share/comparing.stet and src/baselines.stet):
-- Readings from outside a baseline's days make no difference to which readings a covered one is compared with.
-- Giving a baseline a last day leaves every reading under the same baseline, and one that was outside its band is still outside.
+- Readings from outside a baseline's days have no part in the band of a reading that it covers.
+- Giving a last day to a baseline that had none moves no reading to another baseline, and clears no alarm. That the server saves the change by this rule is only tested. Moving a last day can clear alarms.
 
-**Where the proofs stop.** They take Stet's word for its store, and for who is signed in. They're about calls that finish, and don't say that a valid request is accepted. The rules are about changes, so two readings for one minute that an earlier release saved both count until an engineer sets one aside, and two people who already share a name keep it. The questions before accepting a reading, changing a baseline and taking back a logbook are the page's, so the server doesn't know that they were asked.
+**Where the proofs stop.** They take Stet's word for its store, and for who is signed in. They're about calls that finish, and don't say that a valid request is accepted. They take the page's word for what someone filled in, saw, was told or agreed to, so they don't show that a question was asked, or that a logbook's file was read rightly. And the rules are about changes, so what an earlier release saved stays: two readings for one minute both count until an engineer sets one aside, and two people who already share a name keep it.
 
 **Only tested:**
 - That just the right reports, corrections, deletions, logbooks, verdicts and baselines are refused. src/plain_dam.tests compares the server with a plain list, on generated steps.
 - Turning a baseline's days into midnights in the engineer's time zone, the count that's sent for the question about alarms, and the record of baselines as it's listed.
 - Who may see what, that email addresses are hidden, invitations, and who may change an account.
-- That a round lists all that it should, the counts, which drains are being watched, and the last lake level.
+- That a round's screen lists all of its readings, the names beside readings and verdicts, the counts of rounds and readings, which drains are being watched, and the last lake level.
 - Which spellings count as the same name, and that drains' names differ.
-- Reading a logbook, that all of its rows are saved, and writing the download.
+- Reading a logbook's file, that all of its rows are saved, and writing the download. REVIEWS.md has files that are misread.
 - The list of logbooks, with its dates and its counts, including how many readings would go.
 - Everything that the page does with what it's sent. That includes what it shows and draws, the feedback on a round's form, which readings are routine, when an engineer is asked before accepting, including about a marked reading, how a batch would stand afterward, and which facts it sends back with a verdict.
 
