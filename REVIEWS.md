@@ -57,3 +57,50 @@ Each of these was seen, and could hurt a user. None breaks a written rule.
 - **Creep and paired slips pass, as README.md says.** With no baseline, 25 accepted rises of 4% took a drain from 4.00 to 10.66 with no alarm or mark. After 40, 40, 4, 4 and 4 are accepted, 12 is in its band and is routine.
 - **One stray key stops the clock on a round's form,** even if it's deleted again. The form looks untouched, and a round that was filled in 20 hours later had the old time.
 - **Review is hard to read in places.** At 390 pixels wide, a long note runs off the right edge. At 1,300, "Jan 20, 2026, 12:00 PM" loses its PM.
+
+## 2027-01-09, a second review, of 8f94ca9
+
+### What was tried
+The code is as it was for the review above, so this one looked elsewhere: at Review's table and its questions, the forms for a round, accounts and the stored data. The built server was driven over HTTP and in Chromium. These went as they should:
+- Continuing and discarding yesterday's draft, odd entries for a bucket, and going offline during a round. Correcting a round in two tabs, or while a drain is added or retired.
+- Double-clicking a verdict, searching after ticking readings, and a baseline whose date is half typed.
+- Inviting or withdrawing someone who has joined, a disabled person's link and session, a tab that's open when its user is demoted or disabled, and a mail relay that's down.
+- Upgrading the first release's data, starting a second server on the same data, and starting with the journal cut short. The last two are refused, with the reason.
+- A baseline in each of Chromium's time zones, on seven days from 1950 to 2026. Since 1975, the server and the browser differ on midnight only for Havana in December 2026, by an hour. README.md says that the server has its own copy of the zones.
+- Ten years of weekly readings at 150 drains, where the overview's query takes 0.1 s, and a logbook of 5,000 rows through the page.
+
+No wrong band or standing was found, and no saved reading was lost.
+
+### Bugs, worst first
+1. **A batch can be accepted without the question about its outlier, if another engineer gives a verdict meanwhile.** A new drain has four readings waiting, all with the lake at 200.00 m:
+
+       January 11   4.00
+       January 12   4.00, cloudy
+       January 13   4.00
+       January 14   40.00
+
+   In Review, tick the last three and press "Accept selected". The question says only "Outside their band or cloudy: 1", which is the cloudy one. While it's open, have another engineer accept the 11th. Then press "Accept anyway".
+
+   That should be stopped, or asked again, since NOTES.md says that an engineer is asked before accepting a reading "that the rest of a batch would put outside its band or make marked". If the 11th is accepted first, the question does name the 40.00. Instead all three are accepted, and the 40.00, which is now above its band of 3.60 to 4.40, was never mentioned. A later flow of 30.00 is then in its band. If the 11th is 40.00 too, the 14th is likewise accepted with no word that it would hang on one reading.
+
+2. **Review's search misses a round's note, its weather and "Cloudy".** Report one round with "Sinkhole by the crest" under "Anything else that you saw", and another with "Sinkhole nearby" as a drain's note. Review shows both in its Note column, so a search for `Sinkhole` should find both. It finds only the second, and says "1–1 of 1". A search for `crest` says "No results". So do `rain` and `Cloudy` while rows show "Heavy rain" and "Cloudy", though `In its band` is found. An engineer who searches a long queue for trouble before accepting it is told that there's none.
+
+3. **A drain that's added from a heading of two lines loses a space when its name is edited.** Choose this logbook, and press "Add as a drain":
+
+       Date,Lake level,"Left
+       toe"
+       2026-01-05,200,4
+
+   Setup lists "Left toe", so that's what Edit should show. Its field has "Lefttoe", and adding " 2" saves "Lefttoe 2".
+
+### For the owner to decide
+Each of these was seen, and could hurt a user. None breaks a written rule.
+- **An outlier is never questioned if it's accepted before the readings that precede it.** A new drain has 4, 4, 4 and then 40 waiting, and its page opens on the 40. Accepting that, and then the rest in Review, asks nothing, and leaves the 40 accepted and above its band.
+- **Accepting routine readings can remove an engineer's note before any attendant sees it.** Mark one reading "Not normal" with "Check the sump", while a later, routine one is waiting. "Accept 1 routine reading" then ends the watch with no question, though the verdict's form says that attendants will see the note on their next round.
+- **A verdict erases a note that's being typed in a correction.** An attendant adds "Wet patch at the left abutment" to their round, and an engineer accepts one of its readings before they save. The page says that the round is locked, and the text goes, with no copy to put elsewhere.
+- **An invitation outlasts the engineer who sent it.** One invites a new engineer, and is then disabled. The link still works, so someone who is leaving can keep a way in, unless that invitation is withdrawn too.
+- **"Flows like it have been normal" can be said of flows that are far from it.** With only 4.00 accepted at 200 m and 40.00 at 210 m, the card says that of a flow of 6.00, and names 210 m.
+- **The same logbook goes in twice from two time zones,** as from Oslo and then London. Each measurement is then saved twice, an hour apart.
+- **The download has no round's note, weather or verdict's note.** A round that reports a sinkhole has an empty Note there.
+- **Enter in a flow's field reports the round at once,** with the other drains unmeasured. It can be corrected until it's reviewed.
+- **A high lake's axis is hard to read on a phone.** With levels from 1,200.10 to 1,200.70 m, its labels run together at 390 pixels wide, and overlap at 360.
