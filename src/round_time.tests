@@ -1,7 +1,7 @@
 // Scenes about the time that the form gives a round. `move_clock` imitates a device's sleep, since
 // it moves the date on while the page's timers stand still.
 import test_tabs { BrowserTab }
-import server/scenarios { move_clock, wait }
+import server/scenarios { checkpoint, move_clock, wait }
 import ./main { play }
 import ./sample_drain { new_toe }
 
@@ -39,5 +39,100 @@ test "a time that's typed just after the device wakes is kept, and its field has
     tab.type("Flow of Toe", "4")
     tab.click("Report round")
     expect tab.is_visible("Round of Mar 3, 2027, 7:00 AM")
+  })
+}
+
+// Each way to put something in the form, apart from its time.
+type Control = level | weather | flow | bucket | cloudy | drain_note | round_note
+
+fn fill_in(tab: BrowserTab, control: Control) {
+  match control {
+    :level => tab.type("Lake level (m)", "200")
+    :weather => tab.type("Weather", "Dry")
+    :flow => tab.type("Flow of Toe", "4")
+    :bucket => {
+      tab.click("Time a bucket at Toe")
+      tab.type("Litres collected", "5")
+      tab.type("Seconds taken", "60")
+      tab.click("Use 5.00 L/min")
+    }
+    :cloudy => tab.click("Toe is cloudy")
+    :drain_note => tab.type("Note on Toe", "Silt")
+    :round_note => tab.paste("Anything else that you saw", "Calm")
+  }
+}
+
+type Gap = stay_awake(Quarters) | sleep(Minutes)
+type Quarters = Int where 1 <= it <= 6  // of a minute
+type Minutes = Int where 1 <= it <= 3_000
+type Gaps = List<Gap> where it.size <= 3
+
+fn pass(gaps: [Gap]) {
+  for gap in gaps {
+    match gap {
+      :stay_awake(quarters) => wait(15s * quarters)
+      :sleep(minutes) => move_clock(1m * minutes)
+    }
+  }
+}
+
+// As the field shows it.
+fn current_minute() -> Text {
+  "{Moment.epoch() + Duration.from_ms(checkpoint().at)}".first_bytes(16)
+}
+
+type Start = control(Control) | key_in_focused_field | typed_time
+
+// Begins to fill in the form after these gaps, and returns the time that the round should have.
+fn begin(tab: BrowserTab, gaps: [Gap], start: Start) -> Text {
+  if start is :key_in_focused_field { tab.focus("Lake level (m)") }
+  pass(gaps)
+  minute = current_minute()
+  match start {
+    :control(control) => fill_in(tab, control)
+    :key_in_focused_field => tab.press("2")
+    :typed_time => {
+      tab.type("Time", "2027-02-01T07:00")
+      return "2027-02-01T07:00"
+    }
+  }
+
+  minute
+}
+
+type Sequel = go_on | empty_and_go_on | continue_draft | discard_draft
+
+test "the time is the minute of the first entry, however time passes, and then it stays" (
+  before: Gaps,
+  start: Start,
+  after: Gaps,
+  sequel: Sequel,
+  next: Control,
+) {
+  set_time_limit(3m)
+  play(() => {
+    toe = new_toe()
+    wait(20s)  // so that the page's own minutes don't begin with the clock's
+    tab = toe.ann.open_tab("/report")
+    var expected = begin(tab, before, start)
+    expect tab.value("Time") == expected
+
+    if sequel is :empty_and_go_on { tab.type("Lake level (m)", "") }
+    if sequel is :continue_draft | :discard_draft {
+      wait(1m)
+      tab.reload()
+      pass(after)
+      tab.click("Continue here")
+    }
+
+    if sequel is :discard_draft {
+      tab.click("Discard")
+      tab.click("Discard them all")
+      expected = begin(tab, after, :control(next))
+    }
+
+    pass(after)
+    fill_in(tab, next)
+    expect tab.value("Time") == expected
   })
 }
