@@ -135,6 +135,7 @@ test "a round is reported once, whatever the network does" {
 }
 
 test "a round is filled in and compared with no signal, and is sent once that's back" {
+  set_time_limit(3m)
   play(() => {
     tab = sample_dam().ann.open_tab("/report")
     tab.set_network(:offline)

@@ -22,7 +22,7 @@ test "a round that's begun just after the device wakes is dated then" {
     tab = woken_tab()
     wait(each(0s, 5s))
     tab.type("Lake level (m)", "200")
-    wait(45m)
+    pass([:sleep(44), :stay_awake(4)])
     tab.type("Flow of Toe", "4")
     tab.click("Report round")
     expect tab.is_visible("Round of Mar 3, 2027, 10:15 AM")
@@ -34,7 +34,7 @@ test "a time that's typed just after the device wakes is kept, and its field has
     tab = woken_tab()
     tab.focus("Time")
     tab.type("Time", "{tab.value("Time").cut('T').0}T07:00")
-    wait(45m)
+    pass([:sleep(44), :stay_awake(4)])
     tab.type("Lake level (m)", "200")
     tab.type("Flow of Toe", "4")
     tab.click("Report round")
@@ -71,7 +71,10 @@ fn pass(gaps: [Gap]) {
   for gap in gaps {
     match gap {
       :stay_awake(quarters) => wait(15s * quarters)
-      :sleep(minutes) => move_clock(1m * minutes)
+      :sleep(minutes) => {
+        move_clock(1m * minutes)
+        wait(1ms)  // Otherwise a bare key would reach the page before the new date does.
+      }
     }
   }
 }
@@ -81,16 +84,23 @@ fn current_minute() -> Text {
   "{Moment.epoch() + Duration.from_ms(checkpoint().at)}".first_bytes(16)
 }
 
-type Start = control(Control) | key_in_focused_field | typed_time
+// A control may have had the focus all along, so that one key fills it in.
+table Focused | label: Str       | keystroke: Str {
+  level       | "Lake level (m)" | "2"
+  weather     | "Weather"        | "down"
+  cloudy      | "Toe is cloudy"  | "space"
+}
+
+type Start = control(Control) | focused(Focused) | typed_time
 
 // Begins to fill in the form after these gaps, and returns the time that the round should have.
 fn begin(tab: BrowserTab, gaps: [Gap], start: Start) -> Text {
-  if start is :key_in_focused_field { tab.focus("Lake level (m)") }
+  if start is :focused(control) { tab.focus(control.label) }
   pass(gaps)
   minute = current_minute()
   match start {
     :control(control) => fill_in(tab, control)
-    :key_in_focused_field => tab.press("2")
+    :focused(control) => tab.press(control.keystroke)
     :typed_time => {
       tab.type("Time", "2027-02-01T07:00")
       return "2027-02-01T07:00"
@@ -98,6 +108,18 @@ fn begin(tab: BrowserTab, gaps: [Gap], start: Start) -> Text {
   }
 
   minute
+}
+
+test "whichever control is used first after a sleep, the time is that minute" {
+  set_time_limit(3m)
+  play(() => {
+    tab = new_toe().ann.open_tab("/report")
+    start =
+      each(Control.all.map(it => Start.control(it)) + Focused.all.map(it => Start.focused(it)))
+    _ = begin(tab, [:sleep(1_500)], start)
+    pass([:sleep(5), :stay_awake(1)])
+    expect tab.value("Time") == "2027-03-02T10:00"
+  })
 }
 
 type Sequel = go_on | empty_and_go_on | continue_draft | discard_draft

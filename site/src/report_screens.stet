@@ -32,11 +32,15 @@ view ReportForm(route: Route) {
     new.entries.set(in_use.map(stop => Entry { drain_id: stop.drain.id }))
   })
 
-  // The screen may be left open for days, so the time keeps up until they start to fill it in.
+  // The screen may be left open for days, so the time keeps up until they start to fill it in, when
+  // the draft stops following its preset. Timers stand still while a device sleeps, so each event
+  // that comes just before an entry calls this too.
+  fn suggest_now() { @suggested_time = this_minute() }
+
   task follow_clock {
     loop {
-      await sleep(1m)
-      @suggested_time = this_minute()
+      await sleep(1s)
+      suggest_now()
     }
   }
 
@@ -44,6 +48,10 @@ view ReportForm(route: Route) {
     class="sheet-form"
     edits={edit @draft}
     key={1}
+    on.focusin={suggest_now()}
+    on.pointerdown={suggest_now()}
+    on.keydown={suggest_now()}
+    on.beforeinput={suggest_now()}
     on.submit={
       id = await Server.reporting.report(form)
       form.reset()
