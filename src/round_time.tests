@@ -158,3 +158,20 @@ test "the time is the minute of the first entry, however time passes, and then i
     expect tab.value("Time") == expected
   })
 }
+
+test "a form whose draft is continued or discarded in another tab starts over, time and all" {
+  play(() => {
+    toe = new_toe()
+    tab = toe.ann.open_tab("/report")
+    tab.type("Lake level (m)", "200")
+    wait(2s)
+    other = toe.ann.open_tab("/report")
+    is_continued = each(true, false)
+    other.click(if is_continued { "Continue here" } else { "Discard" })
+    wait(2s)
+    expect tab.value("Lake level (m)") == ""
+    _ = begin(tab, [:sleep(1_500)], :control(:flow))
+    expect tab.value("Time") == "2027-03-02T10:00"
+    if is_continued { expect other.value("Time") == "2027-03-01T09:00" }
+  })
+}
