@@ -175,3 +175,19 @@ test "a form whose draft is continued or discarded in another tab starts over, t
     if is_continued { expect other.value("Time") == "2027-03-01T09:00" }
   })
 }
+
+test "a form that's emptied by hand keeps its time" {
+  play(() => {
+    tab = new_toe().ann.open_tab("/report")
+    control = each(Control.level, :weather, :cloudy)
+    fill_in(tab, control)
+    match control {
+      :level => tab.type("Lake level (m)", "")
+      :weather => tab.type("Weather", "Not noted")
+      else => tab.click("Toe is cloudy")
+    }
+
+    _ = begin(tab, [:sleep(5), :stay_awake(1)], :control(:flow))
+    expect tab.value("Time") == "2027-03-01T09:00"
+  })
+}

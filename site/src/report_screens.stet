@@ -1,6 +1,7 @@
 // The screens for reporting a round, and for correcting one.
 import drafts
 import editing { Draft }
+import form_state
 import router
 import widgets/toasts
 import ../../src/guidance { Route }
@@ -44,10 +45,26 @@ view ReportForm(route: Route) {
     }
   }
 
+  // Another tab may continue the draft or discard it. That empties this form but leaves its time
+  // standing, so it's started over with a new key. One that's emptied by hand keeps its time.
+  var form_key = 1
+  var was_filled = false
+  var last_entered: Draft<Sheet>? = none
+  live is_filled = form_state.is_dirty("round")
+
+  task start_over {
+    restart on @is_filled
+
+    if @was_filled and not @is_filled and @last_entered != @draft { @form_key += 1 }
+    @was_filled = @is_filled
+  }
+
   <form
+    id="round"
     class="sheet-form"
     edits={edit @draft}
-    key={1}
+    key={@form_key}
+    on.input={@last_entered = @draft}
     on.focusin={suggest_now()}
     on.pointerdown={suggest_now()}
     on.keydown={suggest_now()}
