@@ -1,0 +1,86 @@
+// Scenes in which something changes between the press that accepts a batch and its being saved.
+import test_tabs { BrowserTab, css, in_row }
+import server/scenarios { wait }
+import ../share/units { Flow }
+import ./drains { add_drain }
+import ./main { play }
+import ./people { invited }
+import ./reporting { amend, report_on }
+import ./reviewing { give }
+import ./sample_dam { facts_in }
+import ./sample_drain { Toe, new_toe, noon }
+
+with scenarios, test_tabs
+
+fn question(tab: BrowserTab) -> Text { tab.texts(css("dialog p")).join(" ") }
+
+fn accept_days(tab: BrowserTab, days: [Int]) {
+  for day in days { tab.click(in_row("Jan {day}, 2026, 12:00 PM", css("input"))) }
+  tab.click("Accept selected")
+}
+
+// The 11th to the 14th are waiting, and the 12th is cloudy if `is_cloudy`.
+fn four_waiting(first_flow: Flow, is_cloudy: Bool = true) -> Toe {
+  toe = new_toe()
+  toe.add(11, first_flow)
+  _ = amend(toe.ann, toe.report_at(noon(12), 4.00), it => it.entries[0].is_cloudy = is_cloudy)
+  toe.add(13, 4.00)
+  toe.add(14, 40.00)
+  toe
+}
+
+const last_three: List<Int> = [12, 13, 14]
+
+const only_cloudy =
+  "Outside their band or cloudy: 1. Later flows like those may then count as normal."
+
+test "a batch is refused if a verdict during its question would leave one outside or marked" {
+  play(() => {
+    (first_flow, warning) = each(
+      (Flow(4.00), "the others would make: Toe, Jan 14, 2026: 40.00 L/min at 200.00 m."),
+      (Flow(40.00), "40.00 L/min at 200.00 m, would hang on 40.00 L/min on Jan 11, 2026."),
+    )
+
+    toe = four_waiting(first_flow)
+    tab = toe.eve.open_tab("/review")
+    accept_days(tab, last_three)
+    expect question(tab) == only_cloudy
+    give(invited("bo", :engineer).0, :normal, [toe.on(11).facts])
+    wait(each(0s, 15s))
+    tab.click("Accept anyway")
+    expect last_three.all(day => toe.on(day).verdict is none)
+    expect tab.has_text(css("body"), "changed since")
+
+    accept_days(tab, last_three)
+    expect question(tab).contains(warning)
+    tab.click("Accept anyway")
+    expect last_three.all(day => toe.on(day).verdict == :normal)
+  })
+}
+
+test "a batch that there was nothing to ask about is refused if that changes on its way" {
+  play(() => {
+    toe = four_waiting(each(4.00, 40.00), is_cloudy: false)
+    tab = toe.eve.open_tab("/review")
+    tab.set_network(:late_request(20s))
+    accept_days(tab, last_three)
+    toe.judge(11, :normal)
+    wait(1m)
+    expect last_three.all(day => toe.on(day).verdict is none)
+    expect tab.has_text(css("body"), "changed since")
+  })
+}
+
+test "a verdict at another drain doesn't stop a batch" {
+  play(() => {
+    toe = four_waiting(40.00)
+    elsewhere = report_on(toe.ann, 1, 200.00, [(add_drain(toe.eve, "Weir"), 4.00)])
+    tab = toe.eve.open_tab("/review")
+    accept_days(tab, last_three)
+    bo = invited("bo", :engineer).0
+    give(bo, :normal, facts_in(bo, elsewhere))
+    wait(15s)
+    tab.click("Accept anyway")
+    expect last_three.all(day => toe.on(day).verdict == :normal)
+  })
+}
