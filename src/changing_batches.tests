@@ -1,7 +1,9 @@
 // Scenes in which something changes between the press that accepts a batch and its being saved.
 import test_tabs { BrowserTab, css, in_row }
 import server/scenarios { wait }
+import ../share/terms { Verdict }
 import ../share/units { Flow }
+import ./dam { set_tolerance }
 import ./drains { add_drain }
 import ./main { play }
 import ./people { invited }
@@ -82,5 +84,76 @@ test "a verdict at another drain doesn't stop a batch" {
     wait(15s)
     tab.click("Accept anyway")
     expect last_three.all(day => toe.on(day).verdict == :normal)
+  })
+}
+
+table Trickle | flow: Flow {
+  usual       | 4.00
+  near        | 4.30
+  heavy       | 40.00
+}
+
+// Two readings from before the batch, on the 8th and the 9th.
+data Earlier { trickle: Trickle, is_accepted: Bool }
+type EarlierDay = Int where 8 <= it <= 9
+type Batch = List<Trickle> where 2 <= it.size <= 4
+
+type Change =
+  | judge(EarlierDay, Verdict)
+  | accept_waiting
+  | add_accepted(Trickle)
+  | drop_margin
+  | set_baseline(EarlierDay, has_last_day: Bool)
+
+type Changes = List<Change> where it.size <= 2
+
+fn make(toe: Toe, change: Change, spare_day: Int) {
+  match change {
+    :judge(day, verdict) => toe.judge(day, verdict)
+    :accept_waiting => for day in [8, 9] {
+      if toe.on(day).verdict is none { toe.judge(day, :normal) }
+    }
+    :add_accepted(trickle) => toe.accept([spare_day], trickle.flow)
+    :drop_margin => set_tolerance(toe.eve, 0.50, 0)
+    :set_baseline(first, has_last_day) => toe.set(first, last: if has_last_day { 12 } else { none })
+  }
+}
+
+// The batch begins on the 11th, and the changes are made while its verdict is on the way.
+test "whatever changes meanwhile, a batch leaves none outside or marked that wasn't asked about" (
+  earlier: (Earlier, Earlier),
+  batch: Batch,
+  changes: Changes,
+) {
+  set_time_limit(5m)
+  play(() => {
+    toe = new_toe()
+    for (day, it) in [(8, earlier.0), (9, earlier.1)] {
+      toe.add(day, it.trickle.flow)
+      if it.is_accepted { toe.judge(day, :normal) }
+    }
+
+    days = List.filled_by(batch.size, i => 11 + i)
+    for i, trickle in batch { toe.add(days[i], trickle.flow) }
+    tab = toe.eve.open_tab("/review")
+    tab.set_network(:late_request(20s))
+    accept_days(tab, days)
+    asked = question(tab)
+    if not asked.is_empty() { tab.click("Accept anyway") }
+    for i, change in changes { make(toe, change, 1 + i) }
+    wait(1m)
+
+    if days.all(day => toe.on(day).verdict is none) {
+      expect not changes.is_empty() and tab.has_text(css("body"), "changed since")
+      return
+    }
+
+    (outliers, hanging) = asked.cut_text("Hanging on one reading afterward")
+    for day in days {
+      (reading, name) = (toe.on(day), "Toe, Jan {day}, 2026:")
+      expect reading.verdict == :normal
+      if reading.comparison.standing.is_outside() { expect outliers.contains(name) }
+      if reading.facts.is_hanging { expect (hanging else "").contains(name) }
+    }
   })
 }
