@@ -27,6 +27,7 @@
 - With fewer than three of those, it's marked as having no comparison. It's never shown as being in its band.
 - A reading that's in its band is marked just when leaving out one of the readings that it's compared with would put its flow beyond the margin of all the rest, even if only two are left. It "hangs on" that one, which is the one named. The mark changes no band or standing.
 - A marked reading is never accepted without the engineer being asked.
+- No batch puts one of its readings outside its band, or makes it marked, without the engineer being asked about that.
 
 **Baselines**
 - Of the baselines in force that had begun when a reading was taken, it comes under the one with the latest first day. It's never compared with a reading from before that day.
@@ -82,6 +83,7 @@
 - "Hangs on one reading" is beside a saved reading's standing on every screen, and is a ring on the plots. The overview's card and the drain's page give the other reading's flow and date, as a link to it. The form for a round and the download don't have the mark.
 - A routine reading, which one press accepts, is in its band, isn't marked, ran clear and has no note on it or on its round. The note that a logbook's rounds get doesn't count, and nor does the weather.
 - An engineer is asked before accepting a reading that's outside its band, marked or cloudy, or one that the rest of a batch would put outside its band or make marked. That holds even if all are routine, since a batch can bring a reading under its baseline's cover and so narrow its band. The question names the worst five that would be outside, and then every one that would be marked, with the reading that it would hang on. The question about a single covered reading says that accepting it won't widen the band at its level.
+- If anything changes after the press, so that a batch would leave one of its readings outside its band or marked when it wouldn't have then, none of it is accepted. The engineer is told that something has changed, even if there had been nothing to ask, and their next press asks afresh. A change that has no such effect, as at another drain, doesn't stop it.
 - Review lists the oldest 1,000 readings that are waiting.
 - A drain is retired, and never deleted. No two drains have the same name, whatever its case, its spacing or any characters that can't be seen. A logbook's headings are matched in the same way.
 - A logbook has up to 5,000 readings, and is copied in whole or not at all. Its rounds are in the engineer's name, and wait for review. Its dates are year first and in the engineer's time zone, and one with no time means midnight. Its second column is the lake level, and it's refused if that has a drain's name. A number with a mark for the thousands is refused.

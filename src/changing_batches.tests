@@ -1,9 +1,12 @@
 // Scenes in which something changes between the press that accepts a batch and its being saved.
+import calls { Seen }
+import tasks
 import test_tabs { BrowserTab, css, in_row }
 import server/scenarios { wait }
 import ../share/terms { Verdict }
 import ../share/units { Flow }
 import ./dam { set_tolerance }
+import ./drain_record
 import ./drains { add_drain }
 import ./main { play }
 import ./people { invited }
@@ -87,6 +90,28 @@ test "a verdict at another drain doesn't stop a batch" {
   })
 }
 
+test "when a batch races the verdict that would put one of it outside, it's saved first or not at all" {
+  play(() => simulate(only: [], () => {
+    toe = four_waiting(4.00)
+    bo = invited("bo", :engineer).0
+    batches = [last_three, [11]].map(days => Seen.of(days.map(day => toe.on(day).facts)))
+    statuses = tasks.map_index(2, i => {
+      [toe.eve, bo][i].post_call(Server.reviewing.decide(batches[i], :normal, "")).status()
+    })
+
+    expect statuses[1] == 200
+    if statuses[0] == 200 {
+      expect last_three.all(day => accepted_at(toe, day) <= accepted_at(toe, 11))
+    } else {
+      expect last_three.all(day => toe.on(day).verdict is none)
+    }
+  }))
+}
+
+fn accepted_at(toe: Toe, day: Int) -> Moment {
+  toe.eve.send(Server.drain_record.reviews(toe.on(day).facts.round_id, toe.id))[0].given_at
+}
+
 table Trickle | flow: Flow {
   usual       | 4.00
   near        | 4.30
@@ -136,12 +161,12 @@ test "whatever changes meanwhile, a batch leaves none outside or marked that was
     days = List.filled_by(batch.size, i => 11 + i)
     for i, trickle in batch { toe.add(days[i], trickle.flow) }
     tab = toe.eve.open_tab("/review")
-    tab.set_network(:late_request(20s))
+    tab.set_network(:late_request(3s))
     accept_days(tab, days)
     asked = question(tab)
     if not asked.is_empty() { tab.click("Accept anyway") }
     for i, change in changes { make(toe, change, 1 + i) }
-    wait(1m)
+    wait(5s)
 
     if days.all(day => toe.on(day).verdict is none) {
       expect not changes.is_empty() and tab.has_text(css("body"), "changed since")

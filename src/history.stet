@@ -62,6 +62,18 @@ spec fn is_support_of(found: Support?, db: State, key: ReadingKey, standing: Sta
     and (taken_at, flow) == (sample_at(db, other).taken_at, sample_at(db, other).flow)
 }
 
+pub spec fn is_outside(db: State, key: ReadingKey) -> Bool {
+  stands(db, key, :above) or stands(db, key, :below)
+}
+
+pub spec fn is_marked(db: State, key: ReadingKey) -> Bool {
+  stands(db, key, :within) and hangs_on_any(db, key, :within)
+}
+
+spec fn stands(db: State, key: ReadingKey, standing: Standing) -> Bool {
+  standing.follows_from(sample_at(db, key).flow, peers_of(db, key), db.tolerance.margin)
+}
+
 spec fn hangs_on_any(db: State, key: ReadingKey, standing: Standing) -> Bool {
   any other in keys_of(db, key.1) { does_hang_on(db, key, standing, other) }
 }

@@ -21,7 +21,7 @@ import ./people { attendant }
 import ./readings { Facts }
 import ./reporting { Entry, Sheet, february }
 import ./review_queue
-import ./reviewing { give }
+import ./reviewing { Outlook, give }
 import ./sample_dam { facts_in }
 import ./sample_drain { setting }
 import ./sample_logbook { logbooks_of, take_back }
@@ -70,6 +70,7 @@ type Step =
   | delete(Person, RoundNumber)
   | judge(RoundNumber, Place, Verdict)
   | warn(RoundNumber, Place)
+  | accept_waiting(Place, is_told: Bool)
   | look
   | judge_from_memory(RoundNumber, Verdict)
   | widen(Bool)
@@ -376,6 +377,49 @@ fn Trial.judge_as_seen(
   @plain.rounds[at] = round
 }
 
+// Eve accepts all of a drain's waiting readings. Unless she's told how they'll stand, that's
+// refused just if one would come to be outside its band, or marked.
+fn Trial.accept_waiting(edit self, place: Place, is_told: Bool) {
+  (eve, drain_id) = (copy @people[0], copy @drain_ids[place.position])
+  var changed = copy @plain, ids = List<Text>()
+  for edit round in changed.rounds {
+    position =
+      round.readings.find_where(it => it.place == place and it.verdict is none) else continue
+    round.readings[position].verdict = :normal
+    round.readings[position].verdict_count = 1
+    changed.verdicts.push(PlainVerdict {
+      round_id: round.id,
+      day: round.day,
+      place,
+      verdict: :normal,
+      note: "",
+    })
+
+    ids.push(round.id)
+  }
+
+  var told = List<Outlook>(), is_allowed = true
+  for round_id in ids {
+    (some(before), some(after)) =
+      (@plain.sight(round_id, place), changed.sight(round_id, place)) else panic("it's there")
+    if is_told {
+      told.push(Outlook {
+        round_id,
+        drain_id,
+        standing: after.standing,
+        is_hanging: after.is_marked,
+      })
+    } else if (after.standing is :above | :below and before.standing is :within | :no_comparison)
+        or (after.is_marked and not before.is_marked) {
+      is_allowed = false
+    }
+  }
+
+  seen = Seen.of(ids.flat_map(id => facts_in(eve, id)).filter(it => it.drain_id == drain_id))
+  expect is_allowed == is_accepted(() => eve.send(Server.reviewing.decide(seen, :normal, "", told)))
+  if is_allowed { @plain = changed }
+}
+
 fn Trial.look(edit self) {
   @memories = @plain.rounds.flat_map(round => facts_in(@people[0], round.id)).map(facts => {
     place = if facts.drain_id == @drain_ids[0] { Place.toe } else { :weir }
@@ -447,6 +491,7 @@ fn Trial.take_step(edit self, step: Step) {
     :delete(person, number) => @delete(person, @plain.position(number))
     :judge(number, place, verdict) => @judge(@plain.position(number), place, verdict)
     :warn(number, place) => @judge(@plain.position(number), place, :concern, "Note {number}")
+    :accept_waiting(place, is_told) => @accept_waiting(place, is_told)
     :look => @look()
     :judge_from_memory(number, verdict) => @judge_from_memory(number, verdict)
     :widen(is_wide) => {

@@ -85,8 +85,23 @@ def row_for(day, drains):
     return {"number": day + 2, "sheet": sheet}
 
 
+def day_of(facts):
+    return (datetime.datetime.fromisoformat(facts["taken_at"][:19]) - START).days
+
+
 def is_normal(facts):
-    return (datetime.datetime.fromisoformat(facts["taken_at"][:19]) - START).days % 97 > 1
+    return day_of(facts) % 97 > 1
+
+
+# The oldest are accepted first, so a batch leaves each as it will stand in the end.
+@functools.cache
+def outlook_on(day):
+    return {"standing": standing_on(day, []).replace(" ", "_"), "is_hanging": flow_hung_on(day, []) is not None}
+
+
+def accept(batch, outlook_of):
+    told = [{"round_id": it["round_id"], "drain_id": it["drain_id"], **outlook_of(it)} for it in batch]
+    call("reviewing/decide", seen=batch, verdict="normal", told=told)
 
 
 def fill():
@@ -97,7 +112,7 @@ def fill():
     # Accepting comes second, since it changes how the rest stand.
     while waiting := [reading["facts"] for reading in call("review_queue/get")["readings"]]:
         call("reviewing/decide", seen=[it for it in waiting if not is_normal(it)], verdict="concern")
-        call("reviewing/decide", seen=[it for it in waiting if is_normal(it)], verdict="normal")
+        accept([it for it in waiting if is_normal(it)], lambda it: outlook_on(day_of(it)))
     return drains
 
 
@@ -165,7 +180,7 @@ def accept_longest_notes():
         call("reporting/report", filled=sheet)
     waiting = [reading["facts"] for reading in call("review_queue/get")["readings"]]
     assert len(waiting) == MOST_IN_REVIEW and all(it["note"] == it["round_note"] == note for it in waiting)
-    call("reviewing/decide", seen=waiting, verdict="normal")
+    accept(waiting, lambda it: {"standing": "above", "is_hanging": True})  # This allows for any outcome.
     assert call("review_queue/count") == 0
 
 

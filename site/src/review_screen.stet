@@ -7,7 +7,7 @@ import widgets/toasts
 import ../../src/history { Assessed }
 import ../../src/readings { Facts }
 import ../../src/review_queue
-import ../../src/reviewing
+import ../../src/reviewing { Outlook }
 import ./layout { Shell }
 import ./reading_table {
   ReadingCell, comparison_columns, drain_column, note_column, reading_id, when_columns,
@@ -32,10 +32,10 @@ view ReviewScreen() at "/review" in Shell {
   // refused because one has changed.
   fn accept_selected() {
     selected = @table.rows_when_selected()
-    if not await confirm_acceptance(selected) { return }
+    told = await confirm_acceptance(selected) else return
 
     // allow(unchecked-edit): a refresh doesn't change what the selection holds.
-    await accept(Seen.of(selected.map(it => copy it.facts))) catch refusal {
+    await accept(Seen.of(selected.map(it => copy it.facts)), told) catch refusal {
       if refusal.kind is not (:unreachable | :uncertain) { @table.clear_selection() }
       fail refusal
     }
@@ -104,7 +104,8 @@ view AcceptRoutine(readings: [Assessed]) {
   // More may become routine during the wait, and those wouldn't have been checked.
   fn accept_routine() {
     (checked, seen) = (copy @routine, copy @decision.seen)
-    if await confirm_acceptance(checked) { await accept(seen) }
+    told = await confirm_acceptance(checked) else return
+    await accept(seen, told)
   }
 
   if not @routine.is_empty() {
@@ -115,8 +116,8 @@ view AcceptRoutine(readings: [Assessed]) {
   }
 }
 
-fn accept(seen: Seen<List<Facts>>) {
-  await Server.reviewing.decide(seen, :normal, "")
+fn accept(seen: Seen<List<Facts>>, told: List<Outlook>) {
+  await Server.reviewing.decide(seen, :normal, "", told)
   count = seen.value.size.with_noun("reading", "readings")
   toasts.show("You've accepted {count} as normal.", kind: :success)
 }

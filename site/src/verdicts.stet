@@ -7,7 +7,7 @@ import widgets/dialog
 import ../../share/terms { Verdict }
 import ../../src/drain_record
 import ../../src/history { Assessed }
-import ../../src/reviewing { Note }
+import ../../src/reviewing { Note, Outlook }
 import ./batch
 import ./level_plot { describe }
 import ./wording { VerdictStatus, describe_support, is_outside_or_cloudy, is_worrying }
@@ -33,7 +33,7 @@ pub view VerdictForm(reading: Assessed, on.set_aside: Text) {
   var draft = Draft<Note>.blank()
 
   fn give(verdict: Verdict, note: Note) -> Bool {
-    if verdict is :normal and not await confirm_acceptance([reading]) { return false }
+    if verdict is :normal and await confirm_acceptance([reading]) is none { return false }
     round_id = copy reading.facts.round_id
     await Server.reviewing.decide(@decision.seen, verdict, note)
     if verdict is :faulty { await on.set_aside(round_id) }
@@ -69,15 +69,23 @@ pub view VerdictForm(reading: Assessed, on.set_aside: Text) {
 }
 
 // Accepting a worrying reading would hide the next one like it, so the engineer is asked first.
-pub fn confirm_acceptance(readings: [Assessed]) -> Bool {
+// Returns what the question was worded from, for the server to check, or none if they say no.
+pub fn confirm_acceptance(readings: [Assessed]) -> List<Outlook>? {
   afterward = await batch.as_if_accepted(readings)
+  told = afterward.map(it => Outlook {
+    round_id: it.facts.round_id,
+    drain_id: it.facts.drain_id,
+    standing: it.comparison.standing,
+    is_hanging: it.hangs_on is not none,
+  })
+
   warnings = [
     count_worries(readings),
     list_outliers(batch.hidden_outliers(afterward)),
     list_hanging(afterward),
   ].join("")
-  if warnings.is_empty() { return true }
-  await dialog.confirm(
+  if warnings.is_empty() { return told }
+  is_confirmed = await dialog.confirm(
     "Accept {readings.size.with_noun("reading", "readings")} as normal?",
     detail: if readings is [only] {
       "{worry_about(only)} {effect_of_accepting(only)}"
@@ -86,6 +94,8 @@ pub fn confirm_acceptance(readings: [Assessed]) -> Bool {
     },
     accept: "Accept anyway",
   )
+
+  if is_confirmed { told } else { none }
 }
 
 fn worry_about(reading: Assessed) -> Text {
