@@ -1,0 +1,66 @@
+// Scenes in which an engineer has a drain watched, and leaves a note for the attendants.
+import test_tabs { css }
+import server/scenarios { move_clock }
+import ./main { play }
+import ./reviewing { give }
+import ./sample_dam { facts_in }
+import ./sample_drain { Toe, new_toe, noon }
+
+with scenarios, test_tabs
+
+// Whether the overview and the form for a round have the note. Either both do, or neither does.
+fn shows_note(toe: Toe) -> Bool {
+  tab = toe.ann.open_tab("/")
+  on_overview = tab.texts(css(".concern-note"))
+  tab.click("Report")
+  on_form = tab.texts(css(".stop-advice"))
+  tab.close()
+  if on_overview.is_empty() and on_form.is_empty() { return false }
+  expect on_overview == ["The engineer is watching this drain. Check the sump"]
+  expect on_form == ["From the engineer: Check the sump"]
+  true
+}
+
+// The 4th has just been marked as not normal, and the 5th is routine.
+fn watched_toe() -> Toe {
+  toe = new_toe()
+  toe.accept([1, 2, 3], 4.00)
+  toe.add(4, 9.00)
+  toe.add(5, 4.00)
+  give(toe.eve, :concern, [toe.on(4).facts], "Check the sump")
+  toe
+}
+
+test "accepting readings that were taken before a verdict of not normal leaves its note" {
+  play(() => {
+    toe = watched_toe()
+    toe.eve.open_tab("/review").click("Accept 1 routine reading")
+    expect toe.on(5).verdict == :normal and shows_note(toe)
+    toe.accept([6], 4.00)
+    expect shows_note(toe)
+  })
+}
+
+test "the note goes once a reading that was taken since is accepted, and not before" {
+  play(() => {
+    toe = watched_toe()
+    toe.judge(5, :normal)
+    move_clock(1h)
+    tab = toe.ann.open_tab("/report")
+    tab.type("Lake level (m)", "200")
+    tab.type("Flow of Toe", "4")
+    tab.click("Report round")
+    expect tab.is_visible("Round of Mar 1, 2027, 10:00 AM") and shows_note(toe)
+    toe.eve.open_tab("/review").click("Accept 1 routine reading")
+    expect not shows_note(toe)
+  })
+}
+
+test "another verdict on the watched reading ends the watch at once" {
+  play(() => {
+    toe = watched_toe()
+    toe.judge(5, :normal)
+    toe.judge(4, each(:faulty, :normal))
+    expect not shows_note(toe)
+  })
+}
