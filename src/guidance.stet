@@ -31,6 +31,10 @@ export query route(_user: User, db: State) -> Route {
     }
   }
 
+  claim if succeeds {
+    every stop in result.stops { history.is_concern_of(stop.concern, db, stop.drain.id) }
+  }
+
   Route { stops: drains.all(db).map(drain => stop_at(db, drain)), last_level: last_level(db) }
 }
 

@@ -426,6 +426,17 @@ spec fn is_faulty(db: State, key: ReadingKey) -> Bool { db.readings.row(key)?.ve
 // A verdict of "not normal" has the drain watched until an engineer goes on to accept a later
 // reading. Returns the newest note among such verdicts, or "" if they have none.
 pub fn History.concern(self) -> Text? {
+  claim is_concern_of(result, @db, @drain_id)
+
+  // No acceptance ends a watch until there's a reading that was taken since its verdict.
+  claim every key in keys_of(@db, @drain_id) {
+    if review_at(@db, key) is some(review)
+        and review.verdict is :concern
+        and every other in keys_of(@db, @drain_id) { sample_at(@db, other).taken_at <= review.given_at } {
+      result is not none
+    }
+  }
+
   var concerns = List<Review>()
   var last_acceptance = Moment.epoch()  // of any later reading
   for key in reverse @keys {
@@ -441,6 +452,40 @@ pub fn History.concern(self) -> Text? {
   if concerns.is_empty() { return none }
   concerns.filter(it => not it.note.is_blank()).max_by(it => it.given_at)?.note else ""
 }
+
+// It's none just if no reading is watched, and otherwise the newest note that any of those has.
+pub spec fn is_concern_of(found: Text?, db: State, drain_id: Str) -> Bool {
+  keys = keys_of(db, drain_id)
+  note = found else return every key in keys { watch_on(db, key) is none }
+  (any key in keys { watch_on(db, key) is not none })
+    and (note.is_empty() or any key in keys { watch_on(db, key)?.note == note })
+    and every key in keys {
+      if watch_on(db, key) is some(watch) and not watch.note.is_blank() {
+        any other in keys {
+          watch_on(db, other) is some(newest)
+            and newest.note == note
+            and not note.is_blank()
+            and newest.given_at >= watch.given_at
+        }
+      }
+    }
+}
+
+// The verdict that has this reading watched, by the rule in NOTES.md.
+spec fn watch_on(db: State, key: ReadingKey) -> Review? {
+  review = try review_at(db, key)
+  is_ended = any other in keys_of(db, key.1) {
+    review_at(db, other) is some(acceptance)
+      and acceptance.verdict is :normal
+      and acceptance.given_at > review.given_at
+      and sample_at(db, other).taken_at > sample_at(db, key).taken_at
+      and sample_at(db, other).taken_at > review.given_at
+  }
+
+  if review.verdict is :concern and not is_ended { review } else { none }
+}
+
+spec fn review_at(db: State, key: ReadingKey) -> Review? { db.readings.row(key)?.reviews.last() }
 
 fn sample_of(round: Round, reading: Reading) -> Sample {
   claim result.is_accepted == (reading.reviews.last() is some(review) and review.verdict is :normal)

@@ -36,6 +36,10 @@ export query get(_user: User, db: State) -> Overview {
     }
   }
 
+  claim if succeeds {
+    every card in result.cards { history.is_concern_of(card.concern, db, card.drain.id) }
+  }
+
   // No drain that's in use is left off, and those outside their band come before all the rest.
   claim if succeeds {
     every (id, drain) in db.drains.entries() {

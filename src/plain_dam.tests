@@ -3,7 +3,7 @@
 // than NOTES.md says. The list is written from those notes, and uses none of the server's code.
 import calls { Edit, Seen }
 import time
-import server/scenarios { TestClient, kill, start }
+import server/scenarios { TestClient, kill, move_clock, start }
 import ../share/baseline { Coverage }
 import ../share/comparing { Standing }
 import ../share/terms { Verdict }
@@ -64,6 +64,7 @@ type Rows = List<Filled> where it.size <= 3
 
 type Step =
   | report(Person, Filled)
+  | report_next_day(Trickle, is_accepted: Bool)
   | correct(Person, RoundNumber, Filled)
   | amend_line(RoundNumber, Place, Line)
   | move_round(RoundNumber, Day, Place)
@@ -94,7 +95,16 @@ data PlainRound {
   logbook: Int? = none,
 }
 
-data PlainVerdict { round_id: Text, day: Int, place: Place, verdict: Verdict, note: Text }
+// A day's round is taken before any verdict that's given on that day.
+data PlainVerdict {
+  round_id: Text,
+  day: Int,
+  place: Place,
+  verdict: Verdict,
+  note: Text,
+  given_on: Int,
+}
+
 data PlainBaseline { place: Place, first: Int, last: Int? }
 
 // `verdicts` has each reading's latest, in the order that they were given. `baselines` is those in
@@ -104,6 +114,7 @@ data PlainDam {
   verdicts: List<PlainVerdict> = [],
   baselines: List<PlainBaseline> = [],
   logbook_count: Int = 0,
+  today: Int = 29,  // Days count from the start of February.
   reach: Int = 50,
   margin: Int = 10,
 }
@@ -200,7 +211,9 @@ fn PlainDam.advice(self, place: Place) -> Text? {
   var watched = List<PlainVerdict>()
   for given in @verdicts.filter(it => it.place == place) {
     if given.verdict is :concern { watched.push(given) }
-    if given.verdict is :normal { watched.retain(it => it.day >= given.day) }
+    if given.verdict is :normal {
+      watched.retain(it => given.day <= it.day or given.day <= it.given_on)
+    }
   }
 
   if watched.is_empty() { return none }
@@ -373,7 +386,15 @@ fn Trial.judge_as_seen(
   expect is_allowed == is_accepted(() => give(@people[0], verdict, seen, note))
   if not is_allowed { return }
   @plain.verdicts.retain(it => (it.round_id, it.place) != (round.id, place))
-  @plain.verdicts.push(PlainVerdict { round_id: round.id, day: round.day, place, verdict, note })
+  @plain.verdicts.push(PlainVerdict {
+    round_id: round.id,
+    day: round.day,
+    place,
+    verdict,
+    note,
+    given_on: @plain.today,
+  })
+
   @plain.rounds[at] = round
 }
 
@@ -393,6 +414,7 @@ fn Trial.accept_waiting(edit self, place: Place, is_told: Bool) {
       place,
       verdict: :normal,
       note: "",
+      given_on: changed.today,
     })
 
     ids.push(round.id)
@@ -476,6 +498,12 @@ fn only_line(place: Place, line: Line) -> List<Line> {
 fn Trial.take_step(edit self, step: Step) {
   match step {
     :report(person, it) => @report(person, it.day, it.lake, [it.toe, it.weir])
+    :report_next_day(trickle, is_accepted_at_once) => {
+      move_clock(24h)
+      @plain.today += 1
+      @report(:ann, @plain.today, :low, [:measured(trickle), :measured(trickle)])
+      if is_accepted_at_once { @judge(@plain.position(0), :toe, :normal) }
+    }
     :correct(person, number, it) =>
       @correct(person, @plain.position(number), it.day, it.lake, [it.toe, it.weir])
     :amend_line(number, place, line) => {
