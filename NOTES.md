@@ -20,6 +20,7 @@
 - Nobody gives a verdict on a reading that has changed since they saw it. That covers all that the verdict locks, including its round's weather and note, which Review and the drain's page both show beside it. It also covers its standing, whether it's marked and whether a baseline covers it, which another verdict, a new setting or a baseline can change.
 - A drain has one reading for each minute, apart from those that are set aside as faulty, so that one measurement can't make a band by itself.
 - No round is dated in the future, give or take ten minutes for a fast clock.
+- Accepting a reading that was taken before a verdict of "not normal" never ends that verdict's watch.
 - Taking back a logbook changes no round that it didn't add.
 
 **Comparing**
@@ -75,7 +76,7 @@
 - The form shows a drain's band only once a flow outside it has been typed. A round that's dated back before a drain's newest accepted reading, or before one of its baselines began, is compared only once it's reported. The form questions a lake level that's 3 m or more from the last round's, but doesn't refuse it. A round whose readings are all faulty doesn't count for that.
 - The overview goes by each drain's latest reading that isn't faulty. Drains above their band come first, then those below, then those that are marked, cloudy or being watched. A marked one still counts as in its band.
 - The numbers on an overview's small plot are the ends of its axes, which leave some room around the readings.
-- A drain is being watched from a verdict of "not normal" until that reading gets another verdict, or an engineer goes on to accept a later one. One that they had already accepted doesn't end it. Meanwhile, the newest note from such a verdict is shown on the overview and on the form for a round.
+- A drain is being watched from a verdict of "not normal" until that reading gets another verdict, or an engineer goes on to accept a later one that was also taken after that verdict was given. One that they had already accepted doesn't end it. That goes for past verdicts too. Meanwhile, the newest note from such a verdict is shown on the overview and on the form for a round.
 - A flow "only looks ordinary" if it's outside its band but within the range of the drain's earlier accepted flows, and as much was accepted with a higher lake, or as little with a lower one. That draws on the same days as its band does.
 - A drain's plot has the band as it stood for the chosen reading. A faulty reading is left off the plots unless it's the chosen one.
 - A change to what's nearby or to the margin applies to past readings too.

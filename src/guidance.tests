@@ -1,6 +1,6 @@
 // The form for a round, as an attendant uses it.
 import test_tabs { BrowserTab, css }
-import server/scenarios { wait }
+import server/scenarios { move_clock, wait }
 import ./main { play }
 import ./people { attendant }
 import ./reporting { report_on }
@@ -154,7 +154,7 @@ test "a round is filled in and compared with no signal, and is sent once that's 
   })
 }
 
-test "an engineer's concern is shown at the drain, until a later reading is accepted" {
+test "an engineer's concern is shown at the drain, until a reading that's taken since is accepted" {
   play(() => {
     dam = sample_dam()
     dam.judge(dam.rounds[3], dam.toe, :concern, "Look for silt")
@@ -164,6 +164,14 @@ test "an engineer's concern is shown at the drain, until a later reading is acce
     tab.reload()
     expect tab.count(css(".stop-advice")) == 1
     dam.judge(dam.latest, dam.toe, :normal)
+    tab.reload()
+    expect tab.count(css(".stop-advice")) == 1
+    move_clock(24h)
+    next = report_on(dam.ann, 30, 200.00, [(dam.toe, 4.00)])
+    dam.judge(next, dam.toe, :faulty)
+    tab.reload()
+    expect tab.count(css(".stop-advice")) == 1
+    dam.judge(next, dam.toe, :normal)
     tab.reload()
     expect tab.count(css(".stop-advice")) == 0
   })

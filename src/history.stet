@@ -424,65 +424,112 @@ pub spec fn is_latest(found: Assessed?, db: State, drain_id: Str) -> Bool {
 spec fn is_faulty(db: State, key: ReadingKey) -> Bool { db.readings.row(key)?.verdict() == :faulty }
 
 // A verdict of "not normal" has the drain watched until an engineer goes on to accept a later
-// reading. Returns the newest note among such verdicts, or "" if they have none.
+// reading that was also taken after that verdict. Returns the newest note among such verdicts, or
+// "" if they have none.
 pub fn History.concern(self) -> Text? {
   claim is_concern_of(result, @db, @drain_id)
 
-  // No acceptance ends a watch until there's a reading that was taken since its verdict.
+  // Accepting readings that were taken before a verdict of "not normal" never ends its watch.
   claim every key in keys_of(@db, @drain_id) {
     if review_at(@db, key) is some(review)
         and review.verdict is :concern
-        and every other in keys_of(@db, @drain_id) { sample_at(@db, other).taken_at <= review.given_at } {
+        and every other in keys_of(@db, @drain_id) {
+          not sample_at(@db, other).is_accepted or sample_at(@db, other).taken_at <= review.given_at
+        } {
       result is not none
     }
   }
 
-  var concerns = List<Review>()
-  var last_acceptance = Moment.epoch()  // of any later reading
-  for key in reverse @keys {
-    review = reading_at(@db, key).reviews.last() else continue
-    if review.given_at < last_acceptance { continue }
-    match review.verdict {
-      :concern => concerns.push(review)
-      :normal => last_acceptance = review.given_at
-      :faulty => continue
+  var is_any_watched = false, newest: Review? = none
+  for i, key in @keys {
+    invariant is_any_watched == any done in @keys[..i] { is_watched(@db, done) }
+    invariant if newest is some(found) {
+      any done in @keys[..i] { has_watch_note(@db, done) and review_at(@db, done) == found }
+    }
+
+    invariant every done in @keys[..i] {
+      if has_watch_note(@db, done) and review_at(@db, done) is some(it) {
+        newest is some(found) and it.given_at <= found.given_at
+      }
+    }
+
+    if not @is_watched(key) { continue }
+    is_any_watched = true
+    review = last_review(@db, key)
+    if not review.note.is_blank()
+        and not (newest is some(found) and found.given_at > review.given_at) {
+      newest = review
     }
   }
 
-  if concerns.is_empty() { return none }
-  concerns.filter(it => not it.note.is_blank()).max_by(it => it.given_at)?.note else ""
+  if is_any_watched { newest?.note else "" } else { none }
+}
+
+fn History.is_watched(self, key: ReadingKey) -> Bool {
+  proved require key.1 == @drain_id
+  claim result == is_watched(@db, key)
+
+  if reading_at(@db, key).verdict() != :concern { return false }
+  given_at = last_review(@db, key).given_at
+  since = max(round_of(@db, key).taken_at, given_at)
+  for i, sample in @samples {
+    invariant every other in @keys[..i] { not ends_watch(@db, other, key) }
+
+    if sample.is_accepted
+        and sample.taken_at > since
+        and last_review(@db, @keys[i]).given_at > given_at {
+      prove ends_watch(@db, @keys[i], key) and keys_of(@db, key.1).has(@keys[i])
+      return false
+    }
+  }
+
+  true
+}
+
+fn last_review(db: State, key: ReadingKey) -> Review {
+  claim review_at(db, key) == result
+
+  reading_at(db, key).reviews.last() else panic("it has a verdict")
 }
 
 // It's none just if no reading is watched, and otherwise the newest note that any of those has.
 pub spec fn is_concern_of(found: Text?, db: State, drain_id: Str) -> Bool {
   keys = keys_of(db, drain_id)
-  note = found else return every key in keys { watch_on(db, key) is none }
-  (any key in keys { watch_on(db, key) is not none })
-    and (note.is_empty() or any key in keys { watch_on(db, key)?.note == note })
-    and every key in keys {
-      if watch_on(db, key) is some(watch) and not watch.note.is_blank() {
-        any other in keys {
-          watch_on(db, other) is some(newest)
-            and newest.note == note
-            and not note.is_blank()
-            and newest.given_at >= watch.given_at
-        }
-      }
-    }
-}
-
-// The verdict that has this reading watched, by the rule in NOTES.md.
-spec fn watch_on(db: State, key: ReadingKey) -> Review? {
-  review = try review_at(db, key)
-  is_ended = any other in keys_of(db, key.1) {
-    review_at(db, other) is some(acceptance)
-      and acceptance.verdict is :normal
-      and acceptance.given_at > review.given_at
-      and sample_at(db, other).taken_at > sample_at(db, key).taken_at
-      and sample_at(db, other).taken_at > review.given_at
+  note = found else return every key in keys { not is_watched(db, key) }
+  if note.is_empty() {
+    return (any key in keys { is_watched(db, key) })
+      and every key in keys { not has_watch_note(db, key) }
   }
 
-  if review.verdict is :concern and not is_ended { review } else { none }
+  any key in keys {
+    has_watch_note(db, key)
+      and review_at(db, key) is some(newest)
+      and newest.note == note
+      and every other in keys {
+        if has_watch_note(db, other) and review_at(db, other) is some(it) {
+          it.given_at <= newest.given_at
+        }
+      }
+  }
+}
+
+spec fn has_watch_note(db: State, key: ReadingKey) -> Bool {
+  is_watched(db, key) and review_at(db, key)?.note.is_blank() == false
+}
+
+// The rule for watching, as NOTES.md has it.
+spec fn is_watched(db: State, key: ReadingKey) -> Bool {
+  review_at(db, key)?.verdict == :concern
+    and every other in keys_of(db, key.1) { not ends_watch(db, other, key) }
+}
+
+spec fn ends_watch(db: State, other: ReadingKey, watched: ReadingKey) -> Bool {
+  (some(acceptance), some(concern)) =
+    (review_at(db, other), review_at(db, watched)) else return false
+  sample_at(db, other).is_accepted
+    and acceptance.given_at > concern.given_at
+    and sample_at(db, other).taken_at > sample_at(db, watched).taken_at
+    and sample_at(db, other).taken_at > concern.given_at
 }
 
 spec fn review_at(db: State, key: ReadingKey) -> Review? { db.readings.row(key)?.reviews.last() }

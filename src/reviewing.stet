@@ -62,9 +62,7 @@ export mutation decide(
     }
   }
 
-  if verdict is :normal {
-    check_outlooks(db, seen.value, told)
-  }
+  if verdict is :normal { check_outlooks(db, seen.value, told) }
 }
 
 // `db` has the batch accepted already, and failing undoes that.
@@ -77,14 +75,14 @@ fn check_outlooks(db: State, batch: [Facts], told: [Outlook]) {
   for facts in batch {
     now = histories.assess((facts.round_id, facts.drain_id)).facts
     (standing, is_hanging) = told
-      .first_where(it => it.round_id == facts.round_id and it.drain_id == facts.drain_id)
-      .map(it => (it.standing, it.is_hanging))
+        .first_where(it => it.round_id == facts.round_id and it.drain_id == facts.drain_id)
+        .map(it => (it.standing, it.is_hanging))
       else (facts.standing, facts.is_hanging)
     if (now.standing.is_outside() and not standing.is_outside())
         or (now.is_hanging and not is_hanging) {
-      fail calls
-        .invalid("Something has changed since that was checked, so nothing was accepted. Try again.")
-        .with_code("changed_elsewhere")
+      fail calls.invalid(
+        "Something has changed since that was checked, so nothing was accepted. Try again."
+      ).with_code("changed_elsewhere")
     }
   }
 }
@@ -93,11 +91,14 @@ fn check_outlooks(db: State, batch: [Facts], told: [Outlook]) {
 // be.
 spec fn is_no_surprise(seen: Facts, told: [Outlook], db: State) -> Bool {
   key = (seen.round_id, seen.drain_id)
-  knew_outside = seen.standing is :above | :below
-    or any it in told { (it.round_id, it.drain_id) == key and it.standing is :above | :below }
-  knew_marked =
-    seen.is_hanging or any it in told { (it.round_id, it.drain_id) == key and it.is_hanging }
-  (if history.is_outside(db, key) { knew_outside }) and (if history.is_marked(db, key) { knew_marked })
+  knew_outside = seen.standing is :above | :below or any it in told {
+    (it.round_id, it.drain_id) == key and it.standing is :above | :below
+  }
+
+  knew_marked = seen.is_hanging
+    or any it in told { (it.round_id, it.drain_id) == key and it.is_hanging }
+  (if history.is_outside(db, key) { knew_outside })
+    and (if history.is_marked(db, key) { knew_marked })
 }
 
 fn current_facts(db: State, keys: [ReadingKey]) -> List<Facts> {

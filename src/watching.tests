@@ -1,6 +1,7 @@
 // Scenes in which an engineer has a drain watched, and leaves a note for the attendants.
 import test_tabs { css }
-import server/scenarios { move_clock }
+import server/scenarios { checkpoint, move_clock }
+import ./drain_record
 import ./main { play }
 import ./reviewing { give }
 import ./sample_dam { facts_in }
@@ -62,5 +63,22 @@ test "another verdict on the watched reading ends the watch at once" {
     toe.judge(5, :normal)
     toe.judge(4, each(:faulty, :normal))
     expect not shows_note(toe)
+  })
+}
+
+// A round may be dated up to ten minutes ahead, for a phone whose clock is fast.
+test "a reading ends a watch only if it's dated after the verdict, and accepted after it" {
+  play(() => {
+    toe = new_toe()
+    toe.add(4, 9.00)
+    ahead = toe.report_at(Moment.epoch() + Duration.from_ms(checkpoint().at) + 5m, 4.00)
+    give(toe.eve, :normal, facts_in(toe.eve, ahead))
+    give(toe.eve, :concern, [toe.on(4).facts], "Check the sump")
+    expect shows_note(toe)
+
+    verdict = toe.eve.send(Server.drain_record.reviews(toe.on(4).facts.round_id, toe.id))[0]
+    gap = each(-1ms, 0ms, 1ms)
+    give(toe.eve, :normal, facts_in(toe.eve, toe.report_at(verdict.given_at + gap, 4.00)))
+    expect shows_note(toe) == (gap <= 0ms)
   })
 }
