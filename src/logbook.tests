@@ -77,6 +77,23 @@ test "a row that's wrong is named, and nothing is copied in" with test_tabs {
   })
 }
 
+test "a logbook with a flow of 1,250 is refused, and goes in once that's 1250" with test_tabs {
+  play(() => {
+    eve = engineer()
+    _ = add_drain(eve, "Toe")
+    tab = eve.open_tab("/setup")
+    start = "Date;Lake level;Toe\n2026-01-05;200.50;980\n2026-01-12;200.60"
+    choose_file(tab, "{start};1,250\n2026-01-19;200.70;12,500")
+    expect tab.has_text(css(".preview"), "Row 3 has “1,250”") and not tab.is_visible("Copy them in")
+    expect eve.send(Server.review_queue.count()) == 0
+
+    choose_file(tab, "{start};1250\n2026-01-19;200.70;12,5")
+    tab.click("Copy them in")
+    expect eve.send(Server.review_queue.get()).readings.map(it => it.facts.flow)
+      == [980.00, 1250.00, 12.50]
+  })
+}
+
 test "a drain's flows aren't taken for the lake level, and the column that is gets named"
     with test_tabs {
   play(() => {

@@ -30,6 +30,20 @@ test "in a file with semicolons, a point that may mark the thousands is refused"
   expect outcome("{start};200.5;1.25;1") == "2: 2026-03-09 00:00:00 200.50 1.25 1.00"
 }
 
+test "in a file with semicolons, a comma that may mark the thousands is refused too" {
+  start = "Date;Lake level;Toe;Weir\n2026-01-05"
+  expect outcome("{start};200.50;980\n2026-01-12;200.60;1,250\n2026-01-19;200.70;12,500")
+    .starts_with("Row 3 has “1,250” where it needs a flow for Toe")
+  expect outcome("{start};1,200;4").starts_with("Row 2 has “1,200” where it needs a lake level")
+  expect outcome("{start};200,500;4").starts_with("Row 2 has “200,500” where it needs a lake level")
+  expect outcome("{start};1200,5;1250\n2026-01-12;200,50;1,25")
+    == "2: 2026-01-05 00:00:00 1200.50 1250.00 -; 3: 2026-01-12 00:00:00 200.50 1.25 -"
+}
+
+test "in a file with commas, a point is always the decimal mark" {
+  expect outcome("{headings}2026-01-19,200.50,1.250") == "2: 2026-01-19 00:00:00 200.50 1.25 -"
+}
+
 // As a spreadsheet would write it, with only the decimals that it needs.
 fn written(flow: Flow, decimal_mark: Str, thousands_mark: Str) -> Text {
   whole = (flow.units / 100).with_commas().replace(",", thousands_mark)
