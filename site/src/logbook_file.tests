@@ -45,24 +45,37 @@ test "in a file with commas, a point is always the decimal mark" {
 }
 
 // As a spreadsheet would write it, with only the decimals that it needs.
-fn written(flow: Flow, decimal_mark: Str, thousands_mark: Str) -> Text {
-  whole = (flow.units / 100).with_commas().replace(",", thousands_mark)
-  if flow.units % 100 == 0 {
+fn written(hundredths: Int, decimal_mark: Str, thousands_mark: Str) -> Text {
+  whole = (hundredths / 100).with_commas().replace(",", thousands_mark)
+  if hundredths % 100 == 0 {
     whole
   } else {
-    "{whole}{decimal_mark}{(flow.units % 100).zero_pad(2)}"
+    "{whole}{decimal_mark}{(hundredths % 100).zero_pad(2)}"
   }
 }
 
-test "however a flow is written, it's read as itself or refused" (any_flow: Flow) {
-  flow = each(any_flow, LitresAMinute.units(any_flow.units / 1_000 * 1_000))
-  (separator, decimal_mark, grouping) =
-    each((",", ".", ","), (";", ",", "."), (";", ",", " "), (";", ".", "'"))
-  (plain, grouped) = (written(flow, decimal_mark, ""), written(flow, decimal_mark, grouping))
-  cell = each(copy plain, grouped)
-  found = outcome("Date|Level|Toe|Weir\n2026-03-09|200|\"{cell}\"|".replace("|", separator))
-  expect found == "2: 2026-03-09 00:00:00 200.00 {flow} -"
-    or (cell != plain and found.contains("needs a flow for Toe"))
+// Every pair of marks is tried with each separator, whether or not they usually go together. But a
+// point is always the decimal mark in a file with commas.
+test "however a flow or a level is written, it's read as itself or refused" (any_flow: Flow) {
+  (separator, decimal_mark, grouping) = (each(",", ";"), each(".", ","), each(",", ".", " ", "'"))
+  if grouping == decimal_mark or (separator, grouping) == (",", ".") { return }
+
+  is_level = each(true, false)
+  drawn = if is_level { any_flow.units % 900_001 } else { any_flow.units }
+  hundredths = each(drawn, drawn / 1_000 * 1_000)
+  plain = written(hundredths, decimal_mark, "")
+  cell = each(copy plain, written(hundredths, decimal_mark, grouping))
+  number = LitresAMinute.units(hundredths)
+  (cells, expected) = if is_level {
+    ("\"{cell}\"|4", "{number} 4.00")
+  } else {
+    ("200|\"{cell}\"", "200.00 {number}")
+  }
+
+  found = outcome("Date|Level|Toe|Weir\n2026-03-09|{cells}|".replace("|", separator))
+  may_be_refused = cell != plain or (separator, decimal_mark) == (",", ",")
+  expect found == "2: 2026-03-09 00:00:00 {expected} -"
+    or (may_be_refused and found.starts_with("Row 2 has “{cell}” where it needs"))
 }
 
 test "a cell that can't be read is named, and never guessed at" {
