@@ -21,6 +21,7 @@
 - A drain has one reading for each minute, apart from those that are set aside as faulty, so that one measurement can't make a band by itself.
 - No round is dated in the future, give or take ten minutes for a fast clock.
 - Accepting a reading that was taken before a verdict of "not normal" never ends that verdict's watch.
+- A logbook's number is never saved a thousand times too small because of a comma in it.
 - Taking back a logbook changes no round that it didn't add.
 
 **Comparing**
@@ -87,4 +88,4 @@
 - If anything changes after the press, so that a batch would leave one of its readings outside its band or marked when it wouldn't have then, none of it is accepted. The engineer is told that something has changed, even if there had been nothing to ask, and their next press asks afresh. A change that has no such effect, as at another drain, doesn't stop it.
 - Review lists the oldest 1,000 readings that are waiting.
 - A drain is retired, and never deleted. No two drains have the same name, whatever its case, its spacing or any characters that can't be seen. A logbook's headings are matched in the same way.
-- A logbook has up to 5,000 readings, and is copied in whole or not at all. Its rounds are in the engineer's name, and wait for review. Its dates are year first and in the engineer's time zone, and one with no time means midnight. Its second column is the lake level, and it's refused if that has a drain's name. A number with a mark for the thousands is refused.
+- A logbook has up to 5,000 readings, and is copied in whole or not at all. Its rounds are in the engineer's name, and wait for review. Its dates are year first and in the engineer's time zone, and one with no time means midnight. Its second column is the lake level, and it's refused if that has a drain's name. A number with a mark for the thousands is refused, and README.md says how that's told from a decimal mark.

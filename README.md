@@ -6,6 +6,11 @@ A web app for the people who look after one dam. Attendants report each drain's 
 - **Engineers** see each drain's flow plotted against the lake level and over time, with its band. They accept readings, mark them as not normal or set them aside as faulty. They also set up the drains and their baselines, invite people, and copy in old logbooks or take them back.
 - Everyone who is signed in sees all of the dam's readings, and can download them. Visitors see nothing.
 
+## Numbers in a logbook
+Save a logbook with no mark for the thousands, as in 1250, and with up to two decimals.
+- **With semicolons between its cells,** a comma or a point may mark the decimals. A flow or a lake level with three digits after either is refused, since 1,250 and 1.250 could each mean 1250 or 1.25. That includes 200,500, so write 200,50. The refusal names the row and the number, and nothing is saved.
+- **With commas between its cells,** a point always marks the decimals, so 1.250 is 1.25. "1,250" in quotes is refused. Without quotes it's two cells, which is noticed only if the row then has more cells than there are headings.
+
 ## Taking back a logbook
 If a logbook went in wrong, press "Take back" beside it under Setup, and then copy in the corrected file. Only the engineer who copied it in can. Its rounds go, even those that were corrected since, and its drains stay.
 

@@ -89,11 +89,16 @@ fn Cells.flow_in(self, cell: Str, row_number: Int, column: Int) -> Flow? {
   )
 }
 
-// Where a comma is the decimal mark, a point may mark the thousands, so 1.250 could be either.
+const digits = ascii_set("0123456789")
+
+// A file with semicolons may use either mark for its decimals, and the other for the thousands. So
+// 1.250 and 1,250 could each be either.
 fn Cells.number_text(self, cell: Str) -> Text? {
   number = cell.trim()
   if not @has_decimal_commas { return number }
-  if number.cut('.').1?.size == 3 { none } else { number.replace(",", ".") }
+  with_point = number.replace(",", ".")
+  decimals = with_point.cut('.').1 else ""
+  if decimals.bytes.skip(0, digits) == 3 { none } else { with_point }
 }
 
 // Only the year-first form is read, since 03/04/2026 could be either of two days.
