@@ -86,6 +86,6 @@
 - A routine reading, which one press accepts, is in its band, isn't marked, ran clear and has no note on it or on its round. The note that a logbook's rounds get doesn't count, and nor does the weather.
 - An engineer is asked before accepting a reading that's outside its band, marked or cloudy, or one that the rest of a batch would put outside its band or make marked. That holds even if all are routine, since a batch can bring a reading under its baseline's cover and so narrow its band. The question names the worst five that would be outside, and then every one that would be marked, with the reading that it would hang on. The question about a single covered reading says that accepting it won't widen the band at its level.
 - If anything changes after the press, so that a batch would leave one of its readings outside its band or marked when it wouldn't have then, none of it is accepted. The engineer is told that something has changed, even if there had been nothing to ask, and their next press asks afresh. A change that has no such effect, as at another drain, doesn't stop it.
-- Review lists the oldest 1,000 readings that are waiting.
+- Review lists the oldest 1,000 readings that are waiting. Its search finds a row by its drain, date, author, level, flow, standing and note, and by its round's note and weather, "Cloudy" and "Hangs on one reading" wherever the row shows them. The note that a logbook's rounds get isn't shown or searched.
 - A drain is retired, and never deleted. No two drains have the same name, whatever its case, its spacing or any characters that can't be seen. A logbook's headings are matched in the same way.
 - A logbook has up to 5,000 readings, and is copied in whole or not at all. Its rounds are in the engineer's name, and wait for review. Its dates are year first and in the engineer's time zone, and one with no time means midnight. Its second column is the lake level, and it's refused if that has a drain's name. A number with a mark for the thousands is refused, and README.md says how that's told from a decimal mark.

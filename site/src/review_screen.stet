@@ -1,8 +1,10 @@
 // The readings that are waiting for an engineer, who can accept many of them at once.
 import calls
 import calls { Seen }
+import fields
 import icons { Icon }
 import extra/data_table
+import extra/data_table { Column }
 import widgets/toasts
 import ../../src/history { Assessed }
 import ../../src/readings { Facts }
@@ -13,17 +15,42 @@ import ./reading_table {
   ReadingCell, comparison_columns, drain_column, note_column, reading_id, when_columns,
 }
 import ./verdicts { confirm_acceptance }
-import ./wording { logbook_note }
+import ./wording { cloudy_label, hanging_label, logbook_note }
 
-const columns = [drain_column] + when_columns + comparison_columns + [note_column]
+// The table searches only a row's fields, so these have the words that are drawn beside its
+// standing and its note.
+data Row { reading: Assessed, badges: Text, remarks: Text }
+
+Row is fields.Fields
+
+fn row_for(reading: Assessed) -> Row {
+  facts = reading.facts
+  hanging = if facts.is_hanging { hanging_label } else { "" }
+  cloudy = if facts.is_cloudy { cloudy_label } else { "" }
+  remarks =
+    [Text(facts.weather?.label else ""), written_on_round(facts)].filter(it => not it.is_blank())
+  Row { reading, badges: "{hanging} {cloudy}", remarks: remarks.join(" · ") }
+}
+
+const columns = ([drain_column] + when_columns + comparison_columns + [note_column]).map(
+  it => Column {
+    ..it,
+    field: "reading.{it.field}",
+    also_shows: match it.field {
+      "comparison.standing" => ["badges"]
+      "facts.note" => ["remarks"]
+      else => []
+    },
+  }
+)
 
 view ReviewScreen() at "/review" in Shell {
   live queue = await Server.review_queue.get()
   live table = data_table.table(
-    @queue.readings,
-    reading_id,
+    @queue.readings.map(row_for),
+    row => reading_id(row.reading),
     columns,
-    default_sort: "comparison.standing",
+    default_sort: "reading.comparison.standing",
     is_paged: false,
     selectable: true,
   )
@@ -31,7 +58,7 @@ view ReviewScreen() at "/review" in Shell {
   // A selection holds its readings as they were when they were ticked, so it's dropped even if it's
   // refused because one has changed.
   fn accept_selected() {
-    selected = @table.rows_when_selected()
+    selected = @table.rows_when_selected().map(row => copy row.reading)
     told = await confirm_acceptance(selected) else return
 
     // allow(unchecked-edit): a refresh doesn't change what the selection holds.
@@ -62,9 +89,9 @@ view ReviewScreen() at "/review" in Shell {
     <p class="empty">"Nothing is waiting for review."</p>
   } else {
     <data_table.DataTable table={@table} label="Readings that are waiting" style.max-height="70vh">
-      view cell(reading, field) {
-        <ReadingCell reading={reading} field={field}/>
-        if field == "facts.note" { <RoundRemarks facts={reading.facts}/> }
+      view cell(row, field) {
+        <ReadingCell reading={row.reading} field={field.strip_prefix("reading.") else field}/>
+        if field == "reading.facts.note" { <RoundRemarks remarks={row.remarks}/> }
       }
       view buttons() {
         <button disabled={@table.selected.is_empty()} on.click={await accept_selected()}>
@@ -88,12 +115,9 @@ fn written_on_round(facts: Facts) -> Text {
 }
 
 // A verdict locks these too, and they may cast doubt on every reading in the round.
-view RoundRemarks(facts: Facts) {
-  remarks =
-    [Text(facts.weather?.label else ""), written_on_round(facts)].filter(it => not it.is_blank())
-
+view RoundRemarks(remarks: Str) {
   if not remarks.is_empty() {
-    <div><span class="muted">"On the round: "</span>{remarks.join(" · ")}</div>
+    <div><span class="muted">"On the round: "</span>{remarks}</div>
   }
 }
 

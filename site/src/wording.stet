@@ -37,6 +37,7 @@ pub table standing_label(standing: Standing) -> Str {
 }
 
 pub const hanging_label = "Hangs on one reading"
+pub const cloudy_label = "Cloudy"
 
 pub fn verdict_label(verdict: Verdict?) -> Str { verdict?.label else "Waiting for review" }
 
@@ -78,7 +79,7 @@ pub view StandingBadge(standing: Standing) {
 }
 
 pub view CloudyBadge() {
-  <span class="badge warning"><Icon name={icons.droplet}/>"Cloudy"</span>
+  <span class="badge warning"><Icon name={icons.droplet}/>{cloudy_label}</span>
 }
 
 pub view VerdictStatus(verdict: Verdict?) {
