@@ -1,7 +1,8 @@
 # Notes
 
 ## Open questions for the owner
-- **What should "Take back" do once some of a logbook's readings have a verdict?** It's asked to delete every round, but a reading with a verdict can never be deleted. So for now a round that has one stays whole, as it does when it's deleted by itself, and the rest go. The engineer is told so beforehand. To copy in a corrected file, they then set aside as faulty the readings that stayed.
+- **Should a watch allow for a fast clock?** "Taken after the verdict" goes by the round's own time, which may be up to ten minutes ahead. So a round that's dated ahead, and reported just before a verdict, counts as taken after it, and accepting it ends the watch. Waiting out those ten minutes would stop that, but then a true reading from within them wouldn't end a watch.
+- **Should a batch's question cover readings that aren't in it?** Accepting readings can put a later one outside its band, or mark it. For now only the batch's own readings are asked about, or can stop it. A later one that's waiting is asked about in its turn, but one that's already accepted isn't.
 
 ## Rules that must always hold
 **Who may do what**
@@ -53,6 +54,7 @@
 - There may be several engineers, and one may accept a reading that they took themselves.
 - A drain that's added after someone has begun a round isn't on their form. They can add its reading by correcting the round.
 - A baseline that's given a last day keeps the moment that it began, even if this engineer is in another time zone. Any other replacement is wholly in their zone.
+- When a logbook is taken back, a round with any verdict stays whole, and the rest go.
 - A verdict is refused when only the baseline's cover has changed. The engineer just presses again.
 
 **Setting and showing baselines**

@@ -53,6 +53,7 @@ To try it with made-up readings, choose docs/example-logbook.csv under Setup, ad
 - Taking back a logbook deletes each of its rounds that isn't locked, with its readings, and leaves the locked ones as they were. That nothing but a verdict locks a round is only tested.
 - Taking back deletes just as many rounds as the engineer agreed to, and answers with that number.
 - A verdict is refused if anything that it locks has changed since the engineer saw it, or if the reading's standing, its mark or its baseline's cover has. One that goes through is given, with its note, to just the chosen readings, and changes no measurement.
+- An acceptance that goes through leaves one of its readings outside its band, or marked, only if the engineer saw it so or was told that it would be. That goes by how things stand as it's saved, whatever has changed since they pressed.
 - A change of baselines is refused if the drain's baselines have changed since the engineer saw them, or if it would clear more or fewer alarms than they were told. An alarm is a reading that's outside its band and isn't faulty. One that goes through records the days and the reason that were asked for, and changes no other drain's baselines.
 
 **Proved of what the server sends** for the overview, a drain, a round and the review queue (`Assessed.is_right` in src/history.stet, and the rule in share/comparing.stet):
@@ -64,6 +65,7 @@ To try it with made-up readings, choose docs/example-logbook.csv under Setup, ad
 - It's marked "Hangs on one reading" just when it's in its band, and leaving out one of those readings would put it beyond the margin of all the rest. That's the one named, with its saved flow and time.
 - A flow "only looks ordinary" just when it's outside its band but within the range of the earlier accepted flows, and as much was accepted with a higher lake, or as little with a lower one. Only the days that its baseline allows count. The level that's named is the nearest such one, and is never a nearby one.
 - The overview has every drain that's in use, by its newest reading that isn't faulty. Those outside their band come first, followed by those that are marked, cloudy or being watched.
+- The overview and the form for a round are told that a drain is being watched just when one of its readings stands as "Not normal", and no later one has been both taken and accepted since that verdict. They get the newest note from such verdicts. So accepting a reading that's dated before the verdict never ends its watch.
 - A drain's page gets each of its readings once. Review gets every reading that's waiting, or else the oldest 1,000.
 - At every level, the band that's sent for the overview's plots follows these rules (share/outline.stet). So does the band that's sent with the form for a round, unless the round is dated back to the drain's newest accepted reading or earlier, or to before one of its baselines began.
 
@@ -77,11 +79,11 @@ To try it with made-up readings, choose docs/example-logbook.csv under Setup, ad
 - That just the right reports, corrections, deletions, logbooks, verdicts and baselines are refused. src/plain_dam.tests compares the server with a plain list, on generated steps.
 - Turning a baseline's days into midnights in the engineer's time zone, the count that's sent for the question about alarms, and the record of baselines as it's listed.
 - Who may see what, that email addresses are hidden, invitations, and who may change an account.
-- That a round's screen lists all of its readings, the names beside readings and verdicts, the counts of rounds and readings, which drains are being watched, and the last lake level.
+- That a round's screen lists all of its readings, the names beside readings and verdicts, the counts of rounds and readings, and the last lake level.
 - Which spellings count as the same name, and that drains' names differ.
 - Reading a logbook's file, that all of its rows are saved, and writing the download. REVIEWS.md has files that are misread.
 - The list of logbooks, with its dates and its counts, including how many readings would go.
-- Everything that the page does with what it's sent. That includes what it shows and draws, the feedback on a round's form, which readings are routine, when an engineer is asked before accepting, including about a marked reading, how a batch would stand afterward, and which facts it sends back with a verdict.
+- Everything that the page does with what it's sent. That includes what it shows and draws, the time and the feedback on a round's form, Review's search, which readings are routine, when an engineer is asked before accepting, including about a marked reading, how a batch would stand afterward, and that what it sends back with a verdict is what the engineer saw and was told. A device's sleep is imitated, and hasn't been tried on a real phone.
 
     stet test              # the rules, and scenes in which several people use the page at once
     stet test --scripts    # also runs ten years of readings through the built server, which needs Python 3

@@ -1,4 +1,5 @@
 # Reviews
+Each review says what was so at its commit. Bugs 1 and 2 of each have since been fixed, and accepting routine readings that were already waiting no longer removes an engineer's note. The question about taking back an accepted logbook is settled as it stood.
 
 ## 2027-01-09, of b7513b9
 
