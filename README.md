@@ -53,7 +53,7 @@ To try it with made-up readings, choose docs/example-logbook.csv under Setup, ad
 - Taking back a logbook deletes each of its rounds that isn't locked, with its readings, and leaves the locked ones as they were. That nothing but a verdict locks a round is only tested.
 - Taking back deletes just as many rounds as the engineer agreed to, and answers with that number.
 - A verdict is refused if anything that it locks has changed since the engineer saw it, or if the reading's standing, its mark or its baseline's cover has. One that goes through is given, with its note, to just the chosen readings, and changes no measurement.
-- An acceptance that goes through leaves one of its readings outside its band, or marked, only if the engineer saw it so or was told that it would be. That goes by how things stand as it's saved, whatever has changed since they pressed.
+- An acceptance that goes through leaves one of its readings outside its band, or marked, only if the engineer saw it so or was told that it would be. That's checked on every call, by how things stand as it's saved, whatever has changed since they pressed.
 - A change of baselines is refused if the drain's baselines have changed since the engineer saw them, or if it would clear more or fewer alarms than they were told. An alarm is a reading that's outside its band and isn't faulty. One that goes through records the days and the reason that were asked for, and changes no other drain's baselines.
 
 **Proved of what the server sends** for the overview, a drain, a round and the review queue (`Assessed.is_right` in src/history.stet, and the rule in share/comparing.stet):
