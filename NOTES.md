@@ -1,8 +1,7 @@
 # Notes
 
 ## Open questions for the owner
-- **Should a watch allow for a fast clock?** "Taken after the verdict" goes by the round's own time, which may be up to ten minutes ahead. So a round that's dated ahead, and reported just before a verdict, counts as taken after it, and accepting it ends the watch. Waiting out those ten minutes would stop that, but then a true reading from within them wouldn't end a watch.
-- **Should a batch's question cover readings that aren't in it?** Accepting readings can put a later one outside its band, or mark it. For now only the batch's own readings are asked about, or can stop it. A later one that's waiting is asked about in its turn, but one that's already accepted isn't.
+There are none.
 
 ## Rules that must always hold
 **Who may do what**
@@ -22,7 +21,7 @@
 - A drain has one reading for each minute, apart from those that are set aside as faulty, so that one measurement can't make a band by itself.
 - No round is dated in the future, give or take ten minutes for a fast clock.
 - Accepting a reading that was taken before a verdict of "not normal" never ends that verdict's watch.
-- A logbook's number is never saved a thousand times too small because of a comma in it.
+- A comma inside a logbook's cell never gets its number saved a thousand times too small. With commas between the cells, an unquoted 1,250 is two cells, which README.md gives as a limit.
 - Taking back a logbook changes no round that it didn't add.
 
 **Comparing**
@@ -30,7 +29,7 @@
 - With fewer than three of those, it's marked as having no comparison. It's never shown as being in its band.
 - A reading that's in its band is marked just when leaving out one of the readings that it's compared with would put its flow beyond the margin of all the rest, even if only two are left. It "hangs on" that one, which is the one named. The mark changes no band or standing.
 - A marked reading is never accepted without the engineer being asked.
-- No batch puts one of its readings outside its band, or makes it marked, without the engineer being asked about that.
+- No batch puts one of its readings outside its band, or makes it marked, without the engineer being asked about that. The question covers only the batch's own readings.
 
 **Baselines**
 - Of the baselines in force that had begun when a reading was taken, it comes under the one with the latest first day. It's never compared with a reading from before that day.
@@ -79,7 +78,7 @@
 - The form shows a drain's band only once a flow outside it has been typed. A round that's dated back before a drain's newest accepted reading, or before one of its baselines began, is compared only once it's reported. The form questions a lake level that's 3 m or more from the last round's, but doesn't refuse it. A round whose readings are all faulty doesn't count for that.
 - The overview goes by each drain's latest reading that isn't faulty. Drains above their band come first, then those below, then those that are marked, cloudy or being watched. A marked one still counts as in its band.
 - The numbers on an overview's small plot are the ends of its axes, which leave some room around the readings.
-- A drain is being watched from a verdict of "not normal" until that reading gets another verdict, or an engineer goes on to accept a later one that was also taken after that verdict was given. One that they had already accepted doesn't end it. That goes for past verdicts too. Meanwhile, the newest note from such a verdict is shown on the overview and on the form for a round.
+- A drain is being watched from a verdict of "not normal" until that reading gets another verdict, or an engineer goes on to accept a later one that was also taken after that verdict was given. One that they had already accepted doesn't end it. That goes by the round's own time, even from a fast clock. Meanwhile, the newest note from such a verdict is shown on the overview and on the form for a round.
 - A flow "only looks ordinary" if it's outside its band but within the range of the drain's earlier accepted flows, and as much was accepted with a higher lake, or as little with a lower one. That draws on the same days as its band does.
 - A drain's plot has the band as it stood for the chosen reading. A faulty reading is left off the plots unless it's the chosen one.
 - A change to what's nearby or to the margin applies to past readings too.
