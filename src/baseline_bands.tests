@@ -4,6 +4,7 @@ import extra/data_table
 import server/scenarios { wait }
 import ./drains { add_drain }
 import ./main { play }
+import ./on_screen { tick }
 import ./people { invited }
 import ./sample_drain {
   creeping_toe, half_covered_toe, january, new_toe, noon, request_as, setting,
@@ -73,7 +74,7 @@ test "a verdict is refused if a baseline has marked the reading, or changed how 
     toe.add(6, 12.00)
     tab = toe.eve.open_tab("/review")
     expect tab.is_visible("Accept 1 routine reading")
-    tab.click("Select all rows shown")
+    tick(tab, :all)
     (last, hung_on) = each((3, some(noon(2))), (2, none))
     request_as(invited("bo", :engineer).0, toe.id, setting(january(1), last_day: january(last)))
     wait(15s)

@@ -3,14 +3,11 @@ import test_tabs { BrowserTab, css }
 import server/scenarios { wait }
 import ../share/units { Flow }
 import ./main { play }
-import ./review_queue
+import ./on_screen { question, tick, tick_and_accept }
+import ./review_queue { waiting_count }
 import ./sample_drain { Toe, creeping_toe, half_covered_toe, january, new_toe, request_as }
 
 with scenarios, test_tabs
-
-fn question(tab: BrowserTab) -> Text { tab.texts(css("dialog p")).join(" ") }
-
-fn waiting_count(toe: Toe) -> Int { toe.eve.send(Server.review_queue.count()) }
 
 // The 4th and the 9th are waiting. The 4th would be the third reading before the 7th that's near
 // enough to the 9th's level.
@@ -32,16 +29,16 @@ test "two routine readings are asked about if one would put the other outside it
     expect toe.standing(9) == "within 3.60 to 6.60"
     tab = toe.eve.open_tab("/review")
     button = each("Accept 2 routine readings", "Accept selected")
-    tab.click("Select all rows shown")
+    tick(tab, :all)
     tab.click(button)
     expect question(tab).starts_with(
       "Outside the band that the others would make: Toe, Jan 9, 2026: 6.00 L/min at 200.00 m."
     )
     tab.click("Cancel")
-    expect waiting_count(toe) == 2
+    expect waiting_count(toe.eve) == 2
     tab.click(button)
     tab.click("Accept anyway")
-    expect waiting_count(toe) == 0 and toe.standing(9) == "above 3.60 to 4.40"
+    expect waiting_count(toe.eve) == 0 and toe.standing(9) == "above 3.60 to 4.40"
   })
 }
 
@@ -62,7 +59,7 @@ test "a batch isn't accepted unasked because it was chosen before the baseline w
     toe = nearly_covered_toe()
     tab = toe.eve.open_tab("/review")
     if each(true, false) {
-      tab.click("Select all rows shown")
+      tick(tab, :all)
       toe.set(1, last: 6)
       wait(15s)
       tab.click("Accept selected")
@@ -73,7 +70,7 @@ test "a batch isn't accepted unasked because it was chosen before the baseline w
       wait(1m)
     }
 
-    expect tab.has_text(css("body"), "changed since") and waiting_count(toe) == 2
+    expect tab.has_text(css("body"), "changed since") and waiting_count(toe.eve) == 2
   })
 }
 
@@ -87,7 +84,7 @@ test "a reading that becomes routine while the question is open isn't accepted w
     wait(15s)
     tab.click("Accept anyway")
     expect toe.on(10).verdict is none
-    expect tab.has_text(css("body"), "changed since") and waiting_count(toe) == 3
+    expect tab.has_text(css("body"), "changed since") and waiting_count(toe.eve) == 3
   })
 }
 
@@ -150,11 +147,10 @@ test "an engineer is asked just if a reading is outside its band or marked, befo
 
     was_doubtful = batch.any(day => is_doubtful(toe, day))
     tab = toe.eve.open_tab("/review")
-    tab.click("Select all rows shown")
-    tab.click("Accept selected")
+    tick_and_accept(tab, :all)
     was_asked = tab.is_visible("Accept anyway")
     if was_asked { tab.click("Accept anyway") }
-    expect waiting_count(toe) == 0
+    expect waiting_count(toe.eve) == 0
     expect was_asked == (was_doubtful or batch.any(day => is_doubtful(toe, day)))
   })
 }

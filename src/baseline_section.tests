@@ -7,6 +7,7 @@ import ../share/units { Flow }
 import ./account { sign_in_by_form }
 import ./baselines
 import ./main { play }
+import ./on_screen { question }
 import ./people { invited }
 import ./reviewing { give }
 import ./sample_dam { facts_in }
@@ -22,8 +23,6 @@ fn set_on_page(tab: BrowserTab, first: Str, last: Str = "", reason: Str = "Sound
 }
 
 fn record(tab: BrowserTab) -> List<Text> { tab.texts(css(".baselines li > div")) }
-
-fn question(tab: BrowserTab) -> Text { tab.texts(css("dialog p")).join(" ") }
 
 fn change_count(toe: Toe) -> Int {
   toe.ann.send(Server.baselines.record(toe.id)).revision.change_count

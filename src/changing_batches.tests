@@ -9,6 +9,7 @@ import ./dam { set_tolerance }
 import ./drain_record
 import ./drains { add_drain }
 import ./main { play }
+import ./on_screen { question, tick_and_accept }
 import ./people { invited }
 import ./reporting { amend, report_on }
 import ./reviewing { give }
@@ -16,13 +17,6 @@ import ./sample_dam { facts_in }
 import ./sample_drain { Toe, new_toe, noon }
 
 with scenarios, test_tabs
-
-fn question(tab: BrowserTab) -> Text { tab.texts(css("dialog p")).join(" ") }
-
-fn accept_days(tab: BrowserTab, days: [Int]) {
-  for day in days { tab.click(in_row("Jan {day}, 2026, 12:00 PM", css("input"))) }
-  tab.click("Accept selected")
-}
 
 // The 11th to the 14th are waiting, and the 12th is cloudy if `is_cloudy`.
 fn four_waiting(first_flow: Flow, is_cloudy: Bool = true) -> Toe {
@@ -48,7 +42,7 @@ test "a batch is refused if a verdict during its question would leave one outsid
 
     toe = four_waiting(first_flow)
     tab = toe.eve.open_tab("/review")
-    accept_days(tab, last_three)
+    tick_and_accept(tab, :on_days(last_three))
     expect question(tab) == only_cloudy
     give(invited("bo", :engineer).0, :normal, [toe.on(11).facts])
     wait(each(0s, 15s))
@@ -56,7 +50,7 @@ test "a batch is refused if a verdict during its question would leave one outsid
     expect last_three.all(day => toe.on(day).verdict is none)
     expect tab.has_text(css("body"), "changed since")
 
-    accept_days(tab, last_three)
+    tick_and_accept(tab, :on_days(last_three))
     expect question(tab).contains(warning)
     tab.click("Accept anyway")
     expect last_three.all(day => toe.on(day).verdict == :normal)
@@ -68,7 +62,7 @@ test "a batch that there was nothing to ask about is refused if that changes on 
     toe = four_waiting(each(4.00, 40.00), is_cloudy: false)
     tab = toe.eve.open_tab("/review")
     tab.set_network(:late_request(20s))
-    accept_days(tab, last_three)
+    tick_and_accept(tab, :on_days(last_three))
     toe.judge(11, :normal)
     wait(1m)
     expect last_three.all(day => toe.on(day).verdict is none)
@@ -81,7 +75,7 @@ test "a verdict at another drain doesn't stop a batch" {
     toe = four_waiting(40.00)
     elsewhere = report_on(toe.ann, 1, 200.00, [(add_drain(toe.eve, "Weir"), 4.00)])
     tab = toe.eve.open_tab("/review")
-    accept_days(tab, last_three)
+    tick_and_accept(tab, :on_days(last_three))
     bo = invited("bo", :engineer).0
     give(bo, :normal, facts_in(bo, elsewhere))
     wait(15s)
@@ -162,7 +156,7 @@ test "whatever changes meanwhile, a batch leaves none outside or marked that was
     for i, trickle in batch { toe.add(days[i], trickle.flow) }
     tab = toe.eve.open_tab("/review")
     tab.set_network(:late_request(3s))
-    accept_days(tab, days)
+    tick_and_accept(tab, :on_days(days))
     asked = question(tab)
     if not asked.is_empty() { tab.click("Accept anyway") }
     for i, change in changes { make(toe, change, 1 + i) }

@@ -4,8 +4,9 @@ import ./account { engineer }
 import ./dam { set_tolerance }
 import ./drains { add_drain }
 import ./main { play }
+import ./on_screen { table_rows }
 import ./reporting { amend, report_on }
-import ./sample_dam { sample_dam, table_rows }
+import ./sample_dam { sample_dam }
 
 with scenarios, test_tabs
 

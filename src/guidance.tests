@@ -2,9 +2,10 @@
 import test_tabs { BrowserTab, css }
 import server/scenarios { move_clock, wait }
 import ./main { play }
+import ./on_screen { table_rows }
 import ./people { attendant }
 import ./reporting { report_on }
-import ./sample_dam { sample_dam, table_rows }
+import ./sample_dam { sample_dam }
 
 with scenarios, test_tabs
 

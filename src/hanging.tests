@@ -10,11 +10,12 @@ import ./drains { add_drain }
 import ./history { Assessed }
 import ./logbook { choose_file }
 import ./main { play }
+import ./on_screen { question, table_rows, tick, tick_and_accept }
 import ./people { attendant, invited }
 import ./reporting { amend, february, report_on }
-import ./review_queue
+import ./review_queue { waiting_count }
 import ./reviewing { give }
-import ./sample_dam { facts_in, table_rows }
+import ./sample_dam { facts_in }
 
 with scenarios, test_tabs
 
@@ -38,8 +39,6 @@ fn Toe.add_accepted(edit self, flow: Flow, level: Level = 200.00) {
   give(@eve, :normal, facts_in(@eve, @rounds[@rounds.size - 1]))
 }
 
-fn Toe.waiting_count(self) -> Int { @eve.send(Server.review_queue.count()) }
-
 // For each reading that's waiting, the day and the flow of the one that it hangs on.
 fn Toe.supports(self) -> List<Text> {
   @eve.send(Server.review_queue.get()).readings.map(reading => {
@@ -54,23 +53,16 @@ fn Toe.latest(self) -> Assessed {
   @eve.send(Server.drain_record.one(@id)).readings.last() else panic("it has been read")
 }
 
-fn question(tab: BrowserTab) -> Text { tab.texts(css("dialog p")).join(" ") }
-
-fn accept_all(tab: BrowserTab) {
-  tab.click("Select all rows shown")
-  tab.click("Accept selected")
-}
-
 test "a flow that has tripled isn't routine because of one slip, and accepting it asks first" {
   play(() => {
     toe = toe_with([4.00, 40.00, 4.00, 4.00], waiting: [12.00])
     tab = toe.eve.open_tab("/review")
     expect not tab.is_visible("Accept 1 routine reading")
-    accept_all(tab)
-    expect toe.waiting_count() == 1
+    tick_and_accept(tab, :all)
+    expect waiting_count(toe.eve) == 1
     expect question(tab).starts_with("It hangs on one reading, of 40.00 L/min on Feb 2, 2027.")
     tab.click("Accept anyway")
-    expect toe.waiting_count() == 0
+    expect waiting_count(toe.eve) == 0
   })
 }
 
@@ -137,7 +129,7 @@ test "only an earlier reading at a nearby level takes the mark away" {
     tab = toe.eve.open_tab("/drains/{toe.id}")
     tab.click("Accept as normal")
     tab.click("Cancel")
-    expect toe.waiting_count() == 2
+    expect waiting_count(toe.eve) == 2
     tab.click("Accept as normal")
     tab.click("Accept anyway")
     toe.add(12.00)
@@ -158,7 +150,7 @@ test "a reading that another engineer's verdict has marked isn't accepted as it 
     tab = toe.eve.open_tab(address)
     if button == "Accept selected" {
       expect tab.is_visible("Accept 1 routine reading")
-      tab.click("Select all rows shown")
+      tick(tab, :all)
       give(bo, :faulty, facts_in(bo, toe.rounds[2]))
       wait(15s)
       tab.click(button)
@@ -184,7 +176,7 @@ test "a question about cloudy water doesn't answer for a mark that comes while i
     give(toe.eve, :faulty, facts_in(toe.eve, toe.rounds[2]))
     wait(15s)
     tab.click("Accept anyway")
-    expect toe.waiting_count() == 1
+    expect waiting_count(toe.eve) == 1
     tab.click("Accept as normal")
     expect question(tab).starts_with(
       "It hangs on one reading, of 12.00 L/min on Feb 4, 2027. Its water was cloudy too."
@@ -199,11 +191,11 @@ test "the question about a logbook names a reading that would hang on another, a
     rows = List.filled_by(5, i => "2027-02-0{i + 1},200,{[4, 40, 4, 4, 12][i]}")
     choose_file(tab, "Date,Level,Toe\n{rows.join("\n")}")
     tab.click("Copy them in")
-    accept_all(tab)
+    tick_and_accept(tab, :all)
     expect question(tab)
       == "Hanging on one reading afterward: 1. Toe, Feb 5, 2027: 12.00 L/min at 200.00 m, would hang on 40.00 L/min on Feb 2, 2027. Later flows like those may then count as normal."
     tab.click("Cancel")
-    expect toe.waiting_count() == 5
+    expect waiting_count(toe.eve) == 5
   })
 }
 
@@ -211,7 +203,7 @@ test "every reading that would hang on another is named, after those that would 
   play(() => {
     creeping: List<Flow> = [5.00, 5.00, 5.00, 5.45, 5.94, 6.47, 7.05, 7.68, 8.37, 9.12]
     tab = toe_with([], waiting: creeping + [20.00]).eve.open_tab("/review")
-    accept_all(tab)
+    tick_and_accept(tab, :all)
     expect question(tab).starts_with(
       "Outside the band that the others would make: Toe, Feb 11, 2027: 20.00 L/min at 200.00 m. Hanging on one reading afterward: 6. Toe, Feb 5, 2027: 5.94 L/min at 200.00 m, would hang on 5.45 L/min on Feb 4, 2027."
     )
@@ -223,7 +215,7 @@ test "a batch's question covers a reading that's marked now, and one that's outs
   play(() => {
     tab = toe_with([4.00, 40.00, 4.00], waiting: [12.00, 13.00, 50.00, 51.00]).eve
       .open_tab("/review")
-    accept_all(tab)
+    tick_and_accept(tab, :all)
     expect question(tab)
       == [
         "Outside their band or cloudy: 2. Hanging on one reading now: 2.",
@@ -337,9 +329,7 @@ test "an engineer is asked just if a reading isn't held in its band by two, now 
     }
 
     if is_ticked {
-      for i in batch {
-        tab.click(test_tabs.in_row("Feb {i + 1}, 2027, 8:00 AM", css("input")))
-      }
+      for i in batch { tick(tab, :showing("Feb {i + 1}, 2027, 8:00 AM")) }
 
       tab.click("Accept selected")
     } else {
@@ -351,7 +341,7 @@ test "an engineer is asked just if a reading isn't held in its band by two, now 
     })
 
     expect tab.is_visible("Accept anyway") == should_ask
-    expect toe.waiting_count()
+    expect waiting_count(toe.eve)
       == days.size - before.size - (if should_ask { 0 } else { batch.size })
   })
 }

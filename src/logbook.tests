@@ -3,10 +3,11 @@ import server/scenarios
 import ./account { engineer, sign_in_by_form }
 import ./drains { add_drain }
 import ./main { play }
+import ./on_screen { table_rows }
 import ./people { attendant }
 import ./reporting { sheet_for }
-import ./sample_dam { sample_dam, table_rows }
-import ./review_queue
+import ./sample_dam { sample_dam }
+import ./review_queue { waiting_count }
 
 with scenarios
 
@@ -73,7 +74,7 @@ test "a row that's wrong is named, and nothing is copied in" with test_tabs {
     choose_file(tab, "{start}2028-01-01,200,4")
     tab.click("Copy them in")
     expect tab.has_text(css("body"), "Row 3: That time hasn't come yet.")
-    expect eve.send(Server.review_queue.count()) == 3
+    expect waiting_count(eve) == 3
   })
 }
 
@@ -85,7 +86,7 @@ test "a logbook with a flow of 1,250 is refused, and goes in once that's 1250" w
     start = "Date;Lake level;Toe\n2026-01-05;200.50;980\n2026-01-12;200.60"
     choose_file(tab, "{start};1,250\n2026-01-19;200.70;12,500")
     expect tab.has_text(css(".preview"), "Row 3 has “1,250”") and not tab.is_visible("Copy them in")
-    expect eve.send(Server.review_queue.count()) == 0
+    expect waiting_count(eve) == 0
 
     choose_file(tab, "{start};1250\n2026-01-19;200.70;12,5")
     tab.click("Copy them in")

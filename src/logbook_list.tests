@@ -6,9 +6,10 @@ import ./account { engineer }
 import ./drains { add_drain }
 import ./logbook { Row, choose_file }
 import ./main { play }
+import ./on_screen { question }
 import ./people { invited }
 import ./reporting { Sheet, amend }
-import ./review_queue
+import ./review_queue { waiting_count }
 import ./reviewing { give }
 import ./sample_dam { facts_in }
 import ./sample_drain { new_toe, noon }
@@ -17,8 +18,6 @@ import ./sample_logbook { copy_in_days, logbooks_of, sheet_on, two_drains }
 with scenarios, test_tabs
 
 fn listed(tab: BrowserTab) -> List<Text> { tab.texts(css(".logbooks strong")) }
-
-fn question(tab: BrowserTab) -> Text { tab.texts(css("dialog p")).join(" ") }
 
 const example: Str = embed "../docs/example-logbook.csv"
 
@@ -97,7 +96,7 @@ test "the example logbook is taken back in one go, and can then be copied in aga
     tab.click("Take back")
     tab.click("Take it back")
     expect tab.is_visible("Deleted 104 rounds.") and listed(tab).is_empty()
-    expect eve.send(Server.review_queue.count()) == 0 and tab.count(css("nav .count")) == 0
+    expect waiting_count(eve) == 0 and tab.count(css("nav .count")) == 0
     expect eve.get("/readings.csv").body.lines() == download.lines()[..1]
     expect tab.texts(css(".drain-list li > div")) == names and names.size == 5
 
@@ -175,6 +174,6 @@ test "5,000 readings in 1,000 rounds are taken back with one question" {
     expect question(tab) == "1,000 rounds and 5,000 readings will be gone for good."
     tab.click("Take it back")
     expect tab.is_visible("Deleted 1,000 rounds.") and listed(tab).is_empty()
-    expect eve.send(Server.review_queue.count()) == 0
+    expect waiting_count(eve) == 0
   })
 }

@@ -20,7 +20,7 @@ import ./overview
 import ./people { attendant }
 import ./readings { Facts }
 import ./reporting { Entry, Sheet, february }
-import ./review_queue
+import ./review_queue { waiting_count }
 import ./reviewing { Outlook, give }
 import ./sample_dam { facts_in }
 import ./sample_drain { setting }
@@ -594,7 +594,7 @@ fn Trial.expect_agreement(self) {
     })
 
   waiting = @plain.rounds.sum(round => round.readings.count(it => it.verdict is none))
-  expect bo.send(Server.review_queue.count()) == waiting
+  expect waiting_count(bo) == waiting
   expect @people[0].send(Server.review_queue.get()).readings.size == waiting
 }
 

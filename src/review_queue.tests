@@ -1,18 +1,19 @@
 // The screen of readings that are waiting, as an engineer uses it.
 import test_tabs { BrowserTab, css }
-import server/scenarios { wait }
+import server/scenarios { TestClient, wait }
 import ../share/units { Flow, Level }
 import ./drain_record
 import ./main { play }
+import ./on_screen { table_rows, tick, tick_and_accept }
 import ./reporting { Entry, Sheet, amend, february, report_on }
 import ./rounds
-import ./sample_dam { SampleDam, sample_dam, table_rows }
+import ./sample_dam { SampleDam, sample_dam }
 
 with scenarios, test_tabs
 
-fn waiting_drains(tab: BrowserTab) -> List<Text> { tab.texts(css("tbody .row-link")) }
+pub fn waiting_count(user: TestClient) -> Int { user.send(Server.review_queue.count()) }
 
-fn tick(tab: BrowserTab, drain: Str) { tab.click(test_tabs.in_row(drain, css("input"))) }
+fn waiting_drains(tab: BrowserTab) -> List<Text> { tab.texts(css("tbody .row-link")) }
 
 test "the readings that are waiting are counted, and listed with the worst first" {
   play(() => {
@@ -99,12 +100,10 @@ test "an engineer accepts the readings that they tick, and is asked if one is ou
   play(() => {
     tab = sample_dam().eve.open_tab("/review")
     expect tab.is_disabled("Accept selected")
-    tick(tab, "Pipe")
-    tab.click("Accept selected")
+    tick_and_accept(tab, :showing("Pipe"))
     expect waiting_drains(tab) == ["Toe", "Weir"]
-    tick(tab, "Toe")
-    tick(tab, "Weir")
-    tab.click("Accept selected")
+    tick(tab, :showing("Toe"))
+    tick_and_accept(tab, :showing("Weir"))
     expect tab.has_text(css("dialog"), "Outside their band or cloudy: 1.")
     tab.click("Accept anyway")
     expect tab.is_visible("Nothing is waiting for review.") and tab.count(css("nav .count")) == 0
@@ -118,9 +117,8 @@ test "an engineer is asked about a reading that's outside the band which the res
     for day in 11..14 { _ = report_on(dam.ann, day, 220.00, [(dam.toe, 4.00)]) }
     _ = report_on(dam.ann, 14, 220.00, [(dam.toe, 40.00)])
     tab = dam.eve.open_tab("/review")
-    tab.click("Select all rows shown")
-    tab.click("Accept selected")
-    expect dam.eve.send(Server.review_queue.count()) == 6
+    tick_and_accept(tab, :all)
+    expect waiting_count(dam.eve) == 6
     expect tab.has_text(css("dialog"), "Toe, Feb 14, 2027: 40.00 L/min at 220.00 m")
     tab.click("Accept anyway")
     expect tab.is_visible("Nothing is waiting for review.")
@@ -133,8 +131,7 @@ test "the question names the reading that's furthest out first, and counts those
     flows: List<Flow> = [1.00, 1.00, 1.20, 1.40, 1.60, 1.80, 2.00, 20.00]
     for i, flow in flows { _ = report_on(dam.ann, 11 + i, 210.00, [(dam.pipe, flow)]) }
     tab = dam.eve.open_tab("/review")
-    tab.click("Select all rows shown")
-    tab.click("Accept selected")
+    tick_and_accept(tab, :all)
     expect tab.has_text(
       css("dialog"),
       "cloudy: 1. Outside the band that the others would make: Pipe, Feb 18, 2027: 20.00 L/min",
@@ -162,7 +159,7 @@ test "an engineer is asked just if something that they accept ends up outside it
 
     tab = dam.eve.open_tab("/review")
     for i, pick in all_picks {
-      if not pick.is_left_waiting { tick(tab, "Feb {11 + i}, 2027, 8:00 AM") }
+      if not pick.is_left_waiting { tick(tab, :showing("Feb {11 + i}, 2027, 8:00 AM")) }
     }
 
     tab.click("Accept selected")
@@ -180,13 +177,12 @@ test "a reading that's corrected after it was ticked isn't accepted until it's t
   play(() => {
     dam = sample_dam()
     tab = dam.eve.open_tab("/review")
-    tick(tab, "Pipe")
+    tick(tab, :showing("Pipe"))
     _ = amend(dam.ann, dam.latest, it => it.entries[2].flow = 80.00)
     wait(15s)
     tab.click("Accept selected")
     expect tab.has_text(css("body"), "changed since") and waiting_drains(tab).size == 3
-    tick(tab, "Pipe")
-    tab.click("Accept selected")
+    tick_and_accept(tab, :showing("Pipe"))
     expect waiting_drains(tab) == ["Toe", "Weir"]
   })
 }
@@ -196,7 +192,7 @@ test "a reading that has left its band isn't accepted on the strength of how it 
     dam = sample_dam()
     tab = dam.eve.open_tab("/review")
     if each(true, false) {
-      tick(tab, "Weir")
+      tick(tab, :showing("Weir"))
       narrow_weirs_band(dam)
       wait(15s)
       tab.click("Accept selected")

@@ -4,8 +4,9 @@ import ../share/comparing { Band, Comparison }
 import ./account { engineer }
 import ./dam { set_tolerance }
 import ./main { play }
+import ./on_screen { table_rows }
 import ./reporting { report_on }
-import ./sample_dam { sample_dam, table_rows }
+import ./sample_dam { sample_dam }
 
 with scenarios
 

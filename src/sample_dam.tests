@@ -9,7 +9,6 @@
 //
 // So on the 10th the toe drain is above its band of 3.60 to 5.50, though 11 is ordinary for a high
 // lake. The weir is in its band of 1.80 to 3.30 and isn't marked, and the pipe has no comparison.
-import test_tabs { BrowserTab, css }
 import server/scenarios { TestClient }
 import ../share/terms { Verdict }
 import ./account { engineer }
@@ -53,10 +52,4 @@ pub fn facts_in(user: TestClient, round_id: Str) -> List<Facts> {
 // Has Eve give a verdict on one reading.
 pub fn SampleDam.judge(self, round_id: Str, drain_id: Str, verdict: Verdict, note: Str = "") {
   give(@eve, verdict, facts_in(@eve, round_id).filter(it => it.drain_id == drain_id), note)
-}
-
-// The table on the screen, with a text for each row, and " | " between its cells.
-pub fn table_rows(tab: BrowserTab) -> List<Text> {
-  width = tab.count(css("thead th"))
-  tab.texts(css("tbody :is(td, th)")).chunks(width).map(cells => cells.join(" | "))
 }

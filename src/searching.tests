@@ -4,8 +4,8 @@ import server/scenarios { wait }
 import ../share/terms { Weather }
 import ../share/units { Flow }
 import ./main { play }
+import ./on_screen { table_rows }
 import ./reporting { amend }
-import ./sample_dam { table_rows }
 import ./sample_drain { new_toe, noon }
 import ./sample_logbook { logbook_note }
 
