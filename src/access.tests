@@ -7,7 +7,7 @@ import ./drains { add_drain }
 import ./logbook
 import ./main { play }
 import ./people { attendant, invited }
-import ./reporting { amend, report_on, sheet_for }
+import ./reporting { amend, february, report_on, sheet_for }
 import ./reviewing { give }
 import ./sample_dam { facts_in }
 import ./reset
@@ -90,7 +90,12 @@ fn set_up_users(name: Str) -> Customer {
   flows: List<(Text, Flow)> = user.send(Server.drains.list()).map(it => (copy it.id, 4.00))
   _ = amend(user, report_on(user, day, 200.00, flows), it => it.level = 201.00)
   rows = [10, 20].map(later => {
-    sheet = reporting.Sheet { ..sheet_for(day + later, 200.00, flows), weather: :dry, note: "Calm" }
+    sheet = reporting.Sheet {
+      ..sheet_for(february(day + later), 200.00, flows),
+      weather: :dry,
+      note: "Calm",
+    }
+
     logbook.Row { number: 2, sheet }
   })
 

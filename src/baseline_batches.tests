@@ -5,13 +5,13 @@ import ../share/units { Flow }
 import ./main { play }
 import ./on_screen { question, tick, tick_and_accept }
 import ./review_queue { waiting_count }
-import ./sample_drain { Toe, creeping_toe, half_covered_toe, january, new_toe, request_as }
+import ./sample_drain { SampleDrain, creeping_toe, half_covered_toe, january, new_toe, request_as }
 
 with scenarios, test_tabs
 
 // The 4th and the 9th are waiting. The 4th would be the third reading before the 7th that's near
 // enough to the 9th's level.
-fn nearly_covered_toe(flow_on_first: Flow = 4.00) -> Toe {
+fn nearly_covered_toe(flow_on_first: Flow = 4.00) -> SampleDrain {
   toe = new_toe()
   toe.accept([1], flow_on_first)
   toe.accept([2], 4.00)
@@ -119,7 +119,7 @@ test "that answer doesn't stand if the baseline is withdrawn while the question 
 data Pick { is_heavy: Bool, is_accepted: Bool }
 type Picks = List<Pick> where it.size <= 3
 
-fn is_doubtful(toe: Toe, day: Int) -> Bool {
+fn is_doubtful(toe: SampleDrain, day: Int) -> Bool {
   reading = toe.on(day)
   reading.comparison.standing.is_outside() or reading.facts.is_hanging
 }

@@ -11,7 +11,7 @@ import ./on_screen { question }
 import ./people { invited }
 import ./reviewing { give }
 import ./sample_dam { facts_in }
-import ./sample_drain { Toe, creeping_toe, january, new_toe, request_as, setting }
+import ./sample_drain { SampleDrain, creeping_toe, january, new_toe, request_as, setting }
 
 with scenarios, test_tabs
 
@@ -24,7 +24,7 @@ fn set_on_page(tab: BrowserTab, first: Str, last: Str = "", reason: Str = "Sound
 
 fn record(tab: BrowserTab) -> List<Text> { tab.texts(css(".baselines li > div")) }
 
-fn change_count(toe: Toe) -> Int {
+fn change_count(toe: SampleDrain) -> Int {
   toe.ann.send(Server.baselines.record(toe.id)).revision.change_count
 }
 

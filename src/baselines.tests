@@ -3,7 +3,7 @@ import server/scenarios { TestClient, kill, start, wait }
 import ./drains { add_drain }
 import ./main { play }
 import ./people { invited }
-import ./sample_drain { Toe, creeping_toe, january, new_toe, request_as, setting }
+import ./sample_drain { SampleDrain, creeping_toe, january, new_toe, request_as, setting }
 import ../share/terms
 
 with scenarios
@@ -12,11 +12,11 @@ fn day(text: Str) -> Date { Date.parse(text) else panic("that's a day") }
 
 fn moment(text: Str) -> Moment { time.parse(text) else panic("that's a time") }
 
-fn Toe.record(self) -> Record { @ann.send(Server.baselines.record(@id)) }
+fn SampleDrain.record(self) -> Record { @ann.send(Server.baselines.record(@id)) }
 
-fn Toe.newest(self) -> Baseline { @record().entries[0].baseline }
+fn SampleDrain.newest(self) -> Baseline { @record().entries[0].baseline }
 
-fn Toe.fates(self) -> List<Text> {
+fn SampleDrain.fates(self) -> List<Text> {
   @record().entries.map(entry => {
     fate = match entry.fate {
       :in_force => "in force"
@@ -170,7 +170,7 @@ test "of two engineers who change the baselines at the same time, one is refused
   })
 }
 
-fn Toe.cleared_by(self, request: Request) -> Int {
+fn SampleDrain.cleared_by(self, request: Request) -> Int {
   @eve.send(Server.baselines.alarms_cleared(@id, request))
 }
 

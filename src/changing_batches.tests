@@ -14,12 +14,12 @@ import ./people { invited }
 import ./reporting { amend, report_on }
 import ./reviewing { give }
 import ./sample_dam { facts_in }
-import ./sample_drain { Toe, new_toe, noon }
+import ./sample_drain { SampleDrain, new_toe, noon }
 
 with scenarios, test_tabs
 
 // The 11th to the 14th are waiting, and the 12th is cloudy if `is_cloudy`.
-fn four_waiting(first_flow: Flow, is_cloudy: Bool = true) -> Toe {
+fn four_waiting(first_flow: Flow, is_cloudy: Bool = true) -> SampleDrain {
   toe = new_toe()
   toe.add(11, first_flow)
   _ = amend(toe.ann, toe.report_at(noon(12), 4.00), it => it.entries[0].is_cloudy = is_cloudy)
@@ -102,8 +102,8 @@ test "when a batch races the verdict that would put one of it outside, it's save
   }))
 }
 
-fn accepted_at(toe: Toe, day: Int) -> Moment {
-  toe.eve.send(Server.drain_record.reviews(toe.on(day).facts.round_id, toe.id))[0].given_at
+fn accepted_at(toe: SampleDrain, day: Int) -> Moment {
+  toe.eve.send(Server.drain_record.reviews(toe.round_on(day), toe.id))[0].given_at
 }
 
 table Trickle | flow: Flow {
@@ -126,7 +126,7 @@ type Change =
 
 type Changes = List<Change> where it.size <= 2
 
-fn make(toe: Toe, change: Change, spare_day: Int) {
+fn make(toe: SampleDrain, change: Change, spare_day: Int) {
   match change {
     :judge(day, verdict) => toe.judge(day, verdict)
     :accept_waiting => for day in [8, 9] {

@@ -1,56 +1,32 @@
 // Scenes in which a reading is in its band only because of one other.
 import test_tabs { BrowserTab, css }
-import server/scenarios { TestClient, wait }
+import time
+import server/scenarios { wait }
 import ../share/comparing { Band }
-import ../share/units { Flow, Level }
-import ./account { engineer }
+import ../share/units { Flow }
 import ./dam { set_tolerance }
 import ./drain_record { place_of }
 import ./drains { add_drain }
-import ./history { Assessed }
 import ./logbook { choose_file }
 import ./main { play }
 import ./on_screen { question, table_rows, tick, tick_and_accept }
-import ./people { attendant, invited }
-import ./reporting { amend, february, report_on }
+import ./people { invited }
+import ./reporting { amend, report_on }
 import ./review_queue { waiting_count }
 import ./reviewing { give }
 import ./sample_dam { facts_in }
+import ./sample_drain { SampleDrain, new_toe, noon, toe_with }
 
 with scenarios, test_tabs
 
-// A new drain, which Ann reads each day from the 1st of February. `rounds` has their ids.
-data Toe { eve: TestClient, ann: TestClient, id: Text, rounds: List<Text> = [] }
-
-fn toe_with(accepted: [Flow], waiting: [Flow] = []) -> Toe {
-  (eve, ann) = (engineer(), attendant("ann"))
-  var toe = Toe { eve, ann, id: add_drain(eve, "Toe") }
-  for flow in accepted { toe.add_accepted(flow) }
-  for flow in waiting { toe.add(flow) }
-  toe
-}
-
-fn Toe.add(edit self, flow: Flow, level: Level = 200.00) {
-  @rounds.push(report_on(@ann, @rounds.size + 1, level, [(@id, flow)]))
-}
-
-fn Toe.add_accepted(edit self, flow: Flow, level: Level = 200.00) {
-  @add(flow, level: level)
-  give(@eve, :normal, facts_in(@eve, @rounds[@rounds.size - 1]))
-}
-
 // For each reading that's waiting, the day and the flow of the one that it hangs on.
-fn Toe.supports(self) -> List<Text> {
+fn SampleDrain.supports(self) -> List<Text> {
   @eve.send(Server.review_queue.get()).readings.map(reading => {
     support = reading.hangs_on else return "none"
-    day = (@rounds.find(support.round_id) else panic("it's one of the drain's")) + 1
-    expect support.taken_at == february(day)
+    day = time.date(support.taken_at).day
+    expect (support.round_id, support.taken_at) == (@round_on(day), noon(day))
     "day {day}: {support.flow}"
   })
-}
-
-fn Toe.latest(self) -> Assessed {
-  @eve.send(Server.drain_record.one(@id)).readings.last() else panic("it has been read")
 }
 
 test "a flow that has tripled isn't routine because of one slip, and accepting it asks first" {
@@ -60,7 +36,7 @@ test "a flow that has tripled isn't routine because of one slip, and accepting i
     expect not tab.is_visible("Accept 1 routine reading")
     tick_and_accept(tab, :all)
     expect waiting_count(toe.eve) == 1
-    expect question(tab).starts_with("It hangs on one reading, of 40.00 L/min on Feb 2, 2027.")
+    expect question(tab).starts_with("It hangs on one reading, of 40.00 L/min on Jan 2, 2026.")
     tab.click("Accept anyway")
     expect waiting_count(toe.eve) == 0
   })
@@ -70,7 +46,7 @@ test "a flow hangs on the highest reading from just past the rest's margin, as t
   play(() => {
     toe = toe_with([4.00, 40.00, 4.00], waiting: [4.40, 4.41, 44.00, 44.01])
     expect toe.supports() == ["none", "day 2: 40.00", "day 2: 40.00", "none"]
-    expect toe.latest().comparison.standing is :above
+    expect toe.on(7).comparison.standing is :above
     tab = toe.eve.open_tab("/review")
     expect tab.is_visible("Accept 1 routine reading")
     set_tolerance(toe.eve, 0.50, 20)
@@ -81,7 +57,7 @@ test "a flow hangs on the highest reading from just past the rest's margin, as t
 test "a flow hangs on the lowest reading in the same way" {
   play(() => {
     toe = toe_with([4.00, 0.40, 4.00], waiting: [3.60, 3.59])
-    expect toe.latest().comparison.band == Band { low: 0.36, high: 4.40 }
+    expect toe.on(5).comparison.band == Band { low: 0.36, high: 4.40 }
     expect toe.supports() == ["none", "day 2: 0.40"]
   })
 }
@@ -89,8 +65,8 @@ test "a flow hangs on the lowest reading in the same way" {
 test "a reading keeps its mark whatever its own verdict" {
   play(() => {
     toe = toe_with([4.00, 40.00, 4.00], waiting: [12.00])
-    give(toe.eve, each(:normal, :concern, :faulty), [toe.latest().facts])
-    expect toe.latest().hangs_on?.flow == 40.00
+    give(toe.eve, each(:normal, :concern, :faulty), [toe.on(4).facts])
+    expect toe.on(4).hangs_on?.flow == 40.00
   })
 }
 
@@ -99,9 +75,9 @@ test "any verdict is refused if the mark has come or gone, though the standing i
     toe = toe_with([4.00, 40.00, 4.00], waiting: [4.41])
     (margin_seen, margin_now) = each((10, 20), (20, 10))
     set_tolerance(toe.eve, 0.50, margin_seen)
-    seen = copy toe.latest().facts
+    seen = copy toe.on(4).facts
     set_tolerance(toe.eve, 0.50, margin_now)
-    expect toe.latest().facts.standing == seen.standing
+    expect toe.on(4).facts.standing == seen.standing
     expect give(toe.eve, each(:normal, :concern, :faulty), [seen]) fails e
       and e.code == "changed_elsewhere"
   })
@@ -109,12 +85,12 @@ test "any verdict is refused if the mark has come or gone, though the standing i
 
 test "a flow that rises 9% a round is routine once, and then hangs on the one before" {
   play(() => {
-    var toe = toe_with([5.00, 5.00, 5.00], waiting: [5.45])
+    toe = toe_with([5.00, 5.00, 5.00], waiting: [5.45])
     tab = toe.eve.open_tab("/review")
     tab.click("Accept 1 routine reading")
-    toe.add(5.94)
+    toe.add(5, 5.94)
     wait(15s)
-    expect toe.latest().comparison.band == Band { low: 4.50, high: 5.99 }
+    expect toe.on(5).comparison.band == Band { low: 4.50, high: 5.99 }
     expect toe.supports() == ["day 4: 5.45"]
     expect tab.is_visible("5.94") and not tab.is_visible("Accept 1 routine reading")
   })
@@ -122,17 +98,17 @@ test "a flow that rises 9% a round is routine once, and then hangs on the one be
 
 test "only an earlier reading at a nearby level takes the mark away" {
   play(() => {
-    var toe = toe_with([4.00, 40.00, 4.00])
-    toe.add_accepted(12.00, level: 200.51)
-    toe.add(12.00)
-    toe.add(12.00)
+    toe = toe_with([4.00, 40.00, 4.00])
+    toe.accept([4], 12.00, level: 200.51)
+    toe.add(5, 12.00)
+    toe.add(6, 12.00)
     tab = toe.eve.open_tab("/drains/{toe.id}")
     tab.click("Accept as normal")
     tab.click("Cancel")
     expect waiting_count(toe.eve) == 2
     tab.click("Accept as normal")
     tab.click("Accept anyway")
-    toe.add(12.00)
+    toe.add(7, 12.00)
     expect toe.supports() == ["day 2: 40.00", "none"]
   })
 }
@@ -151,18 +127,18 @@ test "a reading that another engineer's verdict has marked isn't accepted as it 
     if button == "Accept selected" {
       expect tab.is_visible("Accept 1 routine reading")
       tick(tab, :all)
-      give(bo, :faulty, facts_in(bo, toe.rounds[2]))
+      give(bo, :faulty, facts_in(bo, toe.round_on(3)))
       wait(15s)
       tab.click(button)
     } else {
       tab.set_network(:late_request(20s))
       tab.click(button)
-      give(bo, :faulty, facts_in(bo, toe.rounds[2]))
+      give(bo, :faulty, facts_in(bo, toe.round_on(3)))
       wait(1m)
     }
 
     expect tab.has_text(css("body"), "changed since")
-    expect toe.latest().comparison.band == Band { low: 3.60, high: 13.20 }
+    expect toe.on(5).comparison.band == Band { low: 3.60, high: 13.20 }
     expect toe.supports() == ["day 4: 12.00"]
   })
 }
@@ -170,30 +146,30 @@ test "a reading that another engineer's verdict has marked isn't accepted as it 
 test "a question about cloudy water doesn't answer for a mark that comes while it's open" {
   play(() => {
     toe = toe_with([4.00, 4.00, 12.00, 12.00], waiting: [12.50])
-    _ = amend(toe.ann, toe.rounds[4], it => it.entries[0].is_cloudy = true)
+    _ = amend(toe.ann, toe.round_on(5), it => it.entries[0].is_cloudy = true)
     tab = toe.eve.open_tab("/drains/{toe.id}")
     tab.click("Accept as normal")
-    give(toe.eve, :faulty, facts_in(toe.eve, toe.rounds[2]))
+    give(toe.eve, :faulty, facts_in(toe.eve, toe.round_on(3)))
     wait(15s)
     tab.click("Accept anyway")
     expect waiting_count(toe.eve) == 1
     tab.click("Accept as normal")
     expect question(tab).starts_with(
-      "It hangs on one reading, of 12.00 L/min on Feb 4, 2027. Its water was cloudy too."
+      "It hangs on one reading, of 12.00 L/min on Jan 4, 2026. Its water was cloudy too."
     )
   })
 }
 
 test "the question about a logbook names a reading that would hang on another, and that other" {
   play(() => {
-    toe = toe_with([])
+    toe = new_toe()
     tab = toe.eve.open_tab("/setup")
-    rows = List.filled_by(5, i => "2027-02-0{i + 1},200,{[4, 40, 4, 4, 12][i]}")
+    rows = List.filled_by(5, i => "2026-01-0{i + 1},200,{[4, 40, 4, 4, 12][i]}")
     choose_file(tab, "Date,Level,Toe\n{rows.join("\n")}")
     tab.click("Copy them in")
     tick_and_accept(tab, :all)
     expect question(tab)
-      == "Hanging on one reading afterward: 1. Toe, Feb 5, 2027: 12.00 L/min at 200.00 m, would hang on 40.00 L/min on Feb 2, 2027. Later flows like those may then count as normal."
+      == "Hanging on one reading afterward: 1. Toe, Jan 5, 2026: 12.00 L/min at 200.00 m, would hang on 40.00 L/min on Jan 2, 2026. Later flows like those may then count as normal."
     tab.click("Cancel")
     expect waiting_count(toe.eve) == 5
   })
@@ -205,7 +181,7 @@ test "every reading that would hang on another is named, after those that would 
     tab = toe_with([], waiting: creeping + [20.00]).eve.open_tab("/review")
     tick_and_accept(tab, :all)
     expect question(tab).starts_with(
-      "Outside the band that the others would make: Toe, Feb 11, 2027: 20.00 L/min at 200.00 m. Hanging on one reading afterward: 6. Toe, Feb 5, 2027: 5.94 L/min at 200.00 m, would hang on 5.45 L/min on Feb 4, 2027."
+      "Outside the band that the others would make: Toe, Jan 11, 2026: 20.00 L/min at 200.00 m. Hanging on one reading afterward: 6. Toe, Jan 5, 2026: 5.94 L/min at 200.00 m, would hang on 5.45 L/min on Jan 4, 2026."
     )
     expect question(tab).split_text("would hang on").list().size == 7
   })
@@ -220,8 +196,8 @@ test "a batch's question covers a reading that's marked now, and one that's outs
       == [
         "Outside their band or cloudy: 2. Hanging on one reading now: 2.",
         "Hanging on one reading afterward: 2.",
-        "Toe, Feb 4, 2027: 12.00 L/min at 200.00 m, would hang on 40.00 L/min on Feb 2, 2027.",
-        "Toe, Feb 7, 2027: 51.00 L/min at 200.00 m, would hang on 50.00 L/min on Feb 6, 2027.",
+        "Toe, Jan 4, 2026: 12.00 L/min at 200.00 m, would hang on 40.00 L/min on Jan 2, 2026.",
+        "Toe, Jan 7, 2026: 51.00 L/min at 200.00 m, would hang on 50.00 L/min on Jan 6, 2026.",
         "Later flows like those may then count as normal.",
       ].join(" ")
   })
@@ -238,10 +214,10 @@ test "a marked drain comes forward, and its card leads to the reading that it ha
     expect tab.texts(css(".tally dd")) == ["0 drains", "0 drains", "1 drain", "1 drain"]
     if each(true, false) { tab.click("Toe") }
     expect tab.texts(css(".remark"))
-      == ["It's in its band only because of 40.00 L/min on Feb 2, 2027."]
+      == ["It's in its band only because of 40.00 L/min on Jan 2, 2026."]
 
     // The card's own link covers it, so this uses a real pointer.
-    tab.point_at("40.00 L/min on Feb 2, 2027", 10.0, 10.0)
+    tab.point_at("40.00 L/min on Jan 2, 2026", 10.0, 10.0)
     tab.pointer_down()
     tab.pointer_up()
     expect tab.is_visible("40.00 L/min, with the lake at 200.00 m")
@@ -257,7 +233,7 @@ test "the mark is beside the standing in each table, in the panel and on the plo
   play(() => {
     toe = toe_with([4.00, 40.00, 4.00, 4.00], waiting: [12.00])
     tab = toe.eve.open_tab("/")
-    for address in ["/review", "/rounds/{toe.rounds[4]}", "/drains/{toe.id}"] {
+    for address in ["/review", "/rounds/{toe.round_on(5)}", "/drains/{toe.id}"] {
       tab.visit(address)
       marked = table_rows(tab).filter(row => row.contains("Hangs on one reading"))
       expect marked.size == 1 and not tab.overflows_horizontally(css("td:has(.badge.warning)"))
@@ -268,7 +244,7 @@ test "the mark is beside the standing in each table, in the panel and on the plo
     expect tab.count(css(".marker.hanging")) == 3
     expect place_of(tab, ".flow-plot .ring") == place_of(tab, ".flow-plot .core")
     expect tab.attribute(css(".flow-plot .ring + .dot"), "data-tip")
-      == "Feb 5, 2027: 12.00 L/min at 200.00 m · Hangs on one reading"
+      == "Jan 5, 2026: 12.00 L/min at 200.00 m · Hangs on one reading"
     tab.click("Earlier reading")
     expect tab.texts(css(".reading .badge")) == ["In its band"]
     expect tab.count(css(".marker.hanging")) == 0
@@ -307,10 +283,10 @@ test "an engineer is asked just if a reading isn't held in its band by two, now 
   set_time_limit(5m)
   play(() => {
     days = List.filled(2, Day { trickle: :usual, fate: first_fate }) + drawn
-    var toe = toe_with([])
-    for day in days {
-      flow = day.trickle.flow
-      if day.fate is :accepted_already { toe.add_accepted(flow) } else { toe.add(flow) }
+    toe = new_toe()
+    for i, day in days {
+      toe.add(1 + i, day.trickle.flow)
+      if day.fate is :accepted_already { toe.judge(1 + i, :normal) }
     }
 
     (positions, flows) = (List.filled_by(days.size, i => i), days.map(it => it.trickle.flow.units))
@@ -329,9 +305,7 @@ test "an engineer is asked just if a reading isn't held in its band by two, now 
     }
 
     if is_ticked {
-      for i in batch { tick(tab, :showing("Feb {i + 1}, 2027, 8:00 AM")) }
-
-      tab.click("Accept selected")
+      tick_and_accept(tab, :on_days(batch.map(i => 1 + i)))
     } else {
       tab.click("Accept {batch.size.with_noun("routine reading", "routine readings")}")
     }

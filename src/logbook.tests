@@ -5,7 +5,7 @@ import ./drains { add_drain }
 import ./main { play }
 import ./on_screen { table_rows }
 import ./people { attendant }
-import ./reporting { sheet_for }
+import ./reporting { february, sheet_for }
 import ./sample_dam { sample_dam }
 import ./review_queue { waiting_count }
 
@@ -120,7 +120,7 @@ test "a drain's flows aren't taken for the lake level, and the column that is ge
 test "only an engineer copies in a logbook, and only one of a size that the page would send" {
   play(() => {
     eve = engineer()
-    row = Row { number: 2, sheet: sheet_for(1, 200.00, [(add_drain(eve, "Toe"), 4.00)]) }
+    row = Row { number: 2, sheet: sheet_for(february(1), 200.00, [(add_drain(eve, "Toe"), 4.00)]) }
     expect attendant("ann").send(Server.logbook.copy_in([row])) fails e and e.kind is :forbidden
     var crowded = copy row
     crowded.sheet.entries = List.filled(5_001, row.sheet.entries[0])

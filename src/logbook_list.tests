@@ -2,18 +2,19 @@
 // back.
 import test_tabs { BrowserTab, css }
 import server/scenarios { becomes_true, wait }
+import ../share/units { Flow }
 import ./account { engineer }
 import ./drains { add_drain }
 import ./logbook { Row, choose_file }
 import ./main { play }
 import ./on_screen { question }
 import ./people { invited }
-import ./reporting { Sheet, amend }
+import ./reporting { amend, delete_round, sheet_for }
 import ./review_queue { waiting_count }
 import ./reviewing { give }
 import ./sample_dam { facts_in }
-import ./sample_drain { new_toe, noon }
-import ./sample_logbook { copy_in_days, logbooks_of, sheet_on, two_drains }
+import ./sample_drain { new_toe, noon, toe_and_weir }
+import ./sample_logbook { copy_in_days, logbooks_of }
 
 with scenarios, test_tabs
 
@@ -23,14 +24,14 @@ const example: Str = embed "../docs/example-logbook.csv"
 
 test "an engineer's own logbooks are listed, newest first, each with when it was copied in" {
   play(() => {
-    dam = two_drains()
+    (toe, weir) = toe_and_weir()
     (bo, _) = invited("bo", :engineer)
-    tab = dam.eve.open_tab("/setup")
+    tab = toe.eve.open_tab("/setup")
     expect listed(tab).is_empty() and tab.is_visible("You have no logbook to take back.")
-    copy_in_days(dam.eve, [9, 12, 5], [dam.toe])
+    copy_in_days(toe.eve, [9, 12, 5], [toe.id])
     wait(5m)
-    copy_in_days(dam.eve, [1], [dam.toe, dam.weir])
-    copy_in_days(bo, [20, 21], [dam.weir])
+    copy_in_days(toe.eve, [1], [toe.id, weir.id])
+    copy_in_days(bo, [20, 21], [weir.id])
 
     tab.reload()
     expect listed(tab)
@@ -38,17 +39,17 @@ test "an engineer's own logbooks are listed, newest first, each with when it was
     expect tab.texts(css(".logbooks small"))
       == ["Copied in on Mar 1, 2027, 9:05 AM", "Copied in on Mar 1, 2027, 9:00 AM"]
     expect listed(bo.open_tab("/setup")) == ["2 rounds, from Jan 20, 2026 to Jan 21, 2026"]
-    expect dam.ann.open_tab("/setup").is_visible("Only an engineer can set up the dam.")
+    expect toe.ann.open_tab("/setup").is_visible("Only an engineer can set up the dam.")
   })
 }
 
 test "a logbook is listed by the rounds that it has left, and leaves the list with the last" {
   play(() => {
-    dam = two_drains()
-    copy_in_days(dam.eve, [1, 2, 3], [dam.toe, dam.weir])
-    dam.delete(dam.round_on(1, dam.toe))
-    _ = amend(dam.eve, dam.round_on(3, dam.toe), it => (it.taken_at, it.note) = (noon(20), "Late"))
-    tab = dam.eve.open_tab("/setup")
+    (toe, weir) = toe_and_weir()
+    copy_in_days(toe.eve, [1, 2, 3], [toe.id, weir.id])
+    delete_round(toe.eve, toe.round_on(1))
+    _ = amend(toe.eve, toe.round_on(3), it => (it.taken_at, it.note) = (noon(20), "Late"))
+    tab = toe.eve.open_tab("/setup")
     expect listed(tab) == ["2 rounds, from Jan 2, 2026 to Jan 20, 2026"]
 
     if each(false, true) {
@@ -56,7 +57,7 @@ test "a logbook is listed by the rounds that it has left, and leaves the list wi
       expect question(tab) == "2 rounds and 4 readings will be gone for good."
       tab.click("Take it back")
     } else {
-      for day in [2, 20] { dam.delete(dam.round_on(day, dam.toe)) }
+      for day in [2, 20] { delete_round(toe.eve, toe.round_on(day)) }
       wait(15s)
     }
 
@@ -68,10 +69,10 @@ test "a logbook is listed by the rounds that it has left, and leaves the list wi
 
 test "a logbook that's refused, or has no rows, isn't listed" {
   play(() => {
-    dam = two_drains()
-    expect copy_in_days(dam.eve, [1, 2, 1], [dam.toe]) fails e and e.kind is :invalid
-    copy_in_days(dam.eve, [], [dam.toe])
-    expect logbooks_of(dam.eve).is_empty()
+    (toe, _) = toe_and_weir()
+    expect copy_in_days(toe.eve, [1, 2, 1], [toe.id]) fails e and e.kind is :invalid
+    copy_in_days(toe.eve, [], [toe.id])
+    expect logbooks_of(toe.eve).is_empty()
   })
 }
 
@@ -127,15 +128,15 @@ test "a card goes back to the reading from before the logbook's" {
 
 test "a verdict that's given during the question stops it, and the next one says what stays" {
   play(() => {
-    dam = two_drains()
+    (toe, weir) = toe_and_weir()
     (bo, _) = invited("bo", :engineer)
-    copy_in_days(dam.eve, [1, 2, 3], [dam.toe, dam.weir])
-    tab = dam.eve.open_tab("/setup")
+    copy_in_days(toe.eve, [1, 2, 3], [toe.id, weir.id])
+    tab = toe.eve.open_tab("/setup")
     tab.click("Take back")
-    give(bo, :normal, [facts_in(bo, dam.round_on(2, dam.toe))[0]])
+    give(bo, :normal, [facts_in(bo, toe.round_on(2))[0]])
     wait(each(0s, 15s))
     tab.click("Take it back")
-    expect dam.days_read(dam.toe) == [1, 2, 3] and tab.has_text(css("body"), "changed")
+    expect toe.days_read() == [1, 2, 3] and tab.has_text(css("body"), "changed")
 
     stays = "1 round has a reviewed reading, and can't be deleted."
     tab.click("Take back")
@@ -149,10 +150,10 @@ test "a verdict that's given during the question stops it, and the next one says
 
 test "a button takes back its own logbook, and the count is right even if the reply was lost" {
   play(() => {
-    dam = two_drains()
-    copy_in_days(dam.eve, [1, 2, 3], [dam.toe])
-    copy_in_days(dam.eve, [1, 2], [dam.weir])
-    tab = dam.eve.open_tab("/setup")
+    (toe, weir) = toe_and_weir()
+    copy_in_days(toe.eve, [1, 2, 3], [toe.id])
+    copy_in_days(toe.eve, [1, 2], [weir.id])
+    tab = toe.eve.open_tab("/setup")
     tab.click(css(".logbooks li:last-child button"))
     tab.set_network(:lost_reply(1))
     tab.click("Take it back")
@@ -166,8 +167,8 @@ test "5,000 readings in 1,000 rounds are taken back with one question" {
   play(() => {
     eve = engineer()
     drain_ids = List.filled_by(5, i => "Drain {i}").map(name => add_drain(eve, name))
-    sheets =
-      List.filled_by(1_000, i => Sheet { ..sheet_on(1, drain_ids), taken_at: noon(1) - 24h * i })
+    flows = drain_ids.map(id => (copy id, Flow(4.00)))
+    sheets = List.filled_by(1_000, i => sheet_for(noon(1) - 24h * i, 200.00, flows))
     eve.send(Server.logbook.copy_in(sheets.map(sheet => Row { number: 2, sheet })))
     tab = eve.open_tab("/setup")
     tab.click("Take back")

@@ -5,7 +5,7 @@ import ./drain_record { place_of }
 import ./drains { add_drain, retire }
 import ./main { play }
 import ./people { attendant }
-import ./reporting { Sheet, amend, report_on, sheet_for }
+import ./reporting { amend, february, report_on, sheet_for }
 import ./sample_dam { sample_dam }
 
 with scenarios, test_tabs
@@ -47,8 +47,8 @@ test "each drain is shown by its latest reading, with the one that's above its b
 test "the line about the lake reads the same, however long ago it was read" {
   play(() => {
     dam = sample_dam()
-    sheet = sheet_for(29, 201.00, [(dam.toe, 4.00)])
-    _ = dam.ann.send(Server.reporting.report(Sheet { ..sheet, taken_at: sheet.taken_at + 1h }))
+    sheet = sheet_for(february(29) + 1h, 201.00, [(dam.toe, 4.00)])
+    _ = dam.ann.send(Server.reporting.report(sheet))
     wait(each(0s, 5m, 48h))
     expect dam.eve.open_tab("/").texts(css(".lake"))
       == ["The lake stood at 201.00 m when ann read it on Mar 1, 2027, 9:00 AM."]

@@ -13,14 +13,14 @@ pub fn february(day: Int) -> Moment {
 }
 
 // `flows` has a drain's id and its flow.
-pub fn sheet_for(day: Int, level: Level, flows: [(Text, Flow)]) -> Sheet {
+pub fn sheet_for(taken_at: Moment, level: Level, flows: [(Text, Flow)], note: Str = "") -> Sheet {
   entries = flows.map(((drain_id, flow)) => Entry { drain_id, flow })
-  Sheet { taken_at: february(day), level, entries }
+  Sheet { taken_at, level, note, entries }
 }
 
 // Returns the round's id.
 pub fn report_on(author: TestClient, day: Int, level: Level, flows: [(Text, Flow)]) -> Text {
-  author.send(Server.reporting.report(sheet_for(day, level, flows)))
+  author.send(Server.reporting.report(sheet_for(february(day), level, flows)))
 }
 
 // Changes a round as its form would.
@@ -29,6 +29,12 @@ pub fn amend(author: TestClient, id: Str, make_edit: fn(edit Sheet)) -> Sheet {
   var changed = copy saved
   make_edit(edit changed)
   author.send(Server.reporting.correct(id, Edit.of(saved, changed)))
+}
+
+// Deletes a round as its screen would.
+pub fn delete_round(author: TestClient, id: Str) {
+  seen = Seen.of(author.send(Server.reporting.sheet(id)))
+  author.send(Server.reporting.delete(id, seen))
 }
 
 test "a round's sheet has what was reported, and a blank line for each other drain in use" {
@@ -90,13 +96,16 @@ test "a sheet that makes no sense is refused, with the reason" {
   play(() => {
     (eve, ann) = (engineer(), attendant("ann"))
     (toe, weir) = (add_drain(eve, "Toe"), add_drain(eve, "Weir"))
-    expect refusal_of(ann, sheet_for(30, 200, [(toe, 1)])) == "That time hasn't come yet."
-    expect refusal_of(ann, sheet_for(-50_000, 200, [(toe, 1)])) == "Check the year."
-    expect refusal_of(ann, sheet_for(1, 200, [])) == "Enter the flow of at least one drain."
-    expect refusal_of(ann, sheet_for(1, 200, [(toe, 1), (toe, 2)])) == "Toe is listed twice."
-    expect refusal_of(ann, sheet_for(1, 200, [("made up", 1)])) == "There's no such drain."
+    expect refusal_of(ann, sheet_for(february(30), 200, [(toe, 1)])) == "That time hasn't come yet."
+    expect refusal_of(ann, sheet_for(february(-50_000), 200, [(toe, 1)])) == "Check the year."
+    expect refusal_of(ann, sheet_for(february(1), 200, []))
+      == "Enter the flow of at least one drain."
+    expect refusal_of(ann, sheet_for(february(1), 200, [(toe, 1), (toe, 2)]))
+      == "Toe is listed twice."
+    expect refusal_of(ann, sheet_for(february(1), 200, [("made up", 1)]))
+      == "There's no such drain."
 
-    var cloudy = sheet_for(1, 200, [(toe, 1)])
+    var cloudy = sheet_for(february(1), 200, [(toe, 1)])
     cloudy.entries.push(Entry { drain_id: weir, is_cloudy: true })
     expect refusal_of(ann, cloudy) == "Enter a flow for Weir, or use the round's note instead."
   })
@@ -125,7 +134,7 @@ test "a correction can't move a reading to a time that's taken, even if it leave
 test "a reading that's only seconds after another is a repeat, since no screen shows seconds" {
   play(() => {
     (eve, ann) = (engineer(), attendant("ann"))
-    first = sheet_for(1, 200, [(add_drain(eve, "Toe"), 4)])
+    first = sheet_for(february(1), 200, [(add_drain(eve, "Toe"), 4)])
     expect refusal_of(ann, first) == "accepted"
     expect refusal_of(ann, Sheet { ..first, taken_at: february(1) + each(1ms, 59s) })
       == "Toe already has a reading from that time."
@@ -138,10 +147,11 @@ test "of three people who report one drain for the same time at once, only one s
     eve = engineer()
     (toe, weir) = (add_drain(eve, "Toe"), add_drain(eve, "Weir"))
     authors = ["ann", "bo", "cy"].map(name => attendant(name))
-    outcomes = tasks.map_index(3, i => refusal_of(authors[i], sheet_for(1, 200, [(toe, 1)])))
+    outcomes =
+      tasks.map_index(3, i => refusal_of(authors[i], sheet_for(february(1), 200, [(toe, 1)])))
     expect outcomes.count(it => it == "accepted") == 1
     expect outcomes.count(it => it == "Toe already has a reading from that time.") == 2
-    expect refusal_of(authors[0], sheet_for(1, 200, [(weir, 1)])) == "accepted"
+    expect refusal_of(authors[0], sheet_for(february(1), 200, [(weir, 1)])) == "accepted"
   }))
 }
 

@@ -185,7 +185,7 @@ test "when accepting a faulty reading races its replacement, exactly one of them
     Scene { eve, ann, round_id, toe, .. } = set_scene()
     give(eve, :faulty, [toe])
     seen = Seen.of(List.filled(1, facts_in(eve, round_id)[0]))
-    again = sheet_for(3, 200.00, [(toe.drain_id, 4.00)])
+    again = sheet_for(february(3), 200.00, [(toe.drain_id, 4.00)])
     statuses = simulate(only: [], () => tasks.map_index(2, i => match i {
       0 => eve.post_call(Server.reviewing.decide(seen, :normal, "")).status()
       else => ann.post_call(Server.reporting.report(again)).status()

@@ -1,4 +1,5 @@
-// One drain for scenes about baselines. It's read at noon on days in January 2026.
+// A new dam's drain, for any scene that chooses its own readings. They're taken at noon on days in
+// January 2026, with the lake at 200 m unless the scene says otherwise.
 import calls { Seen }
 import time { Date }
 import server/scenarios { TestClient }
@@ -10,10 +11,74 @@ import ./drain_record
 import ./drains { add_drain }
 import ./history { Assessed }
 import ./people { attendant }
-import ./reporting { Entry, Sheet }
+import ./reporting { sheet_for }
 import ./reviewing { give }
 
 pub fn january(day: Int) -> Date { Date.of(2026, 1, day) else panic("that's a day") }
+
+pub fn noon(day: Int) -> Moment { january(day).start_of_day() + 12h }
+
+// Eve is an engineer, and Ann an attendant, who reports its readings.
+pub data SampleDrain { eve: TestClient, ann: TestClient, id: Text }
+
+pub fn new_toe() -> SampleDrain {
+  eve = engineer()
+  id = add_drain(eve, "Toe")
+  SampleDrain { eve, ann: attendant("ann"), id }
+}
+
+// Two drains of one dam.
+pub fn toe_and_weir() -> (SampleDrain, SampleDrain) {
+  toe = new_toe()
+  (copy toe, SampleDrain { ..toe, id: add_drain(toe.eve, "Weir") })
+}
+
+// It has one flow a day from the 1st, with the accepted ones first.
+pub fn toe_with(accepted: [Flow], waiting: [Flow] = []) -> SampleDrain {
+  toe = new_toe()
+  for i, flow in accepted { toe.accept([1 + i], flow) }
+  for i, flow in waiting { toe.add(1 + accepted.size + i, flow) }
+  toe
+}
+
+// Returns the round's id.
+pub fn SampleDrain.report_at(self, taken_at: Moment, flow: Flow, level: Level = 200.00) -> Text {
+  @ann.send(Server.reporting.report(sheet_for(taken_at, level, [(@id, flow)])))
+}
+
+pub fn SampleDrain.add(self, day: Int, flow: Flow, level: Level = 200.00) {
+  _ = @report_at(noon(day), flow, level: level)
+}
+
+pub fn SampleDrain.accept(self, days: [Int], flow: Flow, level: Level = 200.00) {
+  for day in days {
+    @add(day, flow, level: level)
+    @judge(day, :normal)
+  }
+}
+
+pub fn SampleDrain.judge(self, day: Int, verdict: Verdict) { give(@eve, verdict, [@on(day).facts]) }
+
+pub fn SampleDrain.readings(self) -> List<Assessed> {
+  @ann.send(Server.drain_record.one(@id)).readings
+}
+
+pub fn SampleDrain.on(self, day: Int) -> Assessed {
+  @readings().first_where(it => it.facts.taken_at == noon(day)) else panic("it was read that day")
+}
+
+// Returns the round's id.
+pub fn SampleDrain.round_on(self, day: Int) -> Text { @on(day).facts.round_id }
+
+pub fn SampleDrain.days_read(self) -> List<Int> {
+  @readings().map(it => time.date(it.facts.taken_at).day)
+}
+
+pub fn SampleDrain.standing(self, day: Int) -> Text {
+  comparison = @on(day).comparison
+  band = comparison.band else return "no comparison"
+  "{comparison.standing.name} {band.low} to {band.high}"
+}
 
 pub fn setting(
   first_day: Date,
@@ -24,15 +89,6 @@ pub fn setting(
   :set(Choice { first_day, last_day, reason }, zone)
 }
 
-// A new drain. Eve is an engineer, and Ann an attendant.
-pub data Toe { eve: TestClient, ann: TestClient, id: Text }
-
-pub fn new_toe() -> Toe {
-  eve = engineer()
-  id = add_drain(eve, "Toe")
-  Toe { eve, ann: attendant("ann"), id }
-}
-
 // Changes a drain's baselines, as they are now, and agrees to clear any alarms.
 pub fn request_as(user: TestClient, drain_id: Str, request: Request) {
   seen = Seen.of(user.send(Server.baselines.record(drain_id)).revision)
@@ -40,44 +96,12 @@ pub fn request_as(user: TestClient, drain_id: Str, request: Request) {
   user.send(Server.baselines.change(seen, request, told))
 }
 
-pub fn Toe.set(self, first: Int, last: Int? = none) {
+pub fn SampleDrain.set(self, first: Int, last: Int? = none) {
   request_as(@eve, @id, setting(january(first), last_day: last.map(january)))
 }
 
-// Returns the round's id.
-pub fn Toe.report_at(self, taken_at: Moment, flow: Flow, level: Level = 200.00) -> Text {
-  entries: List<Entry> = [Entry { drain_id: @id, flow }]
-  @ann.send(Server.reporting.report(Sheet { taken_at, level, entries }))
-}
-
-pub fn noon(day: Int) -> Moment { january(day).start_of_day() + 12h }
-
-pub fn Toe.add(self, day: Int, flow: Flow, level: Level = 200.00) {
-  _ = @report_at(noon(day), flow, level: level)
-}
-
-pub fn Toe.accept(self, days: [Int], flow: Flow, level: Level = 200.00) {
-  for day in days {
-    @add(day, flow, level: level)
-    @judge(day, :normal)
-  }
-}
-
-pub fn Toe.judge(self, day: Int, verdict: Verdict) { give(@eve, verdict, [@on(day).facts]) }
-
-pub fn Toe.on(self, day: Int) -> Assessed {
-  @ann.send(Server.drain_record.one(@id)).readings.first_where(it => it.facts.taken_at == noon(day))
-    else panic("it was read that day")
-}
-
-pub fn Toe.standing(self, day: Int) -> Text {
-  comparison = @on(day).comparison
-  band = comparison.band else return "no comparison"
-  "{comparison.standing.name} {band.low} to {band.high}"
-}
-
 // The baseline is from the 1st to the 3rd, and the flow has crept up since.
-pub fn creeping_toe() -> Toe {
+pub fn creeping_toe() -> SampleDrain {
   toe = new_toe()
   toe.accept([1, 2, 3], 5.00)
   toe.set(1, last: 3)
@@ -88,7 +112,7 @@ pub fn creeping_toe() -> Toe {
 }
 
 // The baseline is from the 1st to the 5th, and has only two readings with the lake high.
-pub fn half_covered_toe() -> Toe {
+pub fn half_covered_toe() -> SampleDrain {
   toe = new_toe()
   toe.set(1, last: 5)
   toe.accept([1, 2, 3], 4.00)

@@ -5,12 +5,12 @@ import ./drain_record
 import ./main { play }
 import ./reviewing { give }
 import ./sample_dam { facts_in }
-import ./sample_drain { Toe, new_toe, noon }
+import ./sample_drain { SampleDrain, new_toe, noon }
 
 with scenarios, test_tabs
 
 // Whether the overview and the form for a round have the note. Either both do, or neither does.
-fn shows_note(toe: Toe) -> Bool {
+fn shows_note(toe: SampleDrain) -> Bool {
   tab = toe.ann.open_tab("/")
   on_overview = tab.texts(css(".concern-note"))
   tab.click("Report")
@@ -23,7 +23,7 @@ fn shows_note(toe: Toe) -> Bool {
 }
 
 // The 4th has just been marked as not normal, and the 5th is routine.
-fn watched_toe() -> Toe {
+fn watched_toe() -> SampleDrain {
   toe = new_toe()
   toe.accept([1, 2, 3], 4.00)
   toe.add(4, 9.00)
@@ -76,7 +76,7 @@ test "a reading ends a watch only if it's dated after the verdict, and accepted 
     give(toe.eve, :concern, [toe.on(4).facts], "Check the sump")
     expect shows_note(toe)
 
-    verdict = toe.eve.send(Server.drain_record.reviews(toe.on(4).facts.round_id, toe.id))[0]
+    verdict = toe.eve.send(Server.drain_record.reviews(toe.round_on(4), toe.id))[0]
     gap = each(-1ms, 0ms, 1ms)
     give(toe.eve, :normal, facts_in(toe.eve, toe.report_at(verdict.given_at + gap, 4.00)))
     expect shows_note(toe) == (gap <= 0ms)
