@@ -4,9 +4,10 @@ import ./account { engineer }
 import ./dam { set_tolerance }
 import ./drains { add_drain }
 import ./main { play }
-import ./on_screen { table_rows }
+import ./on_screen { question, table_rows }
 import ./reporting { amend, report_on }
 import ./sample_dam { sample_dam }
+import ./sample_drain { creeping_toe, half_covered_toe, january, request_as }
 
 with scenarios, test_tabs
 
@@ -235,6 +236,34 @@ test "an engineer is asked before accepting a reading that's outside its band or
     tab.click("Accept as normal")
     tab.click("Accept anyway")
     expect verdict(tab) == "Accepted as normal"
+  })
+}
+
+test "the question about one reading says that the band won't widen just if it's covered" {
+  play(() => {
+    toe = half_covered_toe()
+    toe.add(9, 20.00, level: 205.00)
+    toe.add(10, 20.00)
+    tab = toe.eve.open_tab("/drains/{toe.id}")
+    tab.click("Accept as normal")
+    expect question(tab)
+      == "It's outside its band, or its water was cloudy. Its baseline covers it, so accepting it won't widen the band at its level."
+    tab.click("Cancel")
+    tab.click("Earlier reading")
+    tab.click("Accept as normal")
+    expect question(tab).ends_with("Later flows like it may then count as normal.")
+  })
+}
+
+test "that answer doesn't stand if the baseline is withdrawn while the question is open" {
+  play(() => {
+    toe = creeping_toe()
+    toe.add(7, 9.00)
+    tab = toe.eve.open_tab("/drains/{toe.id}")
+    tab.click("Accept as normal")
+    request_as(toe.eve, toe.id, :withdraw(january(1)))
+    tab.click("Accept anyway")
+    expect toe.standing(7) == "above 4.50 to 5.94" and toe.on(7).verdict is none
   })
 }
 

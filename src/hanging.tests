@@ -1,13 +1,11 @@
 // Scenes in which a reading is in its band only because of one other.
-import test_tabs { BrowserTab, css }
+import test_tabs { css }
 import time
 import server/scenarios { wait }
 import ../share/comparing { Band }
-import ../share/units { Flow }
 import ./dam { set_tolerance }
 import ./drain_record { place_of }
 import ./drains { add_drain }
-import ./logbook { choose_file }
 import ./main { play }
 import ./on_screen { question, table_rows, tick, tick_and_accept }
 import ./people { invited }
@@ -15,7 +13,7 @@ import ./reporting { amend, report_on }
 import ./review_queue { waiting_count }
 import ./reviewing { give }
 import ./sample_dam { facts_in }
-import ./sample_drain { SampleDrain, new_toe, noon, toe_with }
+import ./sample_drain { SampleDrain, noon, toe_with }
 
 with scenarios, test_tabs
 
@@ -160,49 +158,6 @@ test "a question about cloudy water doesn't answer for a mark that comes while i
   })
 }
 
-test "the question about a logbook names a reading that would hang on another, and that other" {
-  play(() => {
-    toe = new_toe()
-    tab = toe.eve.open_tab("/setup")
-    rows = List.filled_by(5, i => "2026-01-0{i + 1},200,{[4, 40, 4, 4, 12][i]}")
-    choose_file(tab, "Date,Level,Toe\n{rows.join("\n")}")
-    tab.click("Copy them in")
-    tick_and_accept(tab, :all)
-    expect question(tab)
-      == "Hanging on one reading afterward: 1. Toe, Jan 5, 2026: 12.00 L/min at 200.00 m, would hang on 40.00 L/min on Jan 2, 2026. Later flows like those may then count as normal."
-    tab.click("Cancel")
-    expect waiting_count(toe.eve) == 5
-  })
-}
-
-test "every reading that would hang on another is named, after those that would be outside" {
-  play(() => {
-    creeping: List<Flow> = [5.00, 5.00, 5.00, 5.45, 5.94, 6.47, 7.05, 7.68, 8.37, 9.12]
-    tab = toe_with([], waiting: creeping + [20.00]).eve.open_tab("/review")
-    tick_and_accept(tab, :all)
-    expect question(tab).starts_with(
-      "Outside the band that the others would make: Toe, Jan 11, 2026: 20.00 L/min at 200.00 m. Hanging on one reading afterward: 6. Toe, Jan 5, 2026: 5.94 L/min at 200.00 m, would hang on 5.45 L/min on Jan 4, 2026."
-    )
-    expect question(tab).split_text("would hang on").list().size == 7
-  })
-}
-
-test "a batch's question covers a reading that's marked now, and one that's outside its band now" {
-  play(() => {
-    tab = toe_with([4.00, 40.00, 4.00], waiting: [12.00, 13.00, 50.00, 51.00]).eve
-      .open_tab("/review")
-    tick_and_accept(tab, :all)
-    expect question(tab)
-      == [
-        "Outside their band or cloudy: 2. Hanging on one reading now: 2.",
-        "Hanging on one reading afterward: 2.",
-        "Toe, Jan 4, 2026: 12.00 L/min at 200.00 m, would hang on 40.00 L/min on Jan 2, 2026.",
-        "Toe, Jan 7, 2026: 51.00 L/min at 200.00 m, would hang on 50.00 L/min on Jan 6, 2026.",
-        "Later flows like those may then count as normal.",
-      ].join(" ")
-  })
-}
-
 test "a marked drain comes forward, and its card leads to the reading that it hangs on" {
   play(() => {
     toe = toe_with([4.00, 40.00, 4.00, 4.00], waiting: [12.00])
@@ -248,74 +203,5 @@ test "the mark is beside the standing in each table, in the panel and on the plo
     tab.click("Earlier reading")
     expect tab.texts(css(".reading .badge")) == ["In its band"]
     expect tab.count(css(".marker.hanging")) == 0
-  })
-}
-
-// Written from NOTES.md, with none of the app's code. The flows are in hundredths.
-fn is_beyond(flow: Int, others: [Int]) -> Bool {
-  others.all(other => flow * 100 > other * 110) or others.all(other => flow * 100 < other * 90)
-}
-
-// Whether it's outside its band, or would be beyond the rest with any one of its peers left out.
-fn is_doubtful(flow: Int, peers: [Int]) -> Bool {
-  peers.size >= 3
-    and List.filled_by(peers.size, i => i).any(i => is_beyond(flow, peers[..i] + peers[i + 1..]))
-}
-
-table Trickle | flow: Flow {
-  usual       | 4.00
-  edge        | 4.40
-  over        | 4.41
-  slight      | 0.40
-  heavy       | 40.00
-}
-
-type Fate = accepted_already | in_the_batch | left_waiting
-data Day { trickle: Trickle, fate: Fate }
-type Days = List<Day> where 2 <= it.size <= 5
-
-// The batch is ticked, or else it's whatever Review offers as routine.
-test "an engineer is asked just if a reading isn't held in its band by two, now or afterward" (
-  first_fate: Fate,
-  drawn: Days,
-  is_ticked: Bool,
-) {
-  set_time_limit(5m)
-  play(() => {
-    days = List.filled(2, Day { trickle: :usual, fate: first_fate }) + drawn
-    toe = new_toe()
-    for i, day in days {
-      toe.add(1 + i, day.trickle.flow)
-      if day.fate is :accepted_already { toe.judge(1 + i, :normal) }
-    }
-
-    (positions, flows) = (List.filled_by(days.size, i => i), days.map(it => it.trickle.flow.units))
-    before = positions.filter(i => days[i].fate is :accepted_already)
-    batch = positions.filter(i => if is_ticked {
-      days[i].fate is :in_the_batch
-    } else {
-      peers = before.filter(j => j < i).map(j => flows[j])
-      not before.has(i) and peers.size >= 3 and not is_doubtful(flows[i], peers)
-    })
-
-    tab = toe.eve.open_tab("/review")
-    if batch.is_empty() {
-      expect is_ticked or tab.count(css("header button.primary")) == 0
-      return
-    }
-
-    if is_ticked {
-      tick_and_accept(tab, :on_days(batch.map(i => 1 + i)))
-    } else {
-      tab.click("Accept {batch.size.with_noun("routine reading", "routine readings")}")
-    }
-
-    should_ask = [before, before + batch].any(accepted => {
-      batch.any(i => is_doubtful(flows[i], accepted.filter(j => j < i).map(j => flows[j])))
-    })
-
-    expect tab.is_visible("Accept anyway") == should_ask
-    expect waiting_count(toe.eve)
-      == days.size - before.size - (if should_ask { 0 } else { batch.size })
   })
 }

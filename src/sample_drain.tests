@@ -121,3 +121,16 @@ pub fn half_covered_toe() -> SampleDrain {
   toe.add(8, 12.50, level: 205.00)
   toe
 }
+
+// The 4th and the 9th are waiting. The 4th would be the third reading before the 7th that's near
+// enough to the 9th's level.
+pub fn nearly_covered_toe(flow_on_first: Flow = 4.00) -> SampleDrain {
+  toe = new_toe()
+  toe.accept([1], flow_on_first)
+  toe.accept([2], 4.00)
+  toe.accept([3], 4.00, level: 200.80)
+  toe.add(4, 4.00, level: 200.40)
+  toe.accept([7, 8], 6.00)
+  toe.add(9, 6.00)
+  toe
+}

@@ -1,7 +1,7 @@
-// Scenes in which something changes between the press that accepts a batch and its being saved.
+// Scenes in which something changes between an engineer's choosing a batch and its being saved.
 import calls { Seen }
 import tasks
-import test_tabs { BrowserTab, css, in_row }
+import test_tabs { css }
 import server/scenarios { wait }
 import ../share/terms { Verdict }
 import ../share/units { Flow }
@@ -9,12 +9,14 @@ import ./dam { set_tolerance }
 import ./drain_record
 import ./drains { add_drain }
 import ./main { play }
-import ./on_screen { question, tick_and_accept }
+import ./on_screen { question, tick, tick_and_accept }
 import ./people { invited }
 import ./reporting { amend, report_on }
+import ./review_queue { waiting_count, waiting_drains }
 import ./reviewing { give }
-import ./sample_dam { facts_in }
-import ./sample_drain { SampleDrain, new_toe, noon }
+import ./rounds
+import ./sample_dam { SampleDam, facts_in, sample_dam }
+import ./sample_drain { SampleDrain, nearly_covered_toe, new_toe, noon }
 
 with scenarios, test_tabs
 
@@ -104,6 +106,84 @@ test "when a batch races the verdict that would put one of it outside, it's save
 
 fn accepted_at(toe: SampleDrain, day: Int) -> Moment {
   toe.eve.send(Server.drain_record.reviews(toe.round_on(day), toe.id))[0].given_at
+}
+
+test "a reading that's corrected after it was ticked isn't accepted until it's ticked again" {
+  play(() => {
+    dam = sample_dam()
+    tab = dam.eve.open_tab("/review")
+    tick(tab, :showing("Pipe"))
+    _ = amend(dam.ann, dam.latest, it => it.entries[2].flow = 80.00)
+    wait(15s)
+    tab.click("Accept selected")
+    expect tab.has_text(css("body"), "changed since") and waiting_drains(tab).size == 3
+    tick_and_accept(tab, :showing("Pipe"))
+    expect waiting_drains(tab) == ["Toe", "Weir"]
+  })
+}
+
+test "a reading that has left its band isn't accepted on the strength of how it stood before" {
+  play(() => {
+    dam = sample_dam()
+    tab = dam.eve.open_tab("/review")
+    if each(true, false) {
+      tick(tab, :showing("Weir"))
+      narrow_weirs_band(dam)
+      wait(15s)
+      tab.click("Accept selected")
+    } else {
+      tab.set_network(:late_request(20s))
+      tab.click("Accept 1 routine reading")
+      narrow_weirs_band(dam)
+      wait(1m)
+    }
+
+    weir = copy dam.ann.send(Server.rounds.one(dam.latest)).readings[1]
+    expect weir.comparison.standing is :above and weir.verdict is none
+    expect tab.has_text(css("body"), "changed since")
+  })
+}
+
+// Its two highest flows are replaced by 2.00, which leaves the latest reading above the band.
+fn narrow_weirs_band(dam: SampleDam) {
+  for i in [1, 2] {
+    dam.judge(report_on(dam.ann, 5 + i, 200.00, [(dam.weir, 2.00)]), dam.weir, :normal)
+    dam.judge(dam.rounds[i], dam.weir, :faulty)
+  }
+}
+
+test "a batch isn't accepted unasked because it was chosen before the baseline was set" {
+  play(() => {
+    toe = nearly_covered_toe()
+    tab = toe.eve.open_tab("/review")
+    if each(true, false) {
+      tick(tab, :all)
+      toe.set(1, last: 6)
+      wait(15s)
+      tab.click("Accept selected")
+    } else {
+      tab.set_network(:late_request(20s))
+      tab.click("Accept 2 routine readings")
+      toe.set(1, last: 6)
+      wait(1m)
+    }
+
+    expect tab.has_text(css("body"), "changed since") and waiting_count(toe.eve) == 2
+  })
+}
+
+test "a reading that becomes routine while the question is open isn't accepted with the rest" {
+  play(() => {
+    toe = nearly_covered_toe()
+    toe.set(1, last: 6)
+    tab = toe.eve.open_tab("/review")
+    tab.click("Accept 2 routine readings")
+    toe.add(10, 6.00)
+    wait(15s)
+    tab.click("Accept anyway")
+    expect toe.on(10).verdict is none
+    expect tab.has_text(css("body"), "changed since") and waiting_count(toe.eve) == 3
+  })
 }
 
 table Trickle | flow: Flow {
