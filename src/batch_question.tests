@@ -133,6 +133,18 @@ test "two routine readings are asked about if one would make the other marked" {
   })
 }
 
+test "a batch's question leaves out a later reading that's already accepted" {
+  play(() => {
+    toe = new_toe()
+    for day in [11, 12, 13] { toe.add(day, 4.00) }
+    toe.accept([14], 40.00)
+    tab = toe.eve.open_tab("/review")
+    tick_and_accept(tab, :on_days([11, 12, 13]))
+    expect question(tab) == "" and toe.readings().all(it => it.verdict == :normal)
+    expect toe.standing(14) == "above 3.60 to 4.40"
+  })
+}
+
 data PipeDay { is_high_lake: Bool, is_heavy: Bool, is_left_waiting: Bool }
 type PipeDays = List<PipeDay> where it.size <= 6
 

@@ -6,6 +6,7 @@ import ./on_screen { table_rows }
 import ./people { attendant }
 import ./reporting { report_on }
 import ./sample_dam { sample_dam }
+import ./sample_drain { new_toe, toe_with }
 
 with scenarios, test_tabs
 
@@ -49,6 +50,21 @@ test "each flow is compared as it's typed, and again if the level or the time ch
   })
 }
 
+test "a lake level is questioned from 3 m above or below the last round's" {
+  play(() => {
+    tab = toe_with([4.00]).ann.open_tab("/report")
+    for (level, hint) in [
+      ("202.99", "The last round had 200.00 m."),
+      ("203.00", "That's 3.00 m higher than on the last round. Is it right?"),
+      ("197.01", "The last round had 200.00 m."),
+      ("197.00", "That's 3.00 m lower than on the last round. Is it right?"),
+    ] {
+      tab.type("Lake level (m)", level)
+      expect tab.texts(css(".conditions small")) == [hint]
+    }
+  })
+}
+
 test "a lake level that was set aside as faulty isn't the one that the next is checked against" {
   play(() => {
     dam = sample_dam()
@@ -89,6 +105,20 @@ test "a flow is worked out from a bucket, whose size is kept for the next drain"
     tab.click("Report round")
     expect table_rows(tab).map(row => row.cut_text(" to ").0)
       == ["Toe | 6.67 | 3.60", "Weir | 2.50 | 1.80"]
+  })
+}
+
+test "a bucket's flow is rounded half up, and Enter uses it without reporting the round" {
+  play(() => {
+    toe = new_toe()
+    tab = toe.ann.open_tab("/report")
+    tab.type("Lake level (m)", "200")
+    tab.click("Time a bucket at Toe")
+    tab.type("Litres collected", "1")
+    tab.type("Seconds taken", "32")
+    expect tab.is_visible("Use 1.88 L/min")
+    tab.press_in("Seconds taken", "enter")
+    expect tab.value("Flow of Toe") == "1.88" and toe.readings().is_empty()
   })
 }
 

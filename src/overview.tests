@@ -6,7 +6,9 @@ import ./drains { add_drain, retire }
 import ./main { play }
 import ./people { attendant }
 import ./reporting { amend, february, report_on, sheet_for }
+import ./reviewing { give }
 import ./sample_dam { sample_dam }
+import ./sample_drain { new_toe, noon }
 
 with scenarios, test_tabs
 
@@ -62,6 +64,23 @@ test "a reading that has been accepted isn't drawn inside a band that it widened
     tab = dam.eve.open_tab("/")
     expect tab.attribute(css(".drain-card.above .band"), "d")
       == "M5.36,54.17 9.02,54.17 9.02,70.00 5.36,70.00Z"
+  })
+}
+
+test "a card's plot has the last 40 accepted readings, and the drain's own has them all" {
+  set_time_limit(2m)
+  play(() => {
+    toe = new_toe()
+    for i in 0..45 { _ = toe.report_at(noon(1) + 24h * i, 4.00) }
+    give(toe.eve, :normal, toe.readings().map(it => copy it.facts))
+    tab = toe.ann.open_tab("/")
+    expect tab.count(css(".thumbnail .speck")) == 40 and tab.count(css(".thumbnail .marker")) == 1
+    tab.click("Toe")
+    expect tab.count(css(".level-plot .dot")) == 45
+    expect tab.has_text(
+      css(".explanation"),
+      "the band of 3.60 to 4.40, which comes from 44 earlier accepted readings",
+    )
   })
 }
 

@@ -2,10 +2,12 @@
 // batch_changes.tests have the scenes about what it asks and refuses.
 import test_tabs { BrowserTab, css }
 import server/scenarios { TestClient, wait }
+import ../share/units { Flow }
 import ./main { play }
 import ./on_screen { table_rows }
 import ./reporting { Entry, Sheet, amend, february, report_on }
 import ./sample_dam { sample_dam }
+import ./sample_drain { toe_and_weir }
 
 with scenarios, test_tabs
 
@@ -25,6 +27,23 @@ test "the readings that are waiting are counted, and listed with the worst first
     ]
     tab.click("Pipe")
     expect tab.address() == "/drains/{dam.pipe}?round={dam.latest}"
+  })
+}
+
+fn waiting_flows(tab: BrowserTab) -> List<Text> {
+  table_rows(tab).map(row => Text(row.split_text(" | ").list()[5]))
+}
+
+test "the heading of the flows orders them as numbers, and then the other way" {
+  play(() => {
+    (toe, weir) = toe_and_weir()
+    for (day, flow) in [(1, Flow(9.00)), (2, 40.00), (3, 4.00)] { toe.add(day, flow) }
+    weir.add(4, 10.00)
+    tab = toe.eve.open_tab("/review")
+    tab.click("Flow (L/min)")
+    expect waiting_flows(tab) == ["4.00", "9.00", "10.00", "40.00"]
+    tab.click("Flow (L/min)")
+    expect waiting_flows(tab) == ["40.00", "10.00", "9.00", "4.00"]
   })
 }
 

@@ -6,7 +6,7 @@ import ../share/units { Flow }
 import ./main { play }
 import ./on_screen { table_rows }
 import ./reporting { amend }
-import ./sample_drain { new_toe, noon }
+import ./sample_drain { new_toe, noon, toe_with }
 import ./sample_logbook { logbook_note }
 
 with scenarios, test_tabs
@@ -52,6 +52,18 @@ test "a row is found by its mark" {
     tab = toe.eve.open_tab("/review")
     expect days_found(tab, "In its band") == [4, 5]
     expect days_found(tab, "Hangs") == [4]
+  })
+}
+
+test "a row that's both marked and cloudy shows each badge, and is found by either" {
+  play(() => {
+    toe = toe_with([4.00, 4.00, 40.00], waiting: [12.00, 4.00])
+    _ = amend(toe.ann, toe.round_on(4), it => it.entries[0].is_cloudy = true)
+    tab = toe.eve.open_tab("/review")
+    for search in ["Hangs", "Cloudy"] {
+      expect days_found(tab, search) == [4]
+      expect tab.texts(css("tbody .badge")) == ["In its band", "Hangs on one reading", "Cloudy"]
+    }
   })
 }
 

@@ -1,11 +1,11 @@
 // Scenes in which an engineer has a drain watched, and leaves a note for the attendants.
 import test_tabs { css }
-import server/scenarios { checkpoint, move_clock }
+import server/scenarios { checkpoint, move_clock, wait }
 import ./drain_record
 import ./main { play }
 import ./reviewing { give }
 import ./sample_dam { facts_in }
-import ./sample_drain { SampleDrain, new_toe, noon }
+import ./sample_drain { SampleDrain, new_toe, noon, toe_with }
 
 with scenarios, test_tabs
 
@@ -66,12 +66,14 @@ test "another verdict on the watched reading ends the watch at once" {
   })
 }
 
+fn server_time() -> Moment { Moment.epoch() + Duration.from_ms(checkpoint().at) }
+
 // A round may be dated up to ten minutes ahead, for a phone whose clock is fast.
 test "a reading ends a watch only if it's dated after the verdict, and accepted after it" {
   play(() => {
     toe = new_toe()
     toe.add(4, 9.00)
-    ahead = toe.report_at(Moment.epoch() + Duration.from_ms(checkpoint().at) + 5m, 4.00)
+    ahead = toe.report_at(server_time() + 5m, 4.00)
     give(toe.eve, :normal, facts_in(toe.eve, ahead))
     give(toe.eve, :concern, [toe.on(4).facts], "Check the sump")
     expect shows_note(toe)
@@ -80,5 +82,29 @@ test "a reading ends a watch only if it's dated after the verdict, and accepted 
     gap = each(-1ms, 0ms, 1ms)
     give(toe.eve, :normal, facts_in(toe.eve, toe.report_at(verdict.given_at + gap, 4.00)))
     expect shows_note(toe) == (gap <= 0ms)
+  })
+}
+
+test "a watch goes by a round's own time, even if a fast clock dated it after the verdict" {
+  play(() => {
+    toe = new_toe()
+    toe.add(4, 9.00)
+    ahead = toe.report_at(server_time() + 5m, 4.00)
+    give(toe.eve, :concern, [toe.on(4).facts], "Check the sump")
+    expect shows_note(toe)
+    wait(1s)
+    give(toe.eve, :normal, facts_in(toe.eve, ahead))
+    expect not shows_note(toe)
+  })
+}
+
+test "a watch whose note is blank is on the card, and says nothing on the form" {
+  play(() => {
+    toe = toe_with([4.00, 4.00, 4.00], waiting: [4.00])
+    give(toe.eve, :concern, [toe.on(4).facts], "   ")
+    tab = toe.ann.open_tab("/")
+    expect tab.texts(css(".concern-note")) == ["The engineer is watching this drain."]
+    tab.click("Report")
+    expect tab.is_visible("Flow of Toe") and not tab.has_text(css("form"), "From the engineer")
   })
 }
