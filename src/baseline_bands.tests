@@ -16,7 +16,7 @@ with scenarios, test_tabs
 test "accepted readings don't widen the band of a baseline that has ended, so creep is caught" {
   play(() => {
     toe = creeping_toe()
-    expect toe.standing(6) == "above 4.50 to 5.50" and toe.on(6).comparison.peer_count == 3
+    expect toe.standing(6) == "above 4.50 to 5.50" and toe.on(6).peer_count == 3
     expect toe.ann.open_tab("/").is_visible("Normal at this level is 4.50 to 5.50.")
     expect toe.ann.send(Server.rounds.list(data_table.Query {})).rows.map(it => it.outside_count)
       == [1, 0, 0, 0, 0, 0]

@@ -139,7 +139,7 @@ test "a reading that has left its band isn't accepted on the strength of how it 
     }
 
     weir = copy dam.ann.send(Server.rounds.one(dam.latest)).readings[1]
-    expect weir.comparison.standing is :above and weir.verdict is none
+    expect weir.facts.standing is :above and weir.verdict is none
     expect tab.has_text(css("body"), "changed since")
   })
 }
@@ -251,7 +251,7 @@ test "whatever changes meanwhile, a batch leaves none outside or marked that was
     for day in days {
       (reading, name) = (toe.on(day), "Toe, Jan {day}, 2026:")
       expect reading.verdict == :normal
-      if reading.comparison.standing.is_outside() { expect outliers.contains(name) }
+      if reading.facts.standing.is_outside() { expect outliers.contains(name) }
       if reading.facts.is_hanging { expect (hanging else "").contains(name) }
     }
   })

@@ -173,8 +173,7 @@ test "an engineer is asked just if something that they accept ends up outside it
     accepted =
       dam.ann.send(Server.drain_record.one(dam.pipe)).readings.filter(it => it.verdict == :normal)
     expect accepted.size == 1 + all_picks.count(it => not it.is_left_waiting)
-    expect was_asked
-      == accepted.any(it => it.comparison.standing.is_outside() or it.facts.is_hanging)
+    expect was_asked == accepted.any(it => it.facts.standing.is_outside() or it.facts.is_hanging)
   })
 }
 
@@ -252,7 +251,7 @@ type ToeDays = List<ToeDay> where it.size <= 3
 
 fn is_outside_or_marked(toe: SampleDrain, day: Int) -> Bool {
   reading = toe.on(day)
-  reading.comparison.standing.is_outside() or reading.facts.is_hanging
+  reading.facts.standing.is_outside() or reading.facts.is_hanging
 }
 
 // The baseline is from the 1st to the 9th. It starts with two accepted readings, and two follow it.

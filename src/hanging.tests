@@ -44,7 +44,7 @@ test "a flow hangs on the highest reading from just past the rest's margin, as t
   play(() => {
     toe = toe_with([4.00, 40.00, 4.00], waiting: [4.40, 4.41, 44.00, 44.01])
     expect toe.supports() == ["none", "day 2: 40.00", "day 2: 40.00", "none"]
-    expect toe.on(7).comparison.standing is :above
+    expect toe.on(7).facts.standing is :above
     tab = toe.eve.open_tab("/review")
     expect tab.is_visible("Accept 1 routine reading")
     set_tolerance(toe.eve, 0.50, 20)
@@ -55,7 +55,7 @@ test "a flow hangs on the highest reading from just past the rest's margin, as t
 test "a flow hangs on the lowest reading in the same way" {
   play(() => {
     toe = toe_with([4.00, 0.40, 4.00], waiting: [3.60, 3.59])
-    expect toe.on(5).comparison.band == Band { low: 0.36, high: 4.40 }
+    expect toe.on(5).band == Band { low: 0.36, high: 4.40 }
     expect toe.supports() == ["none", "day 2: 0.40"]
   })
 }
@@ -88,7 +88,7 @@ test "a flow that rises 9% a round is routine once, and then hangs on the one be
     tab.click("Accept 1 routine reading")
     toe.add(5, 5.94)
     wait(15s)
-    expect toe.on(5).comparison.band == Band { low: 4.50, high: 5.99 }
+    expect toe.on(5).band == Band { low: 4.50, high: 5.99 }
     expect toe.supports() == ["day 4: 5.45"]
     expect tab.is_visible("5.94") and not tab.is_visible("Accept 1 routine reading")
   })
@@ -136,7 +136,7 @@ test "a reading that another engineer's verdict has marked isn't accepted as it 
     }
 
     expect tab.has_text(css("body"), "changed since")
-    expect toe.on(5).comparison.band == Band { low: 3.60, high: 13.20 }
+    expect toe.on(5).band == Band { low: 3.60, high: 13.20 }
     expect toe.supports() == ["day 4: 12.00"]
   })
 }

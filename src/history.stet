@@ -4,7 +4,7 @@ import fields
 import ../share/baseline
 import ../share/baseline { Baseline, Stretch }
 import ../share/comparing
-import ../share/comparing { Comparison, Sample, Standing }
+import ../share/comparing { Band, Comparison, Sample, Standing }
 import ../share/outline
 import ../share/outline { Step }
 import ../share/terms { Verdict }
@@ -15,18 +15,19 @@ import ./state { Reading, ReadingKey, Review, Round, State }
 
 part proofs/history
 
-// A reading, with what the engineer and the comparison make of it. If its flow is outside its band
-// but was normal at another lake level, `ordinary_at` is that level. `under` is its baseline.
+// A reading as it stands now. `facts` has its standing and its mark, and the fields from `band` on
+// explain those.
 pub data Assessed {
   facts: Facts,
   drain_name: Text,
   author: Text,
   verdict: Verdict?,
-  comparison: Comparison,
-  ordinary_at: Level?,
+  band: Band?,
+  peer_count: Int,
+  ordinary_at: Level?,  // If it only looks ordinary, flows like it were normal at this level.
   hangs_on: Support?,
   under: Baseline?,
-}
+} where facts.is_hanging == (hangs_on is not none)
 
 pub Assessed is fields.Fields
 
@@ -38,18 +39,19 @@ pub data Support { round_id: Text, taken_at: Moment, flow: Flow }
 pub spec fn Assessed.is_right(self, db: State) -> Bool {
   key = @key()
   (reading, history) = (sample_at(db, key), samples_of(db, key.1))
+  comparison = Comparison { standing: @facts.standing, band: @band, peer_count: @peer_count }
   are_current(@facts, db)
     and @verdict == db.readings.row(key)?.verdict()
-    and @comparison.follows_from(reading.flow, peers_of(db, key), db.tolerance.margin)
+    and comparison.follows_from(reading.flow, peers_of(db, key), db.tolerance.margin)
     and comparing.is_where_ordinary(
       @ordinary_at,
       reading,
-      @comparison.standing,
+      @facts.standing,
       days_at(db, key),
       history,
     )
     and @facts.is_hanging == (@hangs_on is not none)
-    and is_support_of(@hangs_on, db, key, @comparison.standing)
+    and is_support_of(@hangs_on, db, key, @facts.standing)
     and @under == baseline_at(db, key.1, reading.taken_at)
 }
 
@@ -257,7 +259,8 @@ pub fn History.assess(self, key: ReadingKey) -> Assessed {
     drain_name: @db.drains.get(key.1)?.name else panic("a reading's drain exists"),
     author: account.name_of(@db, round.author_id),
     verdict: reading.verdict(),
-    comparison,
+    band: comparison.band,
+    peer_count: comparison.peer_count,
     ordinary_at,
     hangs_on,
     under,

@@ -87,7 +87,7 @@ fn urgency(card: Card) -> Int {
   claim (result <= 2) == needs_a_look(card)
 
   latest = card.latest else return 5
-  match latest.comparison.standing {
+  match latest.facts.standing {
     :above => 0
     :below => 1
     _ if latest.facts.is_hanging or latest.facts.is_cloudy or card.concern is not none => 2
@@ -96,7 +96,7 @@ fn urgency(card: Card) -> Int {
   }
 }
 
-spec fn is_outside(card: Card) -> Bool { card.latest?.comparison.standing is some(:above | :below) }
+spec fn is_outside(card: Card) -> Bool { card.latest?.facts.standing is some(:above | :below) }
 
 spec fn needs_a_look(card: Card) -> Bool {
   latest = card.latest else return false

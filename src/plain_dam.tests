@@ -563,8 +563,8 @@ fn Trial.expect_agreement(self) {
         copy it.facts.round_id,
         it.facts.flow.units,
         it.verdict,
-        it.comparison.peer_count,
-        it.comparison.standing,
+        it.peer_count,
+        it.facts.standing,
         it.hangs_on?.flow.units,
         it.facts.coverage,
       )

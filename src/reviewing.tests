@@ -8,7 +8,7 @@ import ./main { play }
 import ./people { attendant, invited }
 import ./reporting { Entry, amend, february, report_on, sheet_for }
 import ./sample_dam { facts_in }
-import ./rounds
+import ./rounds { comparison_in }
 import ./drain_record
 
 with scenarios
@@ -163,7 +163,7 @@ test "a measurement that's set aside and reported again can't make a band by its
     expect give(eve, verdict, [copies[1]]) fails e and e.message == repeated
 
     next_day = report_on(ann, 4, 200.00, [(toe.drain_id, 4.00)])
-    expect eve.send(Server.rounds.one(next_day)).readings[0].comparison
+    expect comparison_in(eve, next_day)
       == Comparison { standing: :no_comparison, band: none, peer_count: 1 }
   })
 }

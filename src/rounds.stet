@@ -70,9 +70,7 @@ fn summary_of(db: State, id: Str, histories: Histories) -> Summary {
     weather: round.weather,
     author: account.name_of(db, round.author_id),
     reading_count: readings.size,
-    outside_count: readings.count(
-      it => it.comparison.standing.is_outside() and it.verdict != :faulty
-    ),
+    outside_count: readings.count(it => it.facts.standing.is_outside() and it.verdict != :faulty),
     waiting_count: readings.count(it => it.verdict is none),
   }
 }

@@ -11,8 +11,13 @@ import ./sample_dam { sample_dam }
 with scenarios
 
 // How the round's first reading compares.
-fn comparison_in(user: TestClient, round_id: Str) -> Comparison {
-  copy user.send(Server.rounds.one(round_id)).readings[0].comparison
+pub fn comparison_in(user: TestClient, round_id: Str) -> Comparison {
+  reading = user.send(Server.rounds.one(round_id)).readings[0]
+  Comparison {
+    standing: reading.facts.standing,
+    band: reading.band,
+    peer_count: reading.peer_count,
+  }
 }
 
 test "a round shows each reading beside its own drain's band" with test_tabs {

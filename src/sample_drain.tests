@@ -75,9 +75,9 @@ pub fn SampleDrain.days_read(self) -> List<Int> {
 }
 
 pub fn SampleDrain.standing(self, day: Int) -> Text {
-  comparison = @on(day).comparison
-  band = comparison.band else return "no comparison"
-  "{comparison.standing.name} {band.low} to {band.high}"
+  reading = @on(day)
+  band = reading.band else return "no comparison"
+  "{reading.facts.standing.name} {band.low} to {band.high}"
 }
 
 pub fn setting(

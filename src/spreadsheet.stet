@@ -31,17 +31,17 @@ fn sheet_of(db: State) -> csv.Writer {
 }
 
 fn cells_of(reading: Assessed) -> List<Text> {
-  Assessed { facts, comparison, .. } = reading
+  Assessed { facts, band, peer_count, .. } = reading
   [
     reading.drain_name,
     "{facts.taken_at}".first_bytes(16).replace("T", " "),  // Spreadsheets read "2026-03-09 08:30".
     reading.author,
     facts.level.text(),
     facts.flow.text(),
-    comparison.band?.low.text() else "",
-    comparison.band?.high.text() else "",
-    "{comparison.peer_count}",
-    comparison.standing.name.replace("_", " "),
+    band?.low.text() else "",
+    band?.high.text() else "",
+    "{peer_count}",
+    facts.standing.name.replace("_", " "),
     if facts.is_cloudy { "yes" } else { "no" },
     reading.verdict?.label else "Waiting for review",
     facts.note,

@@ -3,27 +3,38 @@
 // one that the batch brings under its baseline's cover, since that narrows its band.
 import ../../share/baseline
 import ../../share/comparing
-import ../../share/comparing { Band, Sample, Tolerance }
+import ../../share/comparing { Band, Sample, Standing, Tolerance }
 import ../../src/drain_record
 import ../../src/history { Assessed, Support }
+import ../../src/reviewing { Outlook }
 import ./level_plot { sample_of }
 
-// Returns the batch's readings with the `comparison` and `hangs_on` that they'd have if all were
-// accepted. It leaves out those whose band can only widen, if they're in it and aren't marked,
-// since they stay so.
-pub fn as_if_accepted(batch: [Assessed]) -> List<Assessed> {
+// `now` is a reading as it stands. The rest is how it would stand with its whole batch accepted.
+pub data Forecast { now: Assessed, standing: Standing, band: Band?, hangs_on: Support? }
+
+// What the server checks when the batch is saved.
+pub fn Forecast.outlook(self) -> Outlook {
+  Outlook {
+    round_id: @now.facts.round_id,
+    drain_id: @now.facts.drain_id,
+    standing: @standing,
+    is_hanging: @hangs_on is not none,
+  }
+}
+
+// It leaves out the readings whose band can only widen, if they're in it and aren't marked, since
+// they stay so.
+pub fn as_if_accepted(batch: [Assessed]) -> List<Forecast> {
   unsettled = batch.filter(
-    it => it.comparison.standing is not :within
-      or it.facts.is_hanging
-      or it.facts.coverage is :uncovered
+    it => it.facts.standing is not :within or it.facts.is_hanging or it.facts.coverage is :uncovered
   )
-  var found = List<Assessed>()
+  var found = List<Forecast>()
   for drain_id in Set.of(unsettled.map(it => copy it.facts.drain_id)) {
     readings = unsettled.filter(it => it.facts.drain_id == drain_id)
     round_ids =
       Set.of(batch.filter(it => it.facts.drain_id == drain_id).map(it => copy it.facts.round_id))
     if round_ids.size == 1 {
-      found.extend(readings)
+      found.extend(readings.map(unchanged))
       continue
     }
 
@@ -46,23 +57,34 @@ pub fn as_if_accepted(batch: [Assessed]) -> List<Assessed> {
           Support { round_id: other.round_id, taken_at: other.taken_at, flow: other.flow }
         })
 
-      found.push(Assessed { ..reading, comparison, hangs_on })
+      found.push(Forecast {
+        now: reading,
+        standing: comparison.standing,
+        band: comparison.band,
+        hangs_on,
+      })
     }
   }
 
   found
 }
 
-// Of those, the ones that aren't outside their band now but would be, with the furthest out first.
-pub fn hidden_outliers(afterward: [Assessed]) -> List<Assessed> {
-  afterward
-    .filter(it => not it.facts.standing.is_outside() and it.comparison.standing.is_outside())
+// A reading isn't compared with itself, or with another drain's.
+fn unchanged(now: Assessed) -> Forecast {
+  Forecast { now, standing: now.facts.standing, band: now.band, hangs_on: now.hangs_on }
+}
+
+// The readings that aren't outside their band now but would be, with the furthest out first.
+pub fn hidden_outliers(forecasts: [Forecast]) -> List<Assessed> {
+  forecasts
+    .filter(it => not it.now.facts.standing.is_outside() and it.standing.is_outside())
     .sorted_by(it => -percent_outside(it))
+    .map(it => copy it.now)
 }
 
 // As a share of the band's top, so that large and small drains can be ranked together.
-fn percent_outside(reading: Assessed) -> Int {
-  Band { low, high } = reading.comparison.band else panic("it's outside a band")
-  flow = reading.facts.flow
+fn percent_outside(forecast: Forecast) -> Int {
+  Band { low, high } = forecast.band else panic("it would be outside a band")
+  flow = forecast.now.facts.flow
   max(flow - high, low - flow).units * 100 / max(high.units, 1)
 }

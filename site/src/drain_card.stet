@@ -13,7 +13,7 @@ import ./wording {
 }
 
 pub view DrainCard(card: Card) {
-  standing = card.latest?.comparison.standing else :no_comparison
+  standing = card.latest?.facts.standing else :no_comparison
 
   <li class="card drain-card {standing.name}" class.outside={standing.is_outside()}>
     <h2><a href="/drains/{card.drain.id}">{card.drain.details.name}</a></h2>
@@ -54,12 +54,9 @@ pub fn has_left_out(card: Card) -> Bool {
 }
 
 fn basis(reading: Assessed) -> Text {
-  comparison = reading.comparison
-  if comparison.band is not none {
-    return "Normal at this level is {band_ends(comparison.band)}."
-  }
+  if reading.band is not none { return "Normal at this level is {band_ends(reading.band)}." }
 
-  "It has {comparison.peer_count} of the {comparing.fewest_peers} accepted readings needed near this level."
+  "It has {reading.peer_count} of the {comparing.fewest_peers} accepted readings needed near this level."
 }
 
 // The drain's plot in small, with the range of each axis in place of its scale.

@@ -97,7 +97,7 @@ pub view Chosen(reading: Assessed, levels: Axis, flows: Axis) {
   if reading.ordinary_at is some(level) {
     other_x = levels.across(level.units)
     <line
-      class="ordinary {reading.comparison.standing.name}"
+      class="ordinary {reading.facts.standing.name}"
       x1="{x}%"
       x2="{other_x}%"
       y1="{y}%"

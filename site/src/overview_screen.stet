@@ -51,7 +51,7 @@ view OverviewScreen() at "/" in Shell {
 view Tally(latest: [Assessed]) {
   <dl class="stats tally">
     for standing in Standing.all {
-      count = latest.count(it => it.comparison.standing == standing)
+      count = latest.count(it => it.facts.standing == standing)
       <div class={standing.name} class.counted={count > 0}>
         <dt>{standing_label(standing)}</dt>
         <dd>{count.with_noun("drain", "drains")}</dd>

@@ -39,7 +39,7 @@ pub view Shape(corners: Str, ...path) {
 
 // The reading that a plot is about.
 pub view Marker(x: F64, y: F64, reading: Assessed) {
-  <g class="marker {reading.comparison.standing.name}" class.hanging={reading.facts.is_hanging}>
+  <g class="marker {reading.facts.standing.name}" class.hanging={reading.facts.is_hanging}>
     <circle class="halo" cx="{x}%" cy="{y}%" r="12"/>
     <circle class="core" cx="{x}%" cy="{y}%" r="6"/>
   </g>

@@ -54,7 +54,7 @@ pub view ReadingPanel(
     <BaselineRemark reading={reading}/>
     <SupportRemark reading={reading}/>
     if ordinary_remark(reading) is some(remark) {
-      <p class="remark {reading.comparison.standing.name}">{remark}</p>
+      <p class="remark {reading.facts.standing.name}">{remark}</p>
     }
     if not @facts.note.is_blank() { <blockquote>{@facts.note}</blockquote> }
     if not @facts.round_note.is_blank() {
@@ -86,14 +86,14 @@ view StepButton(to: Assessed?, on.choose: Text, children: view(), ...button) {
 }
 
 fn explanation(reading: Assessed, tolerance: Tolerance) -> Text {
-  (facts, comparison) = (reading.facts, reading.comparison)
+  facts = reading.facts
   levels =
     "between {metres(facts.level - tolerance.reach)} and {metres(facts.level + tolerance.reach)}"
-  peers = comparison.peer_count.with_noun("earlier accepted reading", "earlier accepted readings")
-  band = comparison.band
+  peers = reading.peer_count.with_noun("earlier accepted reading", "earlier accepted readings")
+  band = reading.band
     else return "It has {peers} with the lake {levels}, and a comparison takes {fewest_peers}."
 
-  place = match comparison.standing {
+  place = match facts.standing {
     :above => "{litres(facts.flow - band.high)} above"
     :below => "{litres(band.low - facts.flow)} below"
     :within | :no_comparison => "within"

@@ -17,9 +17,9 @@ pub const when_columns: List<Column> = [
 
 pub const comparison_columns: List<Column> = [
   data_table.column("facts.flow", "Flow (L/min)", width: 128),
-  data_table.column("band", "Band", width: 130, numeric: true, has_data: false),
+  data_table.column("band_ends", "Band", width: 130, numeric: true, has_data: false),
   data_table.column(
-    "comparison.standing",
+    "facts.standing",
     "Standing",
     options: Standing.all.map(it => FilterOption { value: it.name, label: standing_label(it) }),
     width: 210,
@@ -51,8 +51,8 @@ view Value(reading: Assessed, field: Str) {
     "author" => "{reading.author}"
     "facts.level" => "{locale.number(facts.level, decimals: 2)}"
     "facts.flow" => "{figure(facts.flow)}"
-    "band" => "{band_ends(reading.comparison.band)}"
-    "comparison.standing" => <Flags reading={reading}/>
+    "band_ends" => "{band_ends(reading.band)}"
+    "facts.standing" => <Flags reading={reading}/>
     "verdict" => <VerdictStatus verdict={reading.verdict}/>
     else => "{facts.note}"
   }

@@ -14,7 +14,7 @@ import ./layout { Shell }
 import ./reading_table {
   ReadingCell, comparison_columns, drain_column, note_column, reading_id, when_columns,
 }
-import ./verdicts { confirm_acceptance }
+import ./verdicts { confirm_batch }
 import ./wording { cloudy_label, hanging_label, logbook_note }
 
 // The table searches only a row's fields, so these have the words that are drawn beside its
@@ -37,7 +37,7 @@ const columns = ([drain_column] + when_columns + comparison_columns + [note_colu
     ..it,
     field: "reading.{it.field}",
     also_shows: match it.field {
-      "comparison.standing" => ["badges"]
+      "facts.standing" => ["badges"]
       "facts.note" => ["remarks"]
       else => []
     },
@@ -50,7 +50,7 @@ view ReviewScreen() at "/review" in Shell {
     @queue.readings.map(row_for),
     row => reading_id(row.reading),
     columns,
-    default_sort: "reading.comparison.standing",
+    default_sort: "reading.facts.standing",
     is_paged: false,
     selectable: true,
   )
@@ -59,7 +59,7 @@ view ReviewScreen() at "/review" in Shell {
   // refused because one has changed.
   fn accept_selected() {
     selected = @table.rows_when_selected().map(row => copy row.reading)
-    told = await confirm_acceptance(selected) else return
+    told = await confirm_batch(selected) else return
 
     // allow(unchecked-edit): a refresh doesn't change what the selection holds.
     await accept(Seen.of(selected.map(it => copy it.facts)), told) catch refusal {
@@ -103,7 +103,7 @@ view ReviewScreen() at "/review" in Shell {
 }
 
 fn is_routine(reading: Assessed) -> Bool {
-  reading.comparison.standing is :within
+  reading.facts.standing is :within
     and not reading.facts.is_hanging
     and not reading.facts.is_cloudy
     and reading.facts.note.is_blank()
@@ -128,7 +128,7 @@ view AcceptRoutine(readings: [Assessed]) {
   // More may become routine during the wait, and those wouldn't have been checked.
   fn accept_routine() {
     (checked, seen) = (copy @routine, copy @decision.seen)
-    told = await confirm_acceptance(checked) else return
+    told = await confirm_batch(checked) else return
     await accept(seen, told)
   }
 

@@ -14,8 +14,7 @@ pub view TimePlots(readings: [Assessed], chosen: Assessed, baselines: [Baseline]
   live shown = plotted(readings, chosen)
   live times = time_axis(@shown, baselines)
   live dates = date_axis.ticks(@times)
-  live flows =
-    axis.from_zero(@shown.flat_map(it => [it.facts.flow, it.comparison.band?.high else 0]))
+  live flows = axis.from_zero(@shown.flat_map(it => [it.facts.flow, it.band?.high else 0]))
   live levels = axis.around(@shown.map(it => it.facts.level), 0.50)
   live chosen_x = @times.across(chosen.facts.taken_at.ms())
 
@@ -34,7 +33,7 @@ pub view TimePlots(readings: [Assessed], chosen: Assessed, baselines: [Baseline]
       (x, y) = (@times.across(reading.facts.taken_at.ms()), @flows.down(reading.facts.flow.units))
       if reading.facts.is_hanging { <circle class="ring" cx="{x}%" cy="{y}%" r="6"/> }
       <circle
-        class="dot by-standing {reading.comparison.standing.name}"
+        class="dot by-standing {reading.facts.standing.name}"
         cx="{x}%"
         cy="{y}%"
         r="3"
@@ -100,7 +99,7 @@ fn tip(reading: Assessed) -> Text {
 fn band_bars(readings: [Assessed], times: Axis, flows: Axis) -> Text {
   readings
     .filter_map(reading => {
-      (band, x) = (try reading.comparison.band, times.across(reading.facts.taken_at.ms()))
+      (band, x) = (try reading.band, times.across(reading.facts.taken_at.ms()))
       "M{axis.point(x, flows.down(band.low.units))} {axis.point(x, flows.down(band.high.units))}"
     })
     .join("")

@@ -8,7 +8,7 @@ import ../../share/terms { Verdict }
 import ../../src/drain_record
 import ../../src/history { Assessed }
 import ../../src/reviewing { Note, Outlook }
-import ./batch
+import ./batch { Forecast }
 import ./level_plot { describe }
 import ./wording { VerdictStatus, describe_support, is_outside_or_cloudy, is_worrying }
 
@@ -33,7 +33,7 @@ pub view VerdictForm(reading: Assessed, on.set_aside: Text) {
   var draft = Draft<Note>.blank()
 
   fn give(verdict: Verdict, note: Note) -> Bool {
-    if verdict is :normal and await confirm_acceptance([reading]) is none { return false }
+    if verdict is :normal and not await confirm_one(reading) { return false }
     round_id = copy reading.facts.round_id
     await Server.reviewing.decide(@decision.seen, verdict, note)
     if verdict is :faulty { await on.set_aside(round_id) }
@@ -69,33 +69,37 @@ pub view VerdictForm(reading: Assessed, on.set_aside: Text) {
 }
 
 // Accepting a worrying reading would hide the next one like it, so the engineer is asked first.
-// Returns what the question was worded from, for the server to check, or none if they say no.
-pub fn confirm_acceptance(readings: [Assessed]) -> List<Outlook>? {
-  afterward = await batch.as_if_accepted(readings)
-  told = afterward.map(it => Outlook {
-    round_id: it.facts.round_id,
-    drain_id: it.facts.drain_id,
-    standing: it.comparison.standing,
-    is_hanging: it.hangs_on is not none,
-  })
+// A reading isn't compared with itself, so accepting just one leaves it standing as it was seen,
+// and the server needs no outlook for it.
+fn confirm_one(reading: Assessed) -> Bool {
+  if not is_worrying(reading) { return true }
+  await ask(1, "{worry_about(reading)} {effect_of_accepting(reading)}")
+}
 
+// Returns what the question was worded from, for the server to check, or none if they say no.
+pub fn confirm_batch(readings: [Assessed]) -> List<Outlook>? {
+  if readings is [only] {
+    return if await confirm_one(only) { [] } else { none }
+  }
+
+  forecasts = await batch.as_if_accepted(readings)
+  told = forecasts.map(it => it.outlook())
   warnings = [
     count_worries(readings),
-    list_outliers(batch.hidden_outliers(afterward)),
-    list_hanging(afterward),
+    list_outliers(batch.hidden_outliers(forecasts)),
+    list_hanging(forecasts),
   ].join("")
   if warnings.is_empty() { return told }
-  is_confirmed = await dialog.confirm(
-    "Accept {readings.size.with_noun("reading", "readings")} as normal?",
-    detail: if readings is [only] {
-      "{worry_about(only)} {effect_of_accepting(only)}"
-    } else {
-      "{warnings.trim_start()}Later flows like those may then count as normal."
-    },
+  detail = "{warnings.trim_start()}Later flows like those may then count as normal."
+  if await ask(readings.size, detail) { told } else { none }
+}
+
+fn ask(count: Int, detail: Str) -> Bool {
+  await dialog.confirm(
+    "Accept {count.with_noun("reading", "readings")} as normal?",
+    detail: detail,
     accept: "Accept anyway",
   )
-
-  if is_confirmed { told } else { none }
 }
 
 fn worry_about(reading: Assessed) -> Text {
@@ -133,9 +137,10 @@ fn list_outliers(outliers: [Assessed]) -> Text {
 }
 
 // Each gets a paragraph of its own. They're counted too, since a long list has to be scrolled.
-fn list_hanging(afterward: [Assessed]) -> Text {
-  lines = afterward.sorted_by(it => (it.drain_name[..], it.facts.taken_at)).filter_map(it => {
-    "{it.drain_name}, {describe(it)}, would hang on {describe_support(try it.hangs_on)}.\n\n"
+fn list_hanging(forecasts: [Forecast]) -> Text {
+  in_order = forecasts.sorted_by(it => (it.now.drain_name[..], it.now.facts.taken_at))
+  lines = in_order.filter_map(it => {
+    "{it.now.drain_name}, {describe(it.now)}, would hang on {describe_support(try it.hangs_on)}.\n\n"
   })
 
   if lines.is_empty() { return "" }

@@ -46,7 +46,7 @@ pub fn is_worrying(reading: Assessed) -> Bool {
 }
 
 pub fn is_outside_or_cloudy(reading: Assessed) -> Bool {
-  reading.comparison.standing.is_outside() or reading.facts.is_cloudy
+  reading.facts.standing.is_outside() or reading.facts.is_cloudy
 }
 
 pub fn describe_support(support: Support) -> Text {
@@ -91,7 +91,7 @@ pub view VerdictStatus(verdict: Verdict?) {
 // A reading's standing, whether that hangs on one other, and whether its water was cloudy.
 pub view Flags(reading: Assessed) {
   <span class="flags">
-    <StandingBadge standing={reading.comparison.standing}/>
+    <StandingBadge standing={reading.facts.standing}/>
     if reading.facts.is_hanging {
       <span class="badge warning">{hanging_label}</span>
     }
