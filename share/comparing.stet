@@ -125,6 +125,39 @@ pub fn compare(
   Comparison { standing: standing_in(band, reading.flow), band, peer_count: flows.size }
 }
 
+// What a drain's baselines and history make of a reading. `under` is the baseline that it comes
+// under, and `days` is those that its band draws on.
+pub data Finding { under: Baseline?, coverage: Coverage, days: Stretch, comparison: Comparison }
+
+// The whole comparison, with these baselines in force.
+pub fn compare_under(
+  reading: Sample,
+  in_force: [Baseline],
+  history: [Sample],
+  tolerance: Tolerance,
+) -> Finding {
+  claim result.follows_from(reading, in_force, history, tolerance)
+
+  under = baseline.governing(in_force, reading.taken_at)
+  coverage = coverage_of(reading, under, history, tolerance.reach)
+  days = days_for(under, coverage)
+  Finding { under, coverage, days, comparison: compare(reading, days, history, tolerance) }
+}
+
+pub spec fn Finding.follows_from(
+  self,
+  reading: Sample,
+  in_force: [Baseline],
+  history: [Sample],
+  tolerance: Tolerance,
+) -> Bool {
+  peers = peers_under(reading, @under, history, tolerance.reach)
+  @under == baseline.governing(in_force, reading.taken_at)
+    and @coverage == right_coverage(reading, @under, history, tolerance.reach)
+    and @days == right_days(reading, @under, history, tolerance.reach)
+    and @comparison.follows_from(reading.flow, peers, tolerance.margin)
+}
+
 // The brief's rule, written apart from the code so that one slip can't change both.
 pub spec fn is_comparable(other: Sample, reading: Sample, days: Stretch, reach: Reach) -> Bool {
   other.is_accepted

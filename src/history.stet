@@ -4,7 +4,7 @@ import fields
 import ../share/baseline
 import ../share/baseline { Baseline, Stretch }
 import ../share/comparing
-import ../share/comparing { Band, Comparison, Sample, Standing }
+import ../share/comparing { Band, Comparison, Finding, Sample, Standing }
 import ../share/outline
 import ../share/outline { Step }
 import ../share/terms { Verdict }
@@ -242,16 +242,10 @@ pub fn History.assess(self, key: ReadingKey) -> Assessed {
 
   (round, reading) = (round_of(@db, key), reading_at(@db, key))
   sample = sample_of(round, reading)
-  under = baseline.governing(@baselines, sample.taken_at)
-  coverage = comparing.coverage_of(sample, under, @accepted, @db.tolerance.reach)
-  days = baseline.days_for(under, coverage)
-  comparison = comparing.compare(sample, days, @accepted, @db.tolerance)
+  Finding { under, coverage, days, comparison } = @compare_under(sample, @baselines)
   ordinary_at = comparing.level_where_ordinary(sample, comparison.standing, days, @accepted)
-  prove sample == sample_at(@db, key)
+  prove sample == sample_at(@db, key) and days == days_at(@db, key)
   spec history = samples_of(@db, @drain_id)
-  proof comparing.same_coverage(@accepted, history, sample, under, @db.tolerance.reach)
-  prove days == days_at(@db, key)
-  proof comparing.same_comparison(@accepted, history, sample, days, @db.tolerance, comparison)
   proof comparing.same_remark(@accepted, history, sample, days, comparison.standing, ordinary_at)
   hangs_on = @support(key, sample, comparison.standing, days)
   Assessed {
@@ -265,6 +259,20 @@ pub fn History.assess(self, key: ReadingKey) -> Assessed {
     hangs_on,
     under,
   }
+}
+
+// How a reading compares with all of the drain's, if these baselines are the ones in force.
+pub fn History.compare_under(self, reading: Sample, in_force: [Baseline]) -> Finding {
+  spec history = samples_of(@db, @drain_id)
+
+  claim result.follows_from(reading, in_force, history, @db.tolerance)
+
+  found = comparing.compare_under(reading, in_force, @accepted, @db.tolerance)
+  proof comparing.same_coverage(@accepted, history, reading, found.under, @db.tolerance.reach)
+  proof comparing.same_comparison(
+    @accepted, history, reading, found.days, @db.tolerance, found.comparison,
+  )
+  found
 }
 
 fn History.support(
@@ -376,15 +384,8 @@ fn History.is_outside(self, key: ReadingKey, in_force: [Baseline]) -> Bool {
   claim result == is_outside_under(@db, key, in_force)
 
   sample = sample_of(round_of(@db, key), reading_at(@db, key))
-  under = baseline.governing(in_force, sample.taken_at)
-  coverage = comparing.coverage_of(sample, under, @accepted, @db.tolerance.reach)
-  days = baseline.days_for(under, coverage)
-  comparison = comparing.compare(sample, days, @accepted, @db.tolerance)
   prove sample == sample_at(@db, key)
-  spec history = samples_of(@db, @drain_id)
-  proof comparing.same_coverage(@accepted, history, sample, under, @db.tolerance.reach)
-  proof comparing.same_comparison(@accepted, history, sample, days, @db.tolerance, comparison)
-  comparison.standing.is_outside()
+  @compare_under(sample, in_force).comparison.standing.is_outside()
 }
 
 pub spec fn cleared_count(db: State, drain_id: Str, in_force: [Baseline]) -> Int {

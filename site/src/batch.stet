@@ -1,9 +1,8 @@
 // Readings that are accepted together are compared with each other afterward. So one that had no
 // comparison can end up outside a band, or hanging on one reading. A new logbook's do. So can
 // one that the batch brings under its baseline's cover, since that narrows its band.
-import ../../share/baseline
 import ../../share/comparing
-import ../../share/comparing { Band, Sample, Standing, Tolerance }
+import ../../share/comparing { Band, Finding, Sample, Standing, Tolerance }
 import ../../src/drain_record
 import ../../src/history { Assessed, Support }
 import ../../src/reviewing { Outlook }
@@ -47,10 +46,8 @@ pub fn as_if_accepted(batch: [Assessed]) -> List<Forecast> {
 
     for reading in readings {
       sample = sample_of(reading)
-      under = baseline.governing(record.baselines, sample.taken_at)
-      days =
-        baseline.days_for(under, comparing.coverage_of(sample, under, afterward, tolerance.reach))
-      comparison = comparing.compare(sample, days, afterward, tolerance)
+      Finding { days, comparison, .. } =
+        comparing.compare_under(sample, record.baselines, afterward, tolerance)
       hangs_on = comparing.sole_support(sample, comparison.standing, days, afterward, tolerance)
         .map(position => {
           other = record.readings[position].facts
