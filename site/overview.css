@@ -14,7 +14,7 @@ p.legend { flex-wrap: nowrap; align-items: center; gap: 0.375rem }
 .drain-card .support a { position: relative } /* This one lies over it. */
 .drain-card :is(h2, p) { margin: 0 }
 .drain-card footer { display: flex; justify-content: space-between; margin-block-start: auto; font-size: 0.8125rem }
-.concern-note { font-size: 0.875rem }
+.watch-note { font-size: 0.875rem }
 
 .small-plot { display: flex; flex: 1 0 auto; flex-direction: column; margin: 0 }
 .thumbnail { width: 100%; flex: 1 0 7rem; min-height: 0; margin-block: 0.5rem; overflow: visible; border-block-end: 1px solid var(--border); border-left: 1px solid var(--border) }

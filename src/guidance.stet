@@ -7,15 +7,16 @@ import ./drains
 import ./drains { Drain }
 import ./history
 import ./state { State }
+import ./watching { Watch }
 
 // `steps` is the drain's band for any reading that's taken after `last_accepted_at`, and not before
-// `last_baseline_at`. `concern` is an engineer's note, if they're watching the drain.
+// `last_baseline_at`.
 pub data Stop {
   drain: Drain,
   steps: List<Step>,
   last_accepted_at: Moment?,
   last_baseline_at: Moment?,
-  concern: Text?,
+  watch: Watch?,
 }
 
 pub data Route { stops: List<Stop>, last_level: Level? }
@@ -32,7 +33,7 @@ export query route(_user: User, db: State) -> Route {
   }
 
   claim if succeeds {
-    every stop in result.stops { history.is_concern_of(stop.concern, db, stop.drain.id) }
+    every stop in result.stops { watching.is_watch_on(stop.watch, db, stop.drain.id) }
   }
 
   Route { stops: drains.all(db).map(drain => stop_at(db, drain)), last_level: last_level(db) }
@@ -51,5 +52,5 @@ fn last_level(db: State) -> Level? {
 fn stop_at(db: State, drain: Drain) -> Stop {
   past = history.of(db, drain.id)
   (steps, last_accepted_at, last_baseline_at) = past.next_steps()
-  Stop { drain, steps, last_accepted_at, last_baseline_at, concern: past.concern() }
+  Stop { drain, steps, last_accepted_at, last_baseline_at, watch: watching.watch_on(past) }
 }

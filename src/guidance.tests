@@ -185,7 +185,7 @@ test "a round is filled in and compared with no signal, and is sent once that's 
   })
 }
 
-test "an engineer's concern is shown at the drain, until a reading that's taken since is accepted" {
+test "a watch's note is shown at the drain, until a reading that's taken since is accepted" {
   play(() => {
     dam = sample_dam()
     dam.judge(dam.rounds[3], dam.toe, :concern, "Look for silt")
@@ -208,7 +208,7 @@ test "an engineer's concern is shown at the drain, until a reading that's taken 
   })
 }
 
-test "a concern is shown even if a later reading had already been accepted" {
+test "a drain is watched even if a later reading had already been accepted" {
   play(() => {
     dam = sample_dam()
     dam.judge(report_on(dam.ann, 11, 200.00, [(dam.toe, 4.00)]), dam.toe, :normal)
@@ -218,7 +218,7 @@ test "a concern is shown even if a later reading had already been accepted" {
   })
 }
 
-test "a second concern with no note doesn't hide the first one's" {
+test "a second watch with no note doesn't hide the first one's" {
   play(() => {
     dam = sample_dam()
     dam.judge(dam.latest, dam.toe, :concern, "Look for silt")

@@ -11,7 +11,7 @@ import ../share/terms { Verdict }
 import ../share/units { Flow, Level }
 import ./account
 import ./readings { Facts }
-import ./state { Reading, ReadingKey, Review, Round, State }
+import ./state { Reading, ReadingKey, Round, State }
 
 part proofs/history
 
@@ -165,7 +165,7 @@ spec fn samples_of(db: State, drain_id: Str) -> List<Sample> {
 }
 
 // A reading whose round is missing can't be saved, and would count as not accepted.
-spec fn sample_at(db: State, key: ReadingKey) -> Sample {
+pub spec fn sample_at(db: State, key: ReadingKey) -> Sample {
   (some(round), some(reading)) = (db.rounds.row(key.0), db.readings.row(key))
     else return Sample { taken_at: Moment.epoch(), level: 0, flow: 0, is_accepted: false }
   Sample {
@@ -181,7 +181,7 @@ pub type History {
   pub readonly db: read State,
   pub readonly drain_id: Text,
   pub readonly keys: List<ReadingKey>,  // oldest first
-  samples: List<Sample>,                // one for each key
+  pub readonly samples: List<Sample>,   // one for each key
   pub readonly accepted: List<Sample>,
   pub readonly baselines: List<Baseline>,  // those in force
 }
@@ -427,117 +427,6 @@ pub spec fn is_latest(found: Assessed?, db: State, drain_id: Str) -> Bool {
 
 spec fn is_faulty(db: State, key: ReadingKey) -> Bool { db.readings.row(key)?.verdict() == :faulty }
 
-// A verdict of "not normal" has the drain watched until an engineer goes on to accept a later
-// reading that was also taken after that verdict. Returns the newest note among such verdicts, or
-// "" if they have none.
-pub fn History.concern(self) -> Text? {
-  claim is_concern_of(result, @db, @drain_id)
-
-  // Accepting readings that were taken before a verdict of "not normal" never ends its watch.
-  claim every key in keys_of(@db, @drain_id) {
-    if review_at(@db, key) is some(review)
-        and review.verdict is :concern
-        and every other in keys_of(@db, @drain_id) {
-          not sample_at(@db, other).is_accepted or sample_at(@db, other).taken_at <= review.given_at
-        } {
-      result is not none
-    }
-  }
-
-  var is_any_watched = false, newest: Review? = none
-  for i, key in @keys {
-    invariant is_any_watched == any done in @keys[..i] { is_watched(@db, done) }
-    invariant if newest is some(found) {
-      any done in @keys[..i] { has_watch_note(@db, done) and review_at(@db, done) == found }
-    }
-
-    invariant every done in @keys[..i] {
-      if has_watch_note(@db, done) and review_at(@db, done) is some(it) {
-        newest is some(found) and it.given_at <= found.given_at
-      }
-    }
-
-    if not @is_watched(key) { continue }
-    is_any_watched = true
-    review = last_review(@db, key)
-    if not review.note.is_blank()
-        and not (newest is some(found) and found.given_at > review.given_at) {
-      newest = review
-    }
-  }
-
-  if is_any_watched { newest?.note else "" } else { none }
-}
-
-fn History.is_watched(self, key: ReadingKey) -> Bool {
-  proved require key.1 == @drain_id
-  claim result == is_watched(@db, key)
-
-  if reading_at(@db, key).verdict() != :concern { return false }
-  given_at = last_review(@db, key).given_at
-  since = max(round_of(@db, key).taken_at, given_at)
-  for i, sample in @samples {
-    invariant every other in @keys[..i] { not ends_watch(@db, other, key) }
-
-    if sample.is_accepted
-        and sample.taken_at > since
-        and last_review(@db, @keys[i]).given_at > given_at {
-      prove ends_watch(@db, @keys[i], key) and keys_of(@db, key.1).has(@keys[i])
-      return false
-    }
-  }
-
-  true
-}
-
-fn last_review(db: State, key: ReadingKey) -> Review {
-  claim review_at(db, key) == result
-
-  reading_at(db, key).reviews.last() else panic("it has a verdict")
-}
-
-// It's none just if no reading is watched, and otherwise the newest note that any of those has.
-pub spec fn is_concern_of(found: Text?, db: State, drain_id: Str) -> Bool {
-  keys = keys_of(db, drain_id)
-  note = found else return every key in keys { not is_watched(db, key) }
-  if note.is_empty() {
-    return (any key in keys { is_watched(db, key) })
-      and every key in keys { not has_watch_note(db, key) }
-  }
-
-  any key in keys {
-    has_watch_note(db, key)
-      and review_at(db, key) is some(newest)
-      and newest.note == note
-      and every other in keys {
-        if has_watch_note(db, other) and review_at(db, other) is some(it) {
-          it.given_at <= newest.given_at
-        }
-      }
-  }
-}
-
-spec fn has_watch_note(db: State, key: ReadingKey) -> Bool {
-  is_watched(db, key) and review_at(db, key)?.note.is_blank() == false
-}
-
-// The rule for watching, as NOTES.md has it.
-spec fn is_watched(db: State, key: ReadingKey) -> Bool {
-  review_at(db, key)?.verdict == :concern
-    and every other in keys_of(db, key.1) { not ends_watch(db, other, key) }
-}
-
-spec fn ends_watch(db: State, other: ReadingKey, watched: ReadingKey) -> Bool {
-  (some(acceptance), some(concern)) =
-    (review_at(db, other), review_at(db, watched)) else return false
-  sample_at(db, other).is_accepted
-    and acceptance.given_at > concern.given_at
-    and sample_at(db, other).taken_at > sample_at(db, watched).taken_at
-    and sample_at(db, other).taken_at > concern.given_at
-}
-
-spec fn review_at(db: State, key: ReadingKey) -> Review? { db.readings.row(key)?.reviews.last() }
-
 fn sample_of(round: Round, reading: Reading) -> Sample {
   claim result.is_accepted == (reading.reviews.last() is some(review) and review.verdict is :normal)
 
@@ -553,6 +442,6 @@ pub fn round_of(db: State, key: ReadingKey) -> Round {
   db.rounds.get(key.0) else panic("a reading's round exists")
 }
 
-fn reading_at(db: State, key: ReadingKey) -> Reading {
+pub fn reading_at(db: State, key: ReadingKey) -> Reading {
   db.readings.get(key) else panic("a history lists readings that exist")
 }

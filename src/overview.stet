@@ -7,15 +7,16 @@ import ./drains { Drain }
 import ./history
 import ./history { Assessed }
 import ./state { State }
+import ./watching { Watch }
 
 // `steps` is the band that the latest reading is compared with, and `recent` has the last few
-// accepted readings. `concern` is an engineer's note, if they're watching the drain.
+// accepted readings.
 pub data Card {
   drain: Drain,
   latest: Assessed?,
   steps: List<Step>,
   recent: List<Sample>,
-  concern: Text?,
+  watch: Watch?,
 }
 
 // There's a card for each drain that's in use, and those that most need attention come first.
@@ -37,7 +38,7 @@ export query get(_user: User, db: State) -> Overview {
   }
 
   claim if succeeds {
-    every card in result.cards { history.is_concern_of(card.concern, db, card.drain.id) }
+    every card in result.cards { watching.is_watch_on(card.watch, db, card.drain.id) }
   }
 
   // No drain that's in use is left off, and those outside their band come before all the rest.
@@ -78,7 +79,7 @@ fn card_for(db: State, drain: Drain) -> Card {
   steps = latest.map(it => past.steps(it.facts.taken_at)) else []
   by_time = past.accepted.sorted_by(it => it.taken_at)
   recent = by_time[max(by_time.size - recent_count, 0)..]
-  Card { drain, latest, steps, recent, concern: past.concern() }
+  Card { drain, latest, steps, recent, watch: watching.watch_on(past) }
 }
 
 // Lower is more urgent.
@@ -90,7 +91,7 @@ fn urgency(card: Card) -> Int {
   match latest.facts.standing {
     :above => 0
     :below => 1
-    _ if latest.facts.is_hanging or latest.facts.is_cloudy or card.concern is not none => 2
+    _ if latest.facts.is_hanging or latest.facts.is_cloudy or card.watch is not none => 2
     :no_comparison => 3
     :within => 4
   }
@@ -100,5 +101,5 @@ spec fn is_outside(card: Card) -> Bool { card.latest?.facts.standing is some(:ab
 
 spec fn needs_a_look(card: Card) -> Bool {
   latest = card.latest else return false
-  is_outside(card) or latest.facts.is_hanging or latest.facts.is_cloudy or card.concern is not none
+  is_outside(card) or latest.facts.is_hanging or latest.facts.is_cloudy or card.watch is not none
 }

@@ -98,7 +98,7 @@ test "an open overview follows a new round, and goes back if that's set aside as
   })
 }
 
-test "cloudy water or an engineer's concern brings forward a drain that's in its band" {
+test "cloudy water or a watch brings forward a drain that's in its band" {
   play(() => {
     dam = sample_dam()
     is_cloudy = each(true, false)

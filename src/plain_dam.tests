@@ -25,6 +25,7 @@ import ./reviewing { Outlook, give }
 import ./sample_dam { facts_in }
 import ./sample_drain { setting }
 import ./sample_logbook { logbooks_of, take_back }
+import ./watching { Watch }
 
 // There are few of each, so that steps often collide. Eve is the engineer.
 type Person = eve | ann | bo
@@ -207,7 +208,7 @@ fn PlainDam.hangs_on(self, peers: [Int], flow: Int) -> Int? {
 }
 
 // Plays the verdicts in order. It's none if the drain isn't being watched.
-fn PlainDam.advice(self, place: Place) -> Text? {
+fn PlainDam.watch(self, place: Place) -> Watch? {
   var watched = List<PlainVerdict>()
   for given in @verdicts.filter(it => it.place == place) {
     if given.verdict is :concern { watched.push(given) }
@@ -217,7 +218,7 @@ fn PlainDam.advice(self, place: Place) -> Text? {
   }
 
   if watched.is_empty() { return none }
-  watched.last_where(it => not it.note.is_empty())?.note else ""
+  Watch { note: watched.last_where(it => not it.note.is_empty())?.note }
 }
 
 // The numbers of those that have rounds left, newest first.
@@ -579,7 +580,7 @@ fn Trial.expect_agreement(self) {
         .map(it => time.date(february(it.first)))
     card = cards.first_where(it => it.drain.id == drain_id) else panic("each drain has a card")
     expect card.latest?.facts.round_id == expected.last_where(it => it.2 != :faulty)?.0
-    expect card.concern == @plain.advice(place)
+    expect card.watch == @plain.watch(place)
   }
 
   // Of two rounds from the same day, the one that was reported second counts as the later.

@@ -12,7 +12,7 @@ with scenarios, test_tabs
 // Whether the overview and the form for a round have the note. Either both do, or neither does.
 fn shows_note(toe: SampleDrain) -> Bool {
   tab = toe.ann.open_tab("/")
-  on_overview = tab.texts(css(".concern-note"))
+  on_overview = tab.texts(css(".watch-note"))
   tab.click("Report")
   on_form = tab.texts(css(".stop-advice"))
   tab.close()
@@ -103,7 +103,7 @@ test "a watch whose note is blank is on the card, and says nothing on the form" 
     toe = toe_with([4.00, 4.00, 4.00], waiting: [4.00])
     give(toe.eve, :concern, [toe.on(4).facts], "   ")
     tab = toe.ann.open_tab("/")
-    expect tab.texts(css(".concern-note")) == ["The engineer is watching this drain."]
+    expect tab.texts(css(".watch-note")) == ["The engineer is watching this drain."]
     tab.click("Report")
     expect tab.is_visible("Flow of Toe") and not tab.has_text(css("form"), "From the engineer")
   })

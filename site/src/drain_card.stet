@@ -33,9 +33,10 @@ pub view DrainCard(card: Card) {
       <Thumbnail card={card} latest={latest}/>
       if ordinary_remark(latest) is some(remark) { <p class="remark">{remark}</p> }
       <SupportRemark reading={latest}/>
-      if card.concern is some(note) {
-        <p class="concern-note">
-          <strong>"The engineer is watching this drain."</strong> " {note}"
+      if card.watch is some(watch) {
+        <p class="watch-note">
+          <strong>"The engineer is watching this drain."</strong>
+          if watch.note is some(note) { " {note}" }
         </p>
       }
       <footer>

@@ -127,7 +127,7 @@ view EntryFields(edit entry: Draft<Entry>, stop: Stop, level: Level?, is_locked:
         disabled={is_locked}
       />
     </div>
-    if stop.concern is some(advice) and not advice.is_blank() {
+    if stop.watch?.note is some(advice) {
       <p class="stop-advice"><Icon name={icons.message_square}/>"From the engineer: {advice}"</p>
     }
 
