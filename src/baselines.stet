@@ -6,6 +6,7 @@ import server/backend { Now, Staff, Tx, User }
 import ../share/baseline { Baseline }
 import ../share/naming
 import ./account
+import ./alarms
 import ./drains
 import ./history
 import ./state { BaselineChange, State }
@@ -63,7 +64,7 @@ export query alarms_cleared(
   request: Request,
 ) -> Int {
   changes = changes_after(db, drain_id, request, staff.id, now)
-  history.of(db, drain_id).alarms_cleared_by(state.in_force_after(changes))
+  alarms.cleared_by(history.of(db, drain_id), state.in_force_after(changes))
 }
 
 // `told` is how many alarms the engineer was told that this would clear.
@@ -82,7 +83,7 @@ export mutation change(
   }
 
   claim if succeeds {
-    told == history.cleared_count(old db, id, db.baselines_in_force(id))
+    told == alarms.cleared_count(old db, id, db.baselines_in_force(id))
   }
 
   claim if succeeds {
@@ -101,7 +102,7 @@ export mutation change(
   }
 
   changes = changes_after(db, drain_id, request, tx.user_id, tx.now)
-  cleared = history.of(db, drain_id).alarms_cleared_by(state.in_force_after(changes))
+  cleared = alarms.cleared_by(history.of(db, drain_id), state.in_force_after(changes))
   Seen.of(told).check_unchanged(
     cleared,
     message: "This drain's readings have changed since that was checked. Try again.",

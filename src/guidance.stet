@@ -1,23 +1,15 @@
 // What the form for a round tells someone as they fill it in. It all comes with the screen, since
 // there may be no signal inside the dam.
 import server/backend { User }
-import ../share/outline { Step }
 import ../share/units { Level }
+import ./bands { NextBand }
 import ./drains
 import ./drains { Drain }
 import ./history
 import ./state { State }
 import ./watching { Watch }
 
-// `steps` is the drain's band for any reading that's taken after `last_accepted_at`, and not before
-// `last_baseline_at`.
-pub data Stop {
-  drain: Drain,
-  steps: List<Step>,
-  last_accepted_at: Moment?,
-  last_baseline_at: Moment?,
-  watch: Watch?,
-}
+pub data Stop { drain: Drain, band: NextBand, watch: Watch? }
 
 pub data Route { stops: List<Stop>, last_level: Level? }
 
@@ -25,8 +17,8 @@ export query route(_user: User, db: State) -> Route {
   claim if succeeds {
     every stop in result.stops {
       every taken_at: Moment {
-        if history.is_next(taken_at, stop.last_accepted_at, stop.last_baseline_at) {
-          history.outlines_drain(stop.steps, db, stop.drain.id, taken_at)
+        if stop.band.is_for(taken_at) {
+          bands.outlines_drain(stop.band.steps, db, stop.drain.id, taken_at)
         }
       }
     }
@@ -51,6 +43,5 @@ fn last_level(db: State) -> Level? {
 
 fn stop_at(db: State, drain: Drain) -> Stop {
   past = history.of(db, drain.id)
-  (steps, last_accepted_at, last_baseline_at) = past.next_steps()
-  Stop { drain, steps, last_accepted_at, last_baseline_at, watch: watching.watch_on(past) }
+  Stop { drain, band: bands.next(past), watch: watching.watch_on(past) }
 }

@@ -5,8 +5,6 @@ import ../share/baseline
 import ../share/baseline { Baseline, Stretch }
 import ../share/comparing
 import ../share/comparing { Band, Comparison, Finding, Sample, Standing }
-import ../share/outline
-import ../share/outline { Step }
 import ../share/terms { Verdict }
 import ../share/units { Flow, Level }
 import ./account
@@ -149,7 +147,7 @@ spec fn days_at(db: State, key: ReadingKey) -> Stretch {
   comparing.right_days(reading, under, samples_of(db, key.1), db.tolerance.reach)
 }
 
-spec fn baseline_at(db: State, drain_id: Str, taken_at: Moment) -> Baseline? {
+pub spec fn baseline_at(db: State, drain_id: Str, taken_at: Moment) -> Baseline? {
   baseline.governing(db.baselines_in_force(drain_id), taken_at)
 }
 
@@ -160,7 +158,7 @@ pub spec fn keys_of(db: State, drain_id: Str) -> List<ReadingKey> {
   db.readings.entries().map(row => row.0).filter(key => key.1 == drain_id)
 }
 
-spec fn samples_of(db: State, drain_id: Str) -> List<Sample> {
+pub spec fn samples_of(db: State, drain_id: Str) -> List<Sample> {
   keys_of(db, drain_id).map(key => sample_at(db, key))
 }
 
@@ -293,121 +291,6 @@ fn History.support(
   Support { round_id: @keys[position].0, taken_at, flow }
 }
 
-// The band at every level, for a reading that's taken at this time.
-pub fn History.steps(self, taken_at: Moment) -> List<Step> {
-  claim outlines_drain(result, @db, @drain_id, taken_at)
-
-  under = baseline.governing(@baselines, taken_at)
-  steps = outline.steps(@accepted, taken_at, under, @db.tolerance)
-  proof outline.also_outlines(
-    steps,
-    @accepted,
-    taken_at,
-    samples_of(@db, @drain_id),
-    taken_at,
-    under,
-    @db.tolerance,
-  )
-  steps
-}
-
-// The band for any reading that's taken after the newest accepted one, once all of the baselines
-// have begun. Also returns that reading's time, and when the last of them began.
-pub fn History.next_steps(self) -> (List<Step>, Moment?, Moment?) {
-  claim if result.1 is some(moment) {
-    any sample in @accepted { sample.taken_at == moment }
-  }
-
-  claim if result.2 is some(moment) {
-    any it in @baselines { it.starts_at == moment }
-  }
-
-  claim every taken_at: Moment {
-    if is_next(taken_at, result.1, result.2) { outlines_drain(result.0, @db, @drain_id, taken_at) }
-  }
-
-  last = @accepted.map(it => it.taken_at).max()
-  last_start = @baselines.map(it => it.starts_at).max()
-  made_for = (last else Moment.epoch()) + 1ms
-  under = if last_start is some(start) { baseline.governing(@baselines, start) } else { none }
-  steps = outline.steps(@accepted, made_for, under, @db.tolerance)
-  prove every taken_at: Moment {
-    if is_next(taken_at, last, last_start) { outlines_drain(steps, @db, @drain_id, taken_at) }
-  } by {
-    outline.also_outlines(
-      steps,
-      @accepted,
-      made_for,
-      samples_of(@db, @drain_id),
-      taken_at,
-      under,
-      @db.tolerance,
-    )
-  }
-
-  (steps, last, last_start)
-}
-
-pub spec fn is_next(taken_at: Moment, last_accepted: Moment?, last_start: Moment?) -> Bool {
-  (if last_accepted is some(moment) { taken_at > moment })
-    and (if last_start is some(moment) { taken_at >= moment })
-}
-
-pub spec fn outlines_drain(steps: [Step], db: State, drain_id: Str, taken_at: Moment) -> Bool {
-  outline.is_outline_of(
-    steps,
-    samples_of(db, drain_id),
-    taken_at,
-    baseline_at(db, drain_id, taken_at),
-    db.tolerance,
-  )
-}
-
-// How many readings are outside their band, but wouldn't be if these were the baselines in force.
-pub fn History.alarms_cleared_by(self, in_force: [Baseline]) -> Int {
-  claim result == cleared_count(@db, @drain_id, in_force)
-
-  prove every key in @keys { key.1 == @drain_id }
-  cleared = @keys.filter(key => {
-    reading_at(@db, key).verdict() != :faulty
-      and @is_outside(key, @baselines)
-      and not @is_outside(key, in_force)
-  })
-
-  prove cleared == @keys.filter(key => is_cleared(@db, key, in_force))
-  proof permutation_filter(@keys, keys_of(@db, @drain_id), key => is_cleared(@db, key, in_force))
-  cleared.size
-}
-
-fn History.is_outside(self, key: ReadingKey, in_force: [Baseline]) -> Bool {
-  proved require key.1 == @drain_id
-  claim result == is_outside_under(@db, key, in_force)
-
-  sample = sample_of(round_of(@db, key), reading_at(@db, key))
-  prove sample == sample_at(@db, key)
-  @compare_under(sample, in_force).comparison.standing.is_outside()
-}
-
-pub spec fn cleared_count(db: State, drain_id: Str, in_force: [Baseline]) -> Int {
-  keys_of(db, drain_id).filter(key => is_cleared(db, key, in_force)).size
-}
-
-spec fn is_cleared(db: State, key: ReadingKey, in_force: [Baseline]) -> Bool {
-  not is_faulty(db, key)
-    and is_outside_under(db, key, db.baselines_in_force(key.1))
-    and not is_outside_under(db, key, in_force)
-}
-
-spec fn is_outside_under(db: State, key: ReadingKey, in_force: [Baseline]) -> Bool {
-  (reading, history) = (sample_at(db, key), samples_of(db, key.1))
-  comparing.is_outside_under(
-    reading,
-    baseline.governing(in_force, reading.taken_at),
-    history,
-    db.tolerance,
-  )
-}
-
 // The newest reading that hasn't been set aside as faulty.
 pub fn History.latest(self) -> Assessed? {
   claim is_latest(result, @db, @drain_id)
@@ -425,9 +308,11 @@ pub spec fn is_latest(found: Assessed?, db: State, drain_id: Str) -> Bool {
     }
 }
 
-spec fn is_faulty(db: State, key: ReadingKey) -> Bool { db.readings.row(key)?.verdict() == :faulty }
+pub spec fn is_faulty(db: State, key: ReadingKey) -> Bool {
+  db.readings.row(key)?.verdict() == :faulty
+}
 
-fn sample_of(round: Round, reading: Reading) -> Sample {
+pub fn sample_of(round: Round, reading: Reading) -> Sample {
   claim result.is_accepted == (reading.reviews.last() is some(review) and review.verdict is :normal)
 
   Sample {

@@ -13,33 +13,27 @@ import server/http
 import server/saved_state
 import ../share/comparing
 import ../share/outline
+import ./alarms
+import ./bands
 import ./history
 import ./people
 import ./routes
 import ./state { database }
 
 // Only a History is proved to give these the right readings, so no route may go around it.
-claim never uses comparing.compare except [
-  history.History.assess,
-  history.History.alarms_cleared_by,
-]
-
-claim never uses comparing.coverage_of except [
-  history.History.assess,
-  history.History.alarms_cleared_by,
-]
-
+claim never uses comparing.compare except [history.History.assess, alarms.cleared_by]
+claim never uses comparing.coverage_of except [history.History.assess, alarms.cleared_by]
 claim never uses comparing.sole_support except [history.History.assess]
 claim never uses comparing.level_where_ordinary except [history.History.assess]
 
 claim never uses comparing.band_of except [
   history.History.assess,
-  history.History.alarms_cleared_by,
-  history.History.steps,
-  history.History.next_steps,
+  alarms.cleared_by,
+  bands.at,
+  bands.next,
 ]
 
-claim never uses outline.steps except [history.History.steps, history.History.next_steps]
+claim never uses outline.steps except [bands.at, bands.next]
 
 fn main() {
   system.private_file_modes()  // so that this machine's other users can't read what it saves

@@ -2,6 +2,7 @@
 import server/backend { User }
 import ../share/comparing { Sample }
 import ../share/outline { Step }
+import ./bands
 import ./drains
 import ./drains { Drain }
 import ./history
@@ -32,7 +33,7 @@ export query get(_user: User, db: State) -> Overview {
   claim if succeeds {
     every card in result.cards {
       if card.latest is some(latest) {
-        history.outlines_drain(card.steps, db, card.drain.id, latest.facts.taken_at)
+        bands.outlines_drain(card.steps, db, card.drain.id, latest.facts.taken_at)
       }
     }
   }
@@ -76,7 +77,7 @@ fn card_for(db: State, drain: Drain) -> Card {
 
   past = history.of(db, drain.id)
   latest = past.latest()
-  steps = latest.map(it => past.steps(it.facts.taken_at)) else []
+  steps = latest.map(it => bands.at(past, it.facts.taken_at)) else []
   by_time = past.accepted.sorted_by(it => it.taken_at)
   recent = by_time[max(by_time.size - recent_count, 0)..]
   Card { drain, latest, steps, recent, watch: watching.watch_on(past) }

@@ -67,12 +67,12 @@ pub view SheetFields(
   </label>
 }
 
-// It's none for a round that's dated back before an accepted reading, which `stop.steps` includes,
+// It's none for a round that's dated back before an accepted reading, which `stop.band` includes,
 // or before a baseline began, which that follows.
 fn level_to_compare_at(sheet: Draft<Sheet>, stop: Stop) -> Level? {
   taken_at = try sheet.taken_at.value()
-  if stop.last_accepted_at is some(last) and taken_at <= last { return none }
-  if stop.last_baseline_at is some(start) and taken_at < start { return none }
+  if stop.band.last_accepted_at is some(last) and taken_at <= last { return none }
+  if stop.band.last_baseline_at is some(start) and taken_at < start { return none }
   sheet.level.value()
 }
 
@@ -134,7 +134,7 @@ view EntryFields(edit entry: Draft<Entry>, stop: Stop, level: Level?, is_locked:
     // The band stays hidden until there's a flow, so that it can't sway the measurement.
     <p class="stop-standing" role="status">
       if @entry.flow.value() is some(flow) and level is some(height) {
-        <Feedback flow={flow} band={outline.band_at(stop.steps, height)}/>
+        <Feedback flow={flow} band={outline.band_at(stop.band.steps, height)}/>
       }
     </p>
   </div>
