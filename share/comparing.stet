@@ -1,4 +1,4 @@
-// How a reading is compared with the same drain's earlier ones. Every verdict that the app shows,
+// How a reading is compared with the same drain's earlier ones. Every standing that the app shows,
 // and every band that it draws, comes from here.
 import ./baseline
 import ./baseline { Baseline, Coverage, Stretch, days_for }

@@ -43,7 +43,7 @@ export mutation copy_in(_staff: Staff, edit db: State, edit tx: Tx, rows: List<R
 
   var round_ids = List<Text>()
   for row in rows {
-    invariant repeats.are_none_added(old db, db) and rules.add_no_orphans(old db, db)
+    invariant repeats.are_none_added(old db, db) and rules.no_orphans_so_far(old db, db)
     invariant lists_new_rounds(old db, db, round_ids)
     invariant every listed in round_ids {
       (old db).rounds.row(listed) is none and db.rounds.row(listed) is not none

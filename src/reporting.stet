@@ -47,7 +47,7 @@ pub fn add_round(edit db: State, edit tx: Tx, filled: Sheet) -> Text {
   }
 
   claim if succeeds {
-    repeats.are_none_added(old db, db) and rules.add_no_orphans(old db, db)
+    repeats.are_none_added(old db, db) and rules.no_orphans_so_far(old db, db)
   }
 
   id = tx.new_id()

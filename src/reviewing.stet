@@ -45,7 +45,7 @@ export mutation decide(
   seen.check_unchanged(current_facts(db, keys))
 
   for key in keys {
-    invariant repeats.are_none_added(old db, db) and rules.add_no_orphans(old db, db)
+    invariant repeats.are_none_added(old db, db) and rules.no_orphans_so_far(old db, db)
 
     (round, reading) = readings.find(db, key)
     if verdict is not :faulty and repeats.is_time_taken(db, key, minute_of(round.taken_at)) {

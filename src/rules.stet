@@ -128,8 +128,9 @@ pub fn have_no_orphans(before: State, after: State) -> Bool {
     })
 }
 
-// What a loop that removes no round and no drain has to keep true, for that rule to be proved.
-pub spec fn add_no_orphans(before: State, after: State) -> Bool {
+// This isn't a rule, but an invariant. A loop that removes no round and no drain keeps it true, so
+// that `have_no_orphans` can be proved.
+pub spec fn no_orphans_so_far(before: State, after: State) -> Bool {
   identical(after.drains, before.drains)
     and (every id: Text {
       before.rounds.row(id) is none or after.rounds.row(id) is not none

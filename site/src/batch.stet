@@ -6,7 +6,7 @@ import ../../share/comparing { Band, Finding, Sample, Standing, Tolerance }
 import ../../src/drain_record
 import ../../src/history { Assessed, Support }
 import ../../src/reviewing { Outlook }
-import ./level_plot { sample_of }
+import ./samples { sample_of }
 
 // `now` is a reading as it stands. The rest is how it would stand with its whole batch accepted.
 pub data Forecast { now: Assessed, standing: Standing, band: Band?, hangs_on: Support? }

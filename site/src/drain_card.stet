@@ -5,8 +5,9 @@ import ../../share/units { LitresAMinute, Metres }
 import ../../src/history { Assessed }
 import ../../src/overview { Card }
 import ./axis
-import ./level_plot { Chosen, is_left_out }
+import ./level_plot { Chosen }
 import ./plot_parts { Shape }
+import ./samples { is_left_out }
 import ./wording {
   BaselineRemark, Flags, SupportRemark, VerdictStatus, band_ends, figure, litres, metres,
   ordinary_remark,

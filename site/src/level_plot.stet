@@ -1,30 +1,12 @@
 // A drain's flow against the lake level, with the band as it stood for one chosen reading.
-import locale
-import ../../share/baseline { Stretch, days_for }
-import ../../share/comparing { Sample, Tolerance }
+import ../../share/comparing { Tolerance }
 import ../../share/outline
 import ../../src/history { Assessed }
 import ./axis
 import ./axis { Axis }
 import ./plot_parts { Frame, Marker, Shape }
-import ./wording { litres, metres }
-
-pub fn sample_of(reading: Assessed) -> Sample {
-  facts = reading.facts
-  is_accepted = reading.verdict == :normal
-  Sample { taken_at: facts.taken_at, level: facts.level, flow: facts.flow, is_accepted }
-}
-
-fn days_of(reading: Assessed) -> Stretch { days_for(reading.under, reading.facts.coverage) }
-
-pub fn is_peer(other: Assessed, chosen: Assessed, tolerance: Tolerance) -> Bool {
-  sample_of(other).is_peer_of(sample_of(chosen), days_of(chosen), tolerance.reach)
-}
-
-// Whether it's an accepted reading that the chosen one's baseline keeps out of its band.
-pub fn is_left_out(other: Sample, chosen: Assessed) -> Bool {
-  other.is_accepted and not days_of(chosen).has(other.taken_at)
-}
+import ./samples { is_left_out, is_peer, sample_of }
+import ./wording { describe }
 
 // A faulty reading may be far out, and would squash the rest into a corner.
 pub fn plotted(readings: [Assessed], chosen: Assessed) -> List<Assessed> {
@@ -76,11 +58,6 @@ pub fn dot_kind(reading: Assessed) -> Literal {
     some(:concern) => "concern"
     some(:faulty) | none => "waiting"
   }
-}
-
-pub fn describe(reading: Assessed) -> Text {
-  facts = reading.facts
-  "{locale.moment_date(facts.taken_at)}: {litres(facts.flow)} at {metres(facts.level)}"
 }
 
 view NearbyLevels(chosen: Assessed, tolerance: Tolerance, levels: Axis) {

@@ -15,13 +15,13 @@ pub type Cells {
   pub readonly level_heading: Text,
   pub readonly drain_names: List<Text>,
   rows: List<List<Text>>,
-  has_decimal_commas: Bool,
+  has_semicolons: Bool,  // between its cells, in place of commas
 }
 
 pub fn split(text: Str) -> Cells {
   // Where a comma is the decimal mark, a spreadsheet puts semicolons between cells.
-  has_decimal_commas = text.cut('\n').0.has(';')
-  rows = csv.rows(text, if has_decimal_commas { ';' } else { ',' }) catch problem {
+  has_semicolons = text.cut('\n').0.has(';')
+  rows = csv.rows(text, if has_semicolons { ';' } else { ',' }) catch problem {
     fail Unreadable { reason: "That isn't a CSV file: {problem}" }
   }
 
@@ -36,7 +36,7 @@ pub fn split(text: Str) -> Cells {
     level_heading: headings[1].trim(),
     drain_names: headings[2..].map(it => Text(it.trim())),
     rows: rows[1..],
-    has_decimal_commas,
+    has_semicolons,
   }
 }
 
@@ -95,7 +95,7 @@ const digits = ascii_set("0123456789")
 // 1.250 and 1,250 could each be either.
 fn Cells.number_text(self, cell: Str) -> Text? {
   number = cell.trim()
-  if not @has_decimal_commas { return number }
+  if not @has_semicolons { return number }
   with_point = number.replace(",", ".")
   decimals = with_point.cut('.').1 else ""
   if decimals.bytes.skip(0, digits) == 3 { none } else { with_point }

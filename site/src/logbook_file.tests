@@ -18,7 +18,7 @@ test "a row has a date, perhaps a time, a level and whichever flows were measure
   expect outcome("{headings}2026-03-09,200.5,4") == "2: 2026-03-09 00:00:00 200.50 4.00 -"
 }
 
-test "a file with semicolons has decimal commas" {
+test "a file with semicolons may have decimal commas" {
   expect outcome("Date;Level;Toe;Weir\n2026-03-09;200,5;4,25;1")
     == "2: 2026-03-09 00:00:00 200.50 4.25 1.00"
 }

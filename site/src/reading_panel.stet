@@ -3,10 +3,11 @@ import icons { Icon }
 import locale
 import ../../share/comparing { Tolerance, fewest_peers }
 import ../../src/history { Assessed }
-import ./level_plot { describe, is_peer }
+import ./samples { is_peer }
 import ./verdicts { VerdictRecord }
 import ./wording {
-  BaselineRemark, Flags, SupportRemark, band_ends, figure, litres, metres, ordinary_remark,
+  BaselineRemark, Flags, SupportRemark, band_ends, describe, figure, litres, metres,
+  ordinary_remark,
 }
 
 // `readings` is all of the drain's, oldest first. `on.choose` gets the id of another's round.

@@ -5,9 +5,9 @@ import ../../src/history { Assessed }
 import ./axis
 import ./axis { Axis }
 import ./date_axis
-import ./level_plot { describe, plotted }
+import ./level_plot { plotted }
 import ./plot_parts { Frame, Marker, Shape }
-import ./wording { baseline_days, hanging_label, standing_label }
+import ./wording { baseline_days, describe, hanging_label, standing_label }
 
 // `baselines` is those in force. `on.choose` gets the id of a reading's round.
 pub view TimePlots(readings: [Assessed], chosen: Assessed, baselines: [Baseline], on.choose: Text) {

@@ -9,8 +9,7 @@ import ../../src/drain_record
 import ../../src/history { Assessed }
 import ../../src/reviewing { Note, Outlook }
 import ./batch { Forecast }
-import ./level_plot { describe }
-import ./wording { VerdictStatus, describe_support, is_outside_or_cloudy, is_worrying }
+import ./wording { VerdictStatus, describe, describe_support, is_outside_or_cloudy, is_worrying }
 
 pub view VerdictRecord(reading: Assessed) {
   live reviews = Server.drain_record.reviews(reading.facts.round_id, reading.facts.drain_id)

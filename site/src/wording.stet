@@ -49,6 +49,11 @@ pub fn is_outside_or_cloudy(reading: Assessed) -> Bool {
   reading.facts.standing.is_outside() or reading.facts.is_cloudy
 }
 
+pub fn describe(reading: Assessed) -> Text {
+  facts = reading.facts
+  "{locale.moment_date(facts.taken_at)}: {litres(facts.flow)} at {metres(facts.level)}"
+}
+
 pub fn describe_support(support: Support) -> Text {
   "{litres(support.flow)} on {locale.moment_date(support.taken_at)}"
 }
