@@ -9,7 +9,8 @@ import ../../src/logbook
 import ../../src/reporting { Entry, Sheet }
 import ./logbook_file
 import ./logbook_file { Cells }
-import ./wording { logbook_note, metres }
+import ./round_notes { logbook_note }
+import ./wording { metres }
 
 const largest_file = 2_000_000
 

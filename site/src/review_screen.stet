@@ -14,8 +14,10 @@ import ./layout { Shell }
 import ./reading_table {
   ReadingCell, comparison_columns, drain_column, note_column, reading_id, when_columns,
 }
+import ./round_notes { written_on_round }
+import ./routine { is_routine }
 import ./verdicts { confirm_batch }
-import ./wording { cloudy_label, hanging_label, logbook_note }
+import ./wording { cloudy_label, hanging_label }
 
 // The table searches only a row's fields, so these have the words that are drawn beside its
 // standing and its note.
@@ -100,18 +102,6 @@ view ReviewScreen() at "/review" in Shell {
       }
     </data_table.DataTable>
   }
-}
-
-fn is_routine(reading: Assessed) -> Bool {
-  reading.facts.standing is :within
-    and not reading.facts.is_hanging
-    and not reading.facts.is_cloudy
-    and reading.facts.note.is_blank()
-    and written_on_round(reading.facts).is_blank()
-}
-
-fn written_on_round(facts: Facts) -> Text {
-  if facts.round_note == logbook_note { "" } else { facts.round_note }
 }
 
 // A verdict locks these too, and they may cast doubt on every reading in the round.

@@ -7,9 +7,6 @@ import ../../share/terms { Verdict }
 import ../../share/units { LitresAMinute, Metres }
 import ../../src/history { Assessed, Support }
 
-// The note on each round that comes from a logbook.
-pub const logbook_note = "Copied from a logbook."
-
 pub fn metres(value: Metres) -> Text { "{locale.number(value, decimals: 2)} m" }
 
 // A flow with no unit, for where a heading gives that.
