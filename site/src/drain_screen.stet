@@ -9,7 +9,9 @@ import ./baseline_section { BaselineSection }
 import ./layout { Shell }
 import ./level_plot { LevelPlot }
 import ./reading_panel { ReadingPanel }
-import ./reading_table { ReadingCell, comparison_columns, reading_id, verdict_column, when_columns }
+import ./reading_table {
+  ReadingCell, comparison_columns, row_for, row_id, taken_column, verdict_column, when_columns,
+}
 import ./time_plots { TimePlots }
 import ./verdicts { VerdictForm }
 
@@ -22,8 +24,12 @@ view DrainScreen(id: Text, edit round: Text = "") at "/drains/{id}" in Shell {
   live baseline_record = await Server.baselines.record(id)
   live details = @record.drain.details
   live tolerance = Tolerance { reach: @record.reach, margin: @record.margin }
-  live table =
-    data_table.table(@record.readings, reading_id, columns, default_sort: "-facts.taken_at")
+  live table = data_table.table(
+    @record.readings.map(row_for),
+    row_id,
+    columns,
+    default_sort: "-{taken_column.field}",
+  )
 
   <title>{@details.name}</title>
   <header>
@@ -73,8 +79,8 @@ view DrainScreen(id: Text, edit round: Text = "") at "/drains/{id}" in Shell {
   <section>
     <h2>"Readings"</h2>
     <data_table.Table table={@table} label="Readings" empty="Nobody has measured this drain yet.">
-      view cell(reading, field) {
-        <ReadingCell reading={reading} field={field} link_field="facts.taken_at"/>
+      view cell(row, field) {
+        <ReadingCell reading={row.reading} field={field} link_field={taken_column.field}/>
       }
     </data_table.Table>
     <data_table.Footer table={@table}/>

@@ -1,7 +1,6 @@
 // The readings that are waiting for an engineer, who can accept many of them at once.
 import calls
 import calls { Seen }
-import fields
 import icons { Icon }
 import extra/data_table
 import extra/data_table { Column }
@@ -12,47 +11,23 @@ import ../../src/review_queue
 import ../../src/reviewing { Outlook }
 import ./layout { Shell }
 import ./reading_table {
-  ReadingCell, comparison_columns, drain_column, note_column, reading_id, when_columns,
+  ReadingCell, comparison_columns, drain_column, note_column, row_for, row_id, standing_column,
+  when_columns,
 }
-import ./round_notes { written_on_round }
 import ./routine { is_routine }
 import ./verdicts { confirm_batch }
-import ./wording { cloudy_label, hanging_label }
 
-// The table searches only a row's fields, so these have the words that are drawn beside its
-// standing and its note.
-data Row { reading: Assessed, badges: Text, remarks: Text }
-
-Row is fields.Fields
-
-fn row_for(reading: Assessed) -> Row {
-  facts = reading.facts
-  hanging = if facts.is_hanging { hanging_label } else { "" }
-  cloudy = if facts.is_cloudy { cloudy_label } else { "" }
-  remarks =
-    [Text(facts.weather?.label else ""), written_on_round(facts)].filter(it => not it.is_blank())
-  Row { reading, badges: "{hanging} {cloudy}", remarks: remarks.join(" · ") }
-}
-
-const columns = ([drain_column] + when_columns + comparison_columns + [note_column]).map(
-  it => Column {
-    ..it,
-    field: "reading.{it.field}",
-    also_shows: match it.field {
-      "facts.standing" => ["badges"]
-      "facts.note" => ["remarks"]
-      else => []
-    },
-  }
-)
+// Here a reading's note has its round's remarks under it.
+const remarks_column = Column { ..note_column, also_shows: ["remarks"] }
+const columns = [drain_column] + when_columns + comparison_columns + [remarks_column]
 
 view ReviewScreen() at "/review" in Shell {
   live queue = await Server.review_queue.get()
   live table = data_table.table(
     @queue.readings.map(row_for),
-    row => reading_id(row.reading),
+    row_id,
     columns,
-    default_sort: "reading.facts.standing",
+    default_sort: standing_column.field,
     is_paged: false,
     selectable: true,
   )
@@ -92,8 +67,8 @@ view ReviewScreen() at "/review" in Shell {
   } else {
     <data_table.DataTable table={@table} label="Readings that are waiting" style.max-height="70vh">
       view cell(row, field) {
-        <ReadingCell reading={row.reading} field={field.strip_prefix("reading.") else field}/>
-        if field == "reading.facts.note" { <RoundRemarks remarks={row.remarks}/> }
+        <ReadingCell reading={row.reading} field={field}/>
+        if field == remarks_column.field { <RoundRemarks remarks={row.remarks}/> }
       }
       view buttons() {
         <button disabled={@table.selected.is_empty()} on.click={await accept_selected()}>

@@ -9,7 +9,7 @@ import ../../src/reporting
 import ../../src/rounds { Round }
 import ./layout { Shell }
 import ./reading_table {
-  ReadingCell, comparison_columns, drain_column, note_column, reading_id, verdict_column,
+  ReadingCell, comparison_columns, drain_column, note_column, row_for, row_id, verdict_column,
 }
 import ./wording { metres }
 
@@ -18,7 +18,7 @@ const columns = [drain_column] + comparison_columns + [verdict_column, note_colu
 view RoundScreen(id: Text) at "/rounds/{id}" in Shell {
   live round = await Server.rounds.one(id)
   live sheet = @round.sheet
-  live table = data_table.table(@round.readings, reading_id, columns, is_paged: false)
+  live table = data_table.table(@round.readings.map(row_for), row_id, columns, is_paged: false)
 
   <title>"Round of {locale.moment_date(@sheet.taken_at)}"</title>
   <header>
@@ -38,7 +38,7 @@ view RoundScreen(id: Text) at "/rounds/{id}" in Shell {
   </dl>
   if not @sheet.note.is_blank() { <blockquote>{@sheet.note}</blockquote> }
   <data_table.Table table={@table} label="Readings">
-    view cell(reading, field) { <ReadingCell reading={reading} field={field}/> }
+    view cell(row, field) { <ReadingCell reading={row.reading} field={field}/> }
   </data_table.Table>
 }
 

@@ -7,7 +7,7 @@ import ./axis { Axis }
 import ./date_axis
 import ./level_plot { plotted }
 import ./plot_parts { Frame, Marker, Shape }
-import ./wording { baseline_days, describe, hanging_label, standing_label }
+import ./wording { Warning, baseline_days, describe, standing_label }
 
 // `baselines` is those in force. `on.choose` gets the id of a reading's round.
 pub view TimePlots(readings: [Assessed], chosen: Assessed, baselines: [Baseline], on.choose: Text) {
@@ -50,7 +50,7 @@ pub view TimePlots(readings: [Assessed], chosen: Assessed, baselines: [Baseline]
         <span class="swatch dot by-standing {standing.name}"></span>{standing_label(standing)}
       </li>
     }
-    <li><span class="swatch ring"></span>{hanging_label}</li>
+    <li><span class="swatch ring"></span>{Warning.hanging.label}</li>
     if not baselines.is_empty() {
       <li><span class="swatch baseline-days"></span>"A baseline's days"</li>
     }
@@ -93,7 +93,11 @@ view BaselineDays(baseline: Baseline, times: Axis) {
 }
 
 fn tip(reading: Assessed) -> Text {
-  if reading.facts.is_hanging { "{describe(reading)} · {hanging_label}" } else { describe(reading) }
+  if reading.facts.is_hanging {
+    "{describe(reading)} · {Warning.hanging.label}"
+  } else {
+    describe(reading)
+  }
 }
 
 fn band_bars(readings: [Assessed], times: Axis, flows: Axis) -> Text {

@@ -33,8 +33,19 @@ pub table standing_label(standing: Standing) -> Str {
   :within        => "In its band"
 }
 
-pub const hanging_label = "Hangs on one reading"
-pub const cloudy_label = "Cloudy"
+// A badge beside a reading's standing.
+pub table Warning | label: Str {
+  hanging         | "Hangs on one reading"
+  cloudy          | "Cloudy"
+}
+
+// `Flags` draws these, and a table's search finds them.
+pub fn warnings_on(reading: Assessed) -> List<Warning> {
+  Warning.all.filter(warning => match warning {
+    :hanging => reading.facts.is_hanging
+    :cloudy => reading.facts.is_cloudy
+  })
+}
 
 pub fn verdict_label(verdict: Verdict?) -> Str { verdict?.label else "Waiting for review" }
 
@@ -80,10 +91,6 @@ pub view StandingBadge(standing: Standing) {
   </span>
 }
 
-pub view CloudyBadge() {
-  <span class="badge warning"><Icon name={icons.droplet}/>{cloudy_label}</span>
-}
-
 pub view VerdictStatus(verdict: Verdict?) {
   <span class="status" class.success={verdict == :normal} class.danger={verdict == :concern}>
     {verdict_label(verdict)}
@@ -94,10 +101,12 @@ pub view VerdictStatus(verdict: Verdict?) {
 pub view Flags(reading: Assessed) {
   <span class="flags">
     <StandingBadge standing={reading.facts.standing}/>
-    if reading.facts.is_hanging {
-      <span class="badge warning">{hanging_label}</span>
+    for warning in warnings_on(reading) {
+      <span class="badge warning">
+        if warning is :cloudy { <Icon name={icons.droplet}/> }
+        {warning.label}
+      </span>
     }
-    if reading.facts.is_cloudy { <CloudyBadge/> }
   </span>
 }
 
