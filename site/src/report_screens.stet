@@ -1,13 +1,13 @@
 // The screens for reporting a round, and for correcting one.
 import drafts
 import editing { Draft }
-import form_state
 import router
 import widgets/toasts
 import ../../src/guidance { Route }
 import ../../src/reporting { Entry, Sheet }
 import ../../src/rounds
 import ./layout { Shell }
+import ./round_clock { RoundClock, this_minute }
 import ./sheet_fields { SheetFields }
 
 view ReportScreen() at "/report" in Shell {
@@ -26,67 +26,38 @@ view ReportScreen() at "/report" in Shell {
 }
 
 view ReportForm(route: Route) {
-  var suggested_time = this_minute()
+  var minute = this_minute()
+  var form_key = 1
   var draft = Draft<Sheet>.blank().preset((edit new) => {
-    new.taken_at.set(@suggested_time)
+    new.taken_at.set(@minute)
     in_use = route.stops.filter(stop => not stop.drain.details.is_retired)
     new.entries.set(in_use.map(stop => Entry { drain_id: stop.drain.id }))
   })
 
-  // The screen may be left open for days, so the time keeps up until they start to fill it in, when
-  // the draft stops following its preset. Timers stand still while a device sleeps, so each event
-  // that comes just before an entry calls this too.
-  fn suggest_now() { @suggested_time = this_minute() }
-
-  task follow_clock {
-    loop {
-      await sleep(1s)
-      suggest_now()
-    }
-  }
-
-  // Another tab may continue the draft or discard it. That empties this form but leaves its time
-  // standing, so it's started over with a new key. One that's emptied by hand keeps its time.
-  var form_key = 1
-  var was_filled = false
-  var last_entered: Draft<Sheet>? = none
-  live is_filled = form_state.is_dirty("round")
-
-  task start_over {
-    restart on @is_filled
-
-    if @was_filled and not @is_filled and @last_entered != @draft { @form_key += 1 }
-    @was_filled = @is_filled
-  }
-
-  <form
-    id="round"
-    class="sheet-form"
-    edits={edit @draft}
-    key={@form_key}
-    on.input={@last_entered = @draft}
-    on.focusin={suggest_now()}
-    on.pointerdown={suggest_now()}
-    on.keydown={suggest_now()}
-    on.beforeinput={suggest_now()}
-    on.submit={
-      id = await Server.reporting.report(form)
-      form.reset()
-      toasts.show("Your round has been reported.", kind: :success)
-      router.push("/rounds/{id}")
-    }
+  <RoundClock
+    form_id="round"
+    draft={edit @draft}
+    minute={edit @minute}
+    on.start_over={@form_key += 1}
   >
-    // A round can take hours, and a phone may close the page meanwhile.
-    <drafts.Autosave name="round"/>
-    <SheetFields sheet={edit @draft} stops={route.stops} last_level={route.last_level}/>
-    <footer><button class="primary">"Report round"</button></footer>
-  </form>
-}
-
-// The field for a time has no seconds.
-fn this_minute() -> Moment {
-  now = Clock.now()
-  now - Duration.from_ms(now.ms().floor_mod(60_000))
+    <form
+      id="round"
+      class="sheet-form"
+      edits={edit @draft}
+      key={@form_key}
+      on.submit={
+        id = await Server.reporting.report(form)
+        form.reset()
+        toasts.show("Your round has been reported.", kind: :success)
+        router.push("/rounds/{id}")
+      }
+    >
+      // A round can take hours, and a phone may close the page meanwhile.
+      <drafts.Autosave name="round"/>
+      <SheetFields sheet={edit @draft} stops={route.stops} last_level={route.last_level}/>
+      <footer><button class="primary">"Report round"</button></footer>
+    </form>
+  </RoundClock>
 }
 
 view CorrectScreen(id: Text) at "/rounds/{id}/correct" in Shell {
