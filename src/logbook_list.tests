@@ -14,13 +14,11 @@ import ./review_queue { waiting_count }
 import ./reviewing { give }
 import ./sample_dam { facts_in }
 import ./sample_drain { new_toe, noon, toe_and_weir }
-import ./sample_logbook { copy_in_days, logbooks_of }
+import ./sample_logbook { copy_in_days, example, example_drains, logbooks_of }
 
 with scenarios, test_tabs
 
 fn listed(tab: BrowserTab) -> List<Text> { tab.texts(css(".logbooks strong")) }
-
-const example: Str = embed "../docs/example-logbook.csv"
 
 test "an engineer's own logbooks are listed, newest first, each with when it was copied in" {
   play(() => {
@@ -81,7 +79,7 @@ test "the example logbook is taken back in one go, and can then be copied in aga
   play(() => {
     eve = engineer()
     tab = eve.open_tab("/setup")
-    names = example.lines()[0].split(',').list()[2..].map(name => Text(name))
+    names = example_drains()
     choose_file(tab, example)
     for name in names { tab.click("Add {name} as a drain") }
     tab.click("Copy them in")

@@ -9,6 +9,10 @@ import ./sample_drain { noon }
 // This is written out again, so that a scene fails if the page's own is reworded.
 pub const logbook_note = "Copied from a logbook."
 
+pub const example: Str = embed "../docs/example-logbook.csv"
+
+pub fn example_drains() -> List<Text> { example.lines()[0].split(',').list()[2..].map(name => Text(name)) }
+
 // Sends what the page would for such a file.
 pub fn copy_in_days(user: TestClient, days: [Int], drain_ids: [Text], flow: Flow = 4.00) {
   flows = drain_ids.map(id => (copy id, flow))
