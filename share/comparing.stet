@@ -424,7 +424,7 @@ pub fn level_where_ordinary(
   alike.min_by(other => (other.level - reading.level).abs())?.level
 }
 
-// The rule for that remark, as NOTES.md has it.
+// The rule for that remark, as README.md has it.
 pub spec fn is_where_ordinary(
   found: Level?,
   reading: Sample,

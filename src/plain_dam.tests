@@ -1,6 +1,7 @@
 // Runs generated steps on the real server and on a plain list, and compares them after each. The
 // proofs would let a server refuse everything, so this also checks that it refuses nothing more
-// than NOTES.md says. The list is written from those notes, and uses none of the server's code.
+// than README.md and NOTES.md say. The list is written from those, and uses none of the server's
+// code.
 import calls { Edit, Seen }
 import time
 import server/scenarios { TestClient, kill, move_clock, start }

@@ -11,7 +11,9 @@ pub const logbook_note = "Copied from a logbook."
 
 pub const example: Str = embed "../docs/example-logbook.csv"
 
-pub fn example_drains() -> List<Text> { example.lines()[0].split(',').list()[2..].map(name => Text(name)) }
+pub fn example_drains() -> List<Text> {
+  example.lines()[0].split(',').list()[2..].map(name => Text(name))
+}
 
 // Sends what the page would for such a file.
 pub fn copy_in_days(user: TestClient, days: [Int], drain_ids: [Text], flow: Flow = 4.00) {
